@@ -20,6 +20,10 @@ h1, h3 { overflow-wrap: anywhere }
 .brand svg { color: var(--primary-text) }
 .account { display: flex; align-items: center; gap: 0.5rem; color: inherit; text-decoration: none }
 
+/* A passage or a copy of it, wherever it's read or written. */
+.manuscript { font-family: var(--font-serif); font-size: 1.25rem; line-height: 1.6; overflow-wrap: anywhere }
+textarea.manuscript { min-height: 10rem; padding: 0.75rem 1rem }
+
 .sign-in { width: 100%; max-width: 24rem; margin-inline: auto }
 .signed-out { visibility: hidden }
 .sign-in-again { width: 26rem; border: 0; background: none; box-shadow: none }

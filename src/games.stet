@@ -1,10 +1,11 @@
 // Starting a game, and finding it again.
 import calls
 import server/backend { After, Tx, User }
+import server/private_rows { Private }
 import ../share/codes
 import ./access
 import ./account
-import ./state { Game, Phase, State, Title }
+import ./state { Game, LookSeconds, Passage, Phase, State, Title }
 
 pub data ListedGame { key code: Text, title: Text, host: Text, started: Moment, phase: Phase }
 
@@ -22,19 +23,26 @@ export query mine(user: User, db: State) -> List<ListedGame> {
 }
 
 // Returns the new game's code.
-export mutation host(_user: User, title: Title) -> After<NewGame, Text> {
-  After(NewGame { code: codes.draw(), title })
+export mutation host(
+  _user: User,
+  title: Title,
+  passage: Passage,
+  look_seconds: LookSeconds,
+) -> After<NewGame, Text> {
+  After(NewGame { code: codes.draw(), title, passage, look_seconds })
 }
 
-data NewGame { code: Text, title: Title }
+data NewGame { code: Text, title: Title, passage: Passage, look_seconds: LookSeconds }
 
 NewGame is backend.Change {
-  fn save(self, _user: User, edit db: State, edit tx: Tx) -> Text {
-    if db.games.has(@code) {
+  fn save(self, user: User, edit db: State, edit tx: Tx) -> Text {
+    NewGame { code, title, passage, look_seconds } = self
+    if db.games.has(code) {
       fail calls.invalid("The game couldn't be started. Try again.")
     }
 
-    db.games.insert(@code, Game { title: @title, host_id: tx.user_id, started: tx.now })
-    @code
+    db.games.insert(code, Game { title, host_id: user.id, look_seconds, started: tx.now })
+    db.versions.insert((code, user.id), Private<Text>(code, passage))
+    code
   }
 }

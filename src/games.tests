@@ -3,14 +3,16 @@ import server/scenarios { anonymous, kill, start, wait }
 import ./account { joined }
 import ./main { play }
 
+pub const original = "The grey goose ate half a map of Flanders."
+
 test "a game is started once, even if it's sent again after the server is killed" with scenarios {
   play(() => {
     host = joined("hal")
     same_call = host.with_header("idempotency-key", "k1")
-    code = same_call.send(Server.games.host("Friday"))
+    code = same_call.send(Server.games.host("Friday", original, 30))
     kill()
     start([])
-    expect same_call.send(Server.games.host("Friday")) == code
+    expect same_call.send(Server.games.host("Friday", original, 30)) == code
     expect host.send(Server.games.mine()).size == 1
     expect anonymous().send(Server.games.mine()) fails e and e.kind is :signed_out
   })
@@ -20,11 +22,37 @@ test "the home screen lists your own games, newest first" with scenarios, test_t
   play(() => {
     (hal, ann) = (joined("hal"), joined("ann"))
     for title in ["Monday", "Tuesday", "Friday"] {
-      _ = hal.send(Server.games.host(title))
+      _ = hal.send(Server.games.host(title, original, 30))
       wait(1m)
     }
 
     expect hal.open_tab("/").texts(css(".game-card h3")) == ["Friday", "Tuesday", "Monday"]
     expect ann.open_tab("/").is_visible("You aren't in a game yet.")
+  })
+}
+
+test "a passage that's too short or too long is explained, and stays" with scenarios, test_tabs {
+  play(() => {
+    hal = joined("hal")
+    (tab, passage) = (hal.open_tab("/host"), "word ".repeat(each(4, 81)))
+    tab.type("Name of the game", "Friday")
+    tab.type("Passage", passage)
+    tab.click("Start the game")
+    expect tab.is_visible("Enter a passage of 5 to 80 words.") and tab.value("Passage") == passage
+    expect hal.send(Server.games.mine()).is_empty()
+  })
+}
+
+test "a host starts a game with a suggested passage" with scenarios, test_tabs {
+  play(() => {
+    hal = joined("hal")
+    tab = hal.open_tab("/")
+    tab.click("Host a game")
+    tab.type("Name of the game", "Friday")
+    tab.type("Passage", "One, two — three.")
+    expect tab.has_text(css(".word-count"), "3 words")
+    tab.click("Suggest a passage")
+    tab.click("Start the game")
+    expect tab.address() == "/games/{hal.send(Server.games.mine())[0].code}"
   })
 }

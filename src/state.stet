@@ -1,9 +1,12 @@
 // What the server saves, and the rules that it follows. Rows are held in memory, and each change is
 // synced to a log on disk before the reply is sent.
 import server/members
+import server/private_rows { Private }
 import server/saved_state
 import server/store
+import ../share/limits
 import ./roles { Role }
+import ./rules
 
 // A form shows the message that follows each `where`.
 pub type UserName = Text
@@ -12,9 +15,21 @@ pub type UserName = Text
 pub type Title = Text
   where not it.is_blank() and it.char_count() <= 60, "Give the game a name of up to 60 characters."
 
+pub type Passage = Text
+  where limits.has_words(it, limits.min_passage_words, limits.max_passage_words),
+    "Enter a passage of 5 to 80 words."
+
+pub type LookSeconds = Int where 10 <= it <= 120, "Allow from 10 to 120 seconds."
+
 pub type Phase = copying | guessing | revealed
 
-pub data Game { title: Title, host_id: Text, started: Moment, phase: Phase = :copying }
+pub data Game {
+  title: Title,
+  host_id: Text,
+  look_seconds: LookSeconds,
+  started: Moment,
+  phase: Phase = :copying,
+}
 
 pub data GameIndexes { host: store.Index<Text> }
 
@@ -22,10 +37,17 @@ pub GameIndexes is store.Indexes<Text, Game> {
   fn add_keys(edit self, _code: Text, game: Game) { @host.add(game.host_id) }
 }
 
+// A game's code and a user's id.
+pub type PlayerKey = (Text, Text)
+
+// The owner of a private row is its game's code. Only access.stet can look inside one.
 pub type State {
   // By user id. Show these to others, and not email addresses.
   pub names: store.Table<Text, UserName> = store.Table(),
   pub games: store.Table<Text, Game, store.InMemory, GameIndexes> = store.Table(),  // by code
+
+  // What each person wrote. The host's version is the original, and the rest are the copies.
+  pub versions: store.Table<PlayerKey, Private<Text>> = store.Table(),
 }
 
 pub State is store.Tables
@@ -51,7 +73,7 @@ pub State is saved_state.Stored {
   // This runs after every change, whichever mutation, job or sign-up made it. If a rule is broken,
   // nothing is saved.
   fn rules(before: State, after: State, edit tx: saved_state.Tx) {
-    State { names, games } = after
+    State { names, games: _, versions: _ } = after
 
     only_own_name = names.all_changes(before.names, (member_id, _, _) => member_id == tx.user_id)
     tx.guard_rule(
@@ -59,9 +81,23 @@ pub State is saved_state.Stored {
       only_own_name or tx.role >= Role.staff.rank(),
     )
 
-    only_host = games.all_old_rows(before.games, game => game.host_id == tx.user_id)
-      and games.all_new_values(before.games, game => game.host_id, id => id == tx.user_id)
-    kept_only_host = tx.keeps_rule("only its host can start, change or delete a game", only_host)
-    proved require kept_only_host
+    // The rest are also proved for every mutation, including any that's added later.
+    kept_host = tx.keeps_rule(
+      "only its host can start, change or delete a game",
+      rules.only_host_changes_game(before, after, tx.user_id),
+    )
+    proved require kept_host
+
+    kept_phases = tx.keeps_rule(
+      "a game goes from copying to guessing to the reveal, and nothing else about it changes",
+      rules.game_only_moves_on(before, after),
+    )
+    proved require kept_phases
+
+    kept_versions = tx.keeps_rule(
+      "you write only your own version, once, while the copying lasts",
+      rules.versions_are_final(before, after, tx.user_id),
+    )
+    proved require kept_versions
   }
 }

@@ -1,13 +1,30 @@
 // These tests break each rule in `State.rules` on purpose. The mutations never do, so nothing else
 // would notice if a rule were weakened or removed.
 
-fn game_of(host_id: Str) -> Game { Game { title: "Friday", host_id, started: Moment.epoch() } }
+fn game_of(host_id: Str, phase: Phase = :copying) -> Game {
+  Game { title: "Friday", host_id, look_seconds: 30, started: Moment.epoch(), phase }
+}
 
-// Returns whether the rules let `user_id` make this edit, starting from a State in which Hal hosts
-// one game.
-fn is_allowed(user_id: Str, role: Int = 0, make_edit: fn(edit State)) -> Bool {
-  var before = State {}
-  before.games.insert("G", game_of("hal"))
+fn write(edit current: State, author_id: Str, text: Text = "Some words") {
+  current.versions.put(("G", author_id), Private("G", text))
+}
+
+// Hal hosts the game G.
+fn sample_state(phase: Phase) -> State {
+  var sample = State {}
+  sample.games.insert("G", game_of("hal", phase))
+  write(edit sample, "hal")
+  sample
+}
+
+// Returns whether the rules let `user_id` make this edit to the sample.
+fn is_allowed(
+  user_id: Str,
+  role: Int = 0,
+  phase: Phase = :copying,
+  make_edit: fn(edit State),
+) -> Bool {
+  before = sample_state(phase)
   var after = copy before, tx = saved_state.fake_tx(user_id, Moment.epoch(), role)
   make_edit(edit after)
   saved_state.run_rules(before, after, edit tx)
@@ -17,7 +34,7 @@ fn is_allowed(user_id: Str, role: Int = 0, make_edit: fn(edit State)) -> Bool {
 test "only staff can set someone else's name" {
   expect is_allowed("ann", current => current.names.put("ann", "Ann"))
   expect not is_allowed("bo", current => current.names.put("ann", "Ann"))
-  expect is_allowed("bo", Role.staff.rank(), current => current.names.put("ann", "Ann"))
+  expect is_allowed("bo", role: Role.staff.rank(), current => current.names.put("ann", "Ann"))
 }
 
 test "only its host can start, change or delete a game" {
@@ -25,4 +42,23 @@ test "only its host can start, change or delete a game" {
   expect not is_allowed("ann", current => current.games.put("H", game_of("hal")))
   expect not is_allowed("ann", current => current.games.put("G", game_of("ann")))
   expect not is_allowed("ann", current => current.games.remove("G"))
+}
+
+test "a game never goes back or skips a phase, and nothing else about it changes" {
+  expect not is_allowed("hal", current => current.games.put("H", game_of("hal", :guessing)))
+  expect not is_allowed("hal", current => current.games.put("G", game_of("hal", :revealed)))
+  expect not is_allowed("hal", phase: :guessing, current => current.games.put("G", game_of("hal")))
+
+  revealed = game_of("hal", :revealed)
+  expect is_allowed("hal", phase: :guessing, current => current.games.put("G", revealed))
+  renamed = Game { ..revealed, title: "Monday" }
+  expect not is_allowed("hal", phase: :guessing, current => current.games.put("G", renamed))
+}
+
+test "you write only your own version, once, while the copying lasts" {
+  expect is_allowed("ann", current => write(edit current, "ann"))
+  expect not is_allowed("hal", current => write(edit current, "ann"))
+  expect not is_allowed("ann", phase: :guessing, current => write(edit current, "ann"))
+  expect not is_allowed("hal", current => write(edit current, "hal", "Other words"))
+  expect not is_allowed("hal", current => current.versions.remove(("G", "hal")))
 }

@@ -10,6 +10,7 @@ view HomeScreen() at "/" in Shell {
 
   <main class="flow">
     <h1>"Who copied whom?"</h1>
+    <a class="button primary" href="/host">"Host a game"</a>
     <h2>"Your games"</h2>
     if @my_games.is_empty() { <p class="empty">"You aren't in a game yet."</p> }
     <ul class="games">

@@ -1,0 +1,13 @@
+// The limits of a game, which the page explains and the server enforces.
+import ./words
+
+pub const min_passage_words = 5
+pub const max_passage_words = 80
+
+// A copy may grow, but not without end.
+pub const max_copy_words = 120
+
+// The size is tested first, so that a huge text isn't divided into words.
+pub fn has_words(text: Str, least: Int, most: Int) -> Bool {
+  text.size <= 4_000 and least <= words.count_in(text) <= most
+}

@@ -1,0 +1,55 @@
+// The form with which a host starts a game.
+import router
+import ../../share/limits
+import ../../share/words
+import ../../src/games
+import ./layout { Field, NarrowShell }
+import ./passages { passages }
+
+view HostScreen() at "/host" in NarrowShell {
+  var passage = ""
+  var suggested: Int? = none
+  live word_count = words.count_in(@passage)
+
+  fn suggest() {
+    next = if @suggested is some(last) { last + 1 } else { Random.below(passages.size) }
+    @suggested = next % passages.size
+    @passage = passages[next % passages.size]
+  }
+
+  <title>"Host a game"</title>
+  <hgroup>
+    <h1>"Host a game"</h1>
+    <p>"Choose a passage that nobody knows by heart. You'll get a code to invite the copyists."</p>
+  </hgroup>
+  <form
+    class="card"
+    on.submit={
+      code = await Server.games.host(form)
+      router.replace("/games/{code}")
+    }
+  >
+    <Field label="Name of the game" name="title" placeholder="Friday's scriptorium" required/>
+    <div>
+      <label>
+        "Passage"
+        <textarea class="manuscript" name="passage" value={edit @passage} required></textarea>
+      </label>
+    </div>
+    <div class="row">
+      <small class="word-count muted" class.danger={@word_count > limits.max_passage_words}>
+        "{@word_count.with_noun("word", "words")}. Between 25 and 45 plays best."
+      </small>
+      <button type="button" class="small end" on.click={suggest()}>"Suggest a passage"</button>
+    </div>
+    <label>
+      "Time to read it"
+      <select name="look_seconds" value="30">
+        for seconds in [10, 20, 30, 45, 60, 90, 120] {
+          <option value="{seconds}">"{seconds} seconds"</option>
+        }
+      </select>
+    </label>
+    <footer><button class="primary">"Start the game"</button></footer>
+  </form>
+}
