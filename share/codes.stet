@@ -9,3 +9,12 @@ pub fn draw() -> Text {
   for _ in 0..length { code.push_char(Char(alphabet[Random.below(alphabet.size)])) }
   code
 }
+
+// A code as it's shown, such as K7QM-2X9D.
+pub fn written(code: Str) -> Text {
+  first_half = code.first_bytes(length / 2)
+  "{first_half}-{code[first_half.size..]}"
+}
+
+// The code that someone meant, whatever capitals, spaces and hyphens they typed.
+pub fn tidy(typed: Str) -> Text { typed.trim().replace("-", "").replace(" ", "").upper_ascii() }

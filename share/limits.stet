@@ -1,6 +1,9 @@
 // The limits of a game, which the page explains and the server enforces.
 import ./words
 
+// Each copy is known by a letter.
+pub const max_players = 26
+
 pub const min_passage_words = 5
 pub const max_passage_words = 80
 

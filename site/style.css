@@ -20,6 +20,17 @@ h1, h3 { overflow-wrap: anywhere }
 .brand svg { color: var(--primary-text) }
 .account { display: flex; align-items: center; gap: 0.5rem; color: inherit; text-decoration: none }
 
+.eyebrow { font: 600 0.75rem var(--font-sans); letter-spacing: 0.08em; text-transform: uppercase; color: var(--muted-foreground) }
+
+/* A card that says one thing, in the middle of a screen. */
+.notice { align-items: center; justify-items: center; padding: 2.5rem 1.5rem; text-align: center }
+.notice > p { max-width: 34rem }
+
+.with-sidebar { display: grid; gap: 1.5rem; align-items: start; grid-template-columns: minmax(0, 1fr) }
+@media (min-width: 62rem) {
+  .with-sidebar { grid-template-columns: minmax(0, 1fr) var(--sidebar-width, 19rem) }
+}
+
 /* A passage or a copy of it, wherever it's read or written. */
 .manuscript { font-family: var(--font-serif); font-size: 1.25rem; line-height: 1.6; overflow-wrap: anywhere }
 textarea.manuscript { min-height: 10rem; padding: 0.75rem 1rem }

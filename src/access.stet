@@ -1,9 +1,50 @@
 // Who may see and do what. Queries and mutations get their rows from these functions, and don't
 // test the user themselves.
+import calls
 import server/backend { User }
-import ./state { Game, State }
+import server/private_rows
+import ./state { Game, Seat, State }
+
+// A user who is in a game. Only this module can make one, so an export can't skip the check.
+pub check Player {
+  pub readonly code: Text,
+  pub readonly id: Text,
+  pub readonly game: Game,
+  pub readonly seat: Seat,
+}
+
+pub fn Player.key(self) -> state.PlayerKey { (@code, @id) }
+
+pub fn Player.is_host(self) -> Bool { @id == @game.host_id }
+
+// A stranger gets the same refusal whether or not the game exists.
+pub fn player(db: State, user: User, code: Str) -> Player {
+  (some(game), some(seat)) = (db.games.get(code), db.seats.get((code, user.id)))
+    else fail calls.not_found("You aren't in that game, or its host has deleted it.")
+  Player { code, id: user.id, game, seat }
+}
 
 // The games that the user is in, with their codes.
 pub fn games_of(db: State, user: User) -> List<(Text, Game)> {
-  db.games.all_with_key(it => it.host, user.id).to_list()
+  keys = db.seats.all_with_key(it => it.user, user.id).keys()
+  db.games.get_all(keys.map(key => key.0))
+}
+
+// Anyone who has a game's code may know that it exists, and ask to join it.
+pub fn game_with_code(db: State, code: Str) -> Game {
+  db.games.get(code) else fail calls.not_found("No game has that code. Check it with your host.")
+}
+
+// Everyone in the player's game, including its host, by user id.
+pub fn seats(db: State, asking: Player) -> List<(Text, Seat)> {
+  db.seats.all().under(asking.code).map(row => (row.key().1, row.value()))
+}
+
+// ## Private rows
+// main.stet lists these as the only functions that may look inside one.
+
+// The passage for a host, and their copy for anyone else who has handed one in.
+pub fn own_version(db: State, asking: Player) -> Text? {
+  stored = try db.versions.get(asking.key())
+  stored.read(private_rows.read_as(asking.code))
 }

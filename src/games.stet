@@ -5,7 +5,7 @@ import server/private_rows { Private }
 import ../share/codes
 import ./access
 import ./account
-import ./state { Game, LookSeconds, Passage, Phase, State, Title }
+import ./state { Game, LookSeconds, Passage, Phase, Seat, State, Title }
 
 pub data ListedGame { key code: Text, title: Text, host: Text, started: Moment, phase: Phase }
 
@@ -42,6 +42,7 @@ NewGame is backend.Change {
     }
 
     db.games.insert(code, Game { title, host_id: user.id, look_seconds, started: tx.now })
+    db.seats.insert((code, user.id), Seat { joined: tx.now })
     db.versions.insert((code, user.id), Private<Text>(code, passage))
     code
   }

@@ -1,9 +1,23 @@
 import test_tabs { css }
-import server/scenarios { anonymous, kill, start, wait }
+import server/scenarios { TestClient, anonymous, kill, start, wait }
 import ./account { joined }
 import ./main { play }
+import ./invitations
 
 pub const original = "The grey goose ate half a map of Flanders."
+
+// Hal starts a game, in which a look lasts 30 seconds. This returns him and its code.
+pub fn hosted() -> (TestClient, Text) {
+  hal = joined("hal")
+  (hal, hal.send(Server.games.host("Friday", original, 30)))
+}
+
+// Makes someone an account, and has them join a game.
+pub fn seated(name: Str, code: Str) -> TestClient {
+  player = joined(name)
+  _ = player.send(Server.invitations.accept(code))
+  player
+}
 
 test "a game is started once, even if it's sent again after the server is killed" with scenarios {
   play(() => {

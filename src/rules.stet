@@ -16,9 +16,16 @@ pub fn game_only_moves_on(before: State, after: State) -> Bool {
   })
 }
 
+pub fn only_own_seat(before: State, after: State, user_id: Str) -> Bool {
+  after.seats.all_changes(before.seats, ((code, id), _, new_seat) => {
+    game = after.games.get(code) else return new_seat is none
+    new_seat is not none and id == user_id and game.phase is not :revealed
+  })
+}
+
 pub fn versions_are_final(before: State, after: State, user_id: Str) -> Bool {
-  after.versions.all_changes(before.versions, ((code, author_id), old_version, _) => {
-    game = after.games.get(code) else return true
+  after.versions.all_changes(before.versions, ((code, author_id), old_version, new_version) => {
+    game = after.games.get(code) else return new_version is none
     old_version is none and author_id == user_id and game.phase is :copying
   })
 }

@@ -31,20 +31,24 @@ pub data Game {
   phase: Phase = :copying,
 }
 
-pub data GameIndexes { host: store.Index<Text> }
-
-pub GameIndexes is store.Indexes<Text, Game> {
-  fn add_keys(edit self, _code: Text, game: Game) { @host.add(game.host_id) }
-}
-
 // A game's code and a user's id.
 pub type PlayerKey = (Text, Text)
+
+// Someone's place in a game. The host has one too.
+pub data Seat { joined: Moment }
+
+pub data SeatIndexes { user: store.Index<Text> }
+
+pub SeatIndexes is store.Indexes<PlayerKey, Seat> {
+  fn add_keys(edit self, key: PlayerKey, _seat: Seat) { @user.add(key.1) }
+}
 
 // The owner of a private row is its game's code. Only access.stet can look inside one.
 pub type State {
   // By user id. Show these to others, and not email addresses.
   pub names: store.Table<Text, UserName> = store.Table(),
-  pub games: store.Table<Text, Game, store.InMemory, GameIndexes> = store.Table(),  // by code
+  pub games: store.Table<Text, Game> = store.Table(),  // by code
+  pub seats: store.Table<PlayerKey, Seat, store.InMemory, SeatIndexes> = store.Table(),
 
   // What each person wrote. The host's version is the original, and the rest are the copies.
   pub versions: store.Table<PlayerKey, Private<Text>> = store.Table(),
@@ -73,7 +77,7 @@ pub State is saved_state.Stored {
   // This runs after every change, whichever mutation, job or sign-up made it. If a rule is broken,
   // nothing is saved.
   fn rules(before: State, after: State, edit tx: saved_state.Tx) {
-    State { names, games: _, versions: _ } = after
+    State { names, games: _, seats: _, versions: _ } = after
 
     only_own_name = names.all_changes(before.names, (member_id, _, _) => member_id == tx.user_id)
     tx.guard_rule(
@@ -93,6 +97,12 @@ pub State is saved_state.Stored {
       rules.game_only_moves_on(before, after),
     )
     proved require kept_phases
+
+    kept_seats = tx.keeps_rule(
+      "only you can take or change your seat, and only before the reveal",
+      rules.only_own_seat(before, after, tx.user_id),
+    )
+    proved require kept_seats
 
     kept_versions = tx.keeps_rule(
       "you write only your own version, once, while the copying lasts",

@@ -55,6 +55,14 @@ test "a game never goes back or skips a phase, and nothing else about it changes
   expect not is_allowed("hal", phase: :guessing, current => current.games.put("G", renamed))
 }
 
+test "only you can take or change your seat, and only before the reveal" {
+  seat = Seat { joined: Moment.epoch() }
+  expect is_allowed("di", current => current.seats.put(("G", "di"), seat))
+  expect not is_allowed("hal", current => current.seats.put(("G", "di"), seat))
+  expect not is_allowed("di", current => current.seats.put(("H", "di"), seat))
+  expect not is_allowed("di", phase: :revealed, current => current.seats.put(("G", "di"), seat))
+}
+
 test "you write only your own version, once, while the copying lasts" {
   expect is_allowed("ann", current => write(edit current, "ann"))
   expect not is_allowed("hal", current => write(edit current, "ann"))

@@ -1,6 +1,7 @@
 // What the screens share.
 import avatar { Avatar }
 import icons { Icon }
+import widgets/toasts
 import ../../src/account
 import ./sign_in { SignInAgain }
 
@@ -33,6 +34,7 @@ pub view Shell(children: view()) in Layout {
     </header>
     children()
   </div>
+  <toasts.ToastList/>
 }
 
 // These two are for a screen that's just a form, without an account and with one.

@@ -1,0 +1,6 @@
+.invite { text-align: center }
+.code { font: 600 1.9rem var(--font-mono, monospace); letter-spacing: 0.06em; color: var(--primary-text) }
+
+.people { display: grid; gap: 0.6rem; padding: 0; list-style: none }
+.people li { display: flex; align-items: center; gap: 0.6rem; margin: 0 }
+.name { flex: 1; min-width: 0; overflow-wrap: anywhere }

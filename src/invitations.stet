@@ -1,0 +1,37 @@
+// Joining a game by its code.
+import calls
+import server/backend { Tx, User }
+import ../share/codes
+import ../share/limits
+import ./access
+import ./account
+import ./state { Seat, State }
+
+pub data Invitation { code: Text, title: Text, host: Text, has_joined: Bool }
+
+export query open(user: User, db: State, typed_code: Text) -> Invitation {
+  code = codes.tidy(typed_code)
+  game = access.game_with_code(db, code)
+  Invitation {
+    code,
+    title: game.title,
+    host: account.name_of(db, game.host_id),
+    has_joined: db.seats.has((code, user.id)),
+  }
+}
+
+// Returns the code as it's written in the game's address. Joining twice does no harm.
+export mutation accept(user: User, edit db: State, edit tx: Tx, typed_code: Text) -> Text {
+  code = codes.tidy(typed_code)
+  game = access.game_with_code(db, code)
+  if db.seats.has((code, user.id)) { return code }
+  if game.phase is :revealed { fail calls.invalid("That game is over.") }
+
+  // The host has a seat too.
+  if db.seats.count_under(code) > limits.max_players {
+    fail calls.invalid("That game is full. It has room for {limits.max_players} players.")
+  }
+
+  db.seats.insert((code, user.id), Seat { joined: tx.now })
+  code
+}

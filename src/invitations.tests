@@ -1,0 +1,71 @@
+import tasks
+import test_tabs { css }
+import server/scenarios { becomes_true, wait }
+import ./account { joined }
+import ./games { hosted, original, seated }
+import ./main { play }
+import ./overview
+
+test "a player types the code carelessly, and the host sees them arrive" with scenarios, test_tabs {
+  play(() => {
+    (hal, code) = hosted()
+    (hosts_tab, tab) = (hal.open_tab("/games/{code}"), joined("ann").open_tab("/"))
+    shown = hosts_tab.texts(css(".code"))[0]
+    expect shown == "{code[..4]}-{code[4..]}"
+
+    tab.type("Game code", " {shown.lower_ascii()} ")
+    tab.click("Join")
+    expect tab.address() == "/games/{code}"
+    expect becomes_true(5s, () => hosts_tab.texts(css(".people .name")) == ["hal (you)", "ann"])
+    expect hosts_tab.is_visible(original) and not tab.received_text().contains("goose")
+  })
+}
+
+test "a player joins by the host's link" with scenarios, test_tabs {
+  play(() => {
+    (hal, code) = hosted()
+    hosts_tab = hal.open_tab("/games/{code}")
+    hosts_tab.click("Copy a link")
+    expect hosts_tab.copied() is some(link)
+      and link.starts_with("http")
+      and link.ends_with("/join/{code}")
+
+    tab = joined("ann").open_tab("/join/{code}")
+    expect tab.is_visible("hal invites you to") and tab.is_visible("Friday")
+    tab.click("Join the game")
+    expect tab.address() == "/games/{code}"
+    tab.visit("/")
+    expect tab.texts(css(".game-card h3")) == ["Friday"]
+  })
+}
+
+test "a wrong code is explained, and a stranger sees nothing of a game" with scenarios, test_tabs {
+  play(() => {
+    ((_, code), tab) = (hosted(), joined("mal").open_tab("/"))
+    tab.type("Game code", "AAAA-AAAA")
+    tab.click("Join")
+    expect tab.is_visible("No game has that code. Check it with your host.")
+    tab.visit("/games/{code}")
+    expect tab.is_visible("You aren't in that game, or its host has deleted it.")
+  })
+}
+
+test "of three who race for the last seat, one gets it" with scenarios {
+  set_time_limit(2m)
+  play(() => {
+    (hal, code) = hosted()
+    for number in 1..=25 {
+      _ = seated("player{number}", code)
+      wait(10m)  // The server limits how fast accounts are made.
+    }
+
+    late = ["ann", "bo", "cy"].map(name => joined(name))
+    replies = tasks.map_index(late.size, i => late[i].post_call(Server.invitations.accept(code)))
+    expect replies.count(reply => reply.status() == 200) == 1
+    expect replies.count(reply => reply.contains("That game is full.")) == 2
+
+    // Someone who is already in can still follow the link.
+    expect hal.send(Server.invitations.accept(code)) == code
+    expect hal.send(Server.overview.of(code)).people.size == 27
+  })
+}
