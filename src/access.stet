@@ -48,3 +48,14 @@ pub fn own_version(db: State, asking: Player) -> Text? {
   stored = try db.versions.get(asking.key())
   stored.read(private_rows.read_as(asking.code))
 }
+
+// The text that a player has been given to copy. This doesn't say whose it is.
+pub fn exemplar(db: State, asking: Player, now: Moment) -> Text? {
+  claim if result is not none { asking.seat.turn is :reading(until) and now < until }
+
+  if asking.seat.turn.look_left(now) is none { return none }
+  reader = private_rows.read_as(asking.code)
+  stored_parent = try db.parents.get(asking.key())
+  stored_text = try db.versions.get((asking.code, try stored_parent.read(reader)))
+  stored_text.read(reader)
+}

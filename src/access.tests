@@ -1,9 +1,12 @@
 import server/access_test { Customer }
-import server/scenarios { anonymous }
+import server/scenarios { TestClient, anonymous }
 import server/two_worlds
 import ./account { joined, signed_in }
+import ./copying { take_turn }
 import ./main { play }
 import ./people { invited }
+import ./games
+import ./invitations
 
 // This fails if a user can see or change what's another's, or use what's only for staff. It finds
 // each export by itself, and the list says what is meant to be shared.
@@ -44,11 +47,19 @@ fn set_up_users(name: Str) -> Customer {
   expect signed_out.post("/_calls/sign_out", "").status() == 204
   ((clerk, _), (leaver, leaver_id)) =
     (invited("clerk-{name}", :staff), invited("left-{name}", :staff))
+  copyist = joined("copyist-{name}")
+  set_up_games(name, user, copyist, leaver)
   Customer {
-    people: [user],
+    people: [user, copyist],
     staff: [copy admin, copy clerk],  // They may see every user's data.
     staff_only: ["/_calls/people/*"],
     refused: [(signed_out, "/_calls/account/my_name"), (clerk, only_for_admins)],
     leavers: [(leaver, admin.new_call(Server.people.set_disabled(leaver_id, true)))],
   }
+}
+
+fn set_up_games(name: Str, host: TestClient, copyist: TestClient, leaver: TestClient) {
+  code = host.send(Server.games.host("Game of {name}", "The passage that {name} chose", 30))
+  for player in [copy copyist, leaver] { _ = player.send(Server.invitations.accept(code)) }
+  _ = take_turn(copyist, code, "The copy that {name} made")
 }

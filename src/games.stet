@@ -42,7 +42,7 @@ NewGame is backend.Change {
     }
 
     db.games.insert(code, Game { title, host_id: user.id, look_seconds, started: tx.now })
-    db.seats.insert((code, user.id), Seat { joined: tx.now })
+    db.seats.insert((code, user.id), Seat { joined: tx.now, turn: :handed_in(tx.now) })
     db.versions.insert((code, user.id), Private<Text>(code, passage))
     code
   }

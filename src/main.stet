@@ -18,7 +18,11 @@ import ./routes
 import ./state { database }
 
 // Only these functions can look inside a private row, whatever is added to the server later.
-claim never uses private_rows.read_as except [access.own_version]
+claim never uses private_rows.read_as except [
+  access.own_version,
+  access.exemplar,
+  state.State.rules,
+]
 
 fn main() {
   system.private_file_modes()  // so that this machine's other users can't read what it saves

@@ -1,29 +1,54 @@
 // All that one person is shown of a game. It's a single query, so that a screen never mixes two
 // phases.
-import server/backend { User }
+import time
+import server/backend { Now, User }
 import ./access
 import ./access { Player }
 import ./account
 import ./state { State }
+import ./turns
 
 pub data Overview {
   code: Text,
   title: Text,
   is_host: Bool,
   people: List<Person>,
-  own_version: Text?,
+  look_seconds: Int,
+  desk: Desk,
 }
+
+// Where someone has got to in the copying.
+pub type Desk =
+  | waiting(for_desk: time.Milliseconds?)
+  | reading(exemplar: Text, left: time.Milliseconds)
+  | writing
+  | handed_in(text: Text)
 
 pub data Person { name: Text, is_host: Bool, is_you: Bool }
 
-export query of(user: User, db: State, code: Text) -> Overview {
+export query of(user: User, db: State, now: Now, code: Text) -> Overview {
   player = access.player(db, user, code)
   Overview {
     code,
     title: player.game.title,
     is_host: player.is_host(),
     people: people(db, player),
-    own_version: access.own_version(db, player),
+    look_seconds: player.game.look_seconds,
+    desk: desk(db, player, now),
+  }
+}
+
+fn desk(db: State, asking: Player, now: Moment) -> Desk {
+  if access.own_version(db, asking) is some(text) { return :handed_in(text) }
+  if asking.seat.turn is :not_started {
+    return :waiting(
+      turns.wait_for_desk(access.seats(db, asking).map(((_, seat)) => seat.turn), now)
+    )
+  }
+
+  match (access.exemplar(db, asking, now), asking.seat.turn.look_left(now)) {
+    (some(exemplar), some(left)) => :reading(exemplar, left)
+    else => :writing
   }
 }
 

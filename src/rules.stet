@@ -1,5 +1,6 @@
 // The rules that every change has to follow. Each compares the State before a change with the State
 // after it, and `State.rules` gives each its name.
+import server/private_rows
 import ./state { Game, State }
 
 pub fn only_host_changes_game(before: State, after: State, user_id: Str) -> Bool {
@@ -28,4 +29,36 @@ pub fn versions_are_final(before: State, after: State, user_id: Str) -> Bool {
     game = after.games.get(code) else return new_version is none
     old_version is none and author_id == user_id and game.phase is :copying
   })
+}
+
+// An exemplar is only shown while a turn is at `reading`, and no turn gets there twice.
+pub fn one_look_each(before: State, after: State, now: Moment) -> Bool {
+  after.seats.all_changes(before.seats, ((code, _), old_seat, new_seat) => {
+    (some(game), some(seat)) = (after.games.get(code), new_seat) else return true
+    previous = old_seat?.turn else :not_started
+    if seat.turn == previous { return true }
+    game.phase is :copying and match seat.turn {
+      :not_started => false
+      :reading(until) =>
+        previous is :not_started and until == now + Duration.from_seconds(game.look_seconds)
+      :writing(_) | :handed_in(_) => true
+    }
+  })
+}
+
+// A parent was written before its copy was, so the true tree has no loop.
+pub fn one_parent_each(before: State, after: State) -> Bool {
+  each_copy_has_one = after.versions.all_changes(before.versions, ((code, id), _, _) => {
+    game = after.games.get(code) else return true
+    id == game.host_id or after.parents.has((code, id))
+  })
+
+  each_is_earlier = after.parents.all_changes(before.parents, ((code, id), old_row, new_row) => {
+    if not after.games.has(code) { return new_row is none }
+    (none, some(stored)) = (old_row, new_row) else return false
+    parent_id = stored.read(private_rows.read_as(code)) else return false
+    before.versions.has((code, parent_id)) and not before.versions.has((code, id))
+  })
+
+  each_copy_has_one and each_is_earlier
 }

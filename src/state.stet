@@ -7,6 +7,7 @@ import server/store
 import ../share/limits
 import ./roles { Role }
 import ./rules
+import ./turns { Turn }
 
 // A form shows the message that follows each `where`.
 pub type UserName = Text
@@ -18,6 +19,9 @@ pub type Title = Text
 pub type Passage = Text
   where limits.has_words(it, limits.min_passage_words, limits.max_passage_words),
     "Enter a passage of 5 to 80 words."
+
+pub type CopyText = Text
+  where limits.has_words(it, 1, limits.max_copy_words), "Write from 1 to 120 words."
 
 pub type LookSeconds = Int where 10 <= it <= 120, "Allow from 10 to 120 seconds."
 
@@ -35,7 +39,7 @@ pub data Game {
 pub type PlayerKey = (Text, Text)
 
 // Someone's place in a game. The host has one too.
-pub data Seat { joined: Moment }
+pub data Seat { joined: Moment, turn: Turn = :not_started }
 
 pub data SeatIndexes { user: store.Index<Text> }
 
@@ -52,6 +56,9 @@ pub type State {
 
   // What each person wrote. The host's version is the original, and the rest are the copies.
   pub versions: store.Table<PlayerKey, Private<Text>> = store.Table(),
+
+  // The id of the person whose version each player was shown.
+  pub parents: store.Table<PlayerKey, Private<Text>> = store.Table(),
 }
 
 pub State is store.Tables
@@ -77,7 +84,7 @@ pub State is saved_state.Stored {
   // This runs after every change, whichever mutation, job or sign-up made it. If a rule is broken,
   // nothing is saved.
   fn rules(before: State, after: State, edit tx: saved_state.Tx) {
-    State { names, games: _, seats: _, versions: _ } = after
+    State { names, games: _, seats: _, versions: _, parents: _ } = after
 
     only_own_name = names.all_changes(before.names, (member_id, _, _) => member_id == tx.user_id)
     tx.guard_rule(
@@ -109,5 +116,17 @@ pub State is saved_state.Stored {
       rules.versions_are_final(before, after, tx.user_id),
     )
     proved require kept_versions
+
+    kept_looks = tx.keeps_rule(
+      "a player gets one look, of the length that the host chose",
+      rules.one_look_each(before, after, tx.now),
+    )
+    proved require kept_looks
+
+    kept_parents = tx.keeps_rule(
+      "each copy has exactly one parent, which is an earlier version and never changes",
+      rules.one_parent_each(before, after),
+    )
+    proved require kept_parents
   }
 }

@@ -9,11 +9,22 @@ fn write(edit current: State, author_id: Str, text: Text = "Some words") {
   current.versions.put(("G", author_id), Private("G", text))
 }
 
-// Hal hosts the game G.
+fn set_turn(edit current: State, id: Str, turn: Turn) {
+  current.seats.put(("G", id), Seat { joined: Moment.epoch(), turn })
+}
+
+fn set_parent(edit current: State, id: Str, parent_id: Text) {
+  current.parents.put(("G", id), Private("G", parent_id))
+}
+
+// Hal hosts the game G. Ann has had her look at the original, and Bo hasn't started.
 fn sample_state(phase: Phase) -> State {
   var sample = State {}
   sample.games.insert("G", game_of("hal", phase))
   write(edit sample, "hal")
+  set_turn(edit sample, "ann", :writing(Moment.epoch()))
+  set_parent(edit sample, "ann", "hal")
+  set_turn(edit sample, "bo", :not_started)
   sample
 }
 
@@ -69,4 +80,25 @@ test "you write only your own version, once, while the copying lasts" {
   expect not is_allowed("ann", phase: :guessing, current => write(edit current, "ann"))
   expect not is_allowed("hal", current => write(edit current, "hal", "Other words"))
   expect not is_allowed("hal", current => current.versions.remove(("G", "hal")))
+}
+
+test "a player gets one look, of the length that the host chose" {
+  look = Turn.reading(Moment.epoch() + 30s)
+  expect is_allowed("bo", current => set_turn(edit current, "bo", look))
+  expect not is_allowed("bo", phase: :guessing, current => set_turn(edit current, "bo", look))
+  expect not is_allowed(
+    "bo",
+    current => set_turn(edit current, "bo", :reading(Moment.epoch() + 31s)),
+  )
+  expect not is_allowed("ann", current => set_turn(edit current, "ann", each(look, :not_started)))
+  expect not is_allowed("ann", current => current.seats.remove(("G", "ann")))
+}
+
+test "each copy has exactly one parent, which is an earlier version and never changes" {
+  expect is_allowed("bo", current => set_parent(edit current, "bo", "hal"))
+  expect not is_allowed("bo", current => write(edit current, "bo"))
+  expect not is_allowed("bo", current => set_parent(edit current, "bo", each("ann", "bo")))
+  expect not is_allowed("hal", current => set_parent(edit current, "hal", "hal"))
+  expect not is_allowed("ann", current => set_parent(edit current, "ann", "bo"))
+  expect not is_allowed("ann", current => current.parents.remove(("G", "ann")))
 }

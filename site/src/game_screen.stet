@@ -13,7 +13,7 @@ view GameScreen(code: Text) at "/games/{code}" in Shell {
     <header><h1>{@game.title}</h1></header>
     <div class="with-sidebar">
       <div class="stack">
-        if @game.own_version is some(text) { <p class="card manuscript">{text}</p> }
+        if @game.desk is :handed_in(text) { <p class="card manuscript">{text}</p> }
       </div>
       <aside class="stack">
         <InviteCard code={code}/>

@@ -1,0 +1,100 @@
+import tasks
+import server/scenarios { TestClient, kill, start, wait }
+import ./games { hosted, original, seated }
+import ./main { play }
+import ./overview { Desk }
+
+fn desk_of(player: TestClient, code: Str) -> Desk { player.send(Server.overview.of(code)).desk }
+
+// Has a player take their whole turn, and returns the exemplar that they were shown.
+pub fn take_turn(player: TestClient, code: Str, text: CopyText) -> Text {
+  player.send(Server.copying.look(code))
+  :reading(exemplar, _) = desk_of(player, code) else panic("the look has just begun")
+  player.send(Server.copying.put_away(code))
+  player.send(Server.copying.hand_in(code, text))
+  exemplar
+}
+
+test "each player is shown the original or an earlier copy, and some get each" with scenarios {
+  play(() => {
+    (_, code) = hosted()
+    var versions: List<Text> = [original], shown = List<Text>()
+    for name in ["ann", "bo", "cy", "di", "ed", "flo"] {
+      exemplar = take_turn(seated(name, code), code, "The goose of {name}")
+      expect versions.has(exemplar)
+      versions.push("The goose of {name}")
+      shown.push(exemplar)
+    }
+
+    expect shown[0] == original and shown.any(exemplar => exemplar != original)
+  })
+}
+
+test "a look ends on time and never comes back, even after a restart" with scenarios {
+  play(() => {
+    (_, code) = hosted()
+    ann = seated("ann", code)
+    ann.send(Server.copying.look(code))
+    wait(29s)
+    expect desk_of(ann, code) is :reading(text, left) and text == original and left <= 1s
+    wait(1s)
+    expect desk_of(ann, code) is :writing
+    kill()
+    start([])
+    expect ann.send(Server.copying.look(code)) fails e and e.message == "You've had your one look."
+    expect desk_of(ann, code) is :writing
+    ann.send(Server.copying.hand_in(code, "A goose"))
+    expect desk_of(ann, code) == :handed_in("A goose")
+  })
+}
+
+test "a copy comes after the look, and only once" with scenarios {
+  play(() => {
+    (hal, code) = hosted()
+    (ann, hand_in) = (seated("ann", code), Server.copying.hand_in(code, "A goose"))
+    expect ann.send(hand_in) fails e and e.message == "Take your look before you write."
+    ann.send(Server.copying.look(code))
+    expect ann.send(hand_in) fails e and e.message == "Put the text away before you write."
+    ann.send(Server.copying.put_away(code))
+    expect desk_of(ann, code) is :writing
+    ann.send(hand_in)
+    expect ann.send(hand_in) fails e and e.message == "You've already handed in your copy."
+    expect hal.send(each(hand_in, Server.copying.look(code))) fails e and e.kind is :forbidden
+  })
+}
+
+test "of four who reach for two desks at once, two get one" with scenarios {
+  play(() => {
+    (_, code) = hosted()
+    _ = take_turn(seated("ann", code), code, "A goose")
+    players = ["bo", "cy", "di", "ed"].map(name => seated(name, code))
+    replies = tasks.map_index(players.size, i => players[i].post_call(Server.copying.look(code)))
+    expect replies.count(reply => reply.status() == 200) == 2
+    expect replies.count(reply => reply.contains("Every desk is taken")) == 2
+  })
+}
+
+test "someone who wanders off loses their desk, but can still hand in" with scenarios {
+  play(() => {
+    (_, code) = hosted()
+    (ann, bo) = (seated("ann", code), seated("bo", code))
+    ann.send(Server.copying.look(code))
+    expect desk_of(bo, code) is :waiting(some(_))
+    wait(150s)
+    expect take_turn(bo, code, "A gander") == original
+    ann.send(Server.copying.hand_in(code, "A goose"))
+  })
+}
+
+test "a copy is saved once, even if the server crashes or its disk fails" with scenarios {
+  play(() => {
+    (_, code) = hosted()
+    ann = seated("ann", code)
+    ann.send(Server.copying.look(code))
+    ann.send(Server.copying.put_away(code))
+    same_call = ann.with_header("idempotency-key", "my-copy")
+    _ = simulate(() => same_call.post_call(Server.copying.hand_in(code, "A goose")))
+    same_call.send(Server.copying.hand_in(code, "A goose"))
+    expect desk_of(ann, code) == :handed_in("A goose")
+  })
+}
