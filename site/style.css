@@ -14,16 +14,19 @@
 h1 { font-size: 2.1rem; letter-spacing: 0 }
 h2 { font-size: 1.4rem; letter-spacing: 0 }
 h3 { font-size: 1.2rem; letter-spacing: 0 }
-h1, h3 { overflow-wrap: anywhere }
+h1, h2, h3 { font-family: var(--font-serif); overflow-wrap: anywhere }
+main.narrow { max-width: 42rem }
+form.card { max-width: none }
 
 .brand { font-family: var(--font-serif); font-size: 1.15rem }
-.brand svg { color: var(--primary-text) }
 .account { display: flex; align-items: center; gap: 0.5rem; color: inherit; text-decoration: none }
 
 .eyebrow { font: 600 0.75rem var(--font-sans); letter-spacing: 0.08em; text-transform: uppercase; color: var(--muted-foreground) }
 
 /* A card that says one thing, in the middle of a screen. */
 .notice { align-items: center; justify-items: center; padding: 2.5rem 1.5rem; text-align: center }
+.notice .emblem { width: 2.5rem; height: 2.5rem; stroke-width: 1.5; color: var(--primary-text) }
+.notice > :is(button, .button) { align-self: center; justify-self: center }
 .notice > p { max-width: 34rem }
 
 .with-sidebar { display: grid; gap: 1.5rem; align-items: start; grid-template-columns: minmax(0, 1fr) }

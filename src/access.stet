@@ -40,6 +40,12 @@ pub fn seats(db: State, asking: Player) -> List<(Text, Seat)> {
   db.seats.all().under(asking.code).map(row => (row.key().1, row.value()))
 }
 
+// Only the host follows the players' turns. A player who knew that they were first would know that
+// their parent was the original.
+pub fn may_see_turn(asking: Player, other_id: Str) -> Bool {
+  asking.is_host() and other_id != asking.id
+}
+
 // ## Private rows
 // main.stet lists these as the only functions that may look inside one.
 

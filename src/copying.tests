@@ -1,5 +1,6 @@
 import tasks
-import server/scenarios { TestClient, kill, start, wait }
+import test_tabs { css }
+import server/scenarios { TestClient, becomes_true, kill, start, wait }
 import ./games { hosted, original, seated }
 import ./main { play }
 import ./overview { Desk }
@@ -96,5 +97,103 @@ test "a copy is saved once, even if the server crashes or its disk fails" with s
     _ = simulate(() => same_call.post_call(Server.copying.hand_in(code, "A goose")))
     same_call.send(Server.copying.hand_in(code, "A goose"))
     expect desk_of(ann, code) == :handed_in("A goose")
+  })
+}
+
+// ## Through the page
+
+test "a player reads, puts the text away and writes, and the host follows"
+    with scenarios, test_tabs {
+  play(() => {
+    (hal, code) = hosted()
+    (tab, next) =
+      (seated("ann", code).open_tab("/games/{code}"), seated("bo", code).open_tab("/games/{code}"))
+    hosts_tab = hal.open_tab("/games/{code}")
+    tab.click("Show me the text")
+    expect tab.is_visible(original)
+    expect becomes_true(5s, () => next.is_disabled("Show me the text"))
+    expect becomes_true(
+      5s,
+      () => hosts_tab.texts(css(".people .badge")) == ["Host", "At work", "Waiting"],
+    )
+
+    tab.click("I have it. Put it away")
+    expect not tab.screen().contains("goose")
+    tab.type("Your copy", "?!")
+    tab.click("Hand in my copy")
+    expect tab.is_visible("Write from 1 to 120 words.")
+    tab.type("Your copy", "The goose ate a map.")
+    tab.click("Hand in my copy")
+    expect tab.is_visible("Your copy is in") and tab.is_visible("The goose ate a map.")
+
+    expect becomes_true(5s, () => hosts_tab.is_visible("Copies handed in: 1 of 2"))
+    expect becomes_true(5s, () => next.is_enabled("Show me the text"))
+    expect next.texts(css(".people .badge")) == ["Host"]
+    expect not hosts_tab.received_text().contains("ate a map")
+  })
+}
+
+test "a reload doesn't restart the clock, and nor does going offline" with scenarios, test_tabs {
+  play(() => {
+    (_, code) = hosted()
+    tab = seated("ann", code).open_tab("/games/{code}")
+    tab.click("Show me the text")
+    wait(20s)
+    tab.reload()
+    expect tab.is_visible(original) and tab.texts(css(".clock")) == ["10 s"]
+    tab.set_network(each(:ok, :offline))
+    wait(11s)
+    expect not tab.screen().contains("goose") and tab.is_visible("Your copy")
+  })
+}
+
+test "Back doesn't bring the text back once the time is up" with scenarios, test_tabs {
+  play(() => {
+    (_, code) = hosted()
+    tab = seated("ann", code).open_tab("/games/{code}")
+    tab.click("Show me the text")
+    tab.click("The Copyists' Family Tree")
+    wait(31s)
+    tab.set_network(each(:ok, :offline))
+    tab.back()
+    expect not tab.screen().contains("goose")
+  })
+}
+
+test "nor does Back on a slow connection, once the text is put away" with scenarios, test_tabs {
+  play(() => {
+    (_, code) = hosted()
+    tab = seated("ann", code).open_tab("/games/{code}")
+    tab.click("Show me the text")
+    tab.set_network(:late_request(20s))
+    tab.click("I have it. Put it away")
+    tab.click("The Copyists' Family Tree")
+    tab.back()
+    expect not tab.screen().contains("goose")
+    wait(21s)
+    expect tab.is_visible("Your copy")
+  })
+}
+
+test "a lost reply costs nobody their look" with scenarios, test_tabs {
+  play(() => {
+    (_, code) = hosted()
+    tab = seated("ann", code).open_tab("/games/{code}")
+    tab.set_network(each(:lost_request(1), :lost_reply(1)))
+    tab.click("Show me the text")
+    expect becomes_true(5s, () => tab.is_visible(original))
+  })
+}
+
+test "the button opens by itself when an idle player's desk is freed" with scenarios, test_tabs {
+  play(() => {
+    (_, code) = hosted()
+    seated("ann", code).send(Server.copying.look(code))
+    tab = seated("bo", code).open_tab("/games/{code}")
+    wait(140s)
+    expect tab.is_disabled("Show me the text")
+    wait(11s)
+    tab.click("Show me the text")
+    expect tab.is_visible(original)
   })
 }

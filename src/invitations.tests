@@ -17,6 +17,7 @@ test "a player types the code carelessly, and the host sees them arrive" with sc
     tab.click("Join")
     expect tab.address() == "/games/{code}"
     expect becomes_true(5s, () => hosts_tab.texts(css(".people .name")) == ["hal (you)", "ann"])
+    hosts_tab.click("Your passage, which the copyists mustn't see")
     expect hosts_tab.is_visible(original) and not tab.received_text().contains("goose")
   })
 }

@@ -7,6 +7,7 @@ import ./access { Player }
 import ./account
 import ./state { State }
 import ./turns
+import ./turns { Turn }
 
 pub data Overview {
   code: Text,
@@ -24,7 +25,9 @@ pub type Desk =
   | writing
   | handed_in(text: Text)
 
-pub data Person { name: Text, is_host: Bool, is_you: Bool }
+pub type Progress = waiting | working | done
+
+pub data Person { name: Text, is_host: Bool, is_you: Bool, progress: Progress? }
 
 export query of(user: User, db: State, now: Now, code: Text) -> Overview {
   player = access.player(db, user, code)
@@ -55,9 +58,16 @@ fn desk(db: State, asking: Player, now: Moment) -> Desk {
 // They're listed in the order that they joined.
 fn people(db: State, asking: Player) -> List<Person> {
   seats = access.seats(db, asking).sorted_by(((_, seat)) => seat.joined)
-  seats.map(((id, _)) => Person {
+  seats.map(((id, seat)) => Person {
     name: account.name_of(db, id),
     is_host: id == asking.game.host_id,
     is_you: id == asking.id,
+    progress: if access.may_see_turn(asking, id) { progress_of(seat.turn) } else { none },
   })
+}
+
+table progress_of(turn: Turn) -> Progress {
+  :not_started               => :waiting
+  :reading(_) or :writing(_) => :working
+  :handed_in(_)              => :done
 }

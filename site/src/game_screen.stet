@@ -1,5 +1,7 @@
 // A game, as one of its people sees it.
 import ../../src/overview
+import ./desk { PlayerDesk }
+import ./host_desk { HostDesk }
 import ./layout { Shell }
 import ./people_panel { InviteCard, PeopleCard }
 
@@ -13,7 +15,11 @@ view GameScreen(code: Text) at "/games/{code}" in Shell {
     <header><h1>{@game.title}</h1></header>
     <div class="with-sidebar">
       <div class="stack">
-        if @game.desk is :handed_in(text) { <p class="card manuscript">{text}</p> }
+        if @game.is_host and @game.desk is :handed_in(passage) {
+          <HostDesk passage={passage} people={@game.people}/>
+        } else {
+          <PlayerDesk code={code} desk={@game.desk} look_seconds={@game.look_seconds}/>
+        }
       </div>
       <aside class="stack">
         <InviteCard code={code}/>

@@ -1,4 +1,5 @@
 .way-in { display: grid; gap: 0.75rem; align-content: start }
+.way-in > * { margin: 0 }
 .way-in h2 { display: flex; align-items: center; gap: 0.5rem }
 .way-in h2 :global(svg) { color: var(--primary-text) }
 

@@ -1,4 +1,5 @@
 .invite { text-align: center }
+.invite > button { align-self: center; justify-self: center }
 .code { font: 600 1.9rem var(--font-mono, monospace); letter-spacing: 0.06em; color: var(--primary-text) }
 
 .people { display: grid; gap: 0.6rem; padding: 0; list-style: none }

@@ -4,7 +4,7 @@ import browser
 import icons { Icon }
 import widgets/toasts
 import ../../share/codes
-import ../../src/overview { Person }
+import ../../src/overview { Person, Progress }
 
 pub view InviteCard(code: Str) {
   fn copy_link() {
@@ -34,8 +34,17 @@ pub view PeopleCard(people: [Person]) {
             if person.is_you { <span class="muted">" (you)"</span> }
           </span>
           if person.is_host { <span class="badge">"Host"</span> }
+          if person.progress is some(progress) { <ProgressBadge progress={progress}/> }
         </li>
       }
     </ul>
   </section>
+}
+
+view ProgressBadge(progress: Progress) {
+  match progress {
+    :waiting => <span class="badge">"Waiting"</span>
+    :working => <span class="badge warning">"At work"</span>
+    :done => <span class="badge success">"Done"</span>
+  }
 }

@@ -1,0 +1,124 @@
+// A player's turn at the desk: waiting, reading, writing, and then waiting again.
+import icons { Icon }
+import ../../share/limits
+import ../../share/words
+import ../../src/copying
+import ../../src/overview { Desk }
+import ./countdown { countdown }
+
+// When each look ends by this device's clock, by the game's code. Back draws a screen from the last
+// reply that it had, which would otherwise show the text again with the clock wound back.
+var look_ends = Map<Text, Moment>()
+
+fn time_left(code: Str, by_server: Duration) -> Duration {
+  ends = @look_ends.get(code) else return by_server
+  max(0s, min(by_server, ends - Clock.now()))
+}
+
+pub view PlayerDesk(code: Str, desk: Desk, look_seconds: Int) {
+  match desk {
+    :waiting(for_desk) => <Waiting
+      code={code}
+      for_desk={for_desk else 0s}
+      look_seconds={look_seconds}
+    />
+    :handed_in(text) => <HandedIn text={text}/>
+    :reading(_, _) | :writing => <AtWork code={code} desk={desk} look_seconds={look_seconds}/>
+  }
+}
+
+// The text goes as soon as the look is over, even if the server can't be reached.
+view AtWork(code: Str, desk: Desk, look_seconds: Int) {
+  var look = if desk is :reading(_, left) { time_left(code, left) } else { 0s }
+
+  task remember_end { @look_ends[code] = Clock.now() + @look }
+
+  action put_away() {
+    skip if running
+
+    @look = 0s
+    @look_ends[code] = Clock.now()
+    await Server.copying.put_away(code)
+  }
+
+  if desk is :reading(exemplar, _) and @look > 0s {
+    <Reading exemplar={exemplar} left={@look} look_seconds={look_seconds} on.finish={put_away()}/>
+  } else {
+    <Writing code={code}/>
+  }
+}
+
+view Waiting(code: Str, for_desk: Duration, look_seconds: Int) {
+  live wait = countdown(for_desk)
+
+  <section class="card stack notice">
+    <Icon name={icons.eye} class="emblem"/>
+    <h2>"You get one look"</h2>
+    <p>
+      "You'll see a short text for {look_seconds} seconds. It may be the original, or somebody's copy. Then it's gone for good, and you write it out from memory."
+    </p>
+    <p class="muted">"Take no notes. Honest mistakes are what make the game."</p>
+    <button class="primary" disabled={@wait.seconds > 0} on.click={await Server.copying.look(code)}>
+      "Show me the text"
+    </button>
+    if @wait.seconds > 0 {
+      <p class="alert">
+        "Every desk is taken. One will be free within {@wait.seconds.with_noun("second", "seconds")}."
+      </p>
+    }
+  </section>
+}
+
+view Reading(exemplar: Str, left: Duration, look_seconds: Int, on.finish) {
+  live clock = countdown(left, on.end: on.finish())
+
+  <section class="card stack desk">
+    <div class="row">
+      <h2>"Read it well"</h2>
+      <span class="clock end" class.danger={@clock.seconds <= 5} role="timer">
+        "{@clock.seconds} s"
+      </span>
+    </div>
+    <progress aria-label="Time left" max={look_seconds * 1_000} value={@clock.left.ms()}></progress>
+    <p class="manuscript exemplar" on.copy.prevent={}>{exemplar}</p>
+    <button class="primary" on.click={on.finish()}>"I have it. Put it away"</button>
+  </section>
+}
+
+view Writing(code: Str) {
+  var text = ""
+  live word_count = words.count_in(@text)
+
+  <form class="card desk" on.submit={await Server.copying.hand_in(code, form)}>
+    <h2>"Now write it from memory"</h2>
+    <div>
+      <textarea
+        class="manuscript"
+        name="text"
+        aria-label="Your copy"
+        value={edit @text}
+        spellcheck="false"
+        autocomplete="off"
+        required
+        autofocus
+      ></textarea>
+    </div>
+    <div class="row">
+      <small class="muted" class.danger={@word_count > limits.max_copy_words}>
+        "{@word_count.with_noun("word", "words")}. Capitals and punctuation don't count."
+      </small>
+      <button class="primary end">"Hand in my copy"</button>
+    </div>
+  </form>
+}
+
+view HandedIn(text: Str) {
+  <section class="card stack notice">
+    <Icon name={icons.feather} class="emblem"/>
+    <h2>"Your copy is in"</h2>
+    <blockquote class="manuscript">{text}</blockquote>
+    <p class="muted">
+      "Someone may be copying it right now. When the host ends the copying, all the versions will appear here."
+    </p>
+  </section>
+}
