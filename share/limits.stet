@@ -4,6 +4,9 @@ import ./words
 // Each copy is known by a letter.
 pub const max_players = 26
 
+// With one copy there would be only one tree.
+pub const min_copies = 2
+
 pub const min_passage_words = 5
 pub const max_passage_words = 80
 

@@ -2,8 +2,9 @@
 // test the user themselves.
 import calls
 import server/backend { User }
-import server/private_rows
-import ./state { Game, Seat, State }
+import server/private_rows { Private }
+import ../share/tree { Tree }
+import ./state { Answer, Game, Lineup, Seat, State }
 
 // A user who is in a game. Only this module can make one, so an export can't skip the check.
 pub check Player {
@@ -24,6 +25,12 @@ pub fn player(db: State, user: User, code: Str) -> Player {
   Player { code, id: user.id, game, seat }
 }
 
+pub fn host(db: State, user: User, code: Str) -> Player {
+  asking = player(db, user, code)
+  if not asking.is_host() { fail calls.forbidden("Only the host can do that.") }
+  asking
+}
+
 // The games that the user is in, with their codes.
 pub fn games_of(db: State, user: User) -> List<(Text, Game)> {
   keys = db.seats.all_with_key(it => it.user, user.id).keys()
@@ -39,6 +46,15 @@ pub fn game_with_code(db: State, code: Str) -> Game {
 pub fn seats(db: State, asking: Player) -> List<(Text, Seat)> {
   db.seats.all().under(asking.code).map(row => (row.key().1, row.value()))
 }
+
+// The ids of the players who have handed in a copy.
+pub fn copyists(db: State, asking: Player) -> List<Text> {
+  authors = db.versions.all().under(asking.code).map(row => row.key().1)
+  authors.filter(id => id != asking.game.host_id)
+}
+
+// Returns none until the copying has ended.
+pub fn lineup(db: State, asking: Player) -> Lineup? { db.lineups.get(asking.code) }
 
 // Only the host follows the players' turns. A player who knew that they were first would know that
 // their parent was the original.
@@ -64,4 +80,24 @@ pub fn exemplar(db: State, asking: Player, now: Moment) -> Text? {
   stored_parent = try db.parents.get(asking.key())
   stored_text = try db.versions.get((asking.code, try stored_parent.read(reader)))
   stored_text.read(reader)
+}
+
+// Lines up the original and then the copies of `copyist_ids`. The true tree is worked out here, so
+// that it's only ever handed on sealed.
+pub fn line_up(db: State, asking: Player, copyist_ids: [Text]) -> (Lineup, Private<Answer>) {
+  require asking.is_host() and asking.game.phase is :copying
+
+  reader = private_rows.read_as(asking.code)
+  author_ids = [asking.id] + copyist_ids
+  texts = author_ids.map(id => {
+    stored = db.versions.get((asking.code, id))
+    Text(stored?.read(reader) else panic("each author has a version"))
+  })
+
+  parents = author_ids.map(id => {
+    stored = try db.parents.get((asking.code, id))
+    author_ids.find(try stored.read(reader))
+  })
+
+  (Lineup { texts }, Private(asking.code, Answer { tree: Tree { parents }, author_ids }))
 }

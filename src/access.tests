@@ -7,6 +7,7 @@ import ./main { play }
 import ./people { invited }
 import ./games
 import ./invitations
+import ./lineup
 
 // This fails if a user can see or change what's another's, or use what's only for staff. It finds
 // each export by itself, and the list says what is meant to be shared.
@@ -48,7 +49,7 @@ fn set_up_users(name: Str) -> Customer {
   ((clerk, _), (leaver, leaver_id)) =
     (invited("clerk-{name}", :staff), invited("left-{name}", :staff))
   copyist = joined("copyist-{name}")
-  set_up_games(name, user, copyist, leaver)
+  play_a_game(name, user, [copyist, leaver])
   Customer {
     people: [user, copyist],
     staff: [copy admin, copy clerk],  // They may see every user's data.
@@ -58,8 +59,12 @@ fn set_up_users(name: Str) -> Customer {
   }
 }
 
-fn set_up_games(name: Str, host: TestClient, copyist: TestClient, leaver: TestClient) {
+fn play_a_game(name: Str, host: TestClient, players: [TestClient]) {
   code = host.send(Server.games.host("Game of {name}", "The passage that {name} chose", 30))
-  for player in [copy copyist, leaver] { _ = player.send(Server.invitations.accept(code)) }
-  _ = take_turn(copyist, code, "The copy that {name} made")
+  for player in players {
+    _ = player.send(Server.invitations.accept(code))
+    _ = take_turn(player, code, "A copy that {name} made")
+  }
+
+  host.send(Server.lineup.end_copying(code, 0))
 }

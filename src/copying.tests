@@ -5,7 +5,10 @@ import ./games { hosted, original, seated }
 import ./main { play }
 import ./overview { Desk }
 
-fn desk_of(player: TestClient, code: Str) -> Desk { player.send(Server.overview.of(code)).desk }
+fn desk_of(player: TestClient, code: Str) -> Desk {
+  :copying(desk) = player.send(Server.overview.of(code)).stage else panic("the copying has ended")
+  desk
+}
 
 // Has a player take their whole turn, and returns the exemplar that they were shown.
 pub fn take_turn(player: TestClient, code: Str, text: CopyText) -> Text {

@@ -21,6 +21,7 @@ import ./state { database }
 claim never uses private_rows.read_as except [
   access.own_version,
   access.exemplar,
+  access.line_up,
   state.State.rules,
 ]
 

@@ -15,8 +15,13 @@ pub data Overview {
   is_host: Bool,
   people: List<Person>,
   look_seconds: Int,
-  desk: Desk,
+  stage: Stage,
 }
+
+pub type Stage = copying(Desk) | guessing(Board)
+
+// `texts` has the original, and then the copies in the order of their letters.
+pub data Board { texts: List<Text> }
 
 // Where someone has got to in the copying.
 pub type Desk =
@@ -37,8 +42,13 @@ export query of(user: User, db: State, now: Now, code: Text) -> Overview {
     is_host: player.is_host(),
     people: people(db, player),
     look_seconds: player.game.look_seconds,
-    desk: desk(db, player, now),
+    stage: stage(db, player, now),
   }
+}
+
+fn stage(db: State, asking: Player, now: Moment) -> Stage {
+  lineup = access.lineup(db, asking) else return :copying(desk(db, asking, now))
+  :guessing(Board { texts: lineup.texts })
 }
 
 fn desk(db: State, asking: Player, now: Moment) -> Desk {

@@ -6,6 +6,7 @@ import ./account_mail
 import ./copying
 import ./games
 import ./invitations
+import ./lineup
 import ./overview
 import ./people
 import ./reset
@@ -23,6 +24,7 @@ pub fn add(edit router: backend.Router) {
   copying.add_routes(edit router)
   games.add_routes(edit router)
   invitations.add_routes(edit router)
+  lineup.add_routes(edit router)
   overview.add_routes(edit router)
   people.add_routes(edit router)
   reset.add_routes(edit router)

@@ -62,3 +62,17 @@ pub fn one_parent_each(before: State, after: State) -> Bool {
 
   each_copy_has_one and each_is_earlier
 }
+
+pub fn lineup_is_final(before: State, after: State) -> Bool {
+  after.lineups.all_changes(before.lineups, (code, _, _) => ends_or_is_gone(before, after, code))
+    and after.answers.all_changes(
+      before.answers,
+      (code, _, _) => ends_or_is_gone(before, after, code),
+    )
+}
+
+// Whether this change ends a game's copying, or leaves no such game.
+fn ends_or_is_gone(before: State, after: State, code: Str) -> Bool {
+  game = after.games.get(code) else return true
+  before.games.get(code)?.phase == :copying and game.phase is :guessing
+}

@@ -5,6 +5,7 @@ import server/private_rows { Private }
 import server/saved_state
 import server/store
 import ../share/limits
+import ../share/tree { Tree }
 import ./roles { Role }
 import ./rules
 import ./turns { Turn }
@@ -47,6 +48,13 @@ pub SeatIndexes is store.Indexes<PlayerKey, Seat> {
   fn add_keys(edit self, key: PlayerKey, _seat: Seat) { @user.add(key.1) }
 }
 
+// The original, and then the copies in a shuffled order. Trees number the versions as this does.
+pub data Lineup { texts: List<Text> }
+
+// The true tree, and the id of each version's author.
+pub data Answer { tree: Tree, author_ids: List<Text> }
+  where tree.unplaced() == 0 and author_ids.size == tree.size()
+
 // The owner of a private row is its game's code. Only access.stet can look inside one.
 pub type State {
   // By user id. Show these to others, and not email addresses.
@@ -59,6 +67,10 @@ pub type State {
 
   // The id of the person whose version each player was shown.
   pub parents: store.Table<PlayerKey, Private<Text>> = store.Table(),
+
+  // These are made when the copying ends, and are kept by the game's code.
+  pub lineups: store.Table<Text, Lineup> = store.Table(),
+  pub answers: store.Table<Text, Private<Answer>> = store.Table(),
 }
 
 pub State is store.Tables
@@ -84,7 +96,7 @@ pub State is saved_state.Stored {
   // This runs after every change, whichever mutation, job or sign-up made it. If a rule is broken,
   // nothing is saved.
   fn rules(before: State, after: State, edit tx: saved_state.Tx) {
-    State { names, games: _, seats: _, versions: _, parents: _ } = after
+    State { names, games: _, seats: _, versions: _, parents: _, lineups: _, answers: _ } = after
 
     only_own_name = names.all_changes(before.names, (member_id, _, _) => member_id == tx.user_id)
     tx.guard_rule(
@@ -128,5 +140,11 @@ pub State is saved_state.Stored {
       rules.one_parent_each(before, after),
     )
     proved require kept_parents
+
+    kept_lineups = tx.keeps_rule(
+      "the lineup and the true tree are settled when the copying ends, and never change",
+      rules.lineup_is_final(before, after),
+    )
+    proved require kept_lineups
   }
 }

@@ -102,3 +102,17 @@ test "each copy has exactly one parent, which is an earlier version and never ch
   expect not is_allowed("ann", current => set_parent(edit current, "ann", "bo"))
   expect not is_allowed("ann", current => current.parents.remove(("G", "ann")))
 }
+
+test "the lineup and the true tree are settled when the copying ends, and never change" {
+  lineup = Lineup { texts: ["Other words"] }
+  answer = Private("G", Answer { tree: Tree.blank(1), author_ids: ["hal"] })
+  expect is_allowed("hal", current => {
+    current.games.put("G", game_of("hal", :guessing))
+    current.lineups.put("G", lineup)
+    current.answers.put("G", answer)
+  })
+
+  phase = each(Phase.copying, :guessing, :revealed)
+  expect not is_allowed("hal", phase: phase, current => current.lineups.put("G", lineup))
+  expect not is_allowed("hal", phase: phase, current => current.answers.put("G", answer))
+}

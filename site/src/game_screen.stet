@@ -1,6 +1,7 @@
 // A game, as one of its people sees it.
-import ../../src/overview
+import ../../src/overview { Desk, Overview }
 import ./desk { PlayerDesk }
+import ./guessing_view { Guessing }
 import ./host_desk { HostDesk }
 import ./layout { Shell }
 import ./people_panel { InviteCard, PeopleCard }
@@ -13,18 +14,25 @@ view GameScreen(code: Text) at "/games/{code}" in Shell {
   <title>{@game.title}</title>
   <main class="flow game">
     <header><h1>{@game.title}</h1></header>
-    <div class="with-sidebar">
-      <div class="stack">
-        if @game.is_host and @game.desk is :handed_in(passage) {
-          <HostDesk passage={passage} people={@game.people}/>
-        } else {
-          <PlayerDesk code={code} desk={@game.desk} look_seconds={@game.look_seconds}/>
-        }
-      </div>
-      <aside class="stack">
-        <InviteCard code={code}/>
-        <PeopleCard people={@game.people}/>
-      </aside>
-    </div>
+    match @game.stage {
+      :copying(desk) => <Copying game={@game} desk={desk}/>
+      :guessing(board) => <Guessing board={board}/>
+    }
   </main>
+}
+
+view Copying(game: Overview, desk: Desk) {
+  <div class="with-sidebar">
+    <div class="stack">
+      if game.is_host and desk is :handed_in(passage) {
+        <HostDesk code={game.code} passage={passage} people={game.people}/>
+      } else {
+        <PlayerDesk code={game.code} desk={desk} look_seconds={game.look_seconds}/>
+      }
+    </div>
+    <aside class="stack">
+      <InviteCard code={game.code}/>
+      <PeopleCard people={game.people}/>
+    </aside>
+  </div>
 }

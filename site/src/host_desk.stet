@@ -1,9 +1,26 @@
 // What the host sees while the others copy.
+import widgets/dialog
+import ../../share/limits
+import ../../src/lineup
 import ../../src/overview { Person }
 
-pub view HostDesk(passage: Str, people: [Person]) {
+pub view HostDesk(code: Str, passage: Str, people: [Person]) {
   live players = people.count(person => not person.is_host)
   live copies = people.count(person => person.progress == :done)
+
+  fn end_copying() {
+    unfinished = @players - @copies
+    detail = "{unfinished.with_noun("player hasn't", "players haven't")} handed in a copy. They can still propose a tree."
+    if unfinished == 0
+        or await dialog.confirm(
+          "End the copying?",
+          detail: detail,
+          accept: "End it now",
+          decline: "Wait",
+        ) {
+      await Server.lineup.end_copying(code, unfinished)
+    }
+  }
 
   <section class="card stack">
     <h2>"The copying is under way"</h2>
@@ -15,6 +32,18 @@ pub view HostDesk(passage: Str, people: [Person]) {
       <p role="status">"Copies handed in: {@copies} of {@players}"</p>
       <progress aria-label="Copies handed in" max={@players} value={@copies}></progress>
     }
+    <div class="row">
+      <button class="primary" disabled={@copies < limits.min_copies} on.click={await end_copying()}>
+        "End the copying"
+      </button>
+      <small class="muted">
+        if @copies < limits.min_copies {
+          "It takes at least two copies."
+        } else {
+          "Everyone will then see all the versions, without names."
+        }
+      </small>
+    </div>
   </section>
 
   // It's folded away, since a host's screen is often the one that everybody can see.

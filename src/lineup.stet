@@ -1,0 +1,39 @@
+// Ending the copying, which lines up the versions without their names.
+import calls
+import random
+import server/backend { After, Tx, User }
+import ../share/limits
+import ./access
+import ./state { Game, State }
+
+// `unfinished` is how many players the host knew would be left out. Their screen may be out of
+// date, so this refuses if there are more by now.
+export mutation end_copying(_user: User, code: Text, unfinished: Int) -> After<Ending, ()> {
+  After(Ending { code, unfinished, seed: Random.below(Int.max_value()) })
+}
+
+data Ending { code: Text, unfinished: Int, seed: Int }
+
+Ending is backend.Change {
+  fn save(self, user: User, edit db: State, edit _tx: Tx) {
+    host = access.host(db, user, @code)
+    if host.game.phase is not :copying { fail calls.invalid("The copying has already ended.") }
+
+    var copyists = access.copyists(db, host)
+    if copyists.size < limits.min_copies {
+      fail calls.invalid("Wait for two copies, or there'll be nothing to work out.")
+    }
+
+    players = db.seats.count_under(@code) - 1
+    if players - copyists.size > @unfinished {
+      fail calls.invalid("Someone else has just joined. Check who hasn't finished, and try again.")
+    }
+
+    var rng = random.new(@seed)
+    rng.shuffle(edit copyists)
+    (lineup, answer) = access.line_up(db, host, copyists)
+    db.lineups.insert(@code, lineup)
+    db.answers.insert(@code, answer)
+    db.games.put(@code, Game { ..host.game, phase: :guessing })
+  }
+}

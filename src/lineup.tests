@@ -1,0 +1,100 @@
+import tasks
+import test_tabs { css }
+import server/scenarios { TestClient, becomes_true }
+import ./account { joined }
+import ./copying { take_turn }
+import ./games { hosted, original, seated }
+import ./main { play }
+import ./overview
+import ./invitations
+
+pub fn texts_of(player: TestClient, code: Str) -> List<Text> {
+  :guessing(board) = player.send(Server.overview.of(code)).stage else panic("it isn't lined up")
+  board.texts
+}
+
+test "only the host ends the copying, once, and not before there are two copies" with scenarios {
+  play(() => {
+    (hal, code) = hosted()
+    (ann, bo, end) = (seated("ann", code), seated("bo", code), Server.lineup.end_copying(code, 1))
+    _ = take_turn(ann, code, "A goose")
+    expect hal.send(end) fails e and e.message.contains("Wait for two copies")
+    _ = take_turn(bo, code, "A gander")
+    expect ann.send(end) fails e and e.message == "Only the host can do that."
+    expect joined("mal").send(end) fails e and e.kind is :not_found
+    hal.send(end)
+    expect hal.send(end) fails e and e.message == "The copying has already ended."
+
+    texts = texts_of(ann, code)
+    expect texts[0] == original and texts[1..].sorted() == ["A gander", "A goose"]
+    expect texts_of(hal, code) == texts
+  })
+}
+
+test "the copying doesn't end on someone whom the host hasn't seen arrive" with scenarios {
+  play(() => {
+    (hal, code) = hosted()
+    for name in ["ann", "bo"] { _ = take_turn(seated(name, code), code, "A goose") }
+    cy = seated("cy", code)
+    expect hal.send(Server.lineup.end_copying(code, 0)) fails e
+      and e.message.contains("just joined")
+    hal.send(Server.lineup.end_copying(code, 1))
+    expect cy.send(Server.copying.look(code)) fails e
+      and e.message == "The host has ended the copying."
+  })
+}
+
+test "a copy that races the end of the copying is either lined up or refused" with scenarios {
+  play(() => {
+    (hal, code) = hosted()
+    for name in ["ann", "bo"] { _ = take_turn(seated(name, code), code, "A goose") }
+    cy = seated("cy", code)
+    cy.send(Server.copying.look(code))
+    cy.send(Server.copying.put_away(code))
+    simulate(only: [], () => {
+      replies = tasks.map_index(2, i => match i {
+        0 => cy.post_call(Server.copying.hand_in(code, "A gander"))
+        else => hal.post_call(Server.lineup.end_copying(code, 1))
+      })
+
+      is_lined_up = texts_of(cy, code).has("A gander")
+      expect is_lined_up == (replies[0].status() == 200)
+      expect is_lined_up or replies[0].contains("The host has ended the copying.")
+    })
+  })
+}
+
+test "the letters don't follow the order of the copying, or who copied" with scenarios {
+  play(() => {
+    (hal, ann, bo) = (joined("hal"), joined("ann"), joined("bo"))
+    var ann_is_first = 0
+    for _ in 0..20 {
+      code = hal.send(Server.games.host("Friday", original, 30))
+      for (player, text) in [(copy ann, "first"), (copy bo, "second")] {
+        _ = player.send(Server.invitations.accept(code))
+        _ = take_turn(player, code, text)
+      }
+
+      hal.send(Server.lineup.end_copying(code, 0))
+      if texts_of(hal, code)[1] == "first" { ann_is_first += 1 }
+    }
+
+    expect 2 <= ann_is_first <= 18
+  })
+}
+
+test "the host is asked before a slow player is left out" with scenarios, test_tabs {
+  play(() => {
+    (hal, code) = hosted()
+    tab = hal.open_tab("/games/{code}")
+    expect tab.is_disabled("End the copying")
+    for name in ["ann", "bo"] { _ = take_turn(seated(name, code), code, "A goose") }
+    slow = seated("cy", code).open_tab("/games/{code}")
+    expect becomes_true(5s, () => tab.is_visible("Copies handed in: 2 of 3"))
+
+    tab.click("End the copying")
+    expect tab.has_text(css("dialog"), "1 player hasn't handed in a copy")
+    tab.click("End it now")
+    expect becomes_true(5s, () => slow.screen().contains("Flanders"))
+  })
+}
