@@ -48,10 +48,11 @@ fn set_up_users(name: Str) -> Customer {
   expect signed_out.post("/_calls/sign_out", "").status() == 204
   ((clerk, _), (leaver, leaver_id)) =
     (invited("clerk-{name}", :staff), invited("left-{name}", :staff))
-  copyist = joined("copyist-{name}")
-  play_a_game(name, user, [copyist, leaver])
+  copyists = [joined("first-{name}"), joined("second-{name}")]
+  code = play_a_game(name, user, copyists)
+  _ = leaver.send(Server.invitations.accept(code))
   Customer {
-    people: [user, copyist],
+    people: [user] + copyists,
     staff: [copy admin, copy clerk],  // They may see every user's data.
     staff_only: ["/_calls/people/*"],
     refused: [(signed_out, "/_calls/account/my_name"), (clerk, only_for_admins)],
@@ -59,7 +60,7 @@ fn set_up_users(name: Str) -> Customer {
   }
 }
 
-fn play_a_game(name: Str, host: TestClient, players: [TestClient]) {
+fn play_a_game(name: Str, host: TestClient, players: [TestClient]) -> Text {
   code = host.send(Server.games.host("Game of {name}", "The passage that {name} chose", 30))
   for player in players {
     _ = player.send(Server.invitations.accept(code))
@@ -67,4 +68,5 @@ fn play_a_game(name: Str, host: TestClient, players: [TestClient]) {
   }
 
   host.send(Server.lineup.end_copying(code, 0))
+  code
 }

@@ -1,0 +1,101 @@
+// Lines up every version against one of them, the base, a word to a column.
+import ../../share/edits { Step }
+import ../../share/words { Word }
+
+// A step from the base to a version. The gap before the base's first word is place 0, that word is
+// place 1, and so on. Two versions share a mistake if they take the same step at the same place.
+data Reading { place: Int, step: Step }
+
+// One word of a version. If it left the word out, `written` is the base's.
+pub data Cell { written: Text, step: Step, shared_by: List<Int> = [] }
+
+// The mistakes that are in just these versions, and in no others.
+pub data Family { versions: List<Int>, mistakes: List<Step> }
+
+// Each column has an item for each version, which is none where only others inserted a word. The
+// largest family comes first.
+pub data Collation { columns: List<List<Cell?>>, families: List<Family> }
+
+pub fn collate(texts: [Text], base: Int) -> Collation {
+  base_words = words.words_of(texts[base])
+  rows = texts.map(text => read_against(base_words, words.words_of(text)))
+  sharers = sharers_of(rows)
+
+  // Words that are inserted at one place go in columns one after another.
+  var columns = Map<(Int, Int), List<Cell?>>()
+  for version, row in rows {
+    for i, (reading, written) in row {
+      earlier_here = row[..i].count(((other, _)) => other.place == reading.place)
+      edit column =
+        columns.get_or_insert((reading.place, earlier_here), List.filled(texts.size, none))
+      column[version] = Cell {
+        written,
+        step: reading.step,
+        shared_by: sharers.get(reading) else [],
+      }
+    }
+  }
+
+  in_order = columns.keys().sorted().filter_map(position => copy columns.get(position))
+  Collation { columns: in_order, families: families_of(sharers) }
+}
+
+// One version's words, in order.
+pub fn Collation.row(self, version: Int) -> List<Cell> {
+  @columns.filter_map(column => copy column[version])
+}
+
+// Pairs each step from the base to a version with the word to show for it.
+fn read_against(base: [Word], version: [Word]) -> List<(Reading, Text)> {
+  var row = List<(Reading, Text)>(), read = 0, written = 0
+  for step in edits.steps(base.map(word => word.key), version.map(word => word.key)) {
+    place = if step is :insert(_) { 2 * read } else { 2 * read + 1 }
+    word = if step is :delete(_) { base[read] } else { version[written] }
+    row.push((Reading { place, step }, word.written))
+    if step is not :insert(_) { read += 1 }
+    if step is not :delete(_) { written += 1 }
+  }
+
+  row
+}
+
+// The versions that have each mistake.
+fn sharers_of(rows: [List<(Reading, Text)>]) -> Map<Reading, List<Int>> {
+  var sharers = Map<Reading, List<Int>>()
+  for version, row in rows {
+    for (reading, _) in row {
+      if not reading.step.is_change() { continue }
+      edit versions = sharers.get_or_insert(reading, [])
+      if not versions.has(version) { versions.push(version) }
+    }
+  }
+
+  sharers
+}
+
+fn families_of(sharers: Map<Reading, List<Int>>) -> List<Family> {
+  var mistakes = Map<List<Int>, List<Step>>()
+  for reading, versions in sharers {
+    if versions.size > 1 { mistakes.get_or_insert(versions, []).push(reading.step) }
+  }
+
+  families = mistakes.map((versions, steps) => Family { versions, mistakes: steps })
+  families.sorted_by(family => (-family.versions.size, -family.mistakes.size))
+}
+
+// Breaks the columns into lines of about `width` characters, as a score is broken into staves.
+pub fn Collation.lines(self, width: Int) -> List<List<List<Cell?>>> {
+  var lines = List<List<List<Cell?>>>(), line = List<List<Cell?>>(), used = 0
+  for column in @columns {
+    needed = (column.map(cell => cell?.written.char_count() else 0).max() else 0) + 2
+    if used + needed > width and not line.is_empty() {
+      lines.push(replace(edit line, []))
+      used = 0
+    }
+
+    line.push(column)
+    used += needed
+  }
+
+  lines + [line]
+}

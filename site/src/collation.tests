@@ -1,0 +1,62 @@
+const texts: List<Text> = [
+  "The grey goose ate a map.",
+  "The gray goose ate a big old map.",
+  "The gray goose a map.",
+  "the gray goose ate a big map",
+]
+
+// Writes a version's row with a word for each column, which is "_" if the column is empty.
+fn drawn(collation: Collation, version: Int) -> Text {
+  cells = collation.columns.map(column => match column[version] {
+    none => Text("_")
+    some(cell) => match cell.step {
+      :keep(_) => copy cell.written
+      :replace(_, _) => "~{cell.written}"
+      :insert(_) => "+{cell.written}"
+      :delete(_) => "-{cell.written}"
+    }
+  })
+
+  cells.join(" ")
+}
+
+test "each version is lined up against the original" {
+  collation = collate(texts, 0)
+  expect drawn(collation, 0) == "The grey goose ate a _ _ map."
+  expect drawn(collation, 1) == "The ~gray goose ate a +big +old map."
+  expect drawn(collation, 2) == "The ~gray goose -ate a _ _ map."
+  expect drawn(collation, 3) == "the ~gray goose ate a +big _ map"
+}
+
+test "any version can be the base" {
+  collation = collate(texts, 2)
+  expect drawn(collation, 0) == "The ~grey goose +ate a _ _ map."
+  expect drawn(collation, 2) == "The gray goose _ a _ _ map."
+}
+
+test "a family has the mistakes that just its versions share" {
+  expect collate(texts, 0).families == [
+    Family { versions: [1, 2, 3], mistakes: [:replace("grey", "gray")] },
+    Family { versions: [1, 3], mistakes: [:insert("big")] },
+  ]
+}
+
+test "the same word at two different places isn't a shared mistake" {
+  expect collate(["a b c", "x a b c", "a b c x"], 0).families.is_empty()
+}
+
+type Vocabulary = the | grey | goose
+
+test "a row spells its version, and marks the fewest changes" (versions: [List<Vocabulary>; 3]) {
+  drawn_texts = versions.map(version => version.map(word => word.name).join(" "))
+  collation = collate(drawn_texts, 0)
+  for version, text in drawn_texts {
+    row = collation.row(version)
+    expect row.filter(cell => cell.step is not :delete(_)).map(cell => cell.written).join(" ")
+      == text
+    expect row.count(cell => cell.step.is_change())
+      == edits.distance(words.keys_of(drawn_texts[0]), words.keys_of(text))
+  }
+
+  expect collation.lines(each(1, 20)).flat_map(line => line) == collation.columns
+}
