@@ -29,6 +29,14 @@ form.card { max-width: none }
 .notice > :is(button, .button) { align-self: center; justify-self: center }
 .notice > p { max-width: 34rem }
 
+/* A version's letter. */
+.seal {
+  display: inline-grid; place-items: center; flex: none; width: 1.5rem; height: 1.5rem;
+  border: 1px solid var(--input); border-radius: 50%; background: var(--card);
+  font: 700 0.85rem/1 var(--font-serif); color: var(--foreground);
+}
+.seal.original { border-color: var(--primary); background: var(--primary); color: var(--primary-foreground) }
+
 .with-sidebar { display: grid; gap: 1.5rem; align-items: start; grid-template-columns: minmax(0, 1fr) }
 @media (min-width: 62rem) {
   .with-sidebar { grid-template-columns: minmax(0, 1fr) var(--sidebar-width, 19rem) }

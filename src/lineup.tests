@@ -1,5 +1,5 @@
 import tasks
-import test_tabs { css }
+import test_tabs { BrowserTab, css }
 import server/scenarios { TestClient, becomes_true }
 import ./account { joined }
 import ./copying { take_turn }
@@ -11,6 +11,35 @@ import ./invitations
 pub fn texts_of(player: TestClient, code: Str) -> List<Text> {
   :guessing(board) = player.send(Server.overview.of(code)).stage else panic("it isn't lined up")
   board.texts
+}
+
+// Against the original, these have 1, 2 and 3 changes.
+pub const anns_copy = "The gray goose ate half a map of Flanders."
+pub const bos_copy = "The gray goose ate a map of Flanders."
+pub const cys_copy = "the grey goose stole half a map of old France"
+
+// One of a sample game's copyists. The letters and the parents are random, so tests look them up.
+pub data Copyist { client: TestClient, version: Int, letter: Text, true_parent: Int }
+
+pub data SampleGame { code: Text, hal: TestClient, ann: Copyist, bo: Copyist, cy: Copyist }
+
+// Plays a game as far as the end of the copying.
+pub fn lined_up() -> SampleGame {
+  (hal, code) = hosted()
+  turns = [("ann", anns_copy), ("bo", bos_copy), ("cy", cys_copy)].map(((name, text)) => {
+    client = seated(name, code)
+    (client, Text(text), take_turn(client, code, text))
+  })
+
+  hal.send(Server.lineup.end_copying(code, 0))
+  texts = texts_of(hal, code)
+  [ann, bo, cy] = turns.map(((client, text, exemplar)) => {
+    version = texts.find(text) else never
+    letter = ["Ω", "A", "B", "C"][version]
+    Copyist { client, version, letter, true_parent: texts.find(exemplar) else never }
+  }) else never
+
+  SampleGame { code, hal, ann, bo, cy }
 }
 
 test "only the host ends the copying, once, and not before there are two copies" with scenarios {
@@ -96,5 +125,36 @@ test "the host is asked before a slow player is left out" with scenarios, test_t
     expect tab.has_text(css("dialog"), "1 player hasn't handed in a copy")
     tab.click("End it now")
     expect becomes_true(5s, () => slow.screen().contains("Flanders"))
+  })
+}
+
+// The words in a version's row that are replaced, inserted and deleted.
+fn marked(tab: BrowserTab, letter: Str) -> List<Text> {
+  ["mark", "ins", "del"].map(tag => tab.texts(css("[data-version='{letter}'] {tag}")).join(" "))
+}
+
+test "the lineup highlights each difference, from any base" with scenarios, test_tabs {
+  play(() => {
+    SampleGame { code, ann, bo, cy, .. } = lined_up()
+    tab = ann.client.open_tab("/games/{code}")
+    tab.click(each("Lined up", "One by one"))
+    expect marked(tab, "Ω") == ["", "", ""]
+    expect marked(tab, ann.letter) == ["gray", "", ""]
+    expect marked(tab, bo.letter) == ["gray", "", "half"]
+    expect marked(tab, cy.letter) == ["stole France", "old", ""]
+
+    tab.type("Compare with", bo.letter)
+    expect marked(tab, "Ω") == ["grey", "half", ""]
+    expect marked(tab, ann.letter) == ["", "half", ""]
+  })
+}
+
+test "the shared mistakes are listed with the copies that have them" with scenarios, test_tabs {
+  play(() => {
+    SampleGame { code, hal, ann, bo, .. } = lined_up()
+    tab = hal.open_tab("/games/{code}")
+    tab.click("Shared mistakes")
+    expect tab.texts(css(".families .seal")) == [ann.letter, bo.letter].sorted()
+    expect tab.texts(css(".families .changes li")) == ["grey → gray"]
   })
 }

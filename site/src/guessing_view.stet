@@ -1,6 +1,7 @@
 // The versions, lined up for everyone to study.
 import ../../src/overview { Board }
+import ./lineup_view { LineupCard }
 
 pub view Guessing(board: Board) {
-  for version, text in board.texts key version { <p class="card manuscript">{text}</p> }
+  <LineupCard texts={board.texts}/>
 }
