@@ -1,10 +1,14 @@
 // A family tree of versions, and its score. The versions are numbered, and 0 is the original.
+import json { Json }
 import ./edits
 import ./edits_spec { fewest }
 import ./words { keys_of }
 
 // Each version's parent. The original has none, and nor does a copy that hasn't been placed yet.
 pub data Tree { parents: List<Int?> } where is_sound(parents)
+
+// A page that may see a tree may see all of it.
+pub Tree is Json
 
 fn is_sound(parents: [Int?]) -> Bool {
   claim if result {

@@ -82,6 +82,11 @@ pub fn exemplar(db: State, asking: Player, now: Moment) -> Text? {
   stored_text.read(reader)
 }
 
+pub fn own_tree(db: State, asking: Player, lined_up: Lineup) -> Tree {
+  stored = db.proposals.get(asking.key())
+  stored?.read(private_rows.read_as(asking.code)) else Tree.blank(lined_up.texts.size)
+}
+
 // Lines up the original and then the copies of `copyist_ids`. The true tree is worked out here, so
 // that it's only ever handed on sealed.
 pub fn line_up(db: State, asking: Player, copyist_ids: [Text]) -> (Lineup, Private<Answer>) {

@@ -6,6 +6,7 @@ import ./copying { take_turn }
 import ./main { play }
 import ./people { invited }
 import ./games
+import ./guessing { propose }
 import ./invitations
 import ./lineup
 
@@ -68,5 +69,7 @@ fn play_a_game(name: Str, host: TestClient, players: [TestClient]) -> Text {
   }
 
   host.send(Server.lineup.end_copying(code, 0))
+  propose(host, code, [(1, 0), (2, 1)])
+  host.send(Server.guessing.finish(code))
   code
 }

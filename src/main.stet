@@ -22,6 +22,7 @@ claim never uses private_rows.read_as except [
   access.own_version,
   access.exemplar,
   access.line_up,
+  access.own_tree,
   state.State.rules,
 ]
 

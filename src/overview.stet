@@ -2,10 +2,11 @@
 // phases.
 import time
 import server/backend { Now, User }
+import ../share/tree { Tree }
 import ./access
 import ./access { Player }
 import ./account
-import ./state { State }
+import ./state { Seat, State }
 import ./turns
 import ./turns { Turn }
 
@@ -20,8 +21,9 @@ pub data Overview {
 
 pub type Stage = copying(Desk) | guessing(Board)
 
-// `texts` has the original, and then the copies in the order of their letters.
-pub data Board { texts: List<Text> }
+// `texts` has the original, and then the copies in the order of their letters. `tree` is the
+// asker's own.
+pub data Board { texts: List<Text>, tree: Tree, is_done: Bool }
 
 // Where someone has got to in the copying.
 pub type Desk =
@@ -48,7 +50,11 @@ export query of(user: User, db: State, now: Now, code: Text) -> Overview {
 
 fn stage(db: State, asking: Player, now: Moment) -> Stage {
   lineup = access.lineup(db, asking) else return :copying(desk(db, asking, now))
-  :guessing(Board { texts: lineup.texts })
+  :guessing(Board {
+    texts: lineup.texts,
+    tree: access.own_tree(db, asking, lineup),
+    is_done: asking.seat.is_done,
+  })
 }
 
 fn desk(db: State, asking: Player, now: Moment) -> Desk {
@@ -72,8 +78,18 @@ fn people(db: State, asking: Player) -> List<Person> {
     name: account.name_of(db, id),
     is_host: id == asking.game.host_id,
     is_you: id == asking.id,
-    progress: if access.may_see_turn(asking, id) { progress_of(seat.turn) } else { none },
+    progress: progress(asking, id, seat),
   })
+}
+
+fn progress(asking: Player, id: Str, seat: Seat) -> Progress? {
+  match asking.game.phase {
+    :copying if access.may_see_turn(asking, id) => progress_of(seat.turn)
+    :guessing if seat.is_done => :done
+    // A host needn't propose a tree, so nobody is left waiting for theirs.
+    :guessing if id != asking.game.host_id => :working
+    else => none
+  }
 }
 
 table progress_of(turn: Turn) -> Progress {

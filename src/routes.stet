@@ -5,6 +5,7 @@ import ./account
 import ./account_mail
 import ./copying
 import ./games
+import ./guessing
 import ./invitations
 import ./lineup
 import ./overview
@@ -23,6 +24,7 @@ pub fn add(edit router: backend.Router) {
   account.add_routes(edit router)
   copying.add_routes(edit router)
   games.add_routes(edit router)
+  guessing.add_routes(edit router)
   invitations.add_routes(edit router)
   lineup.add_routes(edit router)
   overview.add_routes(edit router)

@@ -76,3 +76,10 @@ fn ends_or_is_gone(before: State, after: State, code: Str) -> Bool {
   game = after.games.get(code) else return true
   before.games.get(code)?.phase == :copying and game.phase is :guessing
 }
+
+pub fn only_own_proposal(before: State, after: State, user_id: Str) -> Bool {
+  after.proposals.all_changes(before.proposals, ((code, id), _, new_tree) => {
+    game = after.games.get(code) else return new_tree is none
+    id == user_id and game.phase is :guessing
+  })
+}

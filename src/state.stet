@@ -39,8 +39,9 @@ pub data Game {
 // A game's code and a user's id.
 pub type PlayerKey = (Text, Text)
 
-// Someone's place in a game. The host has one too.
-pub data Seat { joined: Moment, turn: Turn = :not_started }
+// Someone's place in a game. The host has one too. `is_done` says that they're happy with their
+// tree.
+pub data Seat { joined: Moment, turn: Turn = :not_started, is_done: Bool = false }
 
 pub data SeatIndexes { user: store.Index<Text> }
 
@@ -71,6 +72,9 @@ pub type State {
   // These are made when the copying ends, and are kept by the game's code.
   pub lineups: store.Table<Text, Lineup> = store.Table(),
   pub answers: store.Table<Text, Private<Answer>> = store.Table(),
+
+  // A Tree can't have a loop, so no proposal does.
+  pub proposals: store.Table<PlayerKey, Private<Tree>> = store.Table(),
 }
 
 pub State is store.Tables
@@ -96,7 +100,16 @@ pub State is saved_state.Stored {
   // This runs after every change, whichever mutation, job or sign-up made it. If a rule is broken,
   // nothing is saved.
   fn rules(before: State, after: State, edit tx: saved_state.Tx) {
-    State { names, games: _, seats: _, versions: _, parents: _, lineups: _, answers: _ } = after
+    State {
+      names,
+      games: _,
+      seats: _,
+      versions: _,
+      parents: _,
+      lineups: _,
+      answers: _,
+      proposals: _,
+    } = after
 
     only_own_name = names.all_changes(before.names, (member_id, _, _) => member_id == tx.user_id)
     tx.guard_rule(
@@ -146,5 +159,11 @@ pub State is saved_state.Stored {
       rules.lineup_is_final(before, after),
     )
     proved require kept_lineups
+
+    kept_proposals = tx.keeps_rule(
+      "only you can change your tree, and nobody can after the reveal",
+      rules.only_own_proposal(before, after, tx.user_id),
+    )
+    proved require kept_proposals
   }
 }

@@ -116,3 +116,18 @@ test "the lineup and the true tree are settled when the copying ends, and never 
   expect not is_allowed("hal", phase: phase, current => current.lineups.put("G", lineup))
   expect not is_allowed("hal", phase: phase, current => current.answers.put("G", answer))
 }
+
+test "only you can change your tree, and nobody can after the reveal" {
+  tree = Private("G", Tree.blank(3))
+  expect is_allowed("ann", phase: :guessing, current => current.proposals.put(("G", "ann"), tree))
+  expect not is_allowed(
+    "hal",
+    phase: :guessing,
+    current => current.proposals.put(("G", "ann"), tree),
+  )
+  expect not is_allowed(
+    "ann",
+    phase: :revealed,
+    current => current.proposals.put(("G", "ann"), tree),
+  )
+}

@@ -1,0 +1,86 @@
+import tasks
+import server/scenarios { TestClient, kill, start }
+import ./account { joined }
+import ./games { hosted, seated }
+import ./lineup { SampleGame, lined_up }
+import ./main { play }
+import ./overview
+
+pub fn parents_of(player: TestClient, code: Str) -> List<Int?> {
+  :guessing(board) = player.send(Server.overview.of(code)).stage else panic("it isn't lined up")
+  board.tree.parents
+}
+
+// Each link is a copy and its parent.
+pub fn propose(player: TestClient, code: Str, links: [(Int, Int)]) {
+  for (version, parent) in links {
+    player.send(Server.guessing.choose_parent(code, version, parent))
+  }
+}
+
+test "each person has their own tree, which outlasts a restart" with scenarios {
+  play(() => {
+    SampleGame { code, hal, ann, bo, .. } = lined_up()
+    latecomer = seated("di", code)
+    propose(ann.client, code, [(1, 0), (2, 1), (3, 1)])
+    propose(hal, code, [(3, 2), (1, 2)])
+    hal.send(Server.guessing.choose_parent(code, 1, none))
+    propose(latecomer, code, [(2, 0)])
+    kill()
+    start([])
+    expect parents_of(ann.client, code) == [none, 0, 1, 1]
+    expect parents_of(hal, code) == [none, none, none, 2]
+    expect parents_of(latecomer, code) == [none, none, 0, none]
+    expect parents_of(bo.client, code) == [none, none, none, none]
+  })
+}
+
+test "a loop is refused, and so is a version that the game doesn't have" with scenarios {
+  play(() => {
+    SampleGame { code, hal, .. } = lined_up()
+    propose(hal, code, [(2, 1), (3, 2)])
+    for parent in 1..=3 {
+      expect propose(hal, code, [(1, parent)]) fails e and e.message.contains("would make a loop")
+    }
+
+    for link in [(0, 1), (4, 0), (-1, 0), (1, 4), (1, -1)] {
+      expect propose(hal, code, [link]) fails e and e.message.contains("one of this game's copies")
+    }
+
+    expect parents_of(hal, code) == [none, none, 1, 2]
+  })
+}
+
+test "two devices can't each add half of a loop" with scenarios {
+  play(() => {
+    SampleGame { code, hal, .. } = lined_up()
+    simulate(only: [], () => {
+      replies =
+        tasks.map_index(2, i => hal.post_call(Server.guessing.choose_parent(code, 1 + i, 2 - i)))
+      expect replies.count(reply => reply.status() == 200) == 1
+      expect parents_of(hal, code).count(parent => parent is not none) == 1
+    })
+  })
+}
+
+test "you're done once every copy has a parent, until you change one" with scenarios {
+  play(() => {
+    SampleGame { code, hal, ann, .. } = lined_up()
+    propose(ann.client, code, [(1, 0), (2, 0)])
+    finish = Server.guessing.finish(code)
+    expect ann.client.send(finish) fails e and e.message == "Choose a parent for every copy first."
+    propose(ann.client, code, [(3, 0)])
+    ann.client.send(finish)
+    expect hal.send(Server.overview.of(code)).people[1].progress == :done
+    propose(ann.client, code, [(3, 1)])
+    expect hal.send(Server.overview.of(code)).people[1].progress == :working
+  })
+}
+
+test "nobody proposes a tree during the copying, or from outside the game" with scenarios {
+  play(() => {
+    (hal, code) = hosted()
+    expect propose(hal, code, [(1, 0)]) fails e and e.message == "The copying hasn't ended yet."
+    expect propose(joined("mal"), code, [(1, 0)]) fails e and e.kind is :not_found
+  })
+}
