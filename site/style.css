@@ -42,6 +42,8 @@ form.card { max-width: none }
   .with-sidebar { grid-template-columns: minmax(0, 1fr) var(--sidebar-width, 19rem) }
 }
 
+.workbench { --sidebar-width: 25rem }
+
 /* A passage or a copy of it, wherever it's read or written. */
 .manuscript { font-family: var(--font-serif); font-size: 1.25rem; line-height: 1.6; overflow-wrap: anywhere }
 textarea.manuscript { min-height: 10rem; padding: 0.75rem 1rem }

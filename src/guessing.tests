@@ -1,5 +1,6 @@
 import tasks
-import server/scenarios { TestClient, kill, start }
+import test_tabs { BrowserTab, css }
+import server/scenarios { TestClient, becomes_true, kill, start, wait }
 import ./account { joined }
 import ./games { hosted, seated }
 import ./lineup { SampleGame, lined_up }
@@ -82,5 +83,78 @@ test "nobody proposes a tree during the copying, or from outside the game" with 
     (hal, code) = hosted()
     expect propose(hal, code, [(1, 0)]) fails e and e.message == "The copying hasn't ended yet."
     expect propose(joined("mal"), code, [(1, 0)]) fails e and e.kind is :not_found
+  })
+}
+
+// ## Through the page
+
+fn score_in(tab: BrowserTab) -> Text { tab.texts(css(".score")).join("") }
+
+fn pick(tab: BrowserTab, letter: Str) { tab.click(css("[data-node='{letter}']")) }
+
+test "a player builds a tree in the list, and sees what each link costs" with scenarios, test_tabs {
+  play(() => {
+    SampleGame { code, ann, bo, cy, .. } = lined_up()
+    tab = ann.client.open_tab("/games/{code}")
+    expect score_in(tab) == "Score so far 0" and tab.is_visible("3 copies need a parent.")
+    tab.type("Parent of {bo.letter}", "the original")
+    tab.type("Parent of {ann.letter}", bo.letter)
+    expect score_in(tab) == "Score so far 3" and tab.is_disabled("I'm done")
+    expect tab.texts(css("[data-choice='{bo.letter}'] option:disabled"))
+      == ["{ann.letter} (a loop)"]
+
+    tab.type("Parent of {cy.letter}", ann.letter)
+    expect score_in(tab) == "Score 7"
+    expect [ann, bo, cy].flat_map(it => tab.texts(css("[data-link='{it.letter}'] text")))
+      == ["1", "2", "4"]
+    expect tab.texts(css("[data-choice='{bo.letter}'] .cost")) == ["2 changes"]
+    expect tab.texts(css("[data-choice='{bo.letter}'] .changes li")) == ["grey → gray", "− half"]
+
+    tab.click("I'm done")
+    tab.reload()
+    expect score_in(tab) == "Score 7" and tab.screen().contains("Your tree is in.")
+    tab.type("Parent of {cy.letter}", "…")
+    expect score_in(tab) == "Score so far 3" and tab.is_visible("1 copy needs a parent.")
+  })
+}
+
+test "a player links copies on the drawing, which won't close a loop" with scenarios, test_tabs {
+  play(() => {
+    SampleGame { code, hal, .. } = lined_up()
+    tab = hal.open_tab("/games/{code}")
+    for letter in ["B", "A", "A", "B"] { pick(tab, letter) }
+    expect tab.is_visible("That would make a loop. Pick another parent for A.")
+    pick(tab, "Ω")
+    expect tab.attribute(css("svg.tree"), "aria-label") == "A from the original, B from A"
+    expect becomes_true(5s, () => parents_of(hal, code) == [none, 0, 1, none])
+  })
+}
+
+test "choices are saved in order, whatever the network does" with scenarios, test_tabs {
+  play(() => {
+    SampleGame { code, hal, .. } = lined_up()
+    tab = hal.open_tab("/games/{code}")
+    tab.set_network(each(:lost_request(1), :lost_reply(1), :late_request(3s), :repeat(3s)))
+    tab.type("Parent of A", "B")
+    tab.type("Parent of A", "the original")
+    tab.type("Parent of B", "A")
+    tab.type("Parent of C", "A")
+    tab.click("I'm done")
+    wait(10s)
+    expect parents_of(hal, code) == [none, 0, 1, 1] and tab.screen().contains("Your tree is in.")
+  })
+}
+
+test "a choice shows at once, and goes back if another device overtakes it"
+    with scenarios, test_tabs {
+  play(() => {
+    SampleGame { code, hal, .. } = lined_up()
+    tab = hal.open_tab("/games/{code}")
+    tab.set_network(:late_request(2s))
+    tab.type("Parent of A", "B")
+    expect tab.attribute(css("svg.tree"), "aria-label") == "A from B"
+    propose(hal, code, [(2, 1)])
+    expect becomes_true(5s, () => tab.screen().contains("A copy can't descend from itself."))
+    expect becomes_true(5s, () => tab.attribute(css("svg.tree"), "aria-label") == "B from A")
   })
 }

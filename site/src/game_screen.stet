@@ -16,7 +16,7 @@ view GameScreen(code: Text) at "/games/{code}" in Shell {
     <header><h1>{@game.title}</h1></header>
     match @game.stage {
       :copying(desk) => <Copying game={@game} desk={desk}/>
-      :guessing(board) => <Guessing board={board}/>
+      :guessing(board) => <Guessing game={@game} board={board}/>
     }
   </main>
 }

@@ -1,7 +1,69 @@
-// The versions, lined up for everyone to study.
-import ../../src/overview { Board }
+// The versions on one side, and the player's own tree on the other.
+import ../../share/tree { Tree }
+import ../../src/guessing
+import ../../src/overview { Board, Overview }
 import ./lineup_view { LineupCard }
+import ./people_panel { InviteCard, PeopleCard }
+import ./tree_editor { Choice, TreeEditor }
 
-pub view Guessing(board: Board) {
-  <LineupCard texts={board.texts}/>
+pub view Guessing(game: Overview, board: Board) {
+  live texts = board.texts
+
+  // A choice shows at once, and goes back by itself if it can't be saved.
+  live unsaved = Server.guessing.choose_parent.pending
+    .filter(call => call.args.code == game.code)
+    .map(call => Choice { version: call.args.version, parent: call.args.parent })
+  live tree = with_choices(board.tree, @unsaved)
+
+  <p class="muted">
+    "Mistakes are handed down, so copies that share one are probably kin. Give every copy a parent. Whoever gets the most right wins, and the lower score breaks a tie."
+  </p>
+  <div class="with-sidebar workbench">
+    <LineupCard texts={@texts}/>
+    <TreeEditor
+      tree={@tree}
+      texts={@texts}
+      on.choose={Server.guessing.choose_parent(game.code, value.version, value.parent)}
+    >
+      <Finish code={game.code} unplaced={@tree.unplaced()} is_done={board.is_done}/>
+    </TreeEditor>
+  </div>
+  <div class="with-sidebar workbench">
+    <PeopleCard people={game.people}/>
+    <InviteCard code={game.code}/>
+  </div>
+}
+
+fn with_choices(saved: Tree, choices: [Choice]) -> Tree {
+  var tree = saved
+  for choice in choices {
+    tree = tree.with_parent(choice.version, choice.parent) else tree
+  }
+
+  tree
+}
+
+view Finish(code: Str, unplaced: Int, is_done: Bool) {
+  if is_done {
+    <p class="alert success" role="status">
+      "Your tree is in. You can change it until the reveal."
+    </p>
+  } else {
+    <div class="row">
+      <small class="muted">
+        if unplaced > 0 {
+          "{unplaced.with_noun("copy needs", "copies need")} a parent."
+        } else {
+          "Your choices are saved as you go."
+        }
+      </small>
+      <button
+        class="primary end"
+        disabled={unplaced > 0}
+        on.click={await Server.guessing.finish(code)}
+      >
+        "I'm done"
+      </button>
+    </div>
+  }
 }

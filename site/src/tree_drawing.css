@@ -1,0 +1,13 @@
+.tree { display: block; width: 100%; margin-inline: auto; user-select: none; -webkit-user-select: none }
+text { text-anchor: middle; dominant-baseline: central }
+
+.branch path { fill: none; stroke: var(--input); stroke-width: 1.5; stroke-linejoin: round }
+.branch rect { fill: var(--secondary) }
+.branch text { font-size: 11px; font-weight: 600; fill: var(--foreground) }
+
+.node circle { fill: var(--card); stroke: var(--foreground); stroke-width: 1.5 }
+.node text { font: 700 16px var(--font-serif); fill: var(--foreground) }
+.node.original circle { fill: var(--primary); stroke: var(--primary) }
+.node.original text { fill: var(--primary-foreground) }
+.node.unplaced circle { stroke: var(--input); stroke-dasharray: 4 3 }
+.node.held circle { fill: var(--selected); stroke: var(--primary-text); stroke-width: 3; stroke-dasharray: none }
