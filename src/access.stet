@@ -106,3 +106,16 @@ pub fn line_up(db: State, asking: Player, copyist_ids: [Text]) -> (Lineup, Priva
 
   (Lineup { texts }, Private(asking.code, Answer { tree: Tree { parents }, author_ids }))
 }
+
+// The answer, and everyone's tree with their id. Nothing else looks inside an answer, or at
+// another person's tree.
+pub fn unseal(db: State, asking: Player) -> (Answer, List<(Text, Tree)>)? {
+  claim if result is not none { asking.game.phase is :revealed }
+
+  if asking.game.phase is not :revealed { return none }
+  reader = private_rows.read_as(asking.code)
+  sealed = try db.answers.get(asking.code)
+  stored = db.proposals.all().under(asking.code).to_list()
+  proposals = stored.filter_map((((_, id), row)) => some((copy id, copy try row.read(reader))))
+  (try sealed.read(reader), proposals)
+}

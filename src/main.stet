@@ -23,6 +23,7 @@ claim never uses private_rows.read_as except [
   access.exemplar,
   access.line_up,
   access.own_tree,
+  access.unseal,
   state.State.rules,
 ]
 

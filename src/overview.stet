@@ -6,6 +6,7 @@ import ../share/tree { Tree }
 import ./access
 import ./access { Player }
 import ./account
+import ./results { Results }
 import ./state { Seat, State }
 import ./turns
 import ./turns { Turn }
@@ -19,7 +20,7 @@ pub data Overview {
   stage: Stage,
 }
 
-pub type Stage = copying(Desk) | guessing(Board)
+pub type Stage = copying(Desk) | guessing(Board) | revealed(Results)
 
 // `texts` has the original, and then the copies in the order of their letters. `tree` is the
 // asker's own.
@@ -50,6 +51,7 @@ export query of(user: User, db: State, now: Now, code: Text) -> Overview {
 
 fn stage(db: State, asking: Player, now: Moment) -> Stage {
   lineup = access.lineup(db, asking) else return :copying(desk(db, asking, now))
+  if results.of(db, asking, lineup) is some(shown) { return :revealed(shown) }
   :guessing(Board {
     texts: lineup.texts,
     tree: access.own_tree(db, asking, lineup),

@@ -4,6 +4,7 @@ import ./desk { PlayerDesk }
 import ./guessing_view { Guessing }
 import ./host_desk { HostDesk }
 import ./layout { Shell }
+import ./lineup_view { LineupCard }
 import ./people_panel { InviteCard, PeopleCard }
 
 view GameScreen(code: Text) at "/games/{code}" in Shell {
@@ -17,6 +18,7 @@ view GameScreen(code: Text) at "/games/{code}" in Shell {
     match @game.stage {
       :copying(desk) => <Copying game={@game} desk={desk}/>
       :guessing(board) => <Guessing game={@game} board={board}/>
+      :revealed(results) => <LineupCard texts={results.texts}/>
     }
   </main>
 }

@@ -1,0 +1,101 @@
+import tasks
+import server/scenarios { TestClient }
+import ./account { joined }
+import ./games { hosted }
+import ./guessing { propose }
+import ./lineup { Copyist, SampleGame, lined_up }
+import ./main { play }
+import ./overview
+import ./invitations
+
+fn results_of(player: TestClient, code: Str) -> Results {
+  :revealed(results) = player.send(Server.overview.of(code)).stage else panic("it's still secret")
+  results
+}
+
+fn true_links(game: SampleGame) -> List<(Int, Int)> {
+  [game.ann, game.bo, game.cy].map(copyist => (copyist.version, copyist.true_parent))
+}
+
+// The changes that were really made, worked out by hand for each parent that a copy could have.
+fn true_score(game: SampleGame) -> Int {
+  SampleGame { ann, bo, cy, .. } = game
+  by_bo = if bo.true_parent == 0 { 2 } else { 1 }
+  by_cy = if cy.true_parent == 0 { 3 } else if cy.true_parent == ann.version { 4 } else { 5 }
+  1 + by_bo + by_cy
+}
+
+// A chain from the original through Cy and Bo to Ann, who really went first. It scores 3 + 5 + 1.
+fn backward_links(game: SampleGame) -> List<(Int, Int)> {
+  [(game.cy.version, 0), (game.bo.version, game.cy.version), (game.ann.version, game.bo.version)]
+}
+
+test "the reveal gives each copy's author, and the very text that they were shown" with scenarios {
+  play(() => {
+    game = lined_up()
+    game.hal.send(Server.results.reveal_truth(game.code, 3))
+    results = results_of(game.bo.client, game.code)
+    for (name, copyist) in [("ann", game.ann), ("bo", game.bo), ("cy", game.cy)] {
+      expect results.authors[copyist.version] == name
+      expect results.truth.parents[copyist.version] == copyist.true_parent
+    }
+
+    expect results.authors[0] == "hal" and results.true_score == true_score(game)
+    expect results.entries.is_empty()
+  })
+}
+
+test "finished trees are scored and placed, and an unfinished one comes last" with scenarios {
+  play(() => {
+    game = lined_up()
+    SampleGame { code, hal, ann, bo, cy } = game
+    propose(ann.client, code, [(ann.version, 0)])
+    propose(bo.client, code, backward_links(game))
+    propose(cy.client, code, true_links(game))
+    hal.send(Server.results.reveal_truth(code, 3))
+
+    [first, second, last] = results_of(bo.client, code).entries else never
+    expect first.name == "cy" and first.place == 1
+    expect first.marks == Marks { right: 3, score: true_score(game) }
+    expect second.name == "bo" and second.is_you and second.place == 2 and second.marks.score == 9
+    expect last.name == "ann"
+      and last.place is none
+      and last.marks == Marks { right: 1, score: none }
+  })
+}
+
+test "only the host reveals, once, knowing who isn't done, and then it's final" with scenarios {
+  play(() => {
+    SampleGame { code, hal, ann, .. } = lined_up()
+    show = Server.results.reveal_truth(code, 3)
+    expect ann.client.send(show) fails e and e.message == "Only the host can do that."
+    expect hal.send(Server.results.reveal_truth(code, 2)) fails e and e.message.contains("at work")
+    hal.send(show)
+    expect hal.send(show) fails e and e.message.contains("already been revealed")
+    expect propose(ann.client, code, [(1, 0)]) fails e and e.message.contains("too late")
+    expect joined("di").send(Server.invitations.accept(code)) fails e
+      and e.message == "That game is over."
+  })
+}
+
+test "there's no reveal during the copying" with scenarios {
+  play(() => {
+    (hal, code) = hosted()
+    expect hal.send(Server.results.reveal_truth(code, 0)) fails e
+      and e.message == "End the copying first."
+  })
+}
+
+test "a choice that races the reveal is either counted or refused" with scenarios {
+  play(() => {
+    SampleGame { code, hal, ann, .. } = lined_up()
+    simulate(only: [], () => {
+      replies = tasks.map_index(2, i => match i {
+        0 => ann.client.post_call(Server.guessing.choose_parent(code, 1, 0))
+        else => hal.post_call(Server.results.reveal_truth(code, 3))
+      })
+
+      expect results_of(hal, code).entries.is_empty() == (replies[0].status() != 200)
+    })
+  })
+}
