@@ -1,5 +1,6 @@
 import tasks
-import server/scenarios { TestClient }
+import test_tabs { css }
+import server/scenarios { TestClient, becomes_true }
 import ./account { joined }
 import ./games { hosted }
 import ./guessing { propose }
@@ -97,5 +98,60 @@ test "a choice that races the reveal is either counted or refused" with scenario
 
       expect results_of(hal, code).entries.is_empty() == (replies[0].status() != 200)
     })
+  })
+}
+
+// ## Through the page
+
+test "the reveal reaches every screen, and compares each tree with the truth"
+    with scenarios, test_tabs {
+  play(() => {
+    game = lined_up()
+    SampleGame { code, hal, ann, bo, cy } = game
+    (hosts_tab, tab) = (hal.open_tab("/games/{code}"), bo.client.open_tab("/games/{code}"))
+    propose(ann.client, code, [(ann.version, 0)])
+    propose(bo.client, code, backward_links(game))
+    propose(cy.client, code, true_links(game))
+    cy.client.send(Server.guessing.finish(code))
+    expect becomes_true(5s, () => hosts_tab.is_visible("Players done: 1 of 3"))
+    expect not tab.is_visible("Reveal the true tree")
+    hosts_tab.click("Reveal the true tree")
+    expect hosts_tab.has_text(css("dialog"), "2 players aren't done yet.")
+    hosts_tab.click("Reveal it")
+    expect becomes_true(5s, () => tab.is_visible("cy wins"))
+
+    (truth, right) = (true_score(game), if cy.true_parent == 0 { 1 } else { 0 })
+    expect tab.texts(css("#true-tree hgroup p")) == ["Score {truth}"]
+    expect tab.texts(css("#true-tree [data-node='{cy.letter}'] .author")) == ["cy"]
+    expect tab.texts(css("#proposed-tree hgroup > *"))
+      == ["Your tree", "Score 9, with {right} of 3 parents right"]
+    expect tab.texts(css("#proposed-tree [data-node='{ann.letter}'] .verdict")) == ["✗"]
+    expect tab.texts(css(".standings tbody tr > *")).chunks(6).map(row => row.join("|")) == [
+      "cy|1|3 of 3|{truth}|The same|Compare",
+      "bo|2|{right} of 3|9|{9 - truth} more|Compare",
+      "ann||1 of 3|Unfinished||Compare",
+    ]
+
+    tab.click("Compare cy's tree")
+    expect tab.texts(css("#proposed-tree .verdict")) == ["✓", "✓", "✓"]
+    expect tab.attribute(css("#proposed-tree svg"), "aria-label")
+      == tab.attribute(css("#true-tree svg"), "aria-label")
+    expect tab.texts(css("[data-descent='{ann.letter}'] .byline"))
+      == ["ann copied the original, with 1 change"]
+  })
+}
+
+test "the reveal says so if there's a tie, or no finished tree" with scenarios, test_tabs {
+  play(() => {
+    (game, is_tie) = (lined_up(), each(true, false))
+    if is_tie {
+      for player in [game.hal, game.ann.client] { propose(player, game.code, true_links(game)) }
+    }
+
+    game.hal.send(Server.results.reveal_truth(game.code, 3))
+    tab = game.bo.client.open_tab("/games/{game.code}")
+    expect tab.is_visible(
+      if is_tie { "ann and hal share the win" } else { "Nobody finished a tree" }
+    )
   })
 }

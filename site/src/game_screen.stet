@@ -1,24 +1,30 @@
 // A game, as one of its people sees it.
 import ../../src/overview { Desk, Overview }
 import ./desk { PlayerDesk }
+import ./game_header { GameHeader }
 import ./guessing_view { Guessing }
 import ./host_desk { HostDesk }
 import ./layout { Shell }
-import ./lineup_view { LineupCard }
 import ./people_panel { InviteCard, PeopleCard }
+import ./reveal_view { Reveal }
 
 view GameScreen(code: Text) at "/games/{code}" in Shell {
   live game = await Server.overview.of(code)
 
-  task live { await Server.follow_changes() }
+  // Nothing changes after the reveal.
+  task live {
+    run while @game.stage is not :revealed(_)
+
+    await Server.follow_changes()
+  }
 
   <title>{@game.title}</title>
   <main class="flow game">
-    <header><h1>{@game.title}</h1></header>
+    <GameHeader game={@game}/>
     match @game.stage {
       :copying(desk) => <Copying game={@game} desk={desk}/>
       :guessing(board) => <Guessing game={@game} board={board}/>
-      :revealed(results) => <LineupCard texts={results.texts}/>
+      :revealed(results) => <Reveal results={results}/>
     }
   </main>
 }

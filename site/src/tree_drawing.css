@@ -6,8 +6,14 @@ text { text-anchor: middle; dominant-baseline: central }
 .branch text { font-size: 11px; font-weight: 600; fill: var(--foreground) }
 
 .node circle { fill: var(--card); stroke: var(--foreground); stroke-width: 1.5 }
-.node text { font: 700 16px var(--font-serif); fill: var(--foreground) }
+.author { font-size: 12px; fill: var(--foreground) }
+.letter { font: 700 16px var(--font-serif); fill: var(--foreground) }
 .node.original circle { fill: var(--primary); stroke: var(--primary) }
-.node.original text { fill: var(--primary-foreground) }
+.node.original .letter { fill: var(--primary-foreground) }
 .node.unplaced circle { stroke: var(--input); stroke-dasharray: 4 3 }
 .node.held circle { fill: var(--selected); stroke: var(--primary-text); stroke-width: 3; stroke-dasharray: none }
+
+.right { --verdict: var(--success); --verdict-soft: var(--success-soft) }
+.wrong { --verdict: var(--destructive); --verdict-soft: var(--destructive-soft) }
+:is(.right, .wrong) .node circle { fill: var(--verdict-soft); stroke: var(--verdict) }
+.verdict { font-size: 14px; font-weight: 700; fill: var(--verdict) }

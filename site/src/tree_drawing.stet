@@ -1,26 +1,40 @@
 // A family tree, drawn with the original at the top and the number of changes on each link.
+import unicode
 import extra/zoomable { Zoomable }
 import ../../share/tree { Tree }
 import ./seals { called, letter }
 import ./tree_layout { Spot }
 
-// A tree that's wider than this many columns is drawn too small to read without zooming.
-const readable_columns = 9
+// A drawing that's wider than this is shrunk too far to read without zooming.
+const readable_width = 560.0
 
-const column_width = 56.0
-const row_height = 68.0
 const radius = 16.0
+
+// The room that each version has. `foot` is how far it reaches below its center.
+data Spacing { column: F64, row: F64, foot: F64 }
+
+const with_letters = Spacing { column: 56.0, row: 68.0, foot: radius }
+const with_names = Spacing { column: 92.0, row: 90.0, foot: radius + 22.0 }
 
 data Point { x: F64, y: F64 }
 
-// `held` is a copy that's waiting for its parent to be picked.
-pub view TreeDrawing(tree: Tree, texts: [Text], held: Int? = none, on.pick: Int) {
+// `held` is a copy that's waiting for its parent to be picked. Once the `truth` is known, each copy
+// is marked as right or wrong.
+pub view TreeDrawing(
+  tree: Tree,
+  texts: [Text],
+  names: [Text] = [],
+  truth: Tree? = none,
+  held: Int? = none,
+  on.pick: Int,
+) {
+  live spacing = if names.is_empty() { with_letters } else { with_names }
   live layout = tree_layout.lay_out(tree)
-  live points = @layout.spots.map(spot => point_at(spot))
-  live width = F64(@layout.columns) * column_width
-  live height = F64(@layout.rows - 1) * row_height + 2.0 * radius + 8.0
+  live points = @layout.spots.map(spot => point_at(spot, @spacing))
+  live width = F64(@layout.columns) * @spacing.column
+  live height = F64(@layout.rows - 1) * @spacing.row + radius + @spacing.foot + 8.0
 
-  <Frame is_large={@layout.columns > readable_columns}>
+  <Frame is_large={@width > readable_width}>
     <svg
       class="tree"
       viewBox="0 0 {@width} {@height}"
@@ -28,31 +42,45 @@ pub view TreeDrawing(tree: Tree, texts: [Text], held: Int? = none, on.pick: Int)
       role="img"
       aria-label={description(tree)}
     >
-      for version in 1..tree.size() {
-        if tree.parent_of(version) is some(parent) {
-          <Link
-            version={version}
-            from={@points[parent]}
-            to={@points[version]}
-            cost={tree.link_cost(texts, version)}
-          />
-        }
-      }
       for version, at in @points key version {
-        <g
-          class="node"
-          class.original={version == 0}
-          class.unplaced={version > 0 and tree.parent_of(version) is none}
-          class.held={held == version}
-          data-node={letter(version)}
-          on.click={on.pick(version)}
-        >
-          <circle cx={at.x} cy={at.y} r={radius}/>
-          <text x={at.x} y={at.y}>{letter(version)}</text>
+        parent = tree.parent_of(version)
+        is_right = if version > 0 { truth.map(it => it.parent_of(version) == parent) } else { none }
+
+        <g class.right={is_right == true} class.wrong={is_right == false}>
+          if parent is some(above) {
+            from = Point { x: @points[above].x, y: @points[above].y + @spacing.foot }
+            <Link version={version} from={from} to={at} cost={tree.link_cost(texts, version)}/>
+          }
+
+          // The keyboard has the editor's list, which does all that a click here can.
+          <g
+            class="node"
+            class.original={version == 0}
+            class.unplaced={version > 0 and parent is none}
+            class.held={held == version}
+            data-node={letter(version)}
+            role="presentation"
+            on.click={on.pick(version)}
+          >
+            <Node version={version} at={at} name={names.get(version)} is_right={is_right}/>
+          </g>
         </g>
       }
     </svg>
   </Frame>
+}
+
+view Node(version: Int, at: Point, name: Str?, is_right: Bool?) {
+  <circle cx={at.x} cy={at.y} r={radius}/>
+  <text class="letter" x={at.x} y={at.y}>{letter(version)}</text>
+  if name is some(author) {
+    <text class="author" x={at.x} y={at.y + radius + 11.0}>{unicode.truncate(author, 12)}</text>
+  }
+  if is_right is some(it) {
+    <text class="verdict" x={at.x + radius + 9.0} y={at.y}>
+      if it { "✓" } else { "✗" }
+    </text>
+  }
 }
 
 view Frame(is_large: Bool, children: view()) {
@@ -60,18 +88,18 @@ view Frame(is_large: Bool, children: view()) {
 }
 
 view Link(version: Int, from: Point, to: Point, cost: Int) {
-  live bend = from.y + radius + 10.0
+  live bend = from.y + 10.0
   live label_y = to.y - radius - 12.0
 
   <g class="branch" data-link={letter(version)}>
-    <path d="M {from.x} {from.y + radius} V {@bend} H {to.x} V {to.y - radius}"/>
+    <path d="M {from.x} {from.y} V {@bend} H {to.x} V {to.y - radius}"/>
     <rect x={to.x - 11.0} y={@label_y - 8.0} width="22" height="16" rx="8"/>
     <text x={to.x} y={@label_y}>"{cost}"</text>
   </g>
 }
 
-fn point_at(spot: Spot) -> Point {
-  Point { x: (spot.column + 0.5) * column_width, y: F64(spot.row) * row_height + radius + 4.0 }
+fn point_at(spot: Spot, spacing: Spacing) -> Point {
+  Point { x: (spot.column + 0.5) * spacing.column, y: F64(spot.row) * spacing.row + radius + 4.0 }
 }
 
 fn description(tree: Tree) -> Text {

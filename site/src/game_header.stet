@@ -1,0 +1,59 @@
+// A game's title and phase, with the host's button for the reveal.
+import widgets/dialog
+import ../../src/overview { Overview, Person }
+import ../../src/results
+
+pub view GameHeader(game: Overview) {
+  <header>
+    <hgroup>
+      <h1>{game.title}</h1>
+      <ol class="phases" aria-label="Phases">
+        <li aria-current={if game.stage is :copying(_) { "step" }}>
+          "Copy from memory"
+        </li>
+        <li aria-current={if game.stage is :guessing(_) { "step" }}>
+          "Trace the tree"
+        </li>
+        <li aria-current={if game.stage is :revealed(_) { "step" }}>
+          "The reveal"
+        </li>
+      </ol>
+    </hgroup>
+    if game.stage is :guessing(_) {
+      <RevealControls code={game.code} people={game.people} is_host={game.is_host}/>
+    }
+  </header>
+}
+
+view RevealControls(code: Str, people: [Person], is_host: Bool) {
+  live players = people.count(person => not person.is_host)
+  live unfinished = people.count(person => person.progress == :working)
+
+  fn reveal_truth() {
+    not_done = @unfinished
+    warning = if not_done > 0 {
+      "{not_done.with_noun("player isn't", "players aren't")} done yet. "
+    } else {
+      ""
+    }
+
+    detail = "{warning}Nobody can change their tree afterward."
+    if await dialog.confirm(
+      "Reveal the true tree?",
+      detail: detail,
+      accept: "Reveal it",
+      decline: "Wait",
+    ) {
+      await Server.results.reveal_truth(code, not_done)
+    }
+  }
+
+  <div class="row">
+    <span class="muted" role="status">"Players done: {@players - @unfinished} of {@players}"</span>
+    if is_host {
+      <button class.primary={@unfinished == 0} on.click={await reveal_truth()}>
+        "Reveal the true tree"
+      </button>
+    }
+  </div>
+}
