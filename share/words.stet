@@ -5,6 +5,9 @@ import unicode
 // `written` has the punctuation around the word. Two words are the same if their keys are.
 pub data Word { written: Text, key: Text }
 
+// The word as it was spelled, without the punctuation around it.
+pub fn Word.bare(self) -> Text { unicode.trim_where(@written, c => not is_letter(c)) }
+
 pub fn words_of(text: Str) -> List<Word> {
   var words = List<Word>(), opening = ""
   for chunk in unicode.words(text) {

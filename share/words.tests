@@ -23,3 +23,5 @@ test "a word is shown as it was written" {
 test "the words of two texts are those of one and then the other" (first: Text, second: Text) {
   expect keys_of("{first} {second}") == keys_of(first) + keys_of(second)
 }
+
+expect words_of("“Abbot's,” she said —").map(word => word.bare()) == ["Abbot's", "she", "said"]

@@ -18,7 +18,7 @@ h1, h2, h3 { font-family: var(--font-serif); overflow-wrap: anywhere }
 main.narrow { max-width: 42rem }
 form.card { max-width: none }
 
-.brand { font-family: var(--font-serif); font-size: 1.15rem }
+.brand { font-family: var(--font-serif); font-size: clamp(0.9rem, 3.8vw, 1.15rem); white-space: nowrap }
 .account { display: flex; align-items: center; gap: 0.5rem; color: inherit; text-decoration: none }
 
 .eyebrow { font: 600 0.75rem var(--font-sans); letter-spacing: 0.08em; text-transform: uppercase; color: var(--muted-foreground) }
@@ -28,6 +28,10 @@ form.card { max-width: none }
 .notice .emblem { width: 2.5rem; height: 2.5rem; stroke-width: 1.5; color: var(--primary-text) }
 .notice > :is(button, .button) { align-self: center; justify-self: center }
 .notice > p { max-width: 34rem }
+
+/* A game is a column of cards, evenly spaced. */
+main.game { display: grid; grid-template-columns: minmax(0, 1fr); gap: 1.5rem; align-content: start }
+main.game > * { max-width: none; margin-block: 0 }
 
 /* A version's letter. */
 .seal {
@@ -42,11 +46,13 @@ form.card { max-width: none }
   .with-sidebar { grid-template-columns: minmax(0, 1fr) var(--sidebar-width, 19rem) }
 }
 
-.workbench { --sidebar-width: 25rem }
+.wide-sidebar { --sidebar-width: 25rem }
 
 /* A passage or a copy of it, wherever it's read or written. */
 .manuscript { font-family: var(--font-serif); font-size: 1.25rem; line-height: 1.6; overflow-wrap: anywhere }
 textarea.manuscript { min-height: 10rem; padding: 0.75rem 1rem }
+
+.standings button[aria-pressed=true] { background: var(--foreground); color: var(--background) }
 
 .sign-in { width: 100%; max-width: 24rem; margin-inline: auto }
 .signed-out { visibility: hidden }

@@ -108,12 +108,13 @@ test "a player builds a tree in the list, and sees what each link costs" with sc
     expect [ann, bo, cy].flat_map(it => tab.texts(css("[data-link='{it.letter}'] text")))
       == ["1", "2", "4"]
     expect tab.texts(css("[data-choice='{bo.letter}'] .cost")) == ["2 changes"]
+    tab.click("2 changes")
     expect tab.texts(css("[data-choice='{bo.letter}'] .changes li")) == ["grey → gray", "− half"]
 
     tab.click("I'm done")
     tab.reload()
     expect score_in(tab) == "Score 7" and tab.screen().contains("Your tree is in.")
-    tab.type("Parent of {cy.letter}", "…")
+    tab.type("Parent of {cy.letter}", "Choose…")
     expect score_in(tab) == "Score so far 3" and tab.is_visible("1 copy needs a parent.")
   })
 }
@@ -156,5 +157,18 @@ test "a choice shows at once, and goes back if another device overtakes it"
     propose(hal, code, [(2, 1)])
     expect becomes_true(5s, () => tab.screen().contains("A copy can't descend from itself."))
     expect becomes_true(5s, () => tab.attribute(css("svg.tree"), "aria-label") == "B from A")
+  })
+}
+
+test "a phone shows the versions and the tree in turn" with scenarios, test_tabs {
+  play(() => {
+    SampleGame { code, hal, .. } = lined_up()
+    tab = hal.open_tab("/games/{code}")
+    tab.resize(360, 740)
+    expect tab.is_visible("Lined up") and not tab.is_visible("Parent of A")
+    expect becomes_true(5s, () => not tab.overflows_horizontally(css("#aligned")))
+    tab.click("Build your tree")
+    expect tab.is_visible("Parent of A") and not tab.is_visible("Lined up")
+    expect not tab.overflows_horizontally(css("html"))
   })
 }

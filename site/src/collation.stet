@@ -6,7 +6,8 @@ import ../../share/words { Word }
 // place 1, and so on. Two versions share a mistake if they take the same step at the same place.
 data Reading { place: Int, step: Step }
 
-// One word of a version. If it left the word out, `written` is the base's.
+// One word of a version. If it left the word out, `written` is the base's. The step has its words
+// as they were spelled.
 pub data Cell { written: Text, step: Step, shared_by: List<Int> = [] }
 
 // The mistakes that are in just these versions, and in no others.
@@ -24,20 +25,16 @@ pub fn collate(texts: [Text], base: Int) -> Collation {
   // Words that are inserted at one place go in columns one after another.
   var columns = Map<(Int, Int), List<Cell?>>()
   for version, row in rows {
-    for i, (reading, written) in row {
+    for i, (reading, cell) in row {
       earlier_here = row[..i].count(((other, _)) => other.place == reading.place)
       edit column =
         columns.get_or_insert((reading.place, earlier_here), List.filled(texts.size, none))
-      column[version] = Cell {
-        written,
-        step: reading.step,
-        shared_by: sharers.get(reading) else [],
-      }
+      column[version] = Cell { ..cell, shared_by: sharers.get(reading) else [] }
     }
   }
 
   in_order = columns.keys().sorted().filter_map(position => copy columns.get(position))
-  Collation { columns: in_order, families: families_of(sharers) }
+  Collation { columns: in_order, families: families_of(in_order) }
 }
 
 // One version's words, in order.
@@ -45,22 +42,38 @@ pub fn Collation.row(self, version: Int) -> List<Cell> {
   @columns.filter_map(column => copy column[version])
 }
 
-// Pairs each step from the base to a version with the word to show for it.
-fn read_against(base: [Word], version: [Word]) -> List<(Reading, Text)> {
-  var row = List<(Reading, Text)>(), read = 0, written = 0
+// The fewest changes that turn one text into another.
+pub fn changes(from: Str, to: Str) -> List<Step> {
+  row = read_against(words.words_of(from), words.words_of(to))
+  row.map(((_, cell)) => cell.step).filter(step => step.is_change())
+}
+
+// Pairs each step from the base to a version with what to show for it.
+fn read_against(base: [Word], version: [Word]) -> List<(Reading, Cell)> {
+  var row = List<(Reading, Cell)>(), from = 0, to = 0
   for step in edits.steps(base.map(word => word.key), version.map(word => word.key)) {
-    place = if step is :insert(_) { 2 * read } else { 2 * read + 1 }
-    word = if step is :delete(_) { base[read] } else { version[written] }
-    row.push((Reading { place, step }, word.written))
-    if step is not :insert(_) { read += 1 }
-    if step is not :delete(_) { written += 1 }
+    cell = match step {
+      :keep(_) => Cell { written: version[to].written, step: :keep(version[to].bare()) }
+      :insert(_) => Cell { written: version[to].written, step: :insert(version[to].bare()) }
+      :delete(_) => Cell { written: base[from].written, step: :delete(base[from].bare()) }
+      :replace(_, _) => Cell {
+        written: version[to].written,
+        step: :replace(base[from].bare(), version[to].bare()),
+      }
+    }
+
+    row.push(
+      (Reading { place: if step is :insert(_) { 2 * from } else { 2 * from + 1 }, step }, cell)
+    )
+    if step is not :insert(_) { from += 1 }
+    if step is not :delete(_) { to += 1 }
   }
 
   row
 }
 
 // The versions that have each mistake.
-fn sharers_of(rows: [List<(Reading, Text)>]) -> Map<Reading, List<Int>> {
+fn sharers_of(rows: [List<(Reading, Cell)>]) -> Map<Reading, List<Int>> {
   var sharers = Map<Reading, List<Int>>()
   for version, row in rows {
     for (reading, _) in row {
@@ -73,10 +86,15 @@ fn sharers_of(rows: [List<(Reading, Text)>]) -> Map<Reading, List<Int>> {
   sharers
 }
 
-fn families_of(sharers: Map<Reading, List<Int>>) -> List<Family> {
+// Each mistake is listed as the first version that has it spelled it.
+fn families_of(columns: [List<Cell?>]) -> List<Family> {
   var mistakes = Map<List<Int>, List<Step>>()
-  for reading, versions in sharers {
-    if versions.size > 1 { mistakes.get_or_insert(versions, []).push(reading.step) }
+  for column in columns {
+    for version, item in column {
+      if item is some(cell) and cell.shared_by.size > 1 and cell.shared_by[0] == version {
+        mistakes.get_or_insert(cell.shared_by, []).push(cell.step)
+      }
+    }
   }
 
   families = mistakes.map((versions, steps) => Family { versions, mistakes: steps })

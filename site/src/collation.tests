@@ -45,6 +45,11 @@ test "the same word at two different places isn't a shared mistake" {
   expect collate(["a b c", "x a b c", "a b c x"], 0).families.is_empty()
 }
 
+test "a change is named as its words were spelled" {
+  expect changes("The abbot's map of Flanders.", "the map, of “France”")
+    == [:delete("abbot's"), :replace("Flanders", "France")]
+}
+
 type Vocabulary = the | grey | goose
 
 test "a row spells its version, and marks the fewest changes" (versions: [List<Vocabulary>; 3]) {

@@ -1,8 +1,7 @@
 // Each version with its author, and the changes that they made to what they were shown.
-import ../../share/edits
 import ../../share/tree { Tree }
-import ../../share/words { keys_of }
 import ./changes { Changes }
+import ./collation
 import ./seals { Seal, letter }
 
 pub view Descent(truth: Tree, texts: [Text], names: [Text]) {
@@ -14,13 +13,13 @@ pub view Descent(truth: Tree, texts: [Text], names: [Text]) {
           <Seal version={version}/>
           <div>
             if truth.parent_of(version) is some(parent) {
-              steps = edits.steps(keys_of(texts[parent]), keys_of(texts[version]))
+              steps = collation.changes(texts[parent], texts[version])
               source = if parent == 0 {
                 "the original"
               } else {
                 "{names[parent]} ({letter(parent)})"
               }
-              changes = steps.count(step => step.is_change()).with_noun("change", "changes")
+              changes = steps.size.with_noun("change", "changes")
               <p class="byline">
                 <strong>{names[version]}</strong>" copied {source}, with {changes}"
               </p>

@@ -2,9 +2,9 @@
 import ../../share/tree { Tree }
 import ../../src/guessing
 import ../../src/overview { Board, Overview }
-import ./lineup_view { LineupCard }
 import ./people_panel { InviteCard, PeopleCard }
-import ./tree_editor { Choice, TreeEditor }
+import ./tree_editor { Choice }
+import ./workbench { Workbench }
 
 pub view Guessing(game: Overview, board: Board) {
   live texts = board.texts
@@ -18,17 +18,14 @@ pub view Guessing(game: Overview, board: Board) {
   <p class="muted">
     "Mistakes are handed down, so copies that share one are probably kin. Give every copy a parent. Whoever gets the most right wins, and the lower score breaks a tie."
   </p>
-  <div class="with-sidebar workbench">
-    <LineupCard texts={@texts}/>
-    <TreeEditor
-      tree={@tree}
-      texts={@texts}
-      on.choose={Server.guessing.choose_parent(game.code, value.version, value.parent)}
-    >
-      <Finish code={game.code} unplaced={@tree.unplaced()} is_done={board.is_done}/>
-    </TreeEditor>
-  </div>
-  <div class="with-sidebar workbench">
+  <Workbench
+    tree={@tree}
+    texts={@texts}
+    on.choose={Server.guessing.choose_parent(game.code, value.version, value.parent)}
+  >
+    <Finish code={game.code} unplaced={@tree.unplaced()} is_done={board.is_done}/>
+  </Workbench>
+  <div class="with-sidebar wide-sidebar">
     <PeopleCard people={game.people}/>
     <InviteCard code={game.code}/>
   </div>

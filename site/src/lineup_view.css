@@ -2,7 +2,7 @@
 .base select { width: auto; color: var(--foreground) }
 
 .aligned { display: grid; gap: 1.25rem; grid-template-columns: minmax(0, 1fr); overflow-x: auto }
-.aligned table { width: 100%; margin: 0; border: 0; font: 1rem var(--font-serif) }
+.aligned table { width: 100%; margin: 0; border: 0; font: 1.08rem var(--font-serif) }
 .aligned :is(th, td) { height: 1.85rem; padding: 0 0.25rem; border: 0; white-space: nowrap; vertical-align: middle }
 .aligned td { color: var(--muted-foreground) }
 .aligned .rest { width: 100%; padding: 0 }

@@ -11,5 +11,5 @@
 .choices > li + li { padding-top: 0.6rem; border-top: 1px solid var(--border) }
 .choices :global(.changes) { margin-inline-start: 2rem; font-size: 0.92rem }
 .choice { display: flex; align-items: center; gap: 0.5rem; white-space: nowrap }
-.choice select { width: 8rem; min-width: 0 }
-.cost { margin-inline-start: auto; font-size: 0.85rem; color: var(--muted-foreground) }
+.choice select { width: 7.5rem; min-width: 0 }
+.cost { margin-inline: auto -0.5rem; text-decoration: underline dotted; text-underline-offset: 3px }

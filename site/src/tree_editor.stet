@@ -1,8 +1,7 @@
 // Where a player builds their tree, on the drawing or in the list below it.
-import ../../share/edits
 import ../../share/tree { Tree }
-import ../../share/words { keys_of }
 import ./changes { Changes }
+import ./collation
 import ./seals { Seal, called, letter }
 import ./tree_drawing { TreeDrawing }
 
@@ -10,6 +9,14 @@ pub data Choice { version: Int, parent: Int? }
 
 // `children` is what to offer below the list.
 pub view TreeEditor(tree: Tree, texts: [Text], on.choose: Choice, children: view()) {
+  // The copy whose changes are listed. Listing them all would push the tree out of sight.
+  var opened: Int? = none
+
+  fn choose(choice: Choice) {
+    @opened = choice.version
+    on.choose(choice)
+  }
+
   <section class="card stack editor">
     <div class="row">
       <h2>"Your tree"</h2>
@@ -21,10 +28,16 @@ pub view TreeEditor(tree: Tree, texts: [Text], on.choose: Choice, children: view
         <strong>"{tree.score(texts)}"</strong>
       </p>
     </div>
-    <Canvas tree={tree} texts={texts} on.choose={on.choose(value)}/>
+    <Canvas tree={tree} texts={texts} on.choose={choose(value)}/>
     <ul class="choices">
       for version in 1..tree.size() {
-        <ChoiceRow tree={tree} texts={texts} version={version} on.choose={on.choose(value)}/>
+        <ChoiceRow
+          tree={tree}
+          texts={texts}
+          version={version}
+          opened={edit @opened}
+          on.choose={choose(value)}
+        />
       }
     </ul>
     children()
@@ -61,9 +74,9 @@ view Canvas(tree: Tree, texts: [Text], on.choose: Choice) {
   </div>
 }
 
-view ChoiceRow(tree: Tree, texts: [Text], version: Int, on.choose: Choice) {
+view ChoiceRow(tree: Tree, texts: [Text], version: Int, edit opened: Int?, on.choose: Choice) {
+  live is_open = @opened == version
   live parent = tree.parent_of(version)
-  live steps = @parent.map(it => edits.steps(keys_of(texts[it]), keys_of(texts[version])))
 
   <li data-choice={letter(version)}>
     <div class="choice">
@@ -74,7 +87,7 @@ view ChoiceRow(tree: Tree, texts: [Text], version: Int, on.choose: Choice) {
         value={@parent}
         on.change={on.choose(Choice { version, parent: value })}
       >
-        <option value="">"…"</option>
+        <option value="">"Choose…"</option>
         for other in 0..tree.size() if other != version {
           is_loop = tree.with_parent(version, other) is none
           <option value={other} disabled={is_loop}>
@@ -82,12 +95,18 @@ view ChoiceRow(tree: Tree, texts: [Text], version: Int, on.choose: Choice) {
           </option>
         }
       </select>
-      if @steps is some(steps) {
-        <span class="cost">
-          {steps.count(step => step.is_change()).with_noun("change", "changes")}
-        </span>
+      if @parent is not none {
+        <button
+          class="cost ghost small"
+          aria-expanded={@is_open}
+          on.click={@opened = if @is_open { none } else { version }}
+        >
+          {tree.link_cost(texts, version).with_noun("change", "changes")}
+        </button>
       }
     </div>
-    if @steps is some(steps) { <Changes steps={steps}/> }
+    if @is_open and @parent is some(parent) {
+      <Changes steps={collation.changes(texts[parent], texts[version])}/>
+    }
   </li>
 }
