@@ -1,4 +1,4 @@
-// Starting a game, and finding it again.
+// Starting a game, finding it again, and deleting it.
 import calls
 import server/backend { After, Tx, User }
 import server/private_rows { Private }
@@ -46,4 +46,15 @@ NewGame is backend.Change {
     db.versions.insert((code, user.id), Private<Text>(code, passage))
     code
   }
+}
+
+export mutation delete(user: User, edit db: State, code: Text) {
+  _ = access.host(db, user, code)
+  db.games.remove(code)
+  db.lineups.remove(code)
+  db.answers.remove(code)
+  _ = db.seats.remove_range(:under(code))
+  _ = db.versions.remove_range(:under(code))
+  _ = db.parents.remove_range(:under(code))
+  _ = db.proposals.remove_range(:under(code))
 }

@@ -83,3 +83,16 @@ pub fn only_own_proposal(before: State, after: State, user_id: Str) -> Bool {
     id == user_id and game.phase is :guessing
   })
 }
+
+pub fn deleting_leaves_nothing(before: State, after: State) -> Bool {
+  // A new table won't compile until it's listed here.
+  State { names: _, games, seats, versions, parents, lineups, answers, proposals } = after
+  games.all_changes(before.games, (code, _, game) => {
+    if game is not none { return true }
+    rows = seats.count_under(code)
+      + versions.count_under(code)
+      + parents.count_under(code)
+      + proposals.count_under(code)
+    rows == 0 and not lineups.has(code) and not answers.has(code)
+  })
+}

@@ -100,18 +100,8 @@ pub State is saved_state.Stored {
   // This runs after every change, whichever mutation, job or sign-up made it. If a rule is broken,
   // nothing is saved.
   fn rules(before: State, after: State, edit tx: saved_state.Tx) {
-    State {
-      names,
-      games: _,
-      seats: _,
-      versions: _,
-      parents: _,
-      lineups: _,
-      answers: _,
-      proposals: _,
-    } = after
-
-    only_own_name = names.all_changes(before.names, (member_id, _, _) => member_id == tx.user_id)
+    only_own_name =
+      after.names.all_changes(before.names, (member_id, _, _) => member_id == tx.user_id)
     tx.guard_rule(
       "only staff can set someone else's name",
       only_own_name or tx.role >= Role.staff.rank(),
@@ -165,5 +155,11 @@ pub State is saved_state.Stored {
       rules.only_own_proposal(before, after, tx.user_id),
     )
     proved require kept_proposals
+
+    kept_deletions = tx.keeps_rule(
+      "deleting a game leaves nothing of it",
+      rules.deleting_leaves_nothing(before, after),
+    )
+    proved require kept_deletions
   }
 }

@@ -17,6 +17,13 @@ fn set_parent(edit current: State, id: Str, parent_id: Text) {
   current.parents.put(("G", id), Private("G", parent_id))
 }
 
+fn delete_game(edit current: State) {
+  current.games.remove("G")
+  _ = current.seats.remove_range(:all)
+  _ = current.versions.remove_range(:all)
+  _ = current.parents.remove_range(:all)
+}
+
 // Hal hosts the game G. Ann has had her look at the original, and Bo hasn't started.
 fn sample_state(phase: Phase) -> State {
   var sample = State {}
@@ -52,7 +59,7 @@ test "only its host can start, change or delete a game" {
   expect is_allowed("ann", current => current.games.put("H", game_of("ann")))
   expect not is_allowed("ann", current => current.games.put("H", game_of("hal")))
   expect not is_allowed("ann", current => current.games.put("G", game_of("ann")))
-  expect not is_allowed("ann", current => current.games.remove("G"))
+  expect not is_allowed("ann", current => delete_game(edit current))
 }
 
 test "a game never goes back or skips a phase, and nothing else about it changes" {
@@ -130,4 +137,9 @@ test "only you can change your tree, and nobody can after the reveal" {
     phase: :revealed,
     current => current.proposals.put(("G", "ann"), tree),
   )
+}
+
+test "deleting a game leaves nothing of it" {
+  expect is_allowed("hal", current => delete_game(edit current))
+  expect not is_allowed("hal", current => current.games.remove("G"))
 }

@@ -1,4 +1,7 @@
 // A game, as one of its people sees it.
+import router
+import widgets/dialog
+import ../../src/games
 import ../../src/overview { Desk, Overview }
 import ./desk { PlayerDesk }
 import ./game_header { GameHeader }
@@ -26,6 +29,7 @@ view GameScreen(code: Text) at "/games/{code}" in Shell {
       :guessing(board) => <Guessing game={@game} board={board}/>
       :revealed(results) => <Reveal results={results}/>
     }
+    if @game.is_host { <DeleteButton code={code}/> }
   </main>
 }
 
@@ -43,4 +47,21 @@ view Copying(game: Overview, desk: Desk) {
       <PeopleCard people={game.people}/>
     </aside>
   </div>
+}
+
+view DeleteButton(code: Str) {
+  fn delete() {
+    detail = "Its copies, trees and standings will be gone for everyone."
+    if await dialog.confirm(
+      "Delete this game?",
+      detail: detail,
+      accept: "Delete it",
+      is_destructive: true,
+    ) {
+      await Server.games.delete(code)
+      router.replace("/")
+    }
+  }
+
+  <footer><button class="ghost small" on.click={await delete()}>"Delete this game"</button></footer>
 }

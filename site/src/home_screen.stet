@@ -71,6 +71,11 @@ view GameCard(game: ListedGame) {
         "Hosted by {game.host} · "
         <RelativeTime at={game.started} is_past={true}/>
       </small>
+      match game.phase {
+        :copying => <span class="badge warning">"Copying"</span>
+        :guessing => <span class="badge hue-1">"Tracing the tree"</span>
+        :revealed => <span class="badge">"Revealed"</span>
+      }
     </a>
   </li>
 }
