@@ -1,14 +1,17 @@
 import server/access_test { Customer }
+import server/request_search
 import server/scenarios { TestClient, anonymous }
 import server/two_worlds
 import ./account { joined, signed_in }
 import ./copying { take_turn }
 import ./main { play }
 import ./people { invited }
-import ./games
+import ./games { hosted, seated }
 import ./guessing { propose }
 import ./invitations
-import ./lineup
+import ./lineup { SampleGame, lined_up }
+import ./overview
+import ./results
 
 // This fails if a user can see or change what's another's, or use what's only for staff. It finds
 // each export by itself, and the list says what is meant to be shared.
@@ -34,6 +37,61 @@ test "only staff can tell what a member's email address is" with scenarios {
       () => admin.post_call(Server.people.invite("Ann", "amy@example.com", :member)),
     )
   })
+}
+
+// Taking a look and ending the copying are meant to tell.
+test "nobody can tell what a copy says until it's shown to them" with scenarios {
+  set_time_limit(5m)
+  two_worlds.run(
+    play,
+    worlds => {
+      (hal, code) = hosted()
+      (ann, bo) = (seated("ann", code), seated("bo", code))
+      _ = take_turn(bo, code, "A goose")
+      ann.send(Server.copying.look(code))
+      ann.send(Server.copying.put_away(code))
+      _ = worlds.secretly_either(
+        owner: ann,
+        outsiders: [hal, bo, seated("cy", code), joined("mal"), signed_in("admin")],
+        () => ann.post_call(Server.copying.hand_in(code, "A grey gander")),
+        () => ann.post_call(Server.copying.hand_in(code, "Two ducks ate the map")),
+      )
+    },
+    except: ["POST /_calls/copying/look", "POST /_calls/lineup/end_copying"],
+  )
+}
+
+test "nobody can tell what another player has proposed until the reveal" with scenarios {
+  set_time_limit(5m)
+  two_worlds.run(
+    play,
+    worlds => {
+      SampleGame { code, hal, ann, bo, .. } = lined_up()
+      _ = worlds.secretly_either(
+        owner: ann.client,
+        outsiders: [hal, bo.client, joined("mal"), signed_in("admin")],
+        () => ann.client.post_call(Server.guessing.choose_parent(code, 1, 0)),
+        () => ann.client.post_call(Server.guessing.choose_parent(code, 2, 3)),
+      )
+    },
+    except: ["POST /_calls/results/reveal_truth"],
+  )
+}
+
+test "an admin has no way into a game that they haven't joined" with scenarios {
+  play(() => {
+    (code, admin) = (lined_up().code, signed_in("admin"))
+    expect admin.send(Server.overview.of(code)) fails e and e.kind is :not_found
+    for call in [Server.results.reveal_truth(code, 3), Server.games.delete(code)] {
+      expect admin.send(call) fails e and e.kind is :not_found
+    }
+  })
+}
+
+// This sends generated requests, and fails if one breaks a rule, panics or gets a 500.
+test "no request breaks a rule" (seed: request_search.Seed) with scenarios {
+  set_time_limit(10m)
+  request_search.run(play, seed, set_up_users)
 }
 
 // List what a lower role may use after `except`, so that a route that's added later is refused too.

@@ -24,7 +24,7 @@ pub view TreeDrawing(
   tree: Tree,
   texts: [Text],
   names: [Text] = [],
-  truth: Tree? = none,
+  truth: read Tree? = none,
   held: Int? = none,
   on.pick: Int,
 ) {

@@ -1,0 +1,95 @@
+// Proofs that a game's overview keeps its secrets. Each function asks for the overview, changes a
+// secret, and asks again. Nothing calls them, but `stet prove` shows that the two always agree.
+import calls { CallError }
+import error
+import server/backend { Now, User }
+import server/private_rows { Private }
+import ../share/tree { Tree }
+import ./overview
+import ./overview { Overview }
+import ./state { Answer, State }
+
+// A refusal could give a secret away too.
+type Outcome = shown(Overview) | refused(CallError) | failed(error.Error)
+
+// Someone who asks for a game's overview.
+pub data Asking { user: User, now: Now, code: Text }
+
+fn Asking.outcome(self, db: State) -> Outcome {
+  shown = overview.of(@user, db, @now, @code) catch failure {
+    return match failure {
+      CallError(refusal) => :refused(refusal)
+      error.Error(other) => :failed(other)
+    }
+  }
+
+  :shown(shown)
+}
+
+fn Asking.is_revealed(self, db: State) -> Bool { db.games.get(@code)?.phase == :revealed }
+
+fn Asking.is_looking(self, db: State) -> Bool {
+  db.seats.get((@code, @user.id))?.turn is some(:reading(until)) and @now < until
+}
+
+// Until the reveal, nobody can tell what the true tree is, or whose each copy is.
+pub fn hides_answer(edit db: State, asking: Asking, other: Private<Answer>) -> ProofOnly<Bool>
+    fails nothing {
+  claim result
+
+  if asking.is_revealed(db) { return proof_only(true) }
+  before = asking.outcome(db)
+  db.answers.put(asking.code, other)
+  proof_only(identical(before, asking.outcome(db)))
+}
+
+// A player's parent makes no difference to anything but what they read during their look.
+pub fn hides_parent(
+  edit db: State,
+  asking: Asking,
+  player_id: Text,
+  other: Private<Text>,
+) -> ProofOnly<Bool> fails nothing {
+  claim result
+
+  if asking.is_revealed(db) or (player_id == asking.user.id and asking.is_looking(db)) {
+    return proof_only(true)
+  }
+
+  before = asking.outcome(db)
+  db.parents.put((asking.code, player_id), other)
+  proof_only(identical(before, asking.outcome(db)))
+}
+
+// Outside a look, nobody reads another's version except in the lineup, where it has no name.
+pub fn hides_version(
+  edit db: State,
+  asking: Asking,
+  author_id: Text,
+  other: Private<Text>,
+) -> ProofOnly<Bool> fails nothing {
+  claim result
+
+  if asking.is_revealed(db) or author_id == asking.user.id or asking.is_looking(db) {
+    return proof_only(true)
+  }
+
+  before = asking.outcome(db)
+  db.versions.put((asking.code, author_id), other)
+  proof_only(identical(before, asking.outcome(db)))
+}
+
+// Until the reveal, nobody can tell what anyone else has proposed.
+pub fn hides_proposal(
+  edit db: State,
+  asking: Asking,
+  player_id: Text,
+  other: Private<Tree>,
+) -> ProofOnly<Bool> fails nothing {
+  claim result
+
+  if asking.is_revealed(db) or player_id == asking.user.id { return proof_only(true) }
+  before = asking.outcome(db)
+  db.proposals.put((asking.code, player_id), other)
+  proof_only(identical(before, asking.outcome(db)))
+}
