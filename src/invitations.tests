@@ -1,7 +1,7 @@
 import tasks
-import test_tabs { css }
+import test_tabs { css, open_tab }
 import server/scenarios { becomes_true, wait }
-import ./account { joined }
+import ./account { join_by_form, joined }
 import ./games { hosted, original, seated }
 import ./main { play }
 import ./overview
@@ -68,5 +68,18 @@ test "of three who race for the last seat, one gets it" with scenarios {
     // Someone who is already in can still follow the link.
     expect hal.send(Server.invitations.accept(code)) == code
     expect hal.send(Server.overview.of(code)).people.size == 27
+  })
+}
+
+test "a visitor follows a link, creates an account and lands on the invitation"
+    with scenarios, test_tabs {
+  play(() => {
+    (_, code) = hosted()
+    tab = open_tab("/join/{code}")
+    expect tab.screen().contains("You've been invited to a game.")
+      and not tab.screen().contains("Friday")
+    join_by_form(tab, "ann")
+    tab.click("Join the game")
+    expect tab.is_visible("You get one look")
   })
 }

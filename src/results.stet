@@ -1,12 +1,11 @@
 // The reveal, and what it shows.
 import calls
 import server/backend { User }
+import ../share/standings { Marks }
 import ../share/tree { Tree }
 import ./access
 import ./access { Player }
 import ./account
-import ./standings
-import ./standings { Marks }
 import ./state { Game, Lineup, State }
 
 // `authors` has a name for each of `texts`. The best entry comes first.

@@ -14,7 +14,11 @@ view HomeScreen() at "/" in Shell {
   <main class="flow">
     <hgroup>
       <h1>"Who copied whom?"</h1>
-      <p>"Pass a passage along from memory, then trace its family tree by the mistakes."</p>
+      <p>
+        "Pass a passage along from memory, then trace its family tree by the mistakes. "
+        <a href="/practice">"Try a practice puzzle"</a>
+        "."
+      </p>
     </hgroup>
     <div class="columns">
       <JoinCard/>

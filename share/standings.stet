@@ -1,5 +1,5 @@
 // How each proposed tree compares with the true one.
-import ../share/tree { Tree }
+import ./tree { Tree }
 
 // `right` counts the copies that were given their true parent. An unfinished tree has no score,
 // since leaving links out would lower it.
