@@ -6,7 +6,7 @@ import ./tree_drawing { TreeDrawing }
 pub data Proposal { heading: Text, tree: Tree, marks: Marks }
 
 pub view Comparison(truth: Tree, texts: [Text], names: [Text], proposal: read Proposal?) {
-  <div class="comparison">
+  <div class="comparison" class.crowded={texts.size > 12}>
     <section class="card stack" id="true-tree">
       <hgroup>
         <h2>"The true tree"</h2>

@@ -24,7 +24,7 @@ view PracticeScreen() at "/practice" in Layout {
 
   <title>"A practice puzzle"</title>
   <div class="shell">
-    <header><Brand/></header>
+    <header><Brand/><a class="end" href="/">"Play"</a></header>
     <main class="flow game">
       <header>
         <hgroup>

@@ -1,4 +1,8 @@
 .tree { display: block; width: 100%; margin-inline: auto; user-select: none; -webkit-user-select: none }
+
+/* This leaves room to zoom into, and keeps the zoom buttons off the last row. */
+.zoomed { display: grid; align-items: center; width: 100%; min-height: 15rem; padding-bottom: 3rem }
+
 text { text-anchor: middle; dominant-baseline: central }
 
 .branch path { fill: none; stroke: var(--input); stroke-width: 1.5; stroke-linejoin: round }

@@ -84,7 +84,11 @@ view Node(version: Int, at: Point, name: Str?, is_right: Bool?) {
 }
 
 view Frame(is_large: Bool, children: view()) {
-  if is_large { <Zoomable label="The tree">children()</Zoomable> } else { children() }
+  if is_large {
+    <Zoomable label="The tree"><div class="zoomed">children()</div></Zoomable>
+  } else {
+    children()
+  }
 }
 
 view Link(version: Int, from: Point, to: Point, cost: Int) {

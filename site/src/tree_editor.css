@@ -12,4 +12,4 @@
 .choices :global(.changes) { margin-inline-start: 2rem; font-size: 0.92rem }
 .choice { display: flex; align-items: center; gap: 0.5rem; white-space: nowrap }
 .choice select { width: 7.5rem; min-width: 0 }
-.cost { margin-inline: auto -0.5rem; text-decoration: underline dotted; text-underline-offset: 3px }
+.cost { margin-inline-start: auto; padding-inline: 0.4rem; text-decoration: underline dotted; text-underline-offset: 3px }

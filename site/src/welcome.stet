@@ -11,7 +11,7 @@ pub view Welcome() {
         "Copy a passage from memory. Then work out who copied whom, from the mistakes that were handed down."
       </p>
       <Example/>
-      <a class="button" href="/practice">"Try a practice puzzle"</a>
+      <p><a class="button" href="/practice">"Try a practice puzzle"</a></p>
     </div>
     <div class="stack">
       if router.segments().first() == "join" {
@@ -26,12 +26,14 @@ pub view Welcome() {
 
 view Example() {
   <ol class="example manuscript" aria-label="A line, its copy, and a copy of that">
-    <li><Seal version={0}/><span>"The goose ate half a map of Flanders."</span></li>
-    <li><Seal version={1}/><span>"The goose ate half a map of "<mark>"France"</mark>"."</span></li>
+    <li><Seal version={0}/><span>"Send reinforcements, we mean to advance."</span></li>
+    <li>
+      <Seal version={1}/><span>"Send reinforcements, we mean to "<mark>"dance"</mark>"."</span>
+    </li>
     <li>
       <Seal version={2}/>
       <span>
-        "The "<mark class="new">"moose"</mark>" ate half a map of "<mark>"France"</mark>"."
+        "Send "<mark class="new">"refreshments"</mark>", we mean to "<mark>"dance"</mark>"."
       </span>
     </li>
   </ol>

@@ -8,5 +8,6 @@
 
 @media (width >= 62rem) {
   .workbench { grid-template-columns: minmax(0, 1fr) 25rem; gap: 1.5rem }
+  .workbench > :last-child { position: sticky; top: 4rem }
   .segmented { display: none }
 }
