@@ -1,6 +1,7 @@
 import tasks
 import test_tabs { css }
 import server/scenarios { TestClient, becomes_true, kill, start, wait }
+import ./account { joined }
 import ./games { hosted, original, seated }
 import ./main { play }
 import ./overview { Desk }
@@ -198,5 +199,20 @@ test "the button opens by itself when an idle player's desk is freed" with scena
     wait(11s)
     tab.click("Show me the text")
     expect tab.is_visible(original)
+  })
+}
+
+test "a player who put the text away during an outage can still hand in" with scenarios, test_tabs {
+  play(() => {
+    code = joined("hal").send(Server.games.host("Friday", original, 120))
+    tab = seated("ann", code).open_tab("/games/{code}")
+    tab.click("Show me the text")
+    tab.set_network(:offline)
+    tab.click("I have it. Put it away")
+    wait(45s)
+    tab.set_network(:ok)
+    tab.type("Your copy", "A goose")
+    tab.click("Hand in my copy")
+    expect becomes_true(5s, () => tab.is_visible("Your copy is in"))
   })
 }

@@ -119,12 +119,17 @@ test "the host is asked before a slow player is left out" with scenarios, test_t
     expect tab.is_disabled("End the copying")
     for name in ["ann", "bo"] { _ = take_turn(seated(name, code), code, "A goose") }
     slow = seated("cy", code).open_tab("/games/{code}")
+    slow.click("Show me the text")
+    slow.click("I have it. Put it away")
+    slow.type("Your copy", "The grey")
     expect becomes_true(5s, () => tab.is_visible("Copies handed in: 2 of 3"))
 
     tab.click("End the copying")
     expect tab.has_text(css("dialog"), "1 player hasn't handed in a copy")
     tab.click("End it now")
     expect becomes_true(5s, () => slow.screen().contains("Flanders"))
+    expect slow.screen().contains("before your copy was in")
+      and not tab.screen().contains("your copy")
   })
 }
 

@@ -23,8 +23,8 @@ pub data Overview {
 pub type Stage = copying(Desk) | guessing(Board) | revealed(Results)
 
 // `texts` has the original, and then the copies in the order of their letters. `tree` is the
-// asker's own.
-pub data Board { texts: List<Text>, tree: Tree, is_done: Bool }
+// asker's own, and `was_cut_off` says that the copying ended in the middle of their turn.
+pub data Board { texts: List<Text>, tree: Tree, is_done: Bool, was_cut_off: Bool }
 
 // Where someone has got to in the copying.
 pub type Desk =
@@ -56,6 +56,7 @@ fn stage(db: State, asking: Player, now: Moment) -> Stage {
     texts: lineup.texts,
     tree: access.own_tree(db, asking, lineup),
     is_done: asking.seat.is_done,
+    was_cut_off: asking.seat.turn is :reading(_) | :writing(_),
   })
 }
 

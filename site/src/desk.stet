@@ -89,7 +89,14 @@ view Writing(code: Str) {
   var text = ""
   live word_count = words.count_in(@text)
 
-  <form class="card desk" on.submit={await Server.copying.hand_in(code, form)}>
+  <form
+    class="card desk"
+    on.submit={
+      // If the network was down when the text was put away, the server hasn't heard of that yet.
+      await Server.copying.put_away(code)
+      await Server.copying.hand_in(code, form)
+    }
+  >
     <h2>"Now write it from memory"</h2>
     <div>
       <textarea

@@ -15,6 +15,11 @@ pub view Guessing(game: Overview, board: Board) {
     .map(call => Choice { version: call.args.version, parent: call.args.parent })
   live tree = with_choices(board.tree, @unsaved)
 
+  if board.was_cut_off {
+    <p class="alert warning">
+      "The host ended the copying before your copy was in, so it isn't among these. You can still propose a tree."
+    </p>
+  }
   <p class="muted">
     "Mistakes are handed down, so copies that share one are probably kin. Give every copy a parent. Whoever gets the most right wins, and the lower score breaks a tie."
   </p>
