@@ -55,10 +55,7 @@ test "of three who race for the last seat, one gets it" with scenarios {
   set_time_limit(2m)
   play(() => {
     (hal, code) = hosted()
-    for number in 1..=25 {
-      _ = seated("player{number}", code)
-      wait(10m)  // The server limits how fast accounts are made.
-    }
+    for number in 1..=25 { _ = seated("player{number}", code) }
 
     late = ["ann", "bo", "cy"].map(name => joined(name))
     replies = tasks.map_index(late.size, i => late[i].post_call(Server.invitations.accept(code)))
