@@ -64,17 +64,19 @@ pub fn one_parent_each(before: State, after: State) -> Bool {
 }
 
 pub fn lineup_is_final(before: State, after: State) -> Bool {
-  after.lineups.all_changes(before.lineups, (code, _, _) => ends_or_is_gone(before, after, code))
-    and after.answers.all_changes(
-      before.answers,
-      (code, _, _) => ends_or_is_gone(before, after, code),
-    )
+  lineups = after.lineups.all_changes(before.lineups, (code, _, lineup) => {
+    if after.games.has(code) { ends_copying(before, after, code) } else { lineup is none }
+  })
+
+  answers = after.answers.all_changes(before.answers, (code, _, answer) => {
+    if after.games.has(code) { ends_copying(before, after, code) } else { answer is none }
+  })
+
+  lineups and answers
 }
 
-// Whether this change ends a game's copying, or leaves no such game.
-fn ends_or_is_gone(before: State, after: State, code: Str) -> Bool {
-  game = after.games.get(code) else return true
-  before.games.get(code)?.phase == :copying and game.phase is :guessing
+fn ends_copying(before: State, after: State, code: Str) -> Bool {
+  before.games.get(code)?.phase == :copying and after.games.get(code)?.phase == :guessing
 }
 
 pub fn only_own_proposal(before: State, after: State, user_id: Str) -> Bool {

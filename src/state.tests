@@ -122,6 +122,8 @@ test "the lineup and the true tree are settled when the copying ends, and never 
   phase = each(Phase.copying, :guessing, :revealed)
   expect not is_allowed("hal", phase: phase, current => current.lineups.put("G", lineup))
   expect not is_allowed("hal", phase: phase, current => current.answers.put("G", answer))
+  expect not is_allowed("hal", current => current.lineups.put("H", lineup))
+  expect not is_allowed("hal", current => current.answers.put("H", answer))
 }
 
 test "only you can change your tree, and nobody can after the reveal" {
