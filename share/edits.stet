@@ -52,7 +52,6 @@ fn distances(from: [Text], to: [Text]) -> List<List<Int>> {
   var rows = List.filled(from.size + 1, List<Int>())
   rows[from.size] = List.filled_by(to.size + 1, j => to.size - j)
   for i in reverse 0..from.size {
-    invariant rows.size == from.size + 1
     invariant every done in i + 1..=from.size { is_row(rows[done], from[done..], to) }
 
     rows[i] = row_above(rows[i + 1], from[i..], to)
@@ -67,7 +66,7 @@ fn row_above(below: [Int], from: [Text], to: [Text]) -> List<Int> {
 
   var row = List.filled(to.size + 1, Int(from.size))
   for j in reverse 0..to.size {
-    invariant row.size == to.size + 1
+    // Each distance comes from three that are already known: below, to the right, and diagonally.
     invariant every done in j + 1..=to.size { row[done] == fewest(from, to[done..]) }
 
     replacing = if from[0] == to[j] { 0 } else { 1 }

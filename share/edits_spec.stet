@@ -70,8 +70,6 @@ proof fn one_change_saves_one(words: [Text], change: Change, to: [Text]) {
   if to.size > 0 { one_change_saves_one(words, change, to[1..]) }
   if words.size > 0 and change.at > 0 {
     in_tail = Change { ..change, at: change.at - 1 }
-    prove changed(words, change) == [words[0]] + changed(words[1..], in_tail)
-    prove changed(words, change)[1..] == changed(words[1..], in_tail)
     one_change_saves_one(words[1..], in_tail, to)
     if to.size > 0 { one_change_saves_one(words[1..], in_tail, to[1..]) }
   }

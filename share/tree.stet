@@ -112,11 +112,7 @@ proof fn a_loop_never_ends(parents: [Int?], version: Int, length: Int, generatio
   claim ancestor(parents, version, generations) is not none
   decreases generations
 
-  if generations <= length {
-    if ancestor(parents, version, generations) is none {
-      prove every later in generations..=length { ancestor(parents, version, later) is none }
-    }
-  } else {
+  if generations > length {
     a_loop_never_ends(parents, version, length, generations - length)
     prove every more in 0..=generations {
       ancestor(parents, version, length + more) == ancestor(parents, version, more)
