@@ -35,6 +35,19 @@ test "each player is shown the original or an earlier copy, and some get each" w
   })
 }
 
+test "the versions are put in the order that they were handed in" {
+  noon = Moment.epoch() + 12h
+  turns_taken: List<(Text, Turn)> = [
+    ("ann", :handed_in(noon + 9m)),
+    ("bo", :writing(noon)),
+    ("cy", :handed_in(noon + 5m)),
+    ("hal", :handed_in(noon)),
+  ]
+
+  seats = turns_taken.map(((id, turn)) => (copy id, Seat { joined: noon, turn }))
+  expect authors_in_order(seats) == ["hal", "cy", "ann"]
+}
+
 test "a look ends on time and never comes back, even after a restart" with scenarios {
   play(() => {
     (_, code) = hosted()
