@@ -20,6 +20,7 @@ form.card { max-width: none }
 
 .brand { font-family: var(--font-serif); font-size: clamp(0.9rem, 3.8vw, 1.15rem); white-space: nowrap }
 .account { display: flex; align-items: center; gap: 0.5rem; color: inherit; text-decoration: none }
+.account > .wide-only { max-width: 14rem; overflow: hidden; text-overflow: ellipsis; white-space: nowrap }
 
 .eyebrow { font: 600 0.75rem var(--font-sans); letter-spacing: 0.08em; text-transform: uppercase; color: var(--muted-foreground) }
 

@@ -1,4 +1,5 @@
 // A game, as one of its people sees it.
+import icons { Icon }
 import router
 import widgets/dialog
 import ../../src/games
@@ -63,5 +64,9 @@ view DeleteButton(code: Str) {
     }
   }
 
-  <footer><button class="ghost small" on.click={await delete()}>"Delete this game"</button></footer>
+  <footer>
+    <button class="ghost small muted" on.click={await delete()}>
+      <Icon name={icons.trash_2}/>"Delete this game"
+    </button>
+  </footer>
 }

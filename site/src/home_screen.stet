@@ -12,14 +12,13 @@ view HomeScreen() at "/" in Shell {
   task live { await Server.follow_changes() }
 
   <main class="flow">
-    <hgroup>
-      <h1>"Who copied whom?"</h1>
-      <p>
-        "Pass a passage along from memory, then trace its family tree by the mistakes. "
-        <a href="/practice">"Try a practice puzzle"</a>
-        "."
-      </p>
-    </hgroup>
+    <header>
+      <hgroup>
+        <h1>"Who copied whom?"</h1>
+        <p>"Pass a passage along from memory, then trace its family tree by the mistakes."</p>
+      </hgroup>
+      <a class="button" href="/practice">"Try a practice puzzle"</a>
+    </header>
     <div class="columns">
       <JoinCard/>
       <HostCard/>
