@@ -5,11 +5,12 @@ The brief is silent on these. Each says what the app does today.
 - **Who wins?** A tree with the lowest score needn't be the true one. So the standings go by how many parents are right, and the lower score breaks a tie.
 - **What is a word?** A run of letters and digits. Capitals and punctuation don't count, so "Don't" is "dont", "well-known" is "well known" and "1,000" is "1000". Accents do count. Languages that are written without spaces won't play well.
 - **What is "just once"?** One timed look. A reload during it shows the same text with the clock still running. No app can stop a photograph, or a second account.
+- **What if the host never comes back?** Nobody else can move the game on, so it stays where it is.
 - **How secret is a parent?** The app tells nobody, not even the host or the copyist. But a player may recognize the text that they read, and a host who watches can tell who went first, though not which copy is theirs.
 
 ## Rules that must always hold
 Who may do what:
-- A visitor can only sign in, create an account and try the practice puzzle.
+- A visitor can only sign in, create an account, reset a password and try the practice puzzle.
 - Anyone who is signed in can host a game, or join one whose code they have. The code alone shows only the game's title and its host's name.
 - Only the people in a game can see anything else of it. Staff and admins look after accounts, and have no way into a game.
 - Only the host can end the copying, reveal the true tree or delete the game.
@@ -30,7 +31,7 @@ Guessing:
 - Only you can change your tree, and nobody can after the reveal.
 
 ## Other rules
-- A passage has 5 to 80 words, and a copy 1 to 120. A look lasts 10 to 120 seconds, as the host chooses.
+- A passage has 5 to 80 words, and a copy 1 to 120, and neither can be over 4,000 bytes. A look lasts 10 to 120 seconds, as the host chooses.
 - A game has room for 26 players besides its host, one for each letter.
 - A parent is drawn at random, and newer copies are likelier, so that mistakes get handed down.
 - There's one desk for each version so far, and a player waits for a free one. Otherwise a group that started together would all copy the original. A desk is freed two minutes after its look ends, but a slow player can still hand in.
@@ -40,4 +41,5 @@ Guessing:
 - Each choice of a parent is saved at once. "I'm done" only tells the others, and a later change takes it back.
 - A tree that gives every copy a parent is ranked at the reveal. An unfinished one is shown, with no score and no place.
 - A parent is right only if it's the very one, even if another version has the same words.
+- Ending the copying, or revealing, is refused if more players are unfinished than the host's screen showed.
 - Deleting a game deletes it for everyone.
