@@ -10,7 +10,7 @@ It's written in Stet, and its tests and `stet run --watch` need Node 22.15 or la
 
 ## What's proved
 - **The score.** A tree's score is the sum over its links of the fewest word insertions, deletions and replacements. Some series of that many changes works, and no shorter one does. Dividing a text into words is only tested, and so is that each screen scores the right tree.
-- **No loops.** In any tree, proposed or true, no version is its own ancestor. That every tree without a loop is accepted is only tested, for all trees of up to five copies.
+- **No loops.** In any tree, proposed or true, no version is its own ancestor. A tree refuses a parent for a copy only if that's the copy itself, one of its descendants or no version at all.
 - **One parent.** No call can save a copy without a parent, give it one that wasn't already handed in, or change it. That proof rests on checks that `look` and `hand_in` make on every call. That the revealed tree is made of those same parents is only tested.
 - **One look.** No call can start a second look or lengthen one, and a text is only given out to copy during a look.
 - **Secrets.** Until the reveal, what anyone is sent for a game's screen doesn't depend on the true tree, the copies' authors or other people's trees. Outside their own look, it doesn't depend on anyone's parent, or on another's text except through the lineup. That the lineup is shuffled is only tested, and so is that other calls give away no copy or proposed tree.

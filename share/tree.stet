@@ -1,4 +1,6 @@
 // A family tree of versions, and its score. The versions are numbered, and 0 is the original.
+part tree_lemmas
+
 import json { Json }
 import ./edits
 import ./edits_spec { fewest }
@@ -11,9 +13,11 @@ pub data Tree { parents: List<Int?> } where is_sound(parents)
 pub Tree is Json
 
 fn is_sound(parents: [Int?]) -> Bool {
-  claim if result {
-    every version in 0..parents.size { ancestor(parents, version, parents.size) is none }
-  }
+  claim result
+    == (parents.size > 0
+      and parents[0] is none
+      and are_versions(parents)
+      and every version in 0..parents.size { ancestor(parents, version, parents.size) is none })
 
   if parents.is_empty() or parents[0] is not none { return false }
   if parents.any(parent => parent is some(it) and not (0 <= it < parents.size)) { return false }
@@ -52,6 +56,7 @@ pub fn Tree.unplaced(self) -> Int { @parents[1..].count(parent => parent is none
 
 // Returns none if that would make a loop, give the original a parent, or name an unknown version.
 pub fn Tree.with_parent(self, version: Int, parent: Int?) -> Tree? {
+  claim (result is not none) == @may_have_parent(version, parent)
   claim if result is some(tree) {
     tree.size() == @size() and every other in 0..@size() {
       tree.parents[other] == if other == version { parent } else { @parents[other] }
@@ -61,6 +66,7 @@ pub fn Tree.with_parent(self, version: Int, parent: Int?) -> Tree? {
   if not (0 <= version < @size()) { return none }
   var parents = @parents
   parents[version] = parent
+  proof only_a_descendant_closes_a_loop(self, version, parent, parents)
   if is_sound(parents) { Tree { parents } } else { none }
 }
 
@@ -80,7 +86,25 @@ pub fn Tree.score(self, texts: [Text]) -> Int {
   total
 }
 
-// ## What's proved
+// ## What the claims mean
+
+// A copy may have any parent but itself and its own descendants, and may always have none.
+pub spec fn Tree.may_have_parent(self, version: Int, parent: Int?) -> Bool {
+  0 <= version < @parents.size
+    and if parent is some(chosen) {
+      version > 0 and 0 <= chosen < @parents.size and not descends(@parents, chosen, version)
+    }
+}
+
+spec fn descends(parents: [Int?], version: Int, from: Int) -> Bool {
+  any generations in 0..parents.size { ancestor(parents, version, generations) == some(from) }
+}
+
+spec fn are_versions(parents: [Int?]) -> Bool {
+  every parent in parents {
+    if parent is some(it) { 0 <= it < parents.size }
+  }
+}
 
 spec fn fewest_on_link(tree: Tree, texts: [Text], version: Int) -> Int {
   match tree.parents.get(version) {
@@ -95,27 +119,4 @@ spec fn ancestor(parents: [Int?], version: Int, generations: Int) -> Int? {
   if generations <= 0 { return version }
   below = try ancestor(parents, version, generations - 1)
   if 0 <= below < parents.size { parents[below] } else { none }
-}
-
-// No version is its own ancestor, however far back you go.
-pub proof fn has_no_loop(tree: Tree, version: Int, generations: Int) {
-  require 0 <= version < tree.parents.size and generations > 0
-  claim ancestor(tree.parents, version, generations) != some(version)
-
-  if ancestor(tree.parents, version, generations) == some(version) {
-    a_loop_never_ends(tree.parents, version, generations, tree.parents.size)
-  }
-}
-
-proof fn a_loop_never_ends(parents: [Int?], version: Int, length: Int, generations: Int) {
-  require length > 0 and generations >= 0 and ancestor(parents, version, length) == some(version)
-  claim ancestor(parents, version, generations) is not none
-  decreases generations
-
-  if generations > length {
-    a_loop_never_ends(parents, version, length, generations - length)
-    prove every more in 0..=generations {
-      ancestor(parents, version, length + more) == ancestor(parents, version, more)
-    }
-  }
 }

@@ -9,7 +9,7 @@ pub fn all_parent_lists(copies: Int) -> List<List<Int?>> {
   lists
 }
 
-// The proof shows that no loop is let in, and this that nothing else is kept out.
+// This count comes from outside, so it would show a slip in what the proofs call a loop.
 test "there are as many finished trees as Cayley's formula says" {
   (copies, expected) = each((1, 1), (2, 3), (3, 16), (4, 125), (5, 1_296))
   sound = all_parent_lists(copies).filter(parents => is_sound(parents))
