@@ -15,7 +15,7 @@ It's written in Stet, and its tests and `stet run --watch` need Node 22.15 or la
 - **One look.** No call can start a second look or lengthen one, and a text is only given out to copy during a look.
 - **Secrets.** Until the reveal, what anyone is sent for a game's screen doesn't depend on the true tree, the copies' authors or other people's trees. Outside their own look, it doesn't depend on anyone's parent, or on another's text except through the lineup. That the lineup is shuffled is only tested, and so is that other calls give away no copy or proposed tree.
 - **Who changes what.** Only the host changes or deletes a game, and it never goes back a phase. Versions and the lineup are final. Only you change your tree, and not after the reveal.
-- **The standings.** A finished tree is never placed behind one with fewer parents right. Counting those, and the tie-break, are only tested.
+- **The standings.** The count of right parents is exact, and only the true tree gets them all. A finished tree is placed ahead of any with fewer right, or with as many and a higher score. Equals share a place, and if anyone finished, someone is first.
 
 The proofs take Stet's store on trust. The rest is only tested, including keeping strangers out and all that the page draws. Scenes play the game as several people, with races, lost replies, outages and restarts, and test/largest_game.mjs plays the largest game against the built server.
 

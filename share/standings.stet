@@ -6,7 +6,7 @@ import ./tree { Tree }
 pub data Marks { right: Int, score: Int? }
 
 pub fn mark(proposed: Tree, truth: Tree, texts: [Text]) -> Marks {
-  claim result.score == if proposed.unplaced() == 0 { some(proposed.score(texts)) } else { none }
+  claim result.are_for(proposed, truth, texts)
 
   var right = 0
   for version in 1..truth.size() {
@@ -18,7 +18,7 @@ pub fn mark(proposed: Tree, truth: Tree, texts: [Text]) -> Marks {
 
 // Equal marks share a place, and an unfinished tree has none.
 pub fn place(marks: Marks, everyone: [Marks]) -> Int? {
-  claim (result is none) == (marks.score is none)
+  claim is_place_of(result, marks, everyone)
 
   if marks.score is none { return none }
   1 + everyone.count(other => beats(other, marks))
@@ -29,11 +29,90 @@ fn beats(one: Marks, other: Marks) -> Bool {
   one.right > other.right or (one.right == other.right and score < other_score)
 }
 
+// ## What the claims mean
+
+pub spec fn Marks.are_for(self, proposed: Tree, truth: Tree, texts: [Text]) -> Bool {
+  @right == right_before(proposed, truth, truth.parents.size) and match @score {
+    some(score) => proposed.is_finished() and score == proposed.fewest_changes(texts)
+    none => not proposed.is_finished()
+  }
+}
+
+spec fn right_before(proposed: Tree, truth: Tree, end: Int) -> Int {
+  range_list(1, end).count(
+    version => (proposed.parents.get(version) else none) == (truth.parents.get(version) else none)
+  )
+}
+
+pub spec fn is_place_of(given: Int?, marks: Marks, everyone: [Marks]) -> Bool {
+  match given {
+    some(place) =>
+      marks.score is not none and place == 1 + everyone.count(other => other.outranks(marks))
+    none => marks.score is none
+  }
+}
+
+pub spec fn Marks.outranks(self, other: Marks) -> Bool {
+  (@score, other.score) is (some(mine), some(theirs))
+    and if @right == other.right { mine < theirs } else { @right > other.right }
+}
+
+// ## What must never happen
+
 // Nobody loses by finding the truth, even if a wrong tree has a lower score.
 pub proof fn more_right_is_never_behind(better: Marks, worse: Marks, everyone: [Marks]) {
   require better.right > worse.right
   claim if (place(better, everyone), place(worse, everyone)) is (some(ahead), some(behind)) {
     ahead <= behind
+  }
+}
+
+// Nobody has to share their place with someone who did worse.
+pub proof fn worse_is_behind(better: Marks, worse: Marks, everyone: [Marks]) {
+  require everyone.has(better)
+  require (better.score, worse.score) is (some(low), some(high))
+    and (better.right > worse.right or (better.right == worse.right and low < high))
+  claim (place(better, everyone), place(worse, everyone)) is (some(ahead), some(behind))
+    and ahead < behind
+}
+
+// If anyone finished, the game isn't left without a winner.
+pub proof fn someone_wins(everyone: [Marks]) {
+  claim if everyone.any(marks => marks.score is not none) {
+    any marks in everyone { is_place_of(1, marks, everyone) }
+  }
+
+  prove if best_of(everyone) is some(best) { is_place_of(1, best, everyone) }
+}
+
+spec fn best_of(everyone: [Marks]) -> Marks? {
+  claim match result {
+    some(best) => everyone.has(best)
+      and best.score is not none
+      and every other in everyone { not other.outranks(best) }
+    none => every marks in everyone { marks.score is none }
+  }
+
+  last = try everyone.last()
+  earlier = best_of(everyone[..everyone.size - 1])
+  if last.score is none or (earlier is some(best) and best.outranks(last)) { earlier } else { last }
+}
+
+// No wrong tree gets full marks, and the true one does.
+pub proof fn only_the_truth_is_all_right(proposed: Tree, truth: Tree, texts: [Text], marks: Marks) {
+  require proposed.size() == truth.size() and marks.are_for(proposed, truth, texts)
+  claim (marks.right == truth.size() - 1) == (proposed == truth)
+
+  if marks.right == truth.size() - 1 {
+    prove every version in range_list(1, truth.parents.size) {
+      proposed.parents[version] == truth.parents[version]
+    }
+
+    prove every version in 1..truth.parents.size {
+      proposed.parents[version] == truth.parents[version]
+    } by {
+      prove range_list(1, truth.parents.size)[version - 1] == version
+    }
   }
 }
 

@@ -52,7 +52,11 @@ pub fn Tree.size(self) -> Size { @parents.size }
 pub fn Tree.parent_of(self, version: Int) -> Int? { parent_in(@parents, version) }
 
 // How many copies have no parent yet.
-pub fn Tree.unplaced(self) -> Int { @parents[1..].count(parent => parent is none) }
+pub fn Tree.unplaced(self) -> Int {
+  claim result >= 0 and (result == 0) == @is_finished()
+
+  @parents[1..].count(parent => parent is none)
+}
 
 // Returns none if that would make a loop, give the original a parent, or name an unknown version.
 pub fn Tree.with_parent(self, version: Int, parent: Int?) -> Tree? {
@@ -79,7 +83,7 @@ pub fn Tree.link_cost(self, texts: [Text], version: Int) -> Int {
 }
 
 pub fn Tree.score(self, texts: [Text]) -> Int {
-  claim result == range_list(0, @size()).sum(version => fewest_on_link(self, texts, version))
+  claim result == @fewest_changes(texts)
 
   var total = 0
   for version in 0..@size() { total += @link_cost(texts, version) }
@@ -106,11 +110,18 @@ spec fn are_versions(parents: [Int?]) -> Bool {
   }
 }
 
+pub spec fn Tree.is_finished(self) -> Bool {
+  every version in 1..@parents.size { @parents[version] is not none }
+}
+
+pub spec fn Tree.fewest_changes(self, texts: [Text]) -> Int {
+  range_list(0, @parents.size).sum(version => fewest_on_link(self, texts, version))
+}
+
 spec fn fewest_on_link(tree: Tree, texts: [Text], version: Int) -> Int {
-  match tree.parents.get(version) {
-    some(some(parent)) => fewest(keys_of(texts[parent]), keys_of(texts[version]))
-    else => 0
-  }
+  some(some(parent)) = tree.parents.get(version) else return 0
+  (some(from), some(to)) = (texts.get(parent), texts.get(version)) else return 0
+  fewest(keys_of(from), keys_of(to))
 }
 
 spec fn ancestor(parents: [Int?], version: Int, generations: Int) -> Int? {
