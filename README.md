@@ -9,7 +9,7 @@ A relay game for three to 27 people. A host sets a short passage and shares a co
 It's written in Stet, and its tests and `stet run --watch` need Node 22.15 or later. NOTES.md has the rules of the game, and what was decided where the brief is silent.
 
 ## What's proved
-- **The score.** A tree's score is the sum over its links of the fewest word insertions, deletions and replacements. Some series of that many changes works, and no shorter one does. Dividing a text into words is only tested, and so is that each screen scores the right tree.
+- **The score.** A tree's score is the sum over its links of the fewest word insertions, deletions and replacements. Some series of that many changes works, and no shorter one does. The reveal is sent each saved tree once, under its proposer's name, and its scores are those of these trees and of the true one, on the lineup's texts. Dividing a text into words is only tested, and so are the scores that the page works out as it draws.
 - **No loops.** In any tree, proposed or true, no version is its own ancestor. A tree refuses a parent for a copy only if that's the copy itself, one of its descendants or no version at all.
 - **One parent.** No call can save a copy without a parent, give it one that wasn't already handed in, or change it. That proof rests on checks that `look` and `hand_in` make on every call. That the revealed tree is made of those same parents is only tested.
 - **One look.** No call can start a second look or lengthen one, and a text is only given out to copy during a look.

@@ -4,6 +4,7 @@ import calls
 import server/backend { User }
 import server/private_rows { Private }
 import ../share/tree { Tree }
+import ./facts
 import ./state { Answer, Game, Lineup, Seat, State }
 
 // A user who is in a game. Only this module can make one, so an export can't skip the check.
@@ -110,12 +111,29 @@ pub fn line_up(db: State, asking: Player, copyist_ids: [Text]) -> (Lineup, Priva
 // The answer, and everyone's tree with their id. Nothing else looks inside an answer, or at
 // another person's tree.
 pub fn unseal(db: State, asking: Player) -> (Answer, List<(Text, Tree)>)? {
-  claim if result is not none { asking.game.phase is :revealed }
+  claim (result is not none)
+    == (asking.game.phase is :revealed and facts.answer(db, asking.code) is not none)
+  claim if result is some((answer, proposals)) {
+    facts.answer(db, asking.code) == answer and facts.are_proposals(db, asking.code, proposals)
+  }
 
   if asking.game.phase is not :revealed { return none }
   reader = private_rows.read_as(asking.code)
   sealed = try db.answers.get(asking.code)
   stored = db.proposals.all().under(asking.code).to_list()
-  proposals = stored.filter_map((((_, id), row)) => some((copy id, copy try row.read(reader))))
+  proposals = stored.map((((_, id), row)) => {
+    (copy id, copy row.read(reader) else panic("a game owns its rows"))
+  })
+
+  prove every (key, row) in stored { key.0 == asking.code and db.proposals.row(key) == row }
+
+  prove every id: Text {
+    if facts.tree_by(db, asking.code, id) is some(tree) {
+      any i in 0..stored.size {
+        stored[i].0 == (asking.code, id) and proposals[i] == (id, tree)
+      }
+    }
+  }
+
   (try sealed.read(reader), proposals)
 }

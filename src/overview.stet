@@ -6,6 +6,7 @@ import ../share/tree { Tree }
 import ./access
 import ./access { Player }
 import ./account
+import ./facts
 import ./results { Results }
 import ./state { Seat, State }
 import ./turns
@@ -38,6 +39,10 @@ pub type Progress = waiting | working | done
 pub data Person { name: Text, is_host: Bool, is_you: Bool, progress: Progress? }
 
 export query of(user: User, db: State, now: Now, code: Text) -> Overview {
+  // Everyone in the game is answered, and nobody else is, whatever their role.
+  claim succeeds == (db.games.row(code) is not none and db.seats.row((code, user.id)) is not none)
+  claim if succeeds { result.stage.is_true_to(db, code, user.id) }
+
   player = access.player(db, user, code)
   Overview {
     code,
@@ -99,4 +104,21 @@ table progress_of(turn: Turn) -> Progress {
   :not_started               => :waiting
   :reading(_) or :writing(_) => :working
   :handed_in(_)              => :done
+}
+
+// ## What the claims mean
+
+// Whether this shows the user with `id` what's really saved.
+spec fn Stage.is_true_to(self, db: State, code: Str, id: Str) -> Bool {
+  match self {
+    :copying(_) => db.lineups.row(code) is none
+    :guessing(board) => db.lineups.row(code) is some(lineup)
+      and board.texts == lineup.texts
+      and board.tree.parents == facts.choices_by(db, code, id, lineup.texts.size)
+    :revealed(shown) => db.games.row(code)?.phase == :revealed
+      and db.lineups.row(code)?.texts == shown.texts
+      and shown.has_answer(db, code)
+      and shown.has_proposals(db, code, id)
+      and shown.is_marked_right()
+  }
 }

@@ -6,6 +6,7 @@ import ../share/tree { Tree }
 import ./access
 import ./access { Player }
 import ./account
+import ./facts
 import ./state { Game, Lineup, State }
 
 // `authors` has a name for each of `texts`. The best entry comes first.
@@ -37,25 +38,93 @@ export mutation reveal_truth(user: User, edit db: State, code: Text, unfinished:
 
 // Returns none until the reveal.
 pub fn of(db: State, asking: Player, lineup: Lineup) -> Results? {
+  claim (result is not none)
+    == (asking.game.phase is :revealed and facts.answer(db, asking.code) is not none)
+  claim if result is some(shown) {
+    shown.texts == lineup.texts and shown.has_answer(db, asking.code)
+  }
+
+  claim if result is some(shown) { shown.has_proposals(db, asking.code, asking.id) }
+  claim if result is some(shown) { shown.is_marked_right() }
+
   (answer, proposals) = try access.unseal(db, asking)
-  var entries = proposals.map(((id, tree)) => Entry {
+  entries = ranked(proposals.map(((id, tree)) => Entry {
     name: account.name_of(db, id),
     is_you: id == asking.id,
     tree,
     marks: standings.mark(tree, answer.tree, lineup.texts),
-  })
+  }))
 
-  everyone = entries.map(entry => entry.marks)
-  for edit entry in entries { entry.place = standings.place(entry.marks, everyone) }
-  entries.sort_by(
-    entry => (entry.place is none, entry.place else 0, -entry.marks.right, entry.name[..])
+  prove is_permutation(
+    whose_trees(entries),
+    proposals.map(((id, tree)) => (facts.name(db, id), id == asking.id, tree)),
   )
-
   Results {
     texts: lineup.texts,
     authors: answer.author_ids.map(id => account.name_of(db, id)),
     truth: answer.tree,
     true_score: answer.tree.score(lineup.texts),
     entries,
+  }
+}
+
+// Gives each entry its place, and puts the best first.
+fn ranked(unplaced: [Entry]) -> List<Entry> {
+  claim is_permutation(whose_trees(result), whose_trees(unplaced))
+  claim every entry in result {
+    any before in unplaced { entry.tree == before.tree and entry.marks == before.marks }
+  }
+
+  claim are_placed(result) and are_in_order(result)
+
+  everyone = unplaced.map(entry => entry.marks)
+  placed = unplaced.map(entry => Entry { ..entry, place: standings.place(entry.marks, everyone) })
+  prove placed.map(entry => entry.marks) == everyone
+  prove whose_trees(placed) == whose_trees(unplaced)
+  sorted = placed.sorted_by(
+    entry => (entry.place is none, entry.place else 0, -entry.marks.right, entry.name[..])
+  )
+
+  sorted
+}
+
+// ## What the claims mean
+
+pub spec fn Results.has_answer(self, db: State, code: Str) -> Bool {
+  facts.answer(db, code) is some(answer)
+    and @truth == answer.tree
+    and @authors == answer.author_ids.map(id => facts.name(db, id))
+}
+
+// There's an entry for each saved tree, under its proposer's name, and no other.
+pub spec fn Results.has_proposals(self, db: State, code: Str, asker_id: Str) -> Bool {
+  any saved: List<(Text, Tree)> {
+    facts.are_proposals(db, code, saved)
+      and is_permutation(
+        whose_trees(@entries),
+        saved.map(((id, tree)) => (facts.name(db, id), id == asker_id, tree)),
+      )
+  }
+}
+
+spec fn whose_trees(entries: [Entry]) -> [(Text, Bool, Tree)] {
+  entries.map(entry => (entry.name, entry.is_you, entry.tree))
+}
+
+pub spec fn Results.is_marked_right(self) -> Bool {
+  @true_score == @truth.fewest_changes(@texts)
+    and are_placed(@entries)
+    and are_in_order(@entries)
+    and every entry in @entries { entry.marks.are_for(entry.tree, @truth, @texts) }
+}
+
+spec fn are_placed(entries: [Entry]) -> Bool {
+  everyone = entries.map(entry => entry.marks)
+  every entry in entries { standings.is_place_of(entry.place, entry.marks, everyone) }
+}
+
+spec fn are_in_order(entries: [Entry]) -> Bool {
+  every i in 1..entries.size {
+    if entries[i].place is some(place) { entries[i - 1].place is some(ahead) and ahead <= place }
   }
 }

@@ -40,7 +40,8 @@ pub fn hides_answer(edit db: State, asking: Asking, other: Private<Answer>) -> P
   if asking.is_revealed(db) { return proof_only(true) }
   before = asking.outcome(db)
   db.answers.put(asking.code, other)
-  proof_only(identical(before, asking.outcome(db)))
+  after = asking.outcome(db)
+  proof_only(identical(before, after))
 }
 
 // A player's parent makes no difference to anything but what they read during their look.
@@ -58,7 +59,8 @@ pub fn hides_parent(
 
   before = asking.outcome(db)
   db.parents.put((asking.code, player_id), other)
-  proof_only(identical(before, asking.outcome(db)))
+  after = asking.outcome(db)
+  proof_only(identical(before, after))
 }
 
 // Outside a look, nobody reads another's version except in the lineup, where it has no name.
@@ -76,7 +78,8 @@ pub fn hides_version(
 
   before = asking.outcome(db)
   db.versions.put((asking.code, author_id), other)
-  proof_only(identical(before, asking.outcome(db)))
+  after = asking.outcome(db)
+  proof_only(identical(before, after))
 }
 
 // Until the reveal, nobody can tell what anyone else has proposed.
@@ -91,5 +94,6 @@ pub fn hides_proposal(
   if asking.is_revealed(db) or player_id == asking.user.id { return proof_only(true) }
   before = asking.outcome(db)
   db.proposals.put((asking.code, player_id), other)
-  proof_only(identical(before, asking.outcome(db)))
+  after = asking.outcome(db)
+  proof_only(identical(before, after))
 }
