@@ -1,5 +1,6 @@
 // These tests break each rule in `State.rules` on purpose. The mutations never do, so nothing else
-// would notice if a rule were weakened or removed.
+// would notice if a rule were weakened or removed. Each names the rule that has to refuse, since a
+// later one often would too.
 
 fn game_of(host_id: Str, phase: Phase = :copying) -> Game {
   Game { title: "Friday", host_id, look_seconds: 30, started: Moment.epoch(), phase }
@@ -35,113 +36,120 @@ fn sample_state(phase: Phase) -> State {
   sample
 }
 
-// Returns whether the rules let `user_id` make this edit to the sample.
-fn is_allowed(
+// Returns the first rule that `user_id` breaks by making this edit to the sample.
+fn broken_rule(
   user_id: Str,
   role: Int = 0,
   phase: Phase = :copying,
   make_edit: fn(edit State),
-) -> Bool {
+) -> Text? {
   before = sample_state(phase)
   var after = copy before, tx = saved_state.fake_tx(user_id, Moment.epoch(), role)
   make_edit(edit after)
   saved_state.run_rules(before, after, edit tx)
-  tx.broken_rule is none
+  tx.broken_rule.map(broken => "{broken}")
 }
 
 test "only staff can set someone else's name" {
-  expect is_allowed("ann", current => current.names.put("ann", "Ann"))
-  expect not is_allowed("bo", current => current.names.put("ann", "Ann"))
-  expect is_allowed("bo", role: Role.staff.rank(), current => current.names.put("ann", "Ann"))
+  rule = "only staff can set someone else's name"
+  expect broken_rule("ann", current => current.names.put("ann", "Ann")) is none
+  expect broken_rule("bo", current => current.names.put("ann", "Ann")) == rule
+  expect broken_rule("bo", role: Role.staff.rank(), current => current.names.put("ann", "Ann"))
+    is none
 }
 
 test "only its host can start, change or delete a game" {
-  expect is_allowed("ann", current => current.games.put("H", game_of("ann")))
-  expect not is_allowed("ann", current => current.games.put("H", game_of("hal")))
-  expect not is_allowed("ann", current => current.games.put("G", game_of("ann")))
-  expect not is_allowed("ann", current => delete_game(edit current))
+  rule = "only its host can start, change or delete a game"
+  expect broken_rule("ann", current => current.games.put("H", game_of("ann"))) is none
+  expect broken_rule("ann", current => current.games.put("H", game_of("hal"))) == rule
+  expect broken_rule("ann", current => current.games.put("G", game_of("ann"))) == rule
+  expect broken_rule("ann", current => delete_game(edit current)) == rule
 }
 
 test "a game never goes back or skips a phase, and nothing else about it changes" {
-  expect not is_allowed("hal", current => current.games.put("H", game_of("hal", :guessing)))
-  expect not is_allowed("hal", current => current.games.put("G", game_of("hal", :revealed)))
-  expect not is_allowed("hal", phase: :guessing, current => current.games.put("G", game_of("hal")))
+  rule = "a game goes from copying to guessing to the reveal, and nothing else about it changes"
+  expect broken_rule("hal", current => current.games.put("H", game_of("hal", :guessing))) == rule
+  expect broken_rule("hal", current => current.games.put("G", game_of("hal", :revealed))) == rule
+  expect broken_rule("hal", phase: :guessing, current => current.games.put("G", game_of("hal")))
+    == rule
 
   revealed = game_of("hal", :revealed)
-  expect is_allowed("hal", phase: :guessing, current => current.games.put("G", revealed))
+  expect broken_rule("hal", phase: :guessing, current => current.games.put("G", revealed)) is none
   renamed = Game { ..revealed, title: "Monday" }
-  expect not is_allowed("hal", phase: :guessing, current => current.games.put("G", renamed))
+  expect broken_rule("hal", phase: :guessing, current => current.games.put("G", renamed)) == rule
 }
 
 test "only you can take or change your seat, and only before the reveal" {
+  rule = "only you can take or change your seat, and only before the reveal"
   seat = Seat { joined: Moment.epoch() }
-  expect is_allowed("di", current => current.seats.put(("G", "di"), seat))
-  expect not is_allowed("hal", current => current.seats.put(("G", "di"), seat))
-  expect not is_allowed("di", current => current.seats.put(("H", "di"), seat))
-  expect not is_allowed("di", phase: :revealed, current => current.seats.put(("G", "di"), seat))
+  expect broken_rule("di", current => current.seats.put(("G", "di"), seat)) is none
+  expect broken_rule("hal", current => current.seats.put(("G", "di"), seat)) == rule
+  expect broken_rule("di", current => current.seats.put(("H", "di"), seat)) == rule
+  expect broken_rule("di", phase: :revealed, current => current.seats.put(("G", "di"), seat))
+    == rule
+  expect broken_rule("ann", current => current.seats.remove(("G", "ann"))) == rule
 }
 
 test "you write only your own version, once, while the copying lasts" {
-  expect is_allowed("ann", current => write(edit current, "ann"))
-  expect not is_allowed("hal", current => write(edit current, "ann"))
-  expect not is_allowed("ann", phase: :guessing, current => write(edit current, "ann"))
-  expect not is_allowed("hal", current => write(edit current, "hal", "Other words"))
-  expect not is_allowed("hal", current => current.versions.remove(("G", "hal")))
+  rule = "you write only your own version, once, while the copying lasts"
+  expect broken_rule("ann", current => write(edit current, "ann")) is none
+  expect broken_rule("hal", current => write(edit current, "ann")) == rule
+  expect broken_rule("ann", phase: :guessing, current => write(edit current, "ann")) == rule
+  expect broken_rule("hal", current => write(edit current, "hal", "Other words")) == rule
+  expect broken_rule("hal", current => current.versions.remove(("G", "hal"))) == rule
 }
 
 test "a player gets one look, of the length that the host chose" {
+  rule = "a player gets one look, of the length that the host chose"
   look = Turn.reading(Moment.epoch() + 30s)
-  expect is_allowed("bo", current => set_turn(edit current, "bo", look))
-  expect not is_allowed("bo", phase: :guessing, current => set_turn(edit current, "bo", look))
-  expect not is_allowed(
-    "bo",
-    current => set_turn(edit current, "bo", :reading(Moment.epoch() + 31s)),
-  )
-  expect not is_allowed("ann", current => set_turn(edit current, "ann", each(look, :not_started)))
-  expect not is_allowed("ann", current => current.seats.remove(("G", "ann")))
+  expect broken_rule("bo", current => set_turn(edit current, "bo", look)) is none
+  expect broken_rule("bo", phase: :guessing, current => set_turn(edit current, "bo", look)) == rule
+  expect broken_rule("bo", current => set_turn(edit current, "bo", :reading(Moment.epoch() + 31s)))
+    == rule
+  expect broken_rule("ann", current => set_turn(edit current, "ann", each(look, :not_started)))
+    == rule
 }
 
 test "each copy has exactly one parent, which is an earlier version and never changes" {
-  expect is_allowed("bo", current => set_parent(edit current, "bo", "hal"))
-  expect not is_allowed("bo", current => write(edit current, "bo"))
-  expect not is_allowed("bo", current => set_parent(edit current, "bo", each("ann", "bo")))
-  expect not is_allowed("hal", current => set_parent(edit current, "hal", "hal"))
-  expect not is_allowed("ann", current => set_parent(edit current, "ann", "bo"))
-  expect not is_allowed("ann", current => current.parents.remove(("G", "ann")))
+  rule = "each copy has exactly one parent, which is an earlier version and never changes"
+  expect broken_rule("bo", current => set_parent(edit current, "bo", "hal")) is none
+  expect broken_rule("bo", current => write(edit current, "bo")) == rule
+  expect broken_rule("bo", current => set_parent(edit current, "bo", each("ann", "bo"))) == rule
+  expect broken_rule("hal", current => set_parent(edit current, "hal", "hal")) == rule
+  expect broken_rule("ann", current => set_parent(edit current, "ann", "bo")) == rule
+  expect broken_rule("ann", current => current.parents.remove(("G", "ann"))) == rule
 }
 
 test "the lineup and the true tree are settled when the copying ends, and never change" {
+  rule = "the lineup and the true tree are settled when the copying ends, and never change"
   lineup = Lineup { texts: ["Other words"] }
   answer = Private("G", Answer { tree: Tree.blank(1), author_ids: ["hal"] })
-  expect is_allowed("hal", current => {
+  expect broken_rule("hal", current => {
     current.games.put("G", game_of("hal", :guessing))
     current.lineups.put("G", lineup)
     current.answers.put("G", answer)
-  })
+  }) is none
 
   phase = each(Phase.copying, :guessing, :revealed)
-  expect not is_allowed("hal", phase: phase, current => current.lineups.put("G", lineup))
-  expect not is_allowed("hal", phase: phase, current => current.answers.put("G", answer))
-  expect not is_allowed("hal", current => current.lineups.put("H", lineup))
-  expect not is_allowed("hal", current => current.answers.put("H", answer))
+  expect broken_rule("hal", phase: phase, current => current.lineups.put("G", lineup)) == rule
+  expect broken_rule("hal", phase: phase, current => current.answers.put("G", answer)) == rule
+  expect broken_rule("hal", current => current.lineups.put("H", lineup)) == rule
+  expect broken_rule("hal", current => current.answers.put("H", answer)) == rule
 }
 
 test "only you can change your tree, and nobody can after the reveal" {
+  rule = "only you can change your tree, and nobody can after the reveal"
   tree = Private("G", Tree.blank(3))
-  expect is_allowed("ann", phase: :guessing, current => current.proposals.put(("G", "ann"), tree))
-  expect not is_allowed(
-    "hal",
-    phase: :guessing,
-    current => current.proposals.put(("G", "ann"), tree),
-  )
-  expect not is_allowed(
-    "ann",
-    phase: :revealed,
-    current => current.proposals.put(("G", "ann"), tree),
-  )
+  expect broken_rule("ann", phase: :guessing, current => current.proposals.put(("G", "ann"), tree))
+    is none
+  expect broken_rule("hal", phase: :guessing, current => current.proposals.put(("G", "ann"), tree))
+    == rule
+  expect broken_rule("ann", phase: :revealed, current => current.proposals.put(("G", "ann"), tree))
+    == rule
 }
 
 test "deleting a game leaves nothing of it" {
-  expect is_allowed("hal", current => delete_game(edit current))
-  expect not is_allowed("hal", current => current.games.remove("G"))
+  rule = "deleting a game leaves nothing of it"
+  expect broken_rule("hal", current => delete_game(edit current)) is none
+  expect broken_rule("hal", current => current.games.remove("G")) == rule
 }
