@@ -9,6 +9,11 @@ pub spec fn text_by(db: State, code: Str, id: Str) -> Text? {
   opened(db.versions.row((code, id)), code)
 }
 
+// The id of the person whose version a player was given to copy.
+pub spec fn parent_of(db: State, code: Str, id: Str) -> Text? {
+  opened(db.parents.row((code, id)), code)
+}
+
 pub spec fn answer(db: State, code: Str) -> Answer? { opened(db.answers.row(code), code) }
 
 pub spec fn tree_by(db: State, code: Str, id: Str) -> Tree? {

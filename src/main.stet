@@ -26,6 +26,7 @@ claim never uses private_rows.read_as except [
   access.own_tree,
   access.unseal,
   state.State.rules,
+  state.State.invariants,
 ]
 
 fn main() {

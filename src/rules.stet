@@ -31,17 +31,21 @@ pub fn versions_are_final(before: State, after: State, user_id: Str) -> Bool {
   })
 }
 
-// An exemplar is only shown while a turn is at `reading`, and no turn gets there twice.
+// An exemplar is only shown while a turn is at `reading`. A turn only goes forward, so none gets
+// there twice, and a player's can't go round it.
 pub fn one_look_each(before: State, after: State, now: Moment) -> Bool {
-  after.seats.all_changes(before.seats, ((code, _), old_seat, new_seat) => {
+  after.seats.all_changes(before.seats, ((code, id), old_seat, new_seat) => {
     (some(game), some(seat)) = (after.games.get(code), new_seat) else return true
     previous = old_seat?.turn else :not_started
     if seat.turn == previous { return true }
-    game.phase is :copying and match seat.turn {
-      :not_started => false
-      :reading(until) =>
-        previous is :not_started and until == now + Duration.from_seconds(game.look_seconds)
-      :writing(_) | :handed_in(_) => true
+    game.phase is :copying and match (previous, seat.turn) {
+      (:not_started, :reading(until)) =>
+        id != game.host_id and until == now + Duration.from_seconds(game.look_seconds)
+      (:reading(until), :writing(since)) => since == min(until, now)
+      (:reading(until), :handed_in(at)) => until <= now and at == now
+      (:writing(_), :handed_in(at)) => at == now
+      (:not_started, :handed_in(at)) => id == game.host_id and at == now
+      else => false
     }
   })
 }

@@ -6,6 +6,7 @@ import server/saved_state
 import server/store
 import ../share/limits
 import ../share/tree { Tree }
+import ./invariants
 import ./roles { Role }
 import ./rules
 import ./turns { Turn }
@@ -133,7 +134,7 @@ pub State is saved_state.Stored {
     proved require kept_versions
 
     kept_looks = tx.keeps_rule(
-      "a player gets one look, of the length that the host chose",
+      "a player gets one look, of the length that the host chose, and then hands in once",
       rules.one_look_each(before, after, tx.now),
     )
     proved require kept_looks
@@ -161,5 +162,23 @@ pub State is saved_state.Stored {
       rules.deleting_leaves_nothing(before, after),
     )
     proved require kept_deletions
+
+    // No call leaves the tables at odds, so none is ever refused by `invariants`.
+    if not tx.skips_proof {
+      proved require if invariants.is_valid(before) { invariants.is_valid(after) }
+    }
+  }
+
+  // This runs after every change too, and on all the rows when a new release starts.
+  fn invariants(before: State, after: State, edit checks: saved_state.Checks) {
+    has_turns = invariants.turns_are_recorded(before, after)
+    checks.guard_rule(
+      "a turn that has begun has a saved parent, and one that's handed in a saved copy",
+      has_turns,
+    )
+
+    proved require if invariants.is_valid(before) and checks.have_passed() and has_turns {
+      invariants.is_valid(after)
+    }
   }
 }

@@ -25,11 +25,29 @@ fn delete_game(edit current: State) {
   _ = current.parents.remove_range(:all)
 }
 
+// The changes are made at this time.
+const now = Moment.epoch() + 1h
+
+fn start_game(edit current: State, code: Str, host_id: Str, phase: Phase = :copying) {
+  current.games.put(code, game_of(host_id, phase))
+  current.seats.put((code, host_id), Seat { joined: now, turn: :handed_in(now) })
+  current.versions.put((code, host_id), Private<Text>(code, "The passage"))
+}
+
+fn take_look(edit current: State, id: Str, parent_id: Text) {
+  set_turn(edit current, id, :reading(now + 30s))
+  set_parent(edit current, id, parent_id)
+}
+
+fn hand_in(edit current: State, id: Str) {
+  set_turn(edit current, id, :handed_in(now))
+  write(edit current, id)
+}
+
 // Hal hosts the game G. Ann has had her look at the original, and Bo hasn't started.
 fn sample_state(phase: Phase) -> State {
   var sample = State {}
-  sample.games.insert("G", game_of("hal", phase))
-  write(edit sample, "hal")
+  start_game(edit sample, "G", "hal", phase)
   set_turn(edit sample, "ann", :writing(Moment.epoch()))
   set_parent(edit sample, "ann", "hal")
   set_turn(edit sample, "bo", :not_started)
@@ -43,8 +61,11 @@ fn broken_rule(
   phase: Phase = :copying,
   make_edit: fn(edit State),
 ) -> Text? {
-  before = sample_state(phase)
-  var after = copy before, tx = saved_state.fake_tx(user_id, Moment.epoch(), role)
+  broken_from(sample_state(phase), user_id, role: role, make_edit)
+}
+
+fn broken_from(before: State, user_id: Str, role: Int = 0, make_edit: fn(edit State)) -> Text? {
+  var after = copy before, tx = saved_state.fake_tx(user_id, now, role)
   make_edit(edit after)
   saved_state.run_rules(before, after, edit tx)
   tx.broken_rule.map(broken => "{broken}")
@@ -60,7 +81,7 @@ test "only staff can set someone else's name" {
 
 test "only its host can start, change or delete a game" {
   rule = "only its host can start, change or delete a game"
-  expect broken_rule("ann", current => current.games.put("H", game_of("ann"))) is none
+  expect broken_rule("ann", current => start_game(edit current, "H", "ann")) is none
   expect broken_rule("ann", current => current.games.put("H", game_of("hal"))) == rule
   expect broken_rule("ann", current => current.games.put("G", game_of("ann"))) == rule
   expect broken_rule("ann", current => delete_game(edit current)) == rule
@@ -92,27 +113,74 @@ test "only you can take or change your seat, and only before the reveal" {
 
 test "you write only your own version, once, while the copying lasts" {
   rule = "you write only your own version, once, while the copying lasts"
-  expect broken_rule("ann", current => write(edit current, "ann")) is none
+  expect broken_rule("ann", current => hand_in(edit current, "ann")) is none
   expect broken_rule("hal", current => write(edit current, "ann")) == rule
   expect broken_rule("ann", phase: :guessing, current => write(edit current, "ann")) == rule
   expect broken_rule("hal", current => write(edit current, "hal", "Other words")) == rule
   expect broken_rule("hal", current => current.versions.remove(("G", "hal"))) == rule
 }
 
+const look_rule =
+  "a player gets one look, of the length that the host chose, and then hands in once"
+
 test "a player gets one look, of the length that the host chose" {
-  rule = "a player gets one look, of the length that the host chose"
-  look = Turn.reading(Moment.epoch() + 30s)
-  expect broken_rule("bo", current => set_turn(edit current, "bo", look)) is none
-  expect broken_rule("bo", phase: :guessing, current => set_turn(edit current, "bo", look)) == rule
-  expect broken_rule("bo", current => set_turn(edit current, "bo", :reading(Moment.epoch() + 31s)))
-    == rule
+  look = Turn.reading(now + 30s)
+  expect broken_rule("bo", current => take_look(edit current, "bo", "hal")) is none
+  expect broken_rule("bo", phase: :guessing, current => set_turn(edit current, "bo", look))
+    == look_rule
+  expect broken_rule("bo", current => set_turn(edit current, "bo", :reading(now + 31s)))
+    == look_rule
   expect broken_rule("ann", current => set_turn(edit current, "ann", each(look, :not_started)))
-    == rule
+    == look_rule
+}
+
+test "a turn never goes back or skips its look, and no copy comes during one" {
+  (running, run_out) = (Turn.reading(now + 1s), Turn.reading(now - 1s))
+  (put_away, timed_out) = (Turn.writing(now), Turn.writing(now - 1s))
+  (fresh_look, done) = (Turn.reading(now + 30s), Turn.handed_in(now))
+  allowed: List<(Turn, Turn)> = [
+    (:not_started, fresh_look),
+    (fresh_look, put_away),
+    (running, put_away),
+    (run_out, timed_out),
+    (run_out, done),
+    (put_away, done),
+    (timed_out, done),
+  ]
+
+  all: List<Turn> = [
+    :not_started,
+    fresh_look,
+    running,
+    run_out,
+    put_away,
+    timed_out,
+    done,
+    :handed_in(now - 1s),
+  ]
+  for from in all {
+    var before = sample_state(:copying)
+    set_turn(edit before, "ann", from)
+    for to in all {
+      is_refused =
+        broken_from(before, "ann", current => set_turn(edit current, "ann", to)) == look_rule
+      expect is_refused == (from != to and not allowed.has((from, to)))
+    }
+  }
+}
+
+test "a turn that has begun has a saved parent, and one that's handed in a saved copy" {
+  rule = "a turn that has begun has a saved parent, and one that's handed in a saved copy"
+  expect broken_rule("ann", current => set_turn(edit current, "ann", :handed_in(now))) == rule
+  expect broken_rule("ann", current => write(edit current, "ann")) == rule
+  expect broken_rule("bo", current => set_turn(edit current, "bo", :reading(now + 30s))) == rule
+  expect broken_rule("bo", current => set_parent(edit current, "bo", "hal")) == rule
+  expect broken_rule("ann", current => current.games.put("H", game_of("ann"))) == rule
 }
 
 test "each copy has exactly one parent, which is an earlier version and never changes" {
   rule = "each copy has exactly one parent, which is an earlier version and never changes"
-  expect broken_rule("bo", current => set_parent(edit current, "bo", "hal")) is none
+  expect broken_rule("bo", current => take_look(edit current, "bo", "hal")) is none
   expect broken_rule("bo", current => write(edit current, "bo")) == rule
   expect broken_rule("bo", current => set_parent(edit current, "bo", each("ann", "bo"))) == rule
   expect broken_rule("hal", current => set_parent(edit current, "hal", "hal")) == rule
