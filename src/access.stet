@@ -5,6 +5,7 @@ import server/backend { User }
 import server/private_rows { Private }
 import ../share/tree { Tree }
 import ./facts
+import ./invariants
 import ./state { Answer, Game, Lineup, Seat, State }
 
 // A user who is in a game. Only this module can make one, so an export can't skip the check.
@@ -50,7 +51,21 @@ pub fn seats(db: State, asking: Player) -> List<(Text, Seat)> {
 
 // The ids of the players who have handed in a copy.
 pub fn copyists(db: State, asking: Player) -> List<Text> {
-  authors = db.versions.all().under(asking.code).map(row => row.key().1)
+  claim result.all_distinct(id => id)
+  claim every id: Text {
+    result.has(id) == (id != asking.game.host_id and db.versions.row((asking.code, id)) is not none)
+  }
+
+  keys = db.versions.all().under(asking.code).keys()
+  authors = keys.map(key => key.1)
+  prove every key in keys { key.0 == asking.code and db.versions.row(key) is not none }
+  prove authors.all_distinct(id => id)
+  prove every id: Text {
+    if db.versions.row((asking.code, id)) is not none {
+      any i in 0..keys.size { keys[i] == (asking.code, id) and authors[i] == id }
+    }
+  }
+
   authors.filter(id => id != asking.game.host_id)
 }
 
@@ -92,6 +107,12 @@ pub fn own_tree(db: State, asking: Player, lined_up: Lineup) -> Tree {
 // that it's only ever handed on sealed.
 pub fn line_up(db: State, asking: Player, copyist_ids: [Text]) -> (Lineup, Private<Answer>) {
   require asking.is_host() and asking.game.phase is :copying
+  claim facts.opened(result.1, asking.code) is some(answer)
+    and answer.author_ids == [asking.id] + copyist_ids
+    and result.0.texts.size == answer.author_ids.size
+    and every version in 0..answer.author_ids.size {
+      invariants.is_as_saved(db, asking.code, result.0, answer, version)
+    }
 
   reader = private_rows.read_as(asking.code)
   author_ids = [asking.id] + copyist_ids

@@ -36,4 +36,6 @@ pub spec fn are_proposals(db: State, code: Str, listed: [(Text, Tree)]) -> Bool 
     }
 }
 
-spec fn opened<T>(row: Private<T>?, code: Str) -> T? { (try row).read(private_rows.read_as(code)) }
+pub spec fn opened<T>(row: Private<T>?, code: Str) -> T? {
+  (try row).read(private_rows.read_as(code))
+}

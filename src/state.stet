@@ -177,7 +177,16 @@ pub State is saved_state.Stored {
       has_turns,
     )
 
-    proved require if invariants.is_valid(before) and checks.have_passed() and has_turns {
+    has_lineups = invariants.lineups_are_true(before, after)
+    checks.guard_rule(
+      "the lineup and the true tree are made of the saved versions and parents",
+      has_lineups,
+    )
+
+    proved require if invariants.is_valid(before)
+        and checks.have_passed()
+        and has_turns
+        and has_lineups {
       invariants.is_valid(after)
     }
   }

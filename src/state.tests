@@ -28,8 +28,8 @@ fn delete_game(edit current: State) {
 // The changes are made at this time.
 const now = Moment.epoch() + 1h
 
-fn start_game(edit current: State, code: Str, host_id: Str, phase: Phase = :copying) {
-  current.games.put(code, game_of(host_id, phase))
+fn start_game(edit current: State, code: Str, host_id: Str) {
+  current.games.put(code, game_of(host_id))
   current.seats.put((code, host_id), Seat { joined: now, turn: :handed_in(now) })
   current.versions.put((code, host_id), Private<Text>(code, "The passage"))
 }
@@ -44,10 +44,18 @@ fn hand_in(edit current: State, id: Str) {
   write(edit current, id)
 }
 
+fn line_up(edit current: State, texts: List<Text>, author_ids: List<Text>, parents: List<Int?>) {
+  current.games.put("G", game_of("hal", :guessing))
+  current.lineups.put("G", Lineup { texts })
+  current.answers.put("G", Private("G", Answer { tree: Tree { parents }, author_ids }))
+}
+
 // Hal hosts the game G. Ann has had her look at the original, and Bo hasn't started.
 fn sample_state(phase: Phase) -> State {
   var sample = State {}
-  start_game(edit sample, "G", "hal", phase)
+  start_game(edit sample, "G", "hal")
+  if phase is not :copying { line_up(edit sample, ["The passage"], ["hal"], [none]) }
+  sample.games.put("G", game_of("hal", phase))
   set_turn(edit sample, "ann", :writing(Moment.epoch()))
   set_parent(edit sample, "ann", "hal")
   set_turn(edit sample, "bo", :not_started)
@@ -191,18 +199,47 @@ test "each copy has exactly one parent, which is an earlier version and never ch
 test "the lineup and the true tree are settled when the copying ends, and never change" {
   rule = "the lineup and the true tree are settled when the copying ends, and never change"
   lineup = Lineup { texts: ["Other words"] }
-  answer = Private("G", Answer { tree: Tree.blank(1), author_ids: ["hal"] })
-  expect broken_rule("hal", current => {
-    current.games.put("G", game_of("hal", :guessing))
-    current.lineups.put("G", lineup)
-    current.answers.put("G", answer)
-  }) is none
+  answer = Private("G", Answer { tree: Tree.blank(1), author_ids: ["ann"] })
+  expect broken_rule("hal", current => line_up(edit current, ["The passage"], ["hal"], [none]))
+    is none
 
   phase = each(Phase.copying, :guessing, :revealed)
   expect broken_rule("hal", phase: phase, current => current.lineups.put("G", lineup)) == rule
   expect broken_rule("hal", phase: phase, current => current.answers.put("G", answer)) == rule
   expect broken_rule("hal", current => current.lineups.put("H", lineup)) == rule
   expect broken_rule("hal", current => current.answers.put("H", answer)) == rule
+}
+
+test "the lineup and the true tree are made of the saved versions and parents" {
+  rule = "the lineup and the true tree are made of the saved versions and parents"
+  var before = sample_state(:copying)
+  for (id, parent_id) in [("ann", "hal"), ("bo", "ann")] {
+    set_turn(edit before, id, :handed_in(now))
+    set_parent(edit before, id, parent_id)
+    write(edit before, id, "By {id}")
+  }
+
+  texts: List<Text> = ["The passage", "By bo", "By ann"]
+  ids: List<Text> = ["hal", "bo", "ann"]
+  parents: List<Int?> = [none, 2, 0]
+  expect broken_from(before, "hal", current => line_up(edit current, texts, ids, parents)) is none
+  expect broken_from(before, "hal", current => current.games.put("G", game_of("hal", :guessing)))
+    == rule
+
+  wrong: List<(List<Text>, List<Text>, List<Int?>)> = [
+    (texts, ids, [none, 0, 0]),
+    (texts, ["hal", "ann", "bo"], [none, 0, 1]),
+    (["The passage", "By bo", "By someone"], ids, parents),
+    (texts + ["By nobody"], ids, parents),
+    (["The passage", "By ann"], ["hal", "ann"], [none, 0]),
+    (texts + ["By bo"], ids + ["bo"], [none, 2, 0, 2]),
+    (["By ann", "By bo"], ["ann", "bo"], [none, 0]),
+  ]
+
+  for case in wrong {
+    expect broken_from(before, "hal", current => line_up(edit current, case.0, case.1, case.2))
+      == rule
+  }
 }
 
 test "only you can change your tree, and nobody can after the reveal" {
