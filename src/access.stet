@@ -90,6 +90,9 @@ pub fn own_version(db: State, asking: Player) -> Text? {
 // The text that a player has been given to copy. This doesn't say whose it is.
 pub fn exemplar(db: State, asking: Player, now: Moment) -> Text? {
   claim if result is not none { asking.seat.turn is :reading(until) and now < until }
+  claim if asking.seat.turn is :reading(until) and now < until {
+    result == facts.exemplar(db, asking.code, asking.id)
+  }
 
   if asking.seat.turn.look_left(now) is none { return none }
   reader = private_rows.read_as(asking.code)

@@ -14,6 +14,11 @@ pub spec fn parent_of(db: State, code: Str, id: Str) -> Text? {
   opened(db.parents.row((code, id)), code)
 }
 
+// The text that a player was given to copy.
+pub spec fn exemplar(db: State, code: Str, id: Str) -> Text? {
+  text_by(db, code, try parent_of(db, code, id))
+}
+
 pub spec fn answer(db: State, code: Str) -> Answer? { opened(db.answers.row(code), code) }
 
 pub spec fn tree_by(db: State, code: Str, id: Str) -> Tree? {

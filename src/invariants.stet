@@ -144,3 +144,14 @@ pub spec fn is_as_saved(
   some(some(parent)) = answer.tree.parents.get(version) else return false
   answer.author_ids.get(parent) is some(parent_id) and facts.parent_of(db, code, id) == parent_id
 }
+
+// What a player was given to copy stays the same for as long as the game lasts.
+pub spec fn keeps_exemplars(before: State, after: State) -> Bool {
+  every code: Text {
+    every id: Text {
+      if after.games.row(code) is not none and facts.exemplar(before, code, id) is some(text) {
+        facts.exemplar(after, code, id) == text
+      }
+    }
+  }
+}

@@ -7,6 +7,7 @@ import ./access
 import ./access { Player }
 import ./account
 import ./facts
+import ./invariants
 import ./results { Results }
 import ./state { Seat, State }
 import ./turns
@@ -41,7 +42,22 @@ pub data Person { name: Text, is_host: Bool, is_you: Bool, progress: Progress? }
 export query of(user: User, db: State, now: Now, code: Text) -> Overview {
   // Everyone in the game is answered, and nobody else is, whatever their role.
   claim succeeds == (db.games.row(code) is not none and db.seats.row((code, user.id)) is not none)
-  claim if succeeds { result.stage.is_true_to(db, code, user.id) }
+  claim if succeeds { result.stage.is_true_to(db, code, user.id, now) }
+  claim if succeeds and invariants.is_valid(db) {
+    result.stage.is_up_to_date(db, code, user.id, now)
+  }
+
+  // In the revealed tree, each copy's parent is the very text that its author was given to read.
+  claim if succeeds and invariants.is_valid(db) and result.stage is :revealed(shown) {
+    every id: Text {
+      if (facts.text_by(db, code, id), facts.exemplar(db, code, id))
+          is (some(written), some(given)) {
+        any version in 0..shown.texts.size {
+          shown.has_link(version, facts.name(db, id), given, written)
+        }
+      }
+    }
+  }
 
   player = access.player(db, user, code)
   Overview {
@@ -109,9 +125,14 @@ table progress_of(turn: Turn) -> Progress {
 // ## What the claims mean
 
 // Whether this shows the user with `id` what's really saved.
-spec fn Stage.is_true_to(self, db: State, code: Str, id: Str) -> Bool {
+spec fn Stage.is_true_to(self, db: State, code: Str, id: Str, now: Moment) -> Bool {
   match self {
-    :copying(_) => db.lineups.row(code) is none
+    :copying(:reading(exemplar, left)) => facts.exemplar(db, code, id) == exemplar
+      and db.seats.row((code, id))?.turn is some(:reading(until))
+      and now < until
+      and left == until - now
+    :copying(:handed_in(text)) => facts.text_by(db, code, id) == text
+    :copying(_) => true
     :guessing(board) => db.lineups.row(code) is some(lineup)
       and board.texts == lineup.texts
       and board.tree.parents == facts.choices_by(db, code, id, lineup.texts.size)
@@ -120,5 +141,20 @@ spec fn Stage.is_true_to(self, db: State, code: Str, id: Str) -> Bool {
       and shown.has_answer(db, code)
       and shown.has_proposals(db, code, id)
       and shown.is_marked_right()
+  }
+}
+
+// Whether this is the screen for the game's phase and the user's turn.
+spec fn Stage.is_up_to_date(self, db: State, code: Str, id: Str, now: Moment) -> Bool {
+  (some(game), some(seat)) = (db.games.row(code), db.seats.row((code, id))) else return false
+  match self {
+    :copying(desk) => game.phase is :copying and match seat.turn {
+      :not_started => desk is :waiting(_)
+      :reading(until) if now < until => desk is :reading(_, _)
+      :reading(_) | :writing(_) => desk is :writing
+      :handed_in(_) => desk is :handed_in(_)
+    }
+    :guessing(_) => game.phase is :guessing
+    :revealed(_) => game.phase is :revealed
   }
 }

@@ -96,6 +96,14 @@ pub spec fn Results.has_answer(self, db: State, code: Str) -> Bool {
     and @authors == answer.author_ids.map(id => facts.name(db, id))
 }
 
+// Whether a version is shown as `author`'s copy `written`, with the text `given` as its parent.
+pub spec fn Results.has_link(self, version: Int, author: Str, given: Str, written: Str) -> Bool {
+  @authors.get(version) == author
+    and @texts.get(version) == written
+    and @truth.parents.get(version) is some(some(parent))
+    and @texts.get(parent) == given
+}
+
 // There's an entry for each saved tree, under its proposer's name, and no other.
 pub spec fn Results.has_proposals(self, db: State, code: Str, asker_id: Str) -> Bool {
   any saved: List<(Text, Tree)> {

@@ -166,6 +166,7 @@ pub State is saved_state.Stored {
     // No call leaves the tables at odds, so none is ever refused by `invariants`.
     if not tx.skips_proof {
       proved require if invariants.is_valid(before) { invariants.is_valid(after) }
+      proved require if invariants.is_valid(before) { invariants.keeps_exemplars(before, after) }
     }
   }
 
