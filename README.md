@@ -11,10 +11,11 @@ It's written in Stet, and its tests and `stet run --watch` need Node 22.15 or la
 ## What's proved
 - **The score.** A tree's score is the sum over its links of the fewest word insertions, deletions and replacements. Some series of that many changes works, and no shorter one does. The reveal is sent each saved tree once, under its proposer's name, and its scores are those of these trees and of the true one, on the lineup's texts. Dividing a text into words is only tested, and so are the scores that the page works out as it draws.
 - **No loops.** In any tree, proposed or true, no version is its own ancestor. A tree refuses a parent for a copy only if that's the copy itself, one of its descendants or no version at all.
-- **One parent.** No call can save a copy without a parent, give it one that wasn't already handed in, or change it. That proof rests on checks that `look` and `hand_in` make on every call. The lineup has every version once, with the text that was handed in, and the true tree has those same parents. So in the reveal, a copy's parent is the very text that its author was sent to read.
+- **One parent.** No call can save a copy without a parent, give it one that wasn't already handed in, or change it. The lineup has every version once, with the text that was handed in, and the true tree has those same parents. So in the reveal, a copy's parent is the very text that its author was sent to read.
 - **One look.** A player's turn goes from one look to one copy, and no call can take it back, skip the look, lengthen it or hand in during it. A turn is handed in just when its copy is saved. A text is only given out to copy during a look.
 - **Secrets.** Until the reveal, what anyone is sent for a game's screen doesn't depend on the true tree, the copies' authors or other people's trees. Outside their own look, it doesn't depend on anyone's parent, or on another's text except through the lineup. That the lineup is shuffled is only tested, and so is that other calls give away no copy or proposed tree.
 - **Who changes what.** Only the host changes or deletes a game, and it never goes back a phase. Versions and the lineup are final. Only you change your tree, and not after the reveal.
+- **Fair calls work.** A player gets their look if nobody else is at work, can hand in after it until the copying ends, and can make any choice of a parent that closes no loop. What's saved is the text or the choice that they sent.
 - **The standings.** The count of right parents is exact, and only the true tree gets them all. A finished tree is placed ahead of any with fewer right, or with as many and a higher score. Equals share a place, and if anyone finished, someone is first.
 
 The proofs take Stet's store on trust. The rest is only tested, including keeping strangers out and all that the page draws. Scenes play the game as several people, with races, lost replies, outages and restarts, and test/largest_game.mjs plays the largest game against the built server.

@@ -60,7 +60,7 @@ pub fn Tree.unplaced(self) -> Int {
 
 // Returns none if that would make a loop, give the original a parent, or name an unknown version.
 pub fn Tree.with_parent(self, version: Int, parent: Int?) -> Tree? {
-  claim (result is not none) == @may_have_parent(version, parent)
+  claim (result is not none) == may_have_parent(@parents, version, parent)
   claim if result is some(tree) {
     tree.size() == @size() and every other in 0..@size() {
       tree.parents[other] == if other == version { parent } else { @parents[other] }
@@ -93,10 +93,10 @@ pub fn Tree.score(self, texts: [Text]) -> Int {
 // ## What the claims mean
 
 // A copy may have any parent but itself and its own descendants, and may always have none.
-pub spec fn Tree.may_have_parent(self, version: Int, parent: Int?) -> Bool {
-  0 <= version < @parents.size
+pub spec fn may_have_parent(parents: [Int?], version: Int, parent: Int?) -> Bool {
+  0 <= version < parents.size
     and if parent is some(chosen) {
-      version > 0 and 0 <= chosen < @parents.size and not descends(@parents, chosen, version)
+      version > 0 and 0 <= chosen < parents.size and not descends(parents, chosen, version)
     }
 }
 

@@ -28,13 +28,13 @@ proof fn a_loop_never_ends(parents: [Int?], version: Int, length: Int, generatio
 proof fn only_a_descendant_closes_a_loop(tree: Tree, version: Int, parent: Int?, changed: [Int?]) {
   require 0 <= version < tree.parents.size and differs_at(tree.parents, changed, version)
   require changed[version] == parent
-  claim tree.may_have_parent(version, parent)
+  claim may_have_parent(tree.parents, version, parent)
     == (changed[0] is none
       and are_versions(changed)
       and every start in 0..changed.size { ancestor(changed, start, changed.size) is none })
 
   size = changed.size
-  if tree.may_have_parent(version, parent) {
+  if may_have_parent(tree.parents, version, parent) {
     prove ancestor(changed, version, 1) == parent
     if parent is some(chosen) {
       lines_agree_until(tree.parents, changed, version, chosen, size)

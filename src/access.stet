@@ -46,7 +46,9 @@ pub fn game_with_code(db: State, code: Str) -> Game {
 
 // Everyone in the player's game, including its host, by user id.
 pub fn seats(db: State, asking: Player) -> List<(Text, Seat)> {
-  db.seats.all().under(asking.code).map(row => (row.key().1, row.value()))
+  claim every (id, seat) in result { db.seats.row((asking.code, id)) == seat }
+
+  db.seats.all().under(asking.code).to_list().map((((_, id), seat)) => (copy id, seat))
 }
 
 // The ids of the players who have handed in a copy.

@@ -5,6 +5,8 @@ import server/backend { After, Tx, User }
 import server/private_rows { Private }
 import ./access
 import ./access { Player }
+import ./facts
+import ./invariants
 import ./state { CopyText, Seat, State }
 import ./turns
 import ./turns { Turn }
@@ -19,6 +21,9 @@ data Look { code: Text, seed: Int }
 
 Look is backend.Change {
   fn save(self, user: User, edit db: State, edit tx: Tx) {
+    claim if succeeds { may_look(old db, @code, user.id) }
+    claim if may_look(old db, @code, user.id) and is_nobody_at_work(old db, @code) { succeeds }
+
     player = copyist(db, user, @code)
     if player.seat.turn is not :not_started { fail calls.invalid("You've had your one look.") }
 
@@ -30,6 +35,14 @@ Look is backend.Change {
     authors = authors_in_order(seats)
     var rng = random.new(@seed)
     parent_id = authors[turns.draw_exemplar(authors.size, edit rng)]
+
+    // So neither of the tests below ever panics.
+    prove if invariants.is_valid(db) {
+      not db.parents.has(player.key())
+        and not db.versions.has(player.key())
+        and db.versions.has((player.code, parent_id))
+    }
+
     if db.parents.has(player.key()) or db.versions.has(player.key()) {
       panic("a turn that hasn't started has saved nothing")
     }
@@ -49,12 +62,20 @@ export mutation put_away(user: User, edit db: State, edit tx: Tx, code: Text) {
 }
 
 export mutation hand_in(user: User, edit db: State, edit tx: Tx, code: Text, text: CopyText) {
+  claim succeeds == may_hand_in(old db, code, user.id, old tx.now)
+  claim if succeeds { facts.text_by(db, code, user.id) == text }
+
   player = copyist(db, user, code)
   match player.seat.turn {
     :not_started => fail calls.invalid("Take your look before you write.")
     :reading(until) if tx.now < until => fail calls.invalid("Put the text away before you write.")
     :handed_in(_) => fail calls.invalid("You've already handed in your copy.")
     :reading(_) | :writing(_) => {}
+  }
+
+  // So neither the test nor the insert below ever panics.
+  prove if invariants.is_valid(db) {
+    db.parents.has(player.key()) and not db.versions.has(player.key())
   }
 
   if not db.parents.has(player.key()) { panic("a look saves the parent") }
@@ -78,9 +99,33 @@ fn set_turn(edit db: State, player: Player, turn: Turn) {
 
 // The ids of those who have handed in a version, starting with the host.
 fn authors_in_order(seats: [(Text, Seat)]) -> List<Text> {
+  claim every id in result {
+    any (other, seat) in seats { other == id and seat.turn is :handed_in(_) }
+  }
+
   finished = seats.filter_map(((id, seat)) => {
     if seat.turn is :handed_in(at) { some((at, copy id)) } else { none }
   })
 
   finished.sorted().map(((_, id)) => id)
+}
+
+// ## What the claims mean
+
+spec fn may_look(db: State, code: Str, id: Str) -> Bool {
+  (some(game), some(seat)) = (db.games.row(code), db.seats.row((code, id))) else return false
+  game.phase is :copying and id != game.host_id and seat.turn is :not_started
+}
+
+spec fn is_nobody_at_work(db: State, code: Str) -> Bool {
+  every id: Text {
+    db.seats.row((code, id))?.turn is not some(:reading(_) | :writing(_))
+  }
+}
+
+// However late it is, a player whose look is over can hand in until the copying ends.
+spec fn may_hand_in(db: State, code: Str, id: Str, now: Moment) -> Bool {
+  (some(game), some(seat)) = (db.games.row(code), db.seats.row((code, id))) else return false
+  is_look_over = seat.turn is :writing(_) or (seat.turn is :reading(until) and until <= now)
+  game.phase is :copying and id != game.host_id and is_look_over
 }

@@ -2,13 +2,20 @@
 import calls
 import server/backend { User }
 import server/private_rows { Private }
-import ../share/tree { Tree }
+import ../share/tree { Tree, may_have_parent }
 import ./access
 import ./access { Player }
+import ./facts
 import ./state { Seat, State }
 
 // A `parent` of none takes the copy off the tree again.
 export mutation choose_parent(user: User, edit db: State, code: Text, version: Int, parent: Int?) {
+  claim succeeds == may_choose(old db, code, user.id, version, parent)
+  claim if succeeds and db.lineups.row(code) is some(lineup) {
+    was = facts.choices_by(old db, code, user.id, lineup.texts.size)
+    facts.choices_by(db, code, user.id, lineup.texts.size) == was.with_item_at(version, parent)
+  }
+
   (player, tree) = guesser(db, user, code)
   if not (1 <= version < tree.size()) or not (0 <= (parent else 0) < tree.size()) {
     fail calls.invalid("Choose one of this game's copies, and another version as its parent.")
@@ -38,4 +45,15 @@ fn guesser(db: State, user: User, code: Str) -> (Player, Tree) {
   }
 
   (player, access.own_tree(db, player, lineup))
+}
+
+// ## What the claims mean
+
+// While the guessing lasts, anyone in the game may make any choice that doesn't close a loop.
+spec fn may_choose(db: State, code: Str, id: Str, version: Int, parent: Int?) -> Bool {
+  lineup = db.lineups.row(code) else return false
+  db.games.row(code)?.phase == :guessing
+    and db.seats.row((code, id)) is not none
+    and version != 0
+    and may_have_parent(facts.choices_by(db, code, id, lineup.texts.size), version, parent)
 }

@@ -29,6 +29,8 @@ fn Turn.desk_kept_until(self) -> Moment? {
 // The longest that it can be until a desk is free, or none if one is free now. There's a desk for
 // each version, so the tree grows in depth even if everyone is ready at once.
 pub fn wait_for_desk(turns: [Turn], now: Moment) -> Duration? {
+  claim if every turn in turns { turn is :not_started | :handed_in(_) } { result is none }
+
   desks = turns.count(turn => turn is :handed_in(_))
   freed = turns.filter_map(turn => turn.desk_kept_until()).filter(at => at > now).sorted()
   (try freed.get(freed.size - desks)) - now
