@@ -13,7 +13,7 @@ It's written in Stet, and its tests and `stet run --watch` need Node 22.15 or la
 - **No loops.** In any tree, proposed or true, no version is its own ancestor. A tree refuses a parent for a copy only if that's the copy itself, one of its descendants or no version at all.
 - **One parent.** No call can save a copy without a parent, give it one that wasn't already handed in, or change it. The lineup has every version once, with the text that was handed in, and the true tree has those same parents. So in the reveal, a copy's parent is the very text that its author was sent to read.
 - **One look.** A player's turn goes from one look to one copy, and no call can take it back, skip the look, lengthen it or hand in during it. A turn is handed in just when its copy is saved. A text is only given out to copy during a look.
-- **Secrets.** Until the reveal, what anyone is sent for a game's screen doesn't depend on the true tree, the copies' authors or other people's trees. Outside their own look, it doesn't depend on anyone's parent, or on another's text except through the lineup. That the lineup is shuffled is only tested, and so is that other calls give away no copy or proposed tree.
+- **Secrets.** Until the reveal, what anyone is sent for a game's screen doesn't depend on the true tree, the copies' authors or other people's trees. Outside their own look, it doesn't depend on anyone's parent, or on another's text except through the lineup. No other game call's reply or refusal depends on those, or copies one to where it could be seen, except that ending the copying lines up the texts. That the lineup is shuffled is only tested.
 - **Who changes what.** Only the host changes or deletes a game, and it never goes back a phase. Versions and the lineup are final. Only you change your tree, and not after the reveal.
 - **Fair calls work.** A player gets their look if nobody else is at work, can hand in after it until the copying ends, and can make any choice of a parent that closes no loop. What's saved is the text or the choice that they sent.
 - **The standings.** The count of right parents is exact, and only the true tree gets them all. A finished tree is placed ahead of any with fewer right, or with as many and a higher score. Equals share a place, and if anyone finished, someone is first.
@@ -22,7 +22,7 @@ The proofs take Stet's store on trust. The rest is only tested, including keepin
 
 ## Finding your way
 - share/ has what both sides use: words, edit distance, trees and standings.
-- src/ is the server. Start at state.stet for the data, rules.stet for how it may change, and access.stet for who may see it. overview.stet is the query behind a game's screen, and secrecy.stet has the proofs about it.
+- src/ is the server. Start at state.stet for the data, rules.stet for how it may change, and access.stet for who may see it. overview.stet is the query behind a game's screen, and secrecy.stet and secrecy_of_calls.stet prove that secrets are kept.
 - site/ is the page, which starts in site/src/app.stet.
 
 The page uses Stet's look, data table, zoomable, tabs, dialogs, toasts and tooltips. Three parts that might have fit are left out. extra/diff_view compares two texts by its own diff, where the lineup has up to 27 and has to mark just the changes that are scored. extra/data_table has the standings but not the lineup, whose columns are words that mustn't be sorted or turned into cards. extra/tree_view draws a folding outline, with no place for a number on each link.

@@ -17,9 +17,9 @@ export mutation look(_user: User, code: Text) -> After<Look, ()> {
   After(Look { code, seed: Random.below(Int.max_value()) })
 }
 
-data Look { code: Text, seed: Int }
+pub data Look { code: Text, seed: Int }
 
-Look is backend.Change {
+pub Look is backend.Change {
   fn save(self, user: User, edit db: State, edit tx: Tx) {
     claim if succeeds { may_look(old db, @code, user.id) }
     claim if may_look(old db, @code, user.id) and is_nobody_at_work(old db, @code) { succeeds }

@@ -32,9 +32,9 @@ export mutation host(
   After(NewGame { code: codes.draw(), title, passage, look_seconds })
 }
 
-data NewGame { code: Text, title: Title, passage: Passage, look_seconds: LookSeconds }
+pub data NewGame { code: Text, title: Title, passage: Passage, look_seconds: LookSeconds }
 
-NewGame is backend.Change {
+pub NewGame is backend.Change {
   fn save(self, user: User, edit db: State, edit tx: Tx) -> Text {
     NewGame { code, title, passage, look_seconds } = self
     if db.games.has(code) {

@@ -12,9 +12,9 @@ export mutation end_copying(_user: User, code: Text, unfinished: Int) -> After<E
   After(Ending { code, unfinished, seed: Random.below(Int.max_value()) })
 }
 
-data Ending { code: Text, unfinished: Int, seed: Int }
+pub data Ending { code: Text, unfinished: Int, seed: Int }
 
-Ending is backend.Change {
+pub Ending is backend.Change {
   fn save(self, user: User, edit db: State, edit _tx: Tx) {
     host = access.host(db, user, @code)
     if host.game.phase is not :copying { fail calls.invalid("The copying has already ended.") }

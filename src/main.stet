@@ -15,7 +15,8 @@ import server/saved_state
 import ./access
 import ./people
 import ./routes
-import ./secrecy  // so that a release needs its proofs
+import ./secrecy           // so that a release needs its proofs
+import ./secrecy_of_calls  // and these
 import ./state { database }
 
 // Only these functions can look inside a private row, whatever is added to the server later.

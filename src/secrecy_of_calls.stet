@@ -1,0 +1,169 @@
+// Proofs that the game's other calls keep its secrets too. Each function makes a call in two states
+// that differ only in one secret. The reply has to be the same, and so does all else that's saved.
+import calls { CallError }
+import error
+import server/backend { Tx, User }
+import server/private_rows { Private }
+import ../share/tree { Tree }
+import ./copying { Look }
+import ./games { ListedGame, NewGame }
+import ./guessing
+import ./invitations { Invitation }
+import ./lineup { Ending }
+import ./results
+import ./state { Answer, CopyText, PlayerKey, State }
+
+// Every export that touches a game, apart from the overview. Add a case for each new one.
+pub type Call =
+  | mine
+  | host(NewGame)
+  | delete(code: Text)
+  | open(typed_code: Text)
+  | accept(typed_code: Text)
+  | look(Look)
+  | put_away(code: Text)
+  | hand_in(code: Text, text: CopyText)
+  | end_copying(Ending)
+  | choose_parent(code: Text, version: Int, parent: Int?)
+  | finish(code: Text)
+  | reveal_truth(code: Text, unfinished: Int)
+
+type Outcome =
+  | done
+  | code(Text)
+  | games(List<ListedGame>)
+  | invitation(Invitation)
+  | refused(CallError)
+  | failed(error.Error)
+
+fn reply(call: Call, user: User, edit db: State, edit tx: Tx) -> Outcome {
+  match call {
+    :mine => return :games(games.mine(user, db))
+    :host(new_game) => return :code(new_game.save(user, edit db, edit tx))
+    :delete(code) => games.delete(user, edit db, code)
+    :open(code) => return :invitation(invitations.open(user, db, code))
+    :accept(code) => return :code(invitations.accept(user, edit db, edit tx, code))
+    :look(look) => look.save(user, edit db, edit tx)
+    :put_away(code) => copying.put_away(user, edit db, edit tx, code)
+    :hand_in(code, text) => copying.hand_in(user, edit db, edit tx, code, text)
+    :end_copying(ending) => ending.save(user, edit db, edit tx)
+    :choose_parent(code, version, parent) =>
+      guessing.choose_parent(user, edit db, code, version, parent)
+    :finish(code) => guessing.finish(user, edit db, code)
+    :reveal_truth(code, unfinished) => results.reveal_truth(user, edit db, code, unfinished)
+  }
+
+  :done
+}
+
+fn outcome(call: Call, user: User, edit db: State, edit tx: Tx) -> Outcome {
+  reply(call, user, edit db, edit tx) catch failure {
+    match failure {
+      CallError(refusal) => :refused(refusal)
+      error.Error(other) => :failed(other)
+    }
+  }
+}
+
+pub fn hides_answer(
+  edit db: State,
+  edit tx: Tx,
+  user: User,
+  call: Call,
+  code: Text,
+  other: Private<Answer>,
+) -> ProofOnly<Bool> fails nothing {
+  claim result
+
+  var twin = copy db
+  db.answers.put(code, other)
+  first = outcome(call, user, edit db, edit tx)
+
+  // allow(lost-edit): the twin is only there to be compared.
+  second = outcome(call, user, edit twin, edit tx)
+  proof_only(identical(first, second) and differ_only_in(db, twin, :answer(code)))
+}
+
+pub fn hides_parent(
+  edit db: State,
+  edit tx: Tx,
+  user: User,
+  call: Call,
+  key: PlayerKey,
+  other: Private<Text>,
+) -> ProofOnly<Bool> fails nothing {
+  claim result
+
+  var twin = copy db
+  db.parents.put(key, other)
+  first = outcome(call, user, edit db, edit tx)
+
+  // allow(lost-edit): the twin is only there to be compared.
+  second = outcome(call, user, edit twin, edit tx)
+  proof_only(identical(first, second) and differ_only_in(db, twin, :parent(key)))
+}
+
+// Ending the copying is meant to tell, since it puts the versions in the lineup.
+pub fn hides_version(
+  edit db: State,
+  edit tx: Tx,
+  user: User,
+  call: Call,
+  key: PlayerKey,
+  other: Private<Text>,
+) -> ProofOnly<Bool> fails nothing {
+  claim result
+
+  if call is :end_copying(_) { return proof_only(true) }
+  var twin = copy db
+  db.versions.put(key, other)
+  first = outcome(call, user, edit db, edit tx)
+
+  // allow(lost-edit): the twin is only there to be compared.
+  second = outcome(call, user, edit twin, edit tx)
+  proof_only(identical(first, second) and differ_only_in(db, twin, :version(key)))
+}
+
+pub fn hides_proposal(
+  edit db: State,
+  edit tx: Tx,
+  user: User,
+  call: Call,
+  key: PlayerKey,
+  other: Private<Tree>,
+) -> ProofOnly<Bool> fails nothing {
+  claim result
+
+  if key.1 == user.id { return proof_only(true) }
+  var twin = copy db
+  db.proposals.put(key, other)
+  first = outcome(call, user, edit db, edit tx)
+
+  // allow(lost-edit): the twin is only there to be compared.
+  second = outcome(call, user, edit twin, edit tx)
+  proof_only(identical(first, second) and differ_only_in(db, twin, :proposal(key)))
+}
+
+type Secret = answer(code: Text) | parent(PlayerKey) | version(PlayerKey) | proposal(PlayerKey)
+
+// Whether the secret has been kept out of every other row, where it might be shown later. A parent
+// may go into an answer, which is a secret too.
+spec fn differ_only_in(db: State, twin: State, secret: Secret) -> Bool {
+  // A new table won't compile until it's listed here.
+  State { names, games, seats, versions, parents, lineups, answers, proposals } = db
+  by_one_key = every key: Text {
+    names.row(key) == twin.names.row(key)
+      and games.row(key) == twin.games.row(key)
+      and lineups.row(key) == twin.lineups.row(key)
+      and (answers.row(key) == twin.answers.row(key)
+        or secret == :answer(key)
+        or secret is :parent(_))
+  }
+
+  by_one_key and every key: PlayerKey {
+    seats.row(key) == twin.seats.row(key)
+      and (versions.row(key) == twin.versions.row(key) or secret == :version(key))
+      and (parents.row(key) == twin.parents.row(key) or secret == :parent(key))
+      and (proposals.row(key) == twin.proposals.row(key) or secret == :proposal(key))
+  }
+}
