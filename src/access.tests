@@ -5,12 +5,13 @@ import server/two_worlds
 import ./account { joined, signed_in }
 import ./copying { take_turn }
 import ./main { play }
-import ./people { invited }
+import ./people { invite_by_mail, invited }
 import ./games { hosted, seated }
 import ./guessing { propose }
 import ./invitations
 import ./lineup { SampleGame, lined_up }
 import ./overview
+import ./reset
 import ./results
 
 // This fails if a user can see or change what's another's, or use what's only for staff. It finds
@@ -39,6 +40,14 @@ test "only staff can tell what a member's email address is" with scenarios {
   })
 }
 
+// A search can't guess a mailed code, so this has each outsider set a password with a real one.
+fn use_mailed_links(outsiders: [TestClient]) {
+  for i, outsider in outsiders {
+    (_, code) = invite_by_mail("guest{i}")
+    outsider.send(Server.reset.set_password(code, "a-password"))
+  }
+}
+
 // Taking a look and ending the copying are meant to tell.
 test "nobody can tell what a copy says until it's shown to them" with scenarios {
   set_time_limit(5m)
@@ -50,12 +59,14 @@ test "nobody can tell what a copy says until it's shown to them" with scenarios 
       _ = take_turn(bo, code, "A goose")
       ann.send(Server.copying.look(code))
       ann.send(Server.copying.put_away(code))
+      outsiders = [hal, bo, seated("cy", code), joined("mal"), signed_in("admin")]
       _ = worlds.secretly_either(
         owner: ann,
-        outsiders: [hal, bo, seated("cy", code), joined("mal"), signed_in("admin")],
+        outsiders: outsiders,
         () => ann.post_call(Server.copying.hand_in(code, "A grey gander")),
         () => ann.post_call(Server.copying.hand_in(code, "Two ducks ate the map")),
       )
+      use_mailed_links(outsiders)
     },
     except: ["POST /_calls/copying/look", "POST /_calls/lineup/end_copying"],
   )
@@ -67,12 +78,14 @@ test "nobody can tell what another player has proposed until the reveal" with sc
     play,
     worlds => {
       SampleGame { code, hal, ann, bo, .. } = lined_up()
+      outsiders = [hal, bo.client, joined("mal"), signed_in("admin")]
       _ = worlds.secretly_either(
         owner: ann.client,
-        outsiders: [hal, bo.client, joined("mal"), signed_in("admin")],
+        outsiders: outsiders,
         () => ann.client.post_call(Server.guessing.choose_parent(code, 1, 0)),
         () => ann.client.post_call(Server.guessing.choose_parent(code, 2, 3)),
       )
+      use_mailed_links(outsiders)
     },
     except: ["POST /_calls/results/reveal_truth"],
   )
@@ -107,6 +120,10 @@ fn set_up_users(name: Str) -> Customer {
   expect signed_out.post("/_calls/sign_out", "").status() == 204
   ((clerk, _), (leaver, leaver_id)) =
     (invited("clerk-{name}", :staff), invited("left-{name}", :staff))
+
+  // The search needs an open invitation to withdraw, and an example of giving a role.
+  (pending_id, _) = invite_by_mail("pending-{name}")
+  admin.send(Server.people.set_role(pending_id, :staff))
   copyists = [joined("first-{name}"), joined("second-{name}")]
   code = play_a_game(name, user, copyists)
   _ = leaver.send(Server.invitations.accept(code))
