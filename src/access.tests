@@ -1,6 +1,6 @@
 import server/access_test { Customer }
 import server/request_search
-import server/scenarios { TestClient, anonymous }
+import server/scenarios { Reply, TestClient, anonymous }
 import server/two_worlds
 import ./account { joined, signed_in }
 import ./copying { take_turn }
@@ -89,6 +89,69 @@ test "nobody can tell what another player has proposed until the reveal" with sc
     },
     except: ["POST /_calls/results/reveal_truth"],
   )
+}
+
+// Bo writes the same words in both worlds. The search fails unless he read a different text in
+// each.
+test "nobody can tell a copy's parent until the reveal" with scenarios {
+  set_time_limit(5m)
+  is_lined_up = each(false, true)
+  two_worlds.run(
+    play,
+    worlds => {
+      (hal, code) = hosted()
+      (ann, bo) = (seated("ann", code), seated("bo", code))
+      _ = take_turn(ann, code, "A goose")
+      outsiders = [hal, ann, seated("cy", code), joined("mal"), signed_in("admin")]
+      _ = worlds.secretly_either(
+        owner: bo,
+        outsiders: outsiders,
+        () => bo.post_call(Server.copying.look(code)),
+        () => {
+          // A refused look uses up a random number, so the next one is a fresh draw.
+          expect ann.send(Server.copying.look(code)) fails _
+          bo.post_call(Server.copying.look(code))
+        },
+      )
+      _ = bo.send(Server.overview.of(code))
+      bo.send(Server.copying.put_away(code))
+      bo.send(Server.copying.hand_in(code, "A gander"))
+      if is_lined_up { hal.send(Server.lineup.end_copying(code, 1)) }
+      use_mailed_links(outsiders)
+    },
+    except: ["POST /_calls/results/reveal_truth"],
+  )
+}
+
+// The same words are handed in by Bo in one world, and by Cy in the other. The host follows the
+// turns, so he isn't asked until he has ended the copying.
+test "nobody can tell who wrote a copy in the lineup until the reveal" with scenarios {
+  set_time_limit(5m)
+  two_worlds.run(
+    play,
+    worlds => {
+      (hal, code) = hosted()
+      (ann, bo, cy) = (seated("ann", code), seated("bo", code), seated("cy", code))
+      _ = take_turn(ann, code, "A goose")
+      outsiders = [hal, ann, joined("mal"), signed_in("admin")]
+      _ = worlds.secretly_either(
+        owner: bo,
+        outsiders: outsiders,
+        () => write_last(bo, code),
+        () => write_last(cy, code),
+      )
+      _ = bo.send(Server.overview.of(code))
+      hal.send(Server.lineup.end_copying(code, 1))
+      use_mailed_links(outsiders)
+    },
+    except: ["POST /_calls/results/reveal_truth"],
+  )
+}
+
+fn write_last(author: TestClient, code: Str) -> Reply {
+  author.send(Server.copying.look(code))
+  author.send(Server.copying.put_away(code))
+  author.post_call(Server.copying.hand_in(code, "A gander"))
 }
 
 test "an admin has no way into a game that they haven't joined" with scenarios {
