@@ -1,5 +1,8 @@
 import tasks
 import test_tabs { BrowserTab, css }
+import server/backend { fake_user }
+import server/private_rows { Private }
+import server/saved_state
 import server/scenarios { TestClient, becomes_true }
 import ./account { joined }
 import ./copying { take_turn }
@@ -7,6 +10,8 @@ import ./games { hosted, original, seated }
 import ./main { play }
 import ./overview
 import ./invitations
+import ./state
+import ./state { Seat }
 
 pub fn texts_of(player: TestClient, code: Str) -> List<Text> {
   :guessing(board) = player.send(Server.overview.of(code)).stage else panic("it isn't lined up")
@@ -109,6 +114,70 @@ test "the letters don't follow the order of the copying, or who copied" with sce
     }
 
     expect 2 <= ann_is_first <= 18
+  })
+}
+
+// A game in which each player in turn has copied the one before. Each text is its author's number.
+fn copied_in_a_chain(copies: Int) -> State {
+  var db = State {}
+  started = Moment.epoch()
+  db.games.insert("G", Game { title: "Friday", host_id: "0", look_seconds: 30, started })
+  for number in 0..=copies {
+    key: state.PlayerKey = ("G", "{number}")
+    db.seats.insert(key, Seat { joined: started, turn: :handed_in(started + 1m * number) })
+    db.versions.insert(key, Private<Text>("G", "{number}"))
+    if number > 0 { db.parents.insert(key, Private<Text>("G", "{number - 1}")) }
+  }
+
+  db
+}
+
+fn order_for(copied: State, seed: Int) -> List<Text> {
+  var db = copy copied, tx = saved_state.fake_tx("0", Moment.epoch())
+
+  // allow(lost-edit): only the lineup is wanted.
+  Ending { code: "G", unfinished: 0, seed }.save(fake_user("0"), edit db, edit tx)
+  (db.lineups.get("G") else never).texts
+}
+
+test "every order of four copies is about as likely as any other" {
+  copied = copied_in_a_chain(4)
+  var times = Map<List<Text>, Int>()
+  for seed in 0..4_800 { times.get_or_insert(order_for(copied, seed), 0) += 1 }
+
+  // Each is expected 200 times, give or take 14.
+  expect times.size == 24
+  for _, count in times { expect 150 < count < 250 }
+}
+
+test "in the largest game, any copy may get any letter" {
+  copied = copied_in_a_chain(limits.max_players)
+  var seen = Set<(Int, Text)>()
+  for seed in 0..400 {
+    for version, text in order_for(copied, seed) { seen.add((version, text)) }
+  }
+
+  expect seen.size == 1 + 26 * 26
+}
+
+test "the same people in the same order get each lineup of three, in one game or another"
+    with scenarios {
+  play(() => {
+    (hal, players) = (joined("hal"), ["ann", "bo", "cy"].map(name => joined(name)))
+    var lineups = Set<List<Text>>()
+    for _ in 0..80 {
+      code = hal.send(Server.games.host("Friday", original, 30))
+      for i, player in players {
+        _ = player.send(Server.invitations.accept(code))
+        _ = take_turn(player, code, "Copy {i}")
+      }
+
+      hal.send(Server.lineup.end_copying(code, 0))
+      lineups.add(texts_of(hal, code))
+      if lineups.size == 6 { break }
+    }
+
+    expect lineups.size == 6
   })
 }
 
