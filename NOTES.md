@@ -6,7 +6,10 @@ The brief is silent on these. Each says what the app does today.
 - **What is a word?** A run of letters and digits. Capitals and punctuation don't count, so "Don't" is "dont", "well-known" is "well known" and "1,000" is "1000". Accents do count. Languages that are written without spaces won't play well.
 - **What is "just once"?** One timed look. A reload during it shows the same text with the clock still running. No app can stop a photograph, or a second account.
 - **What if the host never comes back?** Nobody else can move the game on, so it stays where it is.
-- **How secret is a parent?** The app tells nobody, not even the host or the copyist. But a player may recognize the text that they read, and a host who watches can tell who went first, though not which copy is theirs.
+- **How secret is a parent?** The app tells nobody, not even the host or the copyist, but people can work some out. Hiding the first case below would mean giving up the desks.
+  - Whoever looks before any copy is in reads the original, and may know it. The waiting screen shows when every desk is taken, so a player who was there from the start and never saw that knows that they're first. So does the only player in a game, and so may one who watches the only desk's time run out.
+  - A player knows their own copy in the lineup, and may recognize the text that they read. With two players, each also knows who wrote the other copy.
+  - A host who watches can tell who went first, though not which copy is theirs.
 
 ## Rules that must always hold
 Who may do what:
@@ -20,13 +23,14 @@ Copying:
 - Each player gets one look, at the original or at a copy that was handed in earlier. Once it's over, it never comes back.
 - A player hands in one copy, after their look and before the copying ends. The host makes none.
 - Nobody can change the passage, or a copy that's been handed in.
-- Each copy has exactly one parent, which never changes.
+- A turn never goes back or skips its look, and it's handed in just when its copy is saved.
+- Each copy has exactly one parent, which never changes. It's the text that its author was shown, and the one that the reveal names.
 - Until the copying ends, the host sees only the passage, and a player only what they're shown and what they wrote.
 
 Guessing:
-- The versions are lined up without names, in an order that says nothing of when they were made.
+- Every version is lined up once, as it was handed in. They're without names, in an order that says nothing of when they were made.
 - Nobody is told any copy's parent or author, or anyone else's tree, until the reveal.
-- A proposed tree never has a loop.
+- A proposed tree never has a loop, and any parent that wouldn't make one may be chosen.
 - A tree's score is exactly the fewest word insertions, deletions and replacements needed along all its links.
 - Only you can change your tree, and nobody can after the reveal.
 
@@ -35,7 +39,7 @@ Guessing:
 - A game has room for 26 players besides its host, one for each letter.
 - A parent is drawn at random, and newer copies are likelier, so that mistakes get handed down.
 - There's one desk for each version so far, and a player waits for a free one. Otherwise a group that started together would all copy the original. A desk is freed two minutes after its look ends, but a slow player can still hand in.
-- Only the host sees who has copied so far, so that a player can't tell whether they're reading the original.
+- Only the host sees who has copied so far. A waiting player sees whether a desk is free and how soon one will be, but not who is at one.
 - The copying can't end with fewer than two copies. A copy that isn't handed in by then is left out.
 - Everyone in the game may propose a tree, including the host and anyone who made no copy. People can join until the reveal.
 - Each choice of a parent is saved at once. "I'm done" only tells the others, and a later change takes it back.

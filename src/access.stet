@@ -74,8 +74,8 @@ pub fn copyists(db: State, asking: Player) -> List<Text> {
 // Returns none until the copying has ended.
 pub fn lineup(db: State, asking: Player) -> Lineup? { db.lineups.get(asking.code) }
 
-// Only the host follows the players' turns. A player who knew that they were first would know that
-// their parent was the original.
+// Only the host follows the players' turns. A player who knew who had handed in would know whose
+// copies they might be reading.
 pub fn may_see_turn(asking: Player, other_id: Str) -> Bool {
   asking.is_host() and other_id != asking.id
 }

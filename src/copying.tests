@@ -92,6 +92,19 @@ test "of four who reach for two desks at once, two get one" with scenarios {
   })
 }
 
+// NOTES.md lists this among the things that a player can work out.
+test "a waiting player can tell that someone has gone first, but isn't told who" with scenarios {
+  play(() => {
+    (_, code) = hosted()
+    (ann, bo, cy) = (seated("ann", code), seated("bo", code), seated("cy", code))
+    before = cy.send(Server.overview.of(code))
+    expect before.stage == :copying(:waiting(none))
+    each(ann, bo).send(Server.copying.look(code))
+    after = cy.send(Server.overview.of(code))
+    expect after.stage is :copying(:waiting(some(_))) and after.people == before.people
+  })
+}
+
 test "someone who wanders off loses their desk, but can still hand in" with scenarios {
   play(() => {
     (_, code) = hosted()

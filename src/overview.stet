@@ -47,6 +47,14 @@ export query of(user: User, db: State, now: Now, code: Text) -> Overview {
     result.stage.is_up_to_date(db, code, user.id, now)
   }
 
+  // A player isn't told who has copied so far.
+  claim if succeeds
+      and db.games.row(code) is some(game)
+      and game.phase is :copying
+      and user.id != game.host_id {
+    every person in result.people { person.progress is none }
+  }
+
   // In the revealed tree, each copy's parent is the very text that its author was given to read.
   claim if succeeds and invariants.is_valid(db) and result.stage is :revealed(shown) {
     every id: Text {
