@@ -5,6 +5,7 @@ import server/private_rows { Private }
 import ../share/codes
 import ./access
 import ./account
+import ./facts
 import ./state { Game, LookSeconds, Passage, Phase, Seat, State, Title }
 
 pub data ListedGame { key code: Text, title: Text, host: Text, started: Moment, phase: Phase }
@@ -36,6 +37,11 @@ pub data NewGame { code: Text, title: Title, passage: Passage, look_seconds: Loo
 
 pub NewGame is backend.Change {
   fn save(self, user: User, edit db: State, edit tx: Tx) -> Text {
+    claim succeeds == ((old db).games.row(@code) is none)
+    claim if succeeds {
+      result == @code and facts.text_by(db, @code, user.id) == @passage
+    }
+
     NewGame { code, title, passage, look_seconds } = self
     if db.games.has(code) {
       fail calls.invalid("The game couldn't be started. Try again.")
