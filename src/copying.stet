@@ -50,6 +50,9 @@ pub Look is backend.Change {
     if not db.versions.has((player.code, parent_id)) { panic("handing in saves a version") }
     db.parents.insert(player.key(), Private(player.code, parent_id))
     set_turn(edit db, player, :reading(tx.now + Duration.from_seconds(player.game.look_seconds)))
+
+    // The rules' proofs need to be told that the saved parent reads back.
+    prove facts.parent_of(db, player.code, player.id) == parent_id
   }
 }
 
