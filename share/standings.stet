@@ -104,10 +104,6 @@ pub proof fn only_the_truth_is_all_right(proposed: Tree, truth: Tree, texts: [Te
   claim (marks.right == truth.size() - 1) == (proposed == truth)
 
   if marks.right == truth.size() - 1 {
-    prove every version in range_list(1, truth.parents.size) {
-      proposed.parents[version] == truth.parents[version]
-    }
-
     prove every version in 1..truth.parents.size {
       proposed.parents[version] == truth.parents[version]
     } by {

@@ -39,11 +39,8 @@ proof fn only_a_descendant_closes_a_loop(tree: Tree, version: Int, parent: Int?,
     if parent is some(chosen) {
       lines_agree_until(tree.parents, changed, version, chosen, size)
       generations_add_up(changed, version, 1, size)
-    } else {
-      generations_add_up(changed, version, 1, size)
     }
 
-    prove ancestor(changed, version, 1 + size) is none
     prove every start in 0..size { ancestor(changed, start, size) is none } by {
       line_still_ends(tree.parents, changed, version, start)
     }
@@ -53,14 +50,13 @@ proof fn only_a_descendant_closes_a_loop(tree: Tree, version: Int, parent: Int?,
         ancestor(changed, version, size) is not none
       }
     } by {
+      // The new parent's line still reaches the version, which closes the loop.
       lines_agree_until(tree.parents, changed, version, chosen, generations)
-      prove descends(changed, chosen, version)
       prove every back in 0..size {
         if ancestor(changed, chosen, back) == some(version) {
           ancestor(changed, version, size) is not none
         }
       } by {
-        prove ancestor(changed, version, 1) == parent
         generations_add_up(changed, version, 1, back)
         a_loop_never_ends(changed, version, 1 + back, size)
       }
@@ -103,6 +99,7 @@ proof fn line_still_ends(parents: [Int?], changed: [Int?], version: Int, start: 
     and ancestor(changed, version, 1 + changed.size) is none
   claim ancestor(changed, start, changed.size) is none
 
+  // The line either is as it was, or joins the version's own, and both of those end.
   lines_agree_until(parents, changed, version, start, changed.size)
   prove every back in 0..changed.size {
     if ancestor(changed, start, back) == some(version) {
@@ -149,9 +146,7 @@ proof fn a_line_ends_soon_or_never(parents: [Int?], version: Int, generations: I
     } by {
       if ancestor(parents, version, near) is some(met)
           and ancestor(parents, version, far) == some(met) {
-        generations_add_up(parents, version, near, far - near)
         a_loop_never_ends(parents, met, far - near, generations - near)
-        generations_add_up(parents, version, near, generations - near)
       }
     }
 
