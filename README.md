@@ -9,20 +9,27 @@ A relay game for three to 27 people. A host sets a short passage and shares a co
 It's written in Stet, and its tests and `stet run --watch` need Node 22.15 or later. NOTES.md has the rules of the game, and what was decided where the brief is silent.
 
 ## What's proved
-- **The score.** A tree's score is the sum over its links of the fewest word insertions, deletions and replacements. Some series of that many changes works, and no shorter one does. The reveal is sent each saved tree once, under its proposer's name, and its scores are those of these trees and of the true one, on the lineup's texts. Dividing a text into words is only tested, and so are the scores that the page works out as it draws.
-- **No loops.** In any tree, proposed or true, no version is its own ancestor. A tree refuses a parent for a copy only if that's the copy itself, one of its descendants or no version at all.
-- **One parent.** No call can save a copy without a parent, give it one that wasn't already handed in, or change it. The lineup has every version once, with the text that was handed in, and the true tree has those same parents. So in the reveal, a copy's parent is the very text that its author was sent to read.
-- **One look.** A player's turn goes from one look to one copy, and no call can take it back, skip the look, lengthen it or hand in during it. A turn is handed in just when its copy is saved. A text is only given out to copy during a look.
-- **Secrets.** Until the reveal, what anyone is sent for a game's screen doesn't depend on the true tree, the copies' authors or other people's trees. Outside their own look, it doesn't depend on anyone's parent, or on another's text except through the lineup. No other game call's reply or refusal depends on those, or copies one to where it could be seen, except that ending the copying lines up the texts. That the lineup is shuffled is only tested.
+- **The score.** A tree's score is the sum over its links of the fewest word insertions, deletions and replacements. Some series of that many changes works, and no shorter one does. The reveal has each saved tree once, under its proposer's name, and its scores are those of these trees and of the true one, on the lineup's texts. Dividing a text into words is only tested, and so are the scores that the page works out as it draws.
+- **No loops.** In any tree, proposed or true, no version is its own ancestor. A parent is refused only if it's the copy itself, one of its descendants or no version at all. The true tree is checked for a loop or a gap each time that one is built, and that it always passes is only tested.
+- **One parent.** No call can save a copy without a parent, give it one that wasn't already handed in, or change it. The lineup has every version once, as it was handed in, and the true tree has those same parents. So in the reveal, a copy's parent is the very text that its author was sent to read.
+- **One look.** A player's turn goes from one look to one copy. No call can take it back, skip the look, lengthen it or hand in during it. A turn is handed in just when its copy is saved, and a text is only given out to copy during a look.
+- **Secrets on a game's screen.** Only the people in a game are sent it, and during the copying only the host is sent the others' progress. Until the reveal, it doesn't depend on the sealed answer, which has the true tree and each copy's author, or on other people's trees. Outside their own look, it doesn't depend on anyone's parent, or on another's text except through the lineup.
+- **Secrets in other calls.** No other game call's reply or refusal depends on the answer, a parent, a text or another's tree, and none copies one into a row that could be shown. The exception is that ending the copying lines up the texts. Those calls are listed by hand, in src/secrecy_of_calls.stet.
 - **Who changes what.** Only the host changes or deletes a game, and it never goes back a phase. Versions and the lineup are final. Only you change your tree, and not after the reveal.
-- **Fair calls work.** A player gets their look if nobody else is at work, can hand in after it until the copying ends, and can make any choice of a parent that closes no loop. What's saved is the text or the choice that they sent.
+- **Fair calls aren't refused.** A player gets their look if nobody else is at work, can hand in after it until the copying ends, and can then choose any parent that closes no loop. A passage, a copy or a choice is saved as it was sent. That joining, ending the copying and the reveal are accepted is only tested.
 - **The standings.** The count of right parents is exact, and only the true tree gets them all. A finished tree is placed ahead of any with fewer right, or with as many and a higher score. Equals share a place, and if anyone finished, someone is first.
 
-The proofs take Stet's store on trust. The rest is only tested, including keeping strangers out and all that the page draws. Scenes play the game as several people, with races, lost replies, outages and restarts, and test/largest_game.mjs plays the largest game against the built server.
+The proofs take Stet's store and sign-in on trust, and say nothing of a call that panics or of how long one takes. Some rest on the tables agreeing with one another, as src/invariants.stet says. Every call is proved to keep that, and rows that another release saved are checked at the start.
+
+## What's only tested or checked
+- **That only staff set another's name** is checked on every change.
+- **That the lineup's order says nothing** is tested with 2, 3, 4 and 26 copies.
+- **Other ways for a secret to leak,** such as the order of the turns or the accounts' calls. Searches play a game twice, changing only a parent, an author, a copy or a tree, and compare what every route sends. NOTES.md says what people can still work out.
+- **The rest,** including the desks, the limits, accounts, keeping strangers out of the other calls, and all that the page draws. Scenes play the game as several people, with races, lost replies, outages and restarts, and test/largest_game.mjs plays the largest game against the built server.
 
 ## Finding your way
 - share/ has what both sides use: words, edit distance, trees and standings.
-- src/ is the server. Start at state.stet for the data, rules.stet for how it may change, and access.stet for who may see it. overview.stet is the query behind a game's screen, and secrecy.stet and secrecy_of_calls.stet prove that secrets are kept.
+- src/ is the server. Start at state.stet for the data, rules.stet for how it may change, invariants.stet for how its tables agree, and access.stet for who may see it. facts.stet reads the saved rows for claims. overview.stet is the query behind a game's screen, and secrecy.stet and secrecy_of_calls.stet prove that secrets are kept.
 - site/ is the page, which starts in site/src/app.stet.
 
 The page uses Stet's look, data table, zoomable, tabs, dialogs, toasts and tooltips. Three parts that might have fit are left out. extra/diff_view compares two texts by its own diff, where the lineup has up to 27 and has to mark just the changes that are scored. extra/data_table has the standings but not the lineup, whose columns are words that mustn't be sorted or turned into cards. extra/tree_view draws a folding outline, with no place for a number on each link.
