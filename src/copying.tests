@@ -242,3 +242,23 @@ test "a player who put the text away during an outage can still hand in" with sc
     expect becomes_true(5s, () => tab.is_visible("Your copy is in"))
   })
 }
+
+test "a text that was put away during an outage doesn't come back after it"
+    with scenarios, test_tabs {
+  play(() => {
+    code = joined("hal").send(Server.games.host("Friday", original, 120))
+    ann = seated("ann", code)
+    tab = ann.open_tab("/games/{code}")
+    tab.click("Show me the text")
+    tab.set_network(:offline)
+    tab.click("I have it. Put it away")
+    wait(45s)
+    tab.set_network(:ok)
+    wait(15s)
+
+    // This is what another of her devices would be sent.
+    expect desk_of(ann, code) is :writing
+    tab.reload()
+    expect not tab.screen().contains("goose") and tab.is_visible("Your copy")
+  })
+}
