@@ -262,3 +262,55 @@ test "a text that was put away during an outage doesn't come back after it"
     expect not tab.screen().contains("goose") and tab.is_visible("Your copy")
   })
 }
+
+// What may happen to a player who has put the text away.
+type Mishap =
+  | goes_offline
+  | comes_online
+  | waits(Seconds)
+  | reloads
+  | goes_back
+  | looks_at_other_tab
+
+type Seconds = Int where 1 <= it <= 40
+
+test "whatever happens next, a text that's put away stays away" (
+  starts_offline: Bool,
+  mishaps: [Mishap; 4],
+) with scenarios, test_tabs {
+  play(() => {
+    code = joined("hal").send(Server.games.host("Friday", original, 120))
+    ann = seated("ann", code)
+    (tab, other) = (ann.open_tab("/games/{code}"), ann.open_tab("/games/{code}"))
+    tab.click("Show me the text")
+    expect becomes_true(5s, () => other.is_visible(original))
+    other.hide()
+
+    var is_offline = starts_offline
+    if is_offline { tab.set_network(:offline) }
+    tab.click("I have it. Put it away")
+    for mishap in mishaps {
+      match mishap {
+        :goes_offline | :comes_online => {
+          is_offline = mishap is :goes_offline
+          tab.set_network(if is_offline { :offline } else { :ok }, optional: true)
+        }
+        :waits(seconds) => wait(1s * seconds)
+        :reloads => if not is_offline { tab.reload() }
+        :goes_back => if not is_offline {
+          tab.click("The Copyists' Family Tree")
+          expect becomes_true(15s, () => tab.address() == "/")
+          tab.back()
+        }
+        :looks_at_other_tab => other.show()
+      }
+
+      expect not tab.screen().contains("goose")
+      expect mishap is not :looks_at_other_tab or not other.screen().contains("goose")
+    }
+
+    // The server hears of it too, so her other devices can't show it.
+    tab.set_network(:ok)
+    expect becomes_true(15s, () => desk_of(ann, code) is :writing)
+  })
+}
