@@ -20,7 +20,7 @@ Who may do what:
 - A game goes from copying to guessing to the reveal, and never back.
 
 Copying:
-- Each player gets one look, at the original or at a copy that was handed in earlier. Once it's over, it never comes back.
+- Each player gets one look, at the original or at a copy that was handed in earlier. Once it's over, it never comes back. A text that's put away offline stays away in that browser, and on the player's other devices once the page has reached the server.
 - A player hands in one copy, after their look and before the copying ends. The host makes none.
 - Nobody can change the passage, or a copy that's been handed in.
 - A turn never goes back or skips its look, and it's handed in just when its copy is saved.

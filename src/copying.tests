@@ -314,3 +314,18 @@ test "whatever happens next, a text that's put away stays away" (
     expect becomes_true(15s, () => desk_of(ann, code) is :writing)
   })
 }
+
+test "the text can be put away on a device that can't store anything" with scenarios, test_tabs {
+  play(() => {
+    (_, code) = hosted()
+    ann = seated("ann", code)
+    tab = ann.open_tab("/games/{code}")
+    tab.set_storage_full(true)
+    tab.click("Show me the text")
+    tab.set_network(:offline)
+    tab.click("I have it. Put it away")
+    expect not tab.screen().contains("goose") and tab.is_visible("Your copy")
+    tab.set_network(:ok)
+    expect becomes_true(10s, () => desk_of(ann, code) is :writing)
+  })
+}

@@ -1,5 +1,7 @@
 // A player's turn at the desk: waiting, reading, writing, and then waiting again.
 import icons { Icon }
+import json { Json }
+import storage
 import ../../share/limits
 import ../../share/words
 import ../../src/copying
@@ -9,6 +11,14 @@ import ./countdown { countdown }
 // When each look ends by this device's clock, by the game's code. Back draws a screen from the last
 // reply that it had, which would otherwise show the text again with the clock wound back.
 var look_ends = Map<Text, Moment>()
+
+// The games whose text has been put away in this browser. The server may not have heard yet, and
+// would then send the text again to a reload or to another tab.
+data EndedLooks { codes: List<Text> = [] }
+
+EndedLooks is Json
+
+live ended_looks = storage.slot("ended_looks", EndedLooks {}, shows_notice: false)
 
 fn time_left(code: Str, by_server: Duration) -> Duration {
   ends = @look_ends.get(code) else return by_server
@@ -30,18 +40,31 @@ pub view PlayerDesk(code: Str, desk: Desk, look_seconds: Int) {
 // The text goes as soon as the look is over, even if the server can't be reached.
 view AtWork(code: Str, desk: Desk, look_seconds: Int) {
   var look = if desk is :reading(_, left) { time_left(code, left) } else { 0s }
+  live is_over = @look == 0s or @ended_looks.value.codes.has(code)
 
   task remember_end { @look_ends[code] = Clock.now() + @look }
 
-  action put_away() {
-    skip if running
+  // A call gives up in a long outage, but the player's other devices depend on this one.
+  task tell_server {
+    run while @is_over and desk is :reading(_, _)
 
-    @look = 0s
-    @look_ends[code] = Clock.now()
-    await Server.copying.put_away(code)
+    loop {
+      await Server.copying.put_away(code) catch failure {
+        if failure.kind is not :unreachable | :uncertain { fail failure }
+        await sleep(2s)
+        continue
+      }
+
+      return
+    }
   }
 
-  if desk is :reading(exemplar, _) and @look > 0s {
+  fn put_away() {
+    ended = Text(code)
+    @ended_looks.change(it => it.codes.push(ended))
+  }
+
+  if desk is :reading(exemplar, _) and not @is_over {
     <Reading exemplar={exemplar} left={@look} look_seconds={look_seconds} on.finish={put_away()}/>
   } else {
     <Writing code={code}/>
