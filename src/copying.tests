@@ -215,6 +215,16 @@ test "a lost reply costs nobody their look" with scenarios, test_tabs {
   })
 }
 
+test "a reply that hangs doesn't use up a short look" with scenarios, test_tabs {
+  play(() => {
+    code = joined("hal").send(Server.games.host("Friday", original, 10))
+    tab = seated("ann", code).open_tab("/games/{code}")
+    tab.set_network(:late_reply(12s))
+    tab.click("Show me the text")
+    expect becomes_true(15s, () => tab.screen().contains(original))
+  })
+}
+
 test "the button opens by itself when an idle player's desk is freed" with scenarios, test_tabs {
   play(() => {
     (_, code) = hosted()
