@@ -225,6 +225,31 @@ test "a reply that hangs doesn't use up a short look" with scenarios, test_tabs 
   })
 }
 
+test "no one fault of the network costs a player more than three seconds of their look"
+    with scenarios, test_tabs {
+  play(() => {
+    code = joined("hal").send(Server.games.host("Friday", original, 10))
+    tab = seated("ann", code).open_tab("/games/{code}")
+    delay = each(1s, 4s, 40s)
+    tab.set_network(
+      each(
+        :lost_request(1),
+        :lost_reply(1),
+        :late_request(delay),
+        :late_reply(delay),
+        :repeat(delay),
+      )
+    )
+
+    tab.click("Show me the text")
+    expect becomes_true(1m, () => tab.screen().contains(original))
+    wait(7s)
+    expect tab.screen().contains(original)
+    wait(4s)
+    expect not tab.screen().contains(original)
+  })
+}
+
 test "the button opens by itself when an idle player's desk is freed" with scenarios, test_tabs {
   play(() => {
     (_, code) = hosted()
