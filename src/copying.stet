@@ -1,7 +1,7 @@
 // A player's turn: one look at an exemplar, and then a copy from memory.
 import calls
 import random
-import server/backend { After, Tx, User }
+import server/backend { Tx, User }
 import server/private_rows { Private }
 import ./access
 import ./access { Player }
@@ -13,47 +13,47 @@ import ./turns { Turn }
 
 // Starts the clock. The exemplar isn't in the reply, which the server would keep for a repeat. The
 // overview has it for as long as the look lasts.
-export mutation look(_user: User, code: Text) -> After<Look, ()> {
-  After(Look { code, seed: Random.below(Int.max_value()) })
+//
+// The page sends a transaction again after two seconds of silence. It would wait ten for a mutation
+// that returns `After`, and that can be the whole look.
+export mutation look(user: User, edit db: State, edit tx: Tx, code: Text) {
+  start_look(user, edit db, edit tx, code, Random.below(Int.max_value()))
 }
 
-pub data Look { code: Text, seed: Int }
+// `seed` decides the parent.
+pub fn start_look(user: User, edit db: State, edit tx: Tx, code: Str, seed: Int) {
+  claim if succeeds { may_look(old db, code, user.id) }
+  claim if may_look(old db, code, user.id) and is_nobody_at_work(old db, code) { succeeds }
 
-pub Look is backend.Change {
-  fn save(self, user: User, edit db: State, edit tx: Tx) {
-    claim if succeeds { may_look(old db, @code, user.id) }
-    claim if may_look(old db, @code, user.id) and is_nobody_at_work(old db, @code) { succeeds }
+  player = copyist(db, user, code)
+  if player.seat.turn is not :not_started { fail calls.invalid("You've had your one look.") }
 
-    player = copyist(db, user, @code)
-    if player.seat.turn is not :not_started { fail calls.invalid("You've had your one look.") }
-
-    seats = access.seats(db, player)
-    if turns.wait_for_desk(seats.map(((_, seat)) => seat.turn), tx.now) is not none {
-      fail calls.invalid("Every desk is taken just now. One will be free soon.")
-    }
-
-    authors = authors_in_order(seats)
-    var rng = random.new(@seed)
-    parent_id = authors[turns.draw_exemplar(authors.size, edit rng)]
-
-    // So neither of the tests below ever panics.
-    prove if invariants.is_valid(db) {
-      not db.parents.has(player.key())
-        and not db.versions.has(player.key())
-        and db.versions.has((player.code, parent_id))
-    }
-
-    if db.parents.has(player.key()) or db.versions.has(player.key()) {
-      panic("a turn that hasn't started has saved nothing")
-    }
-
-    if not db.versions.has((player.code, parent_id)) { panic("handing in saves a version") }
-    db.parents.insert(player.key(), Private(player.code, parent_id))
-    set_turn(edit db, player, :reading(tx.now + Duration.from_seconds(player.game.look_seconds)))
-
-    // The rules' proofs need to be told that the saved parent reads back.
-    prove facts.parent_of(db, player.code, player.id) == parent_id
+  seats = access.seats(db, player)
+  if turns.wait_for_desk(seats.map(((_, seat)) => seat.turn), tx.now) is not none {
+    fail calls.invalid("Every desk is taken just now. One will be free soon.")
   }
+
+  authors = authors_in_order(seats)
+  var rng = random.new(seed)
+  parent_id = authors[turns.draw_exemplar(authors.size, edit rng)]
+
+  // So neither of the tests below ever panics.
+  prove if invariants.is_valid(db) {
+    not db.parents.has(player.key())
+      and not db.versions.has(player.key())
+      and db.versions.has((player.code, parent_id))
+  }
+
+  if db.parents.has(player.key()) or db.versions.has(player.key()) {
+    panic("a turn that hasn't started has saved nothing")
+  }
+
+  if not db.versions.has((player.code, parent_id)) { panic("handing in saves a version") }
+  db.parents.insert(player.key(), Private(player.code, parent_id))
+  set_turn(edit db, player, :reading(tx.now + Duration.from_seconds(player.game.look_seconds)))
+
+  // The rules' proofs need to be told that the saved parent reads back.
+  prove facts.parent_of(db, player.code, player.id) == parent_id
 }
 
 // Ends the look for good. The page also calls this when the time is up, so it may come twice.

@@ -247,6 +247,8 @@ test "no one fault of the network costs a player more than three seconds of thei
     expect tab.screen().contains(original)
     wait(4s)
     expect not tab.screen().contains(original)
+    wait(delay)
+    expect tab.is_visible("Your copy")
   })
 }
 

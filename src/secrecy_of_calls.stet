@@ -5,7 +5,7 @@ import error
 import server/backend { Tx, User }
 import server/private_rows { Private }
 import ../share/tree { Tree }
-import ./copying { Look }
+import ./copying
 import ./games { ListedGame, NewGame }
 import ./guessing
 import ./invitations { Invitation }
@@ -20,7 +20,7 @@ pub type Call =
   | delete(code: Text)
   | open(typed_code: Text)
   | accept(typed_code: Text)
-  | look(Look)
+  | look(code: Text, seed: Int)
   | put_away(code: Text)
   | hand_in(code: Text, text: CopyText)
   | end_copying(Ending)
@@ -43,7 +43,7 @@ fn reply(call: Call, user: User, edit db: State, edit tx: Tx) -> Outcome {
     :delete(code) => games.delete(user, edit db, code)
     :open(code) => return :invitation(invitations.open(user, db, code))
     :accept(code) => return :code(invitations.accept(user, edit db, edit tx, code))
-    :look(look) => look.save(user, edit db, edit tx)
+    :look(code, seed) => copying.start_look(user, edit db, edit tx, code, seed)
     :put_away(code) => copying.put_away(user, edit db, edit tx, code)
     :hand_in(code, text) => copying.hand_in(user, edit db, edit tx, code, text)
     :end_copying(ending) => ending.save(user, edit db, edit tx)
