@@ -4,6 +4,11 @@ test "capitals, punctuation and spacing make no difference" {
   expect keys_of("Don't pay 1,000") == ["dont", "pay", "1000"]
 }
 
+test "a decimal point counts, and so does a fraction" {
+  expect keys_of("Take 3.5 pints") != keys_of("Take 35 pints")
+  expect keys_of("Take ½ pint") != keys_of("Take pint")
+}
+
 test "an accent counts, however it was typed" {
   expect keys_of("Caf\u{e9}") == keys_of("cafe\u{301}")
   expect keys_of("café") != keys_of("cafe")
