@@ -9,6 +9,38 @@ test "a decimal point counts, and so does a fraction" {
   expect keys_of("Take ½ pint") != keys_of("Take pint")
 }
 
+test "two numbers are the same word just when they're the same number" {
+  // Each is a way to write a number, with that number in hundredths.
+  var numbers = List<(Text, Int)>()
+  for digits in [1, 12, 105, 1_205, 12_345, 1_234_567] {
+    for mark in [".", ","] {
+      numbers.push(("{digits / 10}{mark}{digits % 10}", digits * 10))
+      numbers.push(("{digits / 100}{mark}{(digits % 100).zero_pad(2)}", digits))
+    }
+
+    numbers.push(("{digits}", digits * 100))
+    numbers.push(("{digits.with_commas()}", digits * 100))
+    numbers.push(("({digits}).", digits * 100))
+    numbers.push(("{digits.with_commas()}.5", digits * 100 + 50))
+  }
+
+  for (written, value) in numbers {
+    expect count_in(written) == 1
+    for (other, other_value) in numbers {
+      expect (keys_of(written) == keys_of(other)) == (value == other_value)
+    }
+  }
+}
+
+test "no letter or numeral of any script is dropped" {
+  for category in ["L", "N"] {
+    for range in (unicode.category_ranges(category) else never).chunks(2) {
+      c = Char.of(range[0]) else never
+      expect unicode.is_default_ignorable(c) or count_in("{c}") == 1
+    }
+  }
+}
+
 test "an accent counts, however it was typed" {
   expect keys_of("Caf\u{e9}") == keys_of("cafe\u{301}")
   expect keys_of("café") != keys_of("cafe")
