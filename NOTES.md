@@ -3,7 +3,7 @@
 ## Open questions
 The brief is silent on these. Each says what the app does today.
 - **Who wins?** A tree with the lowest score needn't be the true one. So the standings go by how many parents are right, and the lower score breaks a tie.
-- **What is a word?** A run of letters and digits. Capitals and punctuation don't count, so "Don't" is "dont", "well-known" is "well known" and "1,000" is "1000". Accents do count. Languages that are written without spaces won't play well.
+- **What is a word?** A run of letters and numerals. Capitals and punctuation don't count, so "Don't" is "dont", "well-known" is "well known" and "1,000" is "1000". Accents do count, and so does a decimal mark: "3.5" is "3,5" but not "35", and "1.000" isn't a thousand. Symbols such as &, £, % and a minus sign are taken for punctuation. Languages that are written without spaces won't play well.
 - **What is "just once"?** One timed look. Its clock starts when the server hears, so a bad connection costs a few seconds of it, and an outage can cost it all. A reload during it shows the same text with the clock still running. No app can stop a photograph, or a second account.
 - **What if the host never comes back?** Nobody else can move the game on, so it stays where it is.
 - **How secret is a parent?** The app tells nobody, not even the host or the copyist, but people can work some out. Hiding the first case below would mean giving up the desks.

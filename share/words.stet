@@ -1,5 +1,5 @@
-// How a text is divided into words. Capitals and punctuation are kept to be shown, but they make no
-// difference when words are compared.
+// How a text is divided into words. Capitals and punctuation are kept to be shown, but apart from a
+// decimal mark they make no difference when words are compared.
 import unicode
 
 // `written` has the punctuation around the word. Two words are the same if their keys are.
@@ -65,15 +65,32 @@ fn parts_words(before: Char, gap: Str, after: Char) -> Bool {
 
 fn key_of(piece: Str) -> Text {
   var letters = ""
-  for c in piece.chars {
-    if is_letter(c) { letters.push_char(c) }
+  for (at, c) in unicode.char_indices(piece) {
+    if is_letter(c) {
+      letters.push_char(c)
+    } else if is_decimal_mark(piece, at) {
+      letters.push('.')
+    }
   }
 
   unicode.nfc(unicode.fold_full(letters))
 }
 
-// Digits and accents count as letters.
+const ascii_digits = ascii_set("0123456789")
+
+// The mark in "3.5" or "3,5" changes the number, but the comma in "1,000" doesn't.
+fn is_decimal_mark(piece: Str, at: Size) -> Bool {
+  if piece[at] is not '.' | ',' or at == 0 or not piece[at - 1].is_digit() { return false }
+  digits_after = piece.bytes.skip(at + 1, ascii_digits) - (at + 1)
+  digits_after > 0 and not (piece[at] == ',' and digits_after == 3)
+}
+
+// Accents count as letters, and so do numerals such as 7 and ½.
 fn is_letter(c: Char) -> Bool {
-  (unicode.is_letter(c) or unicode.is_digit(c) or unicode.mark_category(c) is not none)
+  (unicode.is_letter(c) or is_numeral(c) or unicode.mark_category(c) is not none)
     and not unicode.is_default_ignorable(c)
+}
+
+fn is_numeral(c: Char) -> Bool {
+  unicode.category(c) is :decimal_number | :letter_number | :other_number
 }
