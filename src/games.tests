@@ -73,6 +73,15 @@ test "a host starts a game with a suggested passage" with scenarios, test_tabs {
   })
 }
 
+test "a suggestion doesn't wipe out the host's own passage" with scenarios, test_tabs {
+  play(() => {
+    tab = joined("hal").open_tab("/host")
+    tab.type("Passage", original)
+    tab.click("Suggest a passage")
+    expect tab.screen().contains(original)
+  })
+}
+
 test "only its host deletes a game, and its players are told" with scenarios, test_tabs {
   play(() => {
     SampleGame { code, hal, ann, .. } = lined_up()
