@@ -82,6 +82,36 @@ test "a suggestion doesn't wipe out the host's own passage" with scenarios, test
   })
 }
 
+type Drafting = types_anew | adds_a_word | clears | asks_and_keeps | asks_and_replaces
+
+test "a host is asked just when a suggestion would replace words of theirs" (steps: [Drafting; 5])
+    with scenarios, test_tabs {
+  play(() => {
+    tab = joined("hal").open_tab("/host")
+    var is_theirs = false
+    for step in steps {
+      before = tab.value("Passage")
+      match step {
+        :types_anew => tab.type("Passage", original)
+        :adds_a_word => tab.type("Passage", "{before} Amen.")
+        :clears => tab.type("Passage", " ")
+        :asks_and_keeps | :asks_and_replaces => {
+          tab.click("Suggest a passage")
+          expect tab.is_visible("Replace your passage?") == is_theirs
+          is_kept = is_theirs and step is :asks_and_keeps
+          if is_theirs {
+            tab.click(if is_kept { "Keep mine" } else { "Replace it" })
+          }
+
+          expect (tab.value("Passage") == before) == is_kept
+        }
+      }
+
+      is_theirs = step is :types_anew | :adds_a_word or (is_theirs and step is :asks_and_keeps)
+    }
+  })
+}
+
 test "only its host deletes a game, and its players are told" with scenarios, test_tabs {
   play(() => {
     SampleGame { code, hal, ann, .. } = lined_up()
