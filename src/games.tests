@@ -68,6 +68,7 @@ test "a host starts a game with a suggested passage" with scenarios, test_tabs {
     tab.type("Passage", "One, two — three.")
     expect tab.has_text(css(".word-count"), "3 words")
     tab.click("Suggest a passage")
+    tab.click("Replace it")
     tab.click("Start the game")
     expect tab.address() == "/games/{hal.send(Server.games.mine())[0].code}"
   })

@@ -1,5 +1,6 @@
 // The form with which a host starts a game.
 import router
+import widgets/dialog
 import ../../share/limits
 import ../../share/words
 import ../../src/games
@@ -12,6 +13,11 @@ view HostScreen() at "/host" in NarrowShell {
   live word_count = words.count_in(@passage)
 
   fn suggest() {
+    is_own = not @passage.is_blank() and not passages.has(@passage)
+    if is_own and not await dialog.confirm("Replace your passage?", detail: "What you've written will be lost.", accept: "Replace it", decline: "Keep mine") {
+      return
+    }
+
     next = if @suggested is some(last) { last + 1 } else { Random.below(passages.size) }
     @suggested = next % passages.size
     @passage = passages[next % passages.size]
@@ -40,7 +46,7 @@ view HostScreen() at "/host" in NarrowShell {
       <small class="word-count muted" class.danger={@word_count > limits.max_passage_words}>
         "{@word_count.with_noun("word", "words")}. Between 25 and 45 plays best."
       </small>
-      <button type="button" class="small end" on.click={suggest()}>"Suggest a passage"</button>
+      <button type="button" class="small end" on.click={await suggest()}>"Suggest a passage"</button>
     </div>
     <label>
       "Time to read it"
