@@ -160,6 +160,15 @@ test "a choice shows at once, and goes back if another device overtakes it"
   })
 }
 
+test "a player with only a keyboard can find out what the score means" with scenarios, test_tabs {
+  play(() => {
+    SampleGame { code, hal, .. } = lined_up()
+    tab = hal.open_tab("/games/{code}")
+    tab.press_in("Parent of A", "shift+tab")
+    expect becomes_true(2s, () => tab.screen().contains("The fewest words inserted, deleted"))
+  })
+}
+
 test "a phone shows the versions and the tree in turn" with scenarios, test_tabs {
   play(() => {
     SampleGame { code, hal, .. } = lined_up()
