@@ -2,10 +2,11 @@ import tasks
 import test_tabs { BrowserTab, css }
 import server/scenarios { TestClient, becomes_true, kill, start, wait }
 import ./account { joined }
-import ./games { hosted, seated }
+import ./games { hosted, original, seated }
 import ./lineup { SampleGame, lined_up }
 import ./main { play }
 import ./overview
+import ./results
 
 pub fn parents_of(player: TestClient, code: Str) -> List<Int?> {
   :guessing(board) = player.send(Server.overview.of(code)).stage else panic("it isn't lined up")
@@ -166,6 +167,22 @@ test "a player with only a keyboard can find out what the score means" with scen
     tab = hal.open_tab("/games/{code}")
     tab.press_in("Parent of A", "shift+tab")
     expect becomes_true(2s, () => tab.screen().contains("The fewest words inserted, deleted"))
+  })
+}
+
+// A marked word's tip only repeats what its column in the lineup shows.
+test "in each phase, the keyboard reaches every tooltip" with scenarios, test_tabs {
+  play(() => {
+    SampleGame { code, hal, .. } = lined_up()
+    propose(hal, code, [(1, 0), (2, 0), (3, 0)])
+    tab = hal.open_tab("/games/{hal.send(Server.games.host("Monday", original, 30))}")
+    for_mouse_only = css("[data-tip]:not(a, button, select, [tabindex='0'], mark, ins, del)")
+    expect tab.texts(for_mouse_only) == []
+    tab.visit("/games/{code}")
+    expect tab.texts(for_mouse_only) == []
+    hal.send(Server.results.reveal_truth(code, 3))
+    expect becomes_true(5s, () => tab.is_visible("Standings"))
+    expect tab.texts(for_mouse_only) == []
   })
 }
 
