@@ -22,6 +22,7 @@ pub view TreeEditor(tree: Tree, texts: [Text], on.choose: Choice, children: view
       <h2>"Your tree"</h2>
       <p
         class="score end"
+        tabindex="0"
         data-tip="The fewest words inserted, deleted or replaced along your links"
       >
         if tree.unplaced() > 0 { "Score so far " } else { "Score " }
