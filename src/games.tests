@@ -1,4 +1,6 @@
 import test_tabs { css }
+import server/backend { fake_user }
+import server/saved_state
 import server/scenarios { TestClient, anonymous, becomes_true, kill, start, wait }
 import ./account { joined }
 import ./guessing { propose }
@@ -32,6 +34,27 @@ test "a game is started once, even if it's sent again after the server is killed
     expect host.send(Server.games.mine()).size == 1
     expect anonymous().send(Server.games.mine()) fails e and e.kind is :signed_out
   })
+}
+
+fn start_game(edit db: State, host_id: Str, code: Text) {
+  var tx = saved_state.fake_tx(host_id, Moment.epoch())
+  new_game = NewGame { code, title: "Friday", passage: original, look_seconds: 30 }
+  _ = new_game.save(fake_user(host_id), edit db, edit tx)
+}
+
+// That's five games on every day of a teacher's year.
+test "someone can host 1,000 games, and then has to delete one to start another" {
+  var db = State {}
+  for number in 1..=1_000 { start_game(edit db, "hal", "G{number}") }
+  expect start_game(edit db, "hal", "MORE") fails calls.CallError(e)
+    and e.message.contains("Delete an old one")
+
+  // Neither another's games nor those that they've only joined count against them.
+  start_game(edit db, "ann", "ANNS")
+  db.seats.insert(("ANNS", "hal"), Seat { joined: Moment.epoch() })
+  delete(fake_user("hal"), edit db, "G1")
+  start_game(edit db, "hal", "MORE")
+  expect mine(fake_user("hal"), db).size == 1_001
 }
 
 test "the home screen lists your own games, newest first" with scenarios, test_tabs {
