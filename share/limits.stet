@@ -1,6 +1,10 @@
 // The limits of a game, which the page explains and the server enforces.
 import ./words
 
+// Games are kept until they're deleted, and anyone can sign up, so one account could otherwise fill
+// the server.
+pub const max_hosted_games = 1_000
+
 // Each copy is known by a letter.
 pub const max_players = 26
 

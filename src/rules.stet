@@ -1,11 +1,21 @@
 // The rules that every change has to follow. Each compares the State before a change with the State
 // after it, and `State.rules` gives each its name.
 import server/private_rows
+import ../share/limits
 import ./state { Game, State }
 
 pub fn only_host_changes_game(before: State, after: State, user_id: Str) -> Bool {
   after.games.all_old_rows(before.games, game => game.host_id == user_id)
     and after.games.all_new_values(before.games, game => game.host_id, id => id == user_id)
+}
+
+// Only a new game is tested, so someone who is already over the limit can still finish theirs.
+pub fn hosts_have_room(before: State, after: State) -> Bool {
+  after.games.all_new_values(
+    before.games,
+    game => game.host_id,
+    id => after.games.count_by(it => it.host, id) <= limits.max_hosted_games,
+  )
 }
 
 pub fn game_only_moves_on(before: State, after: State) -> Bool {

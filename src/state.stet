@@ -37,6 +37,12 @@ pub data Game {
   phase: Phase = :copying,
 }
 
+pub data GameIndexes { host: store.Index<Text> }
+
+pub GameIndexes is store.Indexes<Text, Game> {
+  fn add_keys(edit self, _code: Text, game: Game) { @host.add(game.host_id) }
+}
+
 // A game's code and a user's id.
 pub type PlayerKey = (Text, Text)
 
@@ -61,7 +67,7 @@ pub data Answer { tree: Tree, author_ids: List<Text> }
 pub type State {
   // By user id. Show these to others, and not email addresses.
   pub names: store.Table<Text, UserName> = store.Table(),
-  pub games: store.Table<Text, Game> = store.Table(),  // by code
+  pub games: store.Table<Text, Game, store.InMemory, GameIndexes> = store.Table(),  // by code
   pub seats: store.Table<PlayerKey, Seat, store.InMemory, SeatIndexes> = store.Table(),
 
   // What each person wrote. The host's version is the original, and the rest are the copies.
@@ -114,6 +120,12 @@ pub State is saved_state.Stored {
       rules.only_host_changes_game(before, after, tx.user_id),
     )
     proved require kept_host
+
+    kept_room = tx.keeps_rule(
+      "nobody starts more games than there's room for",
+      rules.hosts_have_room(before, after),
+    )
+    proved require kept_room
 
     kept_phases = tx.keeps_rule(
       "a game goes from copying to guessing to the reveal, and nothing else about it changes",

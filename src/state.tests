@@ -95,6 +95,21 @@ test "only its host can start, change or delete a game" {
   expect broken_rule("ann", current => delete_game(edit current)) == rule
 }
 
+test "nobody starts more games than there's room for" {
+  rule = "nobody starts more games than there's room for"
+  var before = sample_state(:guessing)
+  for number in 2..=999 { start_game(edit before, "G{number}", "hal") }
+  expect broken_from(before, "hal", current => start_game(edit current, "H", "hal")) is none
+  start_game(edit before, "H", "hal")
+  expect broken_from(before, "hal", current => start_game(edit current, "I", "hal")) == rule
+  expect broken_from(before, "ann", current => start_game(edit current, "I", "ann")) is none
+
+  // An earlier release had no limit.
+  start_game(edit before, "I", "hal")
+  revealed = game_of("hal", :revealed)
+  expect broken_from(before, "hal", current => current.games.put("G", revealed)) is none
+}
+
 test "a game never goes back or skips a phase, and nothing else about it changes" {
   rule = "a game goes from copying to guessing to the reveal, and nothing else about it changes"
   expect broken_rule("hal", current => current.games.put("H", game_of("hal", :guessing))) == rule
