@@ -36,6 +36,7 @@ Guessing:
 
 ## Other rules
 - A passage has 5 to 80 words, and a copy 1 to 120, and neither can be over 4,000 bytes. A look lasts 10 to 120 seconds, as the host chooses.
+- Each person can host 1,000 games, and then has to delete one to start another. Games that they've only joined don't count.
 - A game has room for 26 players besides its host, one for each letter.
 - A parent is drawn at random, and newer copies are likelier, so that mistakes get handed down.
 - There's one desk for each version so far, and a player waits for a free one. Otherwise a group that started together would all copy the original. A desk is freed two minutes after its look ends, but a slow player can still hand in.

@@ -3,6 +3,7 @@ import calls
 import server/backend { After, Tx, User }
 import server/private_rows { Private }
 import ../share/codes
+import ../share/limits
 import ./access
 import ./account
 import ./facts
@@ -37,12 +38,18 @@ pub data NewGame { code: Text, title: Title, passage: Passage, look_seconds: Loo
 
 pub NewGame is backend.Change {
   fn save(self, user: User, edit db: State, edit tx: Tx) -> Text {
-    claim succeeds == ((old db).games.row(@code) is none)
+    spec hosted = (old db).games.count_by(it => it.host, user.id)
+    claim succeeds == ((old db).games.row(@code) is none and hosted < 1_000)
     claim if succeeds {
       result == @code and facts.text_by(db, @code, user.id) == @passage
     }
 
     NewGame { code, title, passage, look_seconds } = self
+    if db.games.count_by(it => it.host, user.id) >= limits.max_hosted_games {
+      most = limits.max_hosted_games.with_commas()
+      fail calls.invalid("You can host up to {most} games. Delete an old one to start another.")
+    }
+
     if db.games.has(code) {
       fail calls.invalid("The game couldn't be started. Try again.")
     }
