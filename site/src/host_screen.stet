@@ -14,7 +14,13 @@ view HostScreen() at "/host" in NarrowShell {
 
   fn suggest() {
     is_own = not @passage.is_blank() and not passages.has(@passage)
-    if is_own and not await dialog.confirm("Replace your passage?", detail: "What you've written will be lost.", accept: "Replace it", decline: "Keep mine") {
+    if is_own
+        and not await dialog.confirm(
+          "Replace your passage?",
+          detail: "What you've written will be lost.",
+          accept: "Replace it",
+          decline: "Keep mine",
+        ) {
       return
     }
 
@@ -46,7 +52,9 @@ view HostScreen() at "/host" in NarrowShell {
       <small class="word-count muted" class.danger={@word_count > limits.max_passage_words}>
         "{@word_count.with_noun("word", "words")}. Between 25 and 45 plays best."
       </small>
-      <button type="button" class="small end" on.click={await suggest()}>"Suggest a passage"</button>
+      <button type="button" class="small end" on.click={await suggest()}>
+        "Suggest a passage"
+      </button>
     </div>
     <label>
       "Time to read it"
