@@ -13,7 +13,7 @@ It's written in Stet, and its tests and `stet run --watch` need Node 22.15 or la
 - **No loops.** In any tree, proposed or true, no version is its own ancestor. A parent is refused only if it's the copy itself, one of its descendants or no version at all. The true tree is checked for a loop or a gap each time that one is built, and that it always passes is only tested.
 - **One parent.** No call can save a copy without a parent, give it one that wasn't already handed in, or change it. The lineup has every version once, as it was handed in, and the true tree has those same parents. So in the reveal, a copy's parent is the very text that its author was sent to read.
 - **One look.** A player's turn goes from one look to one copy. No call can take it back, skip the look, lengthen it or hand in during it. A turn is handed in just when its copy is saved, and a text is only given out to copy during a look.
-- **Secrets on a game's screen.** Only the people in a game are sent it, and during the copying only the host is sent the others' progress. Until the reveal, it doesn't depend on the sealed answer, which has the true tree and each copy's author, or on other people's trees. Outside their own look, it doesn't depend on anyone's parent, or on another's text except through the lineup.
+- **Secrets on a game's screen.** Only the people in a game are sent it, and during the copying only the host is sent the others' progress. Until the reveal, it doesn't depend on the sealed answer, which has the true tree and each copy's author, or on other people's trees. Nor does it depend on anyone's parent or on another's text, except through the lineup and the words that a player reads during their own look.
 - **Secrets in other calls.** No other game call's reply or refusal depends on the answer, a parent, a text or another's tree, and none copies one into a row that could be shown. The exception is that ending the copying lines up the texts. Those calls are listed by hand, in src/secrecy_of_calls.stet.
 - **Who changes what.** Only the host changes or deletes a game, and it never goes back a phase. Versions and the lineup are final. Only you change your tree, and not after the reveal.
 - **Fair calls aren't refused.** A player gets their look if nobody else is at work, can hand in after it until the copying ends, and can then choose any parent that closes no loop. A passage, a copy or a choice is saved as it was sent. That joining, ending the copying and the reveal are accepted is only tested.

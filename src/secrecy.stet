@@ -5,6 +5,7 @@ import error
 import server/backend { Now, User }
 import server/private_rows { Private }
 import ../share/tree { Tree }
+import ./facts
 import ./overview
 import ./overview { Overview }
 import ./state { Answer, State }
@@ -28,8 +29,12 @@ fn Asking.outcome(self, db: State) -> Outcome {
 
 fn Asking.is_revealed(self, db: State) -> Bool { db.games.get(@code)?.phase == :revealed }
 
-fn Asking.is_looking(self, db: State) -> Bool {
-  db.seats.get((@code, @user.id))?.turn is some(:reading(until)) and @now < until
+// Whether they're in the middle of their look, and the two states give them different words to
+// read.
+spec fn Asking.reads_other_words(self, before: State, after: State) -> Bool {
+  before.seats.row((@code, @user.id))?.turn is some(:reading(until))
+    and @now < until
+    and facts.exemplar(before, @code, @user.id) != facts.exemplar(after, @code, @user.id)
 }
 
 // Until the reveal, nobody can tell what the true tree is, or whose each copy is.
@@ -44,38 +49,32 @@ pub fn hides_answer(edit db: State, asking: Asking, other: Private<Answer>) -> P
   proof_only(identical(before, after))
 }
 
-// A player's parent makes no difference to anything but what they read during their look.
+// A player's parent makes no difference to anything but the words that they read during their look.
 pub fn hides_parent(
   edit db: State,
   asking: Asking,
   player_id: Text,
   other: Private<Text>,
 ) -> ProofOnly<Bool> fails nothing {
-  claim result
+  claim result or asking.reads_other_words(old db, db)
 
-  if asking.is_revealed(db) or (player_id == asking.user.id and asking.is_looking(db)) {
-    return proof_only(true)
-  }
-
+  if asking.is_revealed(db) { return proof_only(true) }
   before = asking.outcome(db)
   db.parents.put((asking.code, player_id), other)
   after = asking.outcome(db)
   proof_only(identical(before, after))
 }
 
-// Outside a look, nobody reads another's version except in the lineup, where it has no name.
+// Nobody reads another's version, except as their exemplar or in the lineup, where it has no name.
 pub fn hides_version(
   edit db: State,
   asking: Asking,
   author_id: Text,
   other: Private<Text>,
 ) -> ProofOnly<Bool> fails nothing {
-  claim result
+  claim result or asking.reads_other_words(old db, db)
 
-  if asking.is_revealed(db) or author_id == asking.user.id or asking.is_looking(db) {
-    return proof_only(true)
-  }
-
+  if asking.is_revealed(db) or author_id == asking.user.id { return proof_only(true) }
   before = asking.outcome(db)
   db.versions.put((asking.code, author_id), other)
   after = asking.outcome(db)
