@@ -8,7 +8,11 @@ import ./account { joined }
 import ./copying { take_turn }
 import ./games { hosted, original, seated }
 import ./main { play }
+import ./copying
+import ./games { NewGame }
 import ./overview
+import ./results
+import ./turns
 import ./invitations
 import ./state
 import ./state { Seat }
@@ -179,6 +183,64 @@ test "the same people in the same order get each lineup of three, in one game or
 
     expect lineups.size == 6
   })
+}
+
+type Scribe = ann | bo | cy | di | ed
+
+// A move is whatever that player has to do next. The clock may be set back.
+type RelayStep = moves(Scribe, seed: u8) | clock_moves(seconds: i8)
+
+fn stage_for(db: State, id: Str, now: Moment) -> overview.Stage {
+  overview.of(fake_user(id), db, now, "G").stage
+}
+
+// The true tree is only checked for a loop as it's built, so this tries to make that check fail.
+test "however turns overlap and the clock moves, the reveal has what each player read" (
+  steps: [RelayStep; 40],
+) {
+  var db = State {}, now = Moment.epoch() + 12h, tx = saved_state.fake_tx("hal", now)
+  var read_by = Map<Text, Text>(), copies = List<Text>()
+  hal = fake_user("hal")
+  _ = NewGame { code: "G", title: "Friday", passage: original, look_seconds: 30 }.save(
+    hal,
+    edit db,
+    edit tx,
+  )
+
+  for step in steps {
+    match step {
+      :clock_moves(seconds) => now += 1s * Int(seconds)
+      :moves(scribe, seed) => {
+        (id, user) = (scribe.name, fake_user(scribe.name))
+        tx = saved_state.fake_tx(id, now)
+        _ = invitations.accept(user, edit db, edit tx, "G")
+        :copying(desk) = stage_for(db, id, now) else never
+        match desk {
+          :waiting(none) => {
+            copying.start_look(user, edit db, edit tx, "G", seed)
+            :copying(:reading(text, _)) = stage_for(db, id, now) else never
+            read_by[id] = text
+          }
+          :reading(_, _) => copying.put_away(user, edit db, edit tx, "G")
+          :writing => {
+            copying.hand_in(user, edit db, edit tx, "G", "By {id}")
+            copies.push(id)
+          }
+          :waiting(some(_)) | :handed_in(_) => {}
+        }
+      }
+    }
+  }
+
+  if copies.size < 2 { return }
+  Ending { code: "G", unfinished: 5, seed: 1 }.save(hal, edit db, edit tx)
+  results.reveal_truth(hal, edit db, "G", 5)
+  :revealed(shown) = stage_for(db, "hal", now) else never
+  expect shown.texts.size == 1 + copies.size
+  for id in copies {
+    version = shown.texts.find("By {id}") else never
+    expect read_by.get(id) == shown.texts[shown.truth.parent_of(version) else never]
+  }
 }
 
 test "the host is asked before a slow player is left out" with scenarios, test_tabs {
