@@ -10,6 +10,10 @@ The brief is silent on these. Each says what the app does today.
   - Whoever looks before any copy is in reads the original, and may know it. The waiting screen shows when every desk is taken, so a player who was there from the start and never saw that knows that they're first. So does the only player in a game, and so may one who watches the only desk's time run out.
   - A player knows their own copy in the lineup, and may recognize the text that they read. With two players, each also knows who wrote the other copy.
   - A host who watches can tell who went first, though not which copy is theirs.
+- **Should the host compete?** They can win like anyone else, though they alone saw the order of the turns. They could be left out of the standings.
+- **Should the suggested passages be secret?** There are eight, and anyone can read them at /host or in the page's script, even in the middle of writing a copy. Only a host's own passage is private. The suggestions could go, or come from a much longer list on the server.
+- **Which of several equally short ways should the lineup mark?** It takes a deletion or an insertion first. So if "grey goose" becomes "gray goose" and then "gray", the last is marked as leaving out "grey" and replacing "goose", and "gray" isn't shown as a shared mistake. Scores aren't affected. It could prefer the way that other versions share.
+- **How much may strangers store?** One account is limited to 1,000 games, but anyone can make more accounts, and no game expires. Nor can a host remove a player who has the code, or a player leave. For a public server, games could expire or joining could be by invitation.
 
 ## Rules that must always hold
 Who may do what:

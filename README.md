@@ -15,7 +15,7 @@ It's written in Stet, and its tests and `stet run --watch` need Node 22.15 or la
 - **One look.** A player's turn goes from one look to one copy. No call can take it back, skip the look, lengthen it or hand in during it. A turn is handed in just when its copy is saved, and a text is only given out to copy during a look.
 - **Secrets on a game's screen.** Only the people in a game are sent it, and during the copying only the host is sent the others' progress. Until the reveal, it doesn't depend on the sealed answer, which has the true tree and each copy's author, or on other people's trees. Nor does it depend on anyone's parent or on another's text, except through the lineup and the words that a player reads during their own look.
 - **Secrets in other calls.** No other game call's reply or refusal depends on the answer, a parent, a text or another's tree, and none copies one into a row that could be shown. The exception is that ending the copying lines up the texts. Those calls are listed by hand, in src/secrecy_of_calls.stet.
-- **Who changes what.** Only the host changes or deletes a game, and it never goes back a phase. Versions and the lineup are final. Only you change your tree, and not after the reveal.
+- **Who changes what.** Only the host changes or deletes a game, and it never goes back a phase. Nobody starts one while they already host 1,000. Versions and the lineup are final. Only you change your tree, and not after the reveal.
 - **Fair calls aren't refused.** A player gets their look if nobody else is at work, can hand in after it until the copying ends, and can then choose any parent that closes no loop. A passage, a copy or a choice is saved as it was sent. That joining, ending the copying and the reveal are accepted is only tested.
 - **The standings.** The count of right parents is exact, and only the true tree gets them all. A finished tree is placed ahead of any with fewer right, or with as many and a higher score. Equals share a place, and if anyone finished, someone is first.
 
@@ -25,7 +25,8 @@ The proofs take Stet's store and sign-in on trust, and say nothing of a call tha
 - **That only staff set another's name** is checked on every change.
 - **That the lineup's order says nothing** is tested with 2, 3, 4 and 26 copies.
 - **Other ways for a secret to leak,** such as the order of the turns or the accounts' calls. Searches play a game twice, changing only a parent, an author, a copy or a tree, and compare what every route sends. NOTES.md says what people can still work out.
-- **The rest,** including the desks, the limits, accounts, keeping strangers out of the other calls, and all that the page draws. Scenes play the game as several people, with races, lost replies, outages and restarts, and test/largest_game.mjs plays the largest game against the built server.
+- **That a text leaves the screen** when it's put away or its time is up, and that a slow reply doesn't use up the look. The proofs only cover what the server sends.
+- **The rest,** including the desks, the other limits, accounts, keeping strangers out of the other calls, and all that the page draws. Scenes play the game as several people, with races, lost replies, outages and restarts, and test/largest_game.mjs plays the largest game against the built server.
 
 ## Finding your way
 - share/ has what both sides use: words, edit distance, trees and standings.
