@@ -2,18 +2,8 @@
 
 ## Open questions
 The brief is silent on these. Each says what the app does today.
-- **Who wins?** A tree with the lowest score needn't be the true one. So the standings go by how many parents are right, and the lower score breaks a tie.
-- **What is a word?** A run of letters and numerals. Capitals and punctuation don't count, so "Don't" is "dont", "well-known" is "well known" and "1,000" is "1000". Accents do count, and so does a decimal mark: "3.5" is "3,5" but not "35", and "1.000" isn't a thousand. Symbols such as &, £, % and a minus sign are taken for punctuation. Languages that are written without spaces won't play well.
-- **What is "just once"?** One timed look. Its clock starts when the server hears, so a bad connection costs a few seconds of it, and an outage can cost it all. A reload during it shows the same text with the clock still running. No app can stop a photograph, or a second account.
-- **What if the host never comes back?** Nobody else can move the game on, so it stays where it is.
-- **How secret is a parent?** The app tells nobody, not even the host or the copyist, but people can work some out. Hiding the first case below would mean giving up the desks.
-  - Whoever looks before any copy is in reads the original, and may know it. The waiting screen shows when every desk is taken, so a player who was there from the start and never saw that knows that they're first. So does the only player in a game, and so may one who watches the only desk's time run out.
-  - A player knows their own copy in the lineup, and may recognize the text that they read. With two players, each also knows who wrote the other copy.
-  - A host who watches can tell who went first, though not which copy is theirs.
-- **Should the host compete?** They can win like anyone else, though they alone saw the order of the turns. They could be left out of the standings.
 - **Should the suggested passages be secret?** There are eight, and anyone can read them at /host or in the page's script, even in the middle of writing a copy. Only a host's own passage is private. The suggestions could go, or come from a much longer list on the server.
 - **Which of several equally short ways should the lineup mark?** It takes a deletion or an insertion first. So if "grey goose" becomes "gray goose" and then "gray", the last is marked as leaving out "grey" and replacing "goose", and "gray" isn't shown as a shared mistake. Scores aren't affected. It could prefer the way that other versions share.
-- **How much may strangers store?** One account is limited to 1,000 games, but anyone can make more accounts, and no game expires. Nor can a host remove a player who has the code, or a player leave. For a public server, games could expire or joining could be by invitation.
 
 ## Rules that must always hold
 Who may do what:
@@ -33,14 +23,16 @@ Copying:
 
 Guessing:
 - Every version is lined up once, as it was handed in. They're without names, in an order that says nothing of when they were made.
-- Nobody is told any copy's parent or author, or anyone else's tree, until the reveal.
+- Nobody is told any copy's parent or author, or anyone else's tree, until the reveal. That includes the host and the copyist, though a player may work out their own parent.
 - A proposed tree never has a loop, and any parent that wouldn't make one may be chosen.
 - A tree's score is exactly the fewest word insertions, deletions and replacements needed along all its links.
 - Only you can change your tree, and nobody can after the reveal.
 
 ## Other rules
 - A passage has 5 to 80 words, and a copy 1 to 120, and neither can be over 4,000 bytes. A look lasts 10 to 120 seconds, as the host chooses.
-- Each person can host 1,000 games, and then has to delete one to start another. Games that they've only joined don't count.
+- A word is a run of letters and numerals. Capitals and punctuation don't count, so "Don't" is "dont", "well-known" is "well known" and "1,000" is "1000". Accents do count, and so does a decimal mark: "3.5" is "3,5" but not "35", and "1.000" isn't a thousand. Symbols such as &, £, % and a minus sign are taken for punctuation.
+- A look's clock starts when the server hears, and nothing stops it. A reload during the look shows the same text with the clock still running.
+- Each person can host 1,000 games, and then has to delete one to start another. Games that they've only joined don't count, and no game expires.
 - A game has room for 26 players besides its host, one for each letter.
 - A parent is drawn at random, and newer copies are likelier, so that mistakes get handed down.
 - There's one desk for each version so far, and a player waits for a free one. Otherwise a group that started together would all copy the original. A desk is freed two minutes after its look ends, but a slow player can still hand in.
@@ -49,6 +41,7 @@ Guessing:
 - Everyone in the game may propose a tree, including the host and anyone who made no copy. People can join until the reveal.
 - Each choice of a parent is saved at once. "I'm done" only tells the others, and a later change takes it back.
 - A tree that gives every copy a parent is ranked at the reveal. An unfinished one is shown, with no score and no place.
+- The standings go by how many parents are right, and the lower score breaks a tie. The host competes like anyone else.
 - A parent is right only if it's the very one, even if another version has the same words.
 - Ending the copying, or revealing, is refused if more players are unfinished than the host's screen showed.
 - Deleting a game deletes it for everyone.

@@ -8,6 +8,16 @@ A relay game for three to 27 people. A host sets a short passage and shares a co
 
 It's written in Stet, and its tests and `stet run --watch` need Node 22.15 or later. NOTES.md has the rules of the game, and what was decided where the brief is silent.
 
+## Limits
+- **A game waits for its host.** Nobody else can move it on, and nobody can leave it or be removed.
+- **A bad connection costs a few seconds of a look,** and an outage can cost all of it. No app can stop a photograph, or a second account.
+- **The app tells nobody a parent, but people can work some out.**
+  - Whoever looks before any copy is in reads the original, and may know it. The waiting screen shows when every desk is taken, so a player who was there from the start and never saw that knows that they're first. So does the only player in a game, and so may one who watches the only desk's time run out.
+  - A player knows their own copy in the lineup, and may recognize the text that they read. With two players, each also knows who wrote the other copy.
+  - A host who watches sees the order of the turns, though not which copy is whose, and can still win.
+- **Languages that are written without spaces** won't play well.
+- **Many accounts can fill the server.** Each can host 1,000 games, which never expire, and anyone can make more accounts.
+
 ## What's proved
 - **The score.** A tree's score is the sum over its links of the fewest word insertions, deletions and replacements. Some series of that many changes works, and no shorter one does. The reveal has each saved tree once, under its proposer's name, and its scores are those of these trees and of the true one, on the lineup's texts. Dividing a text into words is only tested, and so are the scores that the page works out as it draws.
 - **No loops.** In any tree, proposed or true, no version is its own ancestor. A parent is refused only if it's the copy itself, one of its descendants or no version at all. The true tree is checked for a loop or a gap each time that one is built, and that it always passes is only tested.
@@ -24,7 +34,7 @@ The proofs take Stet's store and sign-in on trust, and say nothing of a call tha
 ## What's only tested or checked
 - **That only staff set another's name** is checked on every change.
 - **That the lineup's order says nothing** is tested with 2, 3, 4 and 26 copies.
-- **Other ways for a secret to leak,** such as the order of the turns or the accounts' calls. Searches play a game twice, changing only a parent, an author, a copy or a tree, and compare what every route sends. NOTES.md says what people can still work out.
+- **Other ways for a secret to leak,** such as the order of the turns or the accounts' calls. Searches play a game twice, changing only a parent, an author, a copy or a tree, and compare what every route sends. What people can still work out is under Limits.
 - **That a text leaves the screen** when it's put away or its time is up, and that a slow reply doesn't use up the look. The proofs only cover what the server sends.
 - **The rest,** including the desks, the other limits, accounts, keeping strangers out of the other calls, and all that the page draws. Scenes play the game as several people, with races, lost replies, outages and restarts, and test/largest_game.mjs plays the largest game against the built server.
 

@@ -92,7 +92,7 @@ test "of four who reach for two desks at once, two get one" with scenarios {
   })
 }
 
-// NOTES.md lists this among the things that a player can work out.
+// README.md lists this among the things that a player can work out.
 test "a waiting player can tell that someone has gone first, but isn't told who" with scenarios {
   play(() => {
     (_, code) = hosted()
