@@ -294,3 +294,36 @@ test "the shared mistakes are listed with the copies that have them" with scenar
     expect tab.texts(css(".families .changes li")) == ["grey → gray"]
   })
 }
+
+test "a mistake that was handed down is shown in every tab, on its link and at the reveal"
+    with scenarios, test_tabs {
+  play(() => {
+    (hal, passage) = (joined("hal"), "the old grey goose ate maps")
+    code = hal.send(Server.games.host("Friday", passage, 30))
+
+    // The first to look reads the original, so the reveal has this link.
+    _ = take_turn(seated("ann", code), code, "the old gray ate maps")
+    _ = take_turn(seated("bo", code), code, "the old gray goose ate maps")
+    hal.send(Server.lineup.end_copying(code, 0))
+    letter = if texts_of(hal, code)[1] == "the old gray ate maps" { "A" } else { "B" }
+
+    tab = hal.open_tab("/games/{code}")
+    for name in ["Lined up", "One by one"] {
+      tab.click(name)
+      expect marked(tab, letter) == ["gray", "", "goose"]
+    }
+
+    tab.click("Shared mistakes")
+    expect tab.texts(css(".families .seal")) == ["A", "B"]
+    expect tab.texts(css(".families .changes li")) == ["grey → gray"]
+
+    changes: List<Text> = ["grey → gray", "− goose"]
+    tab.type("Parent of {letter}", "the original")
+    expect tab.texts(css("[data-choice='{letter}'] .changes li")) == changes
+    expect tab.texts(css("[data-choice='{letter}'] .cost")) == ["2 changes"]
+
+    hal.send(Server.results.reveal_truth(code, 2))
+    expect becomes_true(5s, () => tab.is_visible("How the passage came down"))
+    expect tab.texts(css("[data-descent='{letter}'] .changes li")) == changes
+  })
+}

@@ -50,6 +50,63 @@ test "a change is named as its words were spelled" {
     == [:delete("abbot's"), :replace("Flanders", "France")]
 }
 
+// ## Choosing among equally short ways
+
+const goose = "the old grey goose ate maps"
+
+fn marks(collation: Collation, version: Int) -> List<Step> {
+  collation.row(version).map(cell => cell.step).filter(step => step.is_change())
+}
+
+test "a mistake is still shared if the word after it is then left out" {
+  collation = collate([goose, "the old gray goose ate maps", "the old gray ate maps"], 0)
+  expect marks(collation, 2) == [:replace("grey", "gray"), :delete("goose")]
+  expect collation.families == [Family { versions: [1, 2], mistakes: [:replace("grey", "gray")] }]
+}
+
+test "a gap is still shared if the word before it is then replaced" {
+  collation = collate(
+    [
+      "the abbot's grey goose ate maps",
+      "the abbot's goose ate maps",
+      "the bishop's goose ate maps",
+    ],
+    0,
+  )
+
+  expect marks(collation, 2) == [:replace("abbot's", "bishop's"), :delete("grey")]
+  expect collation.families == [Family { versions: [1, 2], mistakes: [:delete("grey")] }]
+}
+
+test "a mistake is still shared if a word is then added after it" {
+  collation = collate([goose, "the old gray goose ate maps", "the old gray fat goose ate maps"], 0)
+  expect marks(collation, 2) == [:replace("grey", "gray"), :insert("fat")]
+  expect collation.families == [Family { versions: [1, 2], mistakes: [:replace("grey", "gray")] }]
+}
+
+test "of two ways that weigh the same, the one that deletes first is marked" {
+  collation = collate([goose, "the old gray ate maps", goose], 0)
+  expect marks(collation, 1) == [:delete("grey"), :replace("goose", "gray")]
+  expect collation.families.is_empty()
+}
+
+test "a change that three versions have outweighs one that two have" {
+  collation = collate(
+    [
+      goose,
+      "the old gray ate maps",
+      "the old gray goose ate maps",
+      "the old grey gray ate maps",
+      "the old grey gray ate charts",
+    ],
+    0,
+  )
+
+  expect marks(collation, 1) == [:delete("grey"), :replace("goose", "gray")]
+  expect collation.families
+    == [Family { versions: [1, 3, 4], mistakes: [:replace("goose", "gray")] }]
+}
+
 type Vocabulary = the | grey | goose
 
 test "a row spells its version, and marks the fewest changes" (versions: [List<Vocabulary>; 3]) {
