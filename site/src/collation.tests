@@ -122,3 +122,64 @@ test "a row spells its version, and marks the fewest changes" (versions: [List<V
 
   expect collation.lines(each(1, 20)).flat_map(line => line) == collation.columns
 }
+
+// ## A slow model, which tries every way
+
+// Each step is with the number of the base's words that come before it.
+type Way = List<(Int, Step)>
+
+// A way that keeps a word comes before one that deletes, inserts or replaces, in that order.
+fn every_way(base: [Text], version: [Text], before: Int = 0) -> List<Way> {
+  var openings = List<(Step, Int, Int)>()
+  has_both = not base.is_empty() and not version.is_empty()
+  if has_both and base[0] == version[0] { openings.push((:keep(base[0]), 1, 1)) }
+  if not base.is_empty() { openings.push((:delete(base[0]), 1, 0)) }
+  if not version.is_empty() { openings.push((:insert(version[0]), 0, 1)) }
+  if has_both and base[0] != version[0] { openings.push((:replace(base[0], version[0]), 1, 1)) }
+  if openings.is_empty() { return [[]] }
+
+  openings.flat_map(((step, taken, given)) => {
+    every_way(base[taken..], version[given..], before + taken)
+      .map(rest => [(before, copy step)] + rest)
+  })
+}
+
+fn changes_in(way: Way) -> Way { way.filter(((_, step)) => step is not :keep(_)) }
+
+fn shortest_ways(base: [Text], version: [Text]) -> List<Way> {
+  ways = every_way(base, version)
+  least = ways.map(way => changes_in(way).size).min()
+  ways.filter(way => changes_in(way).size == least)
+}
+
+fn heaviest_ways(versions: [List<Text>], base: Int) -> List<Way> {
+  choices = versions.map(version => shortest_ways(versions[base], version))
+  choices.map(ways => {
+    weights = ways.map(way => changes_in(way).sum(change => {
+      choices.count(theirs => theirs.any(other => other.has(change)))
+    }))
+
+    copy ways[weights.find(weights.max() else never) else never]
+  })
+}
+
+type ShortText = List<Vocabulary> where it.size <= 5
+
+test "each version is marked in the heaviest of its shortest ways, from any base" (
+  drawn_versions: [ShortText; 5],
+) {
+  versions = drawn_versions.map(version => version.map(word => Text(word.name)))
+  drawn_texts = versions.map(version => version.join(" "))
+  for base in 0..versions.size {
+    (collation, ways) = (collate(drawn_texts, base), heaviest_ways(versions, base))
+    for version, way in ways {
+      row = collation.row(version)
+      expect row.map(cell => cell.step) == way.map(((_, step)) => step)
+      for i, cell in row {
+        if cell.step is :keep(_) { continue }
+        expect cell.shared_by
+          == List.filled_by(ways.size, other => Int(other)).filter(other => ways[other].has(way[i]))
+      }
+    }
+  }
+}
