@@ -3,7 +3,6 @@
 ## Open questions
 The brief is silent on these. Each says what the app does today.
 - **Should the suggested passages be secret?** There are eight, and anyone can read them at /host or in the page's script, even in the middle of writing a copy. Only a host's own passage is private. The suggestions could go, or come from a much longer list on the server.
-- **Which of several equally short ways should the lineup mark?** It takes a deletion or an insertion first. So if "grey goose" becomes "gray goose" and then "gray", the last is marked as leaving out "grey" and replacing "goose", and "gray" isn't shown as a shared mistake. Scores aren't affected. It could prefer the way that other versions share.
 
 ## Rules that must always hold
 Who may do what:
@@ -23,6 +22,8 @@ Copying:
 
 Guessing:
 - Every version is lined up once, as it was handed in. They're without names, in an order that says nothing of when they were made.
+- Each row of the lineup spells its version, and marks exactly the fewest changes.
+- The marks depend only on the lined-up texts, never on who copied whom.
 - Nobody is told any copy's parent or author, or anyone else's tree, until the reveal. That includes the host and the copyist, though a player may work out their own parent.
 - A proposed tree never has a loop, and any parent that wouldn't make one may be chosen.
 - A tree's score is exactly the fewest word insertions, deletions and replacements needed along all its links.
@@ -38,6 +39,9 @@ Guessing:
 - There's one desk for each version so far, and a player waits for a free one. Otherwise a group that started together would all copy the original. A desk is freed two minutes after its look ends, but a slow player can still hand in.
 - Only the host sees who has copied so far. A waiting player sees whether a desk is free and how soon one will be, but not who is at one.
 - The copying can't end with fewer than two copies. A copy that isn't handed in by then is left out.
+- Of a version's shortest ways from the text that it's compared with, the lineup marks the one whose changes weigh most in total. A change's weight is the number of versions that have that same change, at the same place, in at least one of their own shortest ways. A word that's added twice at one place is two changes of that weight.
+- If ways still tie, then at the first step where they differ, keeping a word comes first, then leaving one out, adding one and replacing one.
+- The changes that are listed for a link, while guessing and at the reveal, are those that the lineup marks when it's compared with that parent.
 - Everyone in the game may propose a tree, including the host and anyone who made no copy. People can join until the reveal.
 - Each choice of a parent is saved at once. "I'm done" only tells the others, and a later change takes it back.
 - A tree that gives every copy a parent is ranked at the reveal. An unfinished one is shown, with no score and no place.

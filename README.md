@@ -15,6 +15,7 @@ It's written in Stet, and its tests and `stet run --watch` need Node 22.15 or la
   - Whoever looks before any copy is in reads the original, and may know it. The waiting screen shows when every desk is taken, so a player who was there from the start and never saw that knows that they're first. So does the only player in a game, and so may one who watches the only desk's time run out.
   - A player knows their own copy in the lineup, and may recognize the text that they read. With two players, each also knows who wrote the other copy.
   - A host who watches sees the order of the turns, though not which copy is whose, and can still win.
+- **Some inherited mistakes can still go unmarked as shared.** The texts can't always settle which of several equally short ways is the right one, so the lineup marks the way that has most in common with the other versions. That may not be what happened, and what happened may not be a shortest way at all.
 - **Languages that are written without spaces** won't play well.
 - **Many accounts can fill the server.** Each can host 1,000 games, which never expire, and anyone can make more accounts.
 
@@ -33,6 +34,7 @@ The proofs take Stet's store and sign-in on trust, and say nothing of a call tha
 
 ## What's only tested or checked
 - **That only staff set another's name** is checked on every change.
+- **What the lineup marks.** The way that's chosen for a version is proved to spell it and to have the fewest changes, whatever the weights. That it's the heaviest, that a link lists the same changes, and the rows that are built from it are tested against a model that tries every way.
 - **That the lineup's order says nothing** is tested with 2, 3, 4 and 26 copies.
 - **Other ways for a secret to leak,** such as the order of the turns or the accounts' calls. Searches play a game twice, changing only a parent, an author, a copy or a tree, and compare what every route sends. What people can still work out is under Limits.
 - **That a text leaves the screen** when it's put away or its time is up, and that a slow reply doesn't use up the look. The proofs only cover what the server sends.

@@ -13,8 +13,8 @@ test "each word that's inserted, deleted or replaced counts one" {
 }
 
 test "the steps name each change" {
-  found = steps(keys_of("the grey goose ate it"), keys_of("the goose stole it all"))
-  expect found == [
+  ways = shortest_ways(keys_of("the grey goose ate it"), keys_of("the goose stole it all"))
+  expect ways.heaviest(weigh([ways])) == [
     :keep("the"), :delete("grey"), :keep("goose"), :replace("ate", "stole"), :keep("it"),
     :insert("all"),
   ]

@@ -27,7 +27,7 @@ pub spec fn writes(steps: [Step]) -> [Text] {
   })
 }
 
-// `edits.steps` finds a way with `fewest` changes, and the rest shows that no series of changes is
+// `Ways.heaviest` finds a way with `fewest` changes, and the rest shows that no series of changes is
 // shorter, in whatever order they're made.
 
 // A change puts `added` in place of `removed` words at `at`. Each is one word or none.

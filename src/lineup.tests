@@ -327,3 +327,38 @@ test "a mistake that was handed down is shown in every tab, on its link and at t
     expect tab.texts(css("[data-descent='{letter}'] .changes li")) == changes
   })
 }
+
+fn words_by(author: Int, count: Int) -> Text {
+  List.filled_by(count, i => "scribe{author}word{i}").join(" ")
+}
+
+// Long and short texts with no word in common have a great many shortest ways. To time each screen,
+// run this with `stet profile`.
+test "the largest game is lined up and revealed" with scenarios, test_tabs {
+  set_time_limit(120s)
+  play(() => {
+    hal = joined("hal")
+    code = hal.send(Server.games.host("Largest", words_by(0, limits.max_passage_words), 30))
+    for number in 1..=limits.max_players {
+      count = if number % 2 == 0 { limits.max_copy_words } else { 60 }
+      _ = take_turn(seated("player{number}", code), code, words_by(number, count))
+    }
+
+    hal.send(Server.lineup.end_copying(code, 0))
+    texts = texts_of(hal, code)
+    [short, long] = [words_by(1, 60), words_by(2, 120)].map(text => {
+      "{Char(u8('A') + u8((texts.find(text) else never) - 1))}"
+    }) else never
+
+    tab = hal.open_tab("/games/{code}")
+    tab.type("Compare with", long)
+    expect tab.count(css("[data-version='{short}'] :is(mark, del)")) == 120
+    tab.type("Parent of {short}", long)
+    expect tab.count(css(".choices .changes li")) == 120
+    hal.send(Server.results.reveal_truth(code, 26))
+    tab.reload()
+
+    // The first to look read the original.
+    expect tab.count(css("[data-descent='{short}'] .changes li")) == 80
+  })
+}

@@ -1,9 +1,9 @@
 // Lines up every version against one of them, the base, a word to a column.
-import ../../share/edits { Step }
+import ../../share/edits { Step, Ways, Weights }
 import ../../share/words { Word }
 
-// A step from the base to a version. The gap before the base's first word is place 0, that word is
-// place 1, and so on. Two versions share a mistake if they take the same step at the same place.
+// A step from the base to a version. Two versions share a mistake if they take the same step at the
+// same place.
 data Reading { place: Int, step: Step }
 
 // One word of a version. If it left the word out, `written` is the base's. The step has its words
@@ -18,8 +18,8 @@ pub data Family { versions: List<Int>, mistakes: List<Step> }
 pub data Collation { columns: List<List<Cell?>>, families: List<Family> }
 
 pub fn collate(texts: [Text], base: Int) -> Collation {
-  base_words = words.words_of(texts[base])
-  rows = texts.map(text => read_against(base_words, words.words_of(text)))
+  compared = compare(texts, base)
+  rows = List.filled_by(texts.size, version => compared.row(version))
   sharers = sharers_of(rows)
 
   // Words that are inserted at one place go in columns one after another.
@@ -42,16 +42,29 @@ pub fn Collation.row(self, version: Int) -> List<Cell> {
   @columns.filter_map(column => copy column[version])
 }
 
-// The fewest changes that turn one text into another.
-pub fn changes(from: Str, to: Str) -> List<Step> {
-  row = read_against(words.words_of(from), words.words_of(to))
+// The changes that the lineup marks in a version, when it's compared with `parent`.
+pub fn changes(texts: [Text], parent: Int, version: Int) -> List<Step> {
+  row = compare(texts, parent).row(version)
   row.map(((_, cell)) => cell.step).filter(step => step.is_change())
 }
 
+// Each version's words, and its shortest ways from the base. Which of those is marked depends on
+// the other versions.
+data Comparison { versions: List<List<Word>>, base: Int, ways: List<Ways>, weights: Weights }
+
+fn compare(texts: [Text], base: Int) -> Comparison {
+  versions = texts.map(words.words_of)
+  keys = versions.map(version => version.map(word => word.key))
+  ways = keys.map(version => edits.shortest_ways(keys[base], version))
+  weights = edits.weigh(ways)
+  Comparison { versions, base, ways, weights }
+}
+
 // Pairs each step from the base to a version with what to show for it.
-fn read_against(base: [Word], version: [Word]) -> List<(Reading, Cell)> {
+fn Comparison.row(self, number: Int) -> List<(Reading, Cell)> {
+  (base, version) = (@versions[@base], @versions[number])
   var row = List<(Reading, Cell)>(), from = 0, to = 0
-  for step in edits.steps(base.map(word => word.key), version.map(word => word.key)) {
+  for step in @ways[number].heaviest(@weights) {
     cell = match step {
       :keep(_) => Cell { written: version[to].written, step: :keep(version[to].bare()) }
       :insert(_) => Cell { written: version[to].written, step: :insert(version[to].bare()) }
@@ -62,9 +75,7 @@ fn read_against(base: [Word], version: [Word]) -> List<(Reading, Cell)> {
       }
     }
 
-    row.push(
-      (Reading { place: if step is :insert(_) { 2 * from } else { 2 * from + 1 }, step }, cell)
-    )
+    row.push((Reading { place: edits.place(from, step is :insert(_)), step }, cell))
     if step is not :insert(_) { from += 1 }
     if step is not :delete(_) { to += 1 }
   }

@@ -46,7 +46,7 @@ test "the same word at two different places isn't a shared mistake" {
 }
 
 test "a change is named as its words were spelled" {
-  expect changes("The abbot's map of Flanders.", "the map, of “France”")
+  expect changes(["The abbot's map of Flanders.", "the map, of “France”"], 0, 1)
     == [:delete("abbot's"), :replace("Flanders", "France")]
 }
 
@@ -175,6 +175,7 @@ test "each version is marked in the heaviest of its shortest ways, from any base
     for version, way in ways {
       row = collation.row(version)
       expect row.map(cell => cell.step) == way.map(((_, step)) => step)
+      expect changes(drawn_texts, base, version) == changes_in(way).map(((_, step)) => step)
       for i, cell in row {
         if cell.step is :keep(_) { continue }
         expect cell.shared_by

@@ -13,7 +13,7 @@ pub view Descent(truth: Tree, texts: [Text], names: [Text]) {
           <Seal version={version}/>
           <div>
             if truth.parent_of(version) is some(parent) {
-              steps = collation.changes(texts[parent], texts[version])
+              steps = collation.changes(texts, parent, version)
               source = if parent == 0 {
                 "the original"
               } else {

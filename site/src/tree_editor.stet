@@ -107,7 +107,7 @@ view ChoiceRow(tree: Tree, texts: [Text], version: Int, edit opened: Int?, on.ch
       }
     </div>
     if @is_open and @parent is some(parent) {
-      <Changes steps={collation.changes(texts[parent], texts[version])}/>
+      <Changes steps={collation.changes(texts, parent, version)}/>
     }
   </li>
 }
