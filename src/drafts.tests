@@ -1,10 +1,12 @@
 // A half-written copy is kept in its writer's browser, and the server never hears of it.
-import test_tabs { BrowserTab, css }
-import server/scenarios { wait }
-import ./account { sign_in_by_form }
+import test_tabs { BrowserTab, TabStorageArea, css, open_tab }
+import server/scenarios { becomes_true, wait }
+import ./account { joined, sign_in_by_form }
 import ./games { hosted, original, seated }
 import ./main { play }
 import ./invitations
+import ./copying
+import ./overview
 
 const nine_words = "On the third night of frost the abbot's goose"
 
@@ -77,5 +79,112 @@ test "a browser that can't store anything still lets a player write and hand in"
     expect_draft(tab, nine_words, 9)
     tab.click("Hand in my copy")
     expect tab.is_visible("Your copy is in") and tab.is_visible(nine_words)
+  })
+}
+
+fn is_stored(tab: BrowserTab, text: Str) -> Bool {
+  TabStorageArea.all.any(area => {
+    tab.stored_keys(area).any(key => (tab.stored(area, key) else never).contains(text))
+  })
+}
+
+type Writer = ann | bo
+
+// What may happen in one browser, while two people each have a copy to write in two games.
+type Event =
+  | types
+  | clears
+  | reloads
+  | goes_back
+  | comes_back_by_link
+  | opens_other_game
+  | opens_new_tab
+  | types_in_other_tab
+  | hands_in(reloads_before_reply: Bool)
+  | signs_out_for(Writer)
+
+test "whatever happens, a field has just what its writer last typed in that game" (
+  events: [Event; 8],
+) with scenarios, test_tabs {
+  play(() => {
+    (hal, clients) = (joined("hal"), Writer.all.map(writer => joined(writer.name)))
+    codes = ["Monday", "Friday"].map(title => hal.send(Server.games.host(title, original, 30)))
+    for client in clients {
+      for code in codes {
+        _ = client.send(Server.invitations.accept(code))
+        client.send(Server.copying.look(code))
+      }
+
+      wait(3m)
+    }
+
+    var writer = Writer.ann, game = 0, tab = open_tab("/games/{codes[0]}")
+    var drafts = ["", ""].map(text => Text(text)), copies = Map<(Writer, Int), Text>()
+    var dropped = List<Text>()
+    sign_in_by_form(tab, writer.name, "a-password")
+
+    for number, event in [Event.types] + events[..] {
+      (address, text) = ("/games/{codes[game]}", "Draft {number} of nine")
+      is_writing = not copies.has((writer, game))
+      match event {
+        :types | :clears => if is_writing {
+          drafts[game] = if event is :types { text } else { "" }
+          tab.type("Your copy", drafts[game])
+        }
+        :reloads => tab.reload()
+        :goes_back => {
+          tab.click("The Copyists' Family Tree")
+          tab.back()
+        }
+        :comes_back_by_link | :opens_other_game => {
+          if event is :opens_other_game { game = 1 - game }
+          tab.click("The Copyists' Family Tree")
+          tab.click(css("a[href='/games/{codes[game]}']"))
+        }
+        :opens_new_tab => {
+          tab.close()
+          tab = open_tab(address)
+        }
+        :types_in_other_tab => if is_writing {
+          tab.click("The Copyists' Family Tree")
+          other = open_tab(address)
+          other.type("Your copy", text)
+          other.close()
+          drafts[game] = text
+          tab.back()
+        }
+        :hands_in(reloads_before_reply) => if not drafts[game].is_empty() {
+          if reloads_before_reply { tab.set_network(:late_reply(5s), only: "hand_in") }
+          tab.click("Hand in my copy")
+          if reloads_before_reply {
+            tab.set_allowed(:dialogs, true)
+            tab.reload()
+          }
+
+          dropped.push(drafts[game])
+          copies[(writer, game)] = replace(edit drafts[game], "")
+        }
+        :signs_out_for(next) => {
+          tab.click("Sign out")
+          for edit draft in drafts {
+            if not draft.is_empty() { dropped.push(replace(edit draft, "")) }
+          }
+
+          writer = next
+          sign_in_by_form(tab, writer.name, "a-password")
+          tab.visit(address)
+        }
+      }
+
+      stage = clients[Int(writer)].send(Server.overview.of(codes[game])).stage
+      if copies.get((writer, game)) is some(handed_in) {
+        expect stage == :copying(:handed_in(handed_in)) and tab.is_visible("Your copy is in")
+      } else {
+        expect stage == :copying(:writing)
+        expect_draft(tab, drafts[game], if drafts[game].is_empty() { 0 } else { 4 })
+      }
+
+      for gone in dropped { expect not is_stored(tab, gone) }
+    }
   })
 }
