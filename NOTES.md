@@ -18,6 +18,7 @@ Copying:
 - Nobody can change the passage, or a copy that's been handed in.
 - A turn never goes back or skips its look, and it's handed in just when its copy is saved.
 - Each copy has exactly one parent, which never changes. It's the text that its author was shown, and the one that the reveal names.
+- Nobody but its writer sees a draft, and it's never handed in by itself.
 - Until the copying ends, the host sees only the passage, and a player only what they're shown and what they wrote.
 
 Guessing:
@@ -38,6 +39,7 @@ Guessing:
 - A parent is drawn at random, and newer copies are likelier, so that mistakes get handed down.
 - There's one desk for each version so far, and a player waits for a free one. Otherwise a group that started together would all copy the original. A desk is freed two minutes after its look ends, but a slow player can still hand in.
 - Only the host sees who has copied so far. A waiting player sees whether a desk is free and how soon one will be, but not who is at one.
+- A half-written copy, or draft, belongs to one person in one game. It's kept in their browser, the same in every tab, and is back in its field after a reload or a visit elsewhere. It's dropped when they hand in or sign out, or when their page finds that the copying has ended. A browser that can't store anything keeps it only until a reload.
 - The copying can't end with fewer than two copies. A copy that isn't handed in by then is left out.
 - Of a version's shortest ways from the text that it's compared with, the lineup marks the one whose changes weigh most in total. A change's weight is the number of versions that have that same change, at the same place, in at least one of their own shortest ways. A word that's added twice at one place is two changes of that weight.
 - If ways still tie, then at the first step where they differ, keeping a word comes first, then leaving one out, adding one and replacing one.

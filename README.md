@@ -38,6 +38,7 @@ The proofs take Stet's store and sign-in on trust, and say nothing of a call tha
 - **That the lineup's order says nothing** is tested with 2, 3, 4 and 26 copies.
 - **Other ways for a secret to leak,** such as the order of the turns or the accounts' calls. Searches play a game twice, changing only a parent, an author, a copy or a tree, and compare what every route sends. What people can still work out is under Limits.
 - **That a text leaves the screen** when it's put away or its time is up, and that a slow reply doesn't use up the look. The proofs only cover what the server sends.
+- **That a half-written copy is kept, and only for its writer.** Drawn scenes reload, change tabs, games and accounts, and hand in. Keeping accounts apart on a device is left to Stet's storage.
 - **The rest,** including the desks, the other limits, accounts, keeping strangers out of the other calls, and all that the page draws. Scenes play the game as several people, with races, lost replies, outages and restarts, and test/largest_game.mjs plays the largest game against the built server.
 
 ## Finding your way
@@ -45,7 +46,7 @@ The proofs take Stet's store and sign-in on trust, and say nothing of a call tha
 - src/ is the server. Start at state.stet for the data, rules.stet for how it may change, invariants.stet for how its tables agree, and access.stet for who may see it. facts.stet reads the saved rows for claims. overview.stet is the query behind a game's screen, and secrecy.stet and secrecy_of_calls.stet prove that secrets are kept.
 - site/ is the page, which starts in site/src/app.stet.
 
-The page uses Stet's look, data table, zoomable, tabs, dialogs, toasts and tooltips. Three parts that might have fit are left out. extra/diff_view compares two texts by its own diff, where the lineup has up to 27 and has to mark just the changes that are scored. extra/data_table has the standings but not the lineup, whose columns are words that mustn't be sorted or turned into cards. extra/tree_view draws a folding outline, with no place for a number on each link.
+The page uses Stet's look, data table, zoomable, tabs, dialogs, toasts and tooltips. Four parts that might have fit are left out. extra/diff_view compares two texts by its own diff, where the lineup has up to 27 and has to mark just the changes that are scored. extra/data_table has the standings but not the lineup, whose columns are words that mustn't be sorted or turned into cards. extra/tree_view draws a folding outline, with no place for a number on each link. drafts.Autosave gives each tab a draft of its own, has messages for it and by default keeps it through a sign-out, so a half-written copy is in a storage slot instead.
 
 ## Accounts
 Anyone can create an account, with a code that's mailed to their address, unless share/joining.stet says otherwise. So the built server starts with no settings, but nobody can sign up until it has the mail settings below. Among friends, `SMTP=log` prints each mail instead. Staff can invite members and disable them. Admins give roles, and can demote or disable each other. Neither has any way into a game.

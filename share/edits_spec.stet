@@ -27,8 +27,8 @@ pub spec fn writes(steps: [Step]) -> [Text] {
   })
 }
 
-// `Ways.heaviest` finds a way with `fewest` changes, and the rest shows that no series of changes is
-// shorter, in whatever order they're made.
+// `Ways.heaviest` finds a way with `fewest` changes, and the rest shows that no series of changes
+// is shorter, in whatever order they're made.
 
 // A change puts `added` in place of `removed` words at `at`. Each is one word or none.
 pub spec data Change { at: Int, removed: Int, added: [Text] }

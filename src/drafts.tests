@@ -1,12 +1,13 @@
 // A half-written copy is kept in its writer's browser, and the server never hears of it.
 import test_tabs { BrowserTab, TabStorageArea, css, open_tab }
 import server/scenarios { becomes_true, wait }
-import ./account { joined, sign_in_by_form }
+import ./account { joined, sign_in_by_form, signed_in }
 import ./games { hosted, original, seated }
 import ./main { play }
 import ./invitations
-import ./copying
+import ./copying { take_turn }
 import ./overview
+import ./lineup
 
 const nine_words = "On the third night of frost the abbot's goose"
 
@@ -77,14 +78,76 @@ test "a browser that can't store anything still lets a player write and hand in"
     take_look(tab)
     tab.type("Your copy", nine_words)
     expect_draft(tab, nine_words, 9)
+    tab.click("The Copyists' Family Tree")
+    tab.back()
+    expect_draft(tab, nine_words, 9)
     tab.click("Hand in my copy")
     expect tab.is_visible("Your copy is in") and tab.is_visible(nine_words)
+  })
+}
+
+test "Back shows what was typed in another tab meanwhile" with scenarios, test_tabs {
+  play(() => {
+    (_, code) = hosted()
+    ann = seated("ann", code)
+    tab = ann.open_tab("/games/{code}")
+    take_look(tab)
+    tab.type("Your copy", "A goose")
+    tab.click("The Copyists' Family Tree")
+    ann.open_tab("/games/{code}").type("Your copy", nine_words)
+    tab.back()
+    expect_draft(tab, nine_words, 9)
   })
 }
 
 fn is_stored(tab: BrowserTab, text: Str) -> Bool {
   TabStorageArea.all.any(area => {
     tab.stored_keys(area).any(key => (tab.stored(area, key) else never).contains(text))
+  })
+}
+
+type Ending = leaves_before_reply | hands_in_elsewhere | is_cut_off
+
+test "a draft is dropped once it can't be handed in any more" with scenarios, test_tabs {
+  play(() => {
+    (hal, code) = hosted()
+    for name in ["bo", "cy"] { _ = take_turn(seated(name, code), code, "A goose") }
+    ann = seated("ann", code)
+    tab = ann.open_tab("/games/{code}")
+    take_look(tab)
+    tab.type("Your copy", nine_words)
+    expect is_stored(tab, "frost")
+    match each(Ending.all) {
+      :leaves_before_reply => {
+        tab.set_network(:late_reply(1s), only: "hand_in")
+        tab.click("Hand in my copy")
+        tab.click("The Copyists' Family Tree")
+      }
+      :hands_in_elsewhere => ann.send(Server.copying.hand_in(code, "A gander"))
+      :is_cut_off => hal.send(Server.lineup.end_copying(code, 1))
+    }
+
+    expect becomes_true(5s, () => not is_stored(tab, "frost"))
+  })
+}
+
+test "if a session ends, only its own user gets the draft back" with scenarios, test_tabs {
+  play(() => {
+    (_, code) = hosted()
+    (tab, _) = (seated("ann", code).open_tab("/games/{code}"), seated("bo", code))
+    take_look(tab)
+    tab.type("Your copy", nine_words)
+    signed_in("ann").send(Server.account.change_password("a-password", "another-password"))
+    wait(3m)
+    expect tab.is_visible("Your session has ended.") and not tab.screen().contains("frost")
+    if each(true, false) {
+      sign_in_by_form(tab, "ann", "another-password")
+      expect_draft(tab, nine_words, 9)
+    } else {
+      sign_in_by_form(tab, "bo", "a-password")
+      take_look(tab)
+      expect_draft(tab, "", 0)
+    }
   })
 }
 
@@ -159,6 +222,13 @@ test "whatever happens, a field has just what its writer last typed in that game
           if reloads_before_reply {
             tab.set_allowed(:dialogs, true)
             tab.reload()
+
+            // This is about the reply that never came. It's final once the page has asked the
+            // server.
+            wait(15s)
+            expect tab.screen()
+              .contains("Your last change may not have been saved before you left.")
+            tab.click("Dismiss")
           }
 
           dropped.push(drafts[game])

@@ -12,7 +12,6 @@ import ./copying
 import ./games { NewGame }
 import ./overview
 import ./results
-import ./turns
 import ./invitations
 import ./state
 import ./state { Seat }

@@ -20,6 +20,26 @@ EndedLooks is Json
 
 live ended_looks = storage.slot("ended_looks", EndedLooks {}, shows_notice: false)
 
+// Each half-written copy, by the game's code. A slot is one account's own, and a sign-out erases
+// it.
+data Drafts { texts: Map<Text, Text> = Map() }
+
+Drafts is Json
+
+live drafts = storage.slot("drafts", Drafts {}, shows_notice: false)
+
+// Stet keeps typing too, and quotes it in a notice if that's not what the field then holds. It
+// leaves a field alone if that says `data-never-store` and is tied to a var at the top of a file.
+var in_field = ""
+
+fn keep_draft(code: Text, text: Text) { @drafts.change(it => it.texts[code] = copy text) }
+
+pub fn drop_draft(code: Text) {
+  if @drafts.value.texts.has(code) {
+    @drafts.change(it => { _ = it.texts.swap_remove(code) })
+  }
+}
+
 fn time_left(code: Str, by_server: Duration) -> Duration {
   ends = @look_ends.get(code) else return by_server
   max(0s, min(by_server, ends - Clock.now()))
@@ -109,8 +129,14 @@ view Reading(exemplar: Str, left: Duration, look_seconds: Int, on.finish) {
 }
 
 view Writing(code: Str) {
-  var text = ""
-  live word_count = words.count_in(@text)
+  live draft = @drafts.value.texts.get(code) else ""
+  live word_count = words.count_in(@draft)
+
+  task show_draft {
+    restart on @draft
+
+    @in_field = @draft
+  }
 
   <form
     class="card desk"
@@ -118,6 +144,7 @@ view Writing(code: Str) {
       // If the network was down when the text was put away, the server hasn't heard of that yet.
       await Server.copying.put_away(code)
       await Server.copying.hand_in(code, form)
+      drop_draft(code)
     }
   >
     <h2>"Now write it from memory"</h2>
@@ -126,7 +153,9 @@ view Writing(code: Str) {
         class="manuscript"
         name="text"
         aria-label="Your copy"
-        value={edit @text}
+        value={edit @in_field}
+        on.input={keep_draft(code, value)}
+        data-never-store=""
         spellcheck="false"
         autocomplete="off"
         required

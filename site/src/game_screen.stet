@@ -4,7 +4,7 @@ import router
 import widgets/dialog
 import ../../src/games
 import ../../src/overview { Desk, Overview }
-import ./desk { PlayerDesk }
+import ./desk { PlayerDesk, drop_draft }
 import ./game_header { GameHeader }
 import ./guessing_view { Guessing }
 import ./host_desk { HostDesk }
@@ -20,6 +20,13 @@ view GameScreen(code: Text) at "/games/{code}" in Shell {
     run while @game.stage is not :revealed(_)
 
     await Server.follow_changes()
+  }
+
+  // A copy may be handed in from another device, or its reply lost, or the copying may end first.
+  task forget_draft {
+    run while @game.stage is :copying(:handed_in(_)) | :guessing(_) | :revealed(_)
+
+    drop_draft(code)
   }
 
   <title>{@game.title}</title>
