@@ -106,6 +106,19 @@ test "a suggestion doesn't wipe out the host's own passage" with scenarios, test
   })
 }
 
+const public_warning = "Anyone can read the suggested passages. Write your own to keep it secret."
+
+test "a host is warned that a suggested passage is public" with scenarios, test_tabs {
+  play(() => {
+    tab = joined("hal").open_tab("/host")
+    expect not tab.is_visible(public_warning)
+    tab.click("Suggest a passage")
+    expect tab.is_visible(public_warning)
+    tab.type("Passage", original)
+    expect not tab.is_visible(public_warning)
+  })
+}
+
 type Drafting = types_anew | adds_a_word | clears | asks_and_keeps | asks_and_replaces
 
 test "a host is asked just when a suggestion would replace words of theirs" (steps: [Drafting; 5])
