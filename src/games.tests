@@ -119,6 +119,39 @@ test "a host is warned that a suggested passage is public" with scenarios, test_
   })
 }
 
+type Filling = suggests | pastes_a_suggestion | restyles | adds_a_word | types_anew | clears
+
+test "the warning shows just while the field has a suggestion's words, however they got there" (
+  steps: [Filling; 5],
+) with scenarios, test_tabs {
+  play(() => {
+    tab = joined("hal").open_tab("/host")
+    tab.click("Suggest a passage")
+    suggestion = tab.value("Passage")
+    var is_public = true
+    for step in steps {
+      before = tab.value("Passage")
+      match step {
+        :suggests => {
+          tab.click("Suggest a passage")
+          if tab.is_visible("Replace it") { tab.click("Replace it") }
+        }
+        :pastes_a_suggestion => {
+          tab.type("Passage", "")
+          tab.paste("Passage", suggestion)
+        }
+        :restyles => tab.type("Passage", " {before.upper_ascii()}!")
+        :adds_a_word => tab.type("Passage", "{before} Amen.")
+        :types_anew => tab.type("Passage", original)
+        :clears => tab.type("Passage", "")
+      }
+
+      is_public = step is :suggests | :pastes_a_suggestion or (is_public and step is :restyles)
+      expect tab.is_visible(public_warning) == is_public
+    }
+  })
+}
+
 type Drafting = types_anew | adds_a_word | clears | asks_and_keeps | asks_and_replaces
 
 test "a host is asked just when a suggestion would replace words of theirs" (steps: [Drafting; 5])
