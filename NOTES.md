@@ -1,8 +1,7 @@
 # Notes
 
 ## Open questions
-The brief is silent on these. Each says what the app does today.
-- **Should the suggested passages be secret?** There are eight, and anyone can read them at /host or in the page's script, even in the middle of writing a copy. Only a host's own passage is private. The suggestions could go, or come from a much longer list on the server.
+None.
 
 ## Rules that must always hold
 Who may do what:
@@ -32,6 +31,7 @@ Guessing:
 
 ## Other rules
 - A passage has 5 to 80 words, and a copy 1 to 120, and neither can be over 4,000 bytes. A look lasts 10 to 120 seconds, as the host chooses.
+- The suggested passages are public, and the host is told so while the passage field has the words of one. Other capitals or punctuation leave the warning, and any change of a word removes it.
 - A word is a run of letters and numerals. Capitals and punctuation don't count, so "Don't" is "dont", "well-known" is "well known" and "1,000" is "1000". Accents do count, and so does a decimal mark: "3.5" is "3,5" but not "35", and "1.000" isn't a thousand. Symbols such as &, £, % and a minus sign are taken for punctuation.
 - A look's clock starts when the server hears, and nothing stops it. A reload during the look shows the same text with the clock still running.
 - Each person can host 1,000 games, and then has to delete one to start another. Games that they've only joined don't count, and no game expires.

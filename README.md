@@ -16,6 +16,7 @@ It's written in Stet, and its tests and `stet run --watch` need Node 22.15 or la
   - A player knows their own copy in the lineup, and may recognize the text that they read. With two players, each also knows who wrote the other copy.
   - A host who watches sees the order of the turns, though not which copy is whose, and can still win.
 - **Some inherited mistakes can still go unmarked as shared.** The texts can't always settle which of several equally short ways is the right one, so the lineup marks the way that has most in common with the other versions. That may not be what happened, and what happened may not be a shortest way at all.
+- **Anyone can read the eight suggested passages,** even while writing a copy. Only a host's own passage is secret.
 - **Languages that are written without spaces** won't play well.
 - **Many accounts can fill the server.** Each can host 1,000 games, which never expire, and anyone can make more accounts.
 

@@ -11,6 +11,7 @@ view HostScreen() at "/host" in NarrowShell {
   var passage = ""
   var suggested: Int? = none
   live word_count = words.count_in(@passage)
+  live is_public = passages.map(words.keys_of).has(words.keys_of(@passage))
 
   fn suggest() {
     is_own = not @passage.is_blank() and not passages.has(@passage)
@@ -48,6 +49,11 @@ view HostScreen() at "/host" in NarrowShell {
         <textarea class="manuscript" name="passage" value={edit @passage} required></textarea>
       </label>
     </div>
+    if @is_public {
+      <p class="alert warning" role="status">
+        "Anyone can read the suggested passages. Write your own to keep it secret."
+      </p>
+    }
     <div class="row">
       <small class="word-count muted" class.danger={@word_count > limits.max_passage_words}>
         "{@word_count.with_noun("word", "words")}. Between 25 and 45 plays best."
