@@ -8,46 +8,62 @@ Who may do what:
 - A visitor can only sign in, create an account, reset a password and try the practice puzzle.
 - Anyone who is signed in can host a game, or join one whose code they have. The code alone shows only the game's title and its host's name.
 - Only the people in a game can see anything else of it. Staff and admins look after accounts, and have no way into a game.
-- Only the host can end the copying, reveal the true tree or delete the game.
-- A game goes from copying to guessing to the reveal, and never back.
+- Only the host chooses a setter, calls off a round or deletes the game. Only the chosen person starts a round.
+- Only a round's setter can end its copying or reveal its true tree. Everyone else is a player in it, even the host, and sees only what a player sees.
 
-Copying:
+Rounds:
+- A game has 1 to 27 rounds, and the host sets the first. A round starts only once the one before is revealed or called off.
+- A round goes from copying to guessing to the reveal, and never back. Any but the first can be called off before its reveal.
+- Nothing done for one round changes another. A look, copy, draft, choice or press belongs to the round that it was made for, however late it arrives.
+- A round that's revealed or called off never changes, until its game is deleted.
+- None of a called-off round's texts, parents or trees is shown again, and it gives no points.
+- A total is exactly the sum of that person's points in the revealed rounds, and the table tells nothing of any other round.
+
+Copying, in each round:
 - Each player gets one look, at the original or at a copy that was handed in earlier. Once it's over, it never comes back. A text that's put away offline stays away in that browser, and on the player's other devices once the page has reached the server.
-- A player hands in one copy, after their look and before the copying ends. The host makes none.
+- A player hands in one copy, after their look and before the copying ends. The setter makes none.
 - Nobody can change the passage, or a copy that's been handed in.
 - A turn never goes back or skips its look, and it's handed in just when its copy is saved.
 - Each copy has exactly one parent, which never changes. It's the text that its author was shown, and the one that the reveal names.
 - Nobody but its writer sees a draft, and it's never handed in by itself.
-- Until the copying ends, the host sees only the passage, and a player only what they're shown and what they wrote.
+- Until the copying ends, the setter sees only the passage, and a player only what they're shown and what they wrote.
 
-Guessing:
+Guessing, in each round:
 - Every version is lined up once, as it was handed in. They're without names, in an order that says nothing of when they were made.
 - Each row of the lineup spells its version, and marks exactly the fewest changes.
 - The marks depend only on the lined-up texts, never on who copied whom.
-- Nobody is told any copy's parent or author, or anyone else's tree, until the reveal. That includes the host and the copyist, though a player may work out their own parent.
+- Nobody is told any copy's parent or author, or anyone else's tree, until the reveal. That includes the setter and the copyist, though a player may work out their own parent.
 - A proposed tree never has a loop, and any parent that wouldn't make one may be chosen.
 - A tree's score is exactly the fewest word insertions, deletions and replacements needed along all its links.
 - Only you can change your tree, and nobody can after the reveal.
 
 ## Other rules
-- A passage has 5 to 80 words, and a copy 1 to 120, and neither can be over 4,000 bytes. A look lasts 10 to 120 seconds, as the host chooses.
-- The suggested passages are public, and the host is told so while the passage field has the words of one. Other capitals or punctuation leave the warning, and any change of a word removes it.
+- A passage has 5 to 80 words, and a copy 1 to 120, and neither can be over 4,000 bytes. A look lasts 10 to 120 seconds, as the setter chooses.
+- The suggested passages are public, and the setter is told so while the passage field has the words of one. Other capitals or punctuation leave the warning, and any change of a word removes it.
 - A word is a run of letters and numerals. Capitals and punctuation don't count, so "Don't" is "dont", "well-known" is "well known" and "1,000" is "1000". Accents do count, and so does a decimal mark: "3.5" is "3,5" but not "35", and "1.000" isn't a thousand. Symbols such as &, £, % and a minus sign are taken for punctuation.
 - A look's clock starts when the server hears, and nothing stops it. A reload during the look shows the same text with the clock still running.
-- Each person can host 1,000 games, and then has to delete one to start another. Games that they've only joined don't count, and no game expires.
-- A game has room for 26 players besides its host, one for each letter.
+- Each person can host 1,000 games, and then has to delete one to start another. A game counts once, however many rounds it has. Games that they've only joined or set a round of don't count, and no game expires.
+- A game has room for 27 people, so a round has at most 26 players, one for each letter.
+- The code admits people while a round is being set or played. Otherwise it says "That game is over", as it does again if the choice of a setter is withdrawn. Whoever got in stays, has no points yet, and can read the earlier reveals.
 - A parent is drawn at random, and newer copies are likelier, so that mistakes get handed down.
 - There's one desk for each version so far, and a player waits for a free one. Otherwise a group that started together would all copy the original. A desk is freed two minutes after its look ends, but a slow player can still hand in.
-- Only the host sees who has copied so far. A waiting player sees whether a desk is free and how soon one will be, but not who is at one.
-- A half-written copy, or draft, belongs to one person in one game. It's kept in their browser, the same in every tab, and is back in its field after a reload or a visit elsewhere. It's dropped when they hand in or sign out, or when their page finds that the copying has ended. A browser that can't store anything keeps it only until a reload.
+- Only the setter sees who has copied so far. A waiting player sees whether a desk is free and how soon one will be, but not who is at one.
+- A half-written copy, or draft, belongs to one person in one round. It's kept in their browser, the same in every tab, and is back in its field after a reload or a visit elsewhere. It's dropped when they hand in or sign out, or when their page finds that the round's copying has ended or been called off. A browser that can't store anything keeps it only until a reload.
 - The copying can't end with fewer than two copies. A copy that isn't handed in by then is left out.
 - Of a version's shortest ways from the text that it's compared with, the lineup marks the one whose changes weigh most in total. A change's weight is the number of versions that have that same change, at the same place, in at least one of their own shortest ways. A word that's added twice at one place is two changes of that weight.
 - If ways still tie, then at the first step where they differ, keeping a word comes first, then leaving one out, adding one and replacing one.
 - The changes that are listed for a link, while guessing and at the reveal, are those that the lineup marks when it's compared with that parent.
-- Everyone in the game may propose a tree, including the host and anyone who made no copy. People can join until the reveal.
+- Everyone in the game may propose a tree, including the setter and anyone who made no copy.
 - Each choice of a parent is saved at once. "I'm done" only tells the others, and a later change takes it back.
 - A tree that gives every copy a parent is ranked at the reveal. An unfinished one is shown, with no score and no place.
-- The standings go by how many parents are right, and the lower score breaks a tie. The host competes like anyone else.
+- The standings go by how many parents are right, and the lower score breaks a tie. The setter competes like anyone else.
 - A parent is right only if it's the very one, even if another version has the same words.
-- Ending the copying, or revealing, is refused if more players are unfinished than the host's screen showed.
-- Deleting a game deletes it for everyone.
+- Ending the copying, or revealing, is refused if more players are unfinished than the setter's screen showed.
+- The choice of a setter starts at whoever has started the fewest rounds, and of those, whoever joined first. Round 1 and a round that was called off both count as started. The host can change or withdraw the choice until the round starts.
+- A round has no number until it starts, so a withdrawn choice uses up none of the 27. One that's called off keeps its number.
+- A game's link opens its newest round, and so does reloading it. Someone who is reading a reveal stays there, and is offered the newest round. Anyone else is taken to it.
+- A person gets a point for each right parent in a revealed round, even if their tree was unfinished. They get a dash just if they aren't in that round's standings, so a tree whose choices were all taken back gets 0.
+- A round is won by whoever is first in its own standings, so an unfinished tree never wins, and a shared win counts for each.
+- The totals can be seen once round 2 has started. More points come first, and then more rounds won. Equals share a place, and are listed in the order that they joined.
+- "Your games" has a game once, with the number and phase of its newest round that has started.
+- Deleting a game deletes every round, for everyone.
