@@ -9,8 +9,32 @@ import ./invariants
 import ./state { Answer, Game, Lineup, Seat, State }
 
 // A user who is in a game. Only this module can make one, so an export can't skip the check.
+pub check Member {
+  pub readonly code: Text,
+  pub readonly id: Text,
+  pub readonly game: Game,
+  pub readonly seat: Seat,
+}
+
+pub fn Member.is_host(self) -> Bool { @id == @game.host_id }
+
+// A stranger gets the same refusal whether or not the game exists.
+pub fn member(db: State, user: User, code: Str) -> Member {
+  (some(game), some(seat)) = (db.games.get(code), db.seats.get((code, user.id)))
+    else fail calls.not_found("You aren't in that game, or its host has deleted it.")
+  Member { code, id: user.id, game, seat }
+}
+
+pub fn host(db: State, user: User, code: Str) -> Member {
+  asking = member(db, user, code)
+  if not asking.is_host() { fail calls.forbidden("Only the host can do that.") }
+  asking
+}
+
+// A member in the round that has this `number`, whether they set it or copy in it.
 pub check Player {
   pub readonly code: Text,
+  pub readonly number: Int,
   pub readonly id: Text,
   pub readonly game: Game,
   pub readonly seat: Seat,
@@ -18,18 +42,17 @@ pub check Player {
 
 pub fn Player.key(self) -> state.PlayerKey { (@code, @id) }
 
-pub fn Player.is_host(self) -> Bool { @id == @game.host_id }
+pub fn Player.is_setter(self) -> Bool { @id == @game.host_id }
 
-// A stranger gets the same refusal whether or not the game exists.
-pub fn player(db: State, user: User, code: Str) -> Player {
-  (some(game), some(seat)) = (db.games.get(code), db.seats.get((code, user.id)))
-    else fail calls.not_found("You aren't in that game, or its host has deleted it.")
-  Player { code, id: user.id, game, seat }
+pub fn player(db: State, user: User, code: Str, number: Int) -> Player {
+  asking = member(db, user, code)
+  if number != 1 { fail calls.not_found("That game has no such round.") }
+  Player { code, number, id: user.id, game: asking.game, seat: asking.seat }
 }
 
-pub fn host(db: State, user: User, code: Str) -> Player {
-  asking = player(db, user, code)
-  if not asking.is_host() { fail calls.forbidden("Only the host can do that.") }
+pub fn setter(db: State, user: User, code: Str, number: Int) -> Player {
+  asking = player(db, user, code, number)
+  if not asking.is_setter() { fail calls.forbidden("Only the round's setter can do that.") }
   asking
 }
 
@@ -74,16 +97,16 @@ pub fn copyists(db: State, asking: Player) -> List<Text> {
 // Returns none until the copying has ended.
 pub fn lineup(db: State, asking: Player) -> Lineup? { db.lineups.get(asking.code) }
 
-// Only the host follows the players' turns. A player who knew who had handed in would know whose
+// Only the setter follows the players' turns. A player who knew who had handed in would know whose
 // copies they might be reading.
 pub fn may_see_turn(asking: Player, other_id: Str) -> Bool {
-  asking.is_host() and other_id != asking.id
+  asking.is_setter() and other_id != asking.id
 }
 
 // ## Private rows
 // main.stet lists these as the only functions that may look inside one.
 
-// The passage for a host, and their copy for anyone else who has handed one in.
+// The passage for the setter, and their copy for anyone else who has handed one in.
 pub fn own_version(db: State, asking: Player) -> Text? {
   stored = try db.versions.get(asking.key())
   stored.read(private_rows.read_as(asking.code))
@@ -111,7 +134,7 @@ pub fn own_tree(db: State, asking: Player, lined_up: Lineup) -> Tree {
 // Lines up the original and then the copies of `copyist_ids`. The true tree is worked out here, so
 // that it's only ever handed on sealed.
 pub fn line_up(db: State, asking: Player, copyist_ids: [Text]) -> (Lineup, Private<Answer>) {
-  require asking.is_host() and asking.game.phase is :copying
+  require asking.is_setter() and asking.game.phase is :copying
   claim facts.opened(result.1, asking.code) is some(answer)
     and answer.author_ids == [asking.id] + copyist_ids
     and result.0.texts.size == answer.author_ids.size

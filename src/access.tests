@@ -57,14 +57,14 @@ test "nobody can tell what a copy says until it's shown to them" with scenarios 
       (hal, code) = hosted()
       (ann, bo) = (seated("ann", code), seated("bo", code))
       _ = take_turn(bo, code, "A goose")
-      ann.send(Server.copying.look(code))
-      ann.send(Server.copying.put_away(code))
+      ann.send(Server.copying.look(code, 1))
+      ann.send(Server.copying.put_away(code, 1))
       outsiders = [hal, bo, seated("cy", code), joined("mal"), signed_in("admin")]
       _ = worlds.secretly_either(
         owner: ann,
         outsiders: outsiders,
-        () => ann.post_call(Server.copying.hand_in(code, "A grey gander")),
-        () => ann.post_call(Server.copying.hand_in(code, "Two ducks ate the map")),
+        () => ann.post_call(Server.copying.hand_in(code, 1, "A grey gander")),
+        () => ann.post_call(Server.copying.hand_in(code, 1, "Two ducks ate the map")),
       )
       use_mailed_links(outsiders)
     },
@@ -82,8 +82,8 @@ test "nobody can tell what another player has proposed until the reveal" with sc
       _ = worlds.secretly_either(
         owner: ann.client,
         outsiders: outsiders,
-        () => ann.client.post_call(Server.guessing.choose_parent(code, 1, 0)),
-        () => ann.client.post_call(Server.guessing.choose_parent(code, 2, 3)),
+        () => ann.client.post_call(Server.guessing.choose_parent(code, 1, 1, 0)),
+        () => ann.client.post_call(Server.guessing.choose_parent(code, 1, 2, 3)),
       )
       use_mailed_links(outsiders)
     },
@@ -106,17 +106,17 @@ test "nobody can tell a copy's parent until the reveal" with scenarios {
       _ = worlds.secretly_either(
         owner: bo,
         outsiders: outsiders,
-        () => bo.post_call(Server.copying.look(code)),
+        () => bo.post_call(Server.copying.look(code, 1)),
         () => {
           // A refused look uses up a random number, so the next one is a fresh draw.
-          expect ann.send(Server.copying.look(code)) fails _
-          bo.post_call(Server.copying.look(code))
+          expect ann.send(Server.copying.look(code, 1)) fails _
+          bo.post_call(Server.copying.look(code, 1))
         },
       )
       _ = bo.send(Server.overview.of(code))
-      bo.send(Server.copying.put_away(code))
-      bo.send(Server.copying.hand_in(code, "A gander"))
-      if is_lined_up { hal.send(Server.lineup.end_copying(code, 1)) }
+      bo.send(Server.copying.put_away(code, 1))
+      bo.send(Server.copying.hand_in(code, 1, "A gander"))
+      if is_lined_up { hal.send(Server.lineup.end_copying(code, 1, 1)) }
       use_mailed_links(outsiders)
     },
     except: ["POST /_calls/results/reveal_truth"],
@@ -141,7 +141,7 @@ test "nobody can tell who wrote a copy in the lineup until the reveal" with scen
         () => write_last(cy, code),
       )
       _ = bo.send(Server.overview.of(code))
-      hal.send(Server.lineup.end_copying(code, 1))
+      hal.send(Server.lineup.end_copying(code, 1, 1))
       use_mailed_links(outsiders)
     },
     except: ["POST /_calls/results/reveal_truth"],
@@ -149,16 +149,16 @@ test "nobody can tell who wrote a copy in the lineup until the reveal" with scen
 }
 
 fn write_last(author: TestClient, code: Str) -> Reply {
-  author.send(Server.copying.look(code))
-  author.send(Server.copying.put_away(code))
-  author.post_call(Server.copying.hand_in(code, "A gander"))
+  author.send(Server.copying.look(code, 1))
+  author.send(Server.copying.put_away(code, 1))
+  author.post_call(Server.copying.hand_in(code, 1, "A gander"))
 }
 
 test "an admin has no way into a game that they haven't joined" with scenarios {
   play(() => {
     (code, admin) = (lined_up().code, signed_in("admin"))
     expect admin.send(Server.overview.of(code)) fails e and e.kind is :not_found
-    for call in [Server.results.reveal_truth(code, 3), Server.games.delete(code)] {
+    for call in [Server.results.reveal_truth(code, 1, 3), Server.games.delete(code)] {
       expect admin.send(call) fails e and e.kind is :not_found
     }
   })
@@ -206,8 +206,8 @@ fn play_a_game(name: Str, host: TestClient, players: [TestClient]) -> Text {
     _ = take_turn(player, code, "A copy that {name} made")
   }
 
-  host.send(Server.lineup.end_copying(code, 0))
+  host.send(Server.lineup.end_copying(code, 1, 0))
   propose(host, code, [(1, 0), (2, 1)])
-  host.send(Server.guessing.finish(code))
+  host.send(Server.guessing.finish(code, 1))
   code
 }

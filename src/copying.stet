@@ -16,16 +16,16 @@ import ./turns { Turn }
 //
 // The page sends a transaction again after two seconds of silence. It would wait ten for a mutation
 // that returns `After`, and that can be the whole look.
-export mutation look(user: User, edit db: State, edit tx: Tx, code: Text) {
-  start_look(user, edit db, edit tx, code, Random.below(Int.max_value()))
+export mutation look(user: User, edit db: State, edit tx: Tx, code: Text, round: Int) {
+  start_look(user, edit db, edit tx, code, round, Random.below(Int.max_value()))
 }
 
 // `seed` decides the parent.
-pub fn start_look(user: User, edit db: State, edit tx: Tx, code: Str, seed: Int) {
+pub fn start_look(user: User, edit db: State, edit tx: Tx, code: Str, round: Int, seed: Int) {
   claim if succeeds { may_look(old db, code, user.id) }
   claim if may_look(old db, code, user.id) and is_nobody_at_work(old db, code) { succeeds }
 
-  player = copyist(db, user, code)
+  player = copyist(db, user, code, round)
   if player.seat.turn is not :not_started { fail calls.invalid("You've had your one look.") }
 
   seats = access.seats(db, player)
@@ -57,18 +57,25 @@ pub fn start_look(user: User, edit db: State, edit tx: Tx, code: Str, seed: Int)
 }
 
 // Ends the look for good. The page also calls this when the time is up, so it may come twice.
-export mutation put_away(user: User, edit db: State, edit tx: Tx, code: Text) {
-  player = access.player(db, user, code)
+export mutation put_away(user: User, edit db: State, edit tx: Tx, code: Text, round: Int) {
+  player = access.player(db, user, code, round)
   if player.game.phase is :copying and player.seat.turn is :reading(until) {
     set_turn(edit db, player, :writing(min(until, tx.now)))
   }
 }
 
-export mutation hand_in(user: User, edit db: State, edit tx: Tx, code: Text, text: CopyText) {
+export mutation hand_in(
+  user: User,
+  edit db: State,
+  edit tx: Tx,
+  code: Text,
+  round: Int,
+  text: CopyText,
+) {
   claim succeeds == may_hand_in(old db, code, user.id, old tx.now)
   claim if succeeds { facts.text_by(db, code, user.id) == text }
 
-  player = copyist(db, user, code)
+  player = copyist(db, user, code, round)
   match player.seat.turn {
     :not_started => fail calls.invalid("Take your look before you write.")
     :reading(until) if tx.now < until => fail calls.invalid("Put the text away before you write.")
@@ -86,13 +93,13 @@ export mutation hand_in(user: User, edit db: State, edit tx: Tx, code: Text, tex
   set_turn(edit db, player, :handed_in(tx.now))
 }
 
-fn copyist(db: State, user: User, code: Str) -> Player {
-  player = access.player(db, user, code)
-  if player.is_host() {
+fn copyist(db: State, user: User, code: Str, round: Int) -> Player {
+  player = access.player(db, user, code, round)
+  if player.is_setter() {
     fail calls.forbidden("You wrote the original, so you don't copy it.")
   }
 
-  if player.game.phase is not :copying { fail calls.invalid("The host has ended the copying.") }
+  if player.game.phase is not :copying { fail calls.invalid("The setter has ended the copying.") }
   player
 }
 
@@ -100,7 +107,7 @@ fn set_turn(edit db: State, player: Player, turn: Turn) {
   db.seats.put(player.key(), Seat { ..player.seat, turn })
 }
 
-// The ids of those who have handed in a version, starting with the host.
+// The ids of those who have handed in a version, starting with the setter.
 fn authors_in_order(seats: [(Text, Seat)]) -> List<Text> {
   claim every id in result {
     any (other, seat) in seats { other == id and seat.turn is :handed_in(_) }

@@ -12,12 +12,25 @@ fn desk_of(player: TestClient, code: Str) -> Desk {
 }
 
 // Has a player take their whole turn, and returns the exemplar that they were shown.
-pub fn take_turn(player: TestClient, code: Str, text: CopyText) -> Text {
-  player.send(Server.copying.look(code))
+pub fn take_turn(player: TestClient, code: Str, text: CopyText, round: Int = 1) -> Text {
+  player.send(Server.copying.look(code, round))
   :reading(exemplar, _) = desk_of(player, code) else panic("the look has just begun")
-  player.send(Server.copying.put_away(code))
-  player.send(Server.copying.hand_in(code, text))
+  player.send(Server.copying.put_away(code, round))
+  player.send(Server.copying.hand_in(code, round, text))
   exemplar
+}
+
+test "a call for a round that the game doesn't have is refused" with scenarios {
+  play(() => {
+    (_, code) = hosted()
+    ann = seated("ann", code)
+    for round in [Int.min_value(), 0, 2] {
+      expect ann.send(Server.copying.look(code, round)) fails e
+        and e.message == "That game has no such round."
+    }
+
+    expect desk_of(ann, code) is :waiting(_)
+  })
 }
 
 test "each player is shown the original or an earlier copy, and some get each" with scenarios {
@@ -52,16 +65,17 @@ test "a look ends on time and never comes back, even after a restart" with scena
   play(() => {
     (_, code) = hosted()
     ann = seated("ann", code)
-    ann.send(Server.copying.look(code))
+    ann.send(Server.copying.look(code, 1))
     wait(29s)
     expect desk_of(ann, code) is :reading(text, left) and text == original and left <= 1s
     wait(1s)
     expect desk_of(ann, code) is :writing
     kill()
     start([])
-    expect ann.send(Server.copying.look(code)) fails e and e.message == "You've had your one look."
+    expect ann.send(Server.copying.look(code, 1)) fails e
+      and e.message == "You've had your one look."
     expect desk_of(ann, code) is :writing
-    ann.send(Server.copying.hand_in(code, "A goose"))
+    ann.send(Server.copying.hand_in(code, 1, "A goose"))
     expect desk_of(ann, code) == :handed_in("A goose")
   })
 }
@@ -69,15 +83,15 @@ test "a look ends on time and never comes back, even after a restart" with scena
 test "a copy comes after the look, and only once" with scenarios {
   play(() => {
     (hal, code) = hosted()
-    (ann, hand_in) = (seated("ann", code), Server.copying.hand_in(code, "A goose"))
+    (ann, hand_in) = (seated("ann", code), Server.copying.hand_in(code, 1, "A goose"))
     expect ann.send(hand_in) fails e and e.message == "Take your look before you write."
-    ann.send(Server.copying.look(code))
+    ann.send(Server.copying.look(code, 1))
     expect ann.send(hand_in) fails e and e.message == "Put the text away before you write."
-    ann.send(Server.copying.put_away(code))
+    ann.send(Server.copying.put_away(code, 1))
     expect desk_of(ann, code) is :writing
     ann.send(hand_in)
     expect ann.send(hand_in) fails e and e.message == "You've already handed in your copy."
-    expect hal.send(each(hand_in, Server.copying.look(code))) fails e and e.kind is :forbidden
+    expect hal.send(each(hand_in, Server.copying.look(code, 1))) fails e and e.kind is :forbidden
   })
 }
 
@@ -86,7 +100,7 @@ test "of four who reach for two desks at once, two get one" with scenarios {
     (_, code) = hosted()
     _ = take_turn(seated("ann", code), code, "A goose")
     players = ["bo", "cy", "di", "ed"].map(name => seated(name, code))
-    replies = tasks.map_index(players.size, i => players[i].post_call(Server.copying.look(code)))
+    replies = tasks.map_index(players.size, i => players[i].post_call(Server.copying.look(code, 1)))
     expect replies.count(reply => reply.status() == 200) == 2
     expect replies.count(reply => reply.contains("Every desk is taken")) == 2
   })
@@ -99,7 +113,7 @@ test "a waiting player can tell that someone has gone first, but isn't told who"
     (ann, bo, cy) = (seated("ann", code), seated("bo", code), seated("cy", code))
     before = cy.send(Server.overview.of(code))
     expect before.stage == :copying(:waiting(none))
-    each(ann, bo).send(Server.copying.look(code))
+    each(ann, bo).send(Server.copying.look(code, 1))
     after = cy.send(Server.overview.of(code))
     expect after.stage is :copying(:waiting(some(_))) and after.people == before.people
   })
@@ -109,11 +123,11 @@ test "someone who wanders off loses their desk, but can still hand in" with scen
   play(() => {
     (_, code) = hosted()
     (ann, bo) = (seated("ann", code), seated("bo", code))
-    ann.send(Server.copying.look(code))
+    ann.send(Server.copying.look(code, 1))
     expect desk_of(bo, code) is :waiting(some(_))
     wait(150s)
     expect take_turn(bo, code, "A gander") == original
-    ann.send(Server.copying.hand_in(code, "A goose"))
+    ann.send(Server.copying.hand_in(code, 1, "A goose"))
   })
 }
 
@@ -121,11 +135,11 @@ test "a copy is saved once, even if the server crashes or its disk fails" with s
   play(() => {
     (_, code) = hosted()
     ann = seated("ann", code)
-    ann.send(Server.copying.look(code))
-    ann.send(Server.copying.put_away(code))
+    ann.send(Server.copying.look(code, 1))
+    ann.send(Server.copying.put_away(code, 1))
     same_call = ann.with_header("idempotency-key", "my-copy")
-    _ = simulate(() => same_call.post_call(Server.copying.hand_in(code, "A goose")))
-    same_call.send(Server.copying.hand_in(code, "A goose"))
+    _ = simulate(() => same_call.post_call(Server.copying.hand_in(code, 1, "A goose")))
+    same_call.send(Server.copying.hand_in(code, 1, "A goose"))
     expect desk_of(ann, code) == :handed_in("A goose")
   })
 }
@@ -255,7 +269,7 @@ test "no one fault of the network costs a player more than three seconds of thei
 test "the button opens by itself when an idle player's desk is freed" with scenarios, test_tabs {
   play(() => {
     (_, code) = hosted()
-    seated("ann", code).send(Server.copying.look(code))
+    seated("ann", code).send(Server.copying.look(code, 1))
     tab = seated("bo", code).open_tab("/games/{code}")
     wait(140s)
     expect tab.is_disabled("Show me the text")

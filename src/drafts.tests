@@ -123,8 +123,8 @@ test "a draft is dropped once it can't be handed in any more" with scenarios, te
         tab.click("Hand in my copy")
         tab.click("The Copyists' Family Tree")
       }
-      :hands_in_elsewhere => ann.send(Server.copying.hand_in(code, "A gander"))
-      :is_cut_off => hal.send(Server.lineup.end_copying(code, 1))
+      :hands_in_elsewhere => ann.send(Server.copying.hand_in(code, 1, "A gander"))
+      :is_cut_off => hal.send(Server.lineup.end_copying(code, 1, 1))
     }
 
     expect becomes_true(5s, () => not is_stored(tab, "frost"))
@@ -175,7 +175,7 @@ test "whatever happens, a field has just what its writer last typed in that game
     for client in clients {
       for code in codes {
         _ = client.send(Server.invitations.accept(code))
-        client.send(Server.copying.look(code))
+        client.send(Server.copying.look(code, 1))
       }
 
       wait(3m)

@@ -9,14 +9,21 @@ import ./facts
 import ./state { Seat, State }
 
 // A `parent` of none takes the copy off the tree again.
-export mutation choose_parent(user: User, edit db: State, code: Text, version: Int, parent: Int?) {
+export mutation choose_parent(
+  user: User,
+  edit db: State,
+  code: Text,
+  round: Int,
+  version: Int,
+  parent: Int?,
+) {
   claim succeeds == may_choose(old db, code, user.id, version, parent)
   claim if succeeds and db.lineups.row(code) is some(lineup) {
     was = facts.choices_by(old db, code, user.id, lineup.texts.size)
     facts.choices_by(db, code, user.id, lineup.texts.size) == was.with_item_at(version, parent)
   }
 
-  (player, tree) = guesser(db, user, code)
+  (player, tree) = guesser(db, user, code, round)
   if not (1 <= version < tree.size()) or not (0 <= (parent else 0) < tree.size()) {
     fail calls.invalid("Choose one of this game's copies, and another version as its parent.")
   }
@@ -30,15 +37,15 @@ export mutation choose_parent(user: User, edit db: State, code: Text, version: I
 }
 
 // This only tells the others. A finished tree counts at the reveal either way.
-export mutation finish(user: User, edit db: State, code: Text) {
-  (player, tree) = guesser(db, user, code)
+export mutation finish(user: User, edit db: State, code: Text, round: Int) {
+  (player, tree) = guesser(db, user, code, round)
   if tree.unplaced() > 0 { fail calls.invalid("Choose a parent for every copy first.") }
   db.seats.put(player.key(), Seat { ..player.seat, is_done: true })
 }
 
 // Returns the player, and their tree so far.
-fn guesser(db: State, user: User, code: Str) -> (Player, Tree) {
-  player = access.player(db, user, code)
+fn guesser(db: State, user: User, code: Str, round: Int) -> (Player, Tree) {
+  player = access.player(db, user, code, round)
   lineup = access.lineup(db, player) else fail calls.invalid("The copying hasn't ended yet.")
   if player.game.phase is not :guessing {
     fail calls.invalid("The true tree has been revealed, so it's too late to change yours.")

@@ -14,9 +14,9 @@ pub fn parents_of(player: TestClient, code: Str) -> List<Int?> {
 }
 
 // Each link is a copy and its parent.
-pub fn propose(player: TestClient, code: Str, links: [(Int, Int)]) {
+pub fn propose(player: TestClient, code: Str, links: [(Int, Int)], round: Int = 1) {
   for (version, parent) in links {
-    player.send(Server.guessing.choose_parent(code, version, parent))
+    player.send(Server.guessing.choose_parent(code, round, version, parent))
   }
 }
 
@@ -26,7 +26,7 @@ test "each person has their own tree, which outlasts a restart" with scenarios {
     latecomer = seated("di", code)
     propose(ann.client, code, [(1, 0), (2, 1), (3, 1)])
     propose(hal, code, [(3, 2), (1, 2)])
-    hal.send(Server.guessing.choose_parent(code, 1, none))
+    hal.send(Server.guessing.choose_parent(code, 1, 1, none))
     propose(latecomer, code, [(2, 0)])
     kill()
     start([])
@@ -58,7 +58,7 @@ test "two devices can't each add half of a loop" with scenarios {
     SampleGame { code, hal, .. } = lined_up()
     simulate(only: [], () => {
       replies =
-        tasks.map_index(2, i => hal.post_call(Server.guessing.choose_parent(code, 1 + i, 2 - i)))
+        tasks.map_index(2, i => hal.post_call(Server.guessing.choose_parent(code, 1, 1 + i, 2 - i)))
       expect replies.count(reply => reply.status() == 200) == 1
       expect parents_of(hal, code).count(parent => parent is not none) == 1
     })
@@ -69,7 +69,7 @@ test "you're done once every copy has a parent, until you change one" with scena
   play(() => {
     SampleGame { code, hal, ann, .. } = lined_up()
     propose(ann.client, code, [(1, 0), (2, 0)])
-    finish = Server.guessing.finish(code)
+    finish = Server.guessing.finish(code, 1)
     expect ann.client.send(finish) fails e and e.message == "Choose a parent for every copy first."
     propose(ann.client, code, [(3, 0)])
     ann.client.send(finish)
@@ -180,7 +180,7 @@ test "in each phase, the keyboard reaches every tooltip" with scenarios, test_ta
     expect tab.texts(for_mouse_only) == []
     tab.visit("/games/{code}")
     expect tab.texts(for_mouse_only) == []
-    hal.send(Server.results.reveal_truth(code, 3))
+    hal.send(Server.results.reveal_truth(code, 1, 3))
     expect becomes_true(5s, () => tab.is_visible("Standings"))
     expect tab.texts(for_mouse_only) == []
   })

@@ -6,20 +6,25 @@ import ../share/limits
 import ./access
 import ./state { Game, State }
 
-// `unfinished` is how many players the host knew would be left out. Their screen may be out of
+// `unfinished` is how many players the setter knew would be left out. Their screen may be out of
 // date, so this refuses if there are more by now.
-export mutation end_copying(_user: User, code: Text, unfinished: Int) -> After<Ending, ()> {
-  After(Ending { code, unfinished, seed: Random.below(Int.max_value()) })
+export mutation end_copying(
+  _user: User,
+  code: Text,
+  round: Int,
+  unfinished: Int,
+) -> After<Ending, ()> {
+  After(Ending { code, round, unfinished, seed: Random.below(Int.max_value()) })
 }
 
-pub data Ending { code: Text, unfinished: Int, seed: Int }
+pub data Ending { code: Text, round: Int, unfinished: Int, seed: Int }
 
 pub Ending is backend.Change {
   fn save(self, user: User, edit db: State, edit _tx: Tx) {
-    host = access.host(db, user, @code)
-    if host.game.phase is not :copying { fail calls.invalid("The copying has already ended.") }
+    setter = access.setter(db, user, @code, @round)
+    if setter.game.phase is not :copying { fail calls.invalid("The copying has already ended.") }
 
-    var copyists = access.copyists(db, host)
+    var copyists = access.copyists(db, setter)
     if copyists.size < limits.min_copies {
       fail calls.invalid("Wait for two copies, or there'll be nothing to work out.")
     }
@@ -31,9 +36,9 @@ pub Ending is backend.Change {
 
     var rng = random.new(@seed)
     rng.shuffle(edit copyists)
-    (lineup, answer) = access.line_up(db, host, copyists)
+    (lineup, answer) = access.line_up(db, setter, copyists)
     db.lineups.insert(@code, lineup)
     db.answers.insert(@code, answer)
-    db.games.put(@code, Game { ..host.game, phase: :guessing })
+    db.games.put(@code, Game { ..setter.game, phase: :guessing })
   }
 }

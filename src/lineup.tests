@@ -39,7 +39,7 @@ pub fn lined_up() -> SampleGame {
     (client, Text(text), take_turn(client, code, text))
   })
 
-  hal.send(Server.lineup.end_copying(code, 0))
+  hal.send(Server.lineup.end_copying(code, 1, 0))
   texts = texts_of(hal, code)
   [ann, bo, cy] = turns.map(((client, text, exemplar)) => {
     version = texts.find(text) else never
@@ -53,11 +53,12 @@ pub fn lined_up() -> SampleGame {
 test "only the host ends the copying, once, and not before there are two copies" with scenarios {
   play(() => {
     (hal, code) = hosted()
-    (ann, bo, end) = (seated("ann", code), seated("bo", code), Server.lineup.end_copying(code, 1))
+    (ann, bo, end) =
+      (seated("ann", code), seated("bo", code), Server.lineup.end_copying(code, 1, 1))
     _ = take_turn(ann, code, "A goose")
     expect hal.send(end) fails e and e.message.contains("Wait for two copies")
     _ = take_turn(bo, code, "A gander")
-    expect ann.send(end) fails e and e.message == "Only the host can do that."
+    expect ann.send(end) fails e and e.message == "Only the round's setter can do that."
     expect joined("mal").send(end) fails e and e.kind is :not_found
     hal.send(end)
     expect hal.send(end) fails e and e.message == "The copying has already ended."
@@ -73,11 +74,11 @@ test "the copying doesn't end on someone whom the host hasn't seen arrive" with 
     (hal, code) = hosted()
     for name in ["ann", "bo"] { _ = take_turn(seated(name, code), code, "A goose") }
     cy = seated("cy", code)
-    expect hal.send(Server.lineup.end_copying(code, 0)) fails e
+    expect hal.send(Server.lineup.end_copying(code, 1, 0)) fails e
       and e.message.contains("just joined")
-    hal.send(Server.lineup.end_copying(code, 1))
-    expect cy.send(Server.copying.look(code)) fails e
-      and e.message == "The host has ended the copying."
+    hal.send(Server.lineup.end_copying(code, 1, 1))
+    expect cy.send(Server.copying.look(code, 1)) fails e
+      and e.message == "The setter has ended the copying."
   })
 }
 
@@ -86,17 +87,17 @@ test "a copy that races the end of the copying is either lined up or refused" wi
     (hal, code) = hosted()
     for name in ["ann", "bo"] { _ = take_turn(seated(name, code), code, "A goose") }
     cy = seated("cy", code)
-    cy.send(Server.copying.look(code))
-    cy.send(Server.copying.put_away(code))
+    cy.send(Server.copying.look(code, 1))
+    cy.send(Server.copying.put_away(code, 1))
     simulate(only: [], () => {
       replies = tasks.map_index(2, i => match i {
-        0 => cy.post_call(Server.copying.hand_in(code, "A gander"))
-        else => hal.post_call(Server.lineup.end_copying(code, 1))
+        0 => cy.post_call(Server.copying.hand_in(code, 1, "A gander"))
+        else => hal.post_call(Server.lineup.end_copying(code, 1, 1))
       })
 
       is_lined_up = texts_of(cy, code).has("A gander")
       expect is_lined_up == (replies[0].status() == 200)
-      expect is_lined_up or replies[0].contains("The host has ended the copying.")
+      expect is_lined_up or replies[0].contains("The setter has ended the copying.")
     })
   })
 }
@@ -112,7 +113,7 @@ test "the letters don't follow the order of the copying, or who copied" with sce
         _ = take_turn(player, code, text)
       }
 
-      hal.send(Server.lineup.end_copying(code, 0))
+      hal.send(Server.lineup.end_copying(code, 1, 0))
       if texts_of(hal, code)[1] == "first" { ann_is_first += 1 }
     }
 
@@ -139,7 +140,7 @@ fn order_for(copied: State, seed: Int) -> List<Text> {
   var db = copy copied, tx = saved_state.fake_tx("0", Moment.epoch())
 
   // allow(lost-edit): only the lineup is wanted.
-  Ending { code: "G", unfinished: 0, seed }.save(fake_user("0"), edit db, edit tx)
+  Ending { code: "G", round: 1, unfinished: 0, seed }.save(fake_user("0"), edit db, edit tx)
   (db.lineups.get("G") else never).texts
 }
 
@@ -175,7 +176,7 @@ test "the same people in the same order get each lineup of three, in one game or
         _ = take_turn(player, code, "Copy {i}")
       }
 
-      hal.send(Server.lineup.end_copying(code, 0))
+      hal.send(Server.lineup.end_copying(code, 1, 0))
       lineups.add(texts_of(hal, code))
       if lineups.size == 6 { break }
     }
@@ -216,13 +217,13 @@ test "however turns overlap and the clock moves, the reveal has what each player
         :copying(desk) = stage_for(db, id, now) else never
         match desk {
           :waiting(none) => {
-            copying.start_look(user, edit db, edit tx, "G", seed)
+            copying.start_look(user, edit db, edit tx, "G", 1, seed)
             :copying(:reading(text, _)) = stage_for(db, id, now) else never
             read_by[id] = text
           }
-          :reading(_, _) => copying.put_away(user, edit db, edit tx, "G")
+          :reading(_, _) => copying.put_away(user, edit db, edit tx, "G", 1)
           :writing => {
-            copying.hand_in(user, edit db, edit tx, "G", "By {id}")
+            copying.hand_in(user, edit db, edit tx, "G", 1, "By {id}")
             copies.push(id)
           }
           :waiting(some(_)) | :handed_in(_) => {}
@@ -232,8 +233,8 @@ test "however turns overlap and the clock moves, the reveal has what each player
   }
 
   if copies.size < 2 { return }
-  Ending { code: "G", unfinished: 5, seed: 1 }.save(hal, edit db, edit tx)
-  results.reveal_truth(hal, edit db, "G", 5)
+  Ending { code: "G", round: 1, unfinished: 5, seed: 1 }.save(hal, edit db, edit tx)
+  results.reveal_truth(hal, edit db, "G", 1, 5)
   :revealed(shown) = stage_for(db, "hal", now) else never
   expect shown.texts.size == 1 + copies.size
   for id in copies {
@@ -303,7 +304,7 @@ test "a mistake that was handed down is shown in every tab, on its link and at t
     // The first to look reads the original, so the reveal has this link.
     _ = take_turn(seated("ann", code), code, "the old gray ate maps")
     _ = take_turn(seated("bo", code), code, "the old gray goose ate maps")
-    hal.send(Server.lineup.end_copying(code, 0))
+    hal.send(Server.lineup.end_copying(code, 1, 0))
     letter = if texts_of(hal, code)[1] == "the old gray ate maps" { "A" } else { "B" }
 
     tab = hal.open_tab("/games/{code}")
@@ -321,7 +322,7 @@ test "a mistake that was handed down is shown in every tab, on its link and at t
     expect tab.texts(css("[data-choice='{letter}'] .changes li")) == changes
     expect tab.texts(css("[data-choice='{letter}'] .cost")) == ["2 changes"]
 
-    hal.send(Server.results.reveal_truth(code, 2))
+    hal.send(Server.results.reveal_truth(code, 1, 2))
     expect becomes_true(5s, () => tab.is_visible("How the passage came down"))
     expect tab.texts(css("[data-descent='{letter}'] .changes li")) == changes
   })
@@ -343,7 +344,7 @@ test "the largest game is lined up and revealed" with scenarios, test_tabs {
       _ = take_turn(seated("player{number}", code), code, words_by(number, count))
     }
 
-    hal.send(Server.lineup.end_copying(code, 0))
+    hal.send(Server.lineup.end_copying(code, 1, 0))
     texts = texts_of(hal, code)
     [short, long] = [words_by(1, 60), words_by(2, 120)].map(text => {
       "{Char(u8('A') + u8((texts.find(text) else never) - 1))}"
@@ -354,7 +355,7 @@ test "the largest game is lined up and revealed" with scenarios, test_tabs {
     expect tab.count(css("[data-version='{short}'] :is(mark, del)")) == 120
     tab.type("Parent of {short}", long)
     expect tab.count(css(".choices .changes li")) == 120
-    hal.send(Server.results.reveal_truth(code, 26))
+    hal.send(Server.results.reveal_truth(code, 1, 26))
     tab.reload()
 
     // The first to look read the original.

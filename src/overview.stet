@@ -17,6 +17,8 @@ pub data Overview {
   code: Text,
   title: Text,
   is_host: Bool,
+  round: Int,
+  is_setter: Bool,
   people: List<Person>,
   look_seconds: Int,
   stage: Stage,
@@ -37,7 +39,7 @@ pub type Desk =
 
 pub type Progress = waiting | working | done
 
-pub data Person { name: Text, is_host: Bool, is_you: Bool, progress: Progress? }
+pub data Person { name: Text, is_host: Bool, is_setter: Bool, is_you: Bool, progress: Progress? }
 
 export query of(user: User, db: State, now: Now, code: Text) -> Overview {
   // Everyone in the game is answered, and nobody else is, whatever their role.
@@ -67,11 +69,13 @@ export query of(user: User, db: State, now: Now, code: Text) -> Overview {
     }
   }
 
-  player = access.player(db, user, code)
+  player = access.player(db, user, code, 1)
   Overview {
     code,
     title: player.game.title,
-    is_host: player.is_host(),
+    is_host: access.member(db, user, code).is_host(),
+    round: player.number,
+    is_setter: player.is_setter(),
     people: people(db, player),
     look_seconds: player.game.look_seconds,
     stage: stage(db, player, now),
@@ -109,6 +113,7 @@ fn people(db: State, asking: Player) -> List<Person> {
   seats.map(((id, seat)) => Person {
     name: account.name_of(db, id),
     is_host: id == asking.game.host_id,
+    is_setter: id == asking.game.host_id,
     is_you: id == asking.id,
     progress: progress(asking, id, seat),
   })
@@ -118,7 +123,7 @@ fn progress(asking: Player, id: Str, seat: Seat) -> Progress? {
   match asking.game.phase {
     :copying if access.may_see_turn(asking, id) => progress_of(seat.turn)
     :guessing if seat.is_done => :done
-    // A host needn't propose a tree, so nobody is left waiting for theirs.
+    // A setter needn't propose a tree, so nobody is left waiting for theirs.
     :guessing if id != asking.game.host_id => :working
     else => none
   }

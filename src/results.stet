@@ -20,20 +20,21 @@ pub data Results {
 
 pub data Entry { name: Text, is_you: Bool, tree: Tree, marks: Marks, place: Int? = none }
 
-// `unfinished` is how many players the host knew weren't done, as in `lineup.end_copying`.
-export mutation reveal_truth(user: User, edit db: State, code: Text, unfinished: Int) {
-  host = access.host(db, user, code)
-  match host.game.phase {
+// `unfinished` is how many players the setter knew weren't done, as in `lineup.end_copying`.
+export mutation reveal_truth(user: User, edit db: State, code: Text, round: Int, unfinished: Int) {
+  setter = access.setter(db, user, code, round)
+  match setter.game.phase {
     :copying => fail calls.invalid("End the copying first.")
     :revealed => fail calls.invalid("The true tree has already been revealed.")
     :guessing => {}
   }
 
-  if access.seats(db, host).count(((id, seat)) => id != host.id and not seat.is_done) > unfinished {
+  if access.seats(db, setter).count(((id, seat)) => id != setter.id and not seat.is_done)
+      > unfinished {
     fail calls.invalid("Someone else is at work on a tree now. Check who, and try again.")
   }
 
-  db.games.put(code, Game { ..host.game, phase: :revealed })
+  db.games.put(code, Game { ..setter.game, phase: :revealed })
 }
 
 // Returns none until the reveal.

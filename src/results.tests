@@ -34,7 +34,7 @@ fn backward_links(game: SampleGame) -> List<(Int, Int)> {
 test "the reveal gives each copy's author, and the very text that they were shown" with scenarios {
   play(() => {
     game = lined_up()
-    game.hal.send(Server.results.reveal_truth(game.code, 3))
+    game.hal.send(Server.results.reveal_truth(game.code, 1, 3))
     results = results_of(game.bo.client, game.code)
     for (name, copyist) in [("ann", game.ann), ("bo", game.bo), ("cy", game.cy)] {
       expect results.authors[copyist.version] == name
@@ -53,7 +53,7 @@ test "finished trees are scored and placed, and an unfinished one comes last" wi
     propose(ann.client, code, [(ann.version, 0)])
     propose(bo.client, code, backward_links(game))
     propose(cy.client, code, true_links(game))
-    hal.send(Server.results.reveal_truth(code, 3))
+    hal.send(Server.results.reveal_truth(code, 1, 3))
 
     [first, second, last] = results_of(bo.client, code).entries else never
     expect first.name == "cy" and first.place == 1
@@ -68,9 +68,10 @@ test "finished trees are scored and placed, and an unfinished one comes last" wi
 test "only the host reveals, once, knowing who isn't done, and then it's final" with scenarios {
   play(() => {
     SampleGame { code, hal, ann, .. } = lined_up()
-    show = Server.results.reveal_truth(code, 3)
-    expect ann.client.send(show) fails e and e.message == "Only the host can do that."
-    expect hal.send(Server.results.reveal_truth(code, 2)) fails e and e.message.contains("at work")
+    show = Server.results.reveal_truth(code, 1, 3)
+    expect ann.client.send(show) fails e and e.message == "Only the round's setter can do that."
+    expect hal.send(Server.results.reveal_truth(code, 1, 2)) fails e
+      and e.message.contains("at work")
     hal.send(show)
     expect hal.send(show) fails e and e.message.contains("already been revealed")
     expect propose(ann.client, code, [(1, 0)]) fails e and e.message.contains("too late")
@@ -82,7 +83,7 @@ test "only the host reveals, once, knowing who isn't done, and then it's final" 
 test "there's no reveal during the copying" with scenarios {
   play(() => {
     (hal, code) = hosted()
-    expect hal.send(Server.results.reveal_truth(code, 0)) fails e
+    expect hal.send(Server.results.reveal_truth(code, 1, 0)) fails e
       and e.message == "End the copying first."
   })
 }
@@ -92,8 +93,8 @@ test "a choice that races the reveal is either counted or refused" with scenario
     SampleGame { code, hal, ann, .. } = lined_up()
     simulate(only: [], () => {
       replies = tasks.map_index(2, i => match i {
-        0 => ann.client.post_call(Server.guessing.choose_parent(code, 1, 0))
-        else => hal.post_call(Server.results.reveal_truth(code, 3))
+        0 => ann.client.post_call(Server.guessing.choose_parent(code, 1, 1, 0))
+        else => hal.post_call(Server.results.reveal_truth(code, 1, 3))
       })
 
       expect results_of(hal, code).entries.is_empty() == (replies[0].status() != 200)
@@ -112,7 +113,7 @@ test "the reveal reaches every screen, and compares each tree with the truth"
     propose(ann.client, code, [(ann.version, 0)])
     propose(bo.client, code, backward_links(game))
     propose(cy.client, code, true_links(game))
-    cy.client.send(Server.guessing.finish(code))
+    cy.client.send(Server.guessing.finish(code, 1))
     expect becomes_true(5s, () => hosts_tab.is_visible("Players done: 1 of 3"))
     expect not tab.is_visible("Reveal the true tree")
     hosts_tab.click("Reveal the true tree")
@@ -148,7 +149,7 @@ test "the reveal says so if there's a tie, or no finished tree" with scenarios, 
       for player in [game.hal, game.ann.client] { propose(player, game.code, true_links(game)) }
     }
 
-    game.hal.send(Server.results.reveal_truth(game.code, 3))
+    game.hal.send(Server.results.reveal_truth(game.code, 1, 3))
     tab = game.bo.client.open_tab("/games/{game.code}")
     expect tab.is_visible(
       if is_tie { "ann and hal share the win" } else { "Nobody finished a tree" }

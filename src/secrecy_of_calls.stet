@@ -20,13 +20,13 @@ pub type Call =
   | delete(code: Text)
   | open(typed_code: Text)
   | accept(typed_code: Text)
-  | look(code: Text, seed: Int)
-  | put_away(code: Text)
-  | hand_in(code: Text, text: CopyText)
+  | look(code: Text, round: Int, seed: Int)
+  | put_away(code: Text, round: Int)
+  | hand_in(code: Text, round: Int, text: CopyText)
   | end_copying(Ending)
-  | choose_parent(code: Text, version: Int, parent: Int?)
-  | finish(code: Text)
-  | reveal_truth(code: Text, unfinished: Int)
+  | choose_parent(code: Text, round: Int, version: Int, parent: Int?)
+  | finish(code: Text, round: Int)
+  | reveal_truth(code: Text, round: Int, unfinished: Int)
 
 type Outcome =
   | done
@@ -43,14 +43,15 @@ fn reply(call: Call, user: User, edit db: State, edit tx: Tx) -> Outcome {
     :delete(code) => games.delete(user, edit db, code)
     :open(code) => return :invitation(invitations.open(user, db, code))
     :accept(code) => return :code(invitations.accept(user, edit db, edit tx, code))
-    :look(code, seed) => copying.start_look(user, edit db, edit tx, code, seed)
-    :put_away(code) => copying.put_away(user, edit db, edit tx, code)
-    :hand_in(code, text) => copying.hand_in(user, edit db, edit tx, code, text)
+    :look(code, round, seed) => copying.start_look(user, edit db, edit tx, code, round, seed)
+    :put_away(code, round) => copying.put_away(user, edit db, edit tx, code, round)
+    :hand_in(code, round, text) => copying.hand_in(user, edit db, edit tx, code, round, text)
     :end_copying(ending) => ending.save(user, edit db, edit tx)
-    :choose_parent(code, version, parent) =>
-      guessing.choose_parent(user, edit db, code, version, parent)
-    :finish(code) => guessing.finish(user, edit db, code)
-    :reveal_truth(code, unfinished) => results.reveal_truth(user, edit db, code, unfinished)
+    :choose_parent(code, round, version, parent) =>
+      guessing.choose_parent(user, edit db, code, round, version, parent)
+    :finish(code, round) => guessing.finish(user, edit db, code, round)
+    :reveal_truth(code, round, unfinished) =>
+      results.reveal_truth(user, edit db, code, round, unfinished)
   }
 
   :done

@@ -1,7 +1,7 @@
 // The order of the relay: when a player may take their turn, and what they're given to copy.
 import random { Rng }
 
-// The host's turn is over from the start, since they hand in the original.
+// The setter's turn is over from the start, since they hand in the original.
 pub type Turn =
   | not_started
   | reading(until: Moment)

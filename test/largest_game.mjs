@@ -55,19 +55,19 @@ const wordsBy = (name, count) => Array.from({ length: count }, (_, i) => `${name
 
 async function takeTurn(player, code) {
   await until(async () => {
-    const { ok, body } = await post(player, "copying/look", { code });
+    const { ok, body } = await post(player, "copying/look", { code, round: 1 });
     assert(ok || body.includes("Every desk is taken"), body);
     return ok;
   });
-  await call(player, "copying/put_away", { code });
-  await call(player, "copying/hand_in", { code, text: wordsBy(player.name, 120) });
+  await call(player, "copying/put_away", { code, round: 1 });
+  await call(player, "copying/hand_in", { code, round: 1, text: wordsBy(player.name, 120) });
 }
 
 async function proposeChain(player, code) {
   for (let version = 1; version <= 26; version++) {
-    await call(player, "guessing/choose_parent", { code, version, parent: version - 1 });
+    await call(player, "guessing/choose_parent", { code, round: 1, version, parent: version - 1 });
   }
-  await call(player, "guessing/finish", { code });
+  await call(player, "guessing/finish", { code, round: 1 });
 }
 
 await until(() => fetch(`${process.env.URL}/healthz`).then((reply) => reply.ok, () => false));
@@ -78,9 +78,9 @@ for (let number = 1; number <= 26; number++) players.push(await signUp(`player${
 const code = await call(host, "games/host", { title: "Largest", passage: wordsBy("host", 80), look_seconds: 30 });
 await Promise.all(players.map((player) => call(player, "invitations/accept", { typed_code: code })));
 await Promise.all(players.map((player) => takeTurn(player, code)));
-await call(host, "lineup/end_copying", { code, unfinished: 0 });
+await call(host, "lineup/end_copying", { code, round: 1, unfinished: 0 });
 await Promise.all(players.map((player) => proposeChain(player, code)));
-await call(host, "results/reveal_truth", { code, unfinished: 0 });
+await call(host, "results/reveal_truth", { code, round: 1, unfinished: 0 });
 
 const started = performance.now();
 const overviews = await Promise.all(players.map((player) => call(player, "overview/of", { code })));

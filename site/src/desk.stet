@@ -8,19 +8,25 @@ import ../../src/copying
 import ../../src/overview { Desk }
 import ./countdown { countdown }
 
-// When each look ends by this device's clock, by the game's code. Back draws a screen from the last
+// The name under which this browser keeps things for a round. Round 1's is the game's code, as it
+// was before games had rounds.
+fn key_of(code: Str, round: Int) -> Text {
+  if round == 1 { code } else { "{code}/{round}" }
+}
+
+// When each look ends by this device's clock, by the round's key. Back draws a screen from the last
 // reply that it had, which would otherwise show the text again with the clock wound back.
 var look_ends = Map<Text, Moment>()
 
-// The games whose text has been put away in this browser. The server may not have heard yet, and
-// would then send the text again to a reload or to another tab.
+// The keys of the rounds whose text has been put away in this browser. The server may not have
+// heard yet, and would then send the text again to a reload or to another tab.
 data EndedLooks { codes: List<Text> = [] }
 
 EndedLooks is Json
 
 live ended_looks = storage.slot("ended_looks", EndedLooks {}, shows_notice: false)
 
-// Each half-written copy, by the game's code. A slot is one account's own, and a sign-out erases
+// Each half-written copy, by the round's key. A slot is one account's own, and a sign-out erases
 // it.
 data Drafts { texts: Map<Text, Text> = Map() }
 
@@ -32,44 +38,51 @@ live drafts = storage.slot("drafts", Drafts {}, shows_notice: false)
 // leaves a field alone if that says `data-never-store` and is tied to a var at the top of a file.
 var in_field = ""
 
-fn keep_draft(code: Text, text: Text) { @drafts.change(it => it.texts[code] = copy text) }
+fn keep_draft(key: Text, text: Text) { @drafts.change(it => it.texts[key] = copy text) }
 
-pub fn drop_draft(code: Text) {
-  if @drafts.value.texts.has(code) {
-    @drafts.change(it => { _ = it.texts.swap_remove(code) })
+pub fn drop_draft(code: Str, round: Int) {
+  key = key_of(code, round)
+  if @drafts.value.texts.has(key) {
+    @drafts.change(it => { _ = it.texts.swap_remove(key) })
   }
 }
 
-fn time_left(code: Str, by_server: Duration) -> Duration {
-  ends = @look_ends.get(code) else return by_server
+fn time_left(key: Str, by_server: Duration) -> Duration {
+  ends = @look_ends.get(key) else return by_server
   max(0s, min(by_server, ends - Clock.now()))
 }
 
-pub view PlayerDesk(code: Str, desk: Desk, look_seconds: Int) {
+pub view PlayerDesk(code: Str, round: Int, desk: Desk, look_seconds: Int) {
   match desk {
     :waiting(for_desk) => <Waiting
       code={code}
+      round={round}
       for_desk={for_desk else 0s}
       look_seconds={look_seconds}
     />
     :handed_in(text) => <HandedIn text={text}/>
-    :reading(_, _) | :writing => <AtWork code={code} desk={desk} look_seconds={look_seconds}/>
+    :reading(_, _) | :writing => <AtWork
+      code={code}
+      round={round}
+      desk={desk}
+      look_seconds={look_seconds}
+    />
   }
 }
 
 // The text goes as soon as the look is over, even if the server can't be reached.
-view AtWork(code: Str, desk: Desk, look_seconds: Int) {
-  var look = if desk is :reading(_, left) { time_left(code, left) } else { 0s }
-  live is_over = @look == 0s or @ended_looks.value.codes.has(code)
+view AtWork(code: Str, round: Int, desk: Desk, look_seconds: Int) {
+  var look = if desk is :reading(_, left) { time_left(key_of(code, round), left) } else { 0s }
+  live is_over = @look == 0s or @ended_looks.value.codes.has(key_of(code, round))
 
-  task remember_end { @look_ends[code] = Clock.now() + @look }
+  task remember_end { @look_ends[key_of(code, round)] = Clock.now() + @look }
 
   // A call gives up in a long outage, but the player's other devices depend on this one.
   task tell_server {
     run while @is_over and desk is :reading(_, _)
 
     loop {
-      await Server.copying.put_away(code) catch failure {
+      await Server.copying.put_away(code, round) catch failure {
         if failure.kind is not :unreachable | :uncertain { fail failure }
         await sleep(2s)
         continue
@@ -80,18 +93,18 @@ view AtWork(code: Str, desk: Desk, look_seconds: Int) {
   }
 
   fn put_away() {
-    ended = Text(code)
+    ended = key_of(code, round)
     @ended_looks.change(it => it.codes.push(ended))
   }
 
   if desk is :reading(exemplar, _) and not @is_over {
     <Reading exemplar={exemplar} left={@look} look_seconds={look_seconds} on.finish={put_away()}/>
   } else {
-    <Writing code={code}/>
+    <Writing code={code} round={round}/>
   }
 }
 
-view Waiting(code: Str, for_desk: Duration, look_seconds: Int) {
+view Waiting(code: Str, round: Int, for_desk: Duration, look_seconds: Int) {
   live wait = countdown(for_desk)
 
   <section class="card stack notice">
@@ -101,7 +114,11 @@ view Waiting(code: Str, for_desk: Duration, look_seconds: Int) {
       "You'll see a short text for {look_seconds} seconds. It may be the original, or somebody's copy. Then it's gone for good, and you write it out from memory."
     </p>
     <p class="muted">"Take no notes. Honest mistakes are what make the game."</p>
-    <button class="primary" disabled={@wait.seconds > 0} on.click={await Server.copying.look(code)}>
+    <button
+      class="primary"
+      disabled={@wait.seconds > 0}
+      on.click={await Server.copying.look(code, round)}
+    >
       "Show me the text"
     </button>
     if @wait.seconds > 0 {
@@ -128,8 +145,8 @@ view Reading(exemplar: Str, left: Duration, look_seconds: Int, on.finish) {
   </section>
 }
 
-view Writing(code: Str) {
-  live draft = @drafts.value.texts.get(code) else ""
+view Writing(code: Str, round: Int) {
+  live draft = @drafts.value.texts.get(key_of(code, round)) else ""
   live word_count = words.count_in(@draft)
 
   task show_draft {
@@ -142,9 +159,9 @@ view Writing(code: Str) {
     class="card desk"
     on.submit={
       // If the network was down when the text was put away, the server hasn't heard of that yet.
-      await Server.copying.put_away(code)
-      await Server.copying.hand_in(code, form)
-      drop_draft(code)
+      await Server.copying.put_away(code, round)
+      await Server.copying.hand_in(code, round, form)
+      drop_draft(code, round)
     }
   >
     <h2>"Now write it from memory"</h2>
@@ -154,7 +171,7 @@ view Writing(code: Str) {
         name="text"
         aria-label="Your copy"
         value={edit @in_field}
-        on.input={keep_draft(code, value)}
+        on.input={keep_draft(key_of(code, round), value)}
         data-never-store=""
         spellcheck="false"
         autocomplete="off"
@@ -177,7 +194,7 @@ view HandedIn(text: Str) {
     <h2>"Your copy is in"</h2>
     <blockquote class="manuscript">{text}</blockquote>
     <p class="muted">
-      "Someone may be copying it right now. When the host ends the copying, all the versions will appear here."
+      "Someone may be copying it right now. When the setter ends the copying, all the versions will appear here."
     </p>
   </section>
 }

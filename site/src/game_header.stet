@@ -1,4 +1,4 @@
-// A game's title and phase, with the host's button for the reveal.
+// A game's title and phase, with the setter's button for the reveal.
 import widgets/dialog
 import ../../src/overview { Overview, Person }
 import ../../src/results
@@ -20,13 +20,18 @@ pub view GameHeader(game: Overview) {
       </ol>
     </hgroup>
     if game.stage is :guessing(_) {
-      <RevealControls code={game.code} people={game.people} is_host={game.is_host}/>
+      <RevealControls
+        code={game.code}
+        round={game.round}
+        people={game.people}
+        is_setter={game.is_setter}
+      />
     }
   </header>
 }
 
-view RevealControls(code: Str, people: [Person], is_host: Bool) {
-  live players = people.count(person => not person.is_host)
+view RevealControls(code: Str, round: Int, people: [Person], is_setter: Bool) {
+  live players = people.count(person => not person.is_setter)
   live unfinished = people.count(person => person.progress == :working)
 
   fn reveal_truth() {
@@ -44,13 +49,13 @@ view RevealControls(code: Str, people: [Person], is_host: Bool) {
       accept: "Reveal it",
       decline: "Wait",
     ) {
-      await Server.results.reveal_truth(code, not_done)
+      await Server.results.reveal_truth(code, round, not_done)
     }
   }
 
   <div class="row">
     <span class="muted" role="status">"Players done: {@players - @unfinished} of {@players}"</span>
-    if is_host {
+    if is_setter {
       <button class.primary={@unfinished == 0} on.click={await reveal_truth()}>
         "Reveal the true tree"
       </button>

@@ -7,7 +7,7 @@ import ../../src/overview { Desk, Overview }
 import ./desk { PlayerDesk, drop_draft }
 import ./game_header { GameHeader }
 import ./guessing_view { Guessing }
-import ./host_desk { HostDesk }
+import ./setter_desk { SetterDesk }
 import ./layout { Shell }
 import ./people_panel { InviteCard, PeopleCard }
 import ./reveal_view { Reveal }
@@ -26,7 +26,7 @@ view GameScreen(code: Text) at "/games/{code}" in Shell {
   task forget_draft {
     run while @game.stage is :copying(:handed_in(_)) | :guessing(_) | :revealed(_)
 
-    drop_draft(code)
+    drop_draft(code, @game.round)
   }
 
   <title>{@game.title}</title>
@@ -44,10 +44,15 @@ view GameScreen(code: Text) at "/games/{code}" in Shell {
 view Copying(game: Overview, desk: Desk) {
   <div class="with-sidebar">
     <div class="stack">
-      if game.is_host and desk is :handed_in(passage) {
-        <HostDesk code={game.code} passage={passage} people={game.people}/>
+      if game.is_setter and desk is :handed_in(passage) {
+        <SetterDesk code={game.code} round={game.round} passage={passage} people={game.people}/>
       } else {
-        <PlayerDesk code={game.code} desk={desk} look_seconds={game.look_seconds}/>
+        <PlayerDesk
+          code={game.code}
+          round={game.round}
+          desk={desk}
+          look_seconds={game.look_seconds}
+        />
       }
     </div>
     <aside class="stack">

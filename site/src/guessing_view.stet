@@ -11,13 +11,13 @@ pub view Guessing(game: Overview, board: Board) {
 
   // A choice shows at once, and goes back by itself if it can't be saved.
   live unsaved = Server.guessing.choose_parent.pending
-    .filter(call => call.args.code == game.code)
+    .filter(call => call.args.code == game.code and call.args.round == game.round)
     .map(call => Choice { version: call.args.version, parent: call.args.parent })
   live tree = with_choices(board.tree, @unsaved)
 
   if board.was_cut_off {
     <p class="alert warning">
-      "The host ended the copying before your copy was in, so it isn't among these. You can still propose a tree."
+      "The setter ended the copying before your copy was in, so it isn't among these. You can still propose a tree."
     </p>
   }
   <p class="muted">
@@ -26,9 +26,14 @@ pub view Guessing(game: Overview, board: Board) {
   <Workbench
     tree={@tree}
     texts={@texts}
-    on.choose={Server.guessing.choose_parent(game.code, value.version, value.parent)}
+    on.choose={Server.guessing.choose_parent(game.code, game.round, value.version, value.parent)}
   >
-    <Finish code={game.code} unplaced={@tree.unplaced()} is_done={board.is_done}/>
+    <Finish
+      code={game.code}
+      round={game.round}
+      unplaced={@tree.unplaced()}
+      is_done={board.is_done}
+    />
   </Workbench>
   <div class="with-sidebar wide-sidebar">
     <PeopleCard people={game.people}/>
@@ -45,7 +50,7 @@ fn with_choices(saved: Tree, choices: [Choice]) -> Tree {
   tree
 }
 
-view Finish(code: Str, unplaced: Int, is_done: Bool) {
+view Finish(code: Str, round: Int, unplaced: Int, is_done: Bool) {
   if is_done {
     <p class="alert success" role="status">
       "Your tree is in. You can change it until the reveal."
@@ -62,7 +67,7 @@ view Finish(code: Str, unplaced: Int, is_done: Bool) {
       <button
         class="primary end"
         disabled={unplaced > 0}
-        on.click={await Server.guessing.finish(code)}
+        on.click={await Server.guessing.finish(code, round)}
       >
         "I'm done"
       </button>

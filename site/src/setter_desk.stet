@@ -1,11 +1,11 @@
-// What the host sees while the others copy.
+// What the setter sees while the others copy.
 import widgets/dialog
 import ../../share/limits
 import ../../src/lineup
 import ../../src/overview { Person }
 
-pub view HostDesk(code: Str, passage: Str, people: [Person]) {
-  live players = people.count(person => not person.is_host)
+pub view SetterDesk(code: Str, round: Int, passage: Str, people: [Person]) {
+  live players = people.count(person => not person.is_setter)
   live copies = people.count(person => person.progress == :done)
 
   fn end_copying() {
@@ -18,7 +18,7 @@ pub view HostDesk(code: Str, passage: Str, people: [Person]) {
           accept: "End it now",
           decline: "Wait",
         ) {
-      await Server.lineup.end_copying(code, unfinished)
+      await Server.lineup.end_copying(code, round, unfinished)
     }
   }
 
@@ -46,7 +46,7 @@ pub view HostDesk(code: Str, passage: Str, people: [Person]) {
     </div>
   </section>
 
-  // It's folded away, since a host's screen is often the one that everybody can see.
+  // It's folded away, since a setter's screen is often the one that everybody can see.
   <details class="card">
     <summary>"Your passage, which the copyists mustn't see"</summary>
     <p class="manuscript">{passage}</p>
