@@ -8,6 +8,9 @@ pub const max_hosted_games = 1_000
 // Each copy is known by a letter.
 pub const max_players = 26
 
+// Everyone in a full game can set one.
+pub const max_rounds = 27
+
 // With one copy there would be only one tree.
 pub const min_copies = 2
 

@@ -6,7 +6,7 @@ import server/private_rows { Private }
 import ../share/tree { Tree }
 import ./facts
 import ./invariants
-import ./state { Answer, Game, Lineup, Seat, State }
+import ./state { Answer, Game, Lineup, Part, Round, Seat, State }
 
 // A user who is in a game. Only this module can make one, so an export can't skip the check.
 pub check Member {
@@ -37,17 +37,26 @@ pub check Player {
   pub readonly number: Int,
   pub readonly id: Text,
   pub readonly game: Game,
+  pub readonly round: Round,
   pub readonly seat: Seat,
 }
 
-pub fn Player.key(self) -> state.PlayerKey { (@code, @id) }
+pub fn Player.key(self) -> state.PlayerKey { (@code, @number, @id) }
 
-pub fn Player.is_setter(self) -> Bool { @id == @game.host_id }
+pub fn Player.round_key(self) -> state.RoundKey { (@code, @number) }
+
+pub fn Player.part(self) -> Part { @seat.part(@number) }
+
+pub fn Player.is_setter(self) -> Bool { @id == @round.setter_id }
+
+pub fn Player.save_part(self, edit db: State, part: Part) {
+  db.seats.put((@code, @id), @seat.with_part(@number, part))
+}
 
 pub fn player(db: State, user: User, code: Str, number: Int) -> Player {
   asking = member(db, user, code)
-  if number != 1 { fail calls.not_found("That game has no such round.") }
-  Player { code, number, id: user.id, game: asking.game, seat: asking.seat }
+  round = asking.game.round(number) else fail calls.not_found("That game has no such round.")
+  Player { code, number, id: user.id, game: asking.game, round, seat: asking.seat }
 }
 
 pub fn setter(db: State, user: User, code: Str, number: Int) -> Player {
@@ -67,35 +76,49 @@ pub fn game_with_code(db: State, code: Str) -> Game {
   db.games.get(code) else fail calls.not_found("No game has that code. Check it with your host.")
 }
 
-// Everyone in the player's game, including its host, by user id.
-pub fn seats(db: State, asking: Player) -> List<(Text, Seat)> {
-  claim every (id, seat) in result { db.seats.row((asking.code, id)) == seat }
+// Everyone's part in the player's round, including its setter's, by user id.
+pub fn parts(db: State, asking: Player) -> List<(Text, Part)> {
+  claim every (id, part) in result { facts.part(db, asking.code, asking.number, id) == part }
 
-  db.seats.all().under(asking.code).to_list().map((((_, id), seat)) => (copy id, seat))
+  rows = db.seats.all().under(asking.code).to_list()
+  rows.map((((_, id), seat)) => (copy id, seat.part(asking.number)))
+}
+
+// Everyone in the member's game, by user id, in the order that they joined.
+pub fn seats(db: State, asking: Member) -> List<(Text, Seat)> {
+  rows = db.seats.all().under(asking.code).to_list()
+  rows.map((((_, id), seat)) => (copy id, copy seat)).sorted_by(((_, seat)) => seat.joined)
 }
 
 // The ids of the players who have handed in a copy.
 pub fn copyists(db: State, asking: Player) -> List<Text> {
   claim result.all_distinct(id => id)
   claim every id: Text {
-    result.has(id) == (id != asking.game.host_id and db.versions.row((asking.code, id)) is not none)
+    result.has(id)
+      == (id != asking.round.setter_id
+        and db.versions.row((asking.code, asking.number, id)) is not none)
   }
 
-  keys = db.versions.all().under(asking.code).keys()
-  authors = keys.map(key => key.1)
-  prove every key in keys { key.0 == asking.code and db.versions.row(key) is not none }
+  keys = db.versions.all().under(asking.round_key()).keys()
+  authors = keys.map(key => key.2)
+  prove every key in keys {
+    key.0 == asking.code and key.1 == asking.number and db.versions.row(key) is not none
+  }
+
   prove authors.all_distinct(id => id)
   prove every id: Text {
-    if db.versions.row((asking.code, id)) is not none {
-      any i in 0..keys.size { keys[i] == (asking.code, id) and authors[i] == id }
+    if db.versions.row((asking.code, asking.number, id)) is not none {
+      any i in 0..keys.size {
+        keys[i] == (asking.code, asking.number, id) and authors[i] == id
+      }
     }
   }
 
-  authors.filter(id => id != asking.game.host_id)
+  authors.filter(id => id != asking.round.setter_id)
 }
 
 // Returns none until the copying has ended.
-pub fn lineup(db: State, asking: Player) -> Lineup? { db.lineups.get(asking.code) }
+pub fn lineup(db: State, asking: Player) -> Lineup? { db.lineups.get(asking.round_key()) }
 
 // Only the setter follows the players' turns. A player who knew who had handed in would know whose
 // copies they might be reading.
@@ -114,15 +137,15 @@ pub fn own_version(db: State, asking: Player) -> Text? {
 
 // The text that a player has been given to copy. This doesn't say whose it is.
 pub fn exemplar(db: State, asking: Player, now: Moment) -> Text? {
-  claim if result is not none { asking.seat.turn is :reading(until) and now < until }
-  claim if asking.seat.turn is :reading(until) and now < until {
-    result == facts.exemplar(db, asking.code, asking.id)
+  claim if result is not none { asking.part().turn is :reading(until) and now < until }
+  claim if asking.part().turn is :reading(until) and now < until {
+    result == facts.exemplar(db, asking.code, asking.number, asking.id)
   }
 
-  if asking.seat.turn.look_left(now) is none { return none }
+  if asking.part().turn.look_left(now) is none { return none }
   reader = private_rows.read_as(asking.code)
   stored_parent = try db.parents.get(asking.key())
-  stored_text = try db.versions.get((asking.code, try stored_parent.read(reader)))
+  stored_text = try db.versions.get((asking.code, asking.number, try stored_parent.read(reader)))
   stored_text.read(reader)
 }
 
@@ -134,23 +157,23 @@ pub fn own_tree(db: State, asking: Player, lined_up: Lineup) -> Tree {
 // Lines up the original and then the copies of `copyist_ids`. The true tree is worked out here, so
 // that it's only ever handed on sealed.
 pub fn line_up(db: State, asking: Player, copyist_ids: [Text]) -> (Lineup, Private<Answer>) {
-  require asking.is_setter() and asking.game.phase is :copying
+  require asking.is_setter() and asking.round.phase is :copying
   claim facts.opened(result.1, asking.code) is some(answer)
     and answer.author_ids == [asking.id] + copyist_ids
     and result.0.texts.size == answer.author_ids.size
     and every version in 0..answer.author_ids.size {
-      invariants.is_as_saved(db, asking.code, result.0, answer, version)
+      invariants.is_as_saved(db, asking.code, asking.number, result.0, answer, version)
     }
 
   reader = private_rows.read_as(asking.code)
   author_ids = [asking.id] + copyist_ids
   texts = author_ids.map(id => {
-    stored = db.versions.get((asking.code, id))
+    stored = db.versions.get((asking.code, asking.number, id))
     Text(stored?.read(reader) else panic("each author has a version"))
   })
 
   parents = author_ids.map(id => {
-    stored = try db.parents.get((asking.code, id))
+    stored = try db.parents.get((asking.code, asking.number, id))
     author_ids.find(try stored.read(reader))
   })
 
@@ -161,25 +184,29 @@ pub fn line_up(db: State, asking: Player, copyist_ids: [Text]) -> (Lineup, Priva
 // another person's tree.
 pub fn unseal(db: State, asking: Player) -> (Answer, List<(Text, Tree)>)? {
   claim (result is not none)
-    == (asking.game.phase is :revealed and facts.answer(db, asking.code) is not none)
+    == (asking.round.phase is :revealed
+      and facts.answer(db, asking.code, asking.number) is not none)
   claim if result is some((answer, proposals)) {
-    facts.answer(db, asking.code) == answer and facts.are_proposals(db, asking.code, proposals)
+    facts.answer(db, asking.code, asking.number) == answer
+      and facts.are_proposals(db, asking.code, asking.number, proposals)
   }
 
-  if asking.game.phase is not :revealed { return none }
+  if asking.round.phase is not :revealed { return none }
   reader = private_rows.read_as(asking.code)
-  sealed = try db.answers.get(asking.code)
-  stored = db.proposals.all().under(asking.code).to_list()
-  proposals = stored.map((((_, id), row)) => {
+  sealed = try db.answers.get(asking.round_key())
+  stored = db.proposals.all().under(asking.round_key()).to_list()
+  proposals = stored.map((((_, _, id), row)) => {
     (copy id, copy row.read(reader) else panic("a game owns its rows"))
   })
 
-  prove every (key, row) in stored { key.0 == asking.code and db.proposals.row(key) == row }
+  prove every (key, row) in stored {
+    key.0 == asking.code and key.1 == asking.number and db.proposals.row(key) == row
+  }
 
   prove every id: Text {
-    if facts.tree_by(db, asking.code, id) is some(tree) {
+    if facts.tree_by(db, asking.code, asking.number, id) is some(tree) {
       any i in 0..stored.size {
-        stored[i].0 == (asking.code, id) and proposals[i] == (id, tree)
+        stored[i].0 == (asking.code, asking.number, id) and proposals[i] == (id, tree)
       }
     }
   }

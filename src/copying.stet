@@ -7,7 +7,7 @@ import ./access
 import ./access { Player }
 import ./facts
 import ./invariants
-import ./state { CopyText, Seat, State }
+import ./state { CopyText, Part, State }
 import ./turns
 import ./turns { Turn }
 
@@ -22,18 +22,20 @@ export mutation look(user: User, edit db: State, edit tx: Tx, code: Text, round:
 
 // `seed` decides the parent.
 pub fn start_look(user: User, edit db: State, edit tx: Tx, code: Str, round: Int, seed: Int) {
-  claim if succeeds { may_look(old db, code, user.id) }
-  claim if may_look(old db, code, user.id) and is_nobody_at_work(old db, code) { succeeds }
+  claim if succeeds { may_look(old db, code, round, user.id) }
+  claim if may_look(old db, code, round, user.id) and is_nobody_at_work(old db, code, round) {
+    succeeds
+  }
 
   player = copyist(db, user, code, round)
-  if player.seat.turn is not :not_started { fail calls.invalid("You've had your one look.") }
+  if player.part().turn is not :not_started { fail calls.invalid("You've had your one look.") }
 
-  seats = access.seats(db, player)
-  if turns.wait_for_desk(seats.map(((_, seat)) => seat.turn), tx.now) is not none {
+  parts = access.parts(db, player)
+  if turns.wait_for_desk(parts.map(((_, part)) => part.turn), tx.now) is not none {
     fail calls.invalid("Every desk is taken just now. One will be free soon.")
   }
 
-  authors = authors_in_order(seats)
+  authors = authors_in_order(parts)
   var rng = random.new(seed)
   parent_id = authors[turns.draw_exemplar(authors.size, edit rng)]
 
@@ -41,25 +43,25 @@ pub fn start_look(user: User, edit db: State, edit tx: Tx, code: Str, round: Int
   prove if invariants.is_valid(db) {
     not db.parents.has(player.key())
       and not db.versions.has(player.key())
-      and db.versions.has((player.code, parent_id))
+      and db.versions.has((player.code, round, parent_id))
   }
 
   if db.parents.has(player.key()) or db.versions.has(player.key()) {
     panic("a turn that hasn't started has saved nothing")
   }
 
-  if not db.versions.has((player.code, parent_id)) { panic("handing in saves a version") }
+  if not db.versions.has((player.code, round, parent_id)) { panic("handing in saves a version") }
   db.parents.insert(player.key(), Private(player.code, parent_id))
-  set_turn(edit db, player, :reading(tx.now + Duration.from_seconds(player.game.look_seconds)))
+  set_turn(edit db, player, :reading(tx.now + Duration.from_seconds(player.round.look_seconds)))
 
   // The rules' proofs need to be told that the saved parent reads back.
-  prove facts.parent_of(db, player.code, player.id) == parent_id
+  prove facts.parent_of(db, player.code, round, player.id) == parent_id
 }
 
 // Ends the look for good. The page also calls this when the time is up, so it may come twice.
 export mutation put_away(user: User, edit db: State, edit tx: Tx, code: Text, round: Int) {
   player = access.player(db, user, code, round)
-  if player.game.phase is :copying and player.seat.turn is :reading(until) {
+  if player.round.phase is :copying and player.part().turn is :reading(until) {
     set_turn(edit db, player, :writing(min(until, tx.now)))
   }
 }
@@ -72,11 +74,11 @@ export mutation hand_in(
   round: Int,
   text: CopyText,
 ) {
-  claim succeeds == may_hand_in(old db, code, user.id, old tx.now)
-  claim if succeeds { facts.text_by(db, code, user.id) == text }
+  claim succeeds == may_hand_in(old db, code, round, user.id, old tx.now)
+  claim if succeeds { facts.text_by(db, code, round, user.id) == text }
 
   player = copyist(db, user, code, round)
-  match player.seat.turn {
+  match player.part().turn {
     :not_started => fail calls.invalid("Take your look before you write.")
     :reading(until) if tx.now < until => fail calls.invalid("Put the text away before you write.")
     :handed_in(_) => fail calls.invalid("You've already handed in your copy.")
@@ -99,22 +101,22 @@ fn copyist(db: State, user: User, code: Str, round: Int) -> Player {
     fail calls.forbidden("You wrote the original, so you don't copy it.")
   }
 
-  if player.game.phase is not :copying { fail calls.invalid("The setter has ended the copying.") }
+  if player.round.phase is not :copying { fail calls.invalid("The setter has ended the copying.") }
   player
 }
 
 fn set_turn(edit db: State, player: Player, turn: Turn) {
-  db.seats.put(player.key(), Seat { ..player.seat, turn })
+  player.save_part(edit db, Part { ..player.part(), turn })
 }
 
 // The ids of those who have handed in a version, starting with the setter.
-fn authors_in_order(seats: [(Text, Seat)]) -> List<Text> {
+fn authors_in_order(parts: [(Text, Part)]) -> List<Text> {
   claim every id in result {
-    any (other, seat) in seats { other == id and seat.turn is :handed_in(_) }
+    any (other, part) in parts { other == id and part.turn is :handed_in(_) }
   }
 
-  finished = seats.filter_map(((id, seat)) => {
-    if seat.turn is :handed_in(at) { some((at, copy id)) } else { none }
+  finished = parts.filter_map(((id, part)) => {
+    if part.turn is :handed_in(at) { some((at, copy id)) } else { none }
   })
 
   finished.sorted().map(((_, id)) => id)
@@ -122,20 +124,23 @@ fn authors_in_order(seats: [(Text, Seat)]) -> List<Text> {
 
 // ## What the claims mean
 
-spec fn may_look(db: State, code: Str, id: Str) -> Bool {
-  (some(game), some(seat)) = (db.games.row(code), db.seats.row((code, id))) else return false
-  game.phase is :copying and id != game.host_id and seat.turn is :not_started
+spec fn may_look(db: State, code: Str, number: Int, id: Str) -> Bool {
+  is_copyist(db, code, number, id) and facts.part(db, code, number, id)?.turn == :not_started
 }
 
-spec fn is_nobody_at_work(db: State, code: Str) -> Bool {
+spec fn is_copyist(db: State, code: Str, number: Int, id: Str) -> Bool {
+  facts.round(db, code, number) is some(round) and round.phase is :copying and id != round.setter_id
+}
+
+spec fn is_nobody_at_work(db: State, code: Str, number: Int) -> Bool {
   every id: Text {
-    db.seats.row((code, id))?.turn is not some(:reading(_) | :writing(_))
+    facts.part(db, code, number, id)?.turn is not some(:reading(_) | :writing(_))
   }
 }
 
 // However late it is, a player whose look is over can hand in until the copying ends.
-spec fn may_hand_in(db: State, code: Str, id: Str, now: Moment) -> Bool {
-  (some(game), some(seat)) = (db.games.row(code), db.seats.row((code, id))) else return false
-  is_look_over = seat.turn is :writing(_) or (seat.turn is :reading(until) and until <= now)
-  game.phase is :copying and id != game.host_id and is_look_over
+spec fn may_hand_in(db: State, code: Str, number: Int, id: Str, now: Moment) -> Bool {
+  part = facts.part(db, code, number, id) else return false
+  is_look_over = part.turn is :writing(_) or (part.turn is :reading(until) and until <= now)
+  is_copyist(db, code, number, id) and is_look_over
 }

@@ -57,8 +57,8 @@ test "the versions are put in the order that they were handed in" {
     ("hal", :handed_in(noon)),
   ]
 
-  seats = turns_taken.map(((id, turn)) => (copy id, Seat { joined: noon, turn }))
-  expect authors_in_order(seats) == ["hal", "cy", "ann"]
+  parts = turns_taken.map(((id, turn)) => (copy id, Part { turn }))
+  expect authors_in_order(parts) == ["hal", "cy", "ann"]
 }
 
 test "a look ends on time and never comes back, even after a restart" with scenarios {

@@ -3,41 +3,55 @@
 import server/private_rows
 import server/private_rows { Private }
 import ../share/tree { Tree }
-import ./state { Answer, State }
+import ./state { Answer, Part, Phase, Round, State }
 
-pub spec fn text_by(db: State, code: Str, id: Str) -> Text? {
-  opened(db.versions.row((code, id)), code)
+pub spec fn round(db: State, code: Str, number: Int) -> Round? {
+  game = try db.games.row(code)
+  if 1 <= number <= game.rounds.size { game.rounds[number - 1] } else { none }
+}
+
+pub spec fn phase(db: State, code: Str, number: Int) -> Phase? { round(db, code, number)?.phase }
+
+// Returns none for someone who isn't in the game.
+pub spec fn part(db: State, code: Str, number: Int, id: Str) -> Part? {
+  (try db.seats.row((code, id))).parts.get(number) else Part {}
+}
+
+pub spec fn text_by(db: State, code: Str, number: Int, id: Str) -> Text? {
+  opened(db.versions.row((code, number, id)), code)
 }
 
 // The id of the person whose version a player was given to copy.
-pub spec fn parent_of(db: State, code: Str, id: Str) -> Text? {
-  opened(db.parents.row((code, id)), code)
+pub spec fn parent_of(db: State, code: Str, number: Int, id: Str) -> Text? {
+  opened(db.parents.row((code, number, id)), code)
 }
 
 // The text that a player was given to copy.
-pub spec fn exemplar(db: State, code: Str, id: Str) -> Text? {
-  text_by(db, code, try parent_of(db, code, id))
+pub spec fn exemplar(db: State, code: Str, number: Int, id: Str) -> Text? {
+  text_by(db, code, number, try parent_of(db, code, number, id))
 }
 
-pub spec fn answer(db: State, code: Str) -> Answer? { opened(db.answers.row(code), code) }
+pub spec fn answer(db: State, code: Str, number: Int) -> Answer? {
+  opened(db.answers.row((code, number)), code)
+}
 
-pub spec fn tree_by(db: State, code: Str, id: Str) -> Tree? {
-  opened(db.proposals.row((code, id)), code)
+pub spec fn tree_by(db: State, code: Str, number: Int, id: Str) -> Tree? {
+  opened(db.proposals.row((code, number, id)), code)
 }
 
 // The parent that someone has chosen for each of `size` versions, if they've chosen one.
-pub spec fn choices_by(db: State, code: Str, id: Str, size: Size) -> [Int?] {
-  tree_by(db, code, id)?.parents else List.filled(size, none)
+pub spec fn choices_by(db: State, code: Str, number: Int, id: Str, size: Size) -> [Int?] {
+  tree_by(db, code, number, id)?.parents else List.filled(size, none)
 }
 
 pub spec fn name(db: State, id: Str) -> Text { db.names.row(id) else "" }
 
-// Whether `listed` has each tree that was proposed in the game once, with its proposer's id.
-pub spec fn are_proposals(db: State, code: Str, listed: [(Text, Tree)]) -> Bool {
+// Whether `listed` has each tree that was proposed in the round once, with its proposer's id.
+pub spec fn are_proposals(db: State, code: Str, number: Int, listed: [(Text, Tree)]) -> Bool {
   listed.all_distinct(((id, _)) => id)
-    and every (id, tree) in listed { tree_by(db, code, id) == tree }
+    and every (id, tree) in listed { tree_by(db, code, number, id) == tree }
     and every id: Text {
-      if tree_by(db, code, id) is some(tree) { listed.has((id, tree)) }
+      if tree_by(db, code, number, id) is some(tree) { listed.has((id, tree)) }
     }
 }
 

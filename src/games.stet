@@ -7,7 +7,7 @@ import ../share/limits
 import ./access
 import ./account
 import ./facts
-import ./state { Game, LookSeconds, Passage, Phase, Seat, State, Title }
+import ./state { Game, LookSeconds, Part, Passage, Phase, Round, Seat, State, Title }
 
 pub data ListedGame { key code: Text, title: Text, host: Text, started: Moment, phase: Phase }
 
@@ -18,7 +18,7 @@ export query mine(user: User, db: State) -> List<ListedGame> {
     title: game.title,
     host: account.name_of(db, game.host_id),
     started: game.started,
-    phase: game.phase,
+    phase: game.newest().phase,
   })
 
   listed.sorted_by(game => game.started).reversed()
@@ -41,7 +41,7 @@ pub NewGame is backend.Change {
     spec hosted = (old db).games.count_by(it => it.host, user.id)
     claim succeeds == ((old db).games.row(@code) is none and hosted < 1_000)
     claim if succeeds {
-      result == @code and facts.text_by(db, @code, user.id) == @passage
+      result == @code and facts.text_by(db, @code, 1, user.id) == @passage
     }
 
     NewGame { code, title, passage, look_seconds } = self
@@ -54,9 +54,11 @@ pub NewGame is backend.Change {
       fail calls.invalid("The game couldn't be started. Try again.")
     }
 
-    db.games.insert(code, Game { title, host_id: user.id, look_seconds, started: tx.now })
-    db.seats.insert((code, user.id), Seat { joined: tx.now, turn: :handed_in(tx.now) })
-    db.versions.insert((code, user.id), Private<Text>(code, passage))
+    first = Round { setter_id: user.id, look_seconds }
+    db.games.insert(code, Game { title, host_id: user.id, started: tx.now, rounds: [first] })
+    seat = Seat { joined: tx.now }.with_part(1, Part { turn: :handed_in(tx.now) })
+    db.seats.insert((code, user.id), seat)
+    db.versions.insert((code, 1, user.id), Private<Text>(code, passage))
     code
   }
 }
@@ -64,8 +66,8 @@ pub NewGame is backend.Change {
 export mutation delete(user: User, edit db: State, code: Text) {
   _ = access.host(db, user, code)
   db.games.remove(code)
-  db.lineups.remove(code)
-  db.answers.remove(code)
+  _ = db.lineups.remove_range(:under(code))
+  _ = db.answers.remove_range(:under(code))
   _ = db.seats.remove_range(:under(code))
   _ = db.versions.remove_range(:under(code))
   _ = db.parents.remove_range(:under(code))

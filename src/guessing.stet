@@ -6,7 +6,7 @@ import ../share/tree { Tree, may_have_parent }
 import ./access
 import ./access { Player }
 import ./facts
-import ./state { Seat, State }
+import ./state { Part, State }
 
 // A `parent` of none takes the copy off the tree again.
 export mutation choose_parent(
@@ -17,10 +17,11 @@ export mutation choose_parent(
   version: Int,
   parent: Int?,
 ) {
-  claim succeeds == may_choose(old db, code, user.id, version, parent)
-  claim if succeeds and db.lineups.row(code) is some(lineup) {
-    was = facts.choices_by(old db, code, user.id, lineup.texts.size)
-    facts.choices_by(db, code, user.id, lineup.texts.size) == was.with_item_at(version, parent)
+  claim succeeds == may_choose(old db, code, round, user.id, version, parent)
+  claim if succeeds and db.lineups.row((code, round)) is some(lineup) {
+    was = facts.choices_by(old db, code, round, user.id, lineup.texts.size)
+    facts.choices_by(db, code, round, user.id, lineup.texts.size)
+      == was.with_item_at(version, parent)
   }
 
   (player, tree) = guesser(db, user, code, round)
@@ -33,21 +34,21 @@ export mutation choose_parent(
   if changed == tree { return }
 
   db.proposals.put(player.key(), Private(code, changed))
-  db.seats.put(player.key(), Seat { ..player.seat, is_done: false })
+  player.save_part(edit db, Part { ..player.part(), is_done: false })
 }
 
 // This only tells the others. A finished tree counts at the reveal either way.
 export mutation finish(user: User, edit db: State, code: Text, round: Int) {
   (player, tree) = guesser(db, user, code, round)
   if tree.unplaced() > 0 { fail calls.invalid("Choose a parent for every copy first.") }
-  db.seats.put(player.key(), Seat { ..player.seat, is_done: true })
+  player.save_part(edit db, Part { ..player.part(), is_done: true })
 }
 
 // Returns the player, and their tree so far.
 fn guesser(db: State, user: User, code: Str, round: Int) -> (Player, Tree) {
   player = access.player(db, user, code, round)
   lineup = access.lineup(db, player) else fail calls.invalid("The copying hasn't ended yet.")
-  if player.game.phase is not :guessing {
+  if player.round.phase is not :guessing {
     fail calls.invalid("The true tree has been revealed, so it's too late to change yours.")
   }
 
@@ -57,10 +58,10 @@ fn guesser(db: State, user: User, code: Str, round: Int) -> (Player, Tree) {
 // ## What the claims mean
 
 // While the guessing lasts, anyone in the game may make any choice that doesn't close a loop.
-spec fn may_choose(db: State, code: Str, id: Str, version: Int, parent: Int?) -> Bool {
-  lineup = db.lineups.row(code) else return false
-  db.games.row(code)?.phase == :guessing
+spec fn may_choose(db: State, code: Str, number: Int, id: Str, version: Int, parent: Int?) -> Bool {
+  lineup = db.lineups.row((code, number)) else return false
+  facts.phase(db, code, number) == :guessing
     and db.seats.row((code, id)) is not none
     and version != 0
-    and may_have_parent(facts.choices_by(db, code, id, lineup.texts.size), version, parent)
+    and may_have_parent(facts.choices_by(db, code, number, id, lineup.texts.size), version, parent)
 }

@@ -4,7 +4,7 @@ import random
 import server/backend { After, Tx, User }
 import ../share/limits
 import ./access
-import ./state { Game, State }
+import ./state { State }
 
 // `unfinished` is how many players the setter knew would be left out. Their screen may be out of
 // date, so this refuses if there are more by now.
@@ -22,7 +22,7 @@ pub data Ending { code: Text, round: Int, unfinished: Int, seed: Int }
 pub Ending is backend.Change {
   fn save(self, user: User, edit db: State, edit _tx: Tx) {
     setter = access.setter(db, user, @code, @round)
-    if setter.game.phase is not :copying { fail calls.invalid("The copying has already ended.") }
+    if setter.round.phase is not :copying { fail calls.invalid("The copying has already ended.") }
 
     var copyists = access.copyists(db, setter)
     if copyists.size < limits.min_copies {
@@ -37,8 +37,8 @@ pub Ending is backend.Change {
     var rng = random.new(@seed)
     rng.shuffle(edit copyists)
     (lineup, answer) = access.line_up(db, setter, copyists)
-    db.lineups.insert(@code, lineup)
-    db.answers.insert(@code, answer)
-    db.games.put(@code, Game { ..setter.game, phase: :guessing })
+    db.lineups.insert(setter.round_key(), lineup)
+    db.answers.insert(setter.round_key(), answer)
+    db.games.put(@code, setter.game.with_phase(@round, :guessing))
   }
 }

@@ -14,7 +14,7 @@ import ./overview
 import ./results
 import ./invitations
 import ./state
-import ./state { Seat }
+import ./state { Game, Part, Round, Seat }
 
 pub fn texts_of(player: TestClient, code: Str) -> List<Text> {
   :guessing(board) = player.send(Server.overview.of(code)).stage else panic("it isn't lined up")
@@ -125,10 +125,12 @@ test "the letters don't follow the order of the copying, or who copied" with sce
 fn copied_in_a_chain(copies: Int) -> State {
   var db = State {}
   started = Moment.epoch()
-  db.games.insert("G", Game { title: "Friday", host_id: "0", look_seconds: 30, started })
+  first = Round { setter_id: "0", look_seconds: 30 }
+  db.games.insert("G", Game { title: "Friday", host_id: "0", started, rounds: [first] })
   for number in 0..=copies {
-    key: state.PlayerKey = ("G", "{number}")
-    db.seats.insert(key, Seat { joined: started, turn: :handed_in(started + 1m * number) })
+    key: state.PlayerKey = ("G", 1, "{number}")
+    part = Part { turn: :handed_in(started + 1m * number) }
+    db.seats.insert(("G", "{number}"), Seat { joined: started }.with_part(1, part))
     db.versions.insert(key, Private<Text>("G", "{number}"))
     if number > 0 { db.parents.insert(key, Private<Text>("G", "{number - 1}")) }
   }
@@ -141,7 +143,7 @@ fn order_for(copied: State, seed: Int) -> List<Text> {
 
   // allow(lost-edit): only the lineup is wanted.
   Ending { code: "G", round: 1, unfinished: 0, seed }.save(fake_user("0"), edit db, edit tx)
-  (db.lineups.get("G") else never).texts
+  (db.lineups.get(("G", 1)) else never).texts
 }
 
 test "every order of four copies is about as likely as any other" {

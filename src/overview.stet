@@ -1,15 +1,15 @@
-// All that one person is shown of a game. It's a single query, so that a screen never mixes two
-// phases.
+// All that one person is shown of a game's round. It's a single query, so that a screen never mixes
+// two phases.
 import time
 import server/backend { Now, User }
 import ../share/tree { Tree }
 import ./access
-import ./access { Player }
+import ./access { Member, Player }
 import ./account
 import ./facts
 import ./invariants
 import ./results { Results }
-import ./state { Seat, State }
+import ./state { Part, State }
 import ./turns
 import ./turns { Turn }
 
@@ -41,26 +41,31 @@ pub type Progress = waiting | working | done
 
 pub data Person { name: Text, is_host: Bool, is_setter: Bool, is_you: Bool, progress: Progress? }
 
-export query of(user: User, db: State, now: Now, code: Text) -> Overview {
+// With no `round`, this is the game's newest.
+export query of(user: User, db: State, now: Now, code: Text, round: Int? = none) -> Overview {
+  spec number = round else (db.games.row(code)?.rounds.size else 0)
+
   // Everyone in the game is answered, and nobody else is, whatever their role.
-  claim succeeds == (db.games.row(code) is not none and db.seats.row((code, user.id)) is not none)
-  claim if succeeds { result.stage.is_true_to(db, code, user.id, now) }
+  claim succeeds
+    == (facts.round(db, code, number) is not none and db.seats.row((code, user.id)) is not none)
+  claim if succeeds { result.round == number }
+  claim if succeeds { result.stage.is_true_to(db, code, number, user.id, now) }
   claim if succeeds and invariants.is_valid(db) {
-    result.stage.is_up_to_date(db, code, user.id, now)
+    result.stage.is_up_to_date(db, code, number, user.id, now)
   }
 
-  // A player isn't told who has copied so far.
+  // A player isn't told who has copied so far, even if they're the host.
   claim if succeeds
-      and db.games.row(code) is some(game)
-      and game.phase is :copying
-      and user.id != game.host_id {
+      and facts.round(db, code, number) is some(played)
+      and played.phase is :copying
+      and user.id != played.setter_id {
     every person in result.people { person.progress is none }
   }
 
   // In the revealed tree, each copy's parent is the very text that its author was given to read.
   claim if succeeds and invariants.is_valid(db) and result.stage is :revealed(shown) {
     every id: Text {
-      if (facts.text_by(db, code, id), facts.exemplar(db, code, id))
+      if (facts.text_by(db, code, number, id), facts.exemplar(db, code, number, id))
           is (some(written), some(given)) {
         any version in 0..shown.texts.size {
           shown.has_link(version, facts.name(db, id), given, written)
@@ -69,15 +74,16 @@ export query of(user: User, db: State, now: Now, code: Text) -> Overview {
     }
   }
 
-  player = access.player(db, user, code, 1)
+  member = access.member(db, user, code)
+  player = access.player(db, user, code, round else member.game.rounds.size)
   Overview {
     code,
     title: player.game.title,
-    is_host: access.member(db, user, code).is_host(),
+    is_host: member.is_host(),
     round: player.number,
     is_setter: player.is_setter(),
-    people: people(db, player),
-    look_seconds: player.game.look_seconds,
+    people: people(db, member, player),
+    look_seconds: player.round.look_seconds,
     stage: stage(db, player, now),
   }
 }
@@ -88,43 +94,42 @@ fn stage(db: State, asking: Player, now: Moment) -> Stage {
   :guessing(Board {
     texts: lineup.texts,
     tree: access.own_tree(db, asking, lineup),
-    is_done: asking.seat.is_done,
-    was_cut_off: asking.seat.turn is :reading(_) | :writing(_),
+    is_done: asking.part().is_done,
+    was_cut_off: asking.part().turn is :reading(_) | :writing(_),
   })
 }
 
 fn desk(db: State, asking: Player, now: Moment) -> Desk {
   if access.own_version(db, asking) is some(text) { return :handed_in(text) }
-  if asking.seat.turn is :not_started {
+  if asking.part().turn is :not_started {
     return :waiting(
-      turns.wait_for_desk(access.seats(db, asking).map(((_, seat)) => seat.turn), now)
+      turns.wait_for_desk(access.parts(db, asking).map(((_, part)) => part.turn), now)
     )
   }
 
-  match (access.exemplar(db, asking, now), asking.seat.turn.look_left(now)) {
+  match (access.exemplar(db, asking, now), asking.part().turn.look_left(now)) {
     (some(exemplar), some(left)) => :reading(exemplar, left)
     else => :writing
   }
 }
 
 // They're listed in the order that they joined.
-fn people(db: State, asking: Player) -> List<Person> {
-  seats = access.seats(db, asking).sorted_by(((_, seat)) => seat.joined)
-  seats.map(((id, seat)) => Person {
+fn people(db: State, member: Member, asking: Player) -> List<Person> {
+  access.seats(db, member).map(((id, seat)) => Person {
     name: account.name_of(db, id),
     is_host: id == asking.game.host_id,
-    is_setter: id == asking.game.host_id,
+    is_setter: id == asking.round.setter_id,
     is_you: id == asking.id,
-    progress: progress(asking, id, seat),
+    progress: progress(asking, id, seat.part(asking.number)),
   })
 }
 
-fn progress(asking: Player, id: Str, seat: Seat) -> Progress? {
-  match asking.game.phase {
-    :copying if access.may_see_turn(asking, id) => progress_of(seat.turn)
-    :guessing if seat.is_done => :done
+fn progress(asking: Player, id: Str, part: Part) -> Progress? {
+  match asking.round.phase {
+    :copying if access.may_see_turn(asking, id) => progress_of(part.turn)
+    :guessing if part.is_done => :done
     // A setter needn't propose a tree, so nobody is left waiting for theirs.
-    :guessing if id != asking.game.host_id => :working
+    :guessing if id != asking.round.setter_id => :working
     else => none
   }
 }
@@ -138,36 +143,37 @@ table progress_of(turn: Turn) -> Progress {
 // ## What the claims mean
 
 // Whether this shows the user with `id` what's really saved.
-spec fn Stage.is_true_to(self, db: State, code: Str, id: Str, now: Moment) -> Bool {
+spec fn Stage.is_true_to(self, db: State, code: Str, number: Int, id: Str, now: Moment) -> Bool {
   match self {
-    :copying(:reading(exemplar, left)) => facts.exemplar(db, code, id) == exemplar
-      and db.seats.row((code, id))?.turn is some(:reading(until))
+    :copying(:reading(exemplar, left)) => facts.exemplar(db, code, number, id) == exemplar
+      and facts.part(db, code, number, id)?.turn is some(:reading(until))
       and now < until
       and left == until - now
-    :copying(:handed_in(text)) => facts.text_by(db, code, id) == text
+    :copying(:handed_in(text)) => facts.text_by(db, code, number, id) == text
     :copying(_) => true
-    :guessing(board) => db.lineups.row(code) is some(lineup)
+    :guessing(board) => db.lineups.row((code, number)) is some(lineup)
       and board.texts == lineup.texts
-      and board.tree.parents == facts.choices_by(db, code, id, lineup.texts.size)
-    :revealed(shown) => db.games.row(code)?.phase == :revealed
-      and db.lineups.row(code)?.texts == shown.texts
-      and shown.has_answer(db, code)
-      and shown.has_proposals(db, code, id)
+      and board.tree.parents == facts.choices_by(db, code, number, id, lineup.texts.size)
+    :revealed(shown) => facts.phase(db, code, number) == :revealed
+      and db.lineups.row((code, number))?.texts == shown.texts
+      and shown.has_answer(db, code, number)
+      and shown.has_proposals(db, code, number, id)
       and shown.is_marked_right()
   }
 }
 
-// Whether this is the screen for the game's phase and the user's turn.
-spec fn Stage.is_up_to_date(self, db: State, code: Str, id: Str, now: Moment) -> Bool {
-  (some(game), some(seat)) = (db.games.row(code), db.seats.row((code, id))) else return false
+// Whether this is the screen for the round's phase and the user's turn.
+spec fn Stage.is_up_to_date(self, db: State, code: Str, number: Int, id: Str, now: Moment) -> Bool {
+  (some(phase), some(part)) =
+    (facts.phase(db, code, number), facts.part(db, code, number, id)) else return false
   match self {
-    :copying(desk) => game.phase is :copying and match seat.turn {
+    :copying(desk) => phase is :copying and match part.turn {
       :not_started => desk is :waiting(_)
       :reading(until) if now < until => desk is :reading(_, _)
       :reading(_) | :writing(_) => desk is :writing
       :handed_in(_) => desk is :handed_in(_)
     }
-    :guessing(_) => game.phase is :guessing
-    :revealed(_) => game.phase is :revealed
+    :guessing(_) => phase is :guessing
+    :revealed(_) => phase is :revealed
   }
 }

@@ -7,7 +7,7 @@ import ./access
 import ./access { Player }
 import ./account
 import ./facts
-import ./state { Game, Lineup, State }
+import ./state { Lineup, State }
 
 // `authors` has a name for each of `texts`. The best entry comes first.
 pub data Results {
@@ -23,29 +23,33 @@ pub data Entry { name: Text, is_you: Bool, tree: Tree, marks: Marks, place: Int?
 // `unfinished` is how many players the setter knew weren't done, as in `lineup.end_copying`.
 export mutation reveal_truth(user: User, edit db: State, code: Text, round: Int, unfinished: Int) {
   setter = access.setter(db, user, code, round)
-  match setter.game.phase {
+  match setter.round.phase {
     :copying => fail calls.invalid("End the copying first.")
     :revealed => fail calls.invalid("The true tree has already been revealed.")
     :guessing => {}
   }
 
-  if access.seats(db, setter).count(((id, seat)) => id != setter.id and not seat.is_done)
+  if access.parts(db, setter).count(((id, part)) => id != setter.id and not part.is_done)
       > unfinished {
     fail calls.invalid("Someone else is at work on a tree now. Check who, and try again.")
   }
 
-  db.games.put(code, Game { ..setter.game, phase: :revealed })
+  db.games.put(code, setter.game.with_phase(round, :revealed))
 }
 
 // Returns none until the reveal.
 pub fn of(db: State, asking: Player, lineup: Lineup) -> Results? {
   claim (result is not none)
-    == (asking.game.phase is :revealed and facts.answer(db, asking.code) is not none)
+    == (asking.round.phase is :revealed
+      and facts.answer(db, asking.code, asking.number) is not none)
   claim if result is some(shown) {
-    shown.texts == lineup.texts and shown.has_answer(db, asking.code)
+    shown.texts == lineup.texts and shown.has_answer(db, asking.code, asking.number)
   }
 
-  claim if result is some(shown) { shown.has_proposals(db, asking.code, asking.id) }
+  claim if result is some(shown) {
+    shown.has_proposals(db, asking.code, asking.number, asking.id)
+  }
+
   claim if result is some(shown) { shown.is_marked_right() }
 
   (answer, proposals) = try access.unseal(db, asking)
@@ -91,8 +95,8 @@ fn ranked(unplaced: [Entry]) -> List<Entry> {
 
 // ## What the claims mean
 
-pub spec fn Results.has_answer(self, db: State, code: Str) -> Bool {
-  facts.answer(db, code) is some(answer)
+pub spec fn Results.has_answer(self, db: State, code: Str, number: Int) -> Bool {
+  facts.answer(db, code, number) is some(answer)
     and @truth == answer.tree
     and @authors == answer.author_ids.map(id => facts.name(db, id))
 }
@@ -106,9 +110,9 @@ pub spec fn Results.has_link(self, version: Int, author: Str, given: Str, writte
 }
 
 // There's an entry for each saved tree, under its proposer's name, and no other.
-pub spec fn Results.has_proposals(self, db: State, code: Str, asker_id: Str) -> Bool {
+pub spec fn Results.has_proposals(self, db: State, code: Str, number: Int, asker_id: Str) -> Bool {
   any saved: List<(Text, Tree)> {
-    facts.are_proposals(db, code, saved)
+    facts.are_proposals(db, code, number, saved)
       and is_permutation(
         whose_trees(@entries),
         saved.map(((id, tree)) => (facts.name(db, id), id == asker_id, tree)),

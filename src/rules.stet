@@ -2,7 +2,8 @@
 // after it, and `State.rules` gives each its name.
 import server/private_rows
 import ../share/limits
-import ./state { Game, State }
+import ./state { Game, Phase, Round, Seat, State }
+import ./turns { Turn }
 
 pub fn only_host_changes_game(before: State, after: State, user_id: Str) -> Bool {
   after.games.all_old_rows(before.games, game => game.host_id == user_id)
@@ -21,23 +22,43 @@ pub fn hosts_have_room(before: State, after: State) -> Bool {
 pub fn game_only_moves_on(before: State, after: State) -> Bool {
   after.games.all_changes(before.games, (_, old_game, new_game) => {
     game = new_game else return true
-    previous = old_game else return game.phase is :copying
-    (previous.phase, game.phase) is (:copying, :guessing) | (:guessing, :revealed)
-      and game == Game { ..previous, phase: game.phase }
+    round = game.newest()
+    previous = old_game
+      else return game.rounds.size == 1
+        and round.setter_id == game.host_id
+        and round.phase is :copying
+
+    (previous.newest().phase, round.phase) is (:copying, :guessing) | (:guessing, :revealed)
+      and game == previous.with_phase(previous.rounds.size, round.phase)
   })
+}
+
+fn phase_of(db: State, code: Str, number: Int) -> Phase? {
+  db.games.get(code)?.round(number)?.phase
 }
 
 pub fn only_own_seat(before: State, after: State, user_id: Str) -> Bool {
-  after.seats.all_changes(before.seats, ((code, id), _, new_seat) => {
+  after.seats.all_changes(before.seats, ((code, id), old_seat, new_seat) => {
     game = after.games.get(code) else return new_seat is none
-    new_seat is not none and id == user_id and game.phase is not :revealed
+    seat = new_seat else return false
+    id == user_id
+      and game.newest().phase is not :revealed
+      and changed_parts(old_seat, seat)
+        .all(number => { game.round(number)?.phase is some(:copying | :guessing) })
   })
 }
 
+// The numbers of the rounds in which a seat's part has changed.
+fn changed_parts(old_seat: Seat?, seat: Seat) -> List<Int> {
+  previous = old_seat else Seat { joined: seat.joined }
+  numbers = previous.parts.keys() + seat.parts.keys()
+  numbers.filter(number => previous.part(number) != seat.part(number))
+}
+
 pub fn versions_are_final(before: State, after: State, user_id: Str) -> Bool {
-  after.versions.all_changes(before.versions, ((code, author_id), old_version, new_version) => {
-    game = after.games.get(code) else return new_version is none
-    old_version is none and author_id == user_id and game.phase is :copying
+  after.versions.all_changes(before.versions, ((code, number, id), old_version, new_version) => {
+    if not after.games.has(code) { return new_version is none }
+    old_version is none and id == user_id and phase_of(after, code, number) == :copying
   })
 }
 
@@ -46,57 +67,63 @@ pub fn versions_are_final(before: State, after: State, user_id: Str) -> Bool {
 pub fn one_look_each(before: State, after: State, now: Moment) -> Bool {
   after.seats.all_changes(before.seats, ((code, id), old_seat, new_seat) => {
     (some(game), some(seat)) = (after.games.get(code), new_seat) else return true
-    previous = old_seat?.turn else :not_started
-    if seat.turn == previous { return true }
-    game.phase is :copying and match (previous, seat.turn) {
-      (:not_started, :reading(until)) =>
-        id != game.host_id and until == now + Duration.from_seconds(game.look_seconds)
-      (:reading(until), :writing(since)) => since == min(until, now)
-      (:reading(until), :handed_in(at)) => until <= now and at == now
-      (:writing(_), :handed_in(at)) => at == now
-      (:not_started, :handed_in(at)) => id == game.host_id and at == now
-      else => false
-    }
+    changed_parts(old_seat, seat).all(number => {
+      (from, to) = (old_seat?.part(number).turn else :not_started, seat.part(number).turn)
+      from == to or (game.round(number) is some(round) and is_next_turn(round, id, from, to, now))
+    })
   })
 }
 
-// A parent was written before its copy was, so the true tree has no loop.
+fn is_next_turn(round: Round, id: Str, from: Turn, to: Turn, now: Moment) -> Bool {
+  round.phase is :copying and match (from, to) {
+    (:not_started, :reading(until)) =>
+      id != round.setter_id and until == now + Duration.from_seconds(round.look_seconds)
+    (:reading(until), :writing(since)) => since == min(until, now)
+    (:reading(until), :handed_in(at)) => until <= now and at == now
+    (:writing(_), :handed_in(at)) => at == now
+    (:not_started, :handed_in(at)) => id == round.setter_id and at == now
+    else => false
+  }
+}
+
+// A parent was written before its copy was, and in the same round, so the true tree has no loop.
 pub fn one_parent_each(before: State, after: State) -> Bool {
-  each_copy_has_one = after.versions.all_changes(before.versions, ((code, id), _, _) => {
+  each_copy_has_one = after.versions.all_changes(before.versions, ((code, number, id), _, _) => {
     game = after.games.get(code) else return true
-    id == game.host_id or after.parents.has((code, id))
+    game.round(number)?.setter_id == id or after.parents.has((code, number, id))
   })
 
-  each_is_earlier = after.parents.all_changes(before.parents, ((code, id), old_row, new_row) => {
+  each_is_earlier = after.parents.all_changes(before.parents, (key, old_row, new_row) => {
+    (code, number, _) = key
     if not after.games.has(code) { return new_row is none }
     (none, some(stored)) = (old_row, new_row) else return false
     parent_id = stored.read(private_rows.read_as(code)) else return false
-    before.versions.has((code, parent_id)) and not before.versions.has((code, id))
+    before.versions.has((code, number, parent_id)) and not before.versions.has(key)
   })
 
   each_copy_has_one and each_is_earlier
 }
 
 pub fn lineup_is_final(before: State, after: State) -> Bool {
-  lineups = after.lineups.all_changes(before.lineups, (code, _, lineup) => {
-    if after.games.has(code) { ends_copying(before, after, code) } else { lineup is none }
+  lineups = after.lineups.all_changes(before.lineups, ((code, number), _, lineup) => {
+    if after.games.has(code) { ends_copying(before, after, code, number) } else { lineup is none }
   })
 
-  answers = after.answers.all_changes(before.answers, (code, _, answer) => {
-    if after.games.has(code) { ends_copying(before, after, code) } else { answer is none }
+  answers = after.answers.all_changes(before.answers, ((code, number), _, answer) => {
+    if after.games.has(code) { ends_copying(before, after, code, number) } else { answer is none }
   })
 
   lineups and answers
 }
 
-fn ends_copying(before: State, after: State, code: Str) -> Bool {
-  before.games.get(code)?.phase == :copying and after.games.get(code)?.phase == :guessing
+fn ends_copying(before: State, after: State, code: Str, number: Int) -> Bool {
+  phase_of(before, code, number) == :copying and phase_of(after, code, number) == :guessing
 }
 
 pub fn only_own_proposal(before: State, after: State, user_id: Str) -> Bool {
-  after.proposals.all_changes(before.proposals, ((code, id), _, new_tree) => {
-    game = after.games.get(code) else return new_tree is none
-    id == user_id and game.phase is :guessing
+  after.proposals.all_changes(before.proposals, ((code, number, id), _, new_tree) => {
+    if not after.games.has(code) { return new_tree is none }
+    id == user_id and phase_of(after, code, number) == :guessing
   })
 }
 
@@ -108,7 +135,9 @@ pub fn deleting_leaves_nothing(before: State, after: State) -> Bool {
     rows = seats.count_under(code)
       + versions.count_under(code)
       + parents.count_under(code)
+      + lineups.count_under(code)
+      + answers.count_under(code)
       + proposals.count_under(code)
-    rows == 0 and not lineups.has(code) and not answers.has(code)
+    rows == 0
   })
 }

@@ -1,4 +1,4 @@
-// Proofs that a game's overview keeps its secrets. Each function asks for the overview, changes a
+// Proofs that a round's overview keeps its secrets. Each function asks for the overview, changes a
 // secret, and asks again. Nothing calls them, but `stet prove` shows that the two always agree.
 import calls { CallError }
 import error
@@ -8,16 +8,16 @@ import ../share/tree { Tree }
 import ./facts
 import ./overview
 import ./overview { Overview }
-import ./state { Answer, State }
+import ./state { Answer, PlayerKey, RoundKey, State }
 
 // A refusal could give a secret away too.
 type Outcome = shown(Overview) | refused(CallError) | failed(error.Error)
 
-// Someone who asks for a game's overview.
-pub data Asking { user: User, now: Now, code: Text }
+// Someone who asks for a round's overview, or the newest one's.
+pub data Asking { user: User, now: Now, code: Text, round: Int? }
 
 fn Asking.outcome(self, db: State) -> Outcome {
-  shown = overview.of(@user, db, @now, @code) catch failure {
+  shown = overview.of(@user, db, @now, @code, @round) catch failure {
     return match failure {
       CallError(refusal) => :refused(refusal)
       error.Error(other) => :failed(other)
@@ -27,24 +27,34 @@ fn Asking.outcome(self, db: State) -> Outcome {
   :shown(shown)
 }
 
-fn Asking.is_revealed(self, db: State) -> Bool { db.games.get(@code)?.phase == :revealed }
+// A secret is out only once its own round is revealed, whichever round is asked for.
+pub fn is_revealed(db: State, code: Str, number: Int) -> Bool {
+  db.games.get(code)?.round(number)?.phase == :revealed
+}
 
-// Whether they're in the middle of their look, and the two states give them different words to
-// read.
+// Whether they're in the middle of their look in the round that they ask for, and the two states
+// give them different words to read.
 spec fn Asking.reads_other_words(self, before: State, after: State) -> Bool {
-  before.seats.row((@code, @user.id))?.turn is some(:reading(until))
+  number = @round else (before.games.row(@code)?.rounds.size else 0)
+  facts.phase(before, @code, number) == :copying
+    and facts.part(before, @code, number, @user.id)?.turn is some(:reading(until))
     and @now < until
-    and facts.exemplar(before, @code, @user.id) != facts.exemplar(after, @code, @user.id)
+    and facts.exemplar(before, @code, number, @user.id)
+      != facts.exemplar(after, @code, number, @user.id)
 }
 
 // Until the reveal, nobody can tell what the true tree is, or whose each copy is.
-pub fn hides_answer(edit db: State, asking: Asking, other: Private<Answer>) -> ProofOnly<Bool>
-    fails nothing {
+pub fn hides_answer(
+  edit db: State,
+  asking: Asking,
+  key: RoundKey,
+  other: Private<Answer>,
+) -> ProofOnly<Bool> fails nothing {
   claim result
 
-  if asking.is_revealed(db) { return proof_only(true) }
+  if is_revealed(db, key.0, key.1) { return proof_only(true) }
   before = asking.outcome(db)
-  db.answers.put(asking.code, other)
+  db.answers.put(key, other)
   after = asking.outcome(db)
   proof_only(identical(before, after))
 }
@@ -53,14 +63,14 @@ pub fn hides_answer(edit db: State, asking: Asking, other: Private<Answer>) -> P
 pub fn hides_parent(
   edit db: State,
   asking: Asking,
-  player_id: Text,
+  key: PlayerKey,
   other: Private<Text>,
 ) -> ProofOnly<Bool> fails nothing {
   claim result or asking.reads_other_words(old db, db)
 
-  if asking.is_revealed(db) { return proof_only(true) }
+  if is_revealed(db, key.0, key.1) { return proof_only(true) }
   before = asking.outcome(db)
-  db.parents.put((asking.code, player_id), other)
+  db.parents.put(key, other)
   after = asking.outcome(db)
   proof_only(identical(before, after))
 }
@@ -69,14 +79,14 @@ pub fn hides_parent(
 pub fn hides_version(
   edit db: State,
   asking: Asking,
-  author_id: Text,
+  key: PlayerKey,
   other: Private<Text>,
 ) -> ProofOnly<Bool> fails nothing {
   claim result or asking.reads_other_words(old db, db)
 
-  if asking.is_revealed(db) or author_id == asking.user.id { return proof_only(true) }
+  if is_revealed(db, key.0, key.1) or key.2 == asking.user.id { return proof_only(true) }
   before = asking.outcome(db)
-  db.versions.put((asking.code, author_id), other)
+  db.versions.put(key, other)
   after = asking.outcome(db)
   proof_only(identical(before, after))
 }
@@ -85,14 +95,14 @@ pub fn hides_version(
 pub fn hides_proposal(
   edit db: State,
   asking: Asking,
-  player_id: Text,
+  key: PlayerKey,
   other: Private<Tree>,
 ) -> ProofOnly<Bool> fails nothing {
   claim result
 
-  if asking.is_revealed(db) or player_id == asking.user.id { return proof_only(true) }
+  if is_revealed(db, key.0, key.1) or key.2 == asking.user.id { return proof_only(true) }
   before = asking.outcome(db)
-  db.proposals.put((asking.code, player_id), other)
+  db.proposals.put(key, other)
   after = asking.outcome(db)
   proof_only(identical(before, after))
 }

@@ -11,7 +11,7 @@ import ./guessing
 import ./invitations { Invitation }
 import ./lineup { Ending }
 import ./results
-import ./state { Answer, CopyText, PlayerKey, State }
+import ./state { Answer, CopyText, PlayerKey, RoundKey, SeatKey, State }
 
 // Every export that touches a game, apart from the overview. Add a case for each new one.
 pub type Call =
@@ -71,18 +71,18 @@ pub fn hides_answer(
   edit tx: Tx,
   user: User,
   call: Call,
-  code: Text,
+  key: RoundKey,
   other: Private<Answer>,
 ) -> ProofOnly<Bool> fails nothing {
   claim result
 
   var twin = copy db
-  db.answers.put(code, other)
+  db.answers.put(key, other)
   first = outcome(call, user, edit db, edit tx)
 
   // allow(lost-edit): the twin is only there to be compared.
   second = outcome(call, user, edit twin, edit tx)
-  proof_only(identical(first, second) and differ_only_in(db, twin, :answer(code)))
+  proof_only(identical(first, second) and differ_only_in(db, twin, :answer(key)))
 }
 
 pub fn hides_parent(
@@ -135,7 +135,7 @@ pub fn hides_proposal(
 ) -> ProofOnly<Bool> fails nothing {
   claim result
 
-  if key.1 == user.id { return proof_only(true) }
+  if key.2 == user.id { return proof_only(true) }
   var twin = copy db
   db.proposals.put(key, other)
   first = outcome(call, user, edit db, edit tx)
@@ -145,25 +145,27 @@ pub fn hides_proposal(
   proof_only(identical(first, second) and differ_only_in(db, twin, :proposal(key)))
 }
 
-type Secret = answer(code: Text) | parent(PlayerKey) | version(PlayerKey) | proposal(PlayerKey)
+type Secret = answer(RoundKey) | parent(PlayerKey) | version(PlayerKey) | proposal(PlayerKey)
 
 // Whether the secret has been kept out of every other row, where it might be shown later. A parent
 // may go into an answer, which is a secret too.
 spec fn differ_only_in(db: State, twin: State, secret: Secret) -> Bool {
   // A new table won't compile until it's listed here.
   State { names, games, seats, versions, parents, lineups, answers, proposals } = db
-  by_one_key = every key: Text {
-    names.row(key) == twin.names.row(key)
-      and games.row(key) == twin.games.row(key)
-      and lineups.row(key) == twin.lineups.row(key)
+  by_id = every key: Text {
+    names.row(key) == twin.names.row(key) and games.row(key) == twin.games.row(key)
+  }
+
+  by_seat = every key: SeatKey { seats.row(key) == twin.seats.row(key) }
+  by_round = every key: RoundKey {
+    lineups.row(key) == twin.lineups.row(key)
       and (answers.row(key) == twin.answers.row(key)
         or secret == :answer(key)
         or secret is :parent(_))
   }
 
-  by_one_key and every key: PlayerKey {
-    seats.row(key) == twin.seats.row(key)
-      and (versions.row(key) == twin.versions.row(key) or secret == :version(key))
+  by_id and by_seat and by_round and every key: PlayerKey {
+    (versions.row(key) == twin.versions.row(key) or secret == :version(key))
       and (parents.row(key) == twin.parents.row(key) or secret == :parent(key))
       and (proposals.row(key) == twin.proposals.row(key) or secret == :proposal(key))
   }

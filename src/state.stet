@@ -6,6 +6,7 @@ import server/saved_state
 import server/store
 import ../share/limits
 import ../share/tree { Tree }
+import ./before_rounds { GameV1, SeatV1 }
 import ./invariants
 import ./roles { Role }
 import ./rules
@@ -29,12 +30,31 @@ pub type LookSeconds = Int where 10 <= it <= 120, "Allow from 10 to 120 seconds.
 
 pub type Phase = copying | guessing | revealed
 
-pub data Game {
-  title: Title,
-  host_id: Text,
-  look_seconds: LookSeconds,
-  started: Moment,
-  phase: Phase = :copying,
+pub data Round { setter_id: Text, look_seconds: LookSeconds, phase: Phase = :copying }
+
+pub data Game { title: Title, host_id: Text, started: Moment, rounds: List<Round> }
+  where 1 <= rounds.size <= limits.max_rounds
+
+pub Game is store.Row {
+  version = 2
+
+  fn upgrade(take old: GameV1) -> Game {
+    first = Round { setter_id: old.host_id, look_seconds: old.look_seconds, phase: old.phase }
+    Game { title: old.title, host_id: old.host_id, started: old.started, rounds: [first] }
+  }
+}
+
+// Rounds are numbered from 1.
+pub fn Game.round(self, number: Int) -> Round? {
+  if 1 <= number <= @rounds.size { @rounds[number - 1] } else { none }
+}
+
+pub fn Game.newest(self) -> Round { @rounds[@rounds.size - 1] }
+
+pub fn Game.with_phase(self, number: Int, phase: Phase) -> Game {
+  var rounds = @rounds
+  rounds[number - 1].phase = phase
+  Game { ..self, rounds }
 }
 
 pub data GameIndexes { host: store.Index<Text> }
@@ -44,16 +64,39 @@ pub GameIndexes is store.Indexes<Text, Game> {
 }
 
 // A game's code and a user's id.
-pub type PlayerKey = (Text, Text)
+pub type SeatKey = (Text, Text)
 
-// Someone's place in a game. The host has one too. `is_done` says that they're happy with their
-// tree.
-pub data Seat { joined: Moment, turn: Turn = :not_started, is_done: Bool = false }
+// A game's code and a round's number, and then a user's id.
+pub type RoundKey = (Text, Int)
+pub type PlayerKey = (Text, Int, Text)
+
+// How far someone has got in one round. `is_done` says that they're happy with their tree.
+pub data Part { turn: Turn = :not_started, is_done: Bool = false }
+
+// Someone's place in a game. The host has one too. `parts` is by the round's number, and leaves out
+// those in which they've done nothing, so everyone is in a new round without any change here.
+pub data Seat { joined: Moment, parts: Map<Int, Part> = Map() }
+
+pub Seat is store.Row {
+  version = 2
+
+  fn upgrade(take old: SeatV1) -> Seat {
+    Seat { joined: old.joined }.with_part(1, Part { turn: old.turn, is_done: old.is_done })
+  }
+}
+
+pub fn Seat.part(self, number: Int) -> Part { @parts.get(number) else Part {} }
+
+pub fn Seat.with_part(self, number: Int, part: Part) -> Seat {
+  var parts = @parts
+  parts[number] = part
+  Seat { ..self, parts }
+}
 
 pub data SeatIndexes { user: store.Index<Text> }
 
-pub SeatIndexes is store.Indexes<PlayerKey, Seat> {
-  fn add_keys(edit self, key: PlayerKey, _seat: Seat) { @user.add(key.1) }
+pub SeatIndexes is store.Indexes<SeatKey, Seat> {
+  fn add_keys(edit self, key: SeatKey, _seat: Seat) { @user.add(key.1) }
 }
 
 // The original, and then the copies in a shuffled order. Trees number the versions as this does.
@@ -68,23 +111,29 @@ pub type State {
   // By user id. Show these to others, and not email addresses.
   pub names: store.Table<Text, UserName> = store.Table(),
   pub games: store.Table<Text, Game, store.InMemory, GameIndexes> = store.Table(),  // by code
-  pub seats: store.Table<PlayerKey, Seat, store.InMemory, SeatIndexes> = store.Table(),
+  pub seats: store.Table<SeatKey, Seat, store.InMemory, SeatIndexes> = store.Table(),
 
-  // What each person wrote. The host's version is the original, and the rest are the copies.
+  // What each person wrote. The setter's version is the original, and the rest are the copies.
   pub versions: store.Table<PlayerKey, Private<Text>> = store.Table(),
 
   // The id of the person whose version each player was shown.
   pub parents: store.Table<PlayerKey, Private<Text>> = store.Table(),
 
-  // These are made when the copying ends, and are kept by the game's code.
-  pub lineups: store.Table<Text, Lineup> = store.Table(),
-  pub answers: store.Table<Text, Private<Answer>> = store.Table(),
+  // These are made when the copying ends.
+  pub lineups: store.Table<RoundKey, Lineup> = store.Table(),
+  pub answers: store.Table<RoundKey, Private<Answer>> = store.Table(),
 
   // A Tree can't have a loop, so no proposal does.
   pub proposals: store.Table<PlayerKey, Private<Tree>> = store.Table(),
 }
 
-pub State is store.Tables
+pub State is store.Tables {
+  versions as store.key_version(2, by: before_rounds.player_key)
+  parents as store.key_version(2, by: before_rounds.player_key)
+  lineups as store.key_version(2, by: before_rounds.round_key)
+  answers as store.key_version(2, by: before_rounds.round_key)
+  proposals as store.key_version(2, by: before_rounds.player_key)
+}
 
 pub const database = saved_state.Database<State>.new()
 
@@ -128,7 +177,7 @@ pub State is saved_state.Stored {
     proved require kept_room
 
     kept_phases = tx.keeps_rule(
-      "a game goes from copying to guessing to the reveal, and nothing else about it changes",
+      "a round goes from copying to guessing to the reveal, and nothing else about it changes",
       rules.game_only_moves_on(before, after),
     )
     proved require kept_phases
@@ -146,7 +195,7 @@ pub State is saved_state.Stored {
     proved require kept_versions
 
     kept_looks = tx.keeps_rule(
-      "a player gets one look, of the length that the host chose, and then hands in once",
+      "a player gets one look, of the length that the setter chose, and then hands in once",
       rules.one_look_each(before, after, tx.now),
     )
     proved require kept_looks

@@ -3,19 +3,20 @@
 // later one often would too.
 
 fn game_of(host_id: Str, phase: Phase = :copying) -> Game {
-  Game { title: "Friday", host_id, look_seconds: 30, started: Moment.epoch(), phase }
+  first = Round { setter_id: host_id, look_seconds: 30, phase }
+  Game { title: "Friday", host_id, started: Moment.epoch(), rounds: [first] }
 }
 
 fn write(edit current: State, author_id: Str, text: Text = "Some words") {
-  current.versions.put(("G", author_id), Private("G", text))
+  current.versions.put(("G", 1, author_id), Private("G", text))
 }
 
 fn set_turn(edit current: State, id: Str, turn: Turn) {
-  current.seats.put(("G", id), Seat { joined: Moment.epoch(), turn })
+  current.seats.put(("G", id), Seat { joined: Moment.epoch() }.with_part(1, Part { turn }))
 }
 
 fn set_parent(edit current: State, id: Str, parent_id: Text) {
-  current.parents.put(("G", id), Private("G", parent_id))
+  current.parents.put(("G", 1, id), Private("G", parent_id))
 }
 
 fn delete_game(edit current: State) {
@@ -30,8 +31,11 @@ const now = Moment.epoch() + 1h
 
 fn start_game(edit current: State, code: Str, host_id: Str) {
   current.games.put(code, game_of(host_id))
-  current.seats.put((code, host_id), Seat { joined: now, turn: :handed_in(now) })
-  current.versions.put((code, host_id), Private<Text>(code, "The passage"))
+  current.seats.put((code, host_id), Seat { joined: now }.with_part(1, Part {
+    turn: :handed_in(now),
+  }))
+
+  current.versions.put((code, 1, host_id), Private<Text>(code, "The passage"))
 }
 
 fn take_look(edit current: State, id: Str, parent_id: Text) {
@@ -46,8 +50,8 @@ fn hand_in(edit current: State, id: Str) {
 
 fn line_up(edit current: State, texts: List<Text>, author_ids: List<Text>, parents: List<Int?>) {
   current.games.put("G", game_of("hal", :guessing))
-  current.lineups.put("G", Lineup { texts })
-  current.answers.put("G", Private("G", Answer { tree: Tree { parents }, author_ids }))
+  current.lineups.put(("G", 1), Lineup { texts })
+  current.answers.put(("G", 1), Private("G", Answer { tree: Tree { parents }, author_ids }))
 }
 
 // Hal hosts the game G. Ann has had her look at the original, and Bo hasn't started.
@@ -110,8 +114,8 @@ test "nobody starts more games than there's room for" {
   expect broken_from(before, "hal", current => current.games.put("G", revealed)) is none
 }
 
-test "a game never goes back or skips a phase, and nothing else about it changes" {
-  rule = "a game goes from copying to guessing to the reveal, and nothing else about it changes"
+test "a round never goes back or skips a phase, and nothing else about it changes" {
+  rule = "a round goes from copying to guessing to the reveal, and nothing else about it changes"
   expect broken_rule("hal", current => current.games.put("H", game_of("hal", :guessing))) == rule
   expect broken_rule("hal", current => current.games.put("G", game_of("hal", :revealed))) == rule
   expect broken_rule("hal", phase: :guessing, current => current.games.put("G", game_of("hal")))
@@ -140,13 +144,13 @@ test "you write only your own version, once, while the copying lasts" {
   expect broken_rule("hal", current => write(edit current, "ann")) == rule
   expect broken_rule("ann", phase: :guessing, current => write(edit current, "ann")) == rule
   expect broken_rule("hal", current => write(edit current, "hal", "Other words")) == rule
-  expect broken_rule("hal", current => current.versions.remove(("G", "hal"))) == rule
+  expect broken_rule("hal", current => current.versions.remove(("G", 1, "hal"))) == rule
 }
 
 const look_rule =
-  "a player gets one look, of the length that the host chose, and then hands in once"
+  "a player gets one look, of the length that the setter chose, and then hands in once"
 
-test "a player gets one look, of the length that the host chose" {
+test "a player gets one look, of the length that the setter chose" {
   look = Turn.reading(now + 30s)
   expect broken_rule("bo", current => take_look(edit current, "bo", "hal")) is none
   expect broken_rule("bo", phase: :guessing, current => set_turn(edit current, "bo", look))
@@ -208,7 +212,7 @@ test "each copy has exactly one parent, which is an earlier version and never ch
   expect broken_rule("bo", current => set_parent(edit current, "bo", each("ann", "bo"))) == rule
   expect broken_rule("hal", current => set_parent(edit current, "hal", "hal")) == rule
   expect broken_rule("ann", current => set_parent(edit current, "ann", "bo")) == rule
-  expect broken_rule("ann", current => current.parents.remove(("G", "ann"))) == rule
+  expect broken_rule("ann", current => current.parents.remove(("G", 1, "ann"))) == rule
 }
 
 test "the lineup and the true tree are settled when the copying ends, and never change" {
@@ -219,10 +223,10 @@ test "the lineup and the true tree are settled when the copying ends, and never 
     is none
 
   phase = each(Phase.copying, :guessing, :revealed)
-  expect broken_rule("hal", phase: phase, current => current.lineups.put("G", lineup)) == rule
-  expect broken_rule("hal", phase: phase, current => current.answers.put("G", answer)) == rule
-  expect broken_rule("hal", current => current.lineups.put("H", lineup)) == rule
-  expect broken_rule("hal", current => current.answers.put("H", answer)) == rule
+  expect broken_rule("hal", phase: phase, current => current.lineups.put(("G", 1), lineup)) == rule
+  expect broken_rule("hal", phase: phase, current => current.answers.put(("G", 1), answer)) == rule
+  expect broken_rule("hal", current => current.lineups.put(("H", 1), lineup)) == rule
+  expect broken_rule("hal", current => current.answers.put(("H", 1), answer)) == rule
 }
 
 test "the lineup and the true tree are made of the saved versions and parents" {
@@ -260,12 +264,21 @@ test "the lineup and the true tree are made of the saved versions and parents" {
 test "only you can change your tree, and nobody can after the reveal" {
   rule = "only you can change your tree, and nobody can after the reveal"
   tree = Private("G", Tree.blank(3))
-  expect broken_rule("ann", phase: :guessing, current => current.proposals.put(("G", "ann"), tree))
-    is none
-  expect broken_rule("hal", phase: :guessing, current => current.proposals.put(("G", "ann"), tree))
-    == rule
-  expect broken_rule("ann", phase: :revealed, current => current.proposals.put(("G", "ann"), tree))
-    == rule
+  expect broken_rule(
+    "ann",
+    phase: :guessing,
+    current => current.proposals.put(("G", 1, "ann"), tree),
+  ) is none
+  expect broken_rule(
+    "hal",
+    phase: :guessing,
+    current => current.proposals.put(("G", 1, "ann"), tree),
+  ) == rule
+  expect broken_rule(
+    "ann",
+    phase: :revealed,
+    current => current.proposals.put(("G", 1, "ann"), tree),
+  ) == rule
 }
 
 test "deleting a game leaves nothing of it" {
