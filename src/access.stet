@@ -18,6 +18,8 @@ pub check Member {
 
 pub fn Member.is_host(self) -> Bool { @id == @game.host_id }
 
+pub fn Member.is_next_setter(self) -> Bool { @game.next_setter_id == @id }
+
 // A stranger gets the same refusal whether or not the game exists.
 pub fn member(db: State, user: User, code: Str) -> Member {
   (some(game), some(seat)) = (db.games.get(code), db.seats.get((code, user.id)))

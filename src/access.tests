@@ -13,6 +13,7 @@ import ./lineup { SampleGame, lined_up }
 import ./overview
 import ./reset
 import ./results
+import ./rounds { id_of }
 
 // This fails if a user can see or change what's another's, or use what's only for staff. It finds
 // each export by itself, and the list says what is meant to be shared.
@@ -37,6 +38,7 @@ test "only staff can tell what a member's email address is" with scenarios {
       () => admin.post_call(Server.people.invite("Ann", "ann@example.com", :member)),
       () => admin.post_call(Server.people.invite("Ann", "amy@example.com", :member)),
     )
+    start_another_round("bo", bo, play_a_game("bo", bo, [joined("cy"), joined("di")]))
   })
 }
 
@@ -46,6 +48,11 @@ fn use_mailed_links(outsiders: [TestClient]) {
     (_, code) = invite_by_mail("guest{i}")
     outsider.send(Server.reset.set_password(code, "a-password"))
   }
+}
+
+// Nor does it find arguments for the calls that only work between rounds.
+fn play_another_game(host: TestClient) {
+  start_another_round("hal", host, play_a_game("hal", host, [joined("ed"), joined("flo")]))
 }
 
 // Taking a look and ending the copying are meant to tell.
@@ -67,6 +74,7 @@ test "nobody can tell what a copy says until it's shown to them" with scenarios 
         () => ann.post_call(Server.copying.hand_in(code, 1, "Two ducks ate the map")),
       )
       use_mailed_links(outsiders)
+      play_another_game(hal)
     },
     except: ["POST /_calls/copying/look", "POST /_calls/lineup/end_copying"],
   )
@@ -86,6 +94,7 @@ test "nobody can tell what another player has proposed until the reveal" with sc
         () => ann.client.post_call(Server.guessing.choose_parent(code, 1, 2, 3)),
       )
       use_mailed_links(outsiders)
+      play_another_game(hal)
     },
     except: ["POST /_calls/results/reveal_truth"],
   )
@@ -118,6 +127,7 @@ test "nobody can tell a copy's parent until the reveal" with scenarios {
       bo.send(Server.copying.hand_in(code, 1, "A gander"))
       if is_lined_up { hal.send(Server.lineup.end_copying(code, 1, 1)) }
       use_mailed_links(outsiders)
+      play_another_game(hal)
     },
     except: ["POST /_calls/results/reveal_truth"],
   )
@@ -143,6 +153,7 @@ test "nobody can tell who wrote a copy in the lineup until the reveal" with scen
       _ = bo.send(Server.overview.of(code))
       hal.send(Server.lineup.end_copying(code, 1, 1))
       use_mailed_links(outsiders)
+      play_another_game(hal)
     },
     except: ["POST /_calls/results/reveal_truth"],
   )
@@ -190,6 +201,7 @@ fn set_up_users(name: Str) -> Customer {
   copyists = [joined("first-{name}"), joined("second-{name}")]
   code = play_a_game(name, user, copyists)
   _ = leaver.send(Server.invitations.accept(code))
+  start_another_round(name, user, play_a_game(name, user, copyists))
   Customer {
     people: [user] + copyists,
     staff: [copy admin, copy clerk],  // They may see every user's data.
@@ -210,4 +222,10 @@ fn play_a_game(name: Str, host: TestClient, players: [TestClient]) -> Text {
   propose(host, code, [(1, 0), (2, 1)])
   host.send(Server.guessing.finish(code, 1))
   code
+}
+
+fn start_another_round(name: Str, host: TestClient, code: Str) {
+  host.send(Server.results.reveal_truth(code, 1, 2))
+  host.send(Server.rounds.choose_setter(code, 2, id_of(name, host, code)))
+  host.send(Server.rounds.start(code, 2, "Another passage that {name} chose", 30))
 }

@@ -7,6 +7,8 @@ import ./guessing { propose }
 import ./lineup { SampleGame, lined_up }
 import ./main { play }
 import ./invitations
+import ./rounds
+import ./rules
 
 pub const original = "The grey goose ate half a map of Flanders."
 
@@ -55,6 +57,20 @@ test "someone can host 1,000 games, and then has to delete one to start another"
   delete(fake_user("hal"), edit db, "G1")
   start_game(edit db, "hal", "MORE")
   expect mine(fake_user("hal"), db).size == 1_001
+}
+
+test "someone who hosts 1,000 games can still set a round of another's" {
+  var db = State {}, tx = saved_state.fake_tx("ann", Moment.epoch())
+  for number in 1..=1_000 { start_game(edit db, "ann", "G{number}") }
+  start_game(edit db, "hal", "HALS")
+  _ = invitations.accept(fake_user("ann"), edit db, edit tx, "HALS")
+  db.games.put("HALS", (db.games.get("HALS") else never).with_phase(1, :revealed))
+  rounds.choose_setter(fake_user("hal"), edit db, "HALS", 2, "ann")
+
+  before = copy db
+  rounds.start(fake_user("ann"), edit db, edit tx, "HALS", 2, original, 30)
+  expect rules.hosts_have_room(before, db) and db.games.count_by(it => it.host, "ann") == 1_000
+  expect db.games.count_by(it => it.host, "hal") == 1
 }
 
 test "the home screen lists your own games, newest first" with scenarios, test_tabs {

@@ -25,7 +25,7 @@ export mutation accept(user: User, edit db: State, edit tx: Tx, typed_code: Text
   code = codes.tidy(typed_code)
   game = access.game_with_code(db, code)
   if db.seats.has((code, user.id)) { return code }
-  if game.newest().phase is :revealed { fail calls.invalid("That game is over.") }
+  if not game.admits_people() { fail calls.invalid("That game is over.") }
 
   // The host has a seat too.
   if db.seats.count_under(code) > limits.max_players {

@@ -12,6 +12,7 @@ import ./overview
 import ./people
 import ./reset
 import ./results
+import ./rounds
 import ./state { database }
 
 pub fn config() -> http.Config {
@@ -32,6 +33,7 @@ pub fn add(edit router: backend.Router) {
   people.add_routes(edit router)
   reset.add_routes(edit router)
   results.add_routes(edit router)
+  rounds.add_routes(edit router)
   backend.add_sign_out(edit router, database)
   router.background(() => account_mail.send_codes(database))
   router.background(() => account_mail.send_links(database))

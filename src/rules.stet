@@ -5,9 +5,18 @@ import ../share/limits
 import ./state { Game, Phase, Round, Seat, State }
 import ./turns { Turn }
 
-pub fn only_host_changes_game(before: State, after: State, user_id: Str) -> Bool {
-  after.games.all_old_rows(before.games, game => game.host_id == user_id)
-    and after.games.all_new_values(before.games, game => game.host_id, id => id == user_id)
+pub fn only_host_or_setter_changes_game(before: State, after: State, user_id: Str) -> Bool {
+  after.games.all_changes(before.games, (_, old_game, new_game) => {
+    previous = old_game else return new_game?.host_id == user_id
+    game = new_game else return previous.host_id == user_id
+    if game.host_id != previous.host_id { return false }
+    if game.rounds.size > previous.rounds.size { return previous.next_setter_id == user_id }
+    if game.newest().phase != previous.newest().phase {
+      return previous.newest().setter_id == user_id
+    }
+
+    previous.host_id == user_id
+  })
 }
 
 // Only a new game is tested, so someone who is already over the limit can still finish theirs.
@@ -20,13 +29,24 @@ pub fn hosts_have_room(before: State, after: State) -> Bool {
 }
 
 pub fn game_only_moves_on(before: State, after: State) -> Bool {
-  after.games.all_changes(before.games, (_, old_game, new_game) => {
+  after.games.all_changes(before.games, (code, old_game, new_game) => {
     game = new_game else return true
     round = game.newest()
     previous = old_game
       else return game.rounds.size == 1
         and round.setter_id == game.host_id
         and round.phase is :copying
+
+    if game.rounds.size > previous.rounds.size {
+      return previous.next_setter_id == round.setter_id
+        and round.phase is :copying
+        and game == Game { ..previous, rounds: previous.rounds + [round], next_setter_id: none }
+    }
+
+    if previous.may_have_another_round() {
+      return (game.next_setter_id is not some(id) or after.seats.has((code, id)))
+        and game == Game { ..previous, next_setter_id: game.next_setter_id }
+    }
 
     (previous.newest().phase, round.phase) is (:copying, :guessing) | (:guessing, :revealed)
       and game == previous.with_phase(previous.rounds.size, round.phase)
@@ -42,7 +62,8 @@ pub fn only_own_seat(before: State, after: State, user_id: Str) -> Bool {
     game = after.games.get(code) else return new_seat is none
     seat = new_seat else return false
     id == user_id
-      and game.newest().phase is not :revealed
+      and game.admits_people()
+      and (old_seat is none or old_seat?.joined == seat.joined)
       and changed_parts(old_seat, seat)
         .all(number => { game.round(number)?.phase is some(:copying | :guessing) })
   })

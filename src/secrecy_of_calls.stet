@@ -11,7 +11,8 @@ import ./guessing
 import ./invitations { Invitation }
 import ./lineup { Ending }
 import ./results
-import ./state { Answer, CopyText, PlayerKey, RoundKey, SeatKey, State }
+import ./rounds { Schedule }
+import ./state { Answer, CopyText, LookSeconds, Passage, PlayerKey, RoundKey, SeatKey, State }
 
 // Every export that touches a game, apart from the overview. Add a case for each new one.
 pub type Call =
@@ -27,12 +28,16 @@ pub type Call =
   | choose_parent(code: Text, round: Int, version: Int, parent: Int?)
   | finish(code: Text, round: Int)
   | reveal_truth(code: Text, round: Int, unfinished: Int)
+  | schedule(code: Text)
+  | choose_setter(code: Text, round: Int, setter_id: Text?)
+  | start(code: Text, round: Int, passage: Passage, look_seconds: LookSeconds)
 
 type Outcome =
   | done
   | code(Text)
   | games(List<ListedGame>)
   | invitation(Invitation)
+  | schedule(Schedule)
   | refused(CallError)
   | failed(error.Error)
 
@@ -52,6 +57,11 @@ fn reply(call: Call, user: User, edit db: State, edit tx: Tx) -> Outcome {
     :finish(code, round) => guessing.finish(user, edit db, code, round)
     :reveal_truth(code, round, unfinished) =>
       results.reveal_truth(user, edit db, code, round, unfinished)
+    :schedule(code) => return :schedule(rounds.schedule(user, db, code))
+    :choose_setter(code, round, setter_id) =>
+      rounds.choose_setter(user, edit db, code, round, setter_id)
+    :start(code, round, passage, look_seconds) =>
+      rounds.start(user, edit db, edit tx, code, round, passage, look_seconds)
   }
 
   :done

@@ -30,10 +30,21 @@ pub type LookSeconds = Int where 10 <= it <= 120, "Allow from 10 to 120 seconds.
 
 pub type Phase = copying | guessing | revealed
 
+pub fn Phase.is_over(self) -> Bool { self is :revealed }
+
 pub data Round { setter_id: Text, look_seconds: LookSeconds, phase: Phase = :copying }
 
-pub data Game { title: Title, host_id: Text, started: Moment, rounds: List<Round> }
+// Only the newest round can be in play. `next_setter_id` is who has been chosen to start another.
+pub data Game {
+  title: Title,
+  host_id: Text,
+  started: Moment,
+  rounds: List<Round>,
+  next_setter_id: Text? = none,
+}
   where 1 <= rounds.size <= limits.max_rounds
+    and rounds[..rounds.size - 1].all(round => round.phase.is_over())
+    and (next_setter_id is none or rounds[rounds.size - 1].phase.is_over())
 
 pub Game is store.Row {
   version = 2
@@ -50,6 +61,15 @@ pub fn Game.round(self, number: Int) -> Round? {
 }
 
 pub fn Game.newest(self) -> Round { @rounds[@rounds.size - 1] }
+
+pub fn Game.may_have_another_round(self) -> Bool {
+  @newest().phase.is_over() and @rounds.size < limits.max_rounds
+}
+
+// Whether a round is being set or played.
+pub fn Game.admits_people(self) -> Bool {
+  @next_setter_id is not none or not @newest().phase.is_over()
+}
 
 pub fn Game.with_phase(self, number: Int, phase: Phase) -> Game {
   var rounds = @rounds
@@ -165,8 +185,8 @@ pub State is saved_state.Stored {
 
     // The rest are also proved for every mutation, including any that's added later.
     kept_host = tx.keeps_rule(
-      "only its host can start, change or delete a game",
-      rules.only_host_changes_game(before, after, tx.user_id),
+      "only its setter starts a round or moves it on, and only the host does the rest to a game",
+      rules.only_host_or_setter_changes_game(before, after, tx.user_id),
     )
     proved require kept_host
 
@@ -177,13 +197,13 @@ pub State is saved_state.Stored {
     proved require kept_room
 
     kept_phases = tx.keeps_rule(
-      "a round goes from copying to guessing to the reveal, and nothing else about it changes",
+      "a round starts after the one before, and then nothing changes but its phase, in order",
       rules.game_only_moves_on(before, after),
     )
     proved require kept_phases
 
     kept_seats = tx.keeps_rule(
-      "only you can take or change your seat, and only before the reveal",
+      "only you take your seat, while the game goes on, or change your part in a round in play",
       rules.only_own_seat(before, after, tx.user_id),
     )
     proved require kept_seats

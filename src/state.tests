@@ -91,8 +91,17 @@ test "only staff can set someone else's name" {
     is none
 }
 
-test "only its host can start, change or delete a game" {
-  rule = "only its host can start, change or delete a game"
+const who_rule =
+  "only its setter starts a round or moves it on, and only the host does the rest to a game"
+
+const order_rule =
+  "a round starts after the one before, and then nothing changes but its phase, in order"
+
+const seat_rule =
+  "only you take your seat, while the game goes on, or change your part in a round in play"
+
+test "only its host can start, take over or delete a game" {
+  rule = who_rule
   expect broken_rule("ann", current => start_game(edit current, "H", "ann")) is none
   expect broken_rule("ann", current => current.games.put("H", game_of("hal"))) == rule
   expect broken_rule("ann", current => current.games.put("G", game_of("ann"))) == rule
@@ -115,7 +124,7 @@ test "nobody starts more games than there's room for" {
 }
 
 test "a round never goes back or skips a phase, and nothing else about it changes" {
-  rule = "a round goes from copying to guessing to the reveal, and nothing else about it changes"
+  rule = order_rule
   expect broken_rule("hal", current => current.games.put("H", game_of("hal", :guessing))) == rule
   expect broken_rule("hal", current => current.games.put("G", game_of("hal", :revealed))) == rule
   expect broken_rule("hal", phase: :guessing, current => current.games.put("G", game_of("hal")))
@@ -128,7 +137,7 @@ test "a round never goes back or skips a phase, and nothing else about it change
 }
 
 test "only you can take or change your seat, and only before the reveal" {
-  rule = "only you can take or change your seat, and only before the reveal"
+  rule = seat_rule
   seat = Seat { joined: Moment.epoch() }
   expect broken_rule("di", current => current.seats.put(("G", "di"), seat)) is none
   expect broken_rule("hal", current => current.seats.put(("G", "di"), seat)) == rule
@@ -285,4 +294,75 @@ test "deleting a game leaves nothing of it" {
   rule = "deleting a game leaves nothing of it"
   expect broken_rule("hal", current => delete_game(edit current)) is none
   expect broken_rule("hal", current => current.games.remove("G")) == rule
+}
+
+// ## Later rounds
+
+fn choose(edit current: State, id: Text?) {
+  current.games.put("G", Game { ..current.games.get("G") else never, next_setter_id: id })
+}
+
+fn start_round(edit current: State, id: Text, phase: Phase = :copying) {
+  game = current.games.get("G") else never
+  rounds = game.rounds + [Round { setter_id: id, look_seconds: 30, phase }]
+  current.games.put("G", Game { ..game, rounds, next_setter_id: none })
+  set_part(edit current, id, rounds.size, Part { turn: :handed_in(now) })
+  current.versions.put(("G", rounds.size, id), Private<Text>("G", "Another passage"))
+}
+
+fn set_part(edit current: State, id: Str, number: Int, part: Part) {
+  current.seats.put(("G", id), (current.seats.get(("G", id)) else never).with_part(number, part))
+}
+
+fn move_on(edit current: State, phase: Phase) {
+  game = current.games.get("G") else never
+  current.games.put("G", game.with_phase(game.rounds.size, phase))
+}
+
+fn with_ann_chosen() -> State {
+  var sample = sample_state(:revealed)
+  choose(edit sample, "ann")
+  sample
+}
+
+fn in_second_round() -> State {
+  var sample = with_ann_chosen()
+  start_round(edit sample, "ann")
+  sample
+}
+
+test "only the host chooses a setter, who has to be in the game" {
+  expect broken_rule("hal", phase: :revealed, current => choose(edit current, "ann")) is none
+  expect broken_rule("ann", phase: :revealed, current => choose(edit current, "ann")) == who_rule
+  expect broken_rule("hal", phase: :revealed, current => choose(edit current, "di")) == order_rule
+  expect broken_from(with_ann_chosen(), "hal", current => choose(edit current, none)) is none
+  expect broken_from(with_ann_chosen(), "ann", current => choose(edit current, none)) == who_rule
+}
+
+test "only the chosen person starts a round, and only they move it on" {
+  before = with_ann_chosen()
+  expect broken_from(before, "ann", current => start_round(edit current, "ann")) is none
+  expect broken_from(before, "hal", current => start_round(edit current, "hal")) == who_rule
+  expect broken_from(before, "ann", current => start_round(edit current, "bo")) == order_rule
+  expect broken_from(before, "ann", current => start_round(edit current, "ann", :guessing))
+    == order_rule
+  expect broken_from(in_second_round(), "hal", current => move_on(edit current, :guessing))
+    == who_rule
+}
+
+test "a revealed round never changes while another is played" {
+  before = in_second_round()
+  game = before.games.get("G") else never
+  other_first = Round { ..game.rounds[0], setter_id: "bo" }
+  rewritten = Game { ..game, rounds: [other_first, game.rounds[1]] }
+  expect broken_from(before, "hal", current => current.games.put("G", rewritten)) == order_rule
+
+  done = Part { is_done: true }
+  expect broken_from(before, "bo", current => set_part(edit current, "bo", 2, done)) is none
+  expect broken_from(before, "bo", current => set_part(edit current, "bo", each(1, 3), done))
+    == seat_rule
+  expect broken_from(before, "bo", current => current.seats.put(("G", "bo"), Seat { joined: now }))
+    == seat_rule
+  expect broken_from(before, "ann", current => write(edit current, "ann"))
+    == "you write only your own version, once, while the copying lasts"
 }

@@ -1,0 +1,265 @@
+import tasks
+import server/scenarios
+import server/scenarios { TestClient, kill }
+import ../share/tree { Tree }
+import ./account { joined }
+import ./copying { take_turn }
+import ./games { hosted, original, seated }
+import ./guessing { propose }
+import ./invitations
+import ./lineup { texts_of }
+import ./main { play }
+import ./overview
+import ./results
+
+pub const second_passage = "the old grey goose ate maps"
+
+// Hal hosts, and the others joined in this order.
+pub data Group { code: Text, hal: TestClient, ann: TestClient, bo: TestClient, cy: TestClient }
+
+// Has each copyist take a turn, and then ends the copying. This returns the true tree.
+pub fn copy_all(code: Str, round: Int, setter: TestClient, copyists: [TestClient]) -> Tree {
+  written = List.filled_by(copyists.size, i => "Copy {i} of round {round}")
+  exemplars =
+    List.filled_by(copyists.size, i => take_turn(copyists[i], code, written[i], round: round))
+  setter.send(Server.lineup.end_copying(code, round, limits.max_players))
+  texts = texts_of(setter, code)
+  Tree { parents: texts.map(text => texts.find(exemplars[try written.find(text)])) }
+}
+
+// Finishes a tree of three copies in which this many parents are right.
+pub fn guess(player: TestClient, code: Str, round: Int, truth: Tree, right: Int) {
+  for choices in 0..64 {
+    links = [(1, choices % 4), (2, choices / 4 % 4), (3, choices / 16)]
+    var proposed: Tree? = Tree.blank(4)
+    for (version, parent) in links { proposed = proposed?.with_parent(version, parent) }
+    if proposed is not none and links.count(link => truth.parent_of(link.0) == link.1) == right {
+      return propose(player, code, links, round: round)
+    }
+  }
+
+  panic("there's no such tree")
+}
+
+// At this reveal, Ann's finished tree has 3 parents right and Bo's has 1. Cy's is unfinished with 2
+// right, and Hal has none.
+pub fn after_round_one() -> Group {
+  (hal, code) = hosted()
+  (ann, bo, cy) = (seated("ann", code), seated("bo", code), seated("cy", code))
+  truth = copy_all(code, 1, hal, [ann, bo, cy])
+  guess(ann, code, 1, truth, 3)
+  guess(bo, code, 1, truth, 1)
+  propose(cy, code, [1, 2].map(version => (version, truth.parent_of(version) else never)))
+  hal.send(Server.results.reveal_truth(code, 1, 3))
+  Group { code, hal, ann, bo, cy }
+}
+
+pub fn id_of(name: Str, host: TestClient, code: Str) -> Text {
+  candidates =
+    host.send(Server.rounds.schedule(code)).choice?.candidates else panic("there's no choice")
+  candidates.first_where(it => it.name == name)?.id else panic("they aren't in the game")
+}
+
+pub fn Group.choose(self, name: Str, round: Int) {
+  @hal.send(Server.rounds.choose_setter(@code, round, id_of(name, @hal, @code)))
+}
+
+pub fn Group.start_round(self, name: Str, setter: TestClient, round: Int) {
+  @choose(name, round)
+  setter.send(Server.rounds.start(@code, round, second_passage, 20))
+}
+
+pub fn in_anns_round() -> Group {
+  group = after_round_one()
+  group.start_round("ann", group.ann, 2)
+  group
+}
+
+// The name at which the host's choice starts.
+pub fn Group.offered(self) -> Text? {
+  shown = try @hal.send(Server.rounds.schedule(@code)).choice
+  shown.candidates.first_where(it => it.id == shown.offered_id)?.name
+}
+
+test "only the host chooses a setter, and only that person starts the round" with scenarios {
+  play(() => {
+    group = after_round_one()
+    Group { code, hal, ann, bo, .. } = group
+    expect group.offered() == "ann" and ann.send(Server.rounds.schedule(code)).choice is none
+
+    (choose_ann, begin) = (
+      Server.rounds.choose_setter(code, 2, id_of("ann", hal, code)),
+      Server.rounds.start(code, 2, second_passage, 20),
+    )
+    expect ann.send(begin) fails e and e.message.contains("Nobody is chosen to set round 2.")
+    expect ann.send(choose_ann) fails e and e.message == "Only the host can do that."
+    expect hal.send(Server.rounds.choose_setter(code, 2, "nobody")) fails e
+      and e.message == "Choose someone who is in this game."
+    hal.send(choose_ann)
+    for other in [bo, hal] {
+      expect other.send(begin) fails e and e.message == "The host has chosen ann to set round 2."
+    }
+
+    expect ann.send(Server.rounds.start(code, 3, second_passage, 20)) fails e
+      and e.message == "The next round is round 2."
+    ann.send(begin)
+    shown = bo.send(Server.overview.of(code))
+    expect shown.round == 2 and shown.look_seconds == 20 and shown.stage == :copying(:waiting(none))
+    expect group.offered() is none
+    expect hal.send(Server.rounds.choose_setter(code, 3, none)) fails e
+      and e.message == "Round 2 isn't over yet."
+  })
+}
+
+test "the setter has the host's old part, and the host copies" with scenarios {
+  play(() => {
+    Group { code, hal, ann, bo, .. } = in_anns_round()
+    expect ann.send(Server.copying.look(code, 2)) fails e and e.kind is :forbidden
+    expect not hal.post_call(Server.overview.of(code)).contains("goose")
+    expect take_turn(hal, code, "the old goose", round: 2) == second_passage
+    _ = take_turn(bo, code, "the grey goose", round: 2)
+    expect hal.send(Server.overview.of(code)).people.all(person => person.progress is none)
+    expect ann.send(Server.overview.of(code)).people.map(person => person.progress)
+      == [:done, none, :done, :waiting]
+
+    (end, show) = (Server.lineup.end_copying(code, 2, 1), Server.results.reveal_truth(code, 2, 3))
+    expect hal.send(end) fails e and e.kind is :forbidden
+    ann.send(end)
+    texts = texts_of(hal, code)
+    expect texts[0] == second_passage and texts[1..].sorted() == ["the grey goose", "the old goose"]
+    expect hal.send(show) fails e and e.kind is :forbidden
+
+    // She waits for the host's tree as for any player's, and not for her own.
+    expect ann.send(Server.results.reveal_truth(code, 2, 2)) fails e
+      and e.message.contains("at work")
+    ann.send(show)
+    expect ann.send(Server.games.delete(code)) fails e and e.kind is :forbidden
+  })
+}
+
+test "the host can change the choice until the round starts, and it starts once" with scenarios {
+  play(() => {
+    group = after_round_one()
+    Group { code, hal, ann, bo, .. } = group
+    (begin, withdraw) =
+      (Server.rounds.start(code, 2, second_passage, 20), Server.rounds.choose_setter(code, 2, none))
+    group.choose("ann", 2)
+    hal.send(withdraw)
+    expect ann.send(begin) fails e and e.message.contains("withdrawn")
+    group.choose("ann", 2)
+    group.choose("bo", 2)
+    expect group.offered() == "bo"
+    expect ann.send(begin) fails e and e.message == "The host has chosen bo to set round 2."
+
+    same_call = bo.with_header("idempotency-key", "k1")
+    same_call.send(begin)
+    kill()
+    scenarios.start([])
+    same_call.send(begin)
+    expect bo.send(begin) fails e and e.message == "bo has already started round 2."
+    expect hal.send(withdraw) fails e and e.message == "bo has already started round 2."
+    expect hal.send(Server.rounds.schedule(code)).rounds == [
+      ListedRound { number: 1, setter: "hal", phase: :revealed },
+      ListedRound { number: 2, setter: "bo", phase: :copying },
+    ]
+  })
+}
+
+test "of two starts and a withdrawal that race, just one is saved" with scenarios {
+  play(() => {
+    group = after_round_one()
+    Group { code, hal, ann, .. } = group
+    group.choose("ann", 2)
+    simulate(only: [], () => {
+      replies = tasks.map_index(3, i => match i {
+        0 => hal.post_call(Server.rounds.choose_setter(code, 2, none))
+        else => ann.post_call(Server.rounds.start(code, 2, second_passage, 20))
+      })
+
+      expect replies.count(reply => reply.status() == 200) == 1
+      shown = hal.send(Server.rounds.schedule(code))
+      expect shown.next_setter is none
+        and shown.rounds.size == if replies[0].status() == 200 { 1 } else { 2 }
+    })
+  })
+}
+
+test "what's sent for an earlier round counts in neither round" with scenarios {
+  play(() => {
+    group = after_round_one()
+    Group { code, hal, ann, bo, cy } = group
+    first = bo.send(Server.overview.of(code)).stage
+    group.start_round("hal", hal, 2)
+    expect ann.send(Server.copying.look(code, 1)) fails e and e.kind is :invalid
+    ann.send(Server.copying.look(code, 2))
+    ann.send(Server.copying.put_away(code, 1))
+    expect ann.send(Server.overview.of(code)).stage is :copying(:reading(_, _))
+    ann.send(Server.copying.put_away(code, 2))
+    expect ann.send(Server.copying.hand_in(code, 1, "A late copy")) fails e and e.kind is :invalid
+    ann.send(Server.copying.hand_in(code, 2, "A goose"))
+    _ = take_turn(cy, code, "A gander", round: 2)
+    expect hal.send(Server.lineup.end_copying(code, 1, 3)) fails e and e.kind is :invalid
+    hal.send(Server.lineup.end_copying(code, 2, 1))
+    expect propose(bo, code, [(1, 0)], round: 1) fails e and e.message.contains("too late")
+    expect hal.send(Server.results.reveal_truth(code, 1, 3)) fails e and e.kind is :invalid
+    expect bo.send(Server.overview.of(code)).stage is :guessing(board)
+      and board.tree.unplaced() == 2
+    expect bo.send(Server.overview.of(code, 1)).stage == first
+  })
+}
+
+test "the code admits people just while a round is being set or played" with scenarios {
+  play(() => {
+    group = after_round_one()
+    Group { code, hal, ann, .. } = group
+    (di, ed, accept) = (joined("di"), joined("ed"), Server.invitations.accept(code))
+    first = hal.send(Server.overview.of(code)).stage
+    expect di.send(accept) fails e and e.message == "That game is over."
+    group.choose("ann", 2)
+    _ = di.send(accept)
+    hal.send(Server.rounds.choose_setter(code, 2, none))
+    expect ed.send(accept) fails e and e.message == "That game is over."
+    for round in [none, some(1)] {
+      expect ed.send(Server.overview.of(code, round)) fails e and e.kind is :not_found
+    }
+
+    group.start_round("ann", ann, 2)
+    expect take_turn(di, code, "A goose", round: 2) == second_passage
+    expect di.send(Server.overview.of(code, 1)).stage == first
+    expect ed.send(Server.overview.of(code, 2)) fails e and e.kind is :not_found
+    expect ed.send(Server.rounds.schedule(code)) fails e and e.kind is :not_found
+    _ = ed.send(accept)
+  })
+}
+
+test "deleting a game deletes every round" with scenarios {
+  play(() => {
+    Group { code, hal, ann, bo, cy } = in_anns_round()
+    hal.send(Server.games.delete(code))
+    for person in [hal, ann, bo, cy] {
+      for round in 1..=2 {
+        expect person.send(Server.overview.of(code, round)) fails e and e.kind is :not_found
+      }
+    }
+  })
+}
+
+test "everyone gets a turn to set in the order that they joined, for 27 rounds" with scenarios {
+  set_time_limit(2m)
+  play(() => {
+    group = after_round_one()
+    Group { code, hal, ann, bo, cy } = group
+    (names, people) = (["hal", "ann", "bo", "cy"], [hal, ann, bo, cy])
+    for round in 2..=27 {
+      turn = (round - 1) % 4
+      expect group.offered() == names[turn]
+      group.start_round(names[turn], people[turn], round)
+      _ = copy_all(code, round, people[turn], [people[(turn + 1) % 4], people[(turn + 2) % 4]])
+      people[turn].send(Server.results.reveal_truth(code, round, 3))
+    }
+
+    expect group.offered() is none
+    expect hal.send(Server.rounds.choose_setter(code, 28, none)) fails e
+      and e.message == "This game has had all its rounds."
+  })
+}
