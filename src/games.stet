@@ -9,7 +9,15 @@ import ./account
 import ./facts
 import ./state { Game, LookSeconds, Part, Passage, Phase, Round, Seat, State, Title }
 
-pub data ListedGame { key code: Text, title: Text, host: Text, started: Moment, phase: Phase }
+// `round` is the number of the newest round, and `phase` is its phase.
+pub data ListedGame {
+  key code: Text,
+  title: Text,
+  host: Text,
+  started: Moment,
+  round: Int,
+  phase: Phase,
+}
 
 // The newest game comes first.
 export query mine(user: User, db: State) -> List<ListedGame> {
@@ -18,6 +26,7 @@ export query mine(user: User, db: State) -> List<ListedGame> {
     title: game.title,
     host: account.name_of(db, game.host_id),
     started: game.started,
+    round: game.rounds.size,
     phase: game.newest().phase,
   })
 

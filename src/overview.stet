@@ -9,13 +9,14 @@ import ./account
 import ./facts
 import ./invariants
 import ./results { Results }
+import ./rounds { Schedule }
 import ./state { Part, State }
 import ./turns
 import ./turns { Turn }
 
 pub data Overview {
   code: Text,
-  title: Text,
+  schedule: Schedule,
   is_host: Bool,
   round: Int,
   is_setter: Bool,
@@ -78,7 +79,7 @@ export query of(user: User, db: State, now: Now, code: Text, round: Int? = none)
   player = access.player(db, user, code, round else member.game.rounds.size)
   Overview {
     code,
-    title: player.game.title,
+    schedule: rounds.schedule_for(db, member),
     is_host: member.is_host(),
     round: player.number,
     is_setter: player.is_setter(),

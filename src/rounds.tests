@@ -1,6 +1,7 @@
 import tasks
+import test_tabs { css }
 import server/scenarios
-import server/scenarios { TestClient, kill }
+import server/scenarios { TestClient, becomes_true, kill, wait }
 import ../share/tree { Tree }
 import ./account { joined }
 import ./copying { take_turn }
@@ -244,7 +245,8 @@ test "deleting a game deletes every round" with scenarios {
   })
 }
 
-test "everyone gets a turn to set in the order that they joined, for 27 rounds" with scenarios {
+test "everyone gets a turn to set in the order that they joined, for 27 rounds"
+    with scenarios, test_tabs {
   set_time_limit(2m)
   play(() => {
     group = after_round_one()
@@ -261,5 +263,108 @@ test "everyone gets a turn to set in the order that they joined, for 27 rounds" 
     expect group.offered() is none
     expect hal.send(Server.rounds.choose_setter(code, 28, none)) fails e
       and e.message == "This game has had all its rounds."
+    tab = hal.open_tab("/games/{code}")
+    expect tab.is_visible("This game has had all its rounds.")
+      and not tab.is_visible("Play another round")
+  })
+}
+
+// ## Through the page
+
+test "the host chooses Ann, everyone waits for her, and she starts round 2"
+    with scenarios, test_tabs {
+  play(() => {
+    Group { code, hal, ann, bo, cy } = after_round_one()
+    tabs = [hal, ann, bo, cy].map(person => person.open_tab("/games/{code}"))
+    [hals, anns, bos, cys] = tabs else never
+    expect tabs.map(tab => tab.is_visible("Play another round")) == [true, false, false, false]
+    expect bos.is_visible("Round 1, set by hal")
+    hals.click("Play another round")
+    expect hals.value("Setter") == id_of("ann", hal, code)
+    hals.click("Confirm")
+    expect becomes_true(5s, () => tabs.all(tab => tab.is_visible("Waiting for ann to set round 2")))
+    expect tabs.map(tab => tab.is_visible("Set round 2")) == [false, true, false, false]
+    expect tabs.map(tab => tab.is_visible("Withdraw the choice")) == [true, false, false, false]
+
+    anns.click("Set round 2")
+    anns.click("Suggest a passage")
+    expect anns.screen().contains("Anyone can read the suggested passages.")
+    anns.type("Passage", "the old grey goose")
+    anns.click("Start round 2")
+    expect anns.is_visible("Enter a passage of 5 to 80 words.")
+    anns.type("Passage", second_passage)
+    anns.type("Time to read it", "10 seconds")
+    anns.click("Start round 2")
+    expect anns.address() == "/games/{code}" and anns.is_visible("The copying is under way")
+
+    cys.visit("/games/{code}")
+    expect cys.is_visible("Round 2, set by ann") and cys.screen().contains("for 10 seconds")
+    hals.reload()
+    expect hals.texts(css(".people .badge")) == ["Host", "Setter"]
+    expect not hals.screen().contains("goose") and not hals.is_visible("End the copying")
+    hals.click("Show me the text")
+    expect hals.is_visible(second_passage)
+
+    for tab in tabs {
+      tab.visit("/")
+      expect tab.texts(css(".game-card .badge")) == ["Copying"]
+        and tab.has_text(css(".game-card"), "Round 2 · Hosted by hal")
+    }
+  })
+}
+
+test "someone who is replaced as the setter is told why, and keeps their passage"
+    with scenarios, test_tabs {
+  play(() => {
+    group = after_round_one()
+    group.choose("ann", 2)
+    (hals, anns) =
+      (group.hal.open_tab("/games/{group.code}"), group.ann.open_tab("/games/{group.code}"))
+    anns.click("Set round 2")
+    anns.type("Passage", second_passage)
+    hals.click("Change the setter")
+    hals.type("Setter", "bo")
+    hals.click("Confirm")
+    expect hals.is_visible("Waiting for bo to set round 2") and not hals.is_visible("Confirm")
+    expect becomes_true(
+      5s,
+      () => anns.is_visible("You aren't the host's choice for this round now."),
+    )
+    wait(1s)
+    anns.click("Start round 2")
+    expect anns.is_visible("The host has chosen bo to set round 2.")
+    expect anns.value("Passage") == second_passage
+
+    hals.click("Withdraw the choice")
+    expect hals.is_visible("Play another round") and not hals.screen().contains("Waiting for")
+  })
+}
+
+test "a withdrawal from an old screen is refused, and the round goes on" with scenarios, test_tabs {
+  play(() => {
+    group = after_round_one()
+    group.choose("bo", 2)
+    tab = group.hal.open_tab("/games/{group.code}")
+    tab.set_network(:late_request(3s), only: "choose_setter")
+    tab.click("Withdraw the choice")
+    group.bo.send(Server.rounds.start(group.code, 2, second_passage, 20))
+    expect becomes_true(10s, () => tab.screen().contains("bo has already started round 2."))
+    wait(3s)
+    expect group.cy.send(Server.overview.of(group.code)).stage is :copying(_)
+  })
+}
+
+test "a reveal hears of the next round after an outage, and of the game's deletion"
+    with scenarios, test_tabs {
+  play(() => {
+    group = after_round_one()
+    tab = group.bo.open_tab("/games/{group.code}")
+    kill()
+    wait(2m)
+    scenarios.start([])
+    group.choose("ann", 2)
+    expect becomes_true(10s, () => tab.is_visible("Waiting for ann to set round 2"))
+    group.hal.send(Server.games.delete(group.code))
+    expect becomes_true(5s, () => tab.screen().contains("its host has deleted it"))
   })
 }

@@ -10,6 +10,7 @@ import ./join_screen
 import ./people_screen
 import ./practice_screen
 import ./reset_screens
+import ./setting_screen
 import ./welcome { Welcome }
 
 // The page's settings, which an ordinary app leaves as they are.

@@ -40,11 +40,15 @@ var in_field = ""
 
 fn keep_draft(key: Text, text: Text) { @drafts.change(it => it.texts[key] = copy text) }
 
-pub fn drop_draft(code: Str, round: Int) {
+fn drop_draft(code: Str, round: Int) {
   key = key_of(code, round)
   if @drafts.value.texts.has(key) {
     @drafts.change(it => { _ = it.texts.swap_remove(key) })
   }
+}
+
+pub fn drop_drafts_through(code: Str, last_round: Int) {
+  for round in 1..=last_round { drop_draft(code, round) }
 }
 
 fn time_left(key: Str, by_server: Duration) -> Duration {

@@ -1,4 +1,4 @@
-// A game's title and phase, with the setter's button for the reveal.
+// A game's title, round and phase, with the setter's button for the reveal.
 import widgets/dialog
 import ../../src/overview { Overview, Person }
 import ../../src/results
@@ -6,7 +6,8 @@ import ../../src/results
 pub view GameHeader(game: Overview) {
   <header>
     <hgroup>
-      <h1>{game.title}</h1>
+      <h1>{game.schedule.title}</h1>
+      <p class="round">"Round {game.round}, set by {game.schedule.rounds[game.round - 1].setter}"</p>
       <ol class="phases" aria-label="Phases">
         <li aria-current={if game.stage is :copying(_) { "step" }}>
           "Copy from memory"

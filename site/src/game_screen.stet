@@ -4,40 +4,57 @@ import router
 import widgets/dialog
 import ../../src/games
 import ../../src/overview { Desk, Overview }
-import ./desk { PlayerDesk, drop_draft }
+import ./desk { PlayerDesk, drop_drafts_through }
 import ./game_header { GameHeader }
 import ./guessing_view { Guessing }
 import ./setter_desk { SetterDesk }
 import ./layout { Shell }
+import ./next_round { NextRound }
 import ./people_panel { InviteCard, PeopleCard }
 import ./reveal_view { Reveal }
+import ./schedule_watch { ScheduleWatch }
 
 view GameScreen(code: Text) at "/games/{code}" in Shell {
   live game = await Server.overview.of(code)
 
-  // Nothing changes after the reveal.
+  <Following game={@game}/>
+
+  // Nothing on the screen is carried from one round to the next, not even an open question.
+  <RoundView key={@game.round} game={@game}/>
+}
+
+// Keeps the screen's query up to date, and the drafts in step with it.
+view Following(game: Overview) {
+  // A copy may be handed in from another device, or its reply lost, or the copying may end first.
+  live may_hand_in = game.stage is :copying(:waiting(_) | :reading(_, _) | :writing)
+  live last_closed = if @may_hand_in { game.round - 1 } else { game.round }
+
   task live {
-    run while @game.stage is not :revealed(_)
+    run while game.stage is not :revealed(_)
 
     await Server.follow_changes()
   }
 
-  // A copy may be handed in from another device, or its reply lost, or the copying may end first.
-  task forget_draft {
-    run while @game.stage is :copying(:handed_in(_)) | :guessing(_) | :revealed(_)
+  task forget_drafts {
+    restart on @last_closed
 
-    drop_draft(code, @game.round)
+    drop_drafts_through(game.code, @last_closed)
   }
 
-  <title>{@game.title}</title>
+  if game.stage is :revealed(_) { <ScheduleWatch code={game.code} shown={game.schedule}/> }
+}
+
+view RoundView(game: Overview) {
+  <title>{game.schedule.title}</title>
   <main class="flow game">
-    <GameHeader game={@game}/>
-    match @game.stage {
-      :copying(desk) => <Copying game={@game} desk={desk}/>
-      :guessing(board) => <Guessing game={@game} board={board}/>
+    <GameHeader game={game}/>
+    <NextRound code={game.code} schedule={game.schedule}/>
+    match game.stage {
+      :copying(desk) => <Copying game={game} desk={desk}/>
+      :guessing(board) => <Guessing game={game} board={board}/>
       :revealed(results) => <Reveal results={results}/>
     }
-    if @game.is_host { <DeleteButton code={code}/> }
+    if game.is_host { <DeleteButton code={game.code}/> }
   </main>
 }
 
@@ -64,7 +81,7 @@ view Copying(game: Overview, desk: Desk) {
 
 view DeleteButton(code: Str) {
   fn delete() {
-    detail = "Its copies, trees and standings will be gone for everyone."
+    detail = "All its rounds, with their copies, trees and standings, will be gone for everyone."
     if await dialog.confirm(
       "Delete this game?",
       detail: detail,

@@ -71,7 +71,7 @@ view GameCard(game: ListedGame) {
     <a class="card game-card" href="/games/{game.code}">
       <h3>{game.title}</h3>
       <small class="muted">
-        "Hosted by {game.host} · "
+        "Round {game.round} · Hosted by {game.host} · "
         <RelativeTime at={game.started} is_past={true}/>
       </small>
       match game.phase {

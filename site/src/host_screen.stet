@@ -1,35 +1,10 @@
 // The form with which a host starts a game.
 import router
-import widgets/dialog
-import ../../share/limits
-import ../../share/words
 import ../../src/games
 import ./layout { Field, NarrowShell }
-import ./passages { passages }
+import ./passage_fields { PassageFields }
 
 view HostScreen() at "/host" in NarrowShell {
-  var passage = ""
-  var suggested: Int? = none
-  live word_count = words.count_in(@passage)
-  live is_public = passages.map(words.keys_of).has(words.keys_of(@passage))
-
-  fn suggest() {
-    is_own = not @passage.is_blank() and not passages.has(@passage)
-    if is_own
-        and not await dialog.confirm(
-          "Replace your passage?",
-          detail: "What you've written will be lost.",
-          accept: "Replace it",
-          decline: "Keep mine",
-        ) {
-      return
-    }
-
-    next = if @suggested is some(last) { last + 1 } else { Random.below(passages.size) }
-    @suggested = next % passages.size
-    @passage = passages[next % passages.size]
-  }
-
   <title>"Host a game"</title>
   <hgroup>
     <h1>"Host a game"</h1>
@@ -43,33 +18,7 @@ view HostScreen() at "/host" in NarrowShell {
     }
   >
     <Field label="Name of the game" name="title" placeholder="Friday's scriptorium" required/>
-    <div>
-      <label>
-        "Passage"
-        <textarea class="manuscript" name="passage" value={edit @passage} required></textarea>
-      </label>
-    </div>
-    if @is_public {
-      <p class="alert warning" role="status">
-        "Anyone can read the suggested passages. Write your own to keep it secret."
-      </p>
-    }
-    <div class="row">
-      <small class="word-count muted" class.danger={@word_count > limits.max_passage_words}>
-        "{@word_count.with_noun("word", "words")}. Between 25 and 45 plays best."
-      </small>
-      <button type="button" class="small end" on.click={await suggest()}>
-        "Suggest a passage"
-      </button>
-    </div>
-    <label>
-      "Time to read it"
-      <select name="look_seconds" value="30">
-        for seconds in [10, 20, 30, 45, 60, 90, 120] {
-          <option value="{seconds}">"{seconds} seconds"</option>
-        }
-      </select>
-    </label>
+    <PassageFields/>
     <footer><button class="primary">"Start the game"</button></footer>
   </form>
 }

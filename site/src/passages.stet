@@ -1,4 +1,4 @@
-// Passages to suggest to a host. They were written for this game, so nobody knows them by heart,
+// Passages to suggest to a setter. They were written for this game, so nobody knows them by heart,
 // and they're full of the lists, numbers and odd words that a memory gets wrong.
 pub const passages: List<Text> = [
   "On the third night of the frost, the abbot's grey goose walked into the library, ate half a map of Flanders, and fell asleep behind the second volume of sermons.",

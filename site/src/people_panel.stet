@@ -34,6 +34,7 @@ pub view PeopleCard(people: [Person]) {
             if person.is_you { <span class="muted">" (you)"</span> }
           </span>
           if person.is_host { <span class="badge">"Host"</span> }
+          if person.is_setter and not person.is_host { <span class="badge">"Setter"</span> }
           if person.progress is some(progress) { <ProgressBadge progress={progress}/> }
         </li>
       }

@@ -1,0 +1,1 @@
+.next-round { align-items: stretch }

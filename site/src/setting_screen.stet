@@ -1,0 +1,32 @@
+// The form with which the chosen person starts a round. It stays if the host chooses someone else,
+// so that their passage isn't lost.
+import router
+import ../../src/rounds
+import ./layout { NarrowShell }
+import ./passage_fields { PassageFields }
+
+view SettingScreen(code: Text, round: Int) at "/games/{code}/rounds/{round}/set" in NarrowShell {
+  live schedule = await Server.rounds.schedule(code)
+
+  task live { await Server.follow_changes() }
+
+  <title>"Set round {round}"</title>
+  <hgroup>
+    <h1>"Set round {round}"</h1>
+    <p>"Choose a passage that nobody in " <a href="/games/{code}">{@schedule.title}</a> " knows by heart."</p>
+  </hgroup>
+  if @schedule.rounds.size < round and @schedule.next_setter?.is_you != true {
+    <p class="alert warning" role="status">"You aren't the host's choice for this round now."</p>
+  }
+  <form
+    class="card"
+    key={round}
+    on.submit={
+      await Server.rounds.start(code, round, form)
+      router.replace("/games/{code}")
+    }
+  >
+    <PassageFields/>
+    <footer><button class="primary">"Start round {round}"</button></footer>
+  </form>
+}
