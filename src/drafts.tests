@@ -100,7 +100,7 @@ test "Back shows what was typed in another tab meanwhile" with scenarios, test_t
   })
 }
 
-fn is_stored(tab: BrowserTab, text: Str) -> Bool {
+pub fn is_stored(tab: BrowserTab, text: Str) -> Bool {
   TabStorageArea.all.any(area => {
     tab.stored_keys(area).any(key => (tab.stored(area, key) else never).contains(text))
   })

@@ -5,6 +5,7 @@ import server/scenarios { TestClient, becomes_true, kill, wait }
 import ../share/tree { Tree }
 import ./account { joined }
 import ./copying { take_turn }
+import ./drafts { is_stored }
 import ./games { hosted, original, seated }
 import ./guessing { propose }
 import ./invitations
@@ -297,6 +298,14 @@ test "the host chooses Ann, everyone waits for her, and she starts round 2"
     anns.click("Start round 2")
     expect anns.address() == "/games/{code}" and anns.is_visible("The copying is under way")
 
+    // Bo is still reading the reveal.
+    expect becomes_true(5s, () => bos.is_visible("Go to round 2"))
+    expect bos.is_visible("ann wins") and bos.is_visible("Round 1, set by hal")
+    expect not bos.screen().contains("Waiting for") and bos.address() == "/games/{code}"
+    wait(1s)
+    bos.click("Go to round 2")
+    expect bos.is_visible("Round 2, set by ann") and bos.is_visible("You get one look")
+
     cys.visit("/games/{code}")
     expect cys.is_visible("Round 2, set by ann") and cys.screen().contains("for 10 seconds")
     hals.reload()
@@ -366,5 +375,78 @@ test "a reveal hears of the next round after an outage, and of the game's deleti
     expect becomes_true(10s, () => tab.is_visible("Waiting for ann to set round 2"))
     group.hal.send(Server.games.delete(group.code))
     expect becomes_true(5s, () => tab.screen().contains("its host has deleted it"))
+  })
+}
+
+test "a reveal stays as it's being read, however many rounds go by" with scenarios, test_tabs {
+  play(() => {
+    group = in_anns_round()
+    Group { code, hal, ann, bo, cy } = group
+    truth = copy_all(code, 2, ann, [hal, bo, cy])
+    guess(hal, code, 2, truth, 3)
+    guess(cy, code, 2, truth, 2)
+    tab = bo.open_tab("/games/{code}")
+    ann.send(Server.results.reveal_truth(code, 2, 3))
+    expect becomes_true(5s, () => tab.is_visible("hal wins"))
+    wait(1s)
+    tab.click("Compare cy's tree")
+
+    group.start_round("cy", cy, 3)
+    _ = copy_all(code, 3, cy, [hal, ann])
+    cy.send(Server.results.reveal_truth(code, 3, 3))
+    expect becomes_true(5s, () => tab.is_visible("Go to round 3"))
+    expect tab.is_visible("Round 2, set by ann") and tab.is_visible("cy's tree")
+    wait(1s)
+    tab.click("Go to round 3")
+    expect tab.is_visible("Nobody finished a tree")
+
+    group.start_round("hal", hal, 4)
+    expect becomes_true(5s, () => tab.is_visible("Go to round 4"))
+    expect tab.is_visible("Round 3, set by cy")
+  })
+}
+
+test "an earlier round has an address of its own, for the game's people alone"
+    with scenarios, test_tabs {
+  play(() => {
+    code = in_anns_round().code
+    di = joined("di")
+    tab = di.open_tab("/games/{code}/rounds/1")
+    expect tab.is_visible("You aren't in that game, or its host has deleted it.")
+    _ = di.send(Server.invitations.accept(code))
+    tab.reload()
+    expect tab.texts(css(".standings tbody tr > :first-child")) == ["ann", "bo", "cy"]
+    tab.click("Go to round 2")
+    expect tab.address() == "/games/{code}" and tab.is_visible("You get one look")
+    tab.visit("/games/{code}/rounds/3")
+    expect tab.is_visible("That game has no such round.")
+  })
+}
+
+test "a text that was put away in one round doesn't cost the look in the next"
+    with scenarios, test_tabs {
+  play(() => {
+    (hal, code) = hosted()
+    (ann, bo, cy) = (seated("ann", code), seated("bo", code), seated("cy", code))
+    tab = cy.open_tab("/games/{code}")
+    tab.click("Show me the text")
+    tab.click("I have it. Put it away")
+    tab.type("Your copy", "The grey")
+    tab.click("The Copyists' Family Tree")
+    wait(3m)
+    _ = copy_all(code, 1, hal, [ann, bo])
+    hal.send(Server.results.reveal_truth(code, 1, 3))
+    Group { code, hal, ann, bo, cy }.start_round("ann", ann, 2)
+
+    tab.click(css(".game-card"))
+    expect not is_stored(tab, "The grey")
+    tab.click("Show me the text")
+    expect tab.is_visible(second_passage)
+    tab.click("I have it. Put it away")
+    expect tab.value("Your copy") == ""
+    tab.type("Your copy", "The old")
+    tab.visit("/games/{code}/rounds/1")
+    tab.click("Go to round 2")
+    expect tab.value("Your copy") == "The old"
   })
 }

@@ -14,13 +14,34 @@ import ./people_panel { InviteCard, PeopleCard }
 import ./reveal_view { Reveal }
 import ./schedule_watch { ScheduleWatch }
 
+// The newest round, unless it began while a reveal was being read.
 view GameScreen(code: Text) at "/games/{code}" in Shell {
-  live game = await Server.overview.of(code)
+  live newest = await Server.overview.of(code)
+  var last_reveal: Overview? = none
+  live game = if @last_reveal is some(earlier) and earlier.round < @newest.round {
+    Overview { ..earlier, schedule: @newest.schedule }
+  } else {
+    @newest
+  }
 
-  <Following game={@game}/>
+  task hold_reveal {
+    run while @game.stage is :revealed(_)
+    restart on @game.round
+
+    @last_reveal = @game
+  }
+
+  <Following game={@newest}/>
 
   // Nothing on the screen is carried from one round to the next, not even an open question.
-  <RoundView key={@game.round} game={@game}/>
+  <RoundView key={@game.round} game={@game} on.go_to_newest={@last_reveal = none}/>
+}
+
+view RoundScreen(code: Text, round: Int) at "/games/{code}/rounds/{round}" in Shell {
+  live game = await Server.overview.of(code, round)
+
+  <Following game={@game}/>
+  <RoundView game={@game} on.go_to_newest={router.push("/games/{code}")}/>
 }
 
 // Keeps the screen's query up to date, and the drafts in step with it.
@@ -44,10 +65,18 @@ view Following(game: Overview) {
   if game.stage is :revealed(_) { <ScheduleWatch code={game.code} shown={game.schedule}/> }
 }
 
-view RoundView(game: Overview) {
+view RoundView(game: Overview, on.go_to_newest) {
+  live newest = game.schedule.rounds.size
+
   <title>{game.schedule.title}</title>
   <main class="flow game">
     <GameHeader game={game}/>
+    if game.round < @newest {
+      <div class="card row">
+        <span role="status">"The game has moved on to round {@newest}."</span>
+        <button class="primary end" on.click={on.go_to_newest()}>"Go to round {@newest}"</button>
+      </div>
+    }
     <NextRound code={game.code} schedule={game.schedule}/>
     match game.stage {
       :copying(desk) => <Copying game={game} desk={desk}/>
