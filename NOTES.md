@@ -48,7 +48,7 @@ Guessing, in each round:
 - A parent is drawn at random, and newer copies are likelier, so that mistakes get handed down.
 - There's one desk for each version so far, and a player waits for a free one. Otherwise a group that started together would all copy the original. A desk is freed two minutes after its look ends, but a slow player can still hand in.
 - Only the setter sees who has copied so far. A waiting player sees whether a desk is free and how soon one will be, but not who is at one.
-- A half-written copy, or draft, belongs to one person in one round. It's kept in their browser, the same in every tab, and is back in its field after a reload or a visit elsewhere. It's dropped when they hand in or sign out, or when their page finds that the round's copying has ended or been called off. A browser that can't store anything keeps it only until a reload.
+- A half-written copy, or draft, belongs to one person in one round. It's kept in their browser, the same in every tab, and is back in its field after a reload or a visit elsewhere. It's dropped when they hand in or sign out, or when their page finds that the round's copying has ended or been called off. A browser that can't store anything keeps it only until a reload. If a hand-in is refused because its round has moved on or been called off, a notice quotes the unsaved words to their writer, in that tab alone.
 - The copying can't end with fewer than two copies. A copy that isn't handed in by then is left out.
 - Of a version's shortest ways from the text that it's compared with, the lineup marks the one whose changes weigh most in total. A change's weight is the number of versions that have that same change, at the same place, in at least one of their own shortest ways. A word that's added twice at one place is two changes of that weight.
 - If ways still tie, then at the first step where they differ, keeping a word comes first, then leaving one out, adding one and replacing one.

@@ -61,8 +61,15 @@ pub fn player(db: State, user: User, code: Str, number: Int) -> Player {
   Player { code, number, id: user.id, game: asking.game, round, seat: asking.seat }
 }
 
-pub fn setter(db: State, user: User, code: Str, number: Int) -> Player {
+// The same, but this tells someone who tries to play a called-off round why they can't.
+pub fn player_to_act(db: State, user: User, code: Str, number: Int) -> Player {
   asking = player(db, user, code, number)
+  if asking.round.phase is :called_off { fail calls.invalid("The host has called off round {number}.") }
+  asking
+}
+
+pub fn setter(db: State, user: User, code: Str, number: Int) -> Player {
+  asking = player_to_act(db, user, code, number)
   if not asking.is_setter() { fail calls.forbidden("Only the round's setter can do that.") }
   asking
 }

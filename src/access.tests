@@ -38,7 +38,7 @@ test "only staff can tell what a member's email address is" with scenarios {
       () => admin.post_call(Server.people.invite("Ann", "ann@example.com", :member)),
       () => admin.post_call(Server.people.invite("Ann", "amy@example.com", :member)),
     )
-    start_another_round("bo", bo, play_a_game("bo", bo, [joined("cy"), joined("di")]))
+    try_another_round("bo", bo, play_a_game("bo", bo, [joined("cy"), joined("di")]))
   })
 }
 
@@ -52,7 +52,7 @@ fn use_mailed_links(outsiders: [TestClient]) {
 
 // Nor does it find arguments for the calls that only work between rounds.
 fn play_another_game(host: TestClient) {
-  start_another_round("hal", host, play_a_game("hal", host, [joined("ed"), joined("flo")]))
+  try_another_round("hal", host, play_a_game("hal", host, [joined("ed"), joined("flo")]))
 }
 
 // Taking a look and ending the copying are meant to tell.
@@ -201,7 +201,7 @@ fn set_up_users(name: Str) -> Customer {
   copyists = [joined("first-{name}"), joined("second-{name}")]
   code = play_a_game(name, user, copyists)
   _ = leaver.send(Server.invitations.accept(code))
-  start_another_round(name, user, play_a_game(name, user, copyists))
+  try_another_round(name, user, play_a_game(name, user, copyists))
   Customer {
     people: [user] + copyists,
     staff: [copy admin, copy clerk],  // They may see every user's data.
@@ -224,8 +224,9 @@ fn play_a_game(name: Str, host: TestClient, players: [TestClient]) -> Text {
   code
 }
 
-fn start_another_round(name: Str, host: TestClient, code: Str) {
+fn try_another_round(name: Str, host: TestClient, code: Str) {
   host.send(Server.results.reveal_truth(code, 1, 2))
   host.send(Server.rounds.choose_setter(code, 2, id_of(name, host, code)))
   host.send(Server.rounds.start(code, 2, "Another passage that {name} chose", 30))
+  host.send(Server.rounds.call_off(code, 2))
 }

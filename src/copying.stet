@@ -96,7 +96,7 @@ export mutation hand_in(
 }
 
 fn copyist(db: State, user: User, code: Str, round: Int) -> Player {
-  player = access.player(db, user, code, round)
+  player = access.player_to_act(db, user, code, round)
   if player.is_setter() {
     fail calls.forbidden("You wrote the original, so you don't copy it.")
   }

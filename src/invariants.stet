@@ -83,6 +83,7 @@ fn has_true_lineup(db: State, key: RoundKey) -> Bool {
   is_empty = not db.lineups.has(key) and not db.answers.has(key)
   round = db.games.get(code)?.round(number) else return is_empty
   if round.phase is :copying { return is_empty }
+  if round.phase is :called_off { return true }
 
   reader = private_rows.read_as(code)
   (some(lineup), some(sealed)) = (db.lineups.get(key), db.answers.get(key)) else return false
@@ -141,9 +142,11 @@ pub spec fn turn_is_valid(db: State, code: Str, number: Int, id: Str) -> Bool {
 }
 
 // Once the copying has ended, and not before, a round has a lineup of all its versions, each once.
+// One that was called off may have one or not, and nothing reads it.
 pub spec fn lineup_is_valid(db: State, code: Str, number: Int) -> Bool {
   key = (code, number)
   round = facts.round(db, code, number)
+  if round?.phase == :called_off { return true }
   if round is none or round?.phase == :copying {
     return db.lineups.row(key) is none and db.answers.row(key) is none
   }

@@ -25,7 +25,7 @@ pub data Overview {
   stage: Stage,
 }
 
-pub type Stage = copying(Desk) | guessing(Board) | revealed(Results)
+pub type Stage = copying(Desk) | guessing(Board) | revealed(Results) | called_off
 
 // `texts` has the original, and then the copies in the order of their letters. `tree` is the
 // asker's own, and `was_cut_off` says that the copying ended in the middle of their turn.
@@ -54,6 +54,9 @@ export query of(user: User, db: State, now: Now, code: Text, round: Int? = none)
   claim if succeeds and invariants.is_valid(db) {
     result.stage.is_up_to_date(db, code, number, user.id, now)
   }
+
+  // Nobody is sent a text or a tree of a round that was called off.
+  claim if succeeds { (result.stage is :called_off) == (facts.phase(db, code, number) == :called_off) }
 
   // A player isn't told who has copied so far, even if they're the host.
   claim if succeeds
@@ -90,6 +93,7 @@ export query of(user: User, db: State, now: Now, code: Text, round: Int? = none)
 }
 
 fn stage(db: State, asking: Player, now: Moment) -> Stage {
+  if asking.round.phase is :called_off { return :called_off }
   lineup = access.lineup(db, asking) else return :copying(desk(db, asking, now))
   if results.of(db, asking, lineup) is some(shown) { return :revealed(shown) }
   :guessing(Board {
@@ -160,6 +164,7 @@ spec fn Stage.is_true_to(self, db: State, code: Str, number: Int, id: Str, now: 
       and shown.has_answer(db, code, number)
       and shown.has_proposals(db, code, number, id)
       and shown.is_marked_right()
+    :called_off => true
   }
 }
 
@@ -176,5 +181,6 @@ spec fn Stage.is_up_to_date(self, db: State, code: Str, number: Int, id: Str, no
     }
     :guessing(_) => phase is :guessing
     :revealed(_) => phase is :revealed
+    :called_off => phase is :called_off
   }
 }

@@ -23,10 +23,9 @@ pub data Entry { name: Text, is_you: Bool, tree: Tree, marks: Marks, place: Int?
 // `unfinished` is how many players the setter knew weren't done, as in `lineup.end_copying`.
 export mutation reveal_truth(user: User, edit db: State, code: Text, round: Int, unfinished: Int) {
   setter = access.setter(db, user, code, round)
-  match setter.round.phase {
-    :copying => fail calls.invalid("End the copying first.")
-    :revealed => fail calls.invalid("The true tree has already been revealed.")
-    :guessing => {}
+  if setter.round.phase is :copying { fail calls.invalid("End the copying first.") }
+  if setter.round.phase.is_over() {
+    fail calls.invalid("The true tree has already been revealed.")
   }
 
   if access.parts(db, setter).count(((id, part)) => id != setter.id and not part.is_done)

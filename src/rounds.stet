@@ -1,5 +1,5 @@
-// A game's rounds: choosing who sets the next, and starting it. Each call names its round, so one
-// that comes late is refused, and never taken for another's.
+// A game's rounds: choosing who sets the next, starting it, and calling it off. Each call names
+// its round, so one that comes late is refused, and never taken for another's.
 import calls
 import server/backend { Tx, User }
 import server/private_rows { Private }
@@ -132,6 +132,21 @@ export mutation start(
   db.versions.insert((code, round, user.id), Private<Text>(code, passage))
 }
 
+// Its rows stay until the game is deleted, but nothing shows them.
+export mutation call_off(user: User, edit db: State, code: Text, round: Int) {
+  claim succeeds
+    == (is_host(old db, code, user.id)
+      and round > 1
+      and facts.phase(old db, code, round) is some(:copying | :guessing))
+  claim if succeeds { facts.phase(db, code, round) == :called_off }
+
+  host = access.host(db, user, code)
+  phase = access.player_to_act(db, user, code, round).round.phase
+  if round == 1 { fail calls.invalid("The first round can't be called off.") }
+  if phase is :revealed { fail calls.invalid("Round {round} has already been revealed.") }
+  db.games.put(code, host.game.with_phase(round, :called_off))
+}
+
 fn check_is_next(db: State, game: Game, number: Int) {
   if game.round(number) is some(round) {
     fail calls.invalid("{account.name_of(db, round.setter_id)} has already started round {number}.")
@@ -147,7 +162,7 @@ fn check_is_next(db: State, game: Game, number: Int) {
 
 spec fn is_next_round(db: State, code: Str, number: Int) -> Bool {
   number <= 27
-    and facts.phase(db, code, number - 1) is some(:revealed)
+    and facts.phase(db, code, number - 1) is some(:revealed | :called_off)
     and facts.round(db, code, number) is none
 }
 

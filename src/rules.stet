@@ -11,7 +11,7 @@ pub fn only_host_or_setter_changes_game(before: State, after: State, user_id: St
     game = new_game else return previous.host_id == user_id
     if game.host_id != previous.host_id { return false }
     if game.rounds.size > previous.rounds.size { return previous.next_setter_id == user_id }
-    if game.newest().phase != previous.newest().phase {
+    if game.newest().phase != previous.newest().phase and game.newest().phase is not :called_off {
       return previous.newest().setter_id == user_id
     }
 
@@ -48,8 +48,13 @@ pub fn game_only_moves_on(before: State, after: State) -> Bool {
         and game == Game { ..previous, next_setter_id: game.next_setter_id }
     }
 
-    (previous.newest().phase, round.phase) is (:copying, :guessing) | (:guessing, :revealed)
-      and game == previous.with_phase(previous.rounds.size, round.phase)
+    is_next_phase = match (previous.newest().phase, round.phase) {
+      (:copying, :guessing) | (:guessing, :revealed) => true
+      (:copying | :guessing, :called_off) => previous.rounds.size > 1
+      else => false
+    }
+
+    is_next_phase and game == previous.with_phase(previous.rounds.size, round.phase)
   })
 }
 

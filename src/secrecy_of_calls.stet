@@ -31,6 +31,7 @@ pub type Call =
   | schedule(code: Text)
   | choose_setter(code: Text, round: Int, setter_id: Text?)
   | start(code: Text, round: Int, passage: Passage, look_seconds: LookSeconds)
+  | call_off(code: Text, round: Int)
 
 type Outcome =
   | done
@@ -62,6 +63,7 @@ fn reply(call: Call, user: User, edit db: State, edit tx: Tx) -> Outcome {
       rounds.choose_setter(user, edit db, code, round, setter_id)
     :start(code, round, passage, look_seconds) =>
       rounds.start(user, edit db, edit tx, code, round, passage, look_seconds)
+    :call_off(code, round) => rounds.call_off(user, edit db, code, round)
   }
 
   :done

@@ -28,9 +28,9 @@ pub type CopyText = Text
 
 pub type LookSeconds = Int where 10 <= it <= 120, "Allow from 10 to 120 seconds."
 
-pub type Phase = copying | guessing | revealed
+pub type Phase = copying | guessing | revealed | called_off
 
-pub fn Phase.is_over(self) -> Bool { self is :revealed }
+pub fn Phase.is_over(self) -> Bool { self is :revealed | :called_off }
 
 pub data Round { setter_id: Text, look_seconds: LookSeconds, phase: Phase = :copying }
 

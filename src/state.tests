@@ -350,6 +350,20 @@ test "only the chosen person starts a round, and only they move it on" {
     == who_rule
 }
 
+test "only the host calls off a round, never the first, and it stays called off" {
+  var before = in_second_round()
+  expect broken_from(before, "hal", current => move_on(edit current, :called_off)) is none
+  expect broken_from(before, "ann", current => move_on(edit current, :called_off)) == who_rule
+  expect broken_rule("hal", current => move_on(edit current, :called_off)) == order_rule
+
+  move_on(edit before, :revealed)
+  expect broken_from(before, "hal", current => move_on(edit current, :called_off)) == order_rule
+  move_on(edit before, :called_off)
+  for phase in [Phase.copying, :guessing, :revealed] {
+    expect broken_from(before, "ann", current => move_on(edit current, phase)) == order_rule
+  }
+}
+
 test "a revealed round never changes while another is played" {
   before = in_second_round()
   game = before.games.get("G") else never

@@ -4,6 +4,7 @@ import router
 import widgets/dialog
 import ../../src/games
 import ../../src/overview { Desk, Overview }
+import ../../src/rounds
 import ./desk { PlayerDesk, drop_drafts_through }
 import ./game_header { GameHeader }
 import ./guessing_view { Guessing }
@@ -82,8 +83,16 @@ view RoundView(game: Overview, on.go_to_newest) {
       :copying(desk) => <Copying game={game} desk={desk}/>
       :guessing(board) => <Guessing game={game} board={board}/>
       :revealed(results) => <Reveal results={results}/>
+      :called_off => <CalledOff round={game.round}/>
     }
-    if game.is_host { <DeleteButton code={game.code}/> }
+    if game.is_host {
+      <footer class="row">
+        if game.round > 1 and game.stage is :copying(_) | :guessing(_) {
+          <CallOffButton code={game.code} round={game.round}/>
+        }
+        <DeleteButton code={game.code}/>
+      </footer>
+    }
   </main>
 }
 
@@ -108,6 +117,32 @@ view Copying(game: Overview, desk: Desk) {
   </div>
 }
 
+view CalledOff(round: Int) {
+  <section class="card stack notice">
+    <Icon name={icons.ban} class="emblem"/>
+    <h2>"Called off"</h2>
+    <p class="muted">"The host called off round {round}, so it gives no points."</p>
+  </section>
+}
+
+view CallOffButton(code: Str, round: Int) {
+  fn call_off() {
+    if await dialog.confirm(
+      "Call off round {round}?",
+      detail: "It will give no points, and nobody will see its texts or trees again.",
+      accept: "Call it off",
+      decline: "Play on",
+      is_destructive: true,
+    ) {
+      await Server.rounds.call_off(code, round)
+    }
+  }
+
+  <button class="ghost small muted" on.click={await call_off()}>
+    <Icon name={icons.ban}/>"Call off this round"
+  </button>
+}
+
 view DeleteButton(code: Str) {
   fn delete() {
     detail = "All its rounds, with their copies, trees and standings, will be gone for everyone."
@@ -122,9 +157,7 @@ view DeleteButton(code: Str) {
     }
   }
 
-  <footer>
-    <button class="ghost small muted" on.click={await delete()}>
-      <Icon name={icons.trash_2}/>"Delete this game"
-    </button>
-  </footer>
+  <button class="ghost small muted" on.click={await delete()}>
+    <Icon name={icons.trash_2}/>"Delete this game"
+  </button>
 }

@@ -78,6 +78,7 @@ view GameCard(game: ListedGame) {
         :copying => <span class="badge warning">"Copying"</span>
         :guessing => <span class="badge hue-1">"Tracing the tree"</span>
         :revealed => <span class="badge">"Revealed"</span>
+        :called_off => <span class="badge danger">"Called off"</span>
       }
     </a>
   </li>

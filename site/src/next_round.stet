@@ -18,7 +18,7 @@ pub view NextRound(code: Str, schedule: Schedule) {
         "Play another round"
       </ChooseButton>
     </div>
-  } else if schedule.rounds.get(limits.max_rounds - 1)?.phase == :revealed {
+  } else if schedule.rounds.get(limits.max_rounds - 1)?.phase is some(:revealed | :called_off) {
     <p class="alert">"This game has had all its rounds."</p>
   }
 }
