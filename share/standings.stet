@@ -8,12 +8,19 @@ pub data Marks { right: Int, score: Int? }
 pub fn mark(proposed: Tree, truth: Tree, texts: [Text]) -> Marks {
   claim result.are_for(proposed, truth, texts)
 
+  right = right_parents(proposed, truth)
+  Marks { right, score: if proposed.unplaced() == 0 { proposed.score(texts) } else { none } }
+}
+
+pub fn right_parents(proposed: Tree, truth: Tree) -> Int {
+  claim result == right_before(proposed, truth, truth.parents.size)
+
   var right = 0
   for version in 1..truth.size() {
     if proposed.parent_of(version) == truth.parent_of(version) { right += 1 }
   }
 
-  Marks { right, score: if proposed.unplaced() == 0 { proposed.score(texts) } else { none } }
+  right
 }
 
 // Equal marks share a place, and an unfinished tree has none.
@@ -29,7 +36,41 @@ fn beats(one: Marks, other: Marks) -> Bool {
   one.right > other.right or (one.right == other.right and score < other_score)
 }
 
+// Whether each tree has first place. Scoring is slow and the totals ask this of every round, so
+// trees are only scored to break a tie between different ones.
+pub fn winners(trees: [Tree], truth: Tree, texts: [Text]) -> List<Bool> {
+  claim result.size == trees.size
+  claim every i in 0..trees.size { result[i] == is_unbeaten(trees[i], trees, truth, texts) }
+
+  finished = trees.filter(tree => tree.unplaced() == 0)
+  most = finished.map(tree => right_parents(tree, truth)).max()
+  var leaders = finished.filter(tree => right_parents(tree, truth) == most)
+  if leaders.any(tree => tree != leaders[0]) { leaders = lowest_scoring(leaders, texts) }
+  trees.map(tree => leaders.has(tree))
+}
+
+fn lowest_scoring(trees: [Tree], texts: [Text]) -> List<Tree> {
+  scored = trees.map(tree => (copy tree, tree.score(texts)))
+  lowest = scored.map(((_, score)) => score).min()
+  scored.filter(((_, score)) => score == lowest).map(((tree, _)) => copy tree)
+}
+
 // ## What the claims mean
+
+pub spec fn is_unbeaten(tree: Tree, trees: [Tree], truth: Tree, texts: [Text]) -> Bool {
+  tree.is_finished() and every other in trees { not is_better(other, tree, truth, texts) }
+}
+
+pub spec fn is_better(tree: Tree, other: Tree, truth: Tree, texts: [Text]) -> Bool {
+  (mine, theirs) =
+    (right_before(tree, truth, truth.parents.size), right_before(other, truth, truth.parents.size))
+  tree.is_finished()
+    and if mine == theirs {
+      tree.fewest_changes(texts) < other.fewest_changes(texts)
+    } else {
+      mine > theirs
+    }
+}
 
 pub spec fn Marks.are_for(self, proposed: Tree, truth: Tree, texts: [Text]) -> Bool {
   @right == right_before(proposed, truth, truth.parents.size) and match @score {
@@ -38,7 +79,7 @@ pub spec fn Marks.are_for(self, proposed: Tree, truth: Tree, texts: [Text]) -> B
   }
 }
 
-spec fn right_before(proposed: Tree, truth: Tree, end: Int) -> Int {
+pub spec fn right_before(proposed: Tree, truth: Tree, end: Int) -> Int {
   range_list(1, end).count(
     version => (proposed.parents.get(version) else none) == (truth.parents.get(version) else none)
   )
@@ -122,4 +163,22 @@ test "more right parents win, then the lower score, and equals share a place" {
   ]
 
   expect everyone.map(marks => place(marks, everyone)) == [2, 1, 4, 2, none]
+}
+
+type Choice = Int where 0 <= it <= 3
+
+// A choice that would close a loop leaves its copy unplaced.
+fn tree_with(choices: [Choice]) -> Tree {
+  var tree = Tree.blank(choices.size + 1)
+  for i, parent in choices { tree = tree.with_parent(i + 1, parent) else tree }
+  tree
+}
+
+test "the winners are those whom the standings put first" (proposed: [[Choice; 3]; 12]) {
+  texts: List<Text> = ["a b c d", "a b c", "a x c", "y b c d"]
+  (truth, trees) = (tree_with([0, 1, 0]), proposed.map(choices => tree_with(choices)))
+  for count in 0..=trees.size {
+    everyone = trees[..count].map(tree => mark(tree, truth, texts))
+    expect winners(trees[..count], truth, texts) == everyone.map(it => place(it, everyone) == 1)
+  }
 }

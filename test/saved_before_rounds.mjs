@@ -50,4 +50,18 @@ const results = {
   ],
 };
 assert.deepEqual((await stageOf(ann, revealed)).revealed, results);
+
+// Its host plays another round, which leaves the first as it was.
+const { choice } = await call(hal, "rounds/schedule", { code: revealed });
+await call(hal, "rounds/choose_setter", { code: revealed, round: 2, setter_id: choice.offered_id });
+await call(ann, "rounds/start", { code: revealed, round: 2, passage: "a new passage for round two", look_seconds: 30 });
+await call(hal, "copying/look", { code: revealed, round: 2 });
+assert.equal((await stageOf(hal, revealed)).copying.reading.exemplar, "a new passage for round two");
+assert.deepEqual((await stageOf(ann, revealed, 1)).revealed, results);
+
+const { rows } = await call(cy, "totals/of", { code: revealed });
+assert.deepEqual(
+  rows.map((row) => [row.name, row.points, row.won, row.place]),
+  [["ann", [2], 1, 1], ["hal", [null], 0, 2], ["bo", [0], 0, 2], ["cy", [null], 0, 2]],
+);
 process.exit(0);
