@@ -64,7 +64,10 @@ pub fn player(db: State, user: User, code: Str, number: Int) -> Player {
 // The same, but this tells someone who tries to play a called-off round why they can't.
 pub fn player_to_act(db: State, user: User, code: Str, number: Int) -> Player {
   asking = player(db, user, code, number)
-  if asking.round.phase is :called_off { fail calls.invalid("The host has called off round {number}.") }
+  if asking.round.phase is :called_off {
+    fail calls.invalid("The host has called off round {number}.")
+  }
+
   asking
 }
 

@@ -56,7 +56,9 @@ export query of(user: User, db: State, now: Now, code: Text, round: Int? = none)
   }
 
   // Nobody is sent a text or a tree of a round that was called off.
-  claim if succeeds { (result.stage is :called_off) == (facts.phase(db, code, number) == :called_off) }
+  claim if succeeds {
+    (result.stage is :called_off) == (facts.phase(db, code, number) == :called_off)
+  }
 
   // A player isn't told who has copied so far, even if they're the host.
   claim if succeeds

@@ -9,7 +9,10 @@ import ./access { Member }
 import ./account
 import ./facts
 import ./invariants
-import ./state { Game, LookSeconds, Part, Passage, Phase, Round, State }
+import ./state
+import ./state { Game, LookSeconds, Part, Passage, Round, State }
+
+pub type Phase = state.Phase
 
 // Where a game has got to. It has nothing from inside a round, and costs little to work out.
 pub data Schedule {
@@ -143,7 +146,10 @@ export mutation call_off(user: User, edit db: State, code: Text, round: Int) {
   host = access.host(db, user, code)
   phase = access.player_to_act(db, user, code, round).round.phase
   if round == 1 { fail calls.invalid("The first round can't be called off.") }
-  if phase is :revealed { fail calls.invalid("Round {round} has already been revealed.") }
+  if phase is :revealed {
+    fail calls.invalid("Round {round} has already been revealed.")
+  }
+
   db.games.put(code, host.game.with_phase(round, :called_off))
 }
 

@@ -1,6 +1,7 @@
-import server/scenarios { TestClient, kill, start }
+import test_tabs { BrowserTab, css }
+import server/scenarios { TestClient, becomes_true, kill, start, wait }
 import ./account { joined }
-import ./copying { take_turn }
+import ./games { seated }
 import ./guessing { propose }
 import ./invitations
 import ./main { play }
@@ -97,5 +98,87 @@ test "the totals begin with round 2, have a row for a newcomer, and are closed t
     expect table_for(di, code) == after_first + ["di: -, total 0, won 0, place 4"]
     expect di.send(Server.totals.of(code)).rows.find_where(row => row.is_you) == 4
     expect joined("mal").send(Server.totals.of(code)) fails e and e.kind is :not_found
+  })
+}
+
+// ## Through the page
+
+fn lines_in(tab: BrowserTab) -> List<Text> {
+  columns = tab.count(css(".totals thead tr > *"))
+  tab.texts(css(".totals tr > *")).chunks(columns).map(row => row.join("|"))
+}
+
+test "the table follows the reveals, and leads back to each of them" with scenarios, test_tabs {
+  play(() => {
+    group = guessed_in_anns_round()
+    Group { code, hal, ann, bo, cy } = group
+    tab = hal.open_tab("/games/{code}")
+    tab.click("Totals")
+    expect lines_in(tab) == [
+      "Player|Place|Total|Won|Round 1",
+      "ann|1|3|1|3",
+      "cy|2|2|0|2",
+      "bo|3|1|0|1",
+      "hal|4|0|0|–",
+    ]
+    expect tab.texts(css(".rounds a")) == ["Round 1"] and tab.texts(css(".you")) == ["hal"]
+
+    ann.send(Server.results.reveal_truth(code, 2, 3))
+    group.start_round("bo", bo, 3)
+    _ = joined("di").send(Server.invitations.accept(code))
+    hal.send(Server.rounds.call_off(code, 3))
+    group.start_round("cy", cy, 4)
+    expect becomes_true(5s, () => tab.is_visible("Go to round 4"))
+    expect lines_in(tab) == [
+      "Player|Place|Total|Won|Round 1|Round 2",
+      "ann|1|4|1|3|1",
+      "bo|1|4|1|1|3",
+      "cy|3|4|0|2|2",
+      "hal|4|2|0|–|2",
+      "di|5|0|0|–|–",
+    ]
+    expect tab.texts(css(".rounds .badge")) == ["Revealed", "Revealed", "Called off", "Copying"]
+    expect tab.texts(css(".rounds a")) == ["Round 1", "Round 2"]
+
+    wait(1s)
+    tab.click(css(".rounds a", text: "Round 2"))
+    expect tab.is_visible("Round 2, set by ann") and tab.is_visible("bo wins")
+  })
+}
+
+test "there's no way to the totals in round 1, or for a stranger" with scenarios, test_tabs {
+  play(() => {
+    group = after_round_one()
+    expect not group.bo.open_tab("/games/{group.code}").is_visible("Totals")
+    group.start_round("ann", group.ann, 2)
+    tab = joined("mal").open_tab("/games/{group.code}/totals")
+    expect tab.is_visible("You aren't in that game, or its host has deleted it.")
+  })
+}
+
+test "a phone shows each name, place and total of a full game after 27 rounds"
+    with scenarios, test_tabs {
+  set_time_limit(2m)
+  play(() => {
+    group = after_round_one()
+    Group { code, hal, ann, bo, cy } = group
+    for round in 2..=27 {
+      group.start_round("ann", ann, round)
+      if round == 2 {
+        for number in 1..=23 { _ = seated("latecomer-with-a-long-name-{number}", code) }
+      }
+
+      guess(bo, code, round, copy_all(code, round, ann, [hal, bo, cy]), 1 + round % 3)
+      ann.send(Server.results.reveal_truth(code, round, 26))
+    }
+
+    tab = cy.open_tab("/games/{code}/totals")
+    tab.resize(360, 740)
+    lines = lines_in(tab)
+    expect lines.size == 1 + 27 and lines[0].ends_with("|Round 26|Round 27")
+    expect lines[1].starts_with("bo|1|53|26|1|3|1|2|3|") and tab.count(css(".rounds a")) == 27
+    expect not tab.overflows_horizontally(css("html"))
+    wins = tab.bounding_box(css(".totals thead tr > :nth-child(4)"))
+    expect wins.x + wins.width <= 360.0
   })
 }

@@ -11,6 +11,7 @@ import ./people_screen
 import ./practice_screen
 import ./reset_screens
 import ./setting_screen
+import ./totals_screen
 import ./welcome { Welcome }
 
 // The page's settings, which an ordinary app leaves as they are.

@@ -1,4 +1,5 @@
 // A game's title, round and phase, with the setter's button for the reveal.
+import icons { Icon }
 import widgets/dialog
 import ../../src/overview { Overview, Person }
 import ../../src/results
@@ -7,7 +8,9 @@ pub view GameHeader(game: Overview) {
   <header>
     <hgroup>
       <h1>{game.schedule.title}</h1>
-      <p class="round">"Round {game.round}, set by {game.schedule.rounds[game.round - 1].setter}"</p>
+      <p class="round">
+        "Round {game.round}, set by {game.schedule.rounds[game.round - 1].setter}"
+      </p>
       <ol class="phases" aria-label="Phases">
         <li aria-current={if game.stage is :copying(_) { "step" }}>
           "Copy from memory"
@@ -20,6 +23,9 @@ pub view GameHeader(game: Overview) {
         </li>
       </ol>
     </hgroup>
+    if game.schedule.rounds.size > 1 {
+      <a class="button end" href="/games/{game.code}/totals"><Icon name={icons.trophy}/>"Totals"</a>
+    }
     if game.stage is :guessing(_) {
       <RevealControls
         code={game.code}

@@ -5,6 +5,7 @@ import widgets/relative_time { RelativeTime }
 import ../../src/games { ListedGame }
 import ../../src/invitations
 import ./layout { Shell }
+import ./phase_badge { PhaseBadge }
 
 view HomeScreen() at "/" in Shell {
   live my_games = await Server.games.mine()
@@ -74,12 +75,7 @@ view GameCard(game: ListedGame) {
         "Round {game.round} · Hosted by {game.host} · "
         <RelativeTime at={game.started} is_past={true}/>
       </small>
-      match game.phase {
-        :copying => <span class="badge warning">"Copying"</span>
-        :guessing => <span class="badge hue-1">"Tracing the tree"</span>
-        :revealed => <span class="badge">"Revealed"</span>
-        :called_off => <span class="badge danger">"Called off"</span>
-      }
+      <PhaseBadge phase={game.phase}/>
     </a>
   </li>
 }

@@ -49,6 +49,7 @@ view ChooseButton(code: Str, round: Int, choice: SetterChoice, children: view(),
   <button ... on.click={@is_choosing = true}>children()</button>
   if @is_choosing {
     <dialog.Dialog aria-label="Choose a setter" on.close={@is_choosing = false}>
+      // allow(unchecked-edit): only the host chooses, and the call names its round.
       <form
         on.submit={
           await Server.rounds.choose_setter(code, round, form)

@@ -42,9 +42,7 @@ pub view PassageFields() {
     <small class="word-count muted" class.danger={@word_count > limits.max_passage_words}>
       "{@word_count.with_noun("word", "words")}. Between 25 and 45 plays best."
     </small>
-    <button type="button" class="small end" on.click={await suggest()}>
-      "Suggest a passage"
-    </button>
+    <button type="button" class="small end" on.click={await suggest()}>"Suggest a passage"</button>
   </div>
   <label>
     "Time to read it"

@@ -13,7 +13,11 @@ view SettingScreen(code: Text, round: Int) at "/games/{code}/rounds/{round}/set"
   <title>"Set round {round}"</title>
   <hgroup>
     <h1>"Set round {round}"</h1>
-    <p>"Choose a passage that nobody in " <a href="/games/{code}">{@schedule.title}</a> " knows by heart."</p>
+    <p>
+      "Choose a passage that nobody in "
+      <a href="/games/{code}">{@schedule.title}</a>
+      " knows by heart."
+    </p>
   </hgroup>
   if @schedule.rounds.size < round and @schedule.next_setter?.is_you != true {
     <p class="alert warning" role="status">"You aren't the host's choice for this round now."</p>
