@@ -56,7 +56,7 @@ const { choice } = await call(hal, "rounds/schedule", { code: revealed });
 await call(hal, "rounds/choose_setter", { code: revealed, round: 2, setter_id: choice.offered_id });
 await call(ann, "rounds/start", { code: revealed, round: 2, passage: "a new passage for round two", look_seconds: 30 });
 await call(hal, "copying/look", { code: revealed, round: 2 });
-assert.equal((await stageOf(hal, revealed)).copying.reading.exemplar, "a new passage for round two");
+assert.equal((await stageOf(hal, revealed)).copying.reading[0], "a new passage for round two");
 assert.deepEqual((await stageOf(ann, revealed, 1)).revealed, results);
 
 const { rows } = await call(cy, "totals/of", { code: revealed });

@@ -16,7 +16,7 @@ export async function serve() {
   await until(() => fetch(`${process.env.URL}/healthz`).then((reply) => reply.ok, () => false));
 }
 
-export async function until(find) {
+async function until(find) {
   for (;;) {
     const found = await find();
     if (found) return found;
@@ -57,4 +57,20 @@ export async function signIn(name) {
   const person = { name };
   await call(person, "account/sign_in", { email: `${name}@example.com`, password });
   return person;
+}
+
+// No two people's texts have a word in common, so every link to a copy costs 120.
+export const wordsBy = (name, count) => Array.from({ length: count }, (_, i) => `${name}word${i}`).join(" ");
+
+// Hands in a copy of 120 words, and returns the text that the player was shown.
+export async function takeTurn(player, code, round) {
+  await until(async () => {
+    const { ok, body } = await post(player, "copying/look", { code, round });
+    assert(ok || body.includes("Every desk is taken"), body);
+    return ok;
+  });
+  const [exemplar] = (await call(player, "overview/of", { code })).stage.copying.reading;
+  await call(player, "copying/put_away", { code, round });
+  await call(player, "copying/hand_in", { code, round, text: wordsBy(player.name, 120) });
+  return exemplar;
 }
