@@ -13,7 +13,7 @@ pub fn mark(proposed: Tree, truth: Tree, texts: [Text]) -> Marks {
 }
 
 pub fn right_parents(proposed: Tree, truth: Tree) -> Int {
-  claim result == right_before(proposed, truth, truth.parents.size)
+  claim result == right_in(proposed, truth)
 
   var right = 0
   for version in 1..truth.size() {
@@ -36,23 +36,37 @@ fn beats(one: Marks, other: Marks) -> Bool {
   one.right > other.right or (one.right == other.right and score < other_score)
 }
 
-// Whether each tree has first place. Scoring is slow and the totals ask this of every round, so
-// trees are only scored to break a tie between different ones.
-pub fn winners(trees: [Tree], truth: Tree, texts: [Text]) -> List<Bool> {
-  claim result.size == trees.size
-  claim every i in 0..trees.size { result[i] == is_unbeaten(trees[i], trees, truth, texts) }
+// The trees that have first place. Scoring is slow and the totals ask this of every round, so trees
+// are only scored to break a tie between different ones.
+pub fn winners(trees: [Tree], truth: Tree, texts: [Text]) -> List<Tree> {
+  claim every tree in trees { result.has(tree) == is_unbeaten(tree, trees, truth, texts) }
 
   finished = trees.filter(tree => tree.unplaced() == 0)
-  most = finished.map(tree => right_parents(tree, truth)).max()
-  var leaders = finished.filter(tree => right_parents(tree, truth) == most)
-  if leaders.any(tree => tree != leaders[0]) { leaders = lowest_scoring(leaders, texts) }
-  trees.map(tree => leaders.has(tree))
+  lowest_scoring(with_most_right(finished, truth), texts)
+}
+
+fn with_most_right(trees: [Tree], truth: Tree) -> List<Tree> {
+  claim every tree: Tree {
+    result.has(tree)
+      == (trees.has(tree)
+        and every other in trees { right_in(other, truth) <= right_in(tree, truth) })
+  }
+
+  most = trees.map(tree => right_parents(tree, truth)).max()
+  trees.filter(tree => right_parents(tree, truth) == most)
 }
 
 fn lowest_scoring(trees: [Tree], texts: [Text]) -> List<Tree> {
+  claim every tree: Tree {
+    result.has(tree)
+      == (trees.has(tree)
+        and every other in trees { tree.fewest_changes(texts) <= other.fewest_changes(texts) })
+  }
+
+  if trees.all(tree => tree == trees[0]) { return trees }
   scored = trees.map(tree => (copy tree, tree.score(texts)))
   lowest = scored.map(((_, score)) => score).min()
-  scored.filter(((_, score)) => score == lowest).map(((tree, _)) => copy tree)
+  trees.filter(tree => scored.any(((other, score)) => score == lowest and other == tree))
 }
 
 // ## What the claims mean
@@ -62,8 +76,7 @@ pub spec fn is_unbeaten(tree: Tree, trees: [Tree], truth: Tree, texts: [Text]) -
 }
 
 pub spec fn is_better(tree: Tree, other: Tree, truth: Tree, texts: [Text]) -> Bool {
-  (mine, theirs) =
-    (right_before(tree, truth, truth.parents.size), right_before(other, truth, truth.parents.size))
+  (mine, theirs) = (right_in(tree, truth), right_in(other, truth))
   tree.is_finished()
     and if mine == theirs {
       tree.fewest_changes(texts) < other.fewest_changes(texts)
@@ -79,7 +92,11 @@ pub spec fn Marks.are_for(self, proposed: Tree, truth: Tree, texts: [Text]) -> B
   }
 }
 
-pub spec fn right_before(proposed: Tree, truth: Tree, end: Int) -> Int {
+pub spec fn right_in(proposed: Tree, truth: Tree) -> Int {
+  right_before(proposed, truth, truth.parents.size)
+}
+
+spec fn right_before(proposed: Tree, truth: Tree, end: Int) -> Int {
   range_list(1, end).count(
     version => (proposed.parents.get(version) else none) == (truth.parents.get(version) else none)
   )
@@ -179,6 +196,7 @@ test "the winners are those whom the standings put first" (proposed: [[Choice; 3
   (truth, trees) = (tree_with([0, 1, 0]), proposed.map(choices => tree_with(choices)))
   for count in 0..=trees.size {
     everyone = trees[..count].map(tree => mark(tree, truth, texts))
-    expect winners(trees[..count], truth, texts) == everyone.map(it => place(it, everyone) == 1)
+    won = winners(trees[..count], truth, texts)
+    expect trees[..count].map(tree => won.has(tree)) == everyone.map(it => place(it, everyone) == 1)
   }
 }

@@ -3,13 +3,15 @@
 import server/private_rows
 import ../share/limits
 import ./facts
-import ./state { Answer, Lineup, PlayerKey, RoundKey, State }
+import ./state { Answer, Lineup, Part, PlayerKey, RoundKey, Seat, SeatKey, State }
 
 pub fn turns_are_recorded(before: State, after: State) -> Bool {
-  seats = after.seats.all_changes(before.seats, ((code, id), old_seat, seat) => {
-    numbers = (old_seat?.parts.keys() else []) + (seat?.parts.keys() else [])
-    (seat is none or after.games.has(code))
-      and numbers.all(number => is_recorded(after, (code, number, id)))
+  // A start tests its rows as a change from nothing, and a proof can only follow that as a walk.
+  if before.games.size() == 0 { return all_turns_are_recorded(after) }
+  seats = after.seats.all_changes(before.seats, (key, old_seat, seat) => {
+    (seat is none or after.games.has(key.0))
+      and parts_are_recorded(after, key, old_seat)
+      and parts_are_recorded(after, key, seat)
   })
 
   seats
@@ -18,9 +20,57 @@ pub fn turns_are_recorded(before: State, after: State) -> Bool {
     and after.parents.all_changes(before.parents, (key, _, _) => is_recorded(after, key))
 }
 
+fn all_turns_are_recorded(db: State) -> Bool {
+  claim if result {
+    every code: Text {
+      every number: Int {
+        every id: Text { turn_is_valid(db, code, number, id) }
+      }
+    }
+  }
+
+  seats = db.seats.all()
+    .to_list()
+    .all(((key, seat)) => db.games.has(key.0) and parts_are_recorded(db, key, seat))
+  setters = db.games.all().keys().all(code => setters_are_recorded(db, code))
+  versions = db.versions.all().keys().all(key => is_recorded(db, key))
+  parents = db.parents.all().keys().all(key => is_recorded(db, key))
+  prove if seats {
+    every key: SeatKey {
+      if db.seats.row(key) is some(seat) {
+        db.games.row(key.0) is not none and every number: Int {
+          if seat.parts.has(number) { turn_is_valid(db, key.0, number, key.1) }
+        }
+      }
+    }
+  }
+
+  seats and setters and versions and parents
+}
+
+fn parts_are_recorded(db: State, key: SeatKey, seat: Seat?) -> Bool {
+  claim result == every number: Int {
+    if seat?.parts.has(number) == true { turn_is_valid(db, key.0, number, key.1) }
+  }
+
+  parts = seat?.parts else return true
+  parts.all((number, _) => is_recorded(db, (key.0, number, key.1)))
+}
+
 fn setters_are_recorded(db: State, code: Str) -> Bool {
+  claim result == every number: Int {
+    if facts.round(db, code, number) is some(round) {
+      turn_is_valid(db, code, number, round.setter_id)
+    }
+  }
+
   game = db.games.get(code) else return true
   for i, round in game.rounds {
+    invariant every number in 1..=i {
+      turn_is_valid(db, code, number, game.rounds[number - 1].setter_id)
+    }
+
+    prove facts.round(db, code, i + 1) == round
     if not is_recorded(db, (code, i + 1, round.setter_id)) { return false }
   }
 
@@ -47,7 +97,6 @@ fn is_recorded(db: State, key: PlayerKey) -> Bool {
 }
 
 pub fn lineups_are_true(before: State, after: State) -> Bool {
-  // A start tests its rows as a change from nothing, and a proof can only follow that as a walk.
   if before.games.size() == 0 { return all_lineups_are_true(after) }
   after.games.all_changes(before.games, (code, _, _) => has_true_lineups(after, code))
     and after.lineups.all_changes(before.lineups, (key, _, _) => has_true_lineup(after, key))
@@ -102,7 +151,9 @@ fn has_true_lineup(db: State, key: RoundKey) -> Bool {
     }
   }
 
-  db.versions.all().under(key).keys().all(version => ids.has(version.2))
+  saved = db.versions.all().under(key).keys()
+  prove every version in saved { db.versions.row((code, number, version.2)) is not none }
+  saved.all(version => ids.has(version.2))
 }
 
 // ## What's then true
@@ -193,4 +244,33 @@ pub spec fn keeps_exemplars(before: State, after: State) -> Bool {
       }
     }
   }
+}
+
+// A round that's revealed or called off stays the same for as long as the game lasts.
+pub spec fn keeps_finished_rounds(before: State, after: State) -> Bool {
+  every code: Text {
+    every number: Int {
+      if after.games.row(code) is not none
+          and facts.phase(before, code, number) is some(:revealed | :called_off) {
+        is_same_round(before, after, code, number)
+      }
+    }
+  }
+}
+
+// Someone who has joined in between has done nothing in it.
+pub spec fn is_same_round(before: State, after: State, code: Str, number: Int) -> Bool {
+  // A new table won't compile until it's listed here.
+  State { names: _, games: _, seats: _, versions, parents, lineups, answers, proposals } = after
+  facts.round(after, code, number) == facts.round(before, code, number)
+    and lineups.row((code, number)) == before.lineups.row((code, number))
+    and answers.row((code, number)) == before.answers.row((code, number))
+    and every id: Text {
+      key = (code, number, id)
+      (facts.part(after, code, number, id) else Part {})
+          == (facts.part(before, code, number, id) else Part {})
+        and versions.row(key) == before.versions.row(key)
+        and parents.row(key) == before.parents.row(key)
+        and proposals.row(key) == before.proposals.row(key)
+    }
 }

@@ -14,8 +14,9 @@ import server/private_rows
 import server/saved_state
 import ./access
 import ./people
+import ./rounds_apart  // so that a release needs its proof
 import ./routes
-import ./secrecy           // so that a release needs its proofs
+import ./secrecy           // and these
 import ./secrecy_of_calls  // and these
 import ./state { database }
 

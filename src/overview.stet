@@ -70,18 +70,18 @@ export query of(user: User, db: State, now: Now, code: Text, round: Int? = none)
 
   // In the revealed tree, each copy's parent is the very text that its author was given to read.
   claim if succeeds and invariants.is_valid(db) and result.stage is :revealed(shown) {
-    every id: Text {
-      if (facts.text_by(db, code, number, id), facts.exemplar(db, code, number, id))
-          is (some(written), some(given)) {
-        any version in 0..shown.texts.size {
-          shown.has_link(version, facts.name(db, id), given, written)
-        }
-      }
-    }
+    every id: Text { shown.has_link_of(db, code, number, id) }
   }
 
   member = access.member(db, user, code)
   player = access.player(db, user, code, round else member.game.rounds.size)
+  current = stage(db, player, now)
+  prove if invariants.is_valid(db) and current is :revealed(shown) {
+    every id: Text { shown.has_link_of(db, code, number, id) }
+  } by {
+    if current is :revealed(it) { results.reveals_every_link(db, code, number, it) }
+  }
+
   Overview {
     code,
     schedule: rounds.schedule_for(db, member),
@@ -90,7 +90,7 @@ export query of(user: User, db: State, now: Now, code: Text, round: Int? = none)
     is_setter: player.is_setter(),
     people: people(db, member, player),
     look_seconds: player.round.look_seconds,
-    stage: stage(db, player, now),
+    stage: current,
   }
 }
 

@@ -7,6 +7,7 @@ import ./access
 import ./access { Player }
 import ./account
 import ./facts
+import ./invariants
 import ./state { Lineup, State }
 
 // `authors` has a name for each of `texts`. The best entry comes first.
@@ -98,6 +99,31 @@ pub spec fn Results.has_answer(self, db: State, code: Str, number: Int) -> Bool 
   facts.answer(db, code, number) is some(answer)
     and @truth == answer.tree
     and @authors == answer.author_ids.map(id => facts.name(db, id))
+}
+
+// Whether the copy by `id`, if they wrote one, is shown with the text that they were given as its
+// parent.
+pub spec fn Results.has_link_of(self, db: State, code: Str, number: Int, id: Str) -> Bool {
+  if (facts.text_by(db, code, number, id), facts.exemplar(db, code, number, id))
+      is (some(written), some(given)) {
+    return any version in 0..@texts.size { @has_link(version, facts.name(db, id), given, written) }
+  }
+
+  true
+}
+
+pub proof fn reveals_every_link(db: State, code: Str, number: Int, shown: Results) {
+  claim if invariants.is_valid(db)
+      and facts.phase(db, code, number) == :revealed
+      and db.lineups.row((code, number))?.texts == shown.texts
+      and shown.has_answer(db, code, number) {
+    every id: Text { shown.has_link_of(db, code, number, id) }
+  }
+
+  prove if invariants.is_valid(db) {
+    invariants.lineup_is_valid(db, code, number)
+      and every id: Text { invariants.turn_is_valid(db, code, number, id) }
+  }
 }
 
 // Whether a version is shown as `author`'s copy `written`, with the text `given` as its parent.

@@ -15,6 +15,7 @@ import ./state { Game, LookSeconds, Part, Passage, Round, State }
 pub type Phase = state.Phase
 
 // Where a game has got to. It has nothing from inside a round, and costs little to work out.
+// `rounds` begins with round 1.
 pub data Schedule {
   title: Text,
   people: Int,
@@ -23,7 +24,7 @@ pub data Schedule {
   choice: SetterChoice?,
 }
 
-pub data ListedRound { key number: Int, setter: Text, phase: Phase }
+pub data ListedRound { setter: Text, phase: Phase }
 
 pub data NextSetter { name: Text, is_you: Bool }
 
@@ -41,10 +42,9 @@ pub fn schedule_for(db: State, asking: Member) -> Schedule {
   Schedule {
     title: game.title,
     people: db.seats.count_under(asking.code),
-    rounds: List.filled_by(game.rounds.size, i => ListedRound {
-      number: i + 1,
-      setter: account.name_of(db, game.rounds[i].setter_id),
-      phase: game.rounds[i].phase,
+    rounds: game.rounds.map(round => ListedRound {
+      setter: account.name_of(db, round.setter_id),
+      phase: round.phase,
     }),
     next_setter: game.next_setter_id.map(id => NextSetter {
       name: account.name_of(db, id),

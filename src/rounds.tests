@@ -161,8 +161,8 @@ test "the host can change the choice until the round starts, and it starts once"
     expect bo.send(begin) fails e and e.message == "bo has already started round 2."
     expect hal.send(withdraw) fails e and e.message == "bo has already started round 2."
     expect hal.send(Server.rounds.schedule(code)).rounds == [
-      ListedRound { number: 1, setter: "hal", phase: :revealed },
-      ListedRound { number: 2, setter: "bo", phase: :copying },
+      ListedRound { setter: "hal", phase: :revealed },
+      ListedRound { setter: "bo", phase: :copying },
     ]
   })
 }

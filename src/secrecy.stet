@@ -27,17 +27,18 @@ fn Asking.outcome(self, db: State) -> Outcome {
   :shown(shown)
 }
 
-// A secret is out only once its own round is revealed, whichever round is asked for.
-pub fn is_revealed(db: State, code: Str, number: Int) -> Bool {
-  db.games.get(code)?.round(number)?.phase == :revealed
+// These proofs cover a round that isn't revealed, whichever round the secret is from. That a reveal
+// has only its own round's texts and trees is claimed by `overview.of`.
+fn Asking.is_revealed(self, db: State) -> Bool {
+  game = db.games.get(@code) else return false
+  game.round(@round else game.rounds.size)?.phase == :revealed
 }
 
 // Whether they're in the middle of their look in the round that they ask for, and the two states
 // give them different words to read.
 spec fn Asking.reads_other_words(self, before: State, after: State) -> Bool {
   number = @round else (before.games.row(@code)?.rounds.size else 0)
-  facts.phase(before, @code, number) == :copying
-    and facts.part(before, @code, number, @user.id)?.turn is some(:reading(until))
+  facts.part(before, @code, number, @user.id)?.turn is some(:reading(until))
     and @now < until
     and facts.exemplar(before, @code, number, @user.id)
       != facts.exemplar(after, @code, number, @user.id)
@@ -52,7 +53,7 @@ pub fn hides_answer(
 ) -> ProofOnly<Bool> fails nothing {
   claim result
 
-  if is_revealed(db, key.0, key.1) { return proof_only(true) }
+  if asking.is_revealed(db) { return proof_only(true) }
   before = asking.outcome(db)
   db.answers.put(key, other)
   after = asking.outcome(db)
@@ -68,7 +69,7 @@ pub fn hides_parent(
 ) -> ProofOnly<Bool> fails nothing {
   claim result or asking.reads_other_words(old db, db)
 
-  if is_revealed(db, key.0, key.1) { return proof_only(true) }
+  if asking.is_revealed(db) { return proof_only(true) }
   before = asking.outcome(db)
   db.parents.put(key, other)
   after = asking.outcome(db)
@@ -84,7 +85,7 @@ pub fn hides_version(
 ) -> ProofOnly<Bool> fails nothing {
   claim result or asking.reads_other_words(old db, db)
 
-  if is_revealed(db, key.0, key.1) or key.2 == asking.user.id { return proof_only(true) }
+  if asking.is_revealed(db) or key.2 == asking.user.id { return proof_only(true) }
   before = asking.outcome(db)
   db.versions.put(key, other)
   after = asking.outcome(db)
@@ -100,7 +101,7 @@ pub fn hides_proposal(
 ) -> ProofOnly<Bool> fails nothing {
   claim result
 
-  if is_revealed(db, key.0, key.1) or key.2 == asking.user.id { return proof_only(true) }
+  if asking.is_revealed(db) or key.2 == asking.user.id { return proof_only(true) }
   before = asking.outcome(db)
   db.proposals.put(key, other)
   after = asking.outcome(db)

@@ -1,5 +1,5 @@
-// Proofs that the game's other calls keep its secrets too. Each function makes a call in two states
-// that differ only in one secret. The reply has to be the same, and so does all else that's saved.
+// Proofs that the game's other calls keep its secrets too. Each makes a call in two states that
+// differ only in one secret. The reply has to be the same, and so does all else that's saved.
 import calls { CallError }
 import error
 import server/backend { Tx, User }
@@ -14,7 +14,8 @@ import ./results
 import ./rounds { Schedule }
 import ./state { Answer, CopyText, LookSeconds, Passage, PlayerKey, RoundKey, SeatKey, State }
 
-// Every export that touches a game, apart from the overview. Add a case for each new one.
+// Every export that touches a game, apart from the overview and the totals, whose claims say what
+// they show. Add a case for each new one.
 pub type Call =
   | mine
   | host(NewGame)
@@ -33,7 +34,7 @@ pub type Call =
   | start(code: Text, round: Int, passage: Passage, look_seconds: LookSeconds)
   | call_off(code: Text, round: Int)
 
-type Outcome =
+pub type Outcome =
   | done
   | code(Text)
   | games(List<ListedGame>)
@@ -69,7 +70,7 @@ fn reply(call: Call, user: User, edit db: State, edit tx: Tx) -> Outcome {
   :done
 }
 
-fn outcome(call: Call, user: User, edit db: State, edit tx: Tx) -> Outcome {
+pub fn outcome(call: Call, user: User, edit db: State, edit tx: Tx) -> Outcome {
   reply(call, user, edit db, edit tx) catch failure {
     match failure {
       CallError(refusal) => :refused(refusal)
@@ -78,86 +79,98 @@ fn outcome(call: Call, user: User, edit db: State, edit tx: Tx) -> Outcome {
   }
 }
 
-pub fn hides_answer(
-  edit db: State,
-  edit tx: Tx,
-  user: User,
-  call: Call,
-  key: RoundKey,
-  other: Private<Answer>,
-) -> ProofOnly<Bool> fails nothing {
-  claim result
+// A private row of any round, and something else that it might have held.
+pub type Secret =
+  | answer(RoundKey, Private<Answer>)
+  | parent(PlayerKey, Private<Text>)
+  | version(PlayerKey, Private<Text>)
+  | proposal(PlayerKey, Private<Tree>)
+
+pub data Trial { user: User, call: Call, secret: Secret }
+
+fn Trial.is_kept(self, edit db: State, edit tx: Tx, batch: Batch) -> ProofOnly<Bool> {
+  if batch_of(@call) != batch { return proof_only(true) }
+
+  // Ending the copying is meant to tell, since it puts the versions in the lineup.
+  if @secret is :version(_, _) and @call is :end_copying(_) { return proof_only(true) }
+  if @secret is :proposal(key, _) and key.2 == @user.id { return proof_only(true) }
 
   var twin = copy db
-  db.answers.put(key, other)
-  first = outcome(call, user, edit db, edit tx)
+  match @secret {
+    :answer(key, other) => db.answers.put(key, other)
+    :parent(key, other) => db.parents.put(key, other)
+    :version(key, other) => db.versions.put(key, other)
+    :proposal(key, other) => db.proposals.put(key, other)
+  }
+
+  first = outcome(@call, @user, edit db, edit tx)
 
   // allow(lost-edit): the twin is only there to be compared.
-  second = outcome(call, user, edit twin, edit tx)
-  proof_only(identical(first, second) and differ_only_in(db, twin, :answer(key)))
+  second = outcome(@call, @user, edit twin, edit tx)
+  proof_only(identical(first, second) and differ_only_in(db, twin, @secret))
 }
 
-pub fn hides_parent(
-  edit db: State,
-  edit tx: Tx,
-  user: User,
-  call: Call,
-  key: PlayerKey,
-  other: Private<Text>,
-) -> ProofOnly<Bool> fails nothing {
+// One proof can't follow all the calls, so each of these batches has its own below.
+type Batch = hosting | joining | looking | writing | lining_up | guessing | scheduling | starting
+
+table batch_of(call: Call) -> Batch {
+  :mine or :host(_) or :delete(_)      => :hosting
+  :open(_) or :accept(_)               => :joining
+  :look(_, _, _)                       => :looking
+  :put_away(_, _) or :hand_in(_, _, _) => :writing
+  :end_copying(_)                      => :lining_up
+  :choose_parent(_, _, _, _) or :finish(_, _) or :reveal_truth(_, _, _) => :guessing
+  :schedule(_) or :choose_setter(_, _, _) or :call_off(_, _) => :scheduling
+  :start(_, _, _, _)                   => :starting
+}
+
+pub fn in_hosting(edit db: State, edit tx: Tx, trial: Trial) -> ProofOnly<Bool> fails nothing {
   claim result
 
-  var twin = copy db
-  db.parents.put(key, other)
-  first = outcome(call, user, edit db, edit tx)
-
-  // allow(lost-edit): the twin is only there to be compared.
-  second = outcome(call, user, edit twin, edit tx)
-  proof_only(identical(first, second) and differ_only_in(db, twin, :parent(key)))
+  trial.is_kept(edit db, edit tx, :hosting)
 }
 
-// Ending the copying is meant to tell, since it puts the versions in the lineup.
-pub fn hides_version(
-  edit db: State,
-  edit tx: Tx,
-  user: User,
-  call: Call,
-  key: PlayerKey,
-  other: Private<Text>,
-) -> ProofOnly<Bool> fails nothing {
+pub fn in_joining(edit db: State, edit tx: Tx, trial: Trial) -> ProofOnly<Bool> fails nothing {
   claim result
 
-  if call is :end_copying(_) { return proof_only(true) }
-  var twin = copy db
-  db.versions.put(key, other)
-  first = outcome(call, user, edit db, edit tx)
-
-  // allow(lost-edit): the twin is only there to be compared.
-  second = outcome(call, user, edit twin, edit tx)
-  proof_only(identical(first, second) and differ_only_in(db, twin, :version(key)))
+  trial.is_kept(edit db, edit tx, :joining)
 }
 
-pub fn hides_proposal(
-  edit db: State,
-  edit tx: Tx,
-  user: User,
-  call: Call,
-  key: PlayerKey,
-  other: Private<Tree>,
-) -> ProofOnly<Bool> fails nothing {
+pub fn in_looking(edit db: State, edit tx: Tx, trial: Trial) -> ProofOnly<Bool> fails nothing {
   claim result
 
-  if key.2 == user.id { return proof_only(true) }
-  var twin = copy db
-  db.proposals.put(key, other)
-  first = outcome(call, user, edit db, edit tx)
-
-  // allow(lost-edit): the twin is only there to be compared.
-  second = outcome(call, user, edit twin, edit tx)
-  proof_only(identical(first, second) and differ_only_in(db, twin, :proposal(key)))
+  trial.is_kept(edit db, edit tx, :looking)
 }
 
-type Secret = answer(RoundKey) | parent(PlayerKey) | version(PlayerKey) | proposal(PlayerKey)
+pub fn in_writing(edit db: State, edit tx: Tx, trial: Trial) -> ProofOnly<Bool> fails nothing {
+  claim result
+
+  trial.is_kept(edit db, edit tx, :writing)
+}
+
+pub fn in_lining_up(edit db: State, edit tx: Tx, trial: Trial) -> ProofOnly<Bool> fails nothing {
+  claim result
+
+  trial.is_kept(edit db, edit tx, :lining_up)
+}
+
+pub fn in_guessing(edit db: State, edit tx: Tx, trial: Trial) -> ProofOnly<Bool> fails nothing {
+  claim result
+
+  trial.is_kept(edit db, edit tx, :guessing)
+}
+
+pub fn in_scheduling(edit db: State, edit tx: Tx, trial: Trial) -> ProofOnly<Bool> fails nothing {
+  claim result
+
+  trial.is_kept(edit db, edit tx, :scheduling)
+}
+
+pub fn in_starting(edit db: State, edit tx: Tx, trial: Trial) -> ProofOnly<Bool> fails nothing {
+  claim result
+
+  trial.is_kept(edit db, edit tx, :starting)
+}
 
 // Whether the secret has been kept out of every other row, where it might be shown later. A parent
 // may go into an answer, which is a secret too.
@@ -165,20 +178,23 @@ spec fn differ_only_in(db: State, twin: State, secret: Secret) -> Bool {
   // A new table won't compile until it's listed here.
   State { names, games, seats, versions, parents, lineups, answers, proposals } = db
   by_id = every key: Text {
-    names.row(key) == twin.names.row(key) and games.row(key) == twin.games.row(key)
+    names.row(key) == twin.names.row(key) and identical(games.row(key), twin.games.row(key))
   }
 
-  by_seat = every key: SeatKey { seats.row(key) == twin.seats.row(key) }
+  by_seat = every key: SeatKey { identical(seats.row(key), twin.seats.row(key)) }
   by_round = every key: RoundKey {
     lineups.row(key) == twin.lineups.row(key)
       and (answers.row(key) == twin.answers.row(key)
-        or secret == :answer(key)
-        or secret is :parent(_))
+        or (secret is :answer(changed, _) and changed == key)
+        or secret is :parent(_, _))
   }
 
   by_id and by_seat and by_round and every key: PlayerKey {
-    (versions.row(key) == twin.versions.row(key) or secret == :version(key))
-      and (parents.row(key) == twin.parents.row(key) or secret == :parent(key))
-      and (proposals.row(key) == twin.proposals.row(key) or secret == :proposal(key))
+    (versions.row(key) == twin.versions.row(key)
+        or (secret is :version(changed, _) and changed == key))
+      and (parents.row(key) == twin.parents.row(key)
+        or (secret is :parent(changed, _) and changed == key))
+      and (proposals.row(key) == twin.proposals.row(key)
+        or (secret is :proposal(changed, _) and changed == key))
   }
 }

@@ -248,6 +248,7 @@ pub State is saved_state.Stored {
     if not tx.skips_proof {
       proved require if invariants.is_valid(before) { invariants.is_valid(after) }
       proved require if invariants.is_valid(before) { invariants.keeps_exemplars(before, after) }
+      proved require invariants.keeps_finished_rounds(before, after)
     }
   }
 

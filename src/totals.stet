@@ -3,6 +3,7 @@
 import calls
 import server/backend { User }
 import ../share/standings
+import ../share/tree { Tree }
 import ./access
 import ./access { Player }
 import ./account
@@ -30,41 +31,45 @@ export query of(user: User, db: State, code: Text) -> Totals {
     fail calls.invalid("There are no totals until round 2 has started.")
   }
 
-  var revealed = List<Int>(), outcomes = List<List<Outcome>>()
-  for number in 1..=count {
-    found = outcomes_of(db, access.player(db, user, code, number)) else continue
-    revealed.push(number)
-    outcomes.push(found)
-  }
-
+  revealed = List
+    .filled_by(count, i => i + 1)
+    .filter(number => member.game.round(number)?.phase == :revealed)
+  outcomes = revealed.map(number => outcome_of(db, access.player(db, user, code, number)))
   rows = access.seats(db, member).map(((id, _)) => {
-    own = outcomes.map(round => round.first_where(outcome => outcome.id == id).map(it => copy it))
-    points = own.map(outcome => outcome?.points)
+    points = outcomes.map(outcome => outcome.points_of(id))
     TotalsRow {
       name: account.name_of(db, id),
       is_you: id == member.id,
       points,
       total: points.sum(it => it else 0),
-      won: own.count(outcome => outcome?.has_won == true),
+      won: outcomes.count(outcome => outcome.is_won_by(id)),
     }
   })
 
   Totals { schedule: rounds.schedule_for(db, member), revealed, rows: ranked(rows) }
 }
 
-// How one person's tree did in one round.
-data Outcome { id: Text, points: Int, has_won: Bool }
+// A revealed round's true tree, everyone's tree with their id, and the trees that won.
+data Outcome { truth: Tree, proposals: List<(Text, Tree)>, winners: List<Tree> }
 
-// Returns none unless the round has been revealed.
-fn outcomes_of(db: State, asking: Player) -> List<Outcome>? {
-  (answer, proposals) = try access.unseal(db, asking)
-  lineup = try access.lineup(db, asking)
-  have_won = standings.winners(proposals.map(((_, tree)) => copy tree), answer.tree, lineup.texts)
-  List.filled_by(proposals.size, i => Outcome {
-    id: proposals[i].0,
-    points: standings.right_parents(proposals[i].1, answer.tree),
-    has_won: have_won[i],
-  })
+fn outcome_of(db: State, asking: Player) -> Outcome {
+  (some((answer, proposals)), some(lineup)) = (access.unseal(db, asking), access.lineup(db, asking))
+    else panic("a revealed round has a lineup and an answer")
+  trees = proposals.map(((_, tree)) => copy tree)
+  Outcome {
+    truth: answer.tree,
+    proposals,
+    winners: standings.winners(trees, answer.tree, lineup.texts),
+  }
+}
+
+fn Outcome.points_of(self, id: Str) -> Int? {
+  (_, tree) = try @proposals.first_where(((proposer_id, _)) => proposer_id == id)
+  standings.right_parents(tree, @truth)
+}
+
+fn Outcome.is_won_by(self, id: Str) -> Bool {
+  @proposals.any(((proposer_id, tree)) => proposer_id == id and @winners.has(tree))
 }
 
 // Gives each row its place, and puts the best first. Equals stay in the order that they came in.

@@ -27,7 +27,9 @@ view TotalsScreen(code: Text) at "/games/{code}/totals" in Shell {
     <section class="card stack">
       <h2>"Rounds"</h2>
       <ol class="rounds">
-        for round in @schedule.rounds { <RoundItem code={code} round={round}/> }
+        for i, round in @schedule.rounds key i {
+          <RoundItem code={code} number={i + 1} round={round}/>
+        }
       </ol>
     </section>
   </main>
@@ -75,13 +77,13 @@ view TotalsTable(totals: Totals) {
   </section>
 }
 
-view RoundItem(code: Str, round: ListedRound) {
+view RoundItem(code: Str, number: Int, round: ListedRound) {
   <li>
     <div>
       if round.phase is :revealed {
-        <a href="/games/{code}/rounds/{round.number}">"Round {round.number}"</a>
+        <a href="/games/{code}/rounds/{number}">"Round {number}"</a>
       } else {
-        <span>"Round {round.number}"</span>
+        <span>"Round {number}"</span>
       }
       <small class="muted">"Set by {round.setter}"</small>
     </div>
