@@ -98,8 +98,19 @@ pub fn parts(db: State, asking: Player) -> List<(Text, Part)> {
 
 // Everyone in the member's game, by user id, in the order that they joined.
 pub fn seats(db: State, asking: Member) -> List<(Text, Seat)> {
-  rows = db.seats.all().under(asking.code).to_list()
-  rows.map((((_, id), seat)) => (copy id, copy seat)).sorted_by(((_, seat)) => seat.joined)
+  claim facts.are_members(db, asking.code, result.map(((id, _)) => id))
+
+  rows = db.seats.all().under(asking.code).to_list().sorted_by(((_, seat)) => seat.joined)
+  listed = rows.map((((_, id), seat)) => (copy id, copy seat))
+  spec ids = listed.map(((id, _)) => id)
+  prove every (key, _) in rows { key.0 == asking.code and db.seats.row(key) is not none }
+  prove every id: Text {
+    if db.seats.row((asking.code, id)) is not none {
+      any i in 0..rows.size { rows[i].0 == (asking.code, id) and ids[i] == id }
+    }
+  }
+
+  listed
 }
 
 // The ids of the players who have handed in a copy.

@@ -46,6 +46,12 @@ pub spec fn choices_by(db: State, code: Str, number: Int, id: Str, size: Size) -
 
 pub spec fn name(db: State, id: Str) -> Text { db.names.row(id) else "" }
 
+// Whether `ids` has each person in the game once.
+pub spec fn are_members(db: State, code: Str, ids: [Text]) -> Bool {
+  ids.all_distinct(id => id)
+    and every id: Text { ids.has(id) == (db.seats.row((code, id)) is not none) }
+}
+
 // Whether `listed` has each tree that was proposed in the round once, with its proposer's id.
 pub spec fn are_proposals(db: State, code: Str, number: Int, listed: [(Text, Tree)]) -> Bool {
   listed.all_distinct(((id, _)) => id)
