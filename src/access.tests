@@ -13,7 +13,8 @@ import ./lineup { SampleGame, lined_up }
 import ./overview
 import ./reset
 import ./results
-import ./rounds { id_of }
+import ./totals
+import ./rounds { Group, after_round_one, copy_all, id_of, in_anns_round }
 
 // This fails if a user can see or change what's another's, or use what's only for staff. It finds
 // each export by itself, and the list says what is meant to be shared.
@@ -163,6 +164,50 @@ fn write_last(author: TestClient, code: Str) -> Reply {
   author.send(Server.copying.look(code, 1))
   author.send(Server.copying.put_away(code, 1))
   author.post_call(Server.copying.hand_in(code, 1, "A gander"))
+}
+
+test "not even the host can tell what passage another has set until he looks" with scenarios {
+  set_time_limit(5m)
+  two_worlds.run(
+    play,
+    worlds => {
+      group = after_round_one()
+      Group { code, hal, ann, bo, .. } = group
+      group.choose("ann", 2)
+      outsiders = [hal, bo, joined("mal")]
+      _ = worlds.secretly_either(
+        owner: ann,
+        outsiders: outsiders,
+        () => ann.post_call(Server.rounds.start(code, 2, "the old grey goose ate maps", 30)),
+        () => ann.post_call(Server.rounds.start(code, 2, "two young ducks drank the ink", 30)),
+      )
+      use_mailed_links(outsiders)
+      play_another_game(hal)
+    },
+    except: ["POST /_calls/copying/look"],
+  )
+}
+
+// Bo's choice is right in one world, and wrong in the other.
+test "the totals tell nothing of a round that's in play or called off" with scenarios {
+  set_time_limit(5m)
+  is_called_off = each(false, true)
+  two_worlds.run(play, worlds => {
+    Group { code, hal, ann, bo, cy } = in_anns_round()
+    right = copy_all(code, 2, ann, [hal, cy]).parent_of(1) else never
+    outsiders = [hal, if is_called_off { ann } else { cy }, joined("mal")]
+    _ = worlds.secretly_either(
+      owner: bo,
+      outsiders: outsiders,
+      () => bo.post_call(Server.guessing.choose_parent(code, 2, 1, right)),
+      () => bo.post_call(Server.guessing.choose_parent(code, 2, 1, 2 - right)),
+    )
+    _ = bo.send(Server.overview.of(code))
+    if is_called_off { hal.send(Server.rounds.call_off(code, 2)) }
+    _ = hal.send(Server.totals.of(code))
+    use_mailed_links(outsiders)
+    play_another_game(hal)
+  })
 }
 
 test "an admin has no way into a game that they haven't joined" with scenarios {

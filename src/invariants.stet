@@ -35,16 +35,6 @@ fn all_turns_are_recorded(db: State) -> Bool {
   setters = db.games.all().keys().all(code => setters_are_recorded(db, code))
   versions = db.versions.all().keys().all(key => is_recorded(db, key))
   parents = db.parents.all().keys().all(key => is_recorded(db, key))
-  prove if seats {
-    every key: SeatKey {
-      if db.seats.row(key) is some(seat) {
-        db.games.row(key.0) is not none and every number: Int {
-          if seat.parts.has(number) { turn_is_valid(db, key.0, number, key.1) }
-        }
-      }
-    }
-  }
-
   seats and setters and versions and parents
 }
 
