@@ -93,8 +93,8 @@ pub type PlayerKey = (Text, Int, Text)
 // How far someone has got in one round. `is_done` says that they're happy with their tree.
 pub data Part { turn: Turn = :not_started, is_done: Bool = false }
 
-// Someone's place in a game. The host has one too. `parts` is by the round's number, and leaves out
-// those in which they've done nothing, so everyone is in a new round without any change here.
+// Someone's place in a game. The host has one too. `parts` is by the round's number, and needn't
+// have those in which they've done nothing, so everyone is in a new round without any change here.
 pub data Seat { joined: Moment, parts: Map<Int, Part> = Map() }
 
 pub Seat is store.Row {
