@@ -1,15 +1,21 @@
 # Notes
 
 ## Open questions
-None.
+- **Should a tree count if its proposer leaves before the reveal?** For now it does, so someone who has left can win that round. The ticket doesn't take them off the standings, and they may have left by mistake.
+- **Should a round have a limit on its copies?** For now it has none. The copies of those who leave stay, and newcomers take their room, so there can be more than 26. A limit would deny a newcomer their look.
 
 ## Rules that must always hold
 Who may do what:
 - A visitor can only sign in, create an account, reset a password and try the practice puzzle.
 - Anyone who is signed in can host a game, or join one whose code they have. The code alone shows only the game's title and its host's name.
 - Only the people in a game can see anything else of it. Staff and admins look after accounts, and have no way into a game.
-- Only the host chooses a setter, calls off a round or deletes the game. Only the chosen person starts a round.
+- Only the host chooses a setter, calls off a round or deletes the game. Only the chosen person starts a round, and the choice is withdrawn if they leave.
 - Only a round's setter can end its copying or reveal its true tree. Everyone else is a player in it, even the host, and sees only what a player sees.
+
+Leaving:
+- Only you can take yourself out of a game. A game always has its host, and a round that's being played always has its setter.
+- Until they join again, someone who has left can do nothing else in the game, and sees only what the code alone shows.
+- Leaving and joining again change nothing in any round, or in another game. So they give no second look, and take away no copy, parent or tree.
 
 Rounds:
 - A game has 1 to 27 rounds, and the host sets the first. A round starts only once the one before is revealed or called off.
@@ -43,8 +49,12 @@ Guessing, in each round:
 - A word is a run of letters and numerals. Capitals and punctuation don't count, so "Don't" is "dont", "well-known" is "well known" and "1,000" is "1000". Accents do count, and so does a decimal mark: "3.5" is "3,5" but not "35", and "1.000" isn't a thousand. Symbols such as &, £, % and a minus sign are taken for punctuation.
 - A look's clock starts when the server hears, and nothing stops it. A reload during the look shows the same text with the clock still running.
 - Each person can host 1,000 games, and then has to delete one to start another. A game counts once, however many rounds it has. Games that they've only joined or set a round of don't count, and no game expires.
-- A game has room for 27 people, so a round has at most 26 players, one for each letter.
+- A game has room for 27 people at a time, and those who have left don't count. The copies are lettered from A to Z, and then AA, AB and so on.
 - The code admits people while a round is being set or played. Otherwise it says "That game is over", as it does again if the choice of a setter is withdrawn. Whoever got in stays, has no points yet, and can read the earlier reveals.
+- Someone who has left is off the list of people, the choice of setters and the totals, and nobody waits for them. Their desk is free at once, and they don't count as unfinished or in "Players done".
+- A copy stays when its writer leaves. It can be a parent, has a desk, counts toward the two that are needed and is named at the reveal. The setter is told how many such copies there are.
+- A tree stays in its round's standings when its proposer leaves, so their win passes to nobody else.
+- Someone who joins again counts as the last to have joined. They have their turn, draft, tree, points and rounds started as they left them, and a look's clock has kept running meanwhile.
 - A parent is drawn at random, and newer copies are likelier, so that mistakes get handed down.
 - There's one desk for each version so far, and a player waits for a free one. Otherwise a group that started together would all copy the original. A desk is freed two minutes after its look ends, but a slow player can still hand in.
 - Only the setter sees who has copied so far. A waiting player sees whether a desk is free and how soon one will be, but not who is at one.
@@ -64,6 +74,6 @@ Guessing, in each round:
 - A game's link opens its newest round, and so does reloading it. Someone who is reading a reveal stays there, and is offered the newest round. Anyone else is taken to it.
 - A person gets a point for each right parent in a revealed round, even if their tree was unfinished. They get a dash just if they aren't in that round's standings, so a tree whose choices were all taken back gets 0.
 - A round is won by whoever is first in its own standings, so an unfinished tree never wins, and a shared win counts for each.
-- The totals can be seen once round 2 has started. More points come first, and then more rounds won. Equals share a place, and are listed in the order that they joined.
+- The totals can be seen once round 2 has started. More points come first, and then more rounds won. Places are among those who are in the game. Equals share a place, and are listed in the order that they joined.
 - "Your games" has a game once, with the number and phase of its newest round that has started.
 - Deleting a game deletes every round, for everyone.
