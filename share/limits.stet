@@ -5,7 +5,7 @@ import ./words
 // the server.
 pub const max_hosted_games = 1_000
 
-// Each copy is known by a letter.
+// Besides the host, and not counting those who have left.
 pub const max_players = 26
 
 // Everyone in a full game can set one.
