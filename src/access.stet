@@ -20,16 +20,35 @@ pub fn Member.is_host(self) -> Bool { @id == @game.host_id }
 
 pub fn Member.is_next_setter(self) -> Bool { @game.next_setter_id == @id }
 
-// A stranger gets the same refusal whether or not the game exists.
+// A stranger gets the same refusal whether or not the game exists, and so does one who has left.
 pub fn member(db: State, user: User, code: Str) -> Member {
-  (some(game), some(seat)) = (db.games.get(code), db.seats.get((code, user.id)))
-    else fail calls.not_found("You aren't in that game, or its host has deleted it.")
-  Member { code, id: user.id, game, seat }
+  match (db.games.get(code), db.seats.get((code, user.id))) {
+    (some(game), some(seat)) if not seat.has_left => Member { code, id: user.id, game, seat }
+    else => fail calls.not_found("You aren't in that game, or its host has deleted it.")
+  }
 }
 
 pub fn host(db: State, user: User, code: Str) -> Member {
   asking = member(db, user, code)
   if not asking.is_host() { fail calls.forbidden("Only the host can do that.") }
+  asking
+}
+
+// A member whom the game can do without.
+pub fn leaver(db: State, user: User, code: Str) -> Member {
+  asking = member(db, user, code)
+  if asking.is_host() {
+    fail calls.forbidden("You're the host, so you can't leave this game.")
+  }
+
+  round = asking.game.newest()
+  if round.setter_id == asking.id and not round.phase.is_over() {
+    number = asking.game.rounds.size
+    fail calls.forbidden(
+      "You set round {number}, so you can't leave until it's revealed or called off."
+    )
+  }
+
   asking
 }
 
@@ -88,6 +107,10 @@ pub fn game_with_code(db: State, code: Str) -> Game {
   db.games.get(code) else fail calls.not_found("No game has that code. Check it with your host.")
 }
 
+pub fn count_people(db: State, code: Str) -> Int {
+  db.seats.all().under(code).values().count(seat => not seat.has_left)
+}
+
 // Everyone's part in the player's round, including its setter's, by user id.
 pub fn parts(db: State, asking: Player) -> List<(Text, Part)> {
   claim every (id, part) in result { facts.part(db, asking.code, asking.number, id) == part }
@@ -100,12 +123,13 @@ pub fn parts(db: State, asking: Player) -> List<(Text, Part)> {
 pub fn seats(db: State, asking: Member) -> List<(Text, Seat)> {
   claim facts.are_members(db, asking.code, result.map(((id, _)) => id))
 
-  rows = db.seats.all().under(asking.code).to_list().sorted_by(((_, seat)) => seat.joined)
+  present = db.seats.all().under(asking.code).to_list().filter(((_, seat)) => not seat.has_left)
+  rows = present.sorted_by(((_, seat)) => seat.joined)
   listed = rows.map((((_, id), seat)) => (copy id, copy seat))
   spec ids = listed.map(((id, _)) => id)
-  prove every (key, _) in rows { key.0 == asking.code and db.seats.row(key) is not none }
+  prove every (key, _) in rows { key.0 == asking.code and facts.is_member(db, key.0, key.1) }
   prove every id: Text {
-    if db.seats.row((asking.code, id)) is not none {
+    if facts.is_member(db, asking.code, id) {
       any i in 0..rows.size { rows[i].0 == (asking.code, id) and ids[i] == id }
     }
   }

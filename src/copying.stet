@@ -129,7 +129,8 @@ spec fn may_look(db: State, code: Str, number: Int, id: Str) -> Bool {
 }
 
 spec fn is_copyist(db: State, code: Str, number: Int, id: Str) -> Bool {
-  facts.round(db, code, number) is some(round) and round.phase is :copying and id != round.setter_id
+  round = facts.round(db, code, number) else return false
+  facts.is_member(db, code, id) and round.phase is :copying and id != round.setter_id
 }
 
 spec fn is_nobody_at_work(db: State, code: Str, number: Int) -> Bool {

@@ -6,7 +6,7 @@ import ./games { hosted, original, seated }
 import ./main { play }
 import ./overview { Desk }
 
-fn desk_of(player: TestClient, code: Str) -> Desk {
+pub fn desk_of(player: TestClient, code: Str) -> Desk {
   :copying(desk) = player.send(Server.overview.of(code)).stage else panic("the copying has ended")
   desk
 }

@@ -12,7 +12,12 @@ pub spec fn round(db: State, code: Str, number: Int) -> Round? {
 
 pub spec fn phase(db: State, code: Str, number: Int) -> Phase? { round(db, code, number)?.phase }
 
-// Returns none for someone who isn't in the game.
+// Whether they've joined the game, and haven't left since.
+pub spec fn is_member(db: State, code: Str, id: Str) -> Bool {
+  db.seats.row((code, id)) is some(seat) and not seat.has_left
+}
+
+// Returns none for someone who has never joined the game.
 pub spec fn part(db: State, code: Str, number: Int, id: Str) -> Part? {
   (try db.seats.row((code, id))).parts.get(number) else Part {}
 }
@@ -48,8 +53,7 @@ pub spec fn name(db: State, id: Str) -> Text { db.names.row(id) else "" }
 
 // Whether `ids` has each person in the game once.
 pub spec fn are_members(db: State, code: Str, ids: [Text]) -> Bool {
-  ids.all_distinct(id => id)
-    and every id: Text { ids.has(id) == (db.seats.row((code, id)) is not none) }
+  ids.all_distinct(id => id) and every id: Text { ids.has(id) == is_member(db, code, id) }
 }
 
 // Whether `listed` has each tree that was proposed in the round once, with its proposer's id.

@@ -1,4 +1,4 @@
-// Starting a game, finding it again, and deleting it.
+// Starting a game, finding it again, leaving it and deleting it.
 import calls
 import server/backend { After, Tx, User }
 import server/private_rows { Private }
@@ -69,6 +69,16 @@ pub NewGame is backend.Change {
     db.seats.insert((code, user.id), seat)
     db.versions.insert((code, 1, user.id), Private<Text>(code, passage))
     code
+  }
+}
+
+// Whatever they've done in the rounds stays, since others may have copied it or been ranked with
+// it.
+export mutation leave(user: User, edit db: State, code: Text) {
+  leaver = access.leaver(db, user, code)
+  db.seats.put((code, user.id), Seat { ..leaver.seat, has_left: true })
+  if leaver.is_next_setter() {
+    db.games.put(code, Game { ..leaver.game, next_setter_id: none })
   }
 }
 

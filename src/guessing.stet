@@ -61,7 +61,7 @@ fn guesser(db: State, user: User, code: Str, round: Int) -> (Player, Tree) {
 spec fn may_choose(db: State, code: Str, number: Int, id: Str, version: Int, parent: Int?) -> Bool {
   lineup = db.lineups.row((code, number)) else return false
   facts.phase(db, code, number) == :guessing
-    and db.seats.row((code, id)) is not none
+    and facts.is_member(db, code, id)
     and version != 0
     and may_have_parent(facts.choices_by(db, code, number, id, lineup.texts.size), version, parent)
 }

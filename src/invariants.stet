@@ -146,17 +146,47 @@ fn has_true_lineup(db: State, key: RoundKey) -> Bool {
   saved.all(version => ids.has(version.2))
 }
 
+pub fn leaders_are_present(before: State, after: State) -> Bool {
+  if before.games.size() == 0 { return all_leaders_are_present(after) }
+  after.games.all_changes(before.games, (code, _, _) => has_leaders(after, code))
+    and after.seats.all_changes(before.seats, ((code, _), _, _) => has_leaders(after, code))
+}
+
+fn all_leaders_are_present(db: State) -> Bool {
+  claim result == every code: Text { leaders_are_valid(db, code) }
+
+  db.games.all().keys().all(code => has_leaders(db, code))
+}
+
+fn has_leaders(db: State, code: Str) -> Bool {
+  claim result == leaders_are_valid(db, code)
+
+  game = db.games.get(code) else return true
+  db.has_member(code, game.host_id)
+    and (game.newest().phase.is_over() or db.has_member(code, game.newest().setter_id))
+    and (game.next_setter_id is not some(id) or db.has_member(code, id))
+}
+
 // ## What's then true
 
 pub spec fn is_valid(db: State) -> Bool {
   every code: Text {
-    every number: Int {
+    leaders_are_valid(db, code) and every number: Int {
       lineup_is_valid(db, code, number) and every id: Text { turn_is_valid(db, code, number, id) }
     }
   }
 }
 
 pub proof fn new_state_is_valid() { claim is_valid(State {}) }
+
+// A game has its host, and the setter of a round that's being set or played.
+pub spec fn leaders_are_valid(db: State, code: Str) -> Bool {
+  game = db.games.row(code) else return true
+  newest = game.rounds[game.rounds.size - 1]
+  facts.is_member(db, code, game.host_id)
+    and (newest.phase is :revealed | :called_off or facts.is_member(db, code, newest.setter_id))
+    and if game.next_setter_id is some(id) { facts.is_member(db, code, id) }
+}
 
 // Someone has a version just when they've handed in, and a parent just when they've had a look.
 pub spec fn turn_is_valid(db: State, code: Str, number: Int, id: Str) -> Bool {

@@ -16,7 +16,7 @@ export query open(user: User, db: State, typed_code: Text) -> Invitation {
     code,
     title: game.title,
     host: account.name_of(db, game.host_id),
-    has_joined: db.seats.has((code, user.id)),
+    has_joined: db.has_member(code, user.id),
   }
 }
 
@@ -24,14 +24,16 @@ export query open(user: User, db: State, typed_code: Text) -> Invitation {
 export mutation accept(user: User, edit db: State, edit tx: Tx, typed_code: Text) -> Text {
   code = codes.tidy(typed_code)
   game = access.game_with_code(db, code)
-  if db.seats.has((code, user.id)) { return code }
+  if db.has_member(code, user.id) { return code }
   if not game.admits_people() { fail calls.invalid("That game is over.") }
 
   // The host has a seat too.
-  if db.seats.count_under(code) > limits.max_players {
+  if access.count_people(db, code) > limits.max_players {
     fail calls.invalid("That game is full. It has room for {limits.max_players} players.")
   }
 
-  db.seats.insert((code, user.id), Seat { joined: tx.now })
+  // Someone who left comes back to their parts in the rounds, but as the last to have joined.
+  parts = db.seats.get((code, user.id))?.parts else Map()
+  db.seats.put((code, user.id), Seat { joined: tx.now, parts })
   code
 }

@@ -48,7 +48,7 @@ export query of(user: User, db: State, now: Now, code: Text, round: Int? = none)
 
   // Everyone in the game is answered, and nobody else is, whatever their role.
   claim succeeds
-    == (facts.round(db, code, number) is not none and db.seats.row((code, user.id)) is not none)
+    == (facts.round(db, code, number) is not none and facts.is_member(db, code, user.id))
   claim if succeeds { result.round == number }
   claim if succeeds { result.stage.is_true_to(db, code, number, user.id, now) }
   claim if succeeds and invariants.is_valid(db) {

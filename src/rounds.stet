@@ -41,7 +41,7 @@ pub fn schedule_for(db: State, asking: Member) -> Schedule {
   game = asking.game
   Schedule {
     title: game.title,
-    people: db.seats.count_under(asking.code),
+    people: access.count_people(db, asking.code),
     rounds: game.rounds.map(round => ListedRound {
       setter: account.name_of(db, round.setter_id),
       phase: round.phase,
@@ -78,14 +78,14 @@ export mutation choose_setter(
   claim succeeds
     == (is_next_round(old db, code, round)
       and is_host(old db, code, user.id)
-      and if setter_id is some(id) { (old db).seats.row((code, id)) is not none })
+      and if setter_id is some(id) { facts.is_member(old db, code, id) })
   claim if succeeds {
     db.games.row(code) is some(game) and game.next_setter_id == setter_id
   }
 
   host = access.host(db, user, code)
   check_is_next(db, host.game, round)
-  if setter_id is some(id) and not db.seats.has((code, id)) {
+  if setter_id is some(id) and not db.has_member(code, id) {
     fail calls.invalid("Choose someone who is in this game.")
   }
 
@@ -104,7 +104,7 @@ export mutation start(
   claim succeeds
     == (is_next_round(old db, code, round)
       and (old db).games.row(code)?.next_setter_id == user.id
-      and (old db).seats.row((code, user.id)) is not none)
+      and facts.is_member(old db, code, user.id))
   claim if succeeds {
     facts.round(db, code, round) == Round { setter_id: user.id, look_seconds, phase: :copying }
       and facts.text_by(db, code, round, user.id) == passage
@@ -173,5 +173,5 @@ spec fn is_next_round(db: State, code: Str, number: Int) -> Bool {
 }
 
 spec fn is_host(db: State, code: Str, id: Str) -> Bool {
-  db.games.row(code)?.host_id == id and db.seats.row((code, id)) is not none
+  db.games.row(code)?.host_id == id and facts.is_member(db, code, id)
 }

@@ -43,17 +43,23 @@ pub fn guess(player: TestClient, code: Str, round: Int, truth: Tree, right: Int)
   panic("there's no such tree")
 }
 
-// At this reveal, Ann's finished tree has 3 parents right and Bo's has 1. Cy's is unfinished with 2
-// right, and Hal has none.
 pub fn after_round_one() -> Group {
   (hal, code) = hosted()
   (ann, bo, cy) = (seated("ann", code), seated("bo", code), seated("cy", code))
+  group = Group { code, hal, ann, bo, cy }
+  group.play_round_one()
+  group
+}
+
+// At this reveal, Ann's finished tree has 3 parents right and Bo's has 1. Cy's is unfinished with 2
+// right, and Hal has none.
+pub fn Group.play_round_one(self) {
+  Group { code, hal, ann, bo, cy } = self
   truth = copy_all(code, 1, hal, [ann, bo, cy])
   guess(ann, code, 1, truth, 3)
   guess(bo, code, 1, truth, 1)
   propose(cy, code, [1, 2].map(version => (version, truth.parent_of(version) else never)))
-  hal.send(Server.results.reveal_truth(code, 1, 3))
-  Group { code, hal, ann, bo, cy }
+  hal.send(Server.results.reveal_truth(code, 1, limits.max_players))
 }
 
 pub fn id_of(name: Str, host: TestClient, code: Str) -> Text {

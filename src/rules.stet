@@ -6,7 +6,7 @@ import ./state { Game, Phase, Round, Seat, State }
 import ./turns { Turn }
 
 pub fn only_host_or_setter_changes_game(before: State, after: State, user_id: Str) -> Bool {
-  after.games.all_changes(before.games, (_, old_game, new_game) => {
+  after.games.all_changes(before.games, (code, old_game, new_game) => {
     previous = old_game else return new_game?.host_id == user_id
     game = new_game else return previous.host_id == user_id
     if game.host_id != previous.host_id { return false }
@@ -15,7 +15,11 @@ pub fn only_host_or_setter_changes_game(before: State, after: State, user_id: St
       return previous.newest().setter_id == user_id
     }
 
+    // Whoever was chosen to set the next round takes that choice with them when they leave.
     previous.host_id == user_id
+      or (previous.next_setter_id == user_id
+        and game.next_setter_id is none
+        and not after.has_member(code, user_id))
   })
 }
 
@@ -44,7 +48,7 @@ pub fn game_only_moves_on(before: State, after: State) -> Bool {
     }
 
     if previous.may_have_another_round() {
-      return (game.next_setter_id is not some(id) or after.seats.has((code, id)))
+      return (game.next_setter_id is not some(id) or after.has_member(code, id))
         and game == Game { ..previous, next_setter_id: game.next_setter_id }
     }
 
@@ -66,17 +70,19 @@ pub fn only_own_seat(before: State, after: State, user_id: Str) -> Bool {
   after.seats.all_changes(before.seats, ((code, id), old_seat, new_seat) => {
     game = after.games.get(code) else return new_seat is none
     seat = new_seat else return false
-    id == user_id
-      and game.admits_people()
+    if id != user_id { return false }
+    changed = changed_parts(old_seat, seat)
+    if seat.has_left { return old_seat?.has_left == false and changed.is_empty() }
+    if old_seat?.has_left == true { return game.admits_people() and changed.is_empty() }
+    game.admits_people()
       and (old_seat is none or old_seat?.joined == seat.joined)
-      and changed_parts(old_seat, seat)
-        .all(number => { game.round(number)?.phase is some(:copying | :guessing) })
+      and changed.all(number => { game.round(number)?.phase is some(:copying | :guessing) })
   })
 }
 
 // The numbers of the rounds in which a seat's part has changed.
 fn changed_parts(old_seat: Seat?, seat: Seat) -> List<Int> {
-  previous = old_seat else Seat { joined: seat.joined }
+  previous = old_seat else Seat { ..seat, parts: Map() }
   numbers = previous.parts.keys() + seat.parts.keys()
   numbers.filter(number => previous.part(number) != seat.part(number))
 }
@@ -149,7 +155,7 @@ fn ends_copying(before: State, after: State, code: Str, number: Int) -> Bool {
 pub fn only_own_proposal(before: State, after: State, user_id: Str) -> Bool {
   after.proposals.all_changes(before.proposals, ((code, number, id), _, new_tree) => {
     if not after.games.has(code) { return new_tree is none }
-    id == user_id and phase_of(after, code, number) == :guessing
+    id == user_id and after.has_member(code, id) and phase_of(after, code, number) == :guessing
   })
 }
 

@@ -95,7 +95,8 @@ pub data Part { turn: Turn = :not_started, is_done: Bool = false }
 
 // Someone's place in a game. The host has one too. `parts` is by the round's number, and needn't
 // have those in which they've done nothing, so everyone is in a new round without any change here.
-pub data Seat { joined: Moment, parts: Map<Int, Part> = Map() }
+// A seat is kept when its owner leaves, so that joining again can't give them a second look.
+pub data Seat { joined: Moment, parts: Map<Int, Part> = Map(), has_left: Bool = false }
 
 pub Seat is store.Row {
   version = 2
@@ -116,7 +117,9 @@ pub fn Seat.with_part(self, number: Int, part: Part) -> Seat {
 pub data SeatIndexes { user: store.Index<Text> }
 
 pub SeatIndexes is store.Indexes<SeatKey, Seat> {
-  fn add_keys(edit self, key: SeatKey, _seat: Seat) { @user.add(key.1) }
+  fn add_keys(edit self, key: SeatKey, seat: Seat) {
+    if not seat.has_left { @user.add(key.1) }
+  }
 }
 
 // The original, and then the copies in a shuffled order. Trees number the versions as this does.
@@ -155,6 +158,10 @@ pub State is store.Tables {
   proposals as store.key_version(2, by: before_rounds.player_key)
 }
 
+pub fn State.has_member(self, code: Str, id: Str) -> Bool {
+  @seats.get((code, id))?.has_left == false
+}
+
 pub const database = saved_state.Database<State>.new()
 
 // Users sign in with an email address that they've shown is theirs. Their session is in a cookie.
@@ -185,7 +192,7 @@ pub State is saved_state.Stored {
 
     // The rest are also proved for every mutation, including any that's added later.
     kept_host = tx.keeps_rule(
-      "only its setter starts a round or moves it on, and only the host does the rest to a game",
+      "only its setter starts a round, moves it on or gives it up, and only the host does the rest",
       rules.only_host_or_setter_changes_game(before, after, tx.user_id),
     )
     proved require kept_host
@@ -203,7 +210,7 @@ pub State is saved_state.Stored {
     proved require kept_phases
 
     kept_seats = tx.keeps_rule(
-      "only you take your seat, while the game goes on, or change your part in a round in play",
+      "only you leave your seat, take it while the game goes on, or play your part from it",
       rules.only_own_seat(before, after, tx.user_id),
     )
     proved require kept_seats
@@ -266,10 +273,17 @@ pub State is saved_state.Stored {
       has_lineups,
     )
 
+    has_leaders = invariants.leaders_are_present(before, after)
+    checks.guard_rule(
+      "a game has its host, and the setter of a round that's being set or played",
+      has_leaders,
+    )
+
     proved require if invariants.is_valid(before)
         and checks.have_passed()
         and has_turns
-        and has_lineups {
+        and has_lineups
+        and has_leaders {
       invariants.is_valid(after)
     }
   }

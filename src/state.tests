@@ -92,13 +92,13 @@ test "only staff can set someone else's name" {
 }
 
 const who_rule =
-  "only its setter starts a round or moves it on, and only the host does the rest to a game"
+  "only its setter starts a round, moves it on or gives it up, and only the host does the rest"
 
 const order_rule =
   "a round starts after the one before, and then nothing changes but its phase, in order"
 
 const seat_rule =
-  "only you take your seat, while the game goes on, or change your part in a round in play"
+  "only you leave your seat, take it while the game goes on, or play your part from it"
 
 test "only its host can start, take over or delete a game" {
   rule = who_rule
@@ -379,4 +379,68 @@ test "a revealed round never changes while another is played" {
     == seat_rule
   expect broken_from(before, "ann", current => write(edit current, "ann"))
     == "you write only your own version, once, while the copying lasts"
+}
+
+// ## Leaving
+
+fn set_left(edit current: State, id: Str, has_left: Bool = true) {
+  current.seats.put(("G", id), Seat { ..current.seats.get(("G", id)) else never, has_left })
+}
+
+test "only you can leave your seat, in any phase, and your part stays as it was" {
+  phase = each(Phase.copying, :guessing, :revealed)
+  expect broken_rule("ann", phase: phase, current => set_left(edit current, "ann")) is none
+  expect broken_rule("hal", phase: phase, current => set_left(edit current, "ann")) == seat_rule
+
+  wiped = Seat { joined: Moment.epoch(), has_left: true }
+  for id in ["ann", "di"] {
+    expect broken_rule(id, phase: phase, current => current.seats.put(("G", id), wiped))
+      == seat_rule
+  }
+}
+
+test "someone who has left can only come back, to the same part, while the game admits people" {
+  phase = each(Phase.copying, :guessing, :revealed)
+  var before = sample_state(phase)
+  set_left(edit before, "ann")
+  expect broken_from(before, "ann", current => set_left(edit current, "ann", has_left: false))
+    == if phase is :revealed { some(seat_rule) } else { none }
+  expect broken_from(before, "hal", current => set_left(edit current, "ann", has_left: false))
+    == seat_rule
+  expect broken_from(before, "ann", current => set_turn(edit current, "ann", :not_started))
+    == seat_rule
+  expect broken_from(before, "ann", current => set_part(edit current, "ann", 1, Part {}))
+    == seat_rule
+
+  tree = Private("G", Tree.blank(3))
+  expect broken_from(before, "ann", current => current.proposals.put(("G", 1, "ann"), tree))
+    == "only you can change your tree, and nobody can after the reveal"
+}
+
+test "a game has its host, and the setter of a round that's being set or played" {
+  rule = "a game has its host, and the setter of a round that's being set or played"
+  expect broken_rule("hal", phase: :revealed, current => set_left(edit current, "hal")) == rule
+  for before in [with_ann_chosen(), in_second_round()] {
+    expect broken_from(before, "ann", current => set_left(edit current, "ann")) == rule
+  }
+}
+
+test "someone who leaves withdraws the choice of themselves, and can't be chosen again" {
+  cases: List<(Text, Text?, Text?)> = [
+    ("ann", none, none),
+    ("ann", "bo", who_rule),
+    ("bo", none, who_rule),
+  ]
+  for (id, choice, rule) in cases {
+    broken = broken_from(with_ann_chosen(), id, current => {
+      set_left(edit current, id)
+      choose(edit current, choice)
+    })
+
+    expect broken == rule
+  }
+
+  var before = sample_state(:revealed)
+  set_left(edit before, "ann")
+  expect broken_from(before, "hal", current => choose(edit current, "ann")) == order_rule
 }

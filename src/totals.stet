@@ -26,7 +26,7 @@ pub data TotalsRow {
 
 export query of(user: User, db: State, code: Text) -> Totals {
   spec played = db.games.row(code)?.rounds.size else 0
-  claim succeeds == (played > 1 and db.seats.row((code, user.id)) is not none)
+  claim succeeds == (played > 1 and facts.is_member(db, code, user.id))
 
   // Each revealed round counts once, and no other does.
   claim if succeeds {

@@ -9,14 +9,14 @@ import ./results
 import ./rounds { Group, after_round_one, copy_all, guess, in_anns_round }
 
 // Each row as its name, its points in each round, its total, its wins and its place.
-fn table_for(person: TestClient, code: Str) -> List<Text> {
+pub fn table_for(person: TestClient, code: Str) -> List<Text> {
   person.send(Server.totals.of(code)).rows.map(row => {
     points = row.points.map(it => if it is some(count) { "{count}" } else { "-" }).join(" ")
     "{row.name}: {points}, total {row.total}, won {row.won}, place {row.place}"
   })
 }
 
-const after_first: List<Text> = [
+pub const after_first: List<Text> = [
   "ann: 3, total 3, won 1, place 1",
   "cy: 2, total 2, won 0, place 2",
   "bo: 1, total 1, won 0, place 3",

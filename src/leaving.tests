@@ -1,0 +1,212 @@
+// Leaving a game, and joining it again.
+import tasks
+import server/scenarios { TestClient, kill, start, wait }
+import ./account { joined }
+import ./copying { desk_of, take_turn }
+import ./games { hosted, original, seated }
+import ./guessing { parents_of, propose }
+import ./invitations
+import ./lineup
+import ./main { play }
+import ./overview
+import ./results
+import ./rounds { Group, copy_all, id_of, second_passage }
+import ./totals { after_first, table_for }
+
+// Hal hosts, and Ann, Bo, Cy and Di have joined in that order. This returns Di beside the rest.
+fn with_di() -> (Group, TestClient) {
+  (hal, code) = hosted()
+  (ann, bo, cy) = (seated("ann", code), seated("bo", code), seated("cy", code))
+  (Group { code, hal, ann, bo, cy }, seated("di", code))
+}
+
+fn names_in(group: Group) -> List<Text> {
+  group.hal.send(Server.overview.of(group.code)).people.map(person => person.name)
+}
+
+fn leave_and_return(person: TestClient, code: Str) {
+  person.send(Server.games.leave(code))
+  _ = person.send(Server.invitations.accept(code))
+}
+
+const not_in_game = "You aren't in that game, or its host has deleted it."
+
+test "someone who has left is a stranger to that game, and to no other" with scenarios {
+  play(() => {
+    (group, di) = with_di()
+    (code, other_code) = (group.code, group.hal.send(Server.games.host("Monday", original, 30)))
+    _ = di.send(Server.invitations.accept(other_code))
+    di.send(Server.games.leave(code))
+    expect names_in(group) == ["hal", "ann", "bo", "cy"]
+    expect di.send(Server.games.mine()).map(game => game.title) == ["Monday"]
+    expect di.send(Server.invitations.open(code))
+      == joined("mal").send(Server.invitations.open(code))
+    for call in [Server.copying.look(code, 1), Server.games.leave(code)] {
+      expect di.send(call) fails e and e.message == not_in_game
+    }
+
+    expect di.send(Server.overview.of(code)) fails e and e.message == not_in_game
+    expect di.send(Server.rounds.schedule(code)) fails e and e.message == not_in_game
+    expect take_turn(di, other_code, "A goose") == original
+  })
+}
+
+test "the host can't leave, nor the setter until their round is over, nor a stranger"
+    with scenarios {
+  play(() => {
+    (group, _) = with_di()
+    Group { code, hal, ann, bo, cy } = group
+    leave = Server.games.leave(code)
+    expect hal.send(leave) fails e and e.message == "You're the host, so you can't leave this game."
+    group.play_round_one()
+    expect hal.send(leave) fails e and e.kind is :forbidden
+
+    group.start_round("ann", ann, 2)
+    expect ann.send(leave) fails e
+      and e.message == "You set round 2, so you can't leave until it's revealed or called off."
+    _ = copy_all(code, 2, ann, [bo, cy])
+    before = hal.send(Server.overview.of(code))
+    expect ann.send(leave) fails e and e.kind is :forbidden
+    expect joined("mal").send(leave) fails e and e.message == not_in_game
+    expect hal.send(Server.overview.of(code)) == before
+
+    if each(true, false) {
+      ann.send(Server.results.reveal_truth(code, 2, 4))
+    } else {
+      hal.send(Server.rounds.call_off(code, 2))
+    }
+
+    ann.send(leave)
+    expect names_in(group) == ["hal", "bo", "cy", "di"]
+    expect hal.send(Server.rounds.schedule(code)).rounds[1].setter == "ann"
+  })
+}
+
+test "the choice of a setter is withdrawn if they leave, and not if another does" with scenarios {
+  play(() => {
+    (group, di) = with_di()
+    Group { code, hal, ann, .. } = group
+    group.play_round_one()
+    choose_di = Server.rounds.choose_setter(code, 2, id_of("di", hal, code))
+    hal.send(choose_di)
+    ann.send(Server.games.leave(code))
+    expect hal.send(Server.rounds.schedule(code)).next_setter?.name == "di"
+
+    di.send(Server.games.leave(code))
+    shown = hal.send(Server.rounds.schedule(code))
+    expect shown.next_setter is none and group.offered() == "bo"
+    expect shown.choice?.candidates.map(it => it.name) == ["hal", "bo", "cy"]
+    expect hal.send(choose_di) fails e and e.message == "Choose someone who is in this game."
+    expect di.send(Server.rounds.start(code, 2, second_passage, 20)) fails e
+      and e.message == not_in_game
+    expect di.send(Server.invitations.accept(code)) fails e and e.message == "That game is over."
+  })
+}
+
+test "the chosen person either starts their round or leaves, if the two race" with scenarios {
+  play(() => {
+    (group, di) = with_di()
+    group.play_round_one()
+    group.choose("di", 2)
+    simulate(only: [], () => {
+      replies = tasks.map_index(2, i => match i {
+        0 => di.post_call(Server.games.leave(group.code))
+        else => di.post_call(Server.rounds.start(group.code, 2, second_passage, 20))
+      })
+
+      expect replies.count(reply => reply.status() == 200) == 1
+      has_started = group.hal.send(Server.overview.of(group.code)).round == 2
+      expect has_started == (replies[1].status() == 200)
+        and has_started == names_in(group).has("di")
+    })
+  })
+}
+
+test "the totals are among those who remain, even after a restart" with scenarios {
+  play(() => {
+    (group, di) = with_di()
+    Group { code, hal, ann, .. } = group
+    group.play_round_one()
+    group.start_round("ann", ann, 2)
+    expect table_for(hal, code) == after_first + ["di: -, total 0, won 0, place 4"]
+    di.send(Server.games.leave(code))
+    if each(false, true) {
+      kill()
+      start([])
+    }
+
+    expect table_for(hal, code) == after_first and di.send(Server.games.mine()).is_empty()
+    expect di.send(Server.totals.of(code)) fails e and e.message == not_in_game
+    expect di.send(Server.overview.of(code, 1)) fails e and e.message == not_in_game
+  })
+}
+
+test "a winner who leaves changes no reveal, passes on no win, and comes back to their points"
+    with scenarios {
+  play(() => {
+    (group, _) = with_di()
+    Group { code, hal, ann, bo, .. } = group
+    group.play_round_one()
+    first = hal.send(Server.overview.of(code)).stage
+    ann.send(Server.games.leave(code))
+    group.start_round("bo", bo, 2)
+    expect hal.send(Server.overview.of(code, 1)).stage == first
+    expect table_for(hal, code)[..2]
+      == ["cy: 2, total 2, won 0, place 1", "bo: 1, total 1, won 0, place 2"]
+    _ = ann.send(Server.invitations.accept(code))
+    expect table_for(hal, code)[..4] == after_first
+  })
+}
+
+test "someone who comes back is the last to have joined, and a repeat of their press does nothing"
+    with scenarios {
+  play(() => {
+    (group, _) = with_di()
+    Group { code, bo, .. } = group
+    same_press = bo.with_header("idempotency-key", "k1")
+    for _ in 0..2 { same_press.send(Server.games.leave(code)) }
+    _ = bo.send(Server.invitations.accept(code))
+    same_press.send(Server.games.leave(code))
+    expect names_in(group) == ["hal", "ann", "cy", "di", "bo"]
+    expect bo.send(Server.games.mine()).size == 1 and take_turn(bo, code, "A goose") == original
+  })
+}
+
+test "coming back gives no second look or copy, and loses no tree" with scenarios {
+  play(() => {
+    (group, di) = with_di()
+    Group { code, hal, ann, .. } = group
+    (look, hand_in) = (Server.copying.look(code, 1), Server.copying.hand_in(code, 1, "A goose"))
+    di.send(look)
+    wait(20s)
+    leave_and_return(di, code)
+    expect desk_of(di, code) is :reading(text, left) and text == original and left <= 10s
+    wait(10s)
+    leave_and_return(di, code)
+    expect desk_of(di, code) is :writing
+    expect di.send(look) fails e and e.message == "You've had your one look."
+    di.send(hand_in)
+    leave_and_return(di, code)
+    expect di.send(hand_in) fails e and e.message == "You've already handed in your copy."
+
+    _ = take_turn(ann, code, "A gander")
+    hal.send(Server.lineup.end_copying(code, 1, 2))
+    propose(di, code, [(2, 1)])
+    leave_and_return(di, code)
+    expect parents_of(di, code) == [none, none, 1]
+  })
+}
+
+test "someone who leaves a full game makes room for one other" with scenarios {
+  set_time_limit(2m)
+  play(() => {
+    (group, di) = with_di()
+    for number in 1..=22 { _ = seated("player{number}", group.code) }
+    (ed, accept) = (joined("ed"), Server.invitations.accept(group.code))
+    expect ed.send(accept) fails e and e.message.contains("That game is full.")
+    di.send(Server.games.leave(group.code))
+    _ = ed.send(accept)
+    expect di.send(accept) fails e and e.message.contains("That game is full.")
+    expect names_in(group).size == 27
+  })
+}
