@@ -111,12 +111,33 @@ pub fn count_people(db: State, code: Str) -> Int {
   db.seats.all().under(code).values().count(seat => not seat.has_left)
 }
 
-// Everyone's part in the player's round, including its setter's, by user id.
+// The part of everyone in the game in the player's round, including its setter's, by user id.
 pub fn parts(db: State, asking: Player) -> List<(Text, Part)> {
-  claim every (id, part) in result { facts.part(db, asking.code, asking.number, id) == part }
+  claim every (id, part) in result {
+    facts.is_member(db, asking.code, id) and facts.part(db, asking.code, asking.number, id) == part
+  }
 
-  rows = db.seats.all().under(asking.code).to_list()
+  rows = db.seats.all().under(asking.code).to_list().filter(((_, seat)) => not seat.has_left)
   rows.map((((_, id), seat)) => (copy id, seat.part(asking.number)))
+}
+
+// The parts of those who handed in a version and have since left the game.
+pub fn parts_left_behind(db: State, asking: Player) -> List<(Text, Part)> {
+  claim every (id, part) in result {
+    part.turn is :handed_in(_) and facts.part(db, asking.code, asking.number, id) == part
+  }
+
+  rows = db.seats.all().under(asking.code).to_list().filter(((_, seat)) => {
+    seat.has_left and seat.part(asking.number).turn is :handed_in(_)
+  })
+
+  rows.map((((_, id), seat)) => (copy id, seat.part(asking.number)))
+}
+
+// The parts that decide the desks and the parents. Someone who has left keeps no desk, but their
+// copy counts like any other.
+pub fn parts_in_relay(db: State, asking: Player) -> List<(Text, Part)> {
+  parts(db, asking) + parts_left_behind(db, asking)
 }
 
 // Everyone in the member's game, by user id, in the order that they joined.

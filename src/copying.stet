@@ -30,7 +30,7 @@ pub fn start_look(user: User, edit db: State, edit tx: Tx, code: Str, round: Int
   player = copyist(db, user, code, round)
   if player.part().turn is not :not_started { fail calls.invalid("You've had your one look.") }
 
-  parts = access.parts(db, player)
+  parts = access.parts_in_relay(db, player)
   if turns.wait_for_desk(parts.map(((_, part)) => part.turn), tx.now) is not none {
     fail calls.invalid("Every desk is taken just now. One will be free soon.")
   }
@@ -133,9 +133,12 @@ spec fn is_copyist(db: State, code: Str, number: Int, id: Str) -> Bool {
   facts.is_member(db, code, id) and round.phase is :copying and id != round.setter_id
 }
 
+// It makes no difference what someone who has left was doing.
 spec fn is_nobody_at_work(db: State, code: Str, number: Int) -> Bool {
   every id: Text {
-    facts.part(db, code, number, id)?.turn is not some(:reading(_) | :writing(_))
+    if facts.is_member(db, code, id) {
+      facts.part(db, code, number, id)?.turn is not some(:reading(_) | :writing(_))
+    }
   }
 }
 

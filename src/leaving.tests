@@ -1,16 +1,17 @@
 // Leaving a game, and joining it again.
 import tasks
-import server/scenarios { TestClient, kill, start, wait }
+import test_tabs { css }
+import server/scenarios { TestClient, becomes_true, kill, start, wait }
 import ./account { joined }
 import ./copying { desk_of, take_turn }
 import ./games { hosted, original, seated }
 import ./guessing { parents_of, propose }
 import ./invitations
-import ./lineup
+import ./lineup { texts_of }
 import ./main { play }
 import ./overview
 import ./results
-import ./rounds { Group, copy_all, id_of, second_passage }
+import ./rounds { Group, copy_all, guess, id_of, second_passage }
 import ./totals { after_first, table_for }
 
 // Hal hosts, and Ann, Bo, Cy and Di have joined in that order. This returns Di beside the rest.
@@ -208,5 +209,115 @@ test "someone who leaves a full game makes room for one other" with scenarios {
     _ = ed.send(accept)
     expect di.send(accept) fails e and e.message.contains("That game is full.")
     expect names_in(group).size == 27
+  })
+}
+
+// ## Nobody waits for them
+
+test "someone who has left isn't unfinished, at the end of the copying or at the reveal"
+    with scenarios, test_tabs {
+  play(() => {
+    (group, di) = with_di()
+    Group { code, hal, ann, bo, cy } = group
+    tabs = [hal, ann, bo, cy].map(person => person.open_tab("/games/{code}"))
+    for player in [ann, bo, cy] { _ = take_turn(player, code, "A goose") }
+    di.send(Server.games.leave(code))
+    expect becomes_true(5s, () => tabs[0].is_visible("Copies handed in: 3 of 3"))
+    wait(1s)
+    tabs[0].click("End the copying")
+    expect not tabs[0].is_visible("End it now") and tabs[0].is_visible("Players done: 0 of 3")
+
+    for player in [ann, bo, cy] { propose(player, code, [(1, 0), (2, 0), (3, 0)]) }
+    wait(5s)
+    for tab in tabs[1..] { tab.click("I'm done") }
+    expect becomes_true(5s, () => tabs.all(tab => tab.is_visible("Players done: 3 of 3")))
+    wait(1s)
+    tabs[0].click("Reveal the true tree")
+    expect tabs[0].is_visible("Nobody can change their tree afterward.")
+    tabs[0].click("Reveal it")
+    expect tabs[0].is_visible("How the passage came down")
+  })
+}
+
+test "a desk is free as soon as its player leaves, and they can still hand in if they come back"
+    with scenarios {
+  play(() => {
+    (group, di) = with_di()
+    Group { code, ann, bo, .. } = group
+    di.send(Server.copying.look(code, 1))
+    expect desk_of(ann, code) is :waiting(some(_))
+    di.send(Server.games.leave(code))
+    expect desk_of(ann, code) is :waiting(none)
+    ann.send(Server.copying.look(code, 1))
+
+    _ = di.send(Server.invitations.accept(code))
+    expect desk_of(bo, code) is :waiting(some(_))
+    di.send(Server.copying.put_away(code, 1))
+    di.send(Server.copying.hand_in(code, 1, "A goose"))
+
+    // Her copy's desk stays when she goes.
+    di.send(Server.games.leave(code))
+    expect desk_of(bo, code) is :waiting(none)
+    bo.send(Server.copying.look(code, 1))
+  })
+}
+
+test "a copy that's left behind is one of the two, and doesn't hide an unfinished player"
+    with scenarios, test_tabs {
+  play(() => {
+    (group, di) = with_di()
+    Group { code, hal, ann, bo, .. } = group
+    for player in [ann, di] { _ = take_turn(player, code, "A goose") }
+    di.send(Server.games.leave(code))
+    expect bo.send(Server.overview.of(code)).copies_left_behind is none
+    expect hal.send(Server.lineup.end_copying(code, 1, 1)) fails e
+      and e.message.contains("Check who hasn't finished")
+
+    tab = hal.open_tab("/games/{code}")
+    expect tab.is_visible("Copies handed in: 1 of 3")
+      and tab.is_visible("1 copy by someone who has left will be lined up too.")
+    tab.click("End the copying")
+    expect tab.screen().contains("2 players haven't handed in a copy.")
+    tab.click("End it now")
+    expect texts_of(hal, code) == [original, "A goose", "A goose"]
+  })
+}
+
+test "the copy and the tree of someone who has left are in the reveal" with scenarios, test_tabs {
+  play(() => {
+    (group, _) = with_di()
+    Group { code, hal, ann, bo, cy } = group
+    truth = copy_all(code, 1, hal, [ann, bo, cy])
+    guess(ann, code, 1, truth, 3)
+    guess(bo, code, 1, truth, 1)
+    ann.send(Server.games.leave(code))
+    expect propose(ann, code, [(1, 0)]) fails e and e.message == not_in_game
+    hal.send(Server.results.reveal_truth(code, 1, 3))
+    :revealed(shown) = bo.send(Server.overview.of(code)).stage else never
+    expect shown.authors.sorted() == ["ann", "bo", "cy", "hal"] and shown.truth == truth
+    expect bo.open_tab("/games/{code}").is_visible("ann wins")
+  })
+}
+
+test "a round has more than 26 copies if newcomers take the room of those who leave"
+    with scenarios, test_tabs {
+  set_time_limit(2m)
+  play(() => {
+    (hal, code) = hosted()
+    var exemplars = List<Text>()
+    for number in 1..=28 {
+      player = seated("player{number}", code)
+      exemplars.push(take_turn(player, code, "Copy {number}"))
+      player.send(Server.games.leave(code))
+    }
+
+    expect exemplars.any(exemplar => exemplar != original)
+    tab = hal.open_tab("/games/{code}")
+    expect tab.is_visible("28 copies by people who have left will be lined up too.")
+      and tab.screen().contains("Your copyists have all left.")
+    tab.click("End the copying")
+    expect tab.texts(css(".choice .seal"))[24..] == ["Y", "Z", "AA", "AB"]
+    tab.type("Parent of AB", "AA")
+    expect parents_of(hal, code)[28] == 27
   })
 }

@@ -29,8 +29,7 @@ pub Ending is backend.Change {
       fail calls.invalid("Wait for two copies, or there'll be nothing to work out.")
     }
 
-    players = db.seats.count_under(@code) - 1
-    if players - copyists.size > @unfinished {
+    if access.parts(db, setter).count(((_, part)) => part.turn is not :handed_in(_)) > @unfinished {
       fail calls.invalid("Someone else has just joined. Check who hasn't finished, and try again.")
     }
 

@@ -14,6 +14,7 @@ import ./state { Part, State }
 import ./turns
 import ./turns { Turn }
 
+// `copies_left_behind` is how many copies are by people who have left. Only the setter is told.
 pub data Overview {
   code: Text,
   schedule: Schedule,
@@ -21,6 +22,7 @@ pub data Overview {
   round: Int,
   is_setter: Bool,
   people: List<Person>,
+  copies_left_behind: Int?,
   look_seconds: Int,
   stage: Stage,
 }
@@ -65,7 +67,7 @@ export query of(user: User, db: State, now: Now, code: Text, round: Int? = none)
       and facts.round(db, code, number) is some(played)
       and played.phase is :copying
       and user.id != played.setter_id {
-    every person in result.people { person.progress is none }
+    result.copies_left_behind is none and every person in result.people { person.progress is none }
   }
 
   // In the revealed tree, each copy's parent is the very text that its author was given to read.
@@ -89,6 +91,11 @@ export query of(user: User, db: State, now: Now, code: Text, round: Int? = none)
     round: player.number,
     is_setter: player.is_setter(),
     people: people(db, member, player),
+    copies_left_behind: if player.is_setter() and player.round.phase is :copying {
+      access.parts_left_behind(db, player).size
+    } else {
+      none
+    },
     look_seconds: player.round.look_seconds,
     stage: current,
   }
@@ -110,7 +117,7 @@ fn desk(db: State, asking: Player, now: Moment) -> Desk {
   if access.own_version(db, asking) is some(text) { return :handed_in(text) }
   if asking.part().turn is :not_started {
     return :waiting(
-      turns.wait_for_desk(access.parts(db, asking).map(((_, part)) => part.turn), now)
+      turns.wait_for_desk(access.parts_in_relay(db, asking).map(((_, part)) => part.turn), now)
     )
   }
 

@@ -100,7 +100,13 @@ view Copying(game: Overview, desk: Desk) {
   <div class="with-sidebar">
     <div class="stack">
       if game.is_setter and desk is :handed_in(passage) {
-        <SetterDesk code={game.code} round={game.round} passage={passage} people={game.people}/>
+        <SetterDesk
+          code={game.code}
+          round={game.round}
+          passage={passage}
+          people={game.people}
+          left_behind={game.copies_left_behind else 0}
+        />
       } else {
         <PlayerDesk
           code={game.code}

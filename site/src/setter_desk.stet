@@ -4,9 +4,11 @@ import ../../share/limits
 import ../../src/lineup
 import ../../src/overview { Person }
 
-pub view SetterDesk(code: Str, round: Int, passage: Str, people: [Person]) {
+// `left_behind` is how many more copies there are, by people who have left the game.
+pub view SetterDesk(code: Str, round: Int, passage: Str, people: [Person], left_behind: Int) {
   live players = people.count(person => not person.is_setter)
   live copies = people.count(person => person.progress == :done)
+  live has_enough = @copies + left_behind >= limits.min_copies
 
   fn end_copying() {
     unfinished = @players - @copies
@@ -26,18 +28,24 @@ pub view SetterDesk(code: Str, round: Int, passage: Str, people: [Person]) {
     <h2>"The copying is under way"</h2>
     if @players == 0 {
       <p class="muted">
-        "Nobody has joined yet. Give your copyists the code, or send them a link."
+        if left_behind > 0 { "Your copyists have all left. " } else { "Nobody has joined yet. " }
+        "Give your copyists the code, or send them a link."
       </p>
     } else {
       <p role="status">"Copies handed in: {@copies} of {@players}"</p>
       <progress aria-label="Copies handed in" max={@players} value={@copies}></progress>
     }
+    if left_behind > 0 {
+      <p class="muted">
+        "{left_behind.with_noun("copy by someone who has left", "copies by people who have left")} will be lined up too."
+      </p>
+    }
     <div class="row">
-      <button class="primary" disabled={@copies < limits.min_copies} on.click={await end_copying()}>
+      <button class="primary" disabled={not @has_enough} on.click={await end_copying()}>
         "End the copying"
       </button>
       <small class="muted">
-        if @copies < limits.min_copies {
+        if not @has_enough {
           "It takes at least two copies."
         } else {
           "Everyone will then see all the versions, without names."
