@@ -1,6 +1,6 @@
 // Leaving a game, and joining it again.
 import tasks
-import test_tabs { css }
+import test_tabs { BrowserTab, css }
 import server/scenarios { TestClient, becomes_true, kill, start, wait }
 import ./account { joined }
 import ./copying { desk_of, take_turn }
@@ -12,7 +12,7 @@ import ./main { play }
 import ./overview
 import ./results
 import ./rounds { Group, copy_all, guess, id_of, second_passage }
-import ./totals { after_first, table_for }
+import ./totals { after_first, lines_in, table_for }
 
 // Hal hosts, and Ann, Bo, Cy and Di have joined in that order. This returns Di beside the rest.
 fn with_di() -> (Group, TestClient) {
@@ -319,5 +319,160 @@ test "a round has more than 26 copies if newcomers take the room of those who le
     expect tab.texts(css(".choice .seal"))[24..] == ["Y", "Z", "AA", "AB"]
     tab.type("Parent of AB", "AA")
     expect parents_of(hal, code)[28] == 27
+  })
+}
+
+// ## Through the page
+
+fn leave_by_button(tab: BrowserTab) {
+  tab.click("Leave this game")
+  tab.click("Leave it")
+}
+
+test "Di is asked first, is taken to her games, and everyone's screens follow"
+    with scenarios, test_tabs {
+  play(() => {
+    (group, di) = with_di()
+    code = group.code
+    _ = di.send(Server.games.host("Monday", original, 30))
+    [tab, second_tab, bos] =
+      [di, di, group.bo].map(person => person.open_tab("/games/{code}")) else never
+    list = di.open_tab("/")
+    tab.click("Leave this game")
+    expect tab.screen().contains("You can only come back while its code admits people")
+    tab.click("Stay")
+    expect tab.is_visible("You get one look") and names_in(group).has("di")
+
+    leave_by_button(tab)
+    expect tab.address() == "/" and tab.texts(css(".game-card h3")) == ["Monday"]
+    expect becomes_true(5s, () => {
+      second_tab.is_visible(not_in_game)
+        and list.texts(css(".game-card h3")) == ["Monday"]
+        and bos.texts(css(".people .name")) == ["hal", "ann", "bo (you)", "cy"]
+    })
+
+    expect not second_tab.screen().contains("Friday")
+    expect di.send(Server.copying.look(code, 1)) fails e and e.message == not_in_game
+    tab.visit("/join/{code}")
+    tab.click("Join the game")
+    expect tab.is_visible("You get one look")
+  })
+}
+
+test "a press leaves once, whatever becomes of it on the way" with scenarios, test_tabs {
+  play(() => {
+    (group, _) = with_di()
+    tab = group.bo.open_tab("/games/{group.code}")
+    tab.set_network(each(:repeat(20s), :late_request(20s), :lost_reply(1), :late_reply(1s)))
+    leave_by_button(tab)
+    expect becomes_true(10s, () => tab.is_visible("You aren't in a game yet."))
+    expect tab.address() == "/" and not tab.screen().contains(not_in_game)
+
+    tab.type("Game code", group.code)
+    tab.click("Join")
+    wait(30s)
+    expect tab.texts(css(".people .name")) == ["hal", "ann", "cy", "di", "bo (you)"]
+    tab.click("Show me the text")
+    expect tab.is_visible(original)
+  })
+}
+
+test "the button is there in every phase, but not for the host, and a setter is told why not"
+    with scenarios, test_tabs {
+  play(() => {
+    (group, _) = with_di()
+    Group { code, hal, ann, bo, cy } = group
+    group.play_round_one()
+    [hals, anns] = [hal, ann].map(person => person.open_tab("/games/{code}")) else never
+    for step in 0..5 {
+      match step {
+        0 => {}
+        1 => group.choose("ann", 2)
+        2 => ann.send(Server.rounds.start(code, 2, second_passage, 20))
+        3 => _ = copy_all(code, 2, ann, [bo, cy])
+        else => hal.send(Server.rounds.call_off(code, 2))
+      }
+
+      for tab in [hals, anns] { tab.reload() }
+      expect anns.is_visible("Leave this game") and not hals.is_visible("Leave this game")
+      if step is 2 | 3 {
+        leave_by_button(anns)
+        expect anns.is_visible(
+          "You set round 2, so you can't leave until it's revealed or called off."
+        )
+        expect anns.address() == "/games/{code}"
+      }
+    }
+
+    leave_by_button(anns)
+    expect anns.is_visible("You aren't in a game yet.")
+  })
+}
+
+test "nobody waits for a chosen setter who has left, and the host chooses again"
+    with scenarios, test_tabs {
+  play(() => {
+    (group, di) = with_di()
+    Group { code, hal, bo, .. } = group
+    group.play_round_one()
+    group.choose("di", 2)
+    [hals, bos, dis, dis_reveal] =
+      [hal, bo, di, di].map(person => person.open_tab("/games/{code}")) else never
+    dis_form = di.open_tab("/games/{code}/rounds/2/set")
+    expect [hals, bos].all(tab => tab.is_visible("Waiting for di to set round 2"))
+    leave_by_button(dis)
+    expect becomes_true(5s, () => {
+      [hals, bos].all(tab => not tab.screen().contains("Waiting for"))
+        and [dis_reveal, dis_form].all(tab => tab.is_visible(not_in_game))
+    })
+
+    wait(1s)
+    hals.click("Play another round")
+    expect hals.texts(css("[name=setter_id] option")) == ["hal", "ann", "bo", "cy"]
+    expect hals.value("Setter") == id_of("ann", hal, code)
+    dis.type("Game code", code)
+    dis.click("Join")
+    expect dis.is_visible("That game is over.")
+  })
+}
+
+test "the totals follow, even if a newcomer takes the place of one who left"
+    with scenarios, test_tabs {
+  play(() => {
+    (group, di) = with_di()
+    Group { code, hal, ann, .. } = group
+    group.play_round_one()
+    group.start_round("ann", ann, 2)
+    ed = joined("ed")
+    [hals, dis] = [hal, di].map(person => person.open_tab("/games/{code}/totals")) else never
+    expect lines_in(hals)[4..] == ["hal|4|0|0|–", "di|4|0|0|–"]
+    di.send(Server.games.leave(code))
+    _ = ed.send(Server.invitations.accept(code))
+    expect becomes_true(5s, () => {
+      dis.is_visible(not_in_game) and lines_in(hals)[4..] == ["hal|4|0|0|–", "ed|4|0|0|–"]
+    })
+
+    ed.send(Server.games.leave(code))
+    expect becomes_true(5s, () => {
+      lines_in(hals)[1..] == ["ann|1|3|1|3", "cy|2|2|0|2", "bo|3|1|0|1", "hal|4|0|0|–"]
+    })
+  })
+}
+
+test "a half-written copy isn't shown while its writer is away, and is there when they're back"
+    with scenarios, test_tabs {
+  play(() => {
+    (group, di) = with_di()
+    [tab, second_tab] = [di, di].map(person => person.open_tab("/games/{group.code}")) else never
+    tab.click("Show me the text")
+    tab.click("I have it. Put it away")
+    tab.type("Your copy", "The grey gander")
+    wait(2s)
+    leave_by_button(tab)
+    expect becomes_true(5s, () => second_tab.is_visible(not_in_game))
+    expect [tab, second_tab].all(it => not it.screen().contains("gander"))
+    tab.type("Game code", group.code)
+    tab.click("Join")
+    expect tab.value("Your copy") == "The grey gander"
   })
 }

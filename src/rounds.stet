@@ -15,10 +15,11 @@ import ./state { Game, LookSeconds, Part, Passage, Round, State }
 pub type Phase = state.Phase
 
 // Where a game has got to. It has nothing from inside a round, and costs little to work out.
-// `rounds` begins with round 1.
+// `rounds` begins with round 1. `people` has their names, since a count wouldn't tell a page that
+// one has taken another's place.
 pub data Schedule {
   title: Text,
-  people: Int,
+  people: List<Text>,
   rounds: List<ListedRound>,
   next_setter: NextSetter?,
   choice: SetterChoice?,
@@ -41,7 +42,7 @@ pub fn schedule_for(db: State, asking: Member) -> Schedule {
   game = asking.game
   Schedule {
     title: game.title,
-    people: access.count_people(db, asking.code),
+    people: access.seats(db, asking).map(((id, _)) => account.name_of(db, id)),
     rounds: game.rounds.map(round => ListedRound {
       setter: account.name_of(db, round.setter_id),
       phase: round.phase,

@@ -103,7 +103,7 @@ test "the totals begin with round 2, have a row for a newcomer, and are closed t
 
 // ## Through the page
 
-fn lines_in(tab: BrowserTab) -> List<Text> {
+pub fn lines_in(tab: BrowserTab) -> List<Text> {
   columns = tab.count(css(".totals thead tr > *"))
   tab.texts(css(".totals tr > *")).chunks(columns).map(row => row.join("|"))
 }

@@ -85,14 +85,16 @@ view RoundView(game: Overview, on.go_to_newest) {
       :revealed(results) => <Reveal results={results}/>
       :called_off => <CalledOff round={game.round}/>
     }
-    if game.is_host {
-      <footer class="row">
+    <footer class="row">
+      if game.is_host {
         if game.round > 1 and game.stage is :copying(_) | :guessing(_) {
           <CallOffButton code={game.code} round={game.round}/>
         }
         <DeleteButton code={game.code}/>
-      </footer>
-    }
+      } else {
+        <LeaveButton code={game.code}/>
+      }
+    </footer>
   </main>
 }
 
@@ -165,5 +167,25 @@ view DeleteButton(code: Str) {
 
   <button class="ghost small muted" on.click={await delete()}>
     <Icon name={icons.trash_2}/>"Delete this game"
+  </button>
+}
+
+// The setter of a round that's being played has this too, and the server tells them why not yet.
+view LeaveButton(code: Str) {
+  fn leave() {
+    if await dialog.confirm(
+      "Leave this game?",
+      detail: "You can only come back while its code admits people, and if there's room.",
+      accept: "Leave it",
+      decline: "Stay",
+      is_destructive: true,
+    ) {
+      await Server.games.leave(code)
+      router.replace("/")
+    }
+  }
+
+  <button class="ghost small muted" on.click={await leave()}>
+    <Icon name={icons.log_out}/>"Leave this game"
   </button>
 }
