@@ -145,7 +145,15 @@ pub fn seats(db: State, asking: Member) -> List<(Text, Seat)> {
   claim facts.are_members(db, asking.code, result.map(((id, _)) => id))
 
   present = db.seats.all().under(asking.code).to_list().filter(((_, seat)) => not seat.has_left)
+  prove present.all_distinct(((key, _)) => key.1)
+  prove every id: Text {
+    if facts.is_member(db, asking.code, id) {
+      any (key, _) in present { key == (asking.code, id) }
+    }
+  }
+
   rows = present.sorted_by(((_, seat)) => seat.joined)
+  prove rows.all_distinct(((key, _)) => key.1)
   listed = rows.map((((_, id), seat)) => (copy id, copy seat))
   spec ids = listed.map(((id, _)) => id)
   prove every (key, _) in rows { key.0 == asking.code and facts.is_member(db, key.0, key.1) }

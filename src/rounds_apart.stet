@@ -21,10 +21,10 @@ pub fn leaves_other_rounds(
   proof_only(invariants.is_same_round(before, db, code, number))
 }
 
-// Deleting a game is for all its rounds. Joining and choosing a setter change none.
+// Deleting a game is for all its rounds. Joining, leaving and choosing a setter change none.
 fn is_for(call: Call, code: Str, number: Int) -> Bool {
   match call {
-    :mine | :open(_) | :accept(_) | :schedule(_) | :choose_setter(_, _, _) => false
+    :mine | :open(_) | :accept(_) | :leave(_) | :schedule(_) | :choose_setter(_, _, _) => false
     :delete(game) => game == code
     :host(new_game) => new_game.code == code and number == 1
     :end_copying(ending) => ending.code == code and ending.round == number

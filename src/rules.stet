@@ -47,8 +47,9 @@ pub fn game_only_moves_on(before: State, after: State) -> Bool {
         and game == Game { ..previous, rounds: previous.rounds + [round], next_setter_id: none }
     }
 
-    if previous.may_have_another_round() {
-      return (game.next_setter_id is not some(id) or after.has_member(code, id))
+    if previous.newest().phase.is_over() {
+      return (game.next_setter_id is not some(id)
+          or (previous.may_have_another_round() and after.has_member(code, id)))
         and game == Game { ..previous, next_setter_id: game.next_setter_id }
     }
 

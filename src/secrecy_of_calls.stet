@@ -20,6 +20,7 @@ pub type Call =
   | mine
   | host(NewGame)
   | delete(code: Text)
+  | leave(code: Text)
   | open(typed_code: Text)
   | accept(typed_code: Text)
   | look(code: Text, round: Int, seed: Int)
@@ -48,6 +49,7 @@ fn reply(call: Call, user: User, edit db: State, edit tx: Tx) -> Outcome {
     :mine => return :games(games.mine(user, db))
     :host(new_game) => return :code(new_game.save(user, edit db, edit tx))
     :delete(code) => games.delete(user, edit db, code)
+    :leave(code) => games.leave(user, edit db, code)
     :open(code) => return :invitation(invitations.open(user, db, code))
     :accept(code) => return :code(invitations.accept(user, edit db, edit tx, code))
     :look(code, round, seed) => copying.start_look(user, edit db, edit tx, code, round, seed)
@@ -115,7 +117,7 @@ type Batch = hosting | joining | looking | writing | lining_up | guessing | sche
 
 table batch_of(call: Call) -> Batch {
   :mine or :host(_) or :delete(_)      => :hosting
-  :open(_) or :accept(_)               => :joining
+  :open(_) or :accept(_) or :leave(_)  => :joining
   :look(_, _, _)                       => :looking
   :put_away(_, _) or :hand_in(_, _, _) => :writing
   :end_copying(_)                      => :lining_up
