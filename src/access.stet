@@ -98,7 +98,12 @@ pub fn setter(db: State, user: User, code: Str, number: Int) -> Player {
 
 // The games that the user is in, with their codes.
 pub fn games_of(db: State, user: User) -> List<(Text, Game)> {
+  claim if succeeds {
+    every (code, _) in result { facts.is_member(db, code, user.id) }
+  }
+
   keys = db.seats.all_with_key(it => it.user, user.id).keys()
+  prove every key in keys { facts.is_member(db, key.0, user.id) }
   db.games.get_all(keys.map(key => key.0))
 }
 

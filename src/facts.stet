@@ -17,6 +17,12 @@ pub spec fn is_member(db: State, code: Str, id: Str) -> Bool {
   db.seats.row((code, id)) is some(seat) and not seat.has_left
 }
 
+pub spec fn is_setter_in(db: State, code: Str, number: Int, id: Str, during: Phase) -> Bool {
+  is_member(db, code, id)
+    and round(db, code, number)?.setter_id == id
+    and phase(db, code, number) == during
+}
+
 // Returns none for someone who has never joined the game.
 pub spec fn part(db: State, code: Str, number: Int, id: Str) -> Part? {
   (try db.seats.row((code, id))).parts.get(number) else Part {}

@@ -21,6 +21,10 @@ pub data ListedGame {
 
 // The newest game comes first.
 export query mine(user: User, db: State) -> List<ListedGame> {
+  claim if succeeds {
+    every game in result { facts.is_member(db, game.code, user.id) }
+  }
+
   listed = access.games_of(db, user).map(((code, game)) => ListedGame {
     code,
     title: game.title,
@@ -75,6 +79,15 @@ pub NewGame is backend.Change {
 // Whatever they've done in the rounds stays, since others may have copied it or been ranked with
 // it.
 export mutation leave(user: User, edit db: State, code: Text) {
+  claim succeeds == may_leave(old db, code, user.id)
+  claim if succeeds { not facts.is_member(db, code, user.id) }
+  claim db.seats.differs_only_at((old db).seats, (code, user.id))
+  claim db.games.differs_only_at((old db).games, code)
+  claim if succeeds and (old db).games.row(code) is some(game) {
+    chosen_id = if game.next_setter_id == user.id { none } else { game.next_setter_id }
+    db.games.row(code) == Game { ..game, next_setter_id: chosen_id }
+  }
+
   leaver = access.leaver(db, user, code)
   db.seats.put((code, user.id), Seat { ..leaver.seat, has_left: true })
   if leaver.is_next_setter() {
@@ -91,4 +104,13 @@ export mutation delete(user: User, edit db: State, code: Text) {
   _ = db.versions.remove_range(:under(code))
   _ = db.parents.remove_range(:under(code))
   _ = db.proposals.remove_range(:under(code))
+}
+
+// ## What the claims mean
+
+spec fn may_leave(db: State, code: Str, id: Str) -> Bool {
+  game = db.games.row(code) else return false
+  facts.is_member(db, code, id) and id != game.host_id and every round in game.rounds {
+    if round.phase is :copying | :guessing { id != round.setter_id }
+  }
 }

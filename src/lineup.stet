@@ -4,6 +4,7 @@ import random
 import server/backend { After, Tx, User }
 import ../share/limits
 import ./access
+import ./facts
 import ./state { State }
 
 // `unfinished` is how many players the setter knew would be left out. Their screen may be out of
@@ -21,6 +22,18 @@ pub data Ending { code: Text, round: Int, unfinished: Int, seed: Int }
 
 pub Ending is backend.Change {
   fn save(self, user: User, edit db: State, edit _tx: Tx) {
+    // Nobody waits for someone who has left, and a copy that they left behind still counts.
+    claim if @unfinished >= 0
+        and facts.is_setter_in(old db, @code, @round, user.id, :copying)
+        and has_two_copies(old db, @code, @round, user.id)
+        and every id: Text {
+          if facts.is_member(old db, @code, id) {
+            facts.part(old db, @code, @round, id)?.turn is some(:handed_in(_))
+          }
+        } {
+      succeeds
+    }
+
     setter = access.setter(db, user, @code, @round)
     if setter.round.phase is not :copying { fail calls.invalid("The copying has already ended.") }
 
@@ -39,5 +52,19 @@ pub Ending is backend.Change {
     db.lineups.insert(setter.round_key(), lineup)
     db.answers.insert(setter.round_key(), answer)
     db.games.put(@code, setter.game.with_phase(@round, :guessing))
+  }
+}
+
+// ## What the claims mean
+
+spec fn has_two_copies(db: State, code: Str, number: Int, setter_id: Str) -> Bool {
+  any first: Text {
+    any second: Text {
+      first != second
+        and first != setter_id
+        and second != setter_id
+        and db.versions.row((code, number, first)) is not none
+        and db.versions.row((code, number, second)) is not none
+    }
   }
 }

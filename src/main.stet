@@ -13,8 +13,9 @@ import server/http
 import server/private_rows
 import server/saved_state
 import ./access
+import ./outsiders  // so that a release needs its proofs
 import ./people
-import ./rounds_apart  // so that a release needs its proof
+import ./rounds_apart  // and this
 import ./routes
 import ./secrecy           // and these
 import ./secrecy_of_calls  // and these

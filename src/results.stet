@@ -23,6 +23,17 @@ pub data Entry { name: Text, is_you: Bool, tree: Tree, marks: Marks, place: Int?
 
 // `unfinished` is how many players the setter knew weren't done, as in `lineup.end_copying`.
 export mutation reveal_truth(user: User, edit db: State, code: Text, round: Int, unfinished: Int) {
+  // Nobody waits for someone who has left.
+  claim if unfinished >= 0
+      and facts.is_setter_in(old db, code, round, user.id, :guessing)
+      and every id: Text {
+        if id != user.id and facts.is_member(old db, code, id) {
+          facts.part(old db, code, round, id)?.is_done == true
+        }
+      } {
+    succeeds
+  }
+
   setter = access.setter(db, user, code, round)
   if setter.round.phase is :copying { fail calls.invalid("End the copying first.") }
   if setter.round.phase.is_over() {
