@@ -5,6 +5,7 @@ import server/backend { After, Tx, User }
 import ../share/limits
 import ./access
 import ./facts
+import ./invariants
 import ./state { State }
 
 // `unfinished` is how many players the setter knew would be left out. Their screen may be out of
@@ -52,6 +53,9 @@ pub Ending is backend.Change {
     db.lineups.insert(setter.round_key(), lineup)
     db.answers.insert(setter.round_key(), answer)
     db.games.put(@code, setter.game.with_phase(@round, :guessing))
+
+    // The invariants' proof is unsteady if it has to find this for itself.
+    prove invariants.lineup_is_valid(db, @code, @round)
   }
 }
 
