@@ -1,6 +1,6 @@
 # The Copyists' Family Tree
 
-A relay game for three to 27 people. A host sets a short passage and shares a code. Each player gets one timed look at the original or at someone's earlier copy, and types it from memory. The versions are then lined up without names, and everyone builds a family tree from the mistakes that were handed down. The reveal sets each tree and its score beside the true one. The group can then play more rounds, up to 27, taking turns to set the passage, and the app keeps their totals. There's a puzzle to try alone at /practice.
+A relay game for three to 27 people. A host sets a short passage and shares a code. Each player gets one timed look at the original or at someone's earlier copy, and types it from memory. The versions are then lined up without names, and everyone builds a family tree from the mistakes that were handed down. The reveal sets each tree and its score beside the true one. The group can then play more rounds, up to 27, taking turns to set the passage, and the app keeps their totals. Anyone but the host can leave, and come back while the code admits people. There's a puzzle to try alone at /practice.
 
     stet run --watch    # serves it at http://127.0.0.1:8081, and prints the mail with each sign-up code
     stet prove          # proves the claims
@@ -9,16 +9,18 @@ A relay game for three to 27 people. A host sets a short passage and shares a co
 It's written in Stet, and its tests and `stet run --watch` need Node 22.15 or later. NOTES.md has the rules of the game, and what was decided where the brief is silent.
 
 ## Limits
-- **A round waits for its setter, and a game for its host.** Only the setter can move a round on, though the host can call off any but the first. Nobody else can choose a setter, and nobody can leave a game or be removed.
+- **A round waits for its setter, and a game for its host.** Only the setter can move a round on, though the host can call off any but the first. Nobody else can choose a setter. The host can't leave, nor can a setter while their round is played, and nobody can be removed.
 - **A bad connection costs a few seconds of a look,** and an outage can cost all of it. No app can stop a photograph, or a second account.
 - **The app tells nobody a parent, but people can work some out.**
   - Whoever looks before any copy is in reads the original, and may know it. The waiting screen shows when every desk is taken, so a player who was there from the start and never saw that knows that they're first. So does the only player in a round, and so may one who watches the only desk's time run out.
   - A player knows their own copy in the lineup, and may recognize the text that they read. With two players, each also knows who wrote the other copy.
+  - If a desk comes free just as someone leaves the game, those who are waiting can guess that it was theirs.
   - A setter who watches sees the order of the turns, though not which copy is whose, and can still win.
 - **Some inherited mistakes can still go unmarked as shared.** The texts can't always settle which of several equally short ways is the right one, so the lineup marks the way that has most in common with the other versions. That may not be what happened, and what happened may not be a shortest way at all.
 - **Anyone can read the eight suggested passages,** even while writing a copy. Only a setter's own passage is secret.
 - **Languages that are written without spaces** won't play well.
 - **Many accounts can fill the server.** Each can host 1,000 games of 27 rounds, which never expire, and anyone can make more accounts.
+- **A round has no limit on its copies,** since those of people who leave stay, and newcomers take their room. With the longest texts and a tree from every copyist, each person's reveal takes the server about 0.2 seconds for 52 copies, and 6 for 260.
 - **The totals are worked out each time that they're asked for.** Trees are only scored to break a tie for a round's win. If 27 different trees tie in all of 27 rounds of the longest texts, that takes most of a second for each person.
 
 ## What's proved
@@ -27,13 +29,14 @@ Each of these holds in every round.
 - **No loops.** In any tree, proposed or true, no version is its own ancestor. A parent is refused only if it's the copy itself, one of its descendants or no version at all. The true tree is checked for a loop or a gap each time that one is built, and that it always passes is only tested.
 - **One parent.** No call can save a copy without a parent, give it one that wasn't already handed in, or change it. The lineup has every version once, as it was handed in, and the true tree has those same parents. So in the reveal, a copy's parent is the very text that its author was sent to read.
 - **One look.** A player's turn goes from one look to one copy. No call can take it back, skip the look, lengthen it or hand in during it. A turn is handed in just when its copy is saved, and a text is only given out to copy during a look.
-- **Secrets on a game's screen.** Only the people in a game are sent it, and during the copying only the setter is sent the others' progress. Until a round's reveal, its screen doesn't depend on any sealed answer, which has the true tree and each copy's author, or on other people's trees. Nor does it depend on anyone's parent or on another's text, except through the lineup and the words that a player reads during their own look. A reveal has its own round's texts and trees, and a called-off round's screen has none.
+- **Secrets on a game's screen.** Only the people in a game are sent it, and during the copying only the setter is sent the others' progress, or how many copies were left behind. Until a round's reveal, its screen doesn't depend on any sealed answer, which has the true tree and each copy's author, or on other people's trees. Nor does it depend on anyone's parent or on another's text, except through the lineup and the words that a player reads during their own look. A reveal has its own round's texts and trees, and a called-off round's screen has none.
 - **Secrets in other calls.** Apart from the totals, no other game call's reply or refusal depends on the answer, a parent, a text or another's tree, and none copies one into a row that could be shown. The exception is that ending the copying lines up the texts. Those calls are listed by hand, in src/secrecy_of_calls.stet.
-- **Who changes what.** Only the host chooses a setter, calls off a round or deletes a game. Only the chosen person starts a round, and only its setter ends the copying and reveals. A round never goes back a phase, and the first can't be called off. Nobody starts a game while they already host 1,000. Versions and the lineup are final. Only you change your tree, and not after the reveal.
-- **Rounds are kept apart.** A call changes no round but the one that it names, apart from deleting the game, and joining or choosing a setter changes none. That's for the calls in the same list. No call at all changes a round that's revealed or called off, other than by deleting its game. That the page names the right round is only tested.
-- **Fair calls aren't refused.** Between rounds, and up to round 27, the host can choose anyone in the game or withdraw the choice, and the chosen person can start. The host can call off a later round until its reveal. A player gets their look if nobody else is at work, can hand in after it until the copying ends, and can then choose any parent that closes no loop. A passage, a copy or a choice is saved as it was sent. That joining, ending the copying and the reveal are accepted is only tested.
+- **Who changes what.** Only the host chooses a setter, calls off a round or deletes a game, though a chosen setter withdraws the choice by leaving. Only the chosen person starts a round, and only its setter ends the copying and reveals. A round never goes back a phase, and the first can't be called off. Nobody starts a game while they already host 1,000. Versions and the lineup are final. Only you change your tree, and not after the reveal.
+- **Rounds are kept apart.** A call changes no round but the one that it names, apart from deleting the game, and joining, leaving or choosing a setter changes none. That's for the calls in the same list. No call at all changes a round that's revealed or called off, other than by deleting its game. That the page names the right round is only tested.
+- **Leaving.** Anyone in a game can leave it, apart from the host and the setter of a round that's being played, and no call takes anyone else out without deleting the game. A game always has its host, and the setter of a round that's being set or played. Leaving withdraws the choice of a setter just if it's of the leaver, and touches no other game. Someone who has left isn't sent the game's screen or totals, doesn't have it in their list, and can't be chosen. Each call in the list above that's for a game's people gives them a stranger's refusal, and saves nothing. That they're off the list of people and of possible setters, that they make room, and that they come back as the last to have joined is only tested.
+- **Fair calls aren't refused.** Between rounds, and up to round 27, the host can choose anyone in the game or withdraw the choice, and the chosen person can start. The host can call off a later round until its reveal. A player gets their look if nobody else in the game is at work, can hand in after it until the copying ends, and can then choose any parent that closes no loop. A passage, a copy or a choice is saved as it was sent. The setter can end the copying once there are two copies and everyone still in the game has handed in, and can reveal once those players are all done. That either is accepted sooner is only tested, and so is joining.
 - **The standings.** The count of right parents is exact, and only the true tree gets them all. A finished tree is placed ahead of any with fewer right, or with as many and a higher score. Equals share a place, and if anyone finished, someone is first.
-- **The totals.** From round 2 on, the people in a game are sent them, and nobody else is. There's one row for each person, with their right parents in each revealed round and in no other, and the sum of those. A round counts as won just if they finished a tree and nobody finished a better one. Places go by points and then by wins, and the best row is first. That equals are in the order that they joined is only tested, and so is the order of the rounds.
+- **The totals.** From round 2 on, the people in a game are sent them, and nobody else is. There's one row for each person who is in the game now, with their right parents in each revealed round and in no other, and the sum of those. A round counts as won just if they finished a tree and nobody finished a better one, even someone who has since left. Places go by points and then by wins, and the best row is first. That equals are in the order that they joined is only tested, and so is the order of the rounds.
 
 The proofs take Stet's store and sign-in on trust, and say nothing of a call that panics or of how long one takes. Some rest on the tables agreeing with one another, as src/invariants.stet says. Every call is proved to keep that, and rows that another release saved are checked at the start.
 
@@ -45,14 +48,14 @@ The proofs take Stet's store and sign-in on trust, and say nothing of a call tha
 - **That a text leaves the screen** when it's put away or its time is up, and that a slow reply doesn't use up the look. The proofs only cover what the server sends.
 - **That a half-written copy is kept, and only for its writer.** Drawn scenes reload, change tabs, games and accounts, and hand in. Keeping accounts apart on a device is left to Stet's storage.
 - **That games saved before there were rounds still open.** test/saved_before_rounds.mjs starts the built server on that release's journal, which has a game in each phase, and plays on.
-- **The rest,** including where the choice of a setter starts, who is admitted when, that a reveal stays on the screen, the desks, the other limits, accounts, keeping strangers out of the other calls, and all that the page draws. Scenes play the game as several people, with races, lost replies, outages and restarts, and test/largest_game.mjs and test/longest_game.mjs play the largest round, and 27 of them, against the built server.
+- **The rest,** including where the choice of a setter starts, who is admitted when, that a reveal stays on the screen, the desks, the other limits, accounts, and all that the page draws. Scenes play the game as several people, with races, lost replies, outages and restarts, and test/largest_game.mjs and test/longest_game.mjs play a full round, and 27 of them, against the built server. test/game_with_leavers.mjs plays one with 52 copies.
 
 ## Finding your way
 - share/ has what both sides use: words, edit distance, trees and standings.
-- src/ is the server. Start at state.stet for the data, rules.stet for how it may change, invariants.stet for how its tables agree, and access.stet for who may see it. facts.stet reads the saved rows for claims. overview.stet is the query behind a round's screen, rounds.stet leads from one round to the next, and totals.stet adds them up. secrecy.stet and secrecy_of_calls.stet prove that secrets are kept, and rounds_apart.stet that no call strays into another round.
+- src/ is the server. Start at state.stet for the data, rules.stet for how it may change, invariants.stet for how its tables agree, and access.stet for who may see it. facts.stet reads the saved rows for claims. overview.stet is the query behind a round's screen, rounds.stet leads from one round to the next, and totals.stet adds them up. secrecy.stet and secrecy_of_calls.stet prove that secrets are kept, rounds_apart.stet that no call strays into another round, and outsiders.stet that those who aren't in a game are kept out.
 - site/ is the page, which starts in site/src/app.stet.
 
-The page uses Stet's look, data table, zoomable, tabs, dialogs, toasts and tooltips. Four parts that might have fit are left out. extra/diff_view compares two texts by its own diff, where the lineup has up to 27 and has to mark just the changes that are scored. extra/data_table has the standings and the totals but not the lineup, whose columns are words that mustn't be sorted or turned into cards. extra/tree_view draws a folding outline, with no place for a number on each link. drafts.Autosave gives each tab a draft of its own, has messages for it and by default keeps it through a sign-out, so a half-written copy is in a storage slot instead.
+The page uses Stet's look, data table, zoomable, tabs, dialogs, toasts and tooltips. Four parts that might have fit are left out. extra/diff_view compares two texts by its own diff, where the lineup has every version and has to mark just the changes that are scored. extra/data_table has the standings and the totals but not the lineup, whose columns are words that mustn't be sorted or turned into cards. extra/tree_view draws a folding outline, with no place for a number on each link. drafts.Autosave gives each tab a draft of its own, has messages for it and by default keeps it through a sign-out, so a half-written copy is in a storage slot instead.
 
 ## Accounts
 Anyone can create an account, with a code that's mailed to their address, unless share/joining.stet says otherwise. So the built server starts with no settings, but nobody can sign up until it has the mail settings below. Among friends, `SMTP=log` prints each mail instead. Staff can invite members and disable them. Admins give roles, and can demote or disable each other. Neither has any way into a game.
@@ -60,7 +63,7 @@ Anyone can create an account, with a code that's mailed to their address, unless
 ## Putting it online
 Stet's pages are experimental, and `stet doc KNOWN.pages` lists their known bugs.
 
-For a hosting service, run `stet release --verify --target x86_64-linux-gnu` and then `stet deploy docker`, which adds a Dockerfile and out/backup. Ship everything in out/, and give it these settings. `stet doc DEPLOY BACKUPS` has the rest. Back up before you upgrade from a release that had no rounds, since that one can't read the data afterward.
+For a hosting service, run `stet release --verify --target x86_64-linux-gnu` and then `stet deploy docker`, which adds a Dockerfile and out/backup. Ship everything in out/, and give it these settings. `stet doc DEPLOY BACKUPS` has the rest. Back up before you upgrade from a release that had no rounds, since that one can't read the data afterward. Nor can a release from before people could leave a game, once somebody has.
 - HOST=0.0.0.0 serves other machines, and PORT is 8080 by default. HOSTS lists the names that people call it by, separated by commas, such as notes.example.com or a router's nas.lan or nas.fritz.box. The server refuses any other, apart from an address or a local name such as localhost.
 - STET_BEHIND_PROXY=https says that a proxy in front of it handles TLS. With no proxy, as on a local network, set it to `none`. Passwords and cookies then travel unencrypted.
 - DATA is the folder that it saves in, which has to be on a disk that lasts. After the first start, set DATA_THERE=1, so that it won't start empty if that disk is missing. Back it up with `out/backup --from FOLDER --to NEW_FOLDER`, and never with cp.
