@@ -24,21 +24,33 @@ It's written in Stet, and its tests and `stet run --watch` need Node 22.15 or la
 - **The totals are worked out each time that they're asked for.** Trees are only scored to break a tie for a round's win. If 27 different trees tie in all of 27 rounds of the longest texts, that takes most of a second for each person.
 
 ## What's proved
-Each of these holds in every round.
-- **The score.** A tree's score is the sum over its links of the fewest word insertions, deletions and replacements. Some series of that many changes works, and no shorter one does. The reveal has each saved tree once, under its proposer's name, and its scores are those of these trees and of the true one, on the lineup's texts. Dividing a text into words is only tested, and so are the scores that the page works out as it draws.
-- **No loops.** In any tree, proposed or true, no version is its own ancestor. A parent is refused only if it's the copy itself, one of its descendants or no version at all. The true tree is checked for a loop or a gap each time that one is built, and that it always passes is only tested.
-- **One parent.** No call can save a copy without a parent, give it one that wasn't already handed in, or change it. The lineup has every version once, as it was handed in, and the true tree has those same parents. So in the reveal, a copy's parent is the very text that its author was sent to read.
-- **One look.** A player's turn goes from one look to one copy. No call can take it back, skip the look, lengthen it or hand in during it. A turn is handed in just when its copy is saved, and a text is only given out to copy during a look.
-- **Secrets on a game's screen.** Only the people in a game are sent it, and during the copying only the setter is sent the others' progress, or how many copies were left behind. Until a round's reveal, its screen doesn't depend on any sealed answer, which has the true tree and each copy's author, or on other people's trees. Nor does it depend on anyone's parent or on another's text, except through the lineup and the words that a player reads during their own look. A reveal has its own round's texts and trees, and a called-off round's screen has none.
-- **Secrets in other calls.** Apart from the totals, no other game call's reply or refusal depends on the answer, a parent, a text or another's tree, and none copies one into a row that could be shown. The exception is that ending the copying lines up the texts. Those calls are listed by hand, in src/secrecy_of_calls.stet.
-- **Who changes what.** Only the host chooses a setter, calls off a round or deletes a game, though a chosen setter withdraws the choice by leaving. Only the chosen person starts a round, and only its setter ends the copying and reveals. A round never goes back a phase, and the first can't be called off. Nobody starts a game while they already host 1,000. Versions and the lineup are final. Only you change your tree, and not after the reveal.
-- **Rounds are kept apart.** A call changes no round but the one that it names, apart from deleting the game, and joining, leaving or choosing a setter changes none. That's for the calls in the same list. No call at all changes a round that's revealed or called off, other than by deleting its game. That the page names the right round is only tested.
-- **Leaving.** Anyone in a game can leave it, apart from the host and the setter of a round that's being played, and no call takes anyone else out without deleting the game. A game always has its host, and the setter of a round that's being set or played. Leaving withdraws the choice of a setter just if it's of the leaver, and touches no other game. Someone who has left isn't sent the game's screen or totals, doesn't have it in their list, and can't be chosen. Each call in the list above that's for a game's people gives them a stranger's refusal, and saves nothing. That they're off the list of people and of possible setters, that they make room, and that they come back as the last to have joined is only tested.
-- **Fair calls aren't refused.** Between rounds, and up to round 27, the host can choose anyone in the game or withdraw the choice, and the chosen person can start. The host can call off a later round until its reveal. A player gets their look if nobody else in the game is at work, can hand in after it until the copying ends, and can then choose any parent that closes no loop. A passage, a copy or a choice is saved as it was sent. The setter can end the copying once there are two copies and everyone still in the game has handed in, and can reveal once those players are all done. That either is accepted sooner is only tested, and so is joining.
-- **The standings.** The count of right parents is exact, and only the true tree gets them all. A finished tree is placed ahead of any with fewer right, or with as many and a higher score. Equals share a place, and if anyone finished, someone is first.
-- **The totals.** From round 2 on, the people in a game are sent them, and nobody else is. There's one row for each person who is in the game now, with their right parents in each revealed round and in no other, and the sum of those. A round counts as won just if they finished a tree and nobody finished a better one, even someone who has since left. Places go by points and then by wins, and the best row is first. That equals are in the order that they joined is only tested, and so is the order of the rounds.
+These hold in every round. They're about what the server saves and sends, so all that the page does is only tested, including the scores that it works out as it draws and which round it sends a press for.
 
-The proofs take Stet's store and sign-in on trust, and say nothing of a call that panics or of how long one takes. Some rest on the tables agreeing with one another, as src/invariants.stet says. Every call is proved to keep that, and rows that another release saved are checked at the start.
+- **The score.** A tree's score is exactly the fewest word insertions, deletions and replacements along its links. The reveal has each saved tree once, under its proposer's name, and gives that score for each finished tree and for the true one. What counts as a word, and whether two words are the same, is only tested, and REVIEWS.md has cases where that's wrong.
+- **No loops.** In any tree, proposed or true, no version is its own ancestor. The true tree is checked for a loop or a missing parent each time that one is built, and that it always passes is only tested.
+- **One parent.** Each copy has one parent, which was handed in earlier and never changes. The lineup has every version once, as it was handed in. In the reveal, a copy's parent is the very text that its author was sent to read.
+- **One look.** A player gets only one look and hands in only one copy, even if they leave and come back. Nobody can skip the look, lengthen it or hand in during it. A text is only sent out to be copied during a look.
+- **Secrets.** Only the people in a game are sent its screen. The proofs don't cover the random draws, so that the parents and the lineup's order can't be predicted is only tested.
+  - Until a round's reveal, its screen tells nothing of the true tree, of whose each copy is, or of other people's trees. Nor does it tell anything of a parent or of another's text, except through the lineup and the words that you read during your own look.
+  - During the copying, only the setter is sent each player's progress, and the number of copies by people who have left. A waiting player is sent the time until a desk is free, and Limits says what that can give away.
+  - A reveal has only its own round's texts and trees, and a called-off round's screen has none.
+  - No other request about a game gives away the true tree, a parent, a text or another's tree, by its reply, its refusal or what it saves. The exceptions are that ending the copying lines up the texts, and that the totals come from the revealed trees.
+- **Who changes what.** Only the host chooses a setter, calls off a round or deletes a game. Only the chosen person starts a round, and only they end its copying and reveal. Only you change your tree, and not after the reveal. Nobody starts a game while they already host 1,000.
+- **Rounds.** A round never goes back a phase, and the first can't be called off. Its passage, copies and lineup never change, and nothing of it does once it's revealed or called off. A request for one round changes no other, and joining, leaving or choosing a setter changes none. Deleting the game is the one exception.
+- **Leaving.** Anyone can leave a game, apart from the host and the setter of a round that's being played. Nobody else can take you out, short of deleting the game.
+  - A game always has its host, and the setter of a round that's being set or played. If the person who was chosen to set the next round leaves, that choice is withdrawn. Leaving changes no other game.
+  - Until they join again, someone who has left is refused as a stranger is. They aren't sent the game's screen or totals, don't have it in their list, and can't be chosen as a setter.
+  - It's only tested that they're off the lists of people and of possible setters, that they make room, and that they come back as the last to have joined.
+- **Fair requests aren't refused.** A passage, a copy or a choice is saved as it was sent. That people can join is only tested.
+  - A player gets their look if nobody else in the game is reading or writing. After it they can hand in until the copying ends, and can then choose any parent that makes no loop.
+  - The setter can end the copying once there are two copies and everyone still in the game has handed in, and can reveal once those players are all done. That they can do either sooner is only tested.
+  - Between rounds, and up to round 27, the host can choose anyone in the game or withdraw the choice, and the chosen person can start. The host can call off any round but the first until its reveal.
+- **The standings.** The count of right parents is exact, and only the true tree gets them all. A finished tree is placed ahead of any with fewer right, or with as many and a higher score. Equals share a place, and if anyone finished, someone is first.
+- **The totals.** From round 2 on, the people in a game are sent them, and nobody else is. Each person who is in the game now has one row, with their right parents in each revealed round and the sum of those. They've won a round just if they finished a tree and nobody finished a better one, even someone who has since left. Places go by points and then by wins, and the best row is first. The order of equals, and of the rounds, is only tested.
+
+Three of these cover only the requests that are listed by hand in src/secrecy_of_calls.stet: that other requests keep secrets, that one round's request changes no other, and that someone who has left is refused. A new request has to be added there.
+
+The proofs take Stet's store and sign-in on trust, and say nothing of a request that panics or of how long one takes. Some rest on the saved tables agreeing with one another, as src/invariants.stet says. Every request is proved to keep them so, and rows that another release saved are checked at the start.
 
 ## What's only tested or checked
 - **That only staff set another's name** is checked on every change.
