@@ -35,3 +35,44 @@ I saw each of these. Most are in README.md's Limits or in NOTES.md already.
 - **May leaving show who was at a desk?** Bo's wait ended as Di left, and came back as she joined again. So he can tell that she has the only desk, and is copying the original.
 - **Should two people in a game have the same name?** The host's choice of a setter then lists "ann" twice, with nothing to tell them apart.
 - **Should these be the same word?** Each pair counts as a change: "0,125" and "0.125", "1,00,000" and "100000", and Ukrainian "мʼяч" with the apostrophe U+02BC and with the plain one.
+
+## 2027-01-09, at 9abfc8f
+This review looked where the one above didn't. I found four bugs, all in the page, and no wrong score, lost copy, panic or way into someone else's game.
+
+### What I tried
+All of it was on the built server, with Chromium for the page.
+- **The look and the desk.** Second taps and clicks, reloads on a slow line, and a tab that's closed offline. Fast typing, Korean input and undo, with two tabs open.
+- **Trees and rounds.** 12 copies by mouse, touch and keyboard, and sorted standings. A setter who is replaced, Back between rounds, and odd addresses.
+- **Odd text.** Hebrew, Arabic, verse, and HTML in names and titles. In 70 games of random Unicode, the page's score and its list of changes agreed with the server's score. 3,000 calls with odd arguments caused no panic.
+- **Accounts.** Signing up when invited, inviting a member, and disabling the chosen setter.
+- **The data folder.** A second server is refused, and so is a damaged journal. One that's cut short after a crash opens without its end, and the log says so.
+
+### Bugs
+**1. On a phone, a second tap on "Show me the text" can throw away the one look.**
+- Input: the screen is 390 by 800, the passage is the suggested "On the third night of the frost…", and a look lasts 30 seconds. Replies take a second. Ann taps "Show me the text", gets no text, and taps the same spot again 1.1 seconds after her first tap.
+- Right: she gets her 30 seconds. Both taps were meant to show the text, and NOTES.md gives her no other look.
+- Seen: the text shows for about a tenth of a second, and she's told "Now write it from memory". "I have it. Put it away" had just appeared under her finger. Six of the eight suggested passages do this, and so do two taps 0.6 seconds apart on a fast line. Taps within half a second, or before the reply, do no harm.
+
+**2. In Hebrew and Arabic, a change is shown backward, and so is the lineup.**
+- Input: the passage is "החתול השחור אכל דג גדול בבוקר", and Ann's copy has "הכלב" (the dog) for its first word, "החתול" (the cat).
+- Right: the arrow points from the cat to the dog, and each row of the lineup reads as its version does. NOTES.md says that a row spells its version, and README.md's Limits only warn of languages without spaces.
+- Seen: the cat is drawn on the right of the "→", so the arrow says that the dog became the cat. Which way a mistake went is just what the players have to work out. In "Lined up", the first word is on the left, so every row reads from its end to its start, even in a browser that's set to Hebrew. An Arabic passage's arrows were backward too.
+
+**3. A setter who has been replaced isn't told that the round has started, and her warning goes away.**
+- Input: Hal chooses Ann for round 2, and she begins to type her passage. He chooses Bo instead, and she's warned "You aren't the host's choice for this round now". Bo starts round 2.
+- Right: her screen says that round 2 has started, or takes her to it. NOTES.md says that anyone who isn't reading a reveal is taken to the newest round.
+- Seen: the warning disappears, and her screen is just as it was while she was the choice, with "Start round 2". It stayed so through all of round 2, in which she made no copy, and after Hal chose her for round 3. Only pressing the button told her "bo has already started round 2".
+
+**4. The text outstays its look, with the clock stopped, while the page is loading.** It takes a hard reload, or a browser that hasn't been to the site.
+- Input: a look lasts 10 seconds. With 5 left, Ann does a hard reload at 400 kbit/s, and her connection drops once the text is back on the screen.
+- Right: it goes within 5 seconds. NOTES.md says that a reload shows the text "with the clock still running", and that nothing stops the clock.
+- Seen: half a minute later the text is still there, with the clock at "5 s" and the notice "This page did not load fully". Opening the game on a new device and pressing the browser's Stop does the same, with no drop. On a very slow line that stayed up, 4 seconds of a look became 18. An ordinary reload added less than a second.
+
+### For the owner to decide
+I saw each of these.
+- **Should verse keep its lines?** A four-line rhyme is shown to its reader as one line: "The goose is gray The map is torn The abbot sleeps Until the morn".
+- **Should unrelated mistakes share a color?** There are six colors, and a game of 12 copies had more than 12 groups of shared mistakes. One that ten copies had and one that three had were the same orange, in the same rows.
+- **Should the list of parents scroll by itself?** With 12 copies on a screen of 1,280 by 800, the card stays put beside the lineup, with the choices from G on and "I'm done" below the window.
+- **Should a minus sign or a currency count?** "-5 degrees" and "5 degrees" are the same, and so are "£5" and "$5", as NOTES.md says.
+- **Should the full stops in an abbreviation count?** "We left the U.S. at six a.m. sharp" is 4 changes from "We left the US at six am sharp", though the desk says that punctuation doesn't count.
+- **Should a disabled account stay in its games?** After an admin disabled Ann, she was still in the list of people and the choice of setters, and still chosen to set the next round. Nothing tells the host that she can't sign in.
