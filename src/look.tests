@@ -1,7 +1,8 @@
 // A look, on its player's screen: they get all of it unless they choose not to, and no more.
 import test_tabs { BoundingBox, BrowserTab, css }
-import server/scenarios { wait }
+import server/scenarios { TestClient, wait }
 import ./account { joined }
+import ./copying { desk_of }
 import ./games { seated }
 import ./main { play }
 
@@ -10,10 +11,14 @@ const put_away_label = "I have it. Put it away"
 
 fn frost_game() -> Text { joined("hal").send(Server.games.host("Friday", frost, 30)) }
 
+fn middle_in_body(tab: BrowserTab, spot: BoundingBox) -> (F64, F64) {
+  body = tab.bounding_box(css("body"))
+  (spot.x + spot.width / 2.0 - body.x, spot.y + spot.height / 2.0 - body.y)
+}
+
 // Puts a finger on whatever is in the middle of `spot`.
 fn touch(tab: BrowserTab, spot: BoundingBox) {
-  body = tab.bounding_box(css("body"))
-  (x, y) = (spot.x + spot.width / 2.0 - body.x, spot.y + spot.height / 2.0 - body.y)
+  (x, y) = middle_in_body(tab, spot)
   tab.finger_down(css("body"), x, y)
 }
 
@@ -52,5 +57,97 @@ test "a press a second after the text appears isn't carried out, then or later"
     expect tab.is_visible(frost)
     wait(1.1s)
     expect not tab.is_visible(frost) and tab.is_visible("Now write it from memory")
+  })
+}
+
+// How the text comes to be on a screen.
+type Arrival = asked_for | late_reply | reloaded | gone_back_to | other_device
+
+// Returns as the text appears.
+fn text_appears(ann: TestClient, code: Str, arrival: Arrival) -> BrowserTab {
+  tab = ann.open_tab("/games/{code}")
+  if arrival is :late_reply { tab.set_network(:late_reply(1s)) }
+  if arrival is :other_device {
+    ann.send(Server.copying.look(code, 1))
+  } else {
+    tab.click("Show me the text")
+  }
+
+  if arrival is :reloaded | :gone_back_to { wait(5s) }
+  if arrival is :reloaded { tab.reload() }
+  if arrival is :gone_back_to {
+    tab.click("The Copyists' Family Tree")
+    tab.back()
+  }
+
+  // `becomes_true` could notice it 0.4 seconds late.
+  for _ in 0..250 {
+    if tab.is_visible(frost) { return tab }
+    wait(20ms)
+  }
+
+  panic("the text didn't appear")
+}
+
+type Tool = finger | mouse | enter | space
+
+// Starts a press of the button, whether or not it's available. Tab passes over one that isn't.
+fn Tool.go_down(self, tab: BrowserTab) {
+  match self {
+    :finger => touch(tab, tab.bounding_box(put_away_label))
+    :mouse => {
+      (x, y) = middle_in_body(tab, tab.bounding_box(put_away_label))
+      tab.point_at(css("body"), x, y)
+      tab.pointer_down()
+    }
+    :enter | :space => {
+      tab.click(css(".exemplar"))
+      tab.press("tab")
+      tab.key_down(@name)
+    }
+  }
+}
+
+fn Tool.come_up(self, tab: BrowserTab) {
+  match self {
+    :finger => tab.finger_up()
+    :mouse => tab.pointer_up()
+    :enter | :space => tab.key_up(@name)
+  }
+}
+
+// It begins within the first two seconds, and may be held until they're over.
+data EarlyPress { tool: Tool, after: Duration, is_held: Bool }
+
+fn expect_only_later_counts(arrival: Arrival, early: EarlyPress, later: Tool) {
+  code = frost_game()
+  ann = seated("ann", code)
+  tab = text_appears(ann, code, arrival)
+  wait(early.after)
+  looked_unavailable = tab.is_disabled(put_away_label)
+  early.tool.go_down(tab)
+  if not early.is_held { early.tool.come_up(tab) }
+  wait(2s - early.after)
+  if early.is_held { early.tool.come_up(tab) }
+
+  expect tab.is_visible(frost) and desk_of(ann, code) is :reading(_, _)
+  expect looked_unavailable and tab.is_enabled(put_away_label)
+  later.go_down(tab)
+  later.come_up(tab)
+  expect tab.is_visible("Now write it from memory")
+}
+
+test "no kind of press in the text's first two seconds puts it away, and the next does"
+    with scenarios, test_tabs {
+  play(() => {
+    early = EarlyPress { tool: each(Tool.all), after: each(0s, 1.8s), is_held: each(false, true) }
+    expect_only_later_counts(:asked_for, early, early.tool)
+  })
+}
+
+test "the two seconds start when the text appears, however it does" with scenarios, test_tabs {
+  play(() => {
+    early = EarlyPress { tool: :mouse, after: 1.8s, is_held: false }
+    expect_only_later_counts(each(Arrival.all), early, :enter)
   })
 }
