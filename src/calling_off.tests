@@ -2,7 +2,7 @@ import tasks
 import test_tabs { css }
 import server/scenarios { becomes_true, wait }
 import ./account { joined }
-import ./copying { take_turn }
+import ./copying { put_text_away, take_turn }
 import ./drafts { is_stored }
 import ./games { hosted }
 import ./guessing { propose }
@@ -110,7 +110,7 @@ test "a copy that was being written offline doesn't follow its writer into the n
     (hals, cys) = (hal.open_tab("/games/{code}"), cy.open_tab("/games/{code}"))
     expect not cys.is_visible("Call off this round")
     cys.click("Show me the text")
-    cys.click("I have it. Put it away")
+    put_text_away(cys)
     cys.type("Your copy", "the old gray")
     cys.set_network(:offline)
 
@@ -133,7 +133,7 @@ test "a copy that was being written offline doesn't follow its writer into the n
     expect cys.screen().contains("the old gray") == hands_in
     cys.click("Show me the text")
     expect cys.is_visible("a new passage for round three")
-    cys.click("I have it. Put it away")
+    put_text_away(cys)
     expect cys.value("Your copy") == ""
 
     cys.visit("/games/{code}/rounds/2")

@@ -1,5 +1,5 @@
 import tasks
-import test_tabs { css }
+import test_tabs { BrowserTab, css }
 import server/scenarios { TestClient, becomes_true, kill, start, wait }
 import ./account { joined }
 import ./games { hosted, original, seated }
@@ -146,6 +146,12 @@ test "a copy is saved once, even if the server crashes or its disk fails" with s
 
 // ## Through the page
 
+// The button takes no press for the text's first two seconds.
+pub fn put_text_away(tab: BrowserTab) {
+  wait(2s)
+  tab.click("I have it. Put it away")
+}
+
 test "a player reads, puts the text away and writes, and the host follows"
     with scenarios, test_tabs {
   play(() => {
@@ -161,7 +167,7 @@ test "a player reads, puts the text away and writes, and the host follows"
       () => hosts_tab.texts(css(".people .badge")) == ["Host", "At work", "Waiting"],
     )
 
-    tab.click("I have it. Put it away")
+    put_text_away(tab)
     expect not tab.screen().contains("goose")
     tab.type("Your copy", "?!")
     tab.click("Hand in my copy")
@@ -210,7 +216,7 @@ test "nor does Back on a slow connection, once the text is put away" with scenar
     tab = seated("ann", code).open_tab("/games/{code}")
     tab.click("Show me the text")
     tab.set_network(:late_request(20s))
-    tab.click("I have it. Put it away")
+    put_text_away(tab)
     tab.click("The Copyists' Family Tree")
     tab.back()
     expect not tab.screen().contains("goose")
@@ -285,7 +291,7 @@ test "a player who put the text away during an outage can still hand in" with sc
     tab = seated("ann", code).open_tab("/games/{code}")
     tab.click("Show me the text")
     tab.set_network(:offline)
-    tab.click("I have it. Put it away")
+    put_text_away(tab)
     wait(45s)
     tab.set_network(:ok)
     tab.type("Your copy", "A goose")
@@ -302,7 +308,7 @@ test "a text that was put away during an outage doesn't come back after it"
     tab = ann.open_tab("/games/{code}")
     tab.click("Show me the text")
     tab.set_network(:offline)
-    tab.click("I have it. Put it away")
+    put_text_away(tab)
     wait(45s)
     tab.set_network(:ok)
     wait(15s)
@@ -339,7 +345,7 @@ test "whatever happens next, a text that's put away stays away" (
 
     var is_offline = starts_offline
     if is_offline { tab.set_network(:offline) }
-    tab.click("I have it. Put it away")
+    put_text_away(tab)
     for mishap in mishaps {
       match mishap {
         :goes_offline | :comes_online => {
@@ -374,7 +380,7 @@ test "the text can be put away on a device that can't store anything" with scena
     tab.set_storage_full(true)
     tab.click("Show me the text")
     tab.set_network(:offline)
-    tab.click("I have it. Put it away")
+    put_text_away(tab)
     expect not tab.screen().contains("goose") and tab.is_visible("Your copy")
     tab.set_network(:ok)
     expect becomes_true(10s, () => desk_of(ann, code) is :writing)

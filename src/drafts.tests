@@ -5,7 +5,7 @@ import ./account { joined, sign_in_by_form, signed_in }
 import ./games { hosted, original, seated }
 import ./main { play }
 import ./invitations
-import ./copying { take_turn }
+import ./copying { put_text_away, take_turn }
 import ./overview
 import ./lineup
 
@@ -13,7 +13,7 @@ const nine_words = "On the third night of frost the abbot's goose"
 
 fn take_look(tab: BrowserTab) {
   tab.click("Show me the text")
-  tab.click("I have it. Put it away")
+  put_text_away(tab)
 }
 
 // The text is in the field and is counted, and no notice quotes it or says that anything was lost.

@@ -3,7 +3,7 @@ import tasks
 import test_tabs { BrowserTab, css }
 import server/scenarios { TestClient, becomes_true, kill, start, wait }
 import ./account { joined }
-import ./copying { desk_of, take_turn }
+import ./copying { desk_of, put_text_away, take_turn }
 import ./games { hosted, original, seated }
 import ./guessing { parents_of, propose }
 import ./invitations
@@ -465,7 +465,7 @@ test "a half-written copy isn't shown while its writer is away, and is there whe
     (group, di) = with_di()
     [tab, second_tab] = [di, di].map(person => person.open_tab("/games/{group.code}")) else never
     tab.click("Show me the text")
-    tab.click("I have it. Put it away")
+    put_text_away(tab)
     tab.type("Your copy", "The grey gander")
     wait(2s)
     leave_by_button(tab)

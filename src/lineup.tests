@@ -5,7 +5,7 @@ import server/private_rows { Private }
 import server/saved_state
 import server/scenarios { TestClient, becomes_true }
 import ./account { joined }
-import ./copying { take_turn }
+import ./copying { put_text_away, take_turn }
 import ./games { hosted, original, seated }
 import ./main { play }
 import ./copying
@@ -253,7 +253,7 @@ test "the host is asked before a slow player is left out" with scenarios, test_t
     for name in ["ann", "bo"] { _ = take_turn(seated(name, code), code, "A goose") }
     slow = seated("cy", code).open_tab("/games/{code}")
     slow.click("Show me the text")
-    slow.click("I have it. Put it away")
+    put_text_away(slow)
     slow.type("Your copy", "The grey")
     expect becomes_true(5s, () => tab.is_visible("Copies handed in: 2 of 3"))
 

@@ -4,7 +4,7 @@ import server/scenarios
 import server/scenarios { TestClient, becomes_true, kill, wait }
 import ../share/tree { Tree }
 import ./account { joined }
-import ./copying { take_turn }
+import ./copying { put_text_away, take_turn }
 import ./drafts { is_stored }
 import ./games { hosted, original, seated }
 import ./guessing { propose }
@@ -436,7 +436,7 @@ test "a text that was put away in one round doesn't cost the look in the next"
     (ann, bo, cy) = (seated("ann", code), seated("bo", code), seated("cy", code))
     tab = cy.open_tab("/games/{code}")
     tab.click("Show me the text")
-    tab.click("I have it. Put it away")
+    put_text_away(tab)
     tab.type("Your copy", "The grey")
     tab.click("The Copyists' Family Tree")
     wait(3m)
@@ -448,7 +448,7 @@ test "a text that was put away in one round doesn't cost the look in the next"
     expect not is_stored(tab, "The grey")
     tab.click("Show me the text")
     expect tab.is_visible(second_passage)
-    tab.click("I have it. Put it away")
+    put_text_away(tab)
     expect tab.value("Your copy") == ""
     tab.type("Your copy", "The old")
     tab.visit("/games/{code}/rounds/1")

@@ -145,8 +145,29 @@ view Reading(exemplar: Str, left: Duration, look_seconds: Int, on.finish) {
     </div>
     <progress aria-label="Time left" max={look_seconds * 1_000} value={@clock.left.ms()}></progress>
     <p class="manuscript exemplar" on.copy.prevent={}>{exemplar}</p>
-    <button class="primary" on.click={on.finish()}>"I have it. Put it away"</button>
+    <PutAwayButton on.press={on.finish()}/>
   </section>
+}
+
+// It may appear under the finger that asked for the text, so at first it takes no presses.
+view PutAwayButton(on.press) {
+  live pause = countdown(2s)
+  live is_too_soon = @pause.left > 0s
+
+  // A browser clicks for a pointer that went down too soon, if it's held until the pause is over.
+  var went_down_too_soon = false
+
+  <button
+    class="primary"
+    disabled={@is_too_soon}
+    on.pointerdown={@went_down_too_soon = @is_too_soon}
+    on.click={
+      is_by_pointer = event.click_count > 0
+      if not (is_by_pointer and @went_down_too_soon) { on.press() }
+    }
+  >
+    "I have it. Put it away"
+  </button>
 }
 
 view Writing(code: Str, round: Int) {
