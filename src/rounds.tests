@@ -355,6 +355,41 @@ test "someone who is replaced as the setter is told why, and keeps their passage
   })
 }
 
+const anns_passage = "My own passage about a heron and a kettle"
+
+test "a replaced setter is told that the round has started, and is offered it"
+    with scenarios, test_tabs {
+  play(() => {
+    group = after_round_one()
+    group.choose("ann", 2)
+    tab = group.ann.open_tab("/games/{group.code}")
+    tab.click("Set round 2")
+    tab.type("Passage", anns_passage)
+    group.choose("bo", 2)
+    expect becomes_true(5s, () => tab.screen().contains("You aren't the host's choice"))
+
+    group.bo.send(Server.rounds.start(group.code, 2, second_passage, 20))
+    expect becomes_true(5s, () => tab.screen().contains("Round 2 has started"))
+    wait(1m)
+    expect tab.value("Passage") == anns_passage and not tab.is_visible("Start round 2")
+    tab.click("Go to round 2")
+    expect tab.is_visible("Round 2, set by bo") and tab.is_visible("Show me the text")
+  })
+}
+
+test "the form of a round that has come and gone offers the newest" with scenarios, test_tabs {
+  play(() => {
+    group = after_round_one()
+    group.start_round("bo", group.bo, 2)
+    group.hal.send(Server.rounds.call_off(group.code, 2))
+    group.start_round("hal", group.hal, 3)
+    tab = group.ann.open_tab("/games/{group.code}/rounds/2/set")
+    expect tab.screen().contains("Round 2 has started") and not tab.is_visible("Start round 2")
+    tab.click("Go to round 3")
+    expect tab.is_visible("Round 3, set by hal")
+  })
+}
+
 test "a withdrawal from an old screen is refused, and the round goes on" with scenarios, test_tabs {
   play(() => {
     group = after_round_one()
