@@ -390,6 +390,55 @@ test "the form of a round that has come and gone offers the newest" with scenari
   })
 }
 
+// What may happen while Ann has a round's form open. She may start it from another device too.
+type Happening = goes_on(is_anns_turn: Bool) | choice_is_withdrawn | ann_reloads
+
+test "whatever happens elsewhere, a round's form says where the game has got to" (
+  is_for_round_3: Bool,
+  happenings: [Happening; 8],
+) with scenarios, test_tabs {
+  play(() => {
+    group = after_round_one()
+    Group { code, hal, ann, bo, .. } = group
+    round = if is_for_round_3 { 3 } else { 2 }
+    tab = ann.open_tab("/games/{code}/rounds/{round}/set")
+    tab.type("Passage", anns_passage)
+
+    var newest = 1, is_being_played = false, chosen: Text? = none
+    for happening in happenings {
+      match happening {
+        :goes_on(_) if is_being_played => {
+          hal.send(Server.rounds.call_off(code, newest))
+          is_being_played = false
+        }
+        :goes_on(is_anns_turn) => {
+          (name, setter) = if is_anns_turn { ("ann", copy ann) } else { ("bo", copy bo) }
+          if chosen == name {
+            setter.send(Server.rounds.start(code, newest + 1, second_passage, 20))
+            (newest, is_being_played, chosen) = (newest + 1, true, none)
+          } else {
+            group.choose(name, newest + 1)
+            chosen = name
+          }
+        }
+        :choice_is_withdrawn => if not is_being_played {
+          hal.send(Server.rounds.choose_setter(code, newest + 1, none))
+          chosen = none
+        }
+        :ann_reloads => tab.reload()
+      }
+
+      wait(3s)
+      (shown, has_started) = (tab.screen(), newest >= round)
+      expect shown.contains("Round {round} has started") == has_started
+      expect tab.is_visible("Go to round {newest}") == has_started
+      expect tab.is_visible("Start round {round}") == not has_started
+      expect shown.contains("You aren't the host's choice") == (not has_started and chosen != "ann")
+      expect tab.value("Passage") == anns_passage
+    }
+  })
+}
+
 test "a withdrawal from an old screen is refused, and the round goes on" with scenarios, test_tabs {
   play(() => {
     group = after_round_one()
