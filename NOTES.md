@@ -73,7 +73,8 @@ Guessing, in each round:
 - Ending the copying, or revealing, is refused if more players are unfinished than the setter's screen showed.
 - The choice of a setter starts at whoever has started the fewest rounds, and of those, whoever joined first. Round 1 and a round that was called off both count as started. The host can change or withdraw the choice until the round starts.
 - A round has no number until it starts, so a withdrawn choice uses up none of the 27. One that's called off keeps its number.
-- A game's link opens its newest round, and so does reloading it. Someone who is reading a reveal stays there, and is offered the newest round. Anyone else is taken to it.
+- A game's link opens its newest round, and so does reloading it. Someone who is reading a reveal or the totals stays there, and is offered the newest round. Anyone else on the game's screen is taken to it.
+- Once a round has started from anywhere else, even on the setter's other device, its form says so and offers the newest round in place of its own button. What was typed there stays.
 - A person gets a point for each right parent in a revealed round, even if their tree was unfinished. They get a dash just if they aren't in that round's standings, so a tree whose choices were all taken back gets 0.
 - A round is won by whoever is first in its own standings, so an unfinished tree never wins, and a shared win counts for each.
 - The totals can be seen once round 2 has started. More points come first, and then more rounds won. Places are among those who are in the game. Equals share a place, and are listed in the order that they joined.

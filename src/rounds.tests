@@ -390,6 +390,41 @@ test "the form of a round that has come and gone offers the newest" with scenari
   })
 }
 
+test "the setter who starts a round isn't offered it while it loads" with scenarios, test_tabs {
+  play(() => {
+    group = after_round_one()
+    group.choose("ann", 2)
+    tab = group.ann.open_tab("/games/{group.code}/rounds/2/set")
+    tab.type("Passage", anns_passage)
+    tab.set_network(:late_reply(1s), only: each("rounds/start", "overview/of"))
+    always(
+      () => not tab.screen().contains("has started"),
+      () => {
+        tab.click("Start round 2")
+        wait(3s)
+      },
+    )
+
+    expect tab.is_visible("The copying is under way")
+  })
+}
+
+test "a setter who presses too late keeps her passage, and is offered the round"
+    with scenarios, test_tabs {
+  play(() => {
+    group = after_round_one()
+    group.choose("ann", 2)
+    tab = group.ann.open_tab("/games/{group.code}/rounds/2/set")
+    tab.type("Passage", anns_passage)
+    tab.set_network(:late_request(1s))
+    tab.click("Start round 2")
+    group.start_round("bo", group.bo, 2)
+    wait(3s)
+    expect tab.is_visible("Round 2 has started") and tab.value("Passage") == anns_passage
+    expect tab.is_visible("bo has already started round 2.") and tab.is_visible("Go to round 2")
+  })
+}
+
 // What may happen while Ann has a round's form open. She may start it from another device too.
 type Happening = goes_on(is_anns_turn: Bool) | choice_is_withdrawn | ann_reloads
 

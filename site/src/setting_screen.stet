@@ -1,5 +1,5 @@
 // The form with which the chosen person starts a round. It stays if the host chooses someone else,
-// so that their passage isn't lost.
+// or the round starts without it, so that their passage isn't lost.
 import router
 import ../../src/rounds
 import ./layout { NarrowShell }
@@ -7,6 +7,11 @@ import ./passage_fields { PassageFields }
 
 view SettingScreen(code: Text, round: Int) at "/games/{code}/rounds/{round}/set" in NarrowShell {
   live schedule = await Server.rounds.schedule(code)
+  live newest = @schedule.rounds.size
+  live has_started = 1 <= round <= @newest
+
+  // The form is still on the screen while the round that it has started is loading.
+  var started_here = false
 
   task live { await Server.follow_changes() }
 
@@ -19,7 +24,12 @@ view SettingScreen(code: Text, round: Int) at "/games/{code}/rounds/{round}/set"
       " knows by heart."
     </p>
   </hgroup>
-  if @schedule.rounds.size < round and @schedule.next_setter?.is_you != true {
+  if @has_started and not @started_here {
+    <div class="card row">
+      <span role="status">"Round {round} has started"</span>
+      <a class="button primary end" href="/games/{code}">"Go to round {@newest}"</a>
+    </div>
+  } else if @newest < round and @schedule.next_setter?.is_you != true {
     <p class="alert warning" role="status">"You aren't the host's choice for this round now."</p>
   }
   <form
@@ -27,10 +37,13 @@ view SettingScreen(code: Text, round: Int) at "/games/{code}/rounds/{round}/set"
     key={round}
     on.submit={
       await Server.rounds.start(code, round, form)
+      @started_here = true
       router.replace("/games/{code}")
     }
   >
     <PassageFields/>
-    <footer><button class="primary">"Start round {round}"</button></footer>
+    if not @has_started {
+      <footer><button class="primary">"Start round {round}"</button></footer>
+    }
   </form>
 }
