@@ -1,4 +1,5 @@
 // A look, on its player's screen: they get all of it unless they choose not to, and no more.
+import test_server
 import test_tabs { BoundingBox, BrowserTab, css }
 import server/scenarios { TestClient, wait }
 import ./account { joined }
@@ -149,5 +150,29 @@ test "the two seconds start when the text appears, however it does" with scenari
   play(() => {
     early = EarlyPress { tool: :mouse, after: 1.8s, is_held: false }
     expect_only_later_counts(each(Arrival.all), early, :enter)
+  })
+}
+
+// test/slow_load.mjs has the loads that stall before the scripts come.
+test "a screen that opens during a look shows the text only for the time that's really left"
+    with scenarios, test_tabs {
+  play(() => {
+    code = frost_game()
+    ann = seated("ann", code)
+    ann.send(Server.copying.look(code, 1))
+    wait(20s)
+    tab = ann.open_tab("/")
+
+    // Only the page's own question names the round.
+    is_answered = each(true, false)
+    times = if is_answered { 1 } else { test_server.every_time }
+    tab.set_network(:lost_reply(times), only: `"round":1`)
+    tab.click(css(".game-card"))
+    expect tab.is_visible("Loading the text…") and not tab.screen().contains("goose")
+    wait(5s)
+    expect tab.texts(css(".clock")) == if is_answered { ["5 s"] } else { [] }
+    expect tab.screen().contains("goose") == is_answered
+    wait(5.1s)
+    expect tab.is_visible("Now write it from memory") and not tab.screen().contains("goose")
   })
 }

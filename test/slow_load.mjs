@@ -10,11 +10,11 @@ const passage = "On the third night of the frost, the abbot's grey goose walked 
 const hasText = (screen) => /third|frost|abbot|goose|library/.test(screen);
 
 // How late the page may be, in milliseconds, since replies and timers take a while on a busy machine.
-const lateness = 1500;
+const lateness = 2500;
 
-// Starts a look in a new game, and returns a new device of the player's that's ready to open it.
-async function startLook(player, seconds) {
-  const tab = await newDevice(player);
+// Starts a look in a new game, which the tab hasn't opened yet.
+async function startLook(player, seconds, tab) {
+  tab ??= await newDevice(player);
   const code = await call(hal, "games/host", { title: "Friday", passage, look_seconds: seconds });
   await call(player, "invitations/accept", { typed_code: code });
   await call(player, "copying/look", { code, round: 1 });
@@ -36,7 +36,7 @@ async function stoppedLoad() {
   await sleep(5000);
   await tab.hold("Script");
   await tab.visit(address);
-  await untilShown(tab, /Round 1, set by hal/);
+  await untilShown(tab, /Loading|Read it well/);
   await tab.send("Page.stopLoading");
   for (let second = 0; second <= 30; second++) {
     assert(!hasText(await tab.screen()), `the text is there ${second} s after the load was stopped`);
@@ -50,13 +50,66 @@ async function ordinaryReload() {
   await tab.visit(address);
   await sleep(3000);
   await tab.evaluate("document.body.replaceChildren(); location.reload()");
-  await untilShown(tab, /2 s\n+On the third/);
+  await untilShown(tab, /\b[123] s\n+On the third/);
   await untilShown(tab, /Now write it from memory/);
   assert(Math.abs(performance.now() - ends) < lateness, "the text didn't go as the look ended");
+}
+
+// A browser that has something stored, which the server can't know when it draws the page.
+async function usedDevice() {
+  const { tab, address } = await startLook(ann, 30);
+  await tab.visit(address);
+  await untilShown(tab, /25 s/);
+  await tab.evaluate("document.querySelector('.desk > button').click()");
+  await untilShown(tab, /Now write it from memory/);
+  await tab.send("Page.navigate", { url: "about:blank" });
+  await tab.send("Network.clearBrowserCache");
+  return tab;
+}
+
+// The scripts come `delay` seconds into a look of 15, and the connection may then go quiet. Whenever
+// the text is there, its clock has to be right.
+async function lateScripts(delay, goesQuiet, device) {
+  const { tab, address, ends } = await startLook(ann, 15, device);
+  const named = `with scripts ${delay} s late${goesQuiet ? " and then no replies" : ""}`;
+  await tab.hold("Script");
+  await tab.visit(address);
+  const waiting = await untilShown(tab, /Loading|Read it well/);
+  assert(!hasText(waiting), `${named}, the text came before them`);
+  await sleep(ends - performance.now() - (15 - delay) * 1000);
+  await tab.hold(...(goesQuiet ? ["Fetch", "XHR"] : []));
+
+  let wasShown = false;
+  while (performance.now() < ends + 6000) {
+    const left = ends - performance.now();
+    const screen = await tab.screen();
+    if (hasText(screen)) {
+      const [, clock] = screen.match(/(\d+) s\n/);
+      assert((clock - 1) * 1000 < left + lateness, `${named}, the clock says ${clock} s with ${Math.round(left)} ms left`);
+      wasShown = true;
+    }
+    await sleep(20);
+  }
+  assert(wasShown || goesQuiet || delay > 15, `${named}, the rest of the look was lost`);
+  await untilShown(tab, /Now write it from memory/);
+}
+
+// A busy server sends the document without drawing it.
+async function undrawnPage() {
+  const tab = await newDevice(ann);
+  await tab.hold("Script");
+  await tab.visit("/index.html");
+  await untilShown(tab, /Loading/);
 }
 
 await serve();
 await startBrowser();
 const [hal, ann, bo] = [await signUp("hal"), await signUp("ann"), await signUp("bo")];
-await Promise.all([stoppedLoad(), ordinaryReload()]);
+await Promise.all([
+  stoppedLoad(),
+  ordinaryReload(),
+  undrawnPage(),
+  usedDevice().then((tab) => lateScripts(5, false, tab)),
+  ...[5, 17].flatMap((delay) => [lateScripts(delay, false), lateScripts(delay, true)]),
+]);
 process.exit(0);

@@ -51,12 +51,12 @@ export async function newDevice(person) {
     send,
     evaluate,
     visit: (path) => send("Page.navigate", { url: process.env.URL + path }),
-    screen: () => evaluate("document.body?.innerText ?? ''"),
+    screen: () => evaluate(`document.body ? document.body.innerText || getComputedStyle(document.body, "::before").content : ""`),
 
-    // Holds back each request of a kind, such as "Script", until the returned function is called.
-    async hold(resourceType) {
-      await send("Fetch.enable", { patterns: [{ resourceType }] });
-      return () => send("Fetch.disable");
+    // Holds back the requests of these kinds, such as "Script", and lets go of any others.
+    async hold(...resourceTypes) {
+      await send("Fetch.disable");
+      await send("Fetch.enable", { patterns: resourceTypes.map((resourceType) => ({ resourceType })) });
     },
   };
 }
