@@ -28,6 +28,7 @@ Rounds:
 Copying, in each round:
 - Each player gets one look, at the original or at a copy that was handed in earlier. Once it's over, it never comes back. A text that's put away offline stays away in that browser, and on the player's other devices once the page has reached the server.
 - A quick second press never costs a player their look.
+- Once a look's time is up, its text is gone. It's on a screen only while its clock is running there.
 - A player hands in one copy, after their look and before the copying ends. The setter makes none.
 - Nobody can change the passage, or a copy that's been handed in.
 - A turn never goes back or skips its look, and it's handed in just when its copy is saved.
@@ -48,7 +49,7 @@ Guessing, in each round:
 - A passage has 5 to 80 words, and a copy 1 to 120, and neither can be over 4,000 bytes. A look lasts 10 to 120 seconds, as the setter chooses.
 - The suggested passages are public, and the setter is told so while the passage field has the words of one. Other capitals or punctuation leave the warning, and any change of a word removes it.
 - A word is a run of letters and numerals. Capitals and punctuation don't count, so "Don't" is "dont", "well-known" is "well known" and "1,000" is "1000". Accents do count, and so does a decimal mark: "3.5" is "3,5" but not "35", and "1.000" isn't a thousand. Symbols such as &, £, % and a minus sign are taken for punctuation.
-- A look's clock starts when the server hears, and nothing stops it. A reload during the look shows the same text with the clock still running.
+- A look's clock starts when the server hears, and nothing stops it. A reload during the look shows the same text with the clock still running. Until the page has its scripts and has asked how long is left, it only says that it's loading, and that time comes out of the look.
 - For two seconds after the text appears on a screen, even after a reload, "I have it. Put it away" is unavailable. A press that begins in that time doesn't count, however long it's held. The look still ends on time.
 - Each person can host 1,000 games, and then has to delete one to start another. A game counts once, however many rounds it has. Games that they've only joined or set a round of don't count, and no game expires.
 - A game has room for 27 people at a time, and those who have left don't count. The copies are lettered from A to Z, and then AA, AB and so on.

@@ -18,6 +18,9 @@ h1, h2, h3 { font-family: var(--font-serif); overflow-wrap: anywhere }
 main.narrow { max-width: 42rem }
 form.card { max-width: none }
 
+/* A page that the server hasn't drawn, as when it's busy, is empty until the scripts come. */
+body:not(:has(> :not(script)))::before { content: "Loading…"; display: block; padding: 2.5rem; text-align: center; color: var(--muted-foreground) }
+
 .brand { font-family: var(--font-serif); font-size: clamp(0.9rem, 3.8vw, 1.15rem); white-space: nowrap }
 .account { display: flex; align-items: center; gap: 0.5rem; color: inherit; text-decoration: none }
 .account > .wide-only { max-width: 14rem; overflow: hidden; text-overflow: ellipsis; white-space: nowrap }

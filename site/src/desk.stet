@@ -56,7 +56,21 @@ fn time_left(key: Str, by_server: Duration) -> Duration {
   max(0s, min(by_server, ends - Clock.now()))
 }
 
+// It needn't report a failure, since the screen's own query meets the same one.
+fn ask_time_left(code: Str, round: Int) -> Duration {
+  loop {
+    latest = await Server.overview.of(code, round) catch _ {
+      await sleep(1s)
+      continue
+    }
+
+    return if latest.stage is :copying(:reading(_, left)) { left } else { 0s }
+  }
+}
+
 pub view PlayerDesk(code: Str, round: Int, desk: Desk, look_seconds: Int) {
+  var opened_during_look = desk is :reading(_, _)
+
   match desk {
     :waiting(for_desk) => <Waiting
       code={code}
@@ -70,16 +84,38 @@ pub view PlayerDesk(code: Str, round: Int, desk: Desk, look_seconds: Int) {
       round={round}
       desk={desk}
       look_seconds={look_seconds}
+      may_be_old={@opened_during_look}
     />
   }
 }
 
 // The text goes as soon as the look is over, even if the server can't be reached.
-view AtWork(code: Str, round: Int, desk: Desk, look_seconds: Int) {
-  var look = if desk is :reading(_, left) { time_left(key_of(code, round), left) } else { 0s }
-  live is_over = @look == 0s or @ended_looks.value.codes.has(key_of(code, round))
+//
+// The reply that a screen opens with `may_be_old`, since it can come long before the scripts. The
+// page then asks how much of the look is left, and shows no text until it knows. So the text is
+// never in a page that the server draws.
+view AtWork(code: Str, round: Int, desk: Desk, look_seconds: Int, may_be_old: Bool) {
+  var look: Duration? = match desk {
+    :reading(_, _) if may_be_old and not @look_ends.has(key_of(code, round)) => none
+    :reading(_, left) => time_left(key_of(code, round), left)
+    else => 0s
+  }
 
-  task remember_end { @look_ends[key_of(code, round)] = Clock.now() + @look }
+  // Storage isn't read until then, or a browser that has any would hide the page that's loading.
+  live is_over =
+    @look is some(left) and (left == 0s or @ended_looks.value.codes.has(key_of(code, round)))
+
+  task ask_server {
+    run while @look is none
+
+    @look = await ask_time_left(code, round)
+  }
+
+  task remember_end {
+    restart on @look
+
+    if @look is some(left) { @look_ends[key_of(code, round)] = Clock.now() + left }
+  }
 
   // A call gives up in a long outage, but the player's other devices depend on this one.
   task tell_server {
@@ -101,8 +137,12 @@ view AtWork(code: Str, round: Int, desk: Desk, look_seconds: Int) {
     @ended_looks.change(it => it.codes.push(ended))
   }
 
-  if desk is :reading(exemplar, _) and not @is_over {
-    <Reading exemplar={exemplar} left={@look} look_seconds={look_seconds} on.finish={put_away()}/>
+  if desk is :reading(exemplar, at_most) and not @is_over {
+    if @look is some(left) {
+      <Reading exemplar={exemplar} left={left} look_seconds={look_seconds} on.finish={put_away()}/>
+    } else {
+      <Loading at_most={at_most} on.give_up={@look = 0s}/>
+    }
   } else {
     <Writing code={code} round={round}/>
   }
@@ -130,6 +170,20 @@ view Waiting(code: Str, round: Int, for_desk: Duration, look_seconds: Int) {
         "Every desk is taken. One will be free within {@wait.seconds.with_noun("second", "seconds")}."
       </p>
     }
+  </section>
+}
+
+// If the server can't be reached, the player still gets to write once the look must be over.
+view Loading(at_most: Duration, on.give_up) {
+  task wait_out_look {
+    await sleep(at_most)
+    await on.give_up()
+  }
+
+  <section class="card stack notice">
+    <Icon name={icons.eye} class="emblem"/>
+    <h2 role="status">"Loading the text…"</h2>
+    <p class="muted">"Your look's clock is running. If nothing happens, reload the page."</p>
   </section>
 }
 
