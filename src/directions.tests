@@ -1,8 +1,8 @@
 // Which way texts, changes and the lineup run on the screen. These measure where words are drawn.
-import test_tabs { BrowserTab, css }
+import test_tabs { BrowserTab, css, open_blank_tab }
 import server/scenarios { TestClient, becomes_true }
 import ./account { joined }
-import ./copying { take_turn }
+import ./copying { put_text_away, take_turn }
 import ./games { seated }
 import ./lineup { texts_of }
 import ./main { play }
@@ -37,13 +37,15 @@ fn row_from_left(tab: BrowserTab, letter: Str) -> List<Text> {
 // The arrow is "→", so its tail is at the word on the left.
 fn expect_arrow(tab: BrowserTab, within: Str, from: Str, to: Str) {
   expect tab.texts(css("{within} .replaced")) == ["{from} → {to}"]
-  expect from_left(tab, "{within} .replaced > *") == [from, to]
+  [tail, head] = tab.bounding_boxes(css("{within} .replaced > *")) else panic("it has two words")
+  expect tail.x + tail.width < head.x
 }
 
 test "a Hebrew lineup starts on the right, and its change points from the cat to the dog"
     with scenarios, test_tabs {
   play(() => {
     Copied { code, hal, letter } = copied(cat, dog)
+    open_blank_tab(browser: hal.name).set_language(each("he", "en-US"))
     tab = hal.open_tab("/games/{code}")
     tab.type("Parent of {letter}", "the original")
     expect tab.texts(css("[data-choice='{letter}'] .cost")) == ["1 change"]
@@ -68,4 +70,83 @@ test "a Hebrew word in an English passage turns neither its row nor its arrow"
     expect row_from_left(tab, letter) == ["We", "said", "תודה", "to", "the", "keeper"]
     expect_arrow(tab, "[data-choice='{letter}']", "שלום", "תודה")
   })
+}
+
+// A copy changes just one word of its passage, `from`, to `to`. Their directions are given by hand.
+table Sample      | passage: Str                                    | from: Str             | to: Str | passage_runs: Str | copy_runs: Str {
+  hebrew          | "החתול השחור אכל דג גדול"                       | "דג"                  | "עוף"   | "rtl"             | "rtl"
+  arabic          | "أكل القط الأسود سمكة كبيرة"                    | "القط"                | "الكلب" | "rtl"             | "rtl"
+  turns_english   | "שלום said the old keeper"                      | "שלום"                | "Hello" | "rtl"             | "ltr"
+  turns_hebrew    | "Hello אמר השומר הזקן לנו"                      | "Hello"               | "שלום"  | "ltr"             | "rtl"
+  number_first    | "12 חתולים אכלו דג גדול"                        | "12"                  | "13"    | "rtl"             | "rtl"
+  no_letter       | "١؟ ٢ ٣ ٤ ٥"                                    | "٣"                   | "٧"     | "ltr"             | "ltr"
+  hidden_controls | "\u{200f}We met the o\u{2069}\u{202e}ld keeper" | "o\u{2069}\u{202e}ld" | "new"   | "ltr"             | "ltr"
+}
+
+// The screen has this many whole texts, in fields or not, and each runs its own way.
+fn expect_whole_texts(tab: BrowserTab, selector: Str, directions: [Str]) {
+  for direction in ["ltr", "rtl"] {
+    expect tab.count(css("{selector}:dir({direction})")) == directions.count(it => it == direction)
+  }
+}
+
+test "on every screen of a round, each text, row and change reads the way that it was written"
+    with scenarios, test_tabs {
+  set_time_limit(2m)
+  play(() => {
+    sample = each(Sample.all)
+    (passage, from, to) = (sample.passage, sample.from, sample.to)
+    (passage_runs, copy_runs) = (sample.passage_runs, sample.copy_runs)
+    changed = passage.replace(from, to)
+
+    hal = joined("hal")
+    hals = hal.open_tab("/host")
+    hals.type("Name of the game", "Friday")
+    hals.type("Passage", passage)
+    expect_whole_texts(hals, ".manuscript", [passage_runs])
+    hals.click("Start the game")
+    expect_whole_texts(hals, ".manuscript", [passage_runs])
+
+    code = hal.send(Server.games.mine())[0].code
+    anns = seated("ann", code).open_tab("/games/{code}")
+    anns.click("Show me the text")
+    expect_whole_texts(anns, ".manuscript", [passage_runs])
+    put_text_away(anns)
+    expect_whole_texts(anns, ".manuscript", ["ltr"])
+    anns.type("Your copy", changed)
+    expect_whole_texts(anns, ".manuscript", [copy_runs])
+    anns.click("Hand in my copy")
+    expect_whole_texts(anns, ".manuscript", [copy_runs])
+
+    _ = take_turn(seated("bo", code), code, changed)
+    hal.send(Server.lineup.end_copying(code, 1, 0))
+    hals.reload()
+    hals.type("Parent of A", "the original")
+    expect_arrow(hals, "[data-choice='A']", from, to)
+    hals.click("Shared mistakes")
+    expect_arrow(hals, ".families", from, to)
+    hals.click("One by one")
+    expect_whole_texts(hals, ".whole", [passage_runs, copy_runs, copy_runs])
+
+    // The lineup goes by the original, whatever it's compared with.
+    hals.click("Lined up")
+    for base in ["the original", "A"] {
+      hals.type("Compare with", base)
+      for (letter, text) in [("Ω", Text(passage)), ("A", copy changed), ("B", copy changed)] {
+        written = text.split(' ').list().map(word => Text(word))
+        expect row_from_left(hals, letter)
+          == if passage_runs == "rtl" { written.reversed() } else { written }
+        expect column_edges(hals, letter) == column_edges(hals, "Ω")
+      }
+    }
+
+    hal.send(Server.results.reveal_truth(code, 1, 2))
+    hals.reload()
+    expect_whole_texts(hals, ".manuscript", [passage_runs, copy_runs, copy_runs])
+    expect_arrow(hals, ".descent > :nth-child(2)", from, to)
+  })
+}
+
+fn column_edges(tab: BrowserTab, letter: Str) -> List<F64> {
+  tab.bounding_boxes(css("#aligned [data-version='{letter}'] td")).map(box => box.x)
 }
