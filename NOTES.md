@@ -39,6 +39,7 @@ Copying, in each round:
 Guessing, in each round:
 - Every version is lined up once, as it was handed in. They're without names, in an order that says nothing of when they were made.
 - Each row of the lineup spells its version, and marks exactly the fewest changes.
+- Every change and every row of the lineup reads the way that it was written.
 - The marks depend only on the lined-up texts, never on who copied whom.
 - Nobody is told any copy's parent or author, or anyone else's tree, until the reveal. That includes the setter and the copyist, though a player may work out their own parent.
 - A proposed tree never has a loop, and any parent that wouldn't make one may be chosen.
@@ -66,6 +67,7 @@ Guessing, in each round:
 - Of a version's shortest ways from the text that it's compared with, the lineup marks the one whose changes weigh most in total. A change's weight is the number of versions that have that same change, at the same place, in at least one of their own shortest ways. A word that's added twice at one place is two changes of that weight.
 - If ways still tie, then at the first step where they differ, keeping a word comes first, then leaving one out, adding one and replacing one.
 - The changes that are listed for a link, while guessing and at the reveal, are those that the lineup marks when it's compared with that parent.
+- A passage or a copy, shown or being typed, runs in the direction of its own first letter, or left to right if it has none. "Lined up" runs in the original's direction, whichever version it's compared with. In any script, a change has its old word on the left and an arrow to the new one.
 - Everyone in the game may propose a tree, including the setter and anyone who made no copy.
 - Each choice of a parent is saved at once. "I'm done" only tells the others, and a later change takes it back.
 - A tree that gives every copy a parent is ranked at the reveal. An unfinished one is shown, with no score and no place.

@@ -19,6 +19,7 @@ It's written in Stet, and its tests and `stet run --watch` need Node 22.15 or la
 - **Some inherited mistakes can still go unmarked as shared.** The texts can't always settle which of several equally short ways is the right one, so the lineup marks the way that has most in common with the other versions. That may not be what happened, and what happened may not be a shortest way at all.
 - **Anyone can read the eight suggested passages,** even while writing a copy. Only a setter's own passage is secret.
 - **Languages that are written without spaces** won't play well.
+- **A text that mixes directions** runs in the direction of its first letter, so a Hebrew passage that opens with an English word runs left to right. "Lined up" has a word to a column, all in the original's direction. So a phrase or a whole copy that runs the other way has its words in the original's direction there, and is easier to read in "One by one". A notice that quotes unsaved words is an English sentence, and runs left to right.
 - **Many accounts can fill the server.** Each can host 1,000 games of 27 rounds, which never expire, and anyone can make more accounts.
 - **A round has no limit on its copies,** since those of people who leave stay, and newcomers take their room. With the longest texts and a tree from every copyist, each person's reveal takes the server about 0.2 seconds for 52 copies, and 6 for 260.
 - **The totals are worked out each time that they're asked for.** Trees are only scored to break a tie for a round's win. If 27 different trees tie in all of 27 rounds of the longest texts, that takes most of a second for each person.

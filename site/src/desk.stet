@@ -7,6 +7,7 @@ import ../../share/words
 import ../../src/copying
 import ../../src/overview { Desk }
 import ./countdown { countdown }
+import ./direction { direction_of }
 
 // The name under which this browser keeps things for a round. Round 1's is the game's code, as it
 // was before games had rounds.
@@ -198,7 +199,7 @@ view Reading(exemplar: Str, left: Duration, look_seconds: Int, on.finish) {
       </span>
     </div>
     <progress aria-label="Time left" max={look_seconds * 1_000} value={@clock.left.ms()}></progress>
-    <p class="manuscript exemplar" on.copy.prevent={}>{exemplar}</p>
+    <p class="manuscript exemplar" dir={direction_of(exemplar)} on.copy.prevent={}>{exemplar}</p>
     <PutAwayButton on.press={on.finish()}/>
   </section>
 }
@@ -247,6 +248,7 @@ view Writing(code: Str, round: Int) {
     <div>
       <textarea
         class="manuscript"
+        dir={direction_of(@in_field)}
         name="text"
         aria-label="Your copy"
         value={edit @in_field}
@@ -271,7 +273,7 @@ view HandedIn(text: Str) {
   <section class="card stack notice">
     <Icon name={icons.feather} class="emblem"/>
     <h2>"Your copy is in"</h2>
-    <blockquote class="manuscript">{text}</blockquote>
+    <blockquote class="manuscript" dir={direction_of(text)}>{text}</blockquote>
     <p class="muted">
       "Someone may be copying it right now. When the setter ends the copying, all the versions will appear here."
     </p>

@@ -3,6 +3,7 @@ import page
 import widgets/tabs
 import ./changes { Changes }
 import ./collation { Cell, Collation, Family }
+import ./direction { direction_of }
 import ./seals { Seal, all_called, called, letter }
 
 table Tab | label: Str {
@@ -38,9 +39,9 @@ pub view LineupCard(texts: [Text]) {
     </div>
     <tabs.Panel id="lineup">
       match @tab {
-        :aligned => <Aligned collated={@collated} count={texts.size} base={@base}/>
+        :aligned => <Aligned collated={@collated} texts={texts} base={@base}/>
         :shared => <Families families={@collated.families} base={@base}/>
-        :whole => <OneByOne collated={@collated} count={texts.size}/>
+        :whole => <OneByOne collated={@collated} texts={texts}/>
       }
     </tabs.Panel>
     if @tab is not :shared { <Legend/> }
@@ -48,7 +49,7 @@ pub view LineupCard(texts: [Text]) {
 }
 
 // The lines are broken here and not by the browser, so that each can begin with the letters.
-view Aligned(collated: Collation, count: Int, base: Int) {
+view Aligned(collated: Collation, texts: [Text], base: Int) {
   var pixels = 720.0
   live characters = ((@pixels - 40.0) / 7.0).to_int_clamped(10, 200)
 
@@ -58,11 +59,11 @@ view Aligned(collated: Collation, count: Int, base: Int) {
     })
   }
 
-  <div id="aligned" class="aligned">
+  <div id="aligned" class="aligned" dir={direction_of(texts[0])}>
     for number, line in collated.lines(@characters) key number {
       <table aria-label="Line {number + 1}">
         <tbody>
-          for version in 0..count {
+          for version in 0..texts.size {
             <tr class.is-base={version == base} data-version={letter(version)}>
               <th scope="row"><Seal version={version}/></th>
               for i, column in line key i {
@@ -81,10 +82,10 @@ view Aligned(collated: Collation, count: Int, base: Int) {
   </div>
 }
 
-view OneByOne(collated: Collation, count: Int) {
+view OneByOne(collated: Collation, texts: [Text]) {
   <ul class="list">
-    for version in 0..count {
-      <li>
+    for version in 0..texts.size {
+      <li dir={direction_of(texts[version])}>
         <Seal version={version}/>
         <p class="whole" data-version={letter(version)}>
           for i, cell in collated.row(version) key i {

@@ -2,6 +2,7 @@
 import widgets/dialog
 import ../../share/limits
 import ../../share/words
+import ./direction { direction_of }
 import ./passages { passages }
 
 pub view PassageFields() {
@@ -30,7 +31,7 @@ pub view PassageFields() {
   <div>
     <label>
       "Passage"
-      <textarea class="manuscript" name="passage" value={edit @passage} required></textarea>
+      <textarea class="manuscript" dir={direction_of(@passage)} name="passage" value={edit @passage} required></textarea>
     </label>
   </div>
   if @is_public {
