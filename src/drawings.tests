@@ -1,6 +1,6 @@
 // How large a tree is drawn.
 import test_tabs { BrowserTab, css }
-import server/scenarios { TestClient }
+import server/scenarios { TestClient, wait }
 import ./account { joined }
 import ./copying { take_turn }
 import ./games { original }
@@ -25,6 +25,8 @@ fn copied_by(hal: TestClient, players: [TestClient]) -> Text {
 fn give_parents(player: TestClient, code: Str, parents: [Int]) {
   propose(player, code, List.filled_by(parents.size, i => (i + 1, parents[i])))
 }
+
+fn width_of(tab: BrowserTab, selector: Str) -> F64 { tab.bounding_box(css(selector)).width }
 
 fn is_inside(tab: BrowserTab, inner: Str, outer: Str) -> Bool {
   frame = tab.bounding_box(css(outer))
@@ -54,8 +56,53 @@ test "a tree of 14 copies has names as large as a small tree's, and fits a phone
     expect is_inside(tab, ".node", "#proposed-tree")
 
     tab.resize(390, 800)
-    expect tab.bounding_box(css("#proposed-tree .tree")).width.round()
-      == tab.bounding_box(css("#proposed-tree hgroup")).width.round()
-    expect not tab.overflows_horizontally(css("html"))
+    room = width_of(tab, "#proposed-tree hgroup").round()
+    expect width_of(tab, "#proposed-tree .tree").round() == room
+    for (button, scale) in [("Zoom in", 2), ("Zoom in", 4), ("Zoom out", 2), ("Show all", 1)] {
+      tab.click(css("#proposed-tree [aria-label='{button}']"))
+      wait(1s)
+      expect (width_of(tab, "#proposed-tree .tree") / F64(scale)).round() == room
+      expect not tab.overflows_horizontally(css("html"))
+    }
+  })
+}
+
+// The drawing in `card` is as wide as `room`, unless that would make it larger in scale than a
+// small tree, which is drawn at 1.1.
+fn expect_fitted(tab: BrowserTab, card: Str, room: F64) {
+  view_box = tab.attribute(css("{card} .tree"), "viewBox") else never
+  full_width = 1.1 * (view_box.split(' ').list()[2].to_float() else never)
+  expect (width_of(tab, "{card} .tree") - min(full_width, room)).abs() < 1.0
+  expect is_inside(tab, ".node", card) and not tab.overflows_horizontally(css("html"))
+}
+
+test "a tree of any width uses the room that it has, in the editor and at the reveal"
+    with scenarios, test_tabs {
+  set_time_limit(2m)
+  play(() => {
+    // Up to 11 copies, the reveal has two trees side by side. Zoom buttons come at 7 columns there,
+    // and at 11 in the editor.
+    (copies, columns) = each((2, 2), (11, 6), (11, 7), (11, 11), (26, 1), (26, 12), (26, 26))
+    hal = joined("hal")
+    code = copied_by(hal, List.filled_by(copies, i => joined("player{i}")))
+    give_parents(hal, code, List.filled_by(copies, i => if i < columns { 0 } else { i }))
+    tab = hal.open_tab("/games/{code}")
+    windows = [390, 800, 1280, 1920]
+    for width in windows {
+      tab.resize(width, 800)
+      if width == 390 { tab.click("Build your tree") }
+
+      // The canvas has 8 pixels of padding on each side.
+      expect_fitted(tab, ".canvas", width_of(tab, ".canvas") - 16.0)
+    }
+
+    hal.send(Server.results.reveal_truth(code, 1, copies))
+    tab.reload()
+    for width in windows {
+      tab.resize(width, 800)
+      for card in ["#true-tree", "#proposed-tree"] {
+        expect_fitted(tab, card, width_of(tab, "{card} hgroup"))
+      }
+    }
   })
 }
