@@ -69,6 +69,7 @@ Guessing, in each round:
 - The changes that are listed for a link, while guessing and at the reveal, are those that the lineup marks when it's compared with that parent.
 - A passage or a copy, shown or being typed, runs in the direction of its own first letter, or left to right if it has none. "Lined up" runs in the original's direction, whichever version it's compared with. In any script, a change has its old word on the left and an arrow to the new one.
 - Everyone in the game may propose a tree, including the setter and anyone who made no copy.
+- A drawing of a tree uses all of its card's width before it shrinks, and is never larger in scale than a small tree. A wide one has zoom buttons.
 - Each choice of a parent is saved at once. "I'm done" only tells the others, and a later change takes it back.
 - A tree that gives every copy a parent is ranked at the reveal. An unfinished one is shown, with no score and no place.
 - The standings go by how many parents are right, and the lower score breaks a tie. The setter competes like anyone else.

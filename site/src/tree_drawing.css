@@ -1,4 +1,4 @@
-.tree { display: block; width: 100%; margin-inline: auto; user-select: none; -webkit-user-select: none }
+.tree { display: block; max-width: 100%; margin-inline: auto; user-select: none; -webkit-user-select: none }
 
 /* This leaves room to zoom into, and keeps the zoom buttons off the last row. */
 .zoomed { display: grid; align-items: center; width: 100%; min-height: 15rem; padding-bottom: 3rem }

@@ -8,6 +8,10 @@ import ./tree_layout { Spot }
 // A drawing that's wider than this is shrunk too far to read without zooming.
 const readable_width = 560.0
 
+// A drawing asks for its width at this scale, and shrinks if there's less room. It has to ask,
+// since a zoomable frame gives a picture no width of its own.
+const largest_scale = 1.1
+
 const radius = 16.0
 
 // The room that each version has. `foot` is how far it reaches below its center.
@@ -38,7 +42,7 @@ pub view TreeDrawing(
     <svg
       class="tree"
       viewBox="0 0 {@width} {@height}"
-      style.max-width="{@width * 1.1}px"
+      width={@width * largest_scale}
       role="img"
       aria-label={description(tree)}
     >
