@@ -1,8 +1,7 @@
 # Notes
 
 ## Open questions
-- **Should a tree count if its proposer leaves before the reveal?** For now it does, so someone who has left can win that round. The ticket doesn't take them off the standings, and they may have left by mistake.
-- **Should a round have a limit on its copies?** For now it has none. The copies of those who leave stay, and newcomers take their room, so there can be more than 26. A limit would deny a newcomer their look.
+There are none.
 
 ## Rules that must always hold
 Who may do what:
@@ -53,11 +52,11 @@ Guessing, in each round:
 - A look's clock starts when the server hears, and nothing stops it. A reload during the look shows the same text with the clock still running. Until the page has its scripts and has asked how long is left, it only says that it's loading, and that time comes out of the look.
 - For two seconds after the text appears on a screen, even after a reload, "I have it. Put it away" is unavailable. A press that begins in that time doesn't count, however long it's held. The look still ends on time.
 - Each person can host 1,000 games, and then has to delete one to start another. A game counts once, however many rounds it has. Games that they've only joined or set a round of don't count, and no game expires.
-- A game has room for 27 people at a time, and those who have left don't count. The copies are lettered from A to Z, and then AA, AB and so on.
+- A game has room for 27 people at a time, and those who have left don't count. A round has no limit on its copies, since newcomers take the room of those who leave. They're lettered from A to Z, and then AA, AB and so on.
 - The code admits people while a round is being set or played. Otherwise it says "That game is over", as it does again if the choice of a setter is withdrawn. Whoever got in stays, has no points yet, and can read the earlier reveals.
 - Someone who has left is off the list of people, the choice of setters and the totals, and nobody waits for them. Their desk is free at once, and they don't count as unfinished or in "Players done".
 - A copy stays when its writer leaves. It can be a parent, has a desk, counts toward the two that are needed and is named at the reveal. The setter is told how many such copies there are.
-- A tree stays in its round's standings when its proposer leaves, so their win passes to nobody else.
+- A tree stays in its round's standings when its proposer leaves, even before the reveal. So someone who has left can win that round, and their win passes to nobody else.
 - Someone who joins again counts as the last to have joined. They have their turn, draft, tree, points and rounds started as they left them, and a look's clock has kept running meanwhile.
 - A parent is drawn at random, and newer copies are likelier, so that mistakes get handed down.
 - There's one desk for each version so far, and a player waits for a free one. Otherwise a group that started together would all copy the original. A desk is freed two minutes after its look ends, but a slow player can still hand in.
