@@ -10,7 +10,7 @@ It's written in Stet, and its tests and `stet run --watch` need Node 22.15 or la
 
 ## Limits
 - **A round waits for its setter, and a game for its host.** Only the setter can move a round on, though the host can call off any but the first. Nobody else can choose a setter. The host can't leave, nor can a setter while their round is played, and nobody can be removed.
-- **A bad connection costs a few seconds of a look,** and an outage can cost all of it. No app can stop a photograph, or a second account.
+- **A bad connection costs a few seconds of a look,** and an outage or a slow reload can cost all of it. The text goes as much later than the look's end as the reply that timed it was late. No app can stop a photograph, or a second account.
 - **The app tells nobody a parent, but people can work some out.**
   - Whoever looks before any copy is in reads the original, and may know it. The waiting screen shows when every desk is taken, so a player who was there from the start and never saw that knows that they're first. So does the only player in a round, and so may one who watches the only desk's time run out.
   - A player knows their own copy in the lineup, and may recognize the text that they read. With two players, each also knows who wrote the other copy.
@@ -58,10 +58,11 @@ The proofs take Stet's store and sign-in on trust, and say nothing of a request 
 - **What the lineup marks.** The way that's chosen for a version is proved to spell it and to have the fewest changes, whatever the weights. That it's the heaviest, that a link lists the same changes, and the rows that are built from it are tested against a model that tries every way.
 - **That the lineup's order says nothing** is tested with 2, 3, 4 and 26 copies.
 - **Other ways for a secret to leak,** such as the order of the turns or the accounts' calls. Searches play a game twice, changing only a parent, an author, a copy, a passage or a tree, and compare what every route sends. What people can still work out is under Limits.
-- **That a text leaves the screen** when it's put away or its time is up, and that a slow reply doesn't use up the look. The proofs only cover what the server sends.
+- **That a text leaves the screen** when it's put away or its time is up, and that neither a slow reply nor a quick second press uses up the look. The proofs only cover what the server sends. test/slow_load.mjs opens the built server in Chromium during a look, with scripts that come late or never.
+- **Which way texts, rows and arrows run, and how large a tree is drawn,** are checked in Chromium, and in no other browser.
 - **That a half-written copy is kept, and only for its writer.** Drawn scenes reload, change tabs, games and accounts, and hand in. Keeping accounts apart on a device is left to Stet's storage.
 - **That games saved before there were rounds still open.** test/saved_before_rounds.mjs starts the built server on that release's journal, which has a game in each phase, and plays on.
-- **The rest,** including where the choice of a setter starts, who is admitted when, that a reveal stays on the screen, the desks, the other limits, accounts, and all that the page draws. Scenes play the game as several people, with races, lost replies, outages and restarts, and test/largest_game.mjs and test/longest_game.mjs play a full round, and 27 of them, against the built server. test/game_with_leavers.mjs plays one with 52 copies.
+- **The rest,** including where the choice of a setter starts, who is admitted when, that a reveal stays on the screen, that a round's form says when it has started, the desks, the other limits, accounts, and all that the page draws. Scenes play the game as several people, with races, lost replies, outages and restarts, and test/largest_game.mjs and test/longest_game.mjs play a full round, and 27 of them, against the built server. test/game_with_leavers.mjs plays one with 52 copies.
 
 ## Finding your way
 - share/ has what both sides use: words, edit distance, trees and standings.
