@@ -165,8 +165,15 @@ test "a screen that opens during a look shows the text only for the time that's 
 
     // Only the page's own question names the round.
     is_answered = each(true, false)
-    times = if is_answered { 1 } else { test_server.every_time }
-    tab.set_network(:lost_reply(times), only: `"round":1`)
+    tab.set_network(
+      if is_answered {
+        each(:lost_reply(1), :late_reply(1.5s))
+      } else {
+        :lost_reply(test_server.every_time)
+      },
+      only: `"round":1`,
+    )
+
     tab.click(css(".game-card"))
     expect tab.is_visible("Loading the text…") and not tab.screen().contains("goose")
     wait(5s)
