@@ -10,7 +10,7 @@ It's written in Stet, and its tests and `stet run --watch` need Node 22.15 or la
 
 ## Limits
 - **A round waits for its setter, and a game for its host.** Only the setter can move a round on, though the host can call off any but the first. Nobody else can choose a setter. The host can't leave, nor can a setter while their round is played, and nobody can be removed.
-- **A bad connection costs a few seconds of a look,** and an outage or a slow reload can cost all of it. The text goes as much later than the look's end as the reply that timed it was late. No app can stop a photograph, or a second account.
+- **A bad connection costs a few seconds of a look,** and an outage or a slow reload can cost all of it. A page starts its clock when the server's reply arrives, so the text can stay past the look's end for as long as that reply took. No app can stop a photograph, or a second account.
 - **The app tells nobody a parent, but people can work some out.**
   - Whoever looks before any copy is in reads the original, and may know it. The waiting screen shows when every desk is taken, so a player who was there from the start and never saw that knows that they're first. So does the only player in a round, and so may one who watches the only desk's time run out.
   - A player knows their own copy in the lineup, and may recognize the text that they read. With two players, each also knows who wrote the other copy.

@@ -57,18 +57,6 @@ fn time_left(key: Str, by_server: Duration) -> Duration {
   max(0s, min(by_server, ends - Clock.now()))
 }
 
-// It needn't report a failure, since the screen's own query meets the same one.
-fn ask_time_left(code: Str, round: Int) -> Duration {
-  loop {
-    latest = await Server.overview.of(code, round) catch _ {
-      await sleep(1s)
-      continue
-    }
-
-    return if latest.stage is :copying(:reading(_, left)) { left } else { 0s }
-  }
-}
-
 pub view PlayerDesk(code: Str, round: Int, desk: Desk, look_seconds: Int) {
   var opened_during_look = desk is :reading(_, _)
 
@@ -106,12 +94,6 @@ view AtWork(code: Str, round: Int, desk: Desk, look_seconds: Int, may_be_old: Bo
   live is_over =
     @look is some(left) and (left == 0s or @ended_looks.value.codes.has(key_of(code, round)))
 
-  task ask_server {
-    run while @look is none
-
-    @look = await ask_time_left(code, round)
-  }
-
   task remember_end {
     restart on @look
 
@@ -142,7 +124,7 @@ view AtWork(code: Str, round: Int, desk: Desk, look_seconds: Int, may_be_old: Bo
     if @look is some(left) {
       <Reading exemplar={exemplar} left={left} look_seconds={look_seconds} on.finish={put_away()}/>
     } else {
-      <Loading at_most={at_most} on.give_up={@look = 0s}/>
+      <Loading code={code} round={round} at_most={at_most} on.timed={@look = value}/>
     }
   } else {
     <Writing code={code} round={round}/>
@@ -174,11 +156,23 @@ view Waiting(code: Str, round: Int, for_desk: Duration, look_seconds: Int) {
   </section>
 }
 
-// If the server can't be reached, the player still gets to write once the look must be over.
-view Loading(at_most: Duration, on.give_up) {
-  task wait_out_look {
-    await sleep(at_most)
-    await on.give_up()
+// Finds out how much of a look is left. Any reply may be late, so the one that leaves least is best.
+view Loading(code: Str, round: Int, at_most: Duration, on.timed: Duration) {
+  // If the server can't be reached, the player still gets to write once the look must be over.
+  live clock = countdown(at_most, on.end: on.timed(0s))
+
+  // It needn't report a failure, since the screen's own query meets the same one.
+  task ask_server {
+    loop {
+      latest = await Server.overview.of(code, round) catch _ {
+        await sleep(1s)
+        continue
+      }
+
+      by_server = if latest.stage is :copying(:reading(_, left)) { left } else { 0s }
+      await on.timed(min(by_server, @clock.left))
+      return
+    }
   }
 
   <section class="card stack notice">
