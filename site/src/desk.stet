@@ -170,7 +170,7 @@ view Loading(code: Str, round: Int, at_most: Duration, on.timed: Duration) {
       }
 
       by_server = if latest.stage is :copying(:reading(_, left)) { left } else { 0s }
-      await on.timed(min(by_server, @clock.left))
+      on.timed(min(by_server, @clock.left))
       return
     }
   }
