@@ -102,6 +102,8 @@ async function undrawnPage() {
   await untilShown(tab, /Loading/);
 }
 
+// test/play.sh runs beside this, and its Chromium can fail to tidy up if the machine is busy then.
+await sleep(5000);
 await serve();
 await startBrowser();
 const [hal, ann, bo] = [await signUp("hal"), await signUp("ann"), await signUp("bo")];

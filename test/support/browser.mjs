@@ -1,4 +1,5 @@
 // Chromium, for what a scene can't show: the page that the server draws, and a load that stalls.
+import assert from "node:assert/strict";
 import { spawn } from "node:child_process";
 import { once } from "node:events";
 import { writeFileSync } from "node:fs";
@@ -10,7 +11,8 @@ let lastId = 0;
 
 // Skips the script on a machine that has no Chromium.
 export async function startBrowser() {
-  const flags = ["--headless", "--no-sandbox", "--remote-debugging-pipe", `--user-data-dir=${resolve("profile")}`];
+  const flags = ["--headless", "--remote-debugging-pipe", `--user-data-dir=${resolve("profile")}`];
+  if (process.env.STET_NO_BROWSER_SANDBOX) flags.push("--no-sandbox");
   const program = process.env.CHROME_PATH || process.env.CHROME || "chromium";
   chromium = spawn(program, flags, { stdio: ["ignore", "ignore", "ignore", "pipe", "pipe"] });
   await once(chromium, "spawn").catch((error) => {
@@ -18,6 +20,7 @@ export async function startBrowser() {
     process.exit(0);
   });
   process.on("exit", () => chromium.kill());
+  chromium.on("exit", () => assert.fail("Chromium stopped. As root, it needs STET_NO_BROWSER_SANDBOX=1."));
 
   let unread = "";
   chromium.stdio[4].setEncoding("utf8").on("data", (text) => {
