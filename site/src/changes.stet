@@ -1,5 +1,5 @@
-// Lists the changes among some steps, as in "grey → gray, + old, − half". Each word is set apart, or
-// two that run right to left would change places around the arrow.
+// Lists the changes among some steps, as in "grey → gray, + old, − half". Each word is set apart,
+// or two that run right to left would change places around the arrow.
 import ../../share/edits { Step }
 
 pub view Changes(steps: [Step]) {

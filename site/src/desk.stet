@@ -156,7 +156,8 @@ view Waiting(code: Str, round: Int, for_desk: Duration, look_seconds: Int) {
   </section>
 }
 
-// Finds out how much of a look is left. Any reply may be late, so the one that leaves least is best.
+// Finds out how much of a look is left. Any reply may be late, so the one that leaves least is
+// best.
 view Loading(code: Str, round: Int, at_most: Duration, on.timed: Duration) {
   // If the server can't be reached, the player still gets to write once the look must be over.
   live clock = countdown(at_most, on.end: on.timed(0s))

@@ -31,7 +31,13 @@ pub view PassageFields() {
   <div>
     <label>
       "Passage"
-      <textarea class="manuscript" dir={direction_of(@passage)} name="passage" value={edit @passage} required></textarea>
+      <textarea
+        class="manuscript"
+        dir={direction_of(@passage)}
+        name="passage"
+        value={edit @passage}
+        required
+      ></textarea>
     </label>
   </div>
   if @is_public {
