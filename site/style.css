@@ -33,6 +33,9 @@ body:not(:has(> :not(script)))::before { content: "Loading…"; display: block; 
 .notice > :is(button, .button) { align-self: center; justify-self: center }
 .notice > p { max-width: 34rem }
 
+/* The card on which a player reads or writes. */
+.desk { padding: clamp(1rem, 3vw, 2rem) }
+
 /* A game is a column of cards, evenly spaced. */
 main.game { display: grid; grid-template-columns: minmax(0, 1fr); gap: 1.5rem; align-content: start }
 main.game > * { max-width: none; margin-block: 0 }

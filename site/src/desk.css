@@ -1,4 +1,3 @@
-.desk { padding: clamp(1rem, 3vw, 2rem) }
 .desk > button { align-self: center; justify-self: center }
 .desk progress { width: 100% }
 .clock { font-size: 1.4rem; font-weight: 600; font-variant-numeric: tabular-nums }

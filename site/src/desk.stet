@@ -2,18 +2,12 @@
 import icons { Icon }
 import json { Json }
 import storage
-import ../../share/limits
-import ../../share/words
 import ../../src/copying
 import ../../src/overview { Desk }
+import ./browser_key { browser_key }
 import ./countdown { countdown }
 import ./direction { direction_of }
-
-// The name under which this browser keeps things for a round. Round 1's is the game's code, as it
-// was before games had rounds.
-fn key_of(code: Str, round: Int) -> Text {
-  if round == 1 { code } else { "{code}/{round}" }
-}
+import ./writing_view { Writing }
 
 // When each look ends by this device's clock, by the round's key. Back draws a screen from the last
 // reply that it had, which would otherwise show the text again with the clock wound back.
@@ -26,31 +20,6 @@ data EndedLooks { codes: List<Text> = [] }
 EndedLooks is Json
 
 live ended_looks = storage.slot("ended_looks", EndedLooks {}, shows_notice: false)
-
-// Each half-written copy, by the round's key. A slot is one account's own, and a sign-out erases
-// it.
-data Drafts { texts: Map<Text, Text> = Map() }
-
-Drafts is Json
-
-live drafts = storage.slot("drafts", Drafts {}, shows_notice: false)
-
-// Stet keeps typing too, and quotes it in a notice if that's not what the field then holds. It
-// leaves a field alone if that says `data-never-store` and is tied to a var at the top of a file.
-var in_field = ""
-
-fn keep_draft(key: Text, text: Text) { @drafts.change(it => it.texts[key] = copy text) }
-
-fn drop_draft(code: Str, round: Int) {
-  key = key_of(code, round)
-  if @drafts.value.texts.has(key) {
-    @drafts.change(it => { _ = it.texts.swap_remove(key) })
-  }
-}
-
-pub fn drop_drafts_through(code: Str, last_round: Int) {
-  for round in 1..=last_round { drop_draft(code, round) }
-}
 
 fn time_left(key: Str, by_server: Duration) -> Duration {
   ends = @look_ends.get(key) else return by_server
@@ -85,19 +54,19 @@ pub view PlayerDesk(code: Str, round: Int, desk: Desk, look_seconds: Int) {
 // never in a page that the server draws.
 view AtWork(code: Str, round: Int, desk: Desk, look_seconds: Int, may_be_old: Bool) {
   var look: Duration? = match desk {
-    :reading(_, _) if may_be_old and not @look_ends.has(key_of(code, round)) => none
-    :reading(_, left) => time_left(key_of(code, round), left)
+    :reading(_, _) if may_be_old and not @look_ends.has(browser_key(code, round)) => none
+    :reading(_, left) => time_left(browser_key(code, round), left)
     else => 0s
   }
 
   // Storage isn't read until then, or a browser that has any would hide the page that's loading.
   live is_over =
-    @look is some(left) and (left == 0s or @ended_looks.value.codes.has(key_of(code, round)))
+    @look is some(left) and (left == 0s or @ended_looks.value.codes.has(browser_key(code, round)))
 
   task remember_end {
     restart on @look
 
-    if @look is some(left) { @look_ends[key_of(code, round)] = Clock.now() + left }
+    if @look is some(left) { @look_ends[browser_key(code, round)] = Clock.now() + left }
   }
 
   // A call gives up in a long outage, but the player's other devices depend on this one.
@@ -116,7 +85,7 @@ view AtWork(code: Str, round: Int, desk: Desk, look_seconds: Int, may_be_old: Bo
   }
 
   fn put_away() {
-    ended = key_of(code, round)
+    ended = browser_key(code, round)
     @ended_looks.change(it => it.codes.push(ended))
   }
 
@@ -218,50 +187,6 @@ view PutAwayButton(on.press) {
   >
     "I have it. Put it away"
   </button>
-}
-
-view Writing(code: Str, round: Int) {
-  live draft = @drafts.value.texts.get(key_of(code, round)) else ""
-  live word_count = words.count_in(@draft)
-
-  task show_draft {
-    restart on @draft
-
-    @in_field = @draft
-  }
-
-  <form
-    class="card desk"
-    on.submit={
-      // If the network was down when the text was put away, the server hasn't heard of that yet.
-      await Server.copying.put_away(code, round)
-      await Server.copying.hand_in(code, round, form)
-      drop_draft(code, round)
-    }
-  >
-    <h2>"Now write it from memory"</h2>
-    <div>
-      <textarea
-        class="manuscript"
-        dir={direction_of(@in_field)}
-        name="text"
-        aria-label="Your copy"
-        value={edit @in_field}
-        on.input={keep_draft(key_of(code, round), value)}
-        data-never-store=""
-        spellcheck="false"
-        autocomplete="off"
-        required
-        autofocus
-      ></textarea>
-    </div>
-    <div class="row">
-      <small class="muted" class.danger={@word_count > limits.max_copy_words}>
-        "{@word_count.with_noun("word", "words")}. Capitals and punctuation don't count."
-      </small>
-      <button class="primary end">"Hand in my copy"</button>
-    </div>
-  </form>
 }
 
 view HandedIn(text: Str) {

@@ -5,7 +5,8 @@ import widgets/dialog
 import ../../src/games
 import ../../src/overview { Desk, Overview }
 import ../../src/rounds
-import ./desk { PlayerDesk, drop_drafts_through }
+import ./desk { PlayerDesk }
+import ./drafts { DraftSweeper }
 import ./game_header { GameHeader }
 import ./guessing_view { Guessing }
 import ./setter_desk { SetterDesk }
@@ -47,22 +48,13 @@ view RoundScreen(code: Text, round: Int) at "/games/{code}/rounds/{round}" in Sh
 
 // Keeps the screen's query up to date, and the drafts in step with it.
 view Following(game: Overview) {
-  // A copy may be handed in from another device, or its reply lost, or the copying may end first.
-  live may_hand_in = game.stage is :copying(:waiting(_) | :reading(_, _) | :writing)
-  live last_closed = if @may_hand_in { game.round - 1 } else { game.round }
-
   task live {
     run while game.stage is not :revealed(_)
 
     await Server.follow_changes()
   }
 
-  task forget_drafts {
-    restart on @last_closed
-
-    drop_drafts_through(game.code, @last_closed)
-  }
-
+  <DraftSweeper game={game}/>
   if game.stage is :revealed(_) { <ScheduleWatch code={game.code} shown={game.schedule}/> }
 }
 
