@@ -2,19 +2,21 @@ import server/access_test { Customer }
 import server/request_search
 import server/scenarios { Reply, TestClient, anonymous }
 import server/two_worlds
-import ./account { joined, signed_in }
-import ./copying { take_turn }
-import ./main { play }
-import ./people { invite_by_mail, invited }
-import ./games { hosted, seated }
-import ./guessing { propose }
+import ./copying
+import ./games
+import ./guessing
 import ./invitations
-import ./lineup { SampleGame, lined_up }
+import ./lineup
+import ./main { play }
 import ./overview
+import ./people
 import ./reset
 import ./results
+import ./rounds
 import ./totals
-import ./rounds { Group, after_round_one, copy_all, id_of, in_anns_round }
+import ./support/accounts { invite_by_mail, invited, joined, signed_in }
+import ./support/moves { copy_all, hosted, id_of, propose, seated, take_turn }
+import ./support/sample_game { Group, SampleGame, after_round_one, in_anns_round, lined_up }
 
 // This fails if a user can see or change what's another's, or use what's only for staff. It finds
 // each export by itself, and the list says what is meant to be shared.

@@ -1,17 +1,19 @@
 import tasks
-import test_tabs { css }
-import server/scenarios { becomes_true, wait }
-import ./account { joined }
-import ./copying { put_text_away, take_turn }
-import ./drafts { is_stored }
-import ./games { hosted }
-import ./guessing { propose }
+import test_tabs
+import server/scenarios { wait }
+import ./copying
+import ./games
+import ./guessing
 import ./invitations
 import ./lineup
 import ./main { play }
 import ./overview
 import ./results
-import ./rounds { Group, after_round_one, copy_all, in_anns_round, second_passage }
+import ./rounds
+import ./support/accounts { joined }
+import ./support/moves { copy_all, propose, take_turn }
+import ./support/sample_game { Group, after_round_one, in_anns_round, second_passage }
+import ./support/screens { is_stored, put_text_away }
 
 test "only the host calls off a round, and neither the first nor a revealed one" with scenarios {
   play(() => {

@@ -1,24 +1,12 @@
 import tasks
-import test_tabs { BrowserTab, css }
-import server/scenarios { TestClient, becomes_true, kill, start, wait }
-import ./account { joined }
-import ./games { hosted, original, seated }
+import test_tabs { css }
+import server/scenarios { becomes_true, kill, start, wait }
+import ./games
 import ./main { play }
-import ./overview { Desk }
-
-pub fn desk_of(player: TestClient, code: Str) -> Desk {
-  :copying(desk) = player.send(Server.overview.of(code)).stage else panic("the copying has ended")
-  desk
-}
-
-// Has a player take their whole turn, and returns the exemplar that they were shown.
-pub fn take_turn(player: TestClient, code: Str, text: CopyText, round: Int = 1) -> Text {
-  player.send(Server.copying.look(code, round))
-  :reading(exemplar, _) = desk_of(player, code) else panic("the look has just begun")
-  player.send(Server.copying.put_away(code, round))
-  player.send(Server.copying.hand_in(code, round, text))
-  exemplar
-}
+import ./overview
+import ./support/accounts { joined }
+import ./support/moves { desk_of, hosted, original, seated, take_turn }
+import ./support/screens { put_text_away }
 
 test "a call for a round that the game doesn't have is refused" with scenarios {
   play(() => {
@@ -145,12 +133,6 @@ test "a copy is saved once, even if the server crashes or its disk fails" with s
 }
 
 // ## Through the page
-
-// The button takes no press for the text's first two seconds.
-pub fn put_text_away(tab: BrowserTab) {
-  wait(2s)
-  tab.click("I have it. Put it away")
-}
 
 test "a player reads, puts the text away and writes, and the host follows"
     with scenarios, test_tabs {

@@ -1,13 +1,14 @@
 // Which way texts, changes and the lineup run on the screen. These measure where words are drawn.
 import test_tabs { BrowserTab, css, open_blank_tab }
 import server/scenarios { TestClient, becomes_true }
-import ./account { joined }
-import ./copying { put_text_away, take_turn }
-import ./games { seated }
-import ./lineup { texts_of }
+import ./games
+import ./lineup
 import ./main { play }
 import ./results
 import ./state { CopyText, Passage }
+import ./support/accounts { joined }
+import ./support/moves { original, seated, take_turn, texts_of }
+import ./support/screens { put_text_away }
 
 const cat = "החתול השחור אכל דג גדול בבוקר"
 const dog = "הכלב השחור אכל דג גדול בבוקר"

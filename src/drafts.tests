@@ -1,13 +1,16 @@
 // A half-written copy is kept in its writer's browser, and the server never hears of it.
-import test_tabs { BrowserTab, TabStorageArea, css, open_tab }
+import test_tabs { BrowserTab, css, open_tab }
 import server/scenarios { becomes_true, wait }
-import ./account { joined, sign_in_by_form, signed_in }
-import ./games { hosted, original, seated }
-import ./main { play }
+import ./account
+import ./copying
+import ./games
 import ./invitations
-import ./copying { put_text_away, take_turn }
-import ./overview
 import ./lineup
+import ./main { play }
+import ./overview
+import ./support/accounts { joined, sign_in_by_form, signed_in }
+import ./support/moves { hosted, original, seated, take_turn }
+import ./support/screens { is_stored, put_text_away }
 
 const nine_words = "On the third night of frost the abbot's goose"
 
@@ -97,12 +100,6 @@ test "Back shows what was typed in another tab meanwhile" with scenarios, test_t
     ann.open_tab("/games/{code}").type("Your copy", nine_words)
     tab.back()
     expect_draft(tab, nine_words, 9)
-  })
-}
-
-pub fn is_stored(tab: BrowserTab, text: Str) -> Bool {
-  TabStorageArea.all.any(area => {
-    tab.stored_keys(area).any(key => (tab.stored(area, key) else never).contains(text))
   })
 }
 

@@ -1,14 +1,13 @@
 // How large a tree is drawn.
 import test_tabs { BrowserTab, css }
 import server/scenarios { TestClient, wait }
-import ./account { joined }
-import ./copying { take_turn }
-import ./games { original }
-import ./guessing { propose }
+import ./games
 import ./invitations
 import ./lineup
 import ./main { play }
 import ./results
+import ./support/accounts { joined }
+import ./support/moves { original, propose, take_turn }
 
 // Plays a game of Hal's as far as the guessing, and returns its code.
 fn copied_by(hal: TestClient, players: [TestClient]) -> Text {

@@ -1,29 +1,14 @@
 import test_tabs { css }
 import server/backend { fake_user }
 import server/saved_state
-import server/scenarios { TestClient, anonymous, becomes_true, kill, start, wait }
-import ./account { joined }
-import ./guessing { propose }
-import ./lineup { SampleGame, lined_up }
-import ./main { play }
+import server/scenarios { anonymous, becomes_true, kill, start, wait }
 import ./invitations
+import ./main { play }
 import ./rounds
 import ./rules
-
-pub const original = "The grey goose ate half a map of Flanders."
-
-// Hal starts a game, in which a look lasts 30 seconds. This returns him and its code.
-pub fn hosted() -> (TestClient, Text) {
-  hal = joined("hal")
-  (hal, hal.send(Server.games.host("Friday", original, 30)))
-}
-
-// Makes someone an account, and has them join a game.
-pub fn seated(name: Str, code: Str) -> TestClient {
-  player = joined(name)
-  _ = player.send(Server.invitations.accept(code))
-  player
-}
+import ./support/accounts { joined }
+import ./support/moves { original, propose }
+import ./support/sample_game { SampleGame, lined_up }
 
 test "a game is started once, even if it's sent again after the server is killed" with scenarios {
   play(() => {

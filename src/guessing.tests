@@ -1,24 +1,13 @@
 import tasks
 import test_tabs { BrowserTab, css }
-import server/scenarios { TestClient, becomes_true, kill, start, wait }
-import ./account { joined }
-import ./games { hosted, original, seated }
-import ./lineup { SampleGame, lined_up }
+import server/scenarios { becomes_true, kill, start, wait }
+import ./games
 import ./main { play }
 import ./overview
 import ./results
-
-pub fn parents_of(player: TestClient, code: Str) -> List<Int?> {
-  :guessing(board) = player.send(Server.overview.of(code)).stage else panic("it isn't lined up")
-  board.tree.parents
-}
-
-// Each link is a copy and its parent.
-pub fn propose(player: TestClient, code: Str, links: [(Int, Int)], round: Int = 1) {
-  for (version, parent) in links {
-    player.send(Server.guessing.choose_parent(code, round, version, parent))
-  }
-}
+import ./support/accounts { joined }
+import ./support/moves { hosted, original, parents_of, propose, seated }
+import ./support/sample_game { SampleGame, lined_up }
 
 test "each person has their own tree, which outlasts a restart" with scenarios {
   play(() => {

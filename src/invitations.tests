@@ -1,10 +1,10 @@
 import tasks
 import test_tabs { css, open_tab }
-import server/scenarios { becomes_true, wait }
-import ./account { join_by_form, joined }
-import ./games { hosted, original, seated }
+import server/scenarios { becomes_true }
 import ./main { play }
 import ./overview
+import ./support/accounts { join_by_form, joined }
+import ./support/moves { hosted, original, seated }
 
 test "a player types the code carelessly, and the host sees them arrive" with scenarios, test_tabs {
   play(() => {

@@ -2,17 +2,22 @@
 import tasks
 import test_tabs { BrowserTab, css }
 import server/scenarios { TestClient, becomes_true, kill, start, wait }
-import ./account { joined }
-import ./copying { desk_of, put_text_away, take_turn }
-import ./games { hosted, original, seated }
-import ./guessing { parents_of, propose }
+import ./copying
+import ./games
 import ./invitations
-import ./lineup { texts_of }
+import ./lineup
 import ./main { play }
 import ./overview
 import ./results
-import ./rounds { Group, copy_all, guess, id_of, second_passage }
-import ./totals { after_first, lines_in, table_for }
+import ./rounds
+import ./totals
+import ./support/accounts { joined }
+import ./support/moves {
+  copy_all, desk_of, guess, hosted, id_of, original, parents_of, propose, seated, table_for,
+  take_turn, texts_of,
+}
+import ./support/sample_game { Group, after_first, second_passage }
+import ./support/screens { lines_in, put_text_away }
 
 // Hal hosts, and Ann, Bo, Cy and Di have joined in that order. This returns Di beside the rest.
 fn with_di() -> (Group, TestClient) {

@@ -3,52 +3,18 @@ import test_tabs { BrowserTab, css }
 import server/backend { fake_user }
 import server/private_rows { Private }
 import server/saved_state
-import server/scenarios { TestClient, becomes_true }
-import ./account { joined }
-import ./copying { put_text_away, take_turn }
-import ./games { hosted, original, seated }
-import ./main { play }
+import server/scenarios { becomes_true }
 import ./copying
 import ./games { NewGame }
+import ./invitations
+import ./main { play }
 import ./overview
 import ./results
-import ./invitations
-import ./state
 import ./state { Game, Part, Round, Seat }
-
-pub fn texts_of(player: TestClient, code: Str) -> List<Text> {
-  :guessing(board) = player.send(Server.overview.of(code)).stage else panic("it isn't lined up")
-  board.texts
-}
-
-// Against the original, these have 1, 2 and 3 changes.
-pub const anns_copy = "The gray goose ate half a map of Flanders."
-pub const bos_copy = "The gray goose ate a map of Flanders."
-pub const cys_copy = "the grey goose stole half a map of old France"
-
-// One of a sample game's copyists. The letters and the parents are random, so tests look them up.
-pub data Copyist { client: TestClient, version: Int, letter: Text, true_parent: Int }
-
-pub data SampleGame { code: Text, hal: TestClient, ann: Copyist, bo: Copyist, cy: Copyist }
-
-// Plays a game as far as the end of the copying.
-pub fn lined_up() -> SampleGame {
-  (hal, code) = hosted()
-  turns = [("ann", anns_copy), ("bo", bos_copy), ("cy", cys_copy)].map(((name, text)) => {
-    client = seated(name, code)
-    (client, Text(text), take_turn(client, code, text))
-  })
-
-  hal.send(Server.lineup.end_copying(code, 1, 0))
-  texts = texts_of(hal, code)
-  [ann, bo, cy] = turns.map(((client, text, exemplar)) => {
-    version = texts.find(text) else never
-    letter = ["Ω", "A", "B", "C"][version]
-    Copyist { client, version, letter, true_parent: texts.find(exemplar) else never }
-  }) else never
-
-  SampleGame { code, hal, ann, bo, cy }
-}
+import ./support/accounts { joined }
+import ./support/moves { hosted, original, seated, take_turn, texts_of }
+import ./support/sample_game { SampleGame, lined_up }
+import ./support/screens { put_text_away }
 
 test "only the host ends the copying, once, and not before there are two copies" with scenarios {
   play(() => {

@@ -2,10 +2,11 @@
 import test_server
 import test_tabs { BoundingBox, BrowserTab, css }
 import server/scenarios { TestClient, wait }
-import ./account { joined }
-import ./copying { desk_of }
-import ./games { seated }
+import ./copying
+import ./games
 import ./main { play }
+import ./support/accounts { joined }
+import ./support/moves { desk_of, seated }
 
 const frost = "On the third night of the frost, the abbot's grey goose walked into the library, ate half a map of Flanders, and fell asleep behind the second volume of sermons."
 const put_away_label = "I have it. Put it away"

@@ -1,13 +1,13 @@
 import tasks
 import test_tabs { css }
 import server/scenarios { TestClient, becomes_true }
-import ./account { joined }
-import ./games { hosted }
-import ./guessing { propose }
-import ./lineup { Copyist, SampleGame, lined_up }
+import ./guessing
+import ./invitations
 import ./main { play }
 import ./overview
-import ./invitations
+import ./support/accounts { joined }
+import ./support/moves { hosted, propose }
+import ./support/sample_game { SampleGame, lined_up }
 
 fn results_of(player: TestClient, code: Str) -> Results {
   :revealed(results) = player.send(Server.overview.of(code)).stage else panic("it's still secret")

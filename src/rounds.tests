@@ -1,93 +1,17 @@
 import tasks
 import test_tabs { css }
-import server/scenarios
-import server/scenarios { TestClient, becomes_true, kill, wait }
-import ../share/tree { Tree }
-import ./account { joined }
-import ./copying { put_text_away, take_turn }
-import ./drafts { is_stored }
-import ./games { hosted, original, seated }
-import ./guessing { propose }
+import server/scenarios { becomes_true, kill, wait }
+import ./copying
+import ./games
 import ./invitations
-import ./lineup { texts_of }
+import ./lineup
 import ./main { play }
 import ./overview
 import ./results
-
-pub const second_passage = "the old grey goose ate maps"
-
-// Hal hosts, and the others joined in this order.
-pub data Group { code: Text, hal: TestClient, ann: TestClient, bo: TestClient, cy: TestClient }
-
-// Has each copyist take a turn, and then ends the copying. This returns the true tree.
-pub fn copy_all(code: Str, round: Int, setter: TestClient, copyists: [TestClient]) -> Tree {
-  written = List.filled_by(copyists.size, i => "Copy {i} of round {round}")
-  exemplars =
-    List.filled_by(copyists.size, i => take_turn(copyists[i], code, written[i], round: round))
-  setter.send(Server.lineup.end_copying(code, round, limits.max_players))
-  texts = texts_of(setter, code)
-  Tree { parents: texts.map(text => texts.find(exemplars[try written.find(text)])) }
-}
-
-// Finishes a tree of three copies in which this many parents are right.
-pub fn guess(player: TestClient, code: Str, round: Int, truth: Tree, right: Int) {
-  for choices in 0..64 {
-    links = [(1, choices % 4), (2, choices / 4 % 4), (3, choices / 16)]
-    var proposed: Tree? = Tree.blank(4)
-    for (version, parent) in links { proposed = proposed?.with_parent(version, parent) }
-    if proposed is not none and links.count(link => truth.parent_of(link.0) == link.1) == right {
-      return propose(player, code, links, round: round)
-    }
-  }
-
-  panic("there's no such tree")
-}
-
-pub fn after_round_one() -> Group {
-  (hal, code) = hosted()
-  (ann, bo, cy) = (seated("ann", code), seated("bo", code), seated("cy", code))
-  group = Group { code, hal, ann, bo, cy }
-  group.play_round_one()
-  group
-}
-
-// At this reveal, Ann's finished tree has 3 parents right and Bo's has 1. Cy's is unfinished with 2
-// right, and Hal has none.
-pub fn Group.play_round_one(self) {
-  Group { code, hal, ann, bo, cy } = self
-  truth = copy_all(code, 1, hal, [ann, bo, cy])
-  guess(ann, code, 1, truth, 3)
-  guess(bo, code, 1, truth, 1)
-  propose(cy, code, [1, 2].map(version => (version, truth.parent_of(version) else never)))
-  hal.send(Server.results.reveal_truth(code, 1, limits.max_players))
-}
-
-pub fn id_of(name: Str, host: TestClient, code: Str) -> Text {
-  candidates =
-    host.send(Server.rounds.schedule(code)).choice?.candidates else panic("there's no choice")
-  candidates.first_where(it => it.name == name)?.id else panic("they aren't in the game")
-}
-
-pub fn Group.choose(self, name: Str, round: Int) {
-  @hal.send(Server.rounds.choose_setter(@code, round, id_of(name, @hal, @code)))
-}
-
-pub fn Group.start_round(self, name: Str, setter: TestClient, round: Int) {
-  @choose(name, round)
-  setter.send(Server.rounds.start(@code, round, second_passage, 20))
-}
-
-pub fn in_anns_round() -> Group {
-  group = after_round_one()
-  group.start_round("ann", group.ann, 2)
-  group
-}
-
-// The name at which the host's choice starts.
-pub fn Group.offered(self) -> Text? {
-  shown = try @hal.send(Server.rounds.schedule(@code)).choice
-  shown.candidates.first_where(it => it.id == shown.offered_id)?.name
-}
+import ./support/accounts { joined }
+import ./support/moves { copy_all, guess, hosted, id_of, propose, seated, take_turn, texts_of }
+import ./support/sample_game { Group, after_round_one, in_anns_round, second_passage }
+import ./support/screens { is_stored, put_text_away }
 
 test "only the host chooses a setter, and only that person starts the round" with scenarios {
   play(() => {

@@ -1,27 +1,14 @@
-import test_tabs { BrowserTab, css }
-import server/scenarios { TestClient, becomes_true, kill, start, wait }
-import ./account { joined }
-import ./games { seated }
-import ./guessing { propose }
+import test_tabs { css }
+import server/scenarios { becomes_true, kill, start, wait }
+import ./guessing
 import ./invitations
 import ./main { play }
 import ./results
-import ./rounds { Group, after_round_one, copy_all, guess, in_anns_round }
-
-// Each row as its name, its points in each round, its total, its wins and its place.
-pub fn table_for(person: TestClient, code: Str) -> List<Text> {
-  person.send(Server.totals.of(code)).rows.map(row => {
-    points = row.points.map(it => if it is some(count) { "{count}" } else { "-" }).join(" ")
-    "{row.name}: {points}, total {row.total}, won {row.won}, place {row.place}"
-  })
-}
-
-pub const after_first: List<Text> = [
-  "ann: 3, total 3, won 1, place 1",
-  "cy: 2, total 2, won 0, place 2",
-  "bo: 1, total 1, won 0, place 3",
-  "hal: -, total 0, won 0, place 4",
-]
+import ./rounds
+import ./support/accounts { joined }
+import ./support/moves { copy_all, guess, propose, seated, table_for }
+import ./support/sample_game { Group, after_first, after_round_one, in_anns_round }
+import ./support/screens { lines_in }
 
 // In Ann's round, Bo gets 3 parents right, Hal and Cy 2, and Ann 1.
 fn guessed_in_anns_round() -> Group {
@@ -102,11 +89,6 @@ test "the totals begin with round 2, have a row for a newcomer, and are closed t
 }
 
 // ## Through the page
-
-pub fn lines_in(tab: BrowserTab) -> List<Text> {
-  columns = tab.count(css(".totals thead tr > *"))
-  tab.texts(css(".totals tr > *")).chunks(columns).map(row => row.join("|"))
-}
 
 test "the table follows the reveals, and leads back to each of them" with scenarios, test_tabs {
   play(() => {

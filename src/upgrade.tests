@@ -2,13 +2,15 @@
 // for the server's data.
 import test_tabs { open_blank_tab }
 import server/scenarios { kill, start }
-import ./account { joined }
-import ./copying { desk_of, put_text_away }
-import ./games { seated }
+import ./games
 import ./invitations
 import ./main { play }
 import ./results
-import ./rounds { copy_all, id_of, second_passage }
+import ./rounds
+import ./support/accounts { joined }
+import ./support/moves { copy_all, desk_of, id_of, seated }
+import ./support/sample_game { second_passage }
+import ./support/screens { put_text_away }
 
 test "texts that were put away offline stay away after an upgrade, and each game has its draft"
     with scenarios, test_tabs {
