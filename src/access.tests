@@ -15,8 +15,8 @@ import ./results
 import ./rounds
 import ./totals
 import ./support/accounts { invite_by_mail, invited, joined, signed_in }
-import ./support/moves { copy_all, hosted, id_of, propose, seated, take_turn }
-import ./support/sample_game { Group, SampleGame, after_round_one, in_anns_round, lined_up }
+import ./support/moves { copy_all, host_for, hosted, id_of, propose, seated, take_turn, true_links }
+import ./support/sample_game { SampleGame, after_round_one, in_anns_round, lined_up }
 
 // This fails if a user can see or change what's another's, or use what's only for staff. It finds
 // each export by itself, and the list says what is meant to be shared.
@@ -41,7 +41,7 @@ test "only staff can tell what a member's email address is" with scenarios {
       () => admin.post_call(Server.people.invite("Ann", "ann@example.com", :member)),
       () => admin.post_call(Server.people.invite("Ann", "amy@example.com", :member)),
     )
-    try_another_round("bo", bo, play_a_game("bo", bo, [joined("cy"), joined("di")]))
+    try_another_round("bo", bo, finish_a_tree("bo", bo, [joined("cy"), joined("di")]))
   })
 }
 
@@ -53,9 +53,9 @@ fn use_mailed_links(outsiders: [TestClient]) {
   }
 }
 
-// Nor does it find arguments for the calls that only work between rounds.
+// A search doesn't find arguments for the calls that only work between rounds, so this makes them.
 fn play_another_game(host: TestClient) {
-  try_another_round("hal", host, play_a_game("hal", host, [joined("ed"), joined("flo")]))
+  try_another_round("hal", host, finish_a_tree("hal", host, [joined("ed"), joined("flo")]))
 }
 
 // Taking a look and ending the copying are meant to tell.
@@ -89,12 +89,12 @@ test "nobody can tell what another player has proposed until the reveal" with sc
     play,
     worlds => {
       SampleGame { code, hal, ann, bo, .. } = lined_up()
-      outsiders = [hal, bo.client, joined("mal"), signed_in("admin")]
+      outsiders = [hal, bo, joined("mal"), signed_in("admin")]
       _ = worlds.secretly_either(
-        owner: ann.client,
+        owner: ann,
         outsiders: outsiders,
-        () => ann.client.post_call(Server.guessing.choose_parent(code, 1, 1, 0)),
-        () => ann.client.post_call(Server.guessing.choose_parent(code, 1, 2, 3)),
+        () => ann.post_call(Server.guessing.choose_parent(code, 1, 1, 0)),
+        () => ann.post_call(Server.guessing.choose_parent(code, 1, 2, 3)),
       )
       use_mailed_links(outsiders)
       play_another_game(hal)
@@ -173,9 +173,9 @@ test "not even the host can tell what passage another has set until he looks" wi
   two_worlds.run(
     play,
     worlds => {
-      group = after_round_one()
-      Group { code, hal, ann, bo, .. } = group
-      group.choose("ann", 2)
+      game = after_round_one()
+      SampleGame { code, hal, ann, bo, .. } = game
+      game.choose("ann", 2)
       outsiders = [hal, bo, joined("mal")]
       _ = worlds.secretly_either(
         owner: ann,
@@ -195,8 +195,8 @@ test "the totals tell nothing of a round that's in play or called off" with scen
   set_time_limit(5m)
   is_called_off = each(false, true)
   two_worlds.run(play, worlds => {
-    Group { code, hal, ann, bo, cy } = in_anns_round()
-    right = copy_all(code, 2, ann, [hal, cy]).parent_of(1) else never
+    SampleGame { code, hal, ann, bo, cy } = in_anns_round()
+    (_, right) = true_links(copy_all(code, 2, ann, [hal, cy]))[0]
     outsiders = [hal, if is_called_off { ann } else { cy }, joined("mal")]
     _ = worlds.secretly_either(
       owner: bo,
@@ -246,9 +246,9 @@ fn set_up_users(name: Str) -> Customer {
   (pending_id, _) = invite_by_mail("pending-{name}")
   admin.send(Server.people.set_role(pending_id, :staff))
   copyists = [joined("first-{name}"), joined("second-{name}")]
-  code = play_a_game(name, user, copyists)
+  code = finish_a_tree(name, user, copyists)
   _ = leaver.send(Server.invitations.accept(code))
-  try_another_round(name, user, play_a_game(name, user, copyists))
+  try_another_round(name, user, finish_a_tree(name, user, copyists))
   Customer {
     people: [user] + copyists,
     staff: [copy admin, copy clerk],  // They may see every user's data.
@@ -258,14 +258,11 @@ fn set_up_users(name: Str) -> Customer {
   }
 }
 
-fn play_a_game(name: Str, host: TestClient, players: [TestClient]) -> Text {
-  code = host.send(Server.games.host("Game of {name}", "The passage that {name} chose", 30))
-  for player in players {
-    _ = player.send(Server.invitations.accept(code))
-    _ = take_turn(player, code, "A copy that {name} made")
-  }
-
-  host.send(Server.lineup.end_copying(code, 1, 0))
+// The host finishes a tree in a new game, whose code this returns. Each text has `name` in it, so
+// that a search can tell whose it is.
+fn finish_a_tree(name: Str, host: TestClient, players: [TestClient]) -> Text {
+  code = host_for(host, players, title: "Game of {name}", passage: "The passage that {name} chose")
+  _ = copy_all(code, 1, host, players, written: players.map(_ => "A copy that {name} made"))
   propose(host, code, [(1, 0), (2, 1)])
   host.send(Server.guessing.finish(code, 1))
   code

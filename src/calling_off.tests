@@ -12,12 +12,12 @@ import ./results
 import ./rounds
 import ./support/accounts { joined }
 import ./support/moves { copy_all, propose, take_turn }
-import ./support/sample_game { Group, after_round_one, in_anns_round, second_passage }
+import ./support/sample_game { SampleGame, after_round_one, in_anns_round, second_passage }
 import ./support/screens { is_stored, put_text_away }
 
 test "only the host calls off a round, and neither the first nor a revealed one" with scenarios {
   play(() => {
-    Group { code, hal, ann, bo, .. } = in_anns_round()
+    SampleGame { code, hal, ann, bo, .. } = in_anns_round()
     expect ann.send(Server.rounds.call_off(code, 2)) fails e
       and e.message == "Only the host can do that."
     _ = copy_all(code, 2, ann, [hal, bo])
@@ -33,8 +33,8 @@ test "only the host calls off a round, and neither the first nor a revealed one"
 
 test "nothing of a called-off round is shown or played again" with scenarios {
   play(() => {
-    group = in_anns_round()
-    Group { code, hal, ann, bo, cy } = group
+    game = in_anns_round()
+    SampleGame { code, hal, ann, bo, cy } = game
     if each(false, true) {
       _ = copy_all(code, 2, ann, [hal, bo])
       propose(cy, code, [(1, 0)], round: 2)
@@ -64,15 +64,15 @@ test "nothing of a called-off round is shown or played again" with scenarios {
       and e.message == "That game is over."
 
     // Ann has had her turn to set, and her round keeps its number.
-    expect group.offered() == "bo"
-    group.start_round("bo", bo, 3)
+    expect game.offered() == "bo"
+    game.start_round("bo", bo, 3)
     expect take_turn(cy, code, "A goose", round: 3) == second_passage
   })
 }
 
 test "a round that's revealed as it's called off ends one way or the other" with scenarios {
   play(() => {
-    Group { code, hal, ann, bo, cy } = in_anns_round()
+    SampleGame { code, hal, ann, bo, cy } = in_anns_round()
     _ = copy_all(code, 2, ann, [bo, cy])
     simulate(only: [], () => {
       replies = tasks.map_index(2, i => match i {
@@ -89,15 +89,15 @@ test "a round that's revealed as it's called off ends one way or the other" with
 
 test "a game whose round 27 is called off has had all its rounds" with scenarios, test_tabs {
   play(() => {
-    group = after_round_one()
+    game = after_round_one()
     for round in 2..=27 {
-      group.start_round("ann", group.ann, round)
-      group.hal.send(Server.rounds.call_off(group.code, round))
+      game.start_round("ann", game.ann, round)
+      game.hal.send(Server.rounds.call_off(game.code, round))
     }
 
-    expect group.hal.send(Server.rounds.choose_setter(group.code, 28, none)) fails e
+    expect game.hal.send(Server.rounds.choose_setter(game.code, 28, none)) fails e
       and e.message == "This game has had all its rounds."
-    tab = group.hal.open_tab("/games/{group.code}")
+    tab = game.hal.open_tab("/games/{game.code}")
     expect tab.is_visible("This game has had all its rounds.")
       and not tab.is_visible("Play another round")
   })
@@ -108,7 +108,7 @@ test "a game whose round 27 is called off has had all its rounds" with scenarios
 test "a copy that was being written offline doesn't follow its writer into the next round"
     with scenarios, test_tabs {
   play(() => {
-    Group { code, hal, bo, cy, .. } = in_anns_round()
+    SampleGame { code, hal, bo, cy, .. } = in_anns_round()
     (hals, cys) = (hal.open_tab("/games/{code}"), cy.open_tab("/games/{code}"))
     expect not cys.is_visible("Call off this round")
     cys.click("Show me the text")
@@ -145,8 +145,8 @@ test "a copy that was being written offline doesn't follow its writer into the n
 
 test "an old screen of the host's doesn't call off the next round" with scenarios, test_tabs {
   play(() => {
-    group = in_anns_round()
-    Group { code, hal, bo, .. } = group
+    game = in_anns_round()
+    SampleGame { code, hal, bo, .. } = game
     (tab, is_sent) = (hal.open_tab("/games/{code}"), each(true, false))
     tab.click("Call off this round")
     if is_sent {
@@ -155,7 +155,7 @@ test "an old screen of the host's doesn't call off the next round" with scenario
     }
 
     hal.send(Server.rounds.call_off(code, 2))
-    group.start_round("bo", bo, 3)
+    game.start_round("bo", bo, 3)
     wait(10s)
     expect tab.is_visible("Round 3, set by bo") and not tab.is_visible("Call it off")
     expect tab.screen().contains("The host has called off round 2.") == is_sent

@@ -1,10 +1,8 @@
 import tasks
 import test_tabs { css }
 import server/scenarios { becomes_true, kill, start, wait }
-import ./games
 import ./main { play }
 import ./overview
-import ./support/accounts { joined }
 import ./support/moves { desk_of, hosted, original, seated, take_turn }
 import ./support/screens { put_text_away }
 
@@ -219,7 +217,7 @@ test "a lost reply costs nobody their look" with scenarios, test_tabs {
 
 test "a reply that hangs doesn't use up a short look" with scenarios, test_tabs {
   play(() => {
-    code = joined("hal").send(Server.games.host("Friday", original, 10))
+    (_, code) = hosted(look_seconds: 10)
     tab = seated("ann", code).open_tab("/games/{code}")
     tab.set_network(:late_reply(12s))
     tab.click("Show me the text")
@@ -230,7 +228,7 @@ test "a reply that hangs doesn't use up a short look" with scenarios, test_tabs 
 test "no one fault of the network costs a player more than three seconds of their look"
     with scenarios, test_tabs {
   play(() => {
-    code = joined("hal").send(Server.games.host("Friday", original, 10))
+    (_, code) = hosted(look_seconds: 10)
     tab = seated("ann", code).open_tab("/games/{code}")
     delay = each(1s, 4s, 40s)
     tab.set_network(
@@ -269,7 +267,7 @@ test "the button opens by itself when an idle player's desk is freed" with scena
 
 test "a player who put the text away during an outage can still hand in" with scenarios, test_tabs {
   play(() => {
-    code = joined("hal").send(Server.games.host("Friday", original, 120))
+    (_, code) = hosted(look_seconds: 120)
     tab = seated("ann", code).open_tab("/games/{code}")
     tab.click("Show me the text")
     tab.set_network(:offline)
@@ -285,7 +283,7 @@ test "a player who put the text away during an outage can still hand in" with sc
 test "a text that was put away during an outage doesn't come back after it"
     with scenarios, test_tabs {
   play(() => {
-    code = joined("hal").send(Server.games.host("Friday", original, 120))
+    (_, code) = hosted(look_seconds: 120)
     ann = seated("ann", code)
     tab = ann.open_tab("/games/{code}")
     tab.click("Show me the text")
@@ -318,7 +316,7 @@ test "whatever happens next, a text that's put away stays away" (
   mishaps: [Mishap; 4],
 ) with scenarios, test_tabs {
   play(() => {
-    code = joined("hal").send(Server.games.host("Friday", original, 120))
+    (_, code) = hosted(look_seconds: 120)
     ann = seated("ann", code)
     (tab, other) = (ann.open_tab("/games/{code}"), ann.open_tab("/games/{code}"))
     tab.click("Show me the text")

@@ -1,29 +1,15 @@
 // Which way texts, changes and the lineup run on the screen. These measure where words are drawn.
 import test_tabs { BrowserTab, css, open_blank_tab }
-import server/scenarios { TestClient, becomes_true }
+import server/scenarios { becomes_true }
 import ./games
-import ./lineup
 import ./main { play }
 import ./results
-import ./state { CopyText, Passage }
 import ./support/accounts { joined }
-import ./support/moves { original, seated, take_turn, texts_of }
+import ./support/moves { copy_all, hosted, original, seated }
 import ./support/screens { put_text_away }
 
 const cat = "החתול השחור אכל דג גדול בבוקר"
 const dog = "הכלב השחור אכל דג גדול בבוקר"
-
-// Ann reads the passage and hands in `anns_copy`, which has this `letter`. Bo hands in the passage.
-data Copied { code: Text, hal: TestClient, letter: Text }
-
-fn copied(passage: Passage, anns_copy: CopyText) -> Copied {
-  hal = joined("hal")
-  code = hal.send(Server.games.host("Friday", passage, 30))
-  _ = take_turn(seated("ann", code), code, anns_copy)
-  _ = take_turn(seated("bo", code), code, passage)
-  hal.send(Server.lineup.end_copying(code, 1, 0))
-  Copied { code, hal, letter: if texts_of(hal, code)[1] == anns_copy { "A" } else { "B" } }
-}
 
 // What the matches say, as they're drawn from left to right.
 fn from_left(tab: BrowserTab, selector: Str) -> List<Text> {
@@ -45,7 +31,9 @@ fn expect_arrow(tab: BrowserTab, within: Str, from: Str, to: Str) {
 test "a Hebrew lineup starts on the right, and its change points from the cat to the dog"
     with scenarios, test_tabs {
   play(() => {
-    Copied { code, hal, letter } = copied(cat, dog)
+    (hal, code) = hosted(passage: cat)
+    players = [seated("ann", code), seated("bo", code)]
+    letter = copy_all(code, 1, hal, players, written: [dog, cat])[0].letter
     open_blank_tab(browser: hal.name).set_language(each("he", "en-US"))
     tab = hal.open_tab("/games/{code}")
     tab.type("Parent of {letter}", "the original")
@@ -63,8 +51,10 @@ test "a Hebrew lineup starts on the right, and its change points from the cat to
 test "a Hebrew word in an English passage turns neither its row nor its arrow"
     with scenarios, test_tabs {
   play(() => {
-    Copied { code, hal, letter } =
-      copied("We said שלום to the keeper", "We said תודה to the keeper")
+    (passage, changed) = ("We said שלום to the keeper", "We said תודה to the keeper")
+    (hal, code) = hosted(passage: passage)
+    players = [seated("ann", code), seated("bo", code)]
+    letter = copy_all(code, 1, hal, players, written: [changed, passage])[0].letter
     tab = hal.open_tab("/games/{code}")
     tab.type("Parent of {letter}", "the original")
     expect row_from_left(tab, "Ω") == ["We", "said", "שלום", "to", "the", "keeper"]
@@ -119,8 +109,7 @@ test "on every screen of a round, each text, row and change reads the way that i
     anns.click("Hand in my copy")
     expect_whole_texts(anns, ".manuscript", [copy_runs])
 
-    _ = take_turn(seated("bo", code), code, changed)
-    hal.send(Server.lineup.end_copying(code, 1, 0))
+    _ = copy_all(code, 1, hal, [seated("bo", code)], written: [changed])
     hals.reload()
     hals.type("Parent of A", "the original")
     expect_arrow(hals, "[data-choice='A']", from, to)

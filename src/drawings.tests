@@ -1,25 +1,10 @@
 // How large a tree is drawn.
 import test_tabs { BrowserTab, css }
 import server/scenarios { TestClient, wait }
-import ./games
-import ./invitations
-import ./lineup
 import ./main { play }
 import ./results
 import ./support/accounts { joined }
-import ./support/moves { original, propose, take_turn }
-
-// Plays a game of Hal's as far as the guessing, and returns its code.
-fn copied_by(hal: TestClient, players: [TestClient]) -> Text {
-  code = hal.send(Server.games.host("Friday", original, 30))
-  for player in players {
-    _ = player.send(Server.invitations.accept(code))
-    _ = take_turn(player, code, "A goose")
-  }
-
-  hal.send(Server.lineup.end_copying(code, 1, 0))
-  code
-}
+import ./support/moves { copy_all, host_for, hosted, propose, seated }
 
 fn give_parents(player: TestClient, code: Str, parents: [Int]) {
   propose(player, code, List.filled_by(parents.size, i => (i + 1, parents[i])))
@@ -44,7 +29,8 @@ test "a tree of 14 copies has names as large as a small tree's, and fits a phone
     (hal, players) = (joined("hal"), List.filled_by(14, i => joined("player{i}")))
     trees: [List<Int>] = [[0, 0], [0, 0, 0, 0, 0, 0, 0, 0, 0, 1, 2, 3, 4, 5]]
     [small, tab] = trees.map(parents => {
-      code = copied_by(hal, players[..parents.size])
+      code = host_for(hal, players[..parents.size])
+      _ = copy_all(code, 1, hal, players[..parents.size])
       give_parents(hal, code, parents)
       hal.send(Server.results.reveal_truth(code, 1, 14))
       hal.open_tab("/games/{code}")
@@ -82,8 +68,8 @@ test "a tree of any width uses the room that it has, in the editor and at the re
     // Up to 11 copies, the reveal has two trees side by side. Zoom buttons come at 7 columns there,
     // and at 11 in the editor.
     (copies, columns) = each((2, 2), (11, 6), (11, 7), (11, 11), (26, 1), (26, 12), (26, 26))
-    hal = joined("hal")
-    code = copied_by(hal, List.filled_by(copies, i => joined("player{i}")))
+    (hal, code) = hosted()
+    _ = copy_all(code, 1, hal, List.filled_by(copies, i => seated("player{i}", code)))
     give_parents(hal, code, List.filled_by(copies, i => if i < columns { 0 } else { i }))
     tab = hal.open_tab("/games/{code}")
     windows = [390, 800, 1280, 1920]

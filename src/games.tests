@@ -186,18 +186,18 @@ test "a host is asked just when a suggestion would replace words of theirs" (ste
 test "only its host deletes a game, and its players are told" with scenarios, test_tabs {
   play(() => {
     SampleGame { code, hal, ann, .. } = lined_up()
-    propose(ann.client, code, [(1, 0)])
+    propose(ann, code, [(1, 0)])
     _ = hal.send(Server.games.host("Monday", original, 30))
-    (hosts_tab, tab) = (hal.open_tab("/"), ann.client.open_tab("/games/{code}"))
+    (hosts_tab, tab) = (hal.open_tab("/"), ann.open_tab("/games/{code}"))
     expect hosts_tab.texts(css(".game-card .badge")) == ["Copying", "Tracing the tree"]
     expect not tab.is_visible("Delete this game")
-    expect ann.client.send(Server.games.delete(code)) fails e and e.kind is :forbidden
+    expect ann.send(Server.games.delete(code)) fails e and e.kind is :forbidden
 
     hosts_tab.visit("/games/{code}")
     hosts_tab.click("Delete this game")
     hosts_tab.click("Delete it")
     expect hosts_tab.address() == "/" and hosts_tab.texts(css(".game-card h3")) == ["Monday"]
     expect becomes_true(5s, () => tab.screen().contains("its host has deleted it"))
-    expect ann.client.send(Server.games.mine()).is_empty()
+    expect ann.send(Server.games.mine()).is_empty()
   })
 }

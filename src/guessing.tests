@@ -7,22 +7,22 @@ import ./overview
 import ./results
 import ./support/accounts { joined }
 import ./support/moves { hosted, original, parents_of, propose, seated }
-import ./support/sample_game { SampleGame, lined_up }
+import ./support/sample_game { SampleGame, gathered, lined_up }
 
 test "each person has their own tree, which outlasts a restart" with scenarios {
   play(() => {
     SampleGame { code, hal, ann, bo, .. } = lined_up()
     latecomer = seated("di", code)
-    propose(ann.client, code, [(1, 0), (2, 1), (3, 1)])
+    propose(ann, code, [(1, 0), (2, 1), (3, 1)])
     propose(hal, code, [(3, 2), (1, 2)])
     hal.send(Server.guessing.choose_parent(code, 1, 1, none))
     propose(latecomer, code, [(2, 0)])
     kill()
     start([])
-    expect parents_of(ann.client, code) == [none, 0, 1, 1]
+    expect parents_of(ann, code) == [none, 0, 1, 1]
     expect parents_of(hal, code) == [none, none, none, 2]
     expect parents_of(latecomer, code) == [none, none, 0, none]
-    expect parents_of(bo.client, code) == [none, none, none, none]
+    expect parents_of(bo, code) == [none, none, none, none]
   })
 }
 
@@ -57,13 +57,13 @@ test "two devices can't each add half of a loop" with scenarios {
 test "you're done once every copy has a parent, until you change one" with scenarios {
   play(() => {
     SampleGame { code, hal, ann, .. } = lined_up()
-    propose(ann.client, code, [(1, 0), (2, 0)])
+    propose(ann, code, [(1, 0), (2, 0)])
     finish = Server.guessing.finish(code, 1)
-    expect ann.client.send(finish) fails e and e.message == "Choose a parent for every copy first."
-    propose(ann.client, code, [(3, 0)])
-    ann.client.send(finish)
+    expect ann.send(finish) fails e and e.message == "Choose a parent for every copy first."
+    propose(ann, code, [(3, 0)])
+    ann.send(finish)
     expect hal.send(Server.overview.of(code)).people[1].progress == :done
-    propose(ann.client, code, [(3, 1)])
+    propose(ann, code, [(3, 1)])
     expect hal.send(Server.overview.of(code)).people[1].progress == :working
   })
 }
@@ -84,27 +84,28 @@ fn pick(tab: BrowserTab, letter: Str) { tab.click(css("[data-node='{letter}']"))
 
 test "a player builds a tree in the list, and sees what each link costs" with scenarios, test_tabs {
   play(() => {
-    SampleGame { code, ann, bo, cy, .. } = lined_up()
-    tab = ann.client.open_tab("/games/{code}")
+    game = gathered()
+    [anns, bos, cys] = game.copy_round_one() else never
+    tab = game.ann.open_tab("/games/{game.code}")
     expect score_in(tab) == "Score so far 0" and tab.is_visible("3 copies need a parent.")
-    tab.type("Parent of {bo.letter}", "the original")
-    tab.type("Parent of {ann.letter}", bo.letter)
+    tab.type("Parent of {bos.letter}", "the original")
+    tab.type("Parent of {anns.letter}", bos.letter)
     expect score_in(tab) == "Score so far 3" and tab.is_disabled("I'm done")
-    expect tab.texts(css("[data-choice='{bo.letter}'] option:disabled"))
-      == ["{ann.letter} (a loop)"]
+    expect tab.texts(css("[data-choice='{bos.letter}'] option:disabled"))
+      == ["{anns.letter} (a loop)"]
 
-    tab.type("Parent of {cy.letter}", ann.letter)
+    tab.type("Parent of {cys.letter}", anns.letter)
     expect score_in(tab) == "Score 7"
-    expect [ann, bo, cy].flat_map(it => tab.texts(css("[data-link='{it.letter}'] text")))
+    expect [anns, bos, cys].flat_map(it => tab.texts(css("[data-link='{it.letter}'] text")))
       == ["1", "2", "4"]
-    expect tab.texts(css("[data-choice='{bo.letter}'] .cost")) == ["2 changes"]
+    expect tab.texts(css("[data-choice='{bos.letter}'] .cost")) == ["2 changes"]
     tab.click("2 changes")
-    expect tab.texts(css("[data-choice='{bo.letter}'] .changes li")) == ["grey → gray", "− half"]
+    expect tab.texts(css("[data-choice='{bos.letter}'] .changes li")) == ["grey → gray", "− half"]
 
     tab.click("I'm done")
     tab.reload()
     expect score_in(tab) == "Score 7" and tab.screen().contains("Your tree is in.")
-    tab.type("Parent of {cy.letter}", "Choose…")
+    tab.type("Parent of {cys.letter}", "Choose…")
     expect score_in(tab) == "Score so far 3" and tab.is_visible("1 copy needs a parent.")
   })
 }

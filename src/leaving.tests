@@ -14,20 +14,20 @@ import ./totals
 import ./support/accounts { joined }
 import ./support/moves {
   copy_all, desk_of, guess, hosted, id_of, original, parents_of, propose, seated, table_for,
-  take_turn, texts_of,
+  take_turn, texts_of, true_links,
 }
-import ./support/sample_game { Group, after_first, second_passage }
+import ./support/sample_game { SampleGame, after_first, gathered, second_passage }
 import ./support/screens { lines_in, put_text_away }
 
-// Hal hosts, and Ann, Bo, Cy and Di have joined in that order. This returns Di beside the rest.
-fn with_di() -> (Group, TestClient) {
-  (hal, code) = hosted()
-  (ann, bo, cy) = (seated("ann", code), seated("bo", code), seated("cy", code))
-  (Group { code, hal, ann, bo, cy }, seated("di", code))
+// The sample game, which Di has joined last.
+fn with_di() -> (SampleGame, TestClient) {
+  game = gathered()
+  di = seated("di", game.code)
+  (game, di)
 }
 
-fn names_in(group: Group) -> List<Text> {
-  group.hal.send(Server.overview.of(group.code)).people.map(person => person.name)
+fn names_in(game: SampleGame) -> List<Text> {
+  game.hal.send(Server.overview.of(game.code)).people.map(person => person.name)
 }
 
 fn leave_and_return(person: TestClient, code: Str) {
@@ -39,12 +39,12 @@ const not_in_game = "You aren't in that game, or its host has deleted it."
 
 test "someone who has left is a stranger to that game, and to no other" with scenarios {
   play(() => {
-    (group, di) = with_di()
-    (code, other_code) = (group.code, group.hal.send(Server.games.host("Monday", original, 30)))
+    (game, di) = with_di()
+    (code, other_code) = (game.code, game.hal.send(Server.games.host("Monday", original, 30)))
     _ = di.send(Server.invitations.accept(other_code))
     di.send(Server.games.leave(code))
-    expect names_in(group) == ["hal", "ann", "bo", "cy"]
-    expect di.send(Server.games.mine()).map(game => game.title) == ["Monday"]
+    expect names_in(game) == ["hal", "ann", "bo", "cy"]
+    expect di.send(Server.games.mine()).map(it => it.title) == ["Monday"]
     expect di.send(Server.invitations.open(code))
       == joined("mal").send(Server.invitations.open(code))
     for call in [Server.copying.look(code, 1), Server.games.leave(code)] {
@@ -60,14 +60,14 @@ test "someone who has left is a stranger to that game, and to no other" with sce
 test "the host can't leave, nor the setter until their round is over, nor a stranger"
     with scenarios {
   play(() => {
-    (group, _) = with_di()
-    Group { code, hal, ann, bo, cy } = group
+    (game, _) = with_di()
+    SampleGame { code, hal, ann, bo, cy } = game
     leave = Server.games.leave(code)
     expect hal.send(leave) fails e and e.message == "You're the host, so you can't leave this game."
-    group.play_round_one()
+    game.play_round_one()
     expect hal.send(leave) fails e and e.kind is :forbidden
 
-    group.start_round("ann", ann, 2)
+    game.start_round("ann", ann, 2)
     expect ann.send(leave) fails e
       and e.message == "You set round 2, so you can't leave until it's revealed or called off."
     _ = copy_all(code, 2, ann, [bo, cy])
@@ -83,16 +83,16 @@ test "the host can't leave, nor the setter until their round is over, nor a stra
     }
 
     ann.send(leave)
-    expect names_in(group) == ["hal", "bo", "cy", "di"]
+    expect names_in(game) == ["hal", "bo", "cy", "di"]
     expect hal.send(Server.rounds.schedule(code)).rounds[1].setter == "ann"
   })
 }
 
 test "the choice of a setter is withdrawn if they leave, and not if another does" with scenarios {
   play(() => {
-    (group, di) = with_di()
-    Group { code, hal, ann, .. } = group
-    group.play_round_one()
+    (game, di) = with_di()
+    SampleGame { code, hal, ann, .. } = game
+    game.play_round_one()
     choose_di = Server.rounds.choose_setter(code, 2, id_of("di", hal, code))
     hal.send(choose_di)
     ann.send(Server.games.leave(code))
@@ -100,7 +100,7 @@ test "the choice of a setter is withdrawn if they leave, and not if another does
 
     di.send(Server.games.leave(code))
     shown = hal.send(Server.rounds.schedule(code))
-    expect shown.next_setter is none and group.offered() == "bo"
+    expect shown.next_setter is none and game.offered() == "bo"
     expect shown.choice?.candidates.map(it => it.name) == ["hal", "bo", "cy"]
     expect hal.send(choose_di) fails e and e.message == "Choose someone who is in this game."
     expect di.send(Server.rounds.start(code, 2, second_passage, 20)) fails e
@@ -111,29 +111,28 @@ test "the choice of a setter is withdrawn if they leave, and not if another does
 
 test "the chosen person either starts their round or leaves, if the two race" with scenarios {
   play(() => {
-    (group, di) = with_di()
-    group.play_round_one()
-    group.choose("di", 2)
+    (game, di) = with_di()
+    game.play_round_one()
+    game.choose("di", 2)
     simulate(only: [], () => {
       replies = tasks.map_index(2, i => match i {
-        0 => di.post_call(Server.games.leave(group.code))
-        else => di.post_call(Server.rounds.start(group.code, 2, second_passage, 20))
+        0 => di.post_call(Server.games.leave(game.code))
+        else => di.post_call(Server.rounds.start(game.code, 2, second_passage, 20))
       })
 
       expect replies.count(reply => reply.status() == 200) == 1
-      has_started = group.hal.send(Server.overview.of(group.code)).round == 2
-      expect has_started == (replies[1].status() == 200)
-        and has_started == names_in(group).has("di")
+      has_started = game.hal.send(Server.overview.of(game.code)).round == 2
+      expect has_started == (replies[1].status() == 200) and has_started == names_in(game).has("di")
     })
   })
 }
 
 test "the totals are among those who remain, even after a restart" with scenarios {
   play(() => {
-    (group, di) = with_di()
-    Group { code, hal, ann, .. } = group
-    group.play_round_one()
-    group.start_round("ann", ann, 2)
+    (game, di) = with_di()
+    SampleGame { code, hal, ann, .. } = game
+    game.play_round_one()
+    game.start_round("ann", ann, 2)
     expect table_for(hal, code) == after_first + ["di: -, total 0, won 0, place 4"]
     di.send(Server.games.leave(code))
     if each(false, true) {
@@ -150,12 +149,12 @@ test "the totals are among those who remain, even after a restart" with scenario
 test "a winner who leaves changes no reveal, passes on no win, and comes back to their points"
     with scenarios {
   play(() => {
-    (group, _) = with_di()
-    Group { code, hal, ann, bo, .. } = group
-    group.play_round_one()
+    (game, _) = with_di()
+    SampleGame { code, hal, ann, bo, .. } = game
+    game.play_round_one()
     first = hal.send(Server.overview.of(code)).stage
     ann.send(Server.games.leave(code))
-    group.start_round("bo", bo, 2)
+    game.start_round("bo", bo, 2)
     expect hal.send(Server.overview.of(code, 1)).stage == first
     expect table_for(hal, code)[..2]
       == ["cy: 2, total 2, won 0, place 1", "bo: 1, total 1, won 0, place 2"]
@@ -167,21 +166,21 @@ test "a winner who leaves changes no reveal, passes on no win, and comes back to
 test "someone who comes back is the last to have joined, and a repeat of their press does nothing"
     with scenarios {
   play(() => {
-    (group, _) = with_di()
-    Group { code, bo, .. } = group
+    (game, _) = with_di()
+    SampleGame { code, bo, .. } = game
     same_press = bo.with_header("idempotency-key", "k1")
     for _ in 0..2 { same_press.send(Server.games.leave(code)) }
     _ = bo.send(Server.invitations.accept(code))
     same_press.send(Server.games.leave(code))
-    expect names_in(group) == ["hal", "ann", "cy", "di", "bo"]
+    expect names_in(game) == ["hal", "ann", "cy", "di", "bo"]
     expect bo.send(Server.games.mine()).size == 1 and take_turn(bo, code, "A goose") == original
   })
 }
 
 test "coming back gives no second look or copy, and loses no tree" with scenarios {
   play(() => {
-    (group, di) = with_di()
-    Group { code, hal, ann, .. } = group
+    (game, di) = with_di()
+    SampleGame { code, hal, ann, .. } = game
     (look, hand_in) = (Server.copying.look(code, 1), Server.copying.hand_in(code, 1, "A goose"))
     di.send(look)
     wait(20s)
@@ -206,14 +205,14 @@ test "coming back gives no second look or copy, and loses no tree" with scenario
 test "someone who leaves a full game makes room for one other" with scenarios {
   set_time_limit(2m)
   play(() => {
-    (group, di) = with_di()
-    for number in 1..=22 { _ = seated("player{number}", group.code) }
-    (ed, accept) = (joined("ed"), Server.invitations.accept(group.code))
+    (game, di) = with_di()
+    for number in 1..=22 { _ = seated("player{number}", game.code) }
+    (ed, accept) = (joined("ed"), Server.invitations.accept(game.code))
     expect ed.send(accept) fails e and e.message.contains("That game is full.")
-    di.send(Server.games.leave(group.code))
+    di.send(Server.games.leave(game.code))
     _ = ed.send(accept)
     expect di.send(accept) fails e and e.message.contains("That game is full.")
-    expect names_in(group).size == 27
+    expect names_in(game).size == 27
   })
 }
 
@@ -222,8 +221,8 @@ test "someone who leaves a full game makes room for one other" with scenarios {
 test "someone who has left isn't unfinished, at the end of the copying or at the reveal"
     with scenarios, test_tabs {
   play(() => {
-    (group, di) = with_di()
-    Group { code, hal, ann, bo, cy } = group
+    (game, di) = with_di()
+    SampleGame { code, hal, ann, bo, cy } = game
     tabs = [hal, ann, bo, cy].map(person => person.open_tab("/games/{code}"))
     for player in [ann, bo, cy] { _ = take_turn(player, code, "A goose") }
     di.send(Server.games.leave(code))
@@ -247,8 +246,8 @@ test "someone who has left isn't unfinished, at the end of the copying or at the
 test "a desk is free as soon as its player leaves, and they can still hand in if they come back"
     with scenarios {
   play(() => {
-    (group, di) = with_di()
-    Group { code, ann, bo, .. } = group
+    (game, di) = with_di()
+    SampleGame { code, ann, bo, .. } = game
     di.send(Server.copying.look(code, 1))
     expect desk_of(ann, code) is :waiting(some(_))
     di.send(Server.games.leave(code))
@@ -270,8 +269,8 @@ test "a desk is free as soon as its player leaves, and they can still hand in if
 test "a copy that's left behind is one of the two, and doesn't hide an unfinished player"
     with scenarios, test_tabs {
   play(() => {
-    (group, di) = with_di()
-    Group { code, hal, ann, bo, .. } = group
+    (game, di) = with_di()
+    SampleGame { code, hal, ann, bo, .. } = game
     for player in [ann, di] { _ = take_turn(player, code, "A goose") }
     di.send(Server.games.leave(code))
     expect bo.send(Server.overview.of(code)).copies_left_behind is none
@@ -290,16 +289,17 @@ test "a copy that's left behind is one of the two, and doesn't hide an unfinishe
 
 test "the copy and the tree of someone who has left are in the reveal" with scenarios, test_tabs {
   play(() => {
-    (group, _) = with_di()
-    Group { code, hal, ann, bo, cy } = group
-    truth = copy_all(code, 1, hal, [ann, bo, cy])
-    guess(ann, code, 1, truth, 3)
-    guess(bo, code, 1, truth, 1)
+    (game, _) = with_di()
+    SampleGame { code, hal, ann, bo, cy } = game
+    copies = copy_all(code, 1, hal, [ann, bo, cy])
+    guess(ann, code, 1, copies, 3)
+    guess(bo, code, 1, copies, 1)
     ann.send(Server.games.leave(code))
     expect propose(ann, code, [(1, 0)]) fails e and e.message == not_in_game
     hal.send(Server.results.reveal_truth(code, 1, 3))
     :revealed(shown) = bo.send(Server.overview.of(code)).stage else never
-    expect shown.authors.sorted() == ["ann", "bo", "cy", "hal"] and shown.truth == truth
+    expect shown.authors.sorted() == ["ann", "bo", "cy", "hal"]
+    expect shown.truth.parents == [none] + true_links(copies).map(((_, parent)) => some(parent))
     expect bo.open_tab("/games/{code}").is_visible("ann wins")
   })
 }
@@ -337,16 +337,16 @@ fn leave_by_button(tab: BrowserTab) {
 test "Di is asked first, is taken to her games, and everyone's screens follow"
     with scenarios, test_tabs {
   play(() => {
-    (group, di) = with_di()
-    code = group.code
+    (game, di) = with_di()
+    code = game.code
     _ = di.send(Server.games.host("Monday", original, 30))
     [tab, second_tab, bos] =
-      [di, di, group.bo].map(person => person.open_tab("/games/{code}")) else never
+      [di, di, game.bo].map(person => person.open_tab("/games/{code}")) else never
     list = di.open_tab("/")
     tab.click("Leave this game")
     expect tab.screen().contains("You can only come back while its code admits people")
     tab.click("Stay")
-    expect tab.is_visible("You get one look") and names_in(group).has("di")
+    expect tab.is_visible("You get one look") and names_in(game).has("di")
 
     leave_by_button(tab)
     expect tab.address() == "/" and tab.texts(css(".game-card h3")) == ["Monday"]
@@ -366,14 +366,14 @@ test "Di is asked first, is taken to her games, and everyone's screens follow"
 
 test "a press leaves once, whatever becomes of it on the way" with scenarios, test_tabs {
   play(() => {
-    (group, _) = with_di()
-    tab = group.bo.open_tab("/games/{group.code}")
+    (game, _) = with_di()
+    tab = game.bo.open_tab("/games/{game.code}")
     tab.set_network(each(:repeat(20s), :late_request(20s), :lost_reply(1), :late_reply(1s)))
     leave_by_button(tab)
     expect becomes_true(10s, () => tab.is_visible("You aren't in a game yet."))
     expect tab.address() == "/" and not tab.screen().contains(not_in_game)
 
-    tab.type("Game code", group.code)
+    tab.type("Game code", game.code)
     tab.click("Join")
     wait(30s)
     expect tab.texts(css(".people .name")) == ["hal", "ann", "cy", "di", "bo (you)"]
@@ -385,14 +385,14 @@ test "a press leaves once, whatever becomes of it on the way" with scenarios, te
 test "the button is there in every phase, but not for the host, and a setter is told why not"
     with scenarios, test_tabs {
   play(() => {
-    (group, _) = with_di()
-    Group { code, hal, ann, bo, cy } = group
-    group.play_round_one()
+    (game, _) = with_di()
+    SampleGame { code, hal, ann, bo, cy } = game
+    game.play_round_one()
     [hals, anns] = [hal, ann].map(person => person.open_tab("/games/{code}")) else never
     for step in 0..5 {
       match step {
         0 => {}
-        1 => group.choose("ann", 2)
+        1 => game.choose("ann", 2)
         2 => ann.send(Server.rounds.start(code, 2, second_passage, 20))
         3 => _ = copy_all(code, 2, ann, [bo, cy])
         else => hal.send(Server.rounds.call_off(code, 2))
@@ -417,10 +417,10 @@ test "the button is there in every phase, but not for the host, and a setter is 
 test "nobody waits for a chosen setter who has left, and the host chooses again"
     with scenarios, test_tabs {
   play(() => {
-    (group, di) = with_di()
-    Group { code, hal, bo, .. } = group
-    group.play_round_one()
-    group.choose("di", 2)
+    (game, di) = with_di()
+    SampleGame { code, hal, bo, .. } = game
+    game.play_round_one()
+    game.choose("di", 2)
     [hals, bos, dis, dis_reveal] =
       [hal, bo, di, di].map(person => person.open_tab("/games/{code}")) else never
     dis_form = di.open_tab("/games/{code}/rounds/2/set")
@@ -444,10 +444,10 @@ test "nobody waits for a chosen setter who has left, and the host chooses again"
 test "the totals follow, even if a newcomer takes the place of one who left"
     with scenarios, test_tabs {
   play(() => {
-    (group, di) = with_di()
-    Group { code, hal, ann, .. } = group
-    group.play_round_one()
-    group.start_round("ann", ann, 2)
+    (game, di) = with_di()
+    SampleGame { code, hal, ann, .. } = game
+    game.play_round_one()
+    game.start_round("ann", ann, 2)
     ed = joined("ed")
     [hals, dis] = [hal, di].map(person => person.open_tab("/games/{code}/totals")) else never
     expect lines_in(hals)[4..] == ["hal|4|0|0|–", "di|4|0|0|–"]
@@ -467,8 +467,8 @@ test "the totals follow, even if a newcomer takes the place of one who left"
 test "a half-written copy isn't shown while its writer is away, and is there when they're back"
     with scenarios, test_tabs {
   play(() => {
-    (group, di) = with_di()
-    [tab, second_tab] = [di, di].map(person => person.open_tab("/games/{group.code}")) else never
+    (game, di) = with_di()
+    [tab, second_tab] = [di, di].map(person => person.open_tab("/games/{game.code}")) else never
     tab.click("Show me the text")
     put_text_away(tab)
     tab.type("Your copy", "The grey gander")
@@ -476,7 +476,7 @@ test "a half-written copy isn't shown while its writer is away, and is there whe
     leave_by_button(tab)
     expect becomes_true(5s, () => second_tab.is_visible(not_in_game))
     expect [tab, second_tab].all(it => not it.screen().contains("gander"))
-    tab.type("Game code", group.code)
+    tab.type("Game code", game.code)
     tab.click("Join")
     expect tab.value("Your copy") == "The grey gander"
   })

@@ -12,8 +12,8 @@ import ./overview
 import ./results
 import ./state { Game, Part, Round, Seat }
 import ./support/accounts { joined }
-import ./support/moves { hosted, original, seated, take_turn, texts_of }
-import ./support/sample_game { SampleGame, lined_up }
+import ./support/moves { copy_all, host_for, hosted, original, seated, take_turn, texts_of }
+import ./support/sample_game { gathered }
 import ./support/screens { put_text_away }
 
 test "only the host ends the copying, once, and not before there are two copies" with scenarios {
@@ -73,14 +73,8 @@ test "the letters don't follow the order of the copying, or who copied" with sce
     (hal, ann, bo) = (joined("hal"), joined("ann"), joined("bo"))
     var ann_is_first = 0
     for _ in 0..20 {
-      code = hal.send(Server.games.host("Friday", original, 30))
-      for (player, text) in [(copy ann, "first"), (copy bo, "second")] {
-        _ = player.send(Server.invitations.accept(code))
-        _ = take_turn(player, code, text)
-      }
-
-      hal.send(Server.lineup.end_copying(code, 1, 0))
-      if texts_of(hal, code)[1] == "first" { ann_is_first += 1 }
+      code = host_for(hal, [ann, bo])
+      if copy_all(code, 1, hal, [ann, bo])[0].letter == "A" { ann_is_first += 1 }
     }
 
     expect 2 <= ann_is_first <= 18
@@ -138,13 +132,8 @@ test "the same people in the same order get each lineup of three, in one game or
     (hal, players) = (joined("hal"), ["ann", "bo", "cy"].map(name => joined(name)))
     var lineups = Set<List<Text>>()
     for _ in 0..80 {
-      code = hal.send(Server.games.host("Friday", original, 30))
-      for i, player in players {
-        _ = player.send(Server.invitations.accept(code))
-        _ = take_turn(player, code, "Copy {i}")
-      }
-
-      hal.send(Server.lineup.end_copying(code, 1, 0))
+      code = host_for(hal, players)
+      _ = copy_all(code, 1, hal, players)
       lineups.add(texts_of(hal, code))
       if lineups.size == 6 { break }
     }
@@ -239,26 +228,28 @@ fn marked(tab: BrowserTab, letter: Str) -> List<Text> {
 
 test "the lineup highlights each difference, from any base" with scenarios, test_tabs {
   play(() => {
-    SampleGame { code, ann, bo, cy, .. } = lined_up()
-    tab = ann.client.open_tab("/games/{code}")
+    game = gathered()
+    [anns, bos, cys] = game.copy_round_one() else never
+    tab = game.ann.open_tab("/games/{game.code}")
     tab.click(each("Lined up", "One by one"))
     expect marked(tab, "Ω") == ["", "", ""]
-    expect marked(tab, ann.letter) == ["gray", "", ""]
-    expect marked(tab, bo.letter) == ["gray", "", "half"]
-    expect marked(tab, cy.letter) == ["stole France", "old", ""]
+    expect marked(tab, anns.letter) == ["gray", "", ""]
+    expect marked(tab, bos.letter) == ["gray", "", "half"]
+    expect marked(tab, cys.letter) == ["stole France", "old", ""]
 
-    tab.type("Compare with", bo.letter)
+    tab.type("Compare with", bos.letter)
     expect marked(tab, "Ω") == ["grey", "half", ""]
-    expect marked(tab, ann.letter) == ["", "half", ""]
+    expect marked(tab, anns.letter) == ["", "half", ""]
   })
 }
 
 test "the shared mistakes are listed with the copies that have them" with scenarios, test_tabs {
   play(() => {
-    SampleGame { code, hal, ann, bo, .. } = lined_up()
-    tab = hal.open_tab("/games/{code}")
+    game = gathered()
+    [anns, bos, _] = game.copy_round_one() else never
+    tab = game.hal.open_tab("/games/{game.code}")
     tab.click("Shared mistakes")
-    expect tab.texts(css(".families .seal")) == [ann.letter, bo.letter].sorted()
+    expect tab.texts(css(".families .seal")) == [anns.letter, bos.letter].sorted()
     expect tab.texts(css(".families .changes li")) == ["grey → gray"]
   })
 }
@@ -266,14 +257,12 @@ test "the shared mistakes are listed with the copies that have them" with scenar
 test "a mistake that was handed down is shown in every tab, on its link and at the reveal"
     with scenarios, test_tabs {
   play(() => {
-    (hal, passage) = (joined("hal"), "the old grey goose ate maps")
-    code = hal.send(Server.games.host("Friday", passage, 30))
+    (hal, code) = hosted(passage: "the old grey goose ate maps")
+    players = [seated("ann", code), seated("bo", code)]
+    written: List<Text> = ["the old gray ate maps", "the old gray goose ate maps"]
 
     // The first to look reads the original, so the reveal has this link.
-    _ = take_turn(seated("ann", code), code, "the old gray ate maps")
-    _ = take_turn(seated("bo", code), code, "the old gray goose ate maps")
-    hal.send(Server.lineup.end_copying(code, 1, 0))
-    letter = if texts_of(hal, code)[1] == "the old gray ate maps" { "A" } else { "B" }
+    letter = copy_all(code, 1, hal, players, written: written)[0].letter
 
     tab = hal.open_tab("/games/{code}")
     for name in ["Lined up", "One by one"] {
@@ -305,18 +294,14 @@ fn words_by(author: Int, count: Int) -> Text {
 test "the largest game is lined up and revealed" with scenarios, test_tabs {
   set_time_limit(120s)
   play(() => {
-    hal = joined("hal")
-    code = hal.send(Server.games.host("Largest", words_by(0, limits.max_passage_words), 30))
-    for number in 1..=limits.max_players {
-      count = if number % 2 == 0 { limits.max_copy_words } else { 60 }
-      _ = take_turn(seated("player{number}", code), code, words_by(number, count))
-    }
+    (hal, code) = hosted(passage: words_by(0, limits.max_passage_words))
+    players = List.filled_by(limits.max_players, i => seated("player{i + 1}", code))
+    written = List.filled_by(players.size, i => {
+      words_by(i + 1, if i % 2 == 0 { 60 } else { limits.max_copy_words })
+    })
 
-    hal.send(Server.lineup.end_copying(code, 1, 0))
-    texts = texts_of(hal, code)
-    [short, long] = [words_by(1, 60), words_by(2, 120)].map(text => {
-      "{Char(u8('A') + u8((texts.find(text) else never) - 1))}"
-    }) else never
+    copies = copy_all(code, 1, hal, players, written: written)
+    (short, long) = (copies[0].letter, copies[1].letter)
 
     tab = hal.open_tab("/games/{code}")
     tab.type("Compare with", long)

@@ -3,15 +3,11 @@ import test_server
 import test_tabs { BoundingBox, BrowserTab, css }
 import server/scenarios { TestClient, wait }
 import ./copying
-import ./games
 import ./main { play }
-import ./support/accounts { joined }
-import ./support/moves { desk_of, seated }
+import ./support/moves { desk_of, hosted, seated }
 
 const frost = "On the third night of the frost, the abbot's grey goose walked into the library, ate half a map of Flanders, and fell asleep behind the second volume of sermons."
 const put_away_label = "I have it. Put it away"
-
-fn frost_game() -> Text { joined("hal").send(Server.games.host("Friday", frost, 30)) }
 
 fn middle_in_body(tab: BrowserTab, spot: BoundingBox) -> (F64, F64) {
   body = tab.bounding_box(css("body"))
@@ -27,7 +23,7 @@ fn touch(tab: BrowserTab, spot: BoundingBox) {
 test "on a phone, a second tap where \"Show me the text\" was doesn't end the look"
     with scenarios, test_tabs {
   play(() => {
-    code = frost_game()
+    (_, code) = hosted(passage: frost)
     tab = seated("ann", code).open_tab("/games/{code}")
     tab.resize(390, 800)
     (delay, gap) = each((0s, 600ms), (1s, 1.5s))
@@ -49,7 +45,7 @@ test "on a phone, a second tap where \"Show me the text\" was doesn't end the lo
 test "a press a second after the text appears isn't carried out, then or later"
     with scenarios, test_tabs {
   play(() => {
-    code = frost_game()
+    (_, code) = hosted(passage: frost)
     tab = seated("ann", code).open_tab("/games/{code}")
     tab.click("Show me the text")
     wait(1s)
@@ -122,7 +118,7 @@ fn Tool.come_up(self, tab: BrowserTab) {
 data EarlyPress { tool: Tool, after: Duration, is_held: Bool }
 
 fn expect_only_later_counts(arrival: Arrival, early: EarlyPress, later: Tool) {
-  code = frost_game()
+  (_, code) = hosted(passage: frost)
   ann = seated("ann", code)
   tab = text_appears(ann, code, arrival)
   wait(early.after)
@@ -158,7 +154,7 @@ test "the two seconds start when the text appears, however it does" with scenari
 test "a screen that opens during a look shows the text only for the time that's really left"
     with scenarios, test_tabs {
   play(() => {
-    code = frost_game()
+    (_, code) = hosted(passage: frost)
     ann = seated("ann", code)
     ann.send(Server.copying.look(code, 1))
     wait(20s)

@@ -6,58 +6,57 @@ import ./invitations
 import ./main { play }
 import ./overview
 import ./support/accounts { joined }
-import ./support/moves { hosted, propose }
-import ./support/sample_game { SampleGame, lined_up }
+import ./support/moves { LinedUpCopy, hosted, propose, true_links }
+import ./support/sample_game { SampleGame, gathered, lined_up }
 
 fn results_of(player: TestClient, code: Str) -> Results {
   :revealed(results) = player.send(Server.overview.of(code)).stage else panic("it's still secret")
   results
 }
 
-fn true_links(game: SampleGame) -> List<(Int, Int)> {
-  [game.ann, game.bo, game.cy].map(copyist => (copyist.version, copyist.true_parent))
-}
-
 // The changes that were really made, worked out by hand for each parent that a copy could have.
-fn true_score(game: SampleGame) -> Int {
-  SampleGame { ann, bo, cy, .. } = game
-  by_bo = if bo.true_parent == 0 { 2 } else { 1 }
-  by_cy = if cy.true_parent == 0 { 3 } else if cy.true_parent == ann.version { 4 } else { 5 }
+fn true_score(copies: [LinedUpCopy]) -> Int {
+  [anns, bos, cys] = copies else never
+  by_bo = if bos.true_parent == 0 { 2 } else { 1 }
+  by_cy = if cys.true_parent == 0 { 3 } else if cys.true_parent == anns.version { 4 } else { 5 }
   1 + by_bo + by_cy
 }
 
 // A chain from the original through Cy and Bo to Ann, who really went first. It scores 3 + 5 + 1.
-fn backward_links(game: SampleGame) -> List<(Int, Int)> {
-  [(game.cy.version, 0), (game.bo.version, game.cy.version), (game.ann.version, game.bo.version)]
+fn backward_links(copies: [LinedUpCopy]) -> List<(Int, Int)> {
+  [anns, bos, cys] = copies else never
+  [(cys.version, 0), (bos.version, cys.version), (anns.version, bos.version)]
 }
 
 test "the reveal gives each copy's author, and the very text that they were shown" with scenarios {
   play(() => {
-    game = lined_up()
+    game = gathered()
+    copies = game.copy_round_one()
     game.hal.send(Server.results.reveal_truth(game.code, 1, 3))
-    results = results_of(game.bo.client, game.code)
-    for (name, copyist) in [("ann", game.ann), ("bo", game.bo), ("cy", game.cy)] {
-      expect results.authors[copyist.version] == name
-      expect results.truth.parents[copyist.version] == copyist.true_parent
+    results = results_of(game.bo, game.code)
+    for i, name in ["ann", "bo", "cy"] {
+      expect results.authors[copies[i].version] == name
+      expect results.truth.parents[copies[i].version] == copies[i].true_parent
     }
 
-    expect results.authors[0] == "hal" and results.true_score == true_score(game)
+    expect results.authors[0] == "hal" and results.true_score == true_score(copies)
     expect results.entries.is_empty()
   })
 }
 
 test "finished trees are scored and placed, and an unfinished one comes last" with scenarios {
   play(() => {
-    game = lined_up()
+    game = gathered()
+    copies = game.copy_round_one()
     SampleGame { code, hal, ann, bo, cy } = game
-    propose(ann.client, code, [(ann.version, 0)])
-    propose(bo.client, code, backward_links(game))
-    propose(cy.client, code, true_links(game))
+    propose(ann, code, [(copies[0].version, 0)])
+    propose(bo, code, backward_links(copies))
+    propose(cy, code, true_links(copies))
     hal.send(Server.results.reveal_truth(code, 1, 3))
 
-    [first, second, last] = results_of(bo.client, code).entries else never
+    [first, second, last] = results_of(bo, code).entries else never
     expect first.name == "cy" and first.place == 1
-    expect first.marks == Marks { right: 3, score: true_score(game) }
+    expect first.marks == Marks { right: 3, score: true_score(copies) }
     expect second.name == "bo" and second.is_you and second.place == 2 and second.marks.score == 9
     expect last.name == "ann"
       and last.place is none
@@ -69,12 +68,12 @@ test "only the host reveals, once, knowing who isn't done, and then it's final" 
   play(() => {
     SampleGame { code, hal, ann, .. } = lined_up()
     show = Server.results.reveal_truth(code, 1, 3)
-    expect ann.client.send(show) fails e and e.message == "Only the round's setter can do that."
+    expect ann.send(show) fails e and e.message == "Only the round's setter can do that."
     expect hal.send(Server.results.reveal_truth(code, 1, 2)) fails e
       and e.message.contains("at work")
     hal.send(show)
     expect hal.send(show) fails e and e.message.contains("already been revealed")
-    expect propose(ann.client, code, [(1, 0)]) fails e and e.message.contains("too late")
+    expect propose(ann, code, [(1, 0)]) fails e and e.message.contains("too late")
     expect joined("di").send(Server.invitations.accept(code)) fails e
       and e.message == "That game is over."
   })
@@ -93,7 +92,7 @@ test "a choice that races the reveal is either counted or refused" with scenario
     SampleGame { code, hal, ann, .. } = lined_up()
     simulate(only: [], () => {
       replies = tasks.map_index(2, i => match i {
-        0 => ann.client.post_call(Server.guessing.choose_parent(code, 1, 1, 0))
+        0 => ann.post_call(Server.guessing.choose_parent(code, 1, 1, 0))
         else => hal.post_call(Server.results.reveal_truth(code, 1, 3))
       })
 
@@ -107,13 +106,15 @@ test "a choice that races the reveal is either counted or refused" with scenario
 test "the reveal reaches every screen, and compares each tree with the truth"
     with scenarios, test_tabs {
   play(() => {
-    game = lined_up()
+    game = gathered()
+    copies = game.copy_round_one()
     SampleGame { code, hal, ann, bo, cy } = game
-    (hosts_tab, tab) = (hal.open_tab("/games/{code}"), bo.client.open_tab("/games/{code}"))
-    propose(ann.client, code, [(ann.version, 0)])
-    propose(bo.client, code, backward_links(game))
-    propose(cy.client, code, true_links(game))
-    cy.client.send(Server.guessing.finish(code, 1))
+    [anns, _, cys] = copies else never
+    (hosts_tab, tab) = (hal.open_tab("/games/{code}"), bo.open_tab("/games/{code}"))
+    propose(ann, code, [(anns.version, 0)])
+    propose(bo, code, backward_links(copies))
+    propose(cy, code, true_links(copies))
+    cy.send(Server.guessing.finish(code, 1))
     expect becomes_true(5s, () => hosts_tab.is_visible("Players done: 1 of 3"))
     expect not tab.is_visible("Reveal the true tree")
     hosts_tab.click("Reveal the true tree")
@@ -121,12 +122,12 @@ test "the reveal reaches every screen, and compares each tree with the truth"
     hosts_tab.click("Reveal it")
     expect becomes_true(5s, () => tab.is_visible("cy wins"))
 
-    (truth, right) = (true_score(game), if cy.true_parent == 0 { 1 } else { 0 })
+    (truth, right) = (true_score(copies), if cys.true_parent == 0 { 1 } else { 0 })
     expect tab.texts(css("#true-tree hgroup p")) == ["Score {truth}"]
-    expect tab.texts(css("#true-tree [data-node='{cy.letter}'] .author")) == ["cy"]
+    expect tab.texts(css("#true-tree [data-node='{cys.letter}'] .author")) == ["cy"]
     expect tab.texts(css("#proposed-tree hgroup > *"))
       == ["Your tree", "Score 9, with {right} of 3 parents right"]
-    expect tab.texts(css("#proposed-tree [data-node='{ann.letter}'] .verdict")) == ["✗"]
+    expect tab.texts(css("#proposed-tree [data-node='{anns.letter}'] .verdict")) == ["✗"]
     expect tab.texts(css(".standings tbody tr > *")).chunks(6).map(row => row.join("|")) == [
       "cy|1|3 of 3|{truth}|The same|Compare",
       "bo|2|{right} of 3|9|{9 - truth} more|Compare",
@@ -137,20 +138,21 @@ test "the reveal reaches every screen, and compares each tree with the truth"
     expect tab.texts(css("#proposed-tree .verdict")) == ["✓", "✓", "✓"]
     expect tab.attribute(css("#proposed-tree svg"), "aria-label")
       == tab.attribute(css("#true-tree svg"), "aria-label")
-    expect tab.texts(css("[data-descent='{ann.letter}'] .byline"))
+    expect tab.texts(css("[data-descent='{anns.letter}'] .byline"))
       == ["ann copied the original, with 1 change"]
   })
 }
 
 test "the reveal says so if there's a tie, or no finished tree" with scenarios, test_tabs {
   play(() => {
-    (game, is_tie) = (lined_up(), each(true, false))
+    (game, is_tie) = (gathered(), each(true, false))
+    copies = game.copy_round_one()
     if is_tie {
-      for player in [game.hal, game.ann.client] { propose(player, game.code, true_links(game)) }
+      for player in [game.hal, game.ann] { propose(player, game.code, true_links(copies)) }
     }
 
     game.hal.send(Server.results.reveal_truth(game.code, 1, 3))
-    tab = game.bo.client.open_tab("/games/{game.code}")
+    tab = game.bo.open_tab("/games/{game.code}")
     expect tab.is_visible(
       if is_tie { "ann and hal share the win" } else { "Nobody finished a tree" }
     )

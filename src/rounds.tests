@@ -9,15 +9,17 @@ import ./main { play }
 import ./overview
 import ./results
 import ./support/accounts { joined }
-import ./support/moves { copy_all, guess, hosted, id_of, propose, seated, take_turn, texts_of }
-import ./support/sample_game { Group, after_round_one, in_anns_round, second_passage }
+import ./support/moves { copy_all, guess, id_of, propose, take_turn, texts_of }
+import ./support/sample_game {
+  SampleGame, after_round_one, gathered, in_anns_round, second_passage,
+}
 import ./support/screens { is_stored, put_text_away }
 
 test "only the host chooses a setter, and only that person starts the round" with scenarios {
   play(() => {
-    group = after_round_one()
-    Group { code, hal, ann, bo, .. } = group
-    expect group.offered() == "ann" and ann.send(Server.rounds.schedule(code)).choice is none
+    game = after_round_one()
+    SampleGame { code, hal, ann, bo, .. } = game
+    expect game.offered() == "ann" and ann.send(Server.rounds.schedule(code)).choice is none
 
     (choose_ann, begin) = (
       Server.rounds.choose_setter(code, 2, id_of("ann", hal, code)),
@@ -37,7 +39,7 @@ test "only the host chooses a setter, and only that person starts the round" wit
     ann.send(begin)
     shown = bo.send(Server.overview.of(code))
     expect shown.round == 2 and shown.look_seconds == 20 and shown.stage == :copying(:waiting(none))
-    expect group.offered() is none
+    expect game.offered() is none
     expect hal.send(Server.rounds.choose_setter(code, 3, none)) fails e
       and e.message == "Round 2 isn't over yet."
   })
@@ -45,7 +47,7 @@ test "only the host chooses a setter, and only that person starts the round" wit
 
 test "the setter has the host's old part, and the host copies" with scenarios {
   play(() => {
-    Group { code, hal, ann, bo, .. } = in_anns_round()
+    SampleGame { code, hal, ann, bo, .. } = in_anns_round()
     expect ann.send(Server.copying.look(code, 2)) fails e and e.kind is :forbidden
     expect not hal.post_call(Server.overview.of(code)).contains("goose")
     expect take_turn(hal, code, "the old goose", round: 2) == second_passage
@@ -71,16 +73,16 @@ test "the setter has the host's old part, and the host copies" with scenarios {
 
 test "the host can change the choice until the round starts, and it starts once" with scenarios {
   play(() => {
-    group = after_round_one()
-    Group { code, hal, ann, bo, .. } = group
+    game = after_round_one()
+    SampleGame { code, hal, ann, bo, .. } = game
     (begin, withdraw) =
       (Server.rounds.start(code, 2, second_passage, 20), Server.rounds.choose_setter(code, 2, none))
-    group.choose("ann", 2)
+    game.choose("ann", 2)
     hal.send(withdraw)
     expect ann.send(begin) fails e and e.message.contains("withdrawn")
-    group.choose("ann", 2)
-    group.choose("bo", 2)
-    expect group.offered() == "bo"
+    game.choose("ann", 2)
+    game.choose("bo", 2)
+    expect game.offered() == "bo"
     expect ann.send(begin) fails e and e.message == "The host has chosen bo to set round 2."
 
     same_call = bo.with_header("idempotency-key", "k1")
@@ -99,9 +101,9 @@ test "the host can change the choice until the round starts, and it starts once"
 
 test "of two starts and a withdrawal that race, just one is saved" with scenarios {
   play(() => {
-    group = after_round_one()
-    Group { code, hal, ann, .. } = group
-    group.choose("ann", 2)
+    game = after_round_one()
+    SampleGame { code, hal, ann, .. } = game
+    game.choose("ann", 2)
     simulate(only: [], () => {
       replies = tasks.map_index(3, i => match i {
         0 => hal.post_call(Server.rounds.choose_setter(code, 2, none))
@@ -118,10 +120,10 @@ test "of two starts and a withdrawal that race, just one is saved" with scenario
 
 test "what's sent for an earlier round counts in neither round" with scenarios {
   play(() => {
-    group = after_round_one()
-    Group { code, hal, ann, bo, cy } = group
+    game = after_round_one()
+    SampleGame { code, hal, ann, bo, cy } = game
     first = bo.send(Server.overview.of(code)).stage
-    group.start_round("hal", hal, 2)
+    game.start_round("hal", hal, 2)
     expect ann.send(Server.copying.look(code, 1)) fails e and e.kind is :invalid
     ann.send(Server.copying.look(code, 2))
     ann.send(Server.copying.put_away(code, 1))
@@ -142,12 +144,12 @@ test "what's sent for an earlier round counts in neither round" with scenarios {
 
 test "the code admits people just while a round is being set or played" with scenarios {
   play(() => {
-    group = after_round_one()
-    Group { code, hal, ann, .. } = group
+    game = after_round_one()
+    SampleGame { code, hal, ann, .. } = game
     (di, ed, accept) = (joined("di"), joined("ed"), Server.invitations.accept(code))
     first = hal.send(Server.overview.of(code)).stage
     expect di.send(accept) fails e and e.message == "That game is over."
-    group.choose("ann", 2)
+    game.choose("ann", 2)
     _ = di.send(accept)
     hal.send(Server.rounds.choose_setter(code, 2, none))
     expect ed.send(accept) fails e and e.message == "That game is over."
@@ -155,7 +157,7 @@ test "the code admits people just while a round is being set or played" with sce
       expect ed.send(Server.overview.of(code, round)) fails e and e.kind is :not_found
     }
 
-    group.start_round("ann", ann, 2)
+    game.start_round("ann", ann, 2)
     expect take_turn(di, code, "A goose", round: 2) == second_passage
     expect di.send(Server.overview.of(code, 1)).stage == first
     expect ed.send(Server.overview.of(code, 2)) fails e and e.kind is :not_found
@@ -166,7 +168,7 @@ test "the code admits people just while a round is being set or played" with sce
 
 test "deleting a game deletes every round" with scenarios {
   play(() => {
-    Group { code, hal, ann, bo, cy } = in_anns_round()
+    SampleGame { code, hal, ann, bo, cy } = in_anns_round()
     hal.send(Server.games.delete(code))
     for person in [hal, ann, bo, cy] {
       for round in 1..=2 {
@@ -180,18 +182,18 @@ test "everyone gets a turn to set in the order that they joined, for 27 rounds"
     with scenarios, test_tabs {
   set_time_limit(2m)
   play(() => {
-    group = after_round_one()
-    Group { code, hal, ann, bo, cy } = group
+    game = after_round_one()
+    SampleGame { code, hal, ann, bo, cy } = game
     (names, people) = (["hal", "ann", "bo", "cy"], [hal, ann, bo, cy])
     for round in 2..=27 {
       turn = (round - 1) % 4
-      expect group.offered() == names[turn]
-      group.start_round(names[turn], people[turn], round)
+      expect game.offered() == names[turn]
+      game.start_round(names[turn], people[turn], round)
       _ = copy_all(code, round, people[turn], [people[(turn + 1) % 4], people[(turn + 2) % 4]])
       people[turn].send(Server.results.reveal_truth(code, round, 3))
     }
 
-    expect group.offered() is none
+    expect game.offered() is none
     expect hal.send(Server.rounds.choose_setter(code, 28, none)) fails e
       and e.message == "This game has had all its rounds."
     tab = hal.open_tab("/games/{code}")
@@ -205,7 +207,7 @@ test "everyone gets a turn to set in the order that they joined, for 27 rounds"
 test "the host chooses Ann, everyone waits for her, and she starts round 2"
     with scenarios, test_tabs {
   play(() => {
-    Group { code, hal, ann, bo, cy } = after_round_one()
+    SampleGame { code, hal, ann, bo, cy } = after_round_one()
     tabs = [hal, ann, bo, cy].map(person => person.open_tab("/games/{code}"))
     [hals, anns, bos, cys] = tabs else never
     expect tabs.map(tab => tab.is_visible("Play another round")) == [true, false, false, false]
@@ -255,10 +257,10 @@ test "the host chooses Ann, everyone waits for her, and she starts round 2"
 test "someone who is replaced as the setter is told why, and keeps their passage"
     with scenarios, test_tabs {
   play(() => {
-    group = after_round_one()
-    group.choose("ann", 2)
+    game = after_round_one()
+    game.choose("ann", 2)
     (hals, anns) =
-      (group.hal.open_tab("/games/{group.code}"), group.ann.open_tab("/games/{group.code}"))
+      (game.hal.open_tab("/games/{game.code}"), game.ann.open_tab("/games/{game.code}"))
     anns.click("Set round 2")
     anns.type("Passage", second_passage)
     hals.click("Change the setter")
@@ -284,15 +286,15 @@ const anns_passage = "My own passage about a heron and a kettle"
 test "a replaced setter is told that the round has started, and is offered it"
     with scenarios, test_tabs {
   play(() => {
-    group = after_round_one()
-    group.choose("ann", 2)
-    tab = group.ann.open_tab("/games/{group.code}")
+    game = after_round_one()
+    game.choose("ann", 2)
+    tab = game.ann.open_tab("/games/{game.code}")
     tab.click("Set round 2")
     tab.type("Passage", anns_passage)
-    group.choose("bo", 2)
+    game.choose("bo", 2)
     expect becomes_true(5s, () => tab.screen().contains("You aren't the host's choice"))
 
-    group.bo.send(Server.rounds.start(group.code, 2, second_passage, 20))
+    game.bo.send(Server.rounds.start(game.code, 2, second_passage, 20))
     expect becomes_true(5s, () => tab.screen().contains("Round 2 has started"))
     wait(1m)
     expect tab.value("Passage") == anns_passage and not tab.is_visible("Start round 2")
@@ -303,11 +305,11 @@ test "a replaced setter is told that the round has started, and is offered it"
 
 test "the form of a round that has come and gone offers the newest" with scenarios, test_tabs {
   play(() => {
-    group = after_round_one()
-    group.start_round("bo", group.bo, 2)
-    group.hal.send(Server.rounds.call_off(group.code, 2))
-    group.start_round("hal", group.hal, 3)
-    tab = group.ann.open_tab("/games/{group.code}/rounds/2/set")
+    game = after_round_one()
+    game.start_round("bo", game.bo, 2)
+    game.hal.send(Server.rounds.call_off(game.code, 2))
+    game.start_round("hal", game.hal, 3)
+    tab = game.ann.open_tab("/games/{game.code}/rounds/2/set")
     expect tab.screen().contains("Round 2 has started") and not tab.is_visible("Start round 2")
     tab.click("Go to round 3")
     expect tab.is_visible("Round 3, set by hal")
@@ -316,9 +318,9 @@ test "the form of a round that has come and gone offers the newest" with scenari
 
 test "the setter who starts a round isn't offered it while it loads" with scenarios, test_tabs {
   play(() => {
-    group = after_round_one()
-    group.choose("ann", 2)
-    tab = group.ann.open_tab("/games/{group.code}/rounds/2/set")
+    game = after_round_one()
+    game.choose("ann", 2)
+    tab = game.ann.open_tab("/games/{game.code}/rounds/2/set")
     tab.type("Passage", anns_passage)
     tab.set_network(:late_reply(1s), only: each("rounds/start", "overview/of"))
     always(
@@ -336,13 +338,13 @@ test "the setter who starts a round isn't offered it while it loads" with scenar
 test "a setter who presses too late keeps her passage, and is offered the round"
     with scenarios, test_tabs {
   play(() => {
-    group = after_round_one()
-    group.choose("ann", 2)
-    tab = group.ann.open_tab("/games/{group.code}/rounds/2/set")
+    game = after_round_one()
+    game.choose("ann", 2)
+    tab = game.ann.open_tab("/games/{game.code}/rounds/2/set")
     tab.type("Passage", anns_passage)
     tab.set_network(:late_request(1s))
     tab.click("Start round 2")
-    group.start_round("bo", group.bo, 2)
+    game.start_round("bo", game.bo, 2)
     wait(3s)
     expect tab.is_visible("Round 2 has started") and tab.value("Passage") == anns_passage
     expect tab.is_visible("bo has already started round 2.") and tab.is_visible("Go to round 2")
@@ -357,8 +359,8 @@ test "whatever happens elsewhere, a round's form says where the game has got to"
   happenings: [Happening; 8],
 ) with scenarios, test_tabs {
   play(() => {
-    group = after_round_one()
-    Group { code, hal, ann, bo, .. } = group
+    game = after_round_one()
+    SampleGame { code, hal, ann, bo, .. } = game
     round = if is_for_round_3 { 3 } else { 2 }
     tab = ann.open_tab("/games/{code}/rounds/{round}/set")
     tab.type("Passage", anns_passage)
@@ -376,7 +378,7 @@ test "whatever happens elsewhere, a round's form says where the game has got to"
             setter.send(Server.rounds.start(code, newest + 1, second_passage, 20))
             (newest, is_being_played, chosen) = (newest + 1, true, none)
           } else {
-            group.choose(name, newest + 1)
+            game.choose(name, newest + 1)
             chosen = name
           }
         }
@@ -400,47 +402,47 @@ test "whatever happens elsewhere, a round's form says where the game has got to"
 
 test "a withdrawal from an old screen is refused, and the round goes on" with scenarios, test_tabs {
   play(() => {
-    group = after_round_one()
-    group.choose("bo", 2)
-    tab = group.hal.open_tab("/games/{group.code}")
+    game = after_round_one()
+    game.choose("bo", 2)
+    tab = game.hal.open_tab("/games/{game.code}")
     tab.set_network(:late_request(3s), only: "choose_setter")
     tab.click("Withdraw the choice")
-    group.bo.send(Server.rounds.start(group.code, 2, second_passage, 20))
+    game.bo.send(Server.rounds.start(game.code, 2, second_passage, 20))
     expect becomes_true(10s, () => tab.screen().contains("bo has already started round 2."))
     wait(3s)
-    expect group.cy.send(Server.overview.of(group.code)).stage is :copying(_)
+    expect game.cy.send(Server.overview.of(game.code)).stage is :copying(_)
   })
 }
 
 test "a reveal hears of the next round after an outage, and of the game's deletion"
     with scenarios, test_tabs {
   play(() => {
-    group = after_round_one()
-    tab = group.bo.open_tab("/games/{group.code}")
+    game = after_round_one()
+    tab = game.bo.open_tab("/games/{game.code}")
     kill()
     wait(2m)
     scenarios.start([])
-    group.choose("ann", 2)
+    game.choose("ann", 2)
     expect becomes_true(10s, () => tab.is_visible("Waiting for ann to set round 2"))
-    group.hal.send(Server.games.delete(group.code))
+    game.hal.send(Server.games.delete(game.code))
     expect becomes_true(5s, () => tab.screen().contains("its host has deleted it"))
   })
 }
 
 test "a reveal stays as it's being read, however many rounds go by" with scenarios, test_tabs {
   play(() => {
-    group = in_anns_round()
-    Group { code, hal, ann, bo, cy } = group
-    truth = copy_all(code, 2, ann, [hal, bo, cy])
-    guess(hal, code, 2, truth, 3)
-    guess(cy, code, 2, truth, 2)
+    game = in_anns_round()
+    SampleGame { code, hal, ann, bo, cy } = game
+    copies = copy_all(code, 2, ann, [hal, bo, cy])
+    guess(hal, code, 2, copies, 3)
+    guess(cy, code, 2, copies, 2)
     tab = bo.open_tab("/games/{code}")
     ann.send(Server.results.reveal_truth(code, 2, 3))
     expect becomes_true(5s, () => tab.is_visible("hal wins"))
     wait(1s)
     tab.click("Compare cy's tree")
 
-    group.start_round("cy", cy, 3)
+    game.start_round("cy", cy, 3)
     _ = copy_all(code, 3, cy, [hal, ann])
     cy.send(Server.results.reveal_truth(code, 3, 3))
     expect becomes_true(5s, () => tab.is_visible("Go to round 3"))
@@ -449,7 +451,7 @@ test "a reveal stays as it's being read, however many rounds go by" with scenari
     tab.click("Go to round 3")
     expect tab.is_visible("Nobody finished a tree")
 
-    group.start_round("hal", hal, 4)
+    game.start_round("hal", hal, 4)
     expect becomes_true(5s, () => tab.is_visible("Go to round 4"))
     expect tab.is_visible("Round 3, set by cy")
   })
@@ -475,8 +477,8 @@ test "an earlier round has an address of its own, for the game's people alone"
 test "a text that was put away in one round doesn't cost the look in the next"
     with scenarios, test_tabs {
   play(() => {
-    (hal, code) = hosted()
-    (ann, bo, cy) = (seated("ann", code), seated("bo", code), seated("cy", code))
+    game = gathered()
+    SampleGame { code, hal, ann, bo, cy } = game
     tab = cy.open_tab("/games/{code}")
     tab.click("Show me the text")
     put_text_away(tab)
@@ -485,7 +487,7 @@ test "a text that was put away in one round doesn't cost the look in the next"
     wait(3m)
     _ = copy_all(code, 1, hal, [ann, bo])
     hal.send(Server.results.reveal_truth(code, 1, 3))
-    Group { code, hal, ann, bo, cy }.start_round("ann", ann, 2)
+    game.start_round("ann", ann, 2)
 
     tab.click(css(".game-card"))
     expect not is_stored(tab, "The grey")

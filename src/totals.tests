@@ -6,26 +6,26 @@ import ./main { play }
 import ./results
 import ./rounds
 import ./support/accounts { joined }
-import ./support/moves { copy_all, guess, propose, seated, table_for }
-import ./support/sample_game { Group, after_first, after_round_one, in_anns_round }
+import ./support/moves { copy_all, guess, propose, seated, table_for, true_links }
+import ./support/sample_game { SampleGame, after_first, after_round_one, in_anns_round }
 import ./support/screens { lines_in }
 
 // In Ann's round, Bo gets 3 parents right, Hal and Cy 2, and Ann 1.
-fn guessed_in_anns_round() -> Group {
-  group = in_anns_round()
-  Group { code, hal, ann, bo, cy } = group
-  truth = copy_all(code, 2, ann, [hal, bo, cy])
+fn guessed_in_anns_round() -> SampleGame {
+  game = in_anns_round()
+  SampleGame { code, hal, ann, bo, cy } = game
+  copies = copy_all(code, 2, ann, [hal, bo, cy])
   for (person, right) in [(copy bo, 3), (copy hal, 2), (copy cy, 2), (copy ann, 1)] {
-    guess(person, code, 2, truth, right)
+    guess(person, code, 2, copies, right)
   }
 
-  group
+  game
 }
 
 test "a round's points count from its reveal, and outlast a restart" with scenarios {
   play(() => {
-    group = guessed_in_anns_round()
-    Group { code, hal, ann, bo, cy } = group
+    game = guessed_in_anns_round()
+    SampleGame { code, hal, ann, bo, cy } = game
     for person in [hal, ann, bo, cy] { expect table_for(person, code) == after_first }
     ann.send(Server.results.reveal_truth(code, 2, 3))
     expected: List<Text> = [
@@ -38,28 +38,23 @@ test "a round's points count from its reveal, and outlast a restart" with scenar
     expect table_for(cy, code) == expected
     kill()
     start([])
-    expect table_for(hal, code) == expected and group.offered() == "bo"
+    expect table_for(hal, code) == expected and game.offered() == "bo"
   })
 }
 
 test "a called-off round gives no points, and a shared win counts for each" with scenarios {
   play(() => {
-    group = guessed_in_anns_round()
-    Group { code, hal, ann, bo, cy } = group
+    game = guessed_in_anns_round()
+    SampleGame { code, hal, ann, bo, cy } = game
     hal.send(Server.rounds.call_off(code, 2))
     expect table_for(bo, code) == after_first
 
-    group.start_round("bo", bo, 3)
-    truth = copy_all(code, 3, bo, [hal, ann, cy])
-    for person in [hal, cy] { guess(person, code, 3, truth, 1) }
+    game.start_round("bo", bo, 3)
+    copies = copy_all(code, 3, bo, [hal, ann, cy])
+    for person in [hal, cy] { guess(person, code, 3, copies, 1) }
 
     // Bo has the most right, but hasn't finished. Ann takes back her only choice.
-    propose(
-      bo,
-      code,
-      [1, 2].map(version => (version, truth.parent_of(version) else never)),
-      round: 3,
-    )
+    propose(bo, code, true_links(copies)[..2], round: 3)
     for parent in [some(0), none] { ann.send(Server.guessing.choose_parent(code, 3, 1, parent)) }
     bo.send(Server.results.reveal_truth(code, 3, 3))
     expect hal.send(Server.totals.of(code)).revealed == [1, 3]
@@ -75,13 +70,13 @@ test "a called-off round gives no points, and a shared win counts for each" with
 test "the totals begin with round 2, have a row for a newcomer, and are closed to strangers"
     with scenarios {
   play(() => {
-    group = after_round_one()
-    (code, di) = (group.code, joined("di"))
-    group.choose("ann", 2)
+    game = after_round_one()
+    (code, di) = (game.code, joined("di"))
+    game.choose("ann", 2)
     _ = di.send(Server.invitations.accept(code))
     expect di.send(Server.totals.of(code)) fails e
       and e.message == "There are no totals until round 2 has started."
-    group.start_round("ann", group.ann, 2)
+    game.start_round("ann", game.ann, 2)
     expect table_for(di, code) == after_first + ["di: -, total 0, won 0, place 4"]
     expect di.send(Server.totals.of(code)).rows.find_where(row => row.is_you) == 4
     expect joined("mal").send(Server.totals.of(code)) fails e and e.kind is :not_found
@@ -92,8 +87,8 @@ test "the totals begin with round 2, have a row for a newcomer, and are closed t
 
 test "the table follows the reveals, and leads back to each of them" with scenarios, test_tabs {
   play(() => {
-    group = guessed_in_anns_round()
-    Group { code, hal, ann, bo, cy } = group
+    game = guessed_in_anns_round()
+    SampleGame { code, hal, ann, bo, cy } = game
     tab = hal.open_tab("/games/{code}")
     tab.click("Totals")
     expect lines_in(tab) == [
@@ -106,10 +101,10 @@ test "the table follows the reveals, and leads back to each of them" with scenar
     expect tab.texts(css(".rounds a")) == ["Round 1"] and tab.texts(css(".you")) == ["hal"]
 
     ann.send(Server.results.reveal_truth(code, 2, 3))
-    group.start_round("bo", bo, 3)
+    game.start_round("bo", bo, 3)
     _ = joined("di").send(Server.invitations.accept(code))
     hal.send(Server.rounds.call_off(code, 3))
-    group.start_round("cy", cy, 4)
+    game.start_round("cy", cy, 4)
     expect becomes_true(5s, () => tab.is_visible("Go to round 4"))
     expect lines_in(tab) == [
       "Player|Place|Total|Won|Round 1|Round 2",
@@ -130,10 +125,10 @@ test "the table follows the reveals, and leads back to each of them" with scenar
 
 test "there's no way to the totals in round 1, or for a stranger" with scenarios, test_tabs {
   play(() => {
-    group = after_round_one()
-    expect not group.bo.open_tab("/games/{group.code}").is_visible("Totals")
-    group.start_round("ann", group.ann, 2)
-    tab = joined("mal").open_tab("/games/{group.code}/totals")
+    game = after_round_one()
+    expect not game.bo.open_tab("/games/{game.code}").is_visible("Totals")
+    game.start_round("ann", game.ann, 2)
+    tab = joined("mal").open_tab("/games/{game.code}/totals")
     expect tab.is_visible("You aren't in that game, or its host has deleted it.")
   })
 }
@@ -142,10 +137,10 @@ test "a phone shows each name, place and total of a full game after 27 rounds"
     with scenarios, test_tabs {
   set_time_limit(2m)
   play(() => {
-    group = after_round_one()
-    Group { code, hal, ann, bo, cy } = group
+    game = after_round_one()
+    SampleGame { code, hal, ann, bo, cy } = game
     for round in 2..=27 {
-      group.start_round("ann", ann, round)
+      game.start_round("ann", ann, round)
       if round == 2 {
         for number in 1..=23 { _ = seated("latecomer-with-a-long-name-{number}", code) }
       }

@@ -1,6 +1,5 @@
 // What people do in a game, and what they're sent, without a page.
 import server/scenarios { TestClient }
-import ../../share/limits
 import ../../share/tree { Tree }
 import ../copying
 import ../games
@@ -9,16 +8,28 @@ import ../invitations
 import ../lineup
 import ../overview { Desk }
 import ../rounds
-import ../state { CopyText }
+import ../state { CopyText, LookSeconds, Passage, Title }
 import ../totals
 import ./accounts { joined }
 
 pub const original = "The grey goose ate half a map of Flanders."
 
-// Hal starts a game, in which a look lasts 30 seconds. This returns him and its code.
-pub fn hosted() -> (TestClient, Text) {
+// Hal starts a game. This returns him and its code.
+pub fn hosted(passage: Passage = original, look_seconds: LookSeconds = 30) -> (TestClient, Text) {
   hal = joined("hal")
-  (hal, hal.send(Server.games.host("Friday", original, 30)))
+  (hal, hal.send(Server.games.host("Friday", passage, look_seconds)))
+}
+
+// Starts a game for people who already have accounts, and returns its code.
+pub fn host_for(
+  host: TestClient,
+  players: [TestClient],
+  title: Title = "Friday",
+  passage: Passage = original,
+) -> Text {
+  code = host.send(Server.games.host(title, passage, 30))
+  for player in players { _ = player.send(Server.invitations.accept(code)) }
+  code
 }
 
 // Makes someone an account, and has them join a game.
@@ -42,14 +53,38 @@ pub fn take_turn(player: TestClient, code: Str, text: CopyText, round: Int = 1) 
   exemplar
 }
 
-// Has each copyist take a turn, and then ends the copying. This returns the true tree.
-pub fn copy_all(code: Str, round: Int, setter: TestClient, copyists: [TestClient]) -> Tree {
-  written = List.filled_by(copyists.size, i => "Copy {i} of round {round}")
-  exemplars =
-    List.filled_by(copyists.size, i => take_turn(copyists[i], code, written[i], round: round))
-  setter.send(Server.lineup.end_copying(code, round, limits.max_players))
+// Where a copy is in the lineup, and what its author read. Both are random, so tests look them up.
+pub data LinedUpCopy { version: Int, letter: Text, true_parent: Int }
+
+// Has the copyists take their turns in order, and then ends the copying. This returns where each
+// one's copy is, which it finds by its words. Those all differ, unless `written` gives them.
+pub fn copy_all(
+  code: Str,
+  round: Int,
+  setter: TestClient,
+  copyists: [TestClient],
+  written: [Text] = [],
+) -> List<LinedUpCopy> {
+  turns = List.filled_by(copyists.size, i => {
+    text = if written.is_empty() { "Copy {i} of round {round}" } else { copy written[i] }
+    (copy text, take_turn(copyists[i], code, text, round: round))
+  })
+
+  people = setter.send(Server.overview.of(code)).people
+  unfinished = people.count(person => person.progress is some(:waiting | :working))
+  setter.send(Server.lineup.end_copying(code, round, unfinished))
+
   texts = texts_of(setter, code)
-  Tree { parents: texts.map(text => texts.find(exemplars[try written.find(text)])) }
+  turns.map(((text, exemplar)) => {
+    version = 1 + (texts[1..].find(text) else never)
+    letter = "{Char(u8('A') + u8(version - 1))}"
+    LinedUpCopy { version, letter, true_parent: texts.find(exemplar) else never }
+  })
+}
+
+// Each copy with its true parent, in the lineup's order.
+pub fn true_links(copies: [LinedUpCopy]) -> List<(Int, Int)> {
+  copies.map(it => (it.version, it.true_parent)).sorted()
 }
 
 pub fn texts_of(player: TestClient, code: Str) -> List<Text> {
@@ -70,12 +105,12 @@ pub fn propose(player: TestClient, code: Str, links: [(Int, Int)], round: Int = 
 }
 
 // Finishes a tree of three copies in which this many parents are right.
-pub fn guess(player: TestClient, code: Str, round: Int, truth: Tree, right: Int) {
+pub fn guess(player: TestClient, code: Str, round: Int, copies: [LinedUpCopy], right: Int) {
   for choices in 0..64 {
     links = [(1, choices % 4), (2, choices / 4 % 4), (3, choices / 16)]
     var proposed: Tree? = Tree.blank(4)
     for (version, parent) in links { proposed = proposed?.with_parent(version, parent) }
-    if proposed is not none and links.count(link => truth.parent_of(link.0) == link.1) == right {
+    if proposed is not none and links.count(link => true_links(copies).has(link)) == right {
       return propose(player, code, links, round: round)
     }
   }
@@ -83,13 +118,14 @@ pub fn guess(player: TestClient, code: Str, round: Int, truth: Tree, right: Int)
   panic("there's no such tree")
 }
 
+// The id of someone in the game, while its host has a setter to choose.
 pub fn id_of(name: Str, host: TestClient, code: Str) -> Text {
   candidates =
     host.send(Server.rounds.schedule(code)).choice?.candidates else panic("there's no choice")
   candidates.first_where(it => it.name == name)?.id else panic("they aren't in the game")
 }
 
-// Each row as its name, its points in each round, its total, its wins and its place.
+// Each row of the totals as its name, its points in each round, its total, its wins and its place.
 pub fn table_for(person: TestClient, code: Str) -> List<Text> {
   person.send(Server.totals.of(code)).rows.map(row => {
     points = row.points.map(it => if it is some(count) { "{count}" } else { "-" }).join(" ")
