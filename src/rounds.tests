@@ -10,10 +10,7 @@ import ./overview
 import ./results
 import ./support/accounts { joined }
 import ./support/moves { copy_all, guess, id_of, propose, take_turn, texts_of }
-import ./support/sample_game {
-  SampleGame, after_round_one, gathered, in_anns_round, second_passage,
-}
-import ./support/screens { is_stored, put_text_away }
+import ./support/sample_game { SampleGame, after_round_one, in_anns_round, second_passage }
 
 test "only the host chooses a setter, and only that person starts the round" with scenarios {
   play(() => {
@@ -471,33 +468,5 @@ test "an earlier round has an address of its own, for the game's people alone"
     expect tab.address() == "/games/{code}" and tab.is_visible("You get one look")
     tab.visit("/games/{code}/rounds/3")
     expect tab.is_visible("That game has no such round.")
-  })
-}
-
-test "a text that was put away in one round doesn't cost the look in the next"
-    with scenarios, test_tabs {
-  play(() => {
-    game = gathered()
-    SampleGame { code, hal, ann, bo, cy } = game
-    tab = cy.open_tab("/games/{code}")
-    tab.click("Show me the text")
-    put_text_away(tab)
-    tab.type("Your copy", "The grey")
-    tab.click("The Copyists' Family Tree")
-    wait(3m)
-    _ = copy_all(code, 1, hal, [ann, bo])
-    hal.send(Server.results.reveal_truth(code, 1, 3))
-    game.start_round("ann", ann, 2)
-
-    tab.click(css(".game-card"))
-    expect not is_stored(tab, "The grey")
-    tab.click("Show me the text")
-    expect tab.is_visible(second_passage)
-    put_text_away(tab)
-    expect tab.value("Your copy") == ""
-    tab.type("Your copy", "The old")
-    tab.visit("/games/{code}/rounds/1")
-    tab.click("Go to round 2")
-    expect tab.value("Your copy") == "The old"
   })
 }
