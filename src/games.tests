@@ -4,11 +4,12 @@ import server/saved_state
 import server/scenarios { anonymous, becomes_true, kill, start, wait }
 import ./invitations
 import ./main { play }
+import ./overview
 import ./rounds
 import ./rules
 import ./support/accounts { joined }
 import ./support/moves { original, propose }
-import ./support/sample_game { SampleGame, lined_up }
+import ./support/sample_game { SampleGame, in_anns_round, lined_up }
 
 test "a game is started once, even if it's sent again after the server is killed" with scenarios {
   play(() => {
@@ -199,5 +200,17 @@ test "only its host deletes a game, and its players are told" with scenarios, te
     expect hosts_tab.address() == "/" and hosts_tab.texts(css(".game-card h3")) == ["Monday"]
     expect becomes_true(5s, () => tab.screen().contains("its host has deleted it"))
     expect ann.send(Server.games.mine()).is_empty()
+  })
+}
+
+test "deleting a game deletes every round" with scenarios {
+  play(() => {
+    SampleGame { code, hal, ann, bo, cy } = in_anns_round()
+    hal.send(Server.games.delete(code))
+    for person in [hal, ann, bo, cy] {
+      for round in 1..=2 {
+        expect person.send(Server.overview.of(code, round)) fails e and e.kind is :not_found
+      }
+    }
   })
 }

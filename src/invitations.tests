@@ -3,8 +3,10 @@ import test_tabs { css, open_tab }
 import server/scenarios { becomes_true }
 import ./main { play }
 import ./overview
+import ./rounds
 import ./support/accounts { join_by_form, joined }
-import ./support/moves { hosted, original, seated }
+import ./support/moves { hosted, original, seated, take_turn }
+import ./support/sample_game { SampleGame, after_round_one, second_passage }
 
 test "a player types the code carelessly, and the host sees them arrive" with scenarios, test_tabs {
   play(() => {
@@ -65,6 +67,30 @@ test "of three who race for the last seat, one gets it" with scenarios {
     // Someone who is already in can still follow the link.
     expect hal.send(Server.invitations.accept(code)) == code
     expect hal.send(Server.overview.of(code)).people.size == 27
+  })
+}
+
+test "the code admits people just while a round is being set or played" with scenarios {
+  play(() => {
+    game = after_round_one()
+    SampleGame { code, hal, ann, .. } = game
+    (di, ed, accept) = (joined("di"), joined("ed"), Server.invitations.accept(code))
+    first = hal.send(Server.overview.of(code)).stage
+    expect di.send(accept) fails e and e.message == "That game is over."
+    game.choose("ann", 2)
+    _ = di.send(accept)
+    hal.send(Server.rounds.choose_setter(code, 2, none))
+    expect ed.send(accept) fails e and e.message == "That game is over."
+    for round in [none, some(1)] {
+      expect ed.send(Server.overview.of(code, round)) fails e and e.kind is :not_found
+    }
+
+    game.start_round("ann", ann, 2)
+    expect take_turn(di, code, "A goose", round: 2) == second_passage
+    expect di.send(Server.overview.of(code, 1)).stage == first
+    expect ed.send(Server.overview.of(code, 2)) fails e and e.kind is :not_found
+    expect ed.send(Server.rounds.schedule(code)) fails e and e.kind is :not_found
+    _ = ed.send(accept)
   })
 }
 
