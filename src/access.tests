@@ -136,7 +136,7 @@ test "nobody can tell a copy's parent until the reveal" with scenarios {
   )
 }
 
-// The same words are handed in by Bo in one world, and by Cy in the other. The host follows the
+// The same words are handed in by Bo in one world, and by Cy in the other. The setter follows the
 // turns, so he isn't asked until he has ended the copying.
 test "nobody can tell who wrote a copy in the lineup until the reveal" with scenarios {
   set_time_limit(5m)

@@ -114,7 +114,7 @@ test "a copy is saved once, even if the server crashes or its disk fails" with s
 
 // ## Through the page
 
-test "a player reads, puts the text away and writes, and the host follows"
+test "a player reads, puts the text away and writes, and the setter follows"
     with scenarios, test_tabs {
   play(() => {
     (hal, code) = hosted()

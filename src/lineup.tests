@@ -16,7 +16,7 @@ import ./support/moves { copy_all, host_for, hosted, original, seated, take_turn
 import ./support/sample_game { gathered }
 import ./support/screens { put_text_away }
 
-test "only the host ends the copying, once, and not before there are two copies" with scenarios {
+test "only the setter ends the copying, once, and not before there are two copies" with scenarios {
   play(() => {
     (hal, code) = hosted()
     (ann, bo, end) =
@@ -35,7 +35,7 @@ test "only the host ends the copying, once, and not before there are two copies"
   })
 }
 
-test "the copying doesn't end on someone whom the host hasn't seen arrive" with scenarios {
+test "the copying doesn't end on someone whom the setter hasn't seen arrive" with scenarios {
   play(() => {
     (hal, code) = hosted()
     for name in ["ann", "bo"] { _ = take_turn(seated(name, code), code, "A goose") }
@@ -200,7 +200,7 @@ test "however turns overlap and the clock moves, the reveal has what each player
   }
 }
 
-test "the host is asked before a slow player is left out" with scenarios, test_tabs {
+test "the setter is asked before a slow player is left out" with scenarios, test_tabs {
   play(() => {
     (hal, code) = hosted()
     tab = hal.open_tab("/games/{code}")

@@ -64,7 +64,7 @@ test "finished trees are scored and placed, and an unfinished one comes last" wi
   })
 }
 
-test "only the host reveals, once, knowing who isn't done, and then it's final" with scenarios {
+test "only the setter reveals, once, knowing who isn't done, and then it's final" with scenarios {
   play(() => {
     SampleGame { code, hal, ann, .. } = lined_up()
     show = Server.results.reveal_truth(code, 1, 3)

@@ -41,7 +41,8 @@ test "only the host chooses a setter, and only that person starts the round" wit
   })
 }
 
-test "the setter has the host's old part, and the host copies" with scenarios {
+test "in another's round the host copies, and only its setter follows the turns and moves it on"
+    with scenarios {
   play(() => {
     SampleGame { code, hal, ann, bo, .. } = in_anns_round()
     expect ann.send(Server.copying.look(code, 2)) fails e and e.kind is :forbidden
