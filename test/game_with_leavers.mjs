@@ -2,15 +2,9 @@
 // Plays a round against the built server in which every player hands in a copy of 120 words and
 // leaves, and as many newcomers do the same. Both groups then come back in turn to propose trees.
 import assert from "node:assert/strict";
-import { call, post, serve, signUp, takeTurn, wordsBy } from "./support/server.mjs";
+import { call, post, proposeChain, serve, signUp, takeTurn, wordsBy } from "./support/server.mjs";
 
 const copies = 52;
-
-async function proposeChain(player) {
-  for (let version = 1; version <= copies; version++) {
-    await call(player, "guessing/choose_parent", { code, round: 1, version, parent: version - 1 });
-  }
-}
 
 // Each group fills the game, and all its people act at once.
 async function inGroups(act) {
@@ -33,7 +27,7 @@ for (let number = 1; number <= copies; number++) players.push(await signUp(`play
 const code = await call(host, "games/host", { title: "Leavers", passage: wordsBy("host", 80), look_seconds: 30 });
 await inGroups((player) => takeTurn(player, code, 1));
 await call(host, "lineup/end_copying", { code, round: 1, unfinished: 0 });
-await inGroups(proposeChain);
+await inGroups((player) => proposeChain(player, code, copies));
 await call(host, "results/reveal_truth", { code, round: 1, unfinished: 0 });
 
 const started = performance.now();

@@ -2,14 +2,7 @@
 // Plays the largest game that's allowed against the built server: 26 players at once, and copies of
 // 120 words.
 import assert from "node:assert/strict";
-import { call, serve, signUp, takeTurn, wordsBy } from "./support/server.mjs";
-
-async function proposeChain(player, code) {
-  for (let version = 1; version <= 26; version++) {
-    await call(player, "guessing/choose_parent", { code, round: 1, version, parent: version - 1 });
-  }
-  await call(player, "guessing/finish", { code, round: 1 });
-}
+import { call, proposeChain, serve, signUp, takeTurn, wordsBy } from "./support/server.mjs";
 
 await serve();
 const host = await signUp("host");
@@ -20,7 +13,8 @@ const code = await call(host, "games/host", { title: "Largest", passage: wordsBy
 await Promise.all(players.map((player) => call(player, "invitations/accept", { typed_code: code })));
 await Promise.all(players.map((player) => takeTurn(player, code, 1)));
 await call(host, "lineup/end_copying", { code, round: 1, unfinished: 0 });
-await Promise.all(players.map((player) => proposeChain(player, code)));
+await Promise.all(players.map((player) => proposeChain(player, code, 26)));
+await Promise.all(players.map((player) => call(player, "guessing/finish", { code, round: 1 })));
 await call(host, "results/reveal_truth", { code, round: 1, unfinished: 0 });
 
 const started = performance.now();

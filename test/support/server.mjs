@@ -74,3 +74,10 @@ export async function takeTurn(player, code, round) {
   await call(player, "copying/hand_in", { code, round, text: wordsBy(player.name, 120) });
   return exemplar;
 }
+
+// In round 1, gives each of this many copies the version before it as its parent.
+export async function proposeChain(player, code, copies) {
+  for (let version = 1; version <= copies; version++) {
+    await call(player, "guessing/choose_parent", { code, round: 1, version, parent: version - 1 });
+  }
+}
