@@ -42,6 +42,18 @@ test "a player joins by the host's link" with scenarios, test_tabs {
   })
 }
 
+test "someone who opens the link again is taken to the game, and keeps their place"
+    with scenarios, test_tabs {
+  play(() => {
+    (_, code) = hosted(passage: "the old grey goose ate maps")
+    (ann, _) = (seated("ann", code), seated("bo", code))
+    tab = ann.open_tab("/join/{code}")
+    tab.click("Go to the game")
+    expect tab.is_visible("You get one look")
+    expect tab.texts(css(".people .name")) == ["hal", "ann (you)", "bo"]
+  })
+}
+
 test "a wrong code is explained, and a stranger sees nothing of a game" with scenarios, test_tabs {
   play(() => {
     ((_, code), tab) = (hosted(), joined("mal").open_tab("/"))

@@ -254,6 +254,25 @@ test "the shared mistakes are listed with the copies that have them" with scenar
   })
 }
 
+test "each mark has a tip, and a word that has moved is left out and added"
+    with scenarios, test_tabs {
+  play(() => {
+    (hal, code) = hosted(passage: "the old grey goose ate maps")
+    players = [seated("ann", code), seated("bo", code)]
+    written: List<Text> = ["the old gray goose ate maps", "the grey goose ate old maps"]
+    [anns, bos] = copy_all(code, 1, hal, players, written: written) else never
+    tab = hal.open_tab("/games/{code}")
+    expect marked(tab, anns.letter) == ["gray", "", ""]
+    expect marked(tab, bos.letter) == ["", "old", "old"]
+    expect tab.attribute(css("#aligned mark"), "data-tip") == "Replaces “grey” in {anns.letter}"
+    expect tab.attribute(css("#aligned del"), "data-tip") == "Left out in {bos.letter}"
+    expect tab.attribute(css("#aligned ins"), "data-tip") == "Added in {bos.letter}"
+
+    tab.click("Shared mistakes")
+    expect tab.is_visible("No two versions differ from the original in the same way.")
+  })
+}
+
 test "a mistake that was handed down is shown in every tab, on its link and at the reveal"
     with scenarios, test_tabs {
   play(() => {

@@ -1,12 +1,12 @@
 import tasks
-import test_tabs { css }
-import server/scenarios { TestClient, becomes_true }
+import test_tabs { BrowserTab, css, in_row }
+import server/scenarios { TestClient, becomes_true, wait }
 import ./guessing
 import ./invitations
 import ./main { play }
 import ./overview
 import ./support/accounts { joined }
-import ./support/moves { LinedUpCopy, hosted, propose, true_links }
+import ./support/moves { LinedUpCopy, copy_all, host_for, hosted, propose, seated, true_links }
 import ./support/sample_game { SampleGame, gathered, lined_up }
 
 fn results_of(player: TestClient, code: Str) -> Results {
@@ -101,7 +101,31 @@ test "a choice that races the reveal is either counted or refused" with scenario
   })
 }
 
+test "symbols and a thousands comma don't count as changes, but a decimal point and \"and\" do"
+    with scenarios {
+  play(() => {
+    passage = "We paid £5 at -3 degrees for 1,000 eggs & ham"
+    (changed, changes) = each(
+      (Text("we paid $5 at 3 degrees for 1000 eggs ham"), 0),
+      (passage.replace("1,000", "1.000"), 1),
+      (passage.replace("&", "and"), 1),
+    )
+
+    // Bo hands in the passage itself, so the whole score is Ann's.
+    (hal, code) = hosted(passage: passage)
+    players = [seated("ann", code), seated("bo", code)]
+    _ = copy_all(code, 1, hal, players, written: [changed, passage])
+    propose(hal, code, [(1, 0), (2, 0)])
+    hal.send(Server.results.reveal_truth(code, 1, 2))
+    expect results_of(hal, code).entries[0].marks.score == changes
+  })
+}
+
 // ## Through the page
+
+fn standings_in(tab: BrowserTab) -> List<Text> {
+  tab.texts(css(".standings tbody tr > *")).chunks(6).map(row => row.join("|"))
+}
 
 test "the reveal reaches every screen, and compares each tree with the truth"
     with scenarios, test_tabs {
@@ -128,7 +152,7 @@ test "the reveal reaches every screen, and compares each tree with the truth"
     expect tab.texts(css("#proposed-tree hgroup > *"))
       == ["Your tree", "Score 9, with {right} of 3 parents right"]
     expect tab.texts(css("#proposed-tree [data-node='{anns.letter}'] .verdict")) == ["✗"]
-    expect tab.texts(css(".standings tbody tr > *")).chunks(6).map(row => row.join("|")) == [
+    expect standings_in(tab) == [
       "cy|1|3 of 3|{truth}|The same|Compare",
       "bo|2|{right} of 3|9|{9 - truth} more|Compare",
       "ann||1 of 3|Unfinished||Compare",
@@ -156,5 +180,56 @@ test "the reveal says so if there's a tie, or no finished tree" with scenarios, 
     expect tab.is_visible(
       if is_tie { "ann and hal share the win" } else { "Nobody finished a tree" }
     )
+  })
+}
+
+// Returns Hal's screen at a reveal where his tree, in which Ann copied Bo, scores below the true
+// one. Bo's parent is random, so it may take a few games to get the one that's asked for.
+fn reveal_of_a_low_score(bo_read_original: Bool) -> BrowserTab {
+  (hal, ann, bo) = (joined("hal"), joined("ann"), joined("bo"))
+  written: List<Text> = ["the old gray fat goose ate maps", "the old gray goose ate maps"]
+  loop {
+    code = host_for(hal, [ann, bo], passage: "the old grey goose ate maps")
+    [anns, bos] = copy_all(code, 1, hal, [ann, bo], written: written) else never
+    if (bos.true_parent == 0) != bo_read_original { continue }
+
+    propose(hal, code, [(bos.version, 0), (anns.version, bos.version)])
+    propose(ann, code, [(anns.version, 0), (bos.version, 0)])
+    propose(bo, code, [(anns.version, 0), (bos.version, anns.version)])
+    hal.send(Server.results.reveal_truth(code, 1, 2))
+    return hal.open_tab("/games/{code}")
+  }
+}
+
+test "a tree that scores lower than the truth is explained, and doesn't win"
+    with scenarios, test_tabs {
+  play(() => {
+    bo_read_original = each(true, false)
+    tab = reveal_of_a_low_score(bo_read_original)
+    expect tab.texts(css("#true-tree hgroup p")) == ["Score 3"]
+    expect standings_in(tab).has(
+      if bo_read_original {
+        "hal|2|1 of 2|2|1 fewer|Compare"
+      } else {
+        "hal|3|0 of 2|2|1 fewer|Compare"
+      }
+    )
+    expect tab.is_visible(if bo_read_original { "ann wins" } else { "bo wins" })
+    expect tab.has_text(css(".standings > p"), "A tree can score lower than the truth")
+  })
+}
+
+test "the standings sort by name, and \"Compare\" still shows its own row's tree"
+    with scenarios, test_tabs {
+  play(() => {
+    tab = reveal_of_a_low_score(each(true, false))
+    names = css(".standings tbody tr > :first-child")
+    tab.click("Player")
+    expect tab.texts(names) == ["ann", "bo", "hal"]
+    wait(1s)
+    tab.click("Player")
+    expect tab.texts(names) == ["hal", "bo", "ann"]
+    tab.click(in_row("ann", css(".standings button")))
+    expect tab.texts(css("#proposed-tree h2")) == ["ann's tree"]
   })
 }

@@ -3,14 +3,17 @@ import server/scenarios { TestClient }
 import ../../share/limits
 import ../results
 import ../rounds
-import ./moves { LinedUpCopy, copy_all, guess, hosted, id_of, propose, seated, true_links }
+import ../state { Passage }
+import ./moves {
+  LinedUpCopy, copy_all, guess, hosted, id_of, original, propose, seated, true_links,
+}
 
 // Hal hosts, and the others joined in this order.
 pub data SampleGame { code: Text, hal: TestClient, ann: TestClient, bo: TestClient, cy: TestClient }
 
 // Nobody has had their look yet.
-pub fn gathered() -> SampleGame {
-  (hal, code) = hosted()
+pub fn gathered(passage: Passage = original) -> SampleGame {
+  (hal, code) = hosted(passage: passage)
   (ann, bo, cy) = (seated("ann", code), seated("bo", code), seated("cy", code))
   SampleGame { code, hal, ann, bo, cy }
 }
