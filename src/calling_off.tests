@@ -60,6 +60,9 @@ test "nothing of a called-off round is shown or played again" with scenarios {
       expect person.send(call) fails e and e.message == "The host has called off round 2."
     }
 
+    // A page sends this by itself, so it isn't refused.
+    expect cy.send(Server.copying.put_away(code, 2)) succeeds
+
     expect joined("di").send(Server.invitations.accept(code)) fails e
       and e.message == "That game is over."
 

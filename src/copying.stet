@@ -43,25 +43,28 @@ pub fn start_look(user: User, edit db: State, edit tx: Tx, code: Str, round: Int
   prove if invariants.is_valid(db) {
     not db.parents.has(player.key())
       and not db.versions.has(player.key())
-      and db.versions.has((player.code, round, parent_id))
+      and db.versions.has((code, round, parent_id))
   }
 
   if db.parents.has(player.key()) or db.versions.has(player.key()) {
     panic("a turn that hasn't started has saved nothing")
   }
 
-  if not db.versions.has((player.code, round, parent_id)) { panic("handing in saves a version") }
-  db.parents.insert(player.key(), Private(player.code, parent_id))
-  set_turn(edit db, player, :reading(tx.now + Duration.from_seconds(player.round.look_seconds)))
+  if not db.versions.has((code, round, parent_id)) { panic("handing in saves a version") }
+  db.parents.insert(player.key(), Private(code, parent_id))
+  set_turn(edit db, player, :reading(tx.now + Duration.from_seconds(player.look_seconds())))
 
   // The rules' proofs need to be told that the saved parent reads back.
-  prove facts.parent_of(db, player.code, round, player.id) == parent_id
+  prove facts.parent_of(db, code, round, user.id) == parent_id
 }
 
 // Ends the look for good. The page also calls this when the time is up, so it may come twice.
+//
+// It may also come after the round has been called off. `player_to_act` would refuse it then, and
+// the page would report the failure of a call that it made by itself, so this uses `player`.
 export mutation put_away(user: User, edit db: State, edit tx: Tx, code: Text, round: Int) {
-  player = access.player(db, user, code, round)
-  if player.round.phase is :copying and player.part().turn is :reading(until) {
+  player = access.player(access.member(db, user, code), round)
+  if player.phase() is :copying and player.part().turn is :reading(until) {
     set_turn(edit db, player, :writing(min(until, tx.now)))
   }
 }
@@ -96,12 +99,12 @@ export mutation hand_in(
 }
 
 fn copyist(db: State, user: User, code: Str, round: Int) -> Player {
-  player = access.player_to_act(db, user, code, round)
+  player = access.player_to_act(access.member(db, user, code), round)
   if player.is_setter() {
     fail calls.forbidden("You wrote the original, so you don't copy it.")
   }
 
-  if player.round.phase is not :copying { fail calls.invalid("The setter has ended the copying.") }
+  if player.phase() is not :copying { fail calls.invalid("The setter has ended the copying.") }
   player
 }
 

@@ -46,9 +46,9 @@ export mutation finish(user: User, edit db: State, code: Text, round: Int) {
 
 // Returns the player, and their tree so far.
 fn guesser(db: State, user: User, code: Str, round: Int) -> (Player, Tree) {
-  player = access.player_to_act(db, user, code, round)
+  player = access.player_to_act(access.member(db, user, code), round)
   lineup = access.lineup(db, player) else fail calls.invalid("The copying hasn't ended yet.")
-  if player.round.phase is not :guessing {
+  if player.phase() is not :guessing {
     fail calls.invalid("The true tree has been revealed, so it's too late to change yours.")
   }
 

@@ -36,7 +36,7 @@ pub Ending is backend.Change {
     }
 
     setter = access.setter(db, user, @code, @round)
-    if setter.round.phase is not :copying { fail calls.invalid("The copying has already ended.") }
+    if setter.phase() is not :copying { fail calls.invalid("The copying has already ended.") }
 
     var copyists = access.copyists(db, setter)
     if copyists.size < limits.min_copies {
@@ -52,7 +52,7 @@ pub Ending is backend.Change {
     (lineup, answer) = access.line_up(db, setter, copyists)
     db.lineups.insert(setter.round_key(), lineup)
     db.answers.insert(setter.round_key(), answer)
-    db.games.put(@code, setter.game.with_phase(@round, :guessing))
+    db.games.put(@code, setter.member.game.with_phase(@round, :guessing))
 
     // The invariants' proof is unsteady if it has to find this for itself.
     prove invariants.lineup_is_valid(db, @code, @round)

@@ -4,7 +4,7 @@ import time
 import server/backend { Now, User }
 import ../share/tree { Tree }
 import ./access
-import ./access { Member, Player }
+import ./access { Player }
 import ./account
 import ./facts
 import ./invariants
@@ -76,7 +76,8 @@ export query of(user: User, db: State, now: Now, code: Text, round: Int? = none)
   }
 
   member = access.member(db, user, code)
-  player = access.player(db, user, code, round else member.game.rounds.size)
+  newest = member.game.rounds.size
+  player = access.player(member, round else newest)
   current = stage(db, player, now)
   prove if invariants.is_valid(db) and current is :revealed(shown) {
     every id: Text { shown.has_link_of(db, code, number, id) }
@@ -86,23 +87,23 @@ export query of(user: User, db: State, now: Now, code: Text, round: Int? = none)
 
   Overview {
     code,
-    schedule: rounds.schedule_for(db, member),
-    is_host: member.is_host(),
-    round: player.number,
+    schedule: rounds.schedule_for(db, player.member),
+    is_host: player.member.is_host(),
+    round: player.round,
     is_setter: player.is_setter(),
-    people: people(db, member, player),
-    copies_left_behind: if player.is_setter() and player.round.phase is :copying {
+    people: people(db, player),
+    copies_left_behind: if player.is_setter() and player.phase() is :copying {
       access.parts_left_behind(db, player).size
     } else {
       none
     },
-    look_seconds: player.round.look_seconds,
+    look_seconds: player.look_seconds(),
     stage: current,
   }
 }
 
 fn stage(db: State, asking: Player, now: Moment) -> Stage {
-  if asking.round.phase is :called_off { return :called_off }
+  if asking.phase() is :called_off { return :called_off }
   lineup = access.lineup(db, asking) else return :copying(desk(db, asking, now))
   if results.of(db, asking, lineup) is some(shown) { return :revealed(shown) }
   :guessing(Board {
@@ -128,22 +129,22 @@ fn desk(db: State, asking: Player, now: Moment) -> Desk {
 }
 
 // They're listed in the order that they joined.
-fn people(db: State, member: Member, asking: Player) -> List<Person> {
-  access.seats(db, member).map(((id, seat)) => Person {
+fn people(db: State, asking: Player) -> List<Person> {
+  access.seats(db, asking.member).map(((id, seat)) => Person {
     name: account.name_of(db, id),
-    is_host: id == asking.game.host_id,
-    is_setter: id == asking.round.setter_id,
-    is_you: id == asking.id,
-    progress: progress(asking, id, seat.part(asking.number)),
+    is_host: id == asking.member.game.host_id,
+    is_setter: id == asking.setter_id(),
+    is_you: id == asking.member.id,
+    progress: progress(asking, id, seat.part(asking.round)),
   })
 }
 
 fn progress(asking: Player, id: Str, part: Part) -> Progress? {
-  match asking.round.phase {
+  match asking.phase() {
     :copying if access.may_see_turn(asking, id) => progress_of(part.turn)
     :guessing if part.is_done => :done
     // A setter needn't propose a tree, so nobody is left waiting for theirs.
-    :guessing if id != asking.round.setter_id => :working
+    :guessing if id != asking.setter_id() => :working
     else => none
   }
 }

@@ -35,30 +35,30 @@ export mutation reveal_truth(user: User, edit db: State, code: Text, round: Int,
   }
 
   setter = access.setter(db, user, code, round)
-  if setter.round.phase is :copying { fail calls.invalid("End the copying first.") }
-  if setter.round.phase.is_over() {
+  if setter.phase() is :copying { fail calls.invalid("End the copying first.") }
+  if setter.phase().is_over() {
     fail calls.invalid("The true tree has already been revealed.")
   }
 
-  if access.parts(db, setter).count(((id, part)) => id != setter.id and not part.is_done)
+  if access.parts(db, setter).count(((id, part)) => id != setter.member.id and not part.is_done)
       > unfinished {
     fail calls.invalid("Someone else is at work on a tree now. Check who, and try again.")
   }
 
-  db.games.put(code, setter.game.with_phase(round, :revealed))
+  db.games.put(code, setter.member.game.with_phase(round, :revealed))
 }
 
 // Returns none until the reveal.
 pub fn of(db: State, asking: Player, lineup: Lineup) -> Results? {
   claim (result is not none)
-    == (asking.round.phase is :revealed
-      and facts.answer(db, asking.code, asking.number) is not none)
+    == (asking.phase() is :revealed
+      and facts.answer(db, asking.member.code, asking.round) is not none)
   claim if result is some(shown) {
-    shown.texts == lineup.texts and shown.has_answer(db, asking.code, asking.number)
+    shown.texts == lineup.texts and shown.has_answer(db, asking.member.code, asking.round)
   }
 
   claim if result is some(shown) {
-    shown.has_proposals(db, asking.code, asking.number, asking.id)
+    shown.has_proposals(db, asking.member.code, asking.round, asking.member.id)
   }
 
   claim if result is some(shown) { shown.is_marked_right() }
@@ -66,14 +66,14 @@ pub fn of(db: State, asking: Player, lineup: Lineup) -> Results? {
   (answer, proposals) = try access.unseal(db, asking)
   entries = ranked(proposals.map(((id, tree)) => Entry {
     name: account.name_of(db, id),
-    is_you: id == asking.id,
+    is_you: id == asking.member.id,
     tree,
     marks: standings.mark(tree, answer.tree, lineup.texts),
   }))
 
   prove is_permutation(
     whose_trees(entries),
-    proposals.map(((id, tree)) => (facts.name(db, id), id == asking.id, tree)),
+    proposals.map(((id, tree)) => (facts.name(db, id), id == asking.member.id, tree)),
   )
   Results {
     texts: lineup.texts,

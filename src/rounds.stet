@@ -144,14 +144,13 @@ export mutation call_off(user: User, edit db: State, code: Text, round: Int) {
       and facts.phase(old db, code, round) is some(:copying | :guessing))
   claim if succeeds { facts.phase(db, code, round) == :called_off }
 
-  host = access.host(db, user, code)
-  phase = access.player_to_act(db, user, code, round).round.phase
+  host = access.player_to_act(access.host(db, user, code), round)
   if round == 1 { fail calls.invalid("The first round can't be called off.") }
-  if phase is :revealed {
+  if host.phase() is :revealed {
     fail calls.invalid("Round {round} has already been revealed.")
   }
 
-  db.games.put(code, host.game.with_phase(round, :called_off))
+  db.games.put(code, host.member.game.with_phase(round, :called_off))
 }
 
 fn check_is_next(db: State, game: Game, number: Int) {

@@ -45,7 +45,7 @@ export query of(user: User, db: State, code: Text) -> Totals {
   }
 
   revealed = revealed_in(member.game)
-  outcomes = revealed.map(number => outcome_of(db, access.player(db, user, code, number)))
+  outcomes = revealed.map(number => outcome_of(db, access.player(copy member, number)))
   ids = access.seats(db, member).map(((id, _)) => copy id)
   prove facts.are_members(db, code, ids)
   rows = ids.map(id => row_for(db, member, id, revealed, outcomes))
@@ -76,7 +76,7 @@ fn revealed_in(game: Game) -> List<Int> {
 data Outcome { truth: Tree, proposals: List<(Text, Tree)>, winners: List<Tree> }
 
 fn outcome_of(db: State, asking: Player) -> Outcome {
-  claim result.is_of(db, asking.code, asking.number)
+  claim result.is_of(db, asking.member.code, asking.round)
 
   (some((answer, proposals)), some(lineup)) = (access.unseal(db, asking), access.lineup(db, asking))
     else panic("a revealed round has a lineup and an answer")
