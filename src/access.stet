@@ -6,7 +6,7 @@ import server/private_rows { Private }
 import ../share/tree { Tree }
 import ./facts
 import ./invariants
-import ./state { Answer, Game, Lineup, LookSeconds, Part, Phase, Round, Seat, State }
+import ./state { Answer, Game, Lineup, LookSeconds, Part, Phase, Round, Seat, SeatKey, State }
 
 // A user who is in a game. Only this module can make one, so an export can't skip the check.
 pub check Member {
@@ -108,9 +108,12 @@ pub fn game_with_code(db: State, code: Str) -> Game {
   db.games.get(code) else fail calls.not_found("No game has that code. Check it with your host.")
 }
 
-pub fn count_people(db: State, code: Str) -> Int {
-  db.seats.all().under(code).values().count(seat => not seat.has_left)
+// The seats of the people who are in a game now. Those who have left keep theirs too.
+fn present_seats(db: State, code: Str) -> List<(SeatKey, Seat)> {
+  db.seats.all().under(code).to_list().filter(((_, seat)) => not seat.has_left)
 }
+
+pub fn count_people(db: State, code: Str) -> Int { present_seats(db, code).size }
 
 // The part of everyone in the game in the player's round, including its setter's, by user id.
 pub fn parts(db: State, asking: Player) -> List<(Text, Part)> {
@@ -119,7 +122,7 @@ pub fn parts(db: State, asking: Player) -> List<(Text, Part)> {
       and facts.part(db, asking.member.code, asking.round, id) == part
   }
 
-  rows = db.seats.all().under(asking.member.code).to_list().filter(((_, seat)) => not seat.has_left)
+  rows = present_seats(db, asking.member.code)
   rows.map((((_, id), seat)) => (copy id, seat.part(asking.round)))
 }
 
@@ -146,7 +149,7 @@ pub fn parts_in_relay(db: State, asking: Player) -> List<(Text, Part)> {
 pub fn seats(db: State, asking: Member) -> List<(Text, Seat)> {
   claim facts.are_members(db, asking.code, result.map(((id, _)) => id))
 
-  present = db.seats.all().under(asking.code).to_list().filter(((_, seat)) => not seat.has_left)
+  present = present_seats(db, asking.code)
   prove present.all_distinct(((key, _)) => key.1)
   prove every id: Text {
     if facts.is_member(db, asking.code, id) {
