@@ -49,7 +49,7 @@ These hold in every round. They're about what the server saves and sends, so all
 - **The standings.** The count of right parents is exact, and only the true tree gets them all. A finished tree is placed ahead of any with fewer right, or with as many and a higher score. Equals share a place, and if anyone finished, someone is first.
 - **The totals.** From round 2 on, the people in a game are sent them, and nobody else is. Each person who is in the game now has one row, with their right parents in each revealed round and the sum of those. They've won a round just if they finished a tree and nobody finished a better one, even someone who has since left. Places go by points and then by wins, and the best row is first. The order of equals, and of the rounds, is only tested.
 
-Three of these cover only the requests that are listed by hand in src/secrecy_of_calls.stet: that other requests keep secrets, that one round's request changes no other, and that someone who has left is refused. A new request has to be added there.
+Three of these cover only the requests that are listed by hand in src/request_proofs/game_calls.stet: that other requests keep secrets, that one round's request changes no other, and that someone who has left is refused. A new request has to be added there.
 
 The proofs take Stet's store and sign-in on trust, and say nothing of a request that panics or of how long one takes. Some rest on the saved tables agreeing with one another, as src/invariants.stet says. Every request is proved to keep them so, and rows that another release saved are checked at the start.
 

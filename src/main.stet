@@ -13,13 +13,15 @@ import server/http
 import server/private_rows
 import server/saved_state
 import ./access
-import ./outsiders  // so that a release needs its proofs
 import ./people
-import ./rounds_apart  // and this
 import ./routes
-import ./secrecy           // and these
-import ./secrecy_of_calls  // and these
 import ./state { database }
+
+// Nothing calls these. They're imported so that a release needs their proofs.
+import ./request_proofs/outsiders
+import ./request_proofs/rounds_apart
+import ./request_proofs/secrecy
+import ./request_proofs/secrecy_of_calls
 
 // Only these functions can look inside a private row, whatever is added to the server later.
 claim never uses private_rows.read_as except [

@@ -1,9 +1,9 @@
 // A proof that nothing done for one round changes another, in that game or any other. So a call
 // that arrives late can't count in the round that's being played by then.
 import server/backend { Tx, User }
-import ./invariants
-import ./secrecy_of_calls { Call }
-import ./state { State }
+import ../invariants
+import ../state { State }
+import ./game_calls { Call, outcome }
 
 pub fn leaves_other_rounds(
   edit db: State,
@@ -17,7 +17,7 @@ pub fn leaves_other_rounds(
 
   if is_for(call, code, number) { return proof_only(true) }
   before = copy db
-  _ = secrecy_of_calls.outcome(call, user, edit db, edit tx)
+  _ = outcome(call, user, edit db, edit tx)
   proof_only(invariants.is_same_round(before, db, code, number))
 }
 

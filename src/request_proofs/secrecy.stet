@@ -4,11 +4,11 @@ import calls { CallError }
 import error
 import server/backend { Now, User }
 import server/private_rows { Private }
-import ../share/tree { Tree }
-import ./facts
-import ./overview
-import ./overview { Overview }
-import ./state { Answer, PlayerKey, RoundKey, State }
+import ../../share/tree { Tree }
+import ../facts
+import ../overview
+import ../overview { Overview }
+import ../state { Answer, PlayerKey, RoundKey, State }
 
 // A refusal could give a secret away too.
 type Outcome = shown(Overview) | refused(CallError) | failed(error.Error)
