@@ -5,22 +5,37 @@ import ../share/limits
 import ./state { Game, Phase, Round, Seat, State }
 import ./turns { Turn }
 
+// What a change does to a game that's there both before and after it. The choice is that of the
+// next setter. Any other change is taken for one of these, and `game_only_moves_on` refuses it.
+type GameEvent = choice_changes | round_starts | round_moves_on | round_is_called_off
+
+fn game_event(previous: Game, game: Game) -> GameEvent {
+  match game.newest().phase {
+    _ if game.rounds.size > previous.rounds.size => :round_starts
+    phase if phase == previous.newest().phase => :choice_changes
+    :called_off => :round_is_called_off
+    else => :round_moves_on
+  }
+}
+
 pub fn only_host_or_setter_changes_game(before: State, after: State, user_id: Str) -> Bool {
   after.games.all_changes(before.games, (code, old_game, new_game) => {
-    previous = old_game else return new_game?.host_id == user_id
-    game = new_game else return previous.host_id == user_id
-    if game.host_id != previous.host_id { return false }
-    if game.rounds.size > previous.rounds.size { return previous.next_setter_id == user_id }
-    if game.newest().phase != previous.newest().phase and game.newest().phase is not :called_off {
-      return previous.newest().setter_id == user_id
+    // A game is created and deleted by its host.
+    (some(previous), some(game)) = (old_game, new_game)
+      else return (old_game else new_game)?.host_id == user_id
+    is_host = previous.host_id == user_id
+    game.host_id == previous.host_id and match game_event(previous, game) {
+      :choice_changes => is_host or chosen_setter_leaves(after, code, previous, game, user_id)
+      :round_starts => previous.next_setter_id == user_id
+      :round_moves_on => previous.newest().setter_id == user_id
+      :round_is_called_off => is_host
     }
-
-    // Whoever was chosen to set the next round takes that choice with them when they leave.
-    previous.host_id == user_id
-      or (previous.next_setter_id == user_id
-        and game.next_setter_id is none
-        and not after.has_member(code, user_id))
   })
+}
+
+// Whoever was chosen to set the next round takes that choice with them when they leave.
+fn chosen_setter_leaves(after: State, code: Str, previous: Game, game: Game, id: Str) -> Bool {
+  previous.next_setter_id == id and game.next_setter_id is none and not after.has_member(code, id)
 }
 
 // Only a new game is tested, so someone who is already over the limit can still finish theirs.
@@ -35,49 +50,73 @@ pub fn hosts_have_room(before: State, after: State) -> Bool {
 pub fn game_only_moves_on(before: State, after: State) -> Bool {
   after.games.all_changes(before.games, (code, old_game, new_game) => {
     game = new_game else return true
-    round = game.newest()
-    previous = old_game
-      else return game.rounds.size == 1
-        and round.setter_id == game.host_id
-        and round.phase is :copying
-
-    if game.rounds.size > previous.rounds.size {
-      return previous.next_setter_id == round.setter_id
-        and round.phase is :copying
-        and game == Game { ..previous, rounds: previous.rounds + [round], next_setter_id: none }
+    previous = old_game else return is_new_game(game)
+    match game_event(previous, game) {
+      :choice_changes => only_changes_choice(after, code, previous, game)
+      :round_starts => only_starts_round(previous, game)
+      :round_moves_on | :round_is_called_off => only_changes_phase(previous, game)
     }
-
-    if previous.newest().phase.is_over() {
-      return (game.next_setter_id is not some(id)
-          or (previous.may_have_another_round() and after.has_member(code, id)))
-        and game == Game { ..previous, next_setter_id: game.next_setter_id }
-    }
-
-    is_next_phase = match (previous.newest().phase, round.phase) {
-      (:copying, :guessing) | (:guessing, :revealed) => true
-      (:copying | :guessing, :called_off) => previous.rounds.size > 1
-      else => false
-    }
-
-    is_next_phase and game == previous.with_phase(previous.rounds.size, round.phase)
   })
+}
+
+fn is_new_game(game: Game) -> Bool {
+  first = game.newest()
+  game.rounds.size == 1 and first.setter_id == game.host_id and first.phase is :copying
+}
+
+fn only_changes_choice(after: State, code: Str, previous: Game, game: Game) -> Bool {
+  may_be_chosen = game.next_setter_id is not some(id)
+    or (previous.may_have_another_round() and after.has_member(code, id))
+  previous.newest().phase.is_over()
+    and may_be_chosen
+    and game == Game { ..previous, next_setter_id: game.next_setter_id }
+}
+
+fn only_starts_round(previous: Game, game: Game) -> Bool {
+  round = game.newest()
+  previous.next_setter_id == round.setter_id
+    and round.phase is :copying
+    and game == Game { ..previous, rounds: previous.rounds + [round], next_setter_id: none }
+}
+
+fn only_changes_phase(previous: Game, game: Game) -> Bool {
+  (number, phase) = (previous.rounds.size, game.newest().phase)
+  is_next_phase = match (previous.newest().phase, phase) {
+    (:copying, :guessing) | (:guessing, :revealed) => true
+    (:copying | :guessing, :called_off) => number > 1
+    else => false
+  }
+
+  is_next_phase and game == previous.with_phase(number, phase)
 }
 
 fn phase_of(db: State, code: Str, number: Int) -> Phase? {
   db.games.get(code)?.round(number)?.phase
 }
 
+type SeatEvent = joins | plays | leaves | comes_back
+
+// `had_left` is none if the seat is new.
+table seat_event(had_left: Bool?, has_left: Bool) -> SeatEvent {
+  _           | true  => :leaves
+  none        | false => :joins
+  some(false) | false => :plays
+  some(true)  | false => :comes_back
+}
+
 pub fn only_own_seat(before: State, after: State, user_id: Str) -> Bool {
   after.seats.all_changes(before.seats, ((code, id), old_seat, new_seat) => {
+    // A seat goes just when its game is deleted.
     game = after.games.get(code) else return new_seat is none
     seat = new_seat else return false
-    if id != user_id { return false }
     changed = changed_parts(old_seat, seat)
-    if seat.has_left { return old_seat?.has_left == false and changed.is_empty() }
-    if old_seat?.has_left == true { return game.admits_people() and changed.is_empty() }
-    game.admits_people()
-      and (old_seat is none or old_seat?.joined == seat.joined)
-      and changed.all(number => { game.round(number)?.phase is some(:copying | :guessing) })
+    are_in_play = changed.all(number => game.round(number)?.phase is some(:copying | :guessing))
+    id == user_id and match seat_event(old_seat?.has_left, seat.has_left) {
+      :joins => game.admits_people() and are_in_play
+      :plays => game.admits_people() and are_in_play and old_seat?.joined == seat.joined
+      :leaves => old_seat?.has_left == false and changed.is_empty()
+      :comes_back => game.admits_people() and changed.is_empty()
+    }
   })
 }
 
