@@ -153,7 +153,7 @@ pub fn leaders_are_present(before: State, after: State) -> Bool {
 }
 
 fn all_leaders_are_present(db: State) -> Bool {
-  claim result == has_all_leaders(db)
+  claim result == every code: Text { leaders_are_valid(db, code) }
 
   db.games.all().keys().all(code => has_leaders(db, code))
 }
@@ -171,17 +171,13 @@ fn has_leaders(db: State, code: Str) -> Bool {
 
 pub spec fn is_valid(db: State) -> Bool {
   every code: Text {
-    every number: Int {
+    leaders_are_valid(db, code) and every number: Int {
       lineup_is_valid(db, code, number) and every id: Text { turn_is_valid(db, code, number, id) }
     }
   }
 }
 
-pub proof fn new_state_is_valid() { claim is_valid(State {}) and has_all_leaders(State {}) }
-
-pub spec fn has_all_leaders(db: State) -> Bool {
-  every code: Text { leaders_are_valid(db, code) }
-}
+pub proof fn new_state_is_valid() { claim is_valid(State {}) }
 
 // A game has its host, and the setter of a round that's being set or played.
 spec fn leaders_are_valid(db: State, code: Str) -> Bool {

@@ -256,7 +256,6 @@ pub State is saved_state.Stored {
       proved require if invariants.is_valid(before) { invariants.is_valid(after) }
       proved require if invariants.is_valid(before) { invariants.keeps_exemplars(before, after) }
       proved require invariants.keeps_finished_rounds(before, after)
-      proved require if invariants.has_all_leaders(before) { invariants.has_all_leaders(after) }
     }
   }
 
@@ -274,21 +273,18 @@ pub State is saved_state.Stored {
       has_lineups,
     )
 
-    proved require if invariants.is_valid(before)
-        and checks.have_passed()
-        and has_turns
-        and has_lineups {
-      invariants.is_valid(after)
-    }
-
     has_leaders = invariants.leaders_are_present(before, after)
     checks.guard_rule(
       "a game has its host, and the setter of a round that's being set or played",
       has_leaders,
     )
 
-    proved require if invariants.has_all_leaders(before) and checks.have_passed() and has_leaders {
-      invariants.has_all_leaders(after)
+    proved require if invariants.is_valid(before)
+        and checks.have_passed()
+        and has_turns
+        and has_lineups
+        and has_leaders {
+      invariants.is_valid(after)
     }
   }
 }
