@@ -5,4 +5,4 @@
 p { max-width: none; margin: 0 }
 .byline { color: var(--muted-foreground); overflow-wrap: anywhere }
 .byline strong { color: var(--foreground) }
-.manuscript { font-size: 1.15rem; line-height: 1.45 }
+.version { font-size: 1.15rem; line-height: 1.45 }

@@ -2,7 +2,7 @@
 import ../../share/tree { Tree }
 import ./changes { Changes }
 import ./collation
-import ./direction { direction_of }
+import ./manuscript { Manuscript }
 import ./seals { Seal, letter }
 
 pub view Descent(truth: Tree, texts: [Text], names: [Text]) {
@@ -24,11 +24,11 @@ pub view Descent(truth: Tree, texts: [Text], names: [Text]) {
               <p class="byline">
                 <strong>{names[version]}</strong>" copied {source}, with {changes}"
               </p>
-              <p class="manuscript" dir={direction_of(texts[version])}>{texts[version]}</p>
+              <Manuscript text={texts[version]} class="version"/>
               <Changes steps={steps}/>
             } else {
               <p class="byline"><strong>{names[version]}</strong>" set the original"</p>
-              <p class="manuscript" dir={direction_of(texts[version])}>{texts[version]}</p>
+              <Manuscript text={texts[version]} class="version"/>
             }
           </div>
         </li>

@@ -3,8 +3,8 @@ import icons { Icon }
 import ../../src/copying
 import ../../src/overview { Desk }
 import ./countdown { countdown }
-import ./direction { direction_of }
 import ./look { TimeCheck, look_timer }
+import ./manuscript { ManuscriptQuote }
 import ./reading_view { Reading }
 import ./writing_view { Writing }
 
@@ -70,7 +70,7 @@ view HandedIn(text: Str) {
   <section class="card stack notice">
     <Icon name={icons.feather} class="emblem"/>
     <h2>"Your copy is in"</h2>
-    <blockquote class="manuscript" dir={direction_of(text)}>{text}</blockquote>
+    <ManuscriptQuote text={text}/>
     <p class="muted">
       "Someone may be copying it right now. When the setter ends the copying, all the versions will appear here."
     </p>

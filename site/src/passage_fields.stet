@@ -2,7 +2,7 @@
 import widgets/dialog
 import ../../share/limits
 import ../../share/words
-import ./direction { direction_of }
+import ./manuscript { ManuscriptField }
 import ./passages { passages }
 
 pub view PassageFields() {
@@ -31,13 +31,7 @@ pub view PassageFields() {
   <div>
     <label>
       "Passage"
-      <textarea
-        class="manuscript"
-        dir={direction_of(@passage)}
-        name="passage"
-        value={edit @passage}
-        required
-      ></textarea>
+      <ManuscriptField text={@passage} name="passage" value={edit @passage} required/>
     </label>
   </div>
   if @is_public {

@@ -1,6 +1,6 @@
 // The text that a player has to copy, with the time that they have left to read it.
 import ./countdown { countdown }
-import ./direction { direction_of }
+import ./manuscript { Manuscript }
 
 pub view Reading(exemplar: Str, left: Duration, look_seconds: Int, on.finish) {
   live clock = countdown(left, on.end: on.finish())
@@ -13,7 +13,7 @@ pub view Reading(exemplar: Str, left: Duration, look_seconds: Int, on.finish) {
       </span>
     </div>
     <progress aria-label="Time left" max={look_seconds * 1_000} value={@clock.left.ms()}></progress>
-    <p class="manuscript exemplar" dir={direction_of(exemplar)} on.copy.prevent={}>{exemplar}</p>
+    <Manuscript text={exemplar} class="exemplar" on.copy.prevent={}/>
     <PutAwayButton on.press={on.finish()}/>
   </section>
 }

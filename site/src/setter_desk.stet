@@ -3,7 +3,7 @@ import widgets/dialog
 import ../../share/limits
 import ../../src/lineup
 import ../../src/overview { Person }
-import ./direction { direction_of }
+import ./manuscript { Manuscript }
 
 // `left_behind` is how many more copies there are, by people who have left the game.
 pub view SetterDesk(code: Str, round: Int, passage: Str, people: [Person], left_behind: Int) {
@@ -58,6 +58,6 @@ pub view SetterDesk(code: Str, round: Int, passage: Str, people: [Person], left_
   // It's folded away, since a setter's screen is often the one that everybody can see.
   <details class="card">
     <summary>"Your passage, which the copyists mustn't see"</summary>
-    <p class="manuscript" dir={direction_of(passage)}>{passage}</p>
+    <Manuscript text={passage}/>
   </details>
 }

@@ -2,8 +2,8 @@
 import ../../share/limits
 import ../../share/words
 import ../../src/copying
-import ./direction { direction_of }
 import ./drafts { draft_for, drop_draft, keep_draft }
+import ./manuscript { ManuscriptField }
 
 // Stet keeps typing too, and quotes it in a notice if that's not what the field then holds. It
 // leaves a field alone if that says `data-never-store` and is tied to a var at the top of a file.
@@ -30,9 +30,8 @@ pub view Writing(code: Str, round: Int) {
   >
     <h2>"Now write it from memory"</h2>
     <div>
-      <textarea
-        class="manuscript"
-        dir={direction_of(@in_field)}
+      <ManuscriptField
+        text={@in_field}
         name="text"
         aria-label="Your copy"
         value={edit @in_field}
@@ -42,7 +41,7 @@ pub view Writing(code: Str, round: Int) {
         autocomplete="off"
         required
         autofocus
-      ></textarea>
+      />
     </div>
     <div class="row">
       <small class="muted" class.danger={@word_count > limits.max_copy_words}>
