@@ -1,12 +1,10 @@
 // A game, as one of its people sees it.
 import icons { Icon }
 import router
-import widgets/dialog
-import ../../src/games
 import ../../src/overview { Desk, Overview }
-import ../../src/rounds
 import ./desk { PlayerDesk }
 import ./drafts { DraftSweeper }
+import ./game_footer { GameFooter }
 import ./game_header { GameHeader }
 import ./guessing_view { Guessing }
 import ./setter_desk { SetterDesk }
@@ -77,16 +75,7 @@ view RoundView(game: Overview, on.go_to_newest) {
       :revealed(results) => <Reveal results={results}/>
       :called_off => <CalledOff round={game.round}/>
     }
-    <footer class="row">
-      if game.is_host {
-        if game.round > 1 and game.stage is :copying(_) | :guessing(_) {
-          <CallOffButton code={game.code} round={game.round}/>
-        }
-        <DeleteButton code={game.code}/>
-      } else {
-        <LeaveButton code={game.code}/>
-      }
-    </footer>
+    <GameFooter game={game}/>
   </main>
 }
 
@@ -123,61 +112,4 @@ view CalledOff(round: Int) {
     <h2>"Called off"</h2>
     <p class="muted">"The host called off round {round}, so it gives no points."</p>
   </section>
-}
-
-view CallOffButton(code: Str, round: Int) {
-  fn call_off() {
-    if await dialog.confirm(
-      "Call off round {round}?",
-      detail: "It will give no points, and nobody will see its texts or trees again.",
-      accept: "Call it off",
-      decline: "Play on",
-      is_destructive: true,
-    ) {
-      await Server.rounds.call_off(code, round)
-    }
-  }
-
-  <button class="ghost small muted" on.click={await call_off()}>
-    <Icon name={icons.ban}/>"Call off this round"
-  </button>
-}
-
-view DeleteButton(code: Str) {
-  fn delete() {
-    detail = "All its rounds, with their copies, trees and standings, will be gone for everyone."
-    if await dialog.confirm(
-      "Delete this game?",
-      detail: detail,
-      accept: "Delete it",
-      is_destructive: true,
-    ) {
-      await Server.games.delete(code)
-      router.replace("/")
-    }
-  }
-
-  <button class="ghost small muted" on.click={await delete()}>
-    <Icon name={icons.trash_2}/>"Delete this game"
-  </button>
-}
-
-// The setter of a round that's being played has this too, and the server tells them why not yet.
-view LeaveButton(code: Str) {
-  fn leave() {
-    if await dialog.confirm(
-      "Leave this game?",
-      detail: "You can only come back while its code admits people, and if there's room.",
-      accept: "Leave it",
-      decline: "Stay",
-      is_destructive: true,
-    ) {
-      await Server.games.leave(code)
-      router.replace("/")
-    }
-  }
-
-  <button class="ghost small muted" on.click={await leave()}>
-    <Icon name={icons.log_out}/>"Leave this game"
-  </button>
 }
