@@ -10,6 +10,7 @@ import ./join_screen
 import ./people_screen
 import ./practice_screen
 import ./reset_screens
+import ./round_screen
 import ./setting_screen
 import ./totals_screen
 import ./welcome { Welcome }
