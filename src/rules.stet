@@ -21,8 +21,8 @@ fn game_event(previous: Game, game: Game) -> GameEvent {
 pub fn only_host_or_setter_changes_game(before: State, after: State, user_id: Str) -> Bool {
   after.games.all_changes(before.games, (code, old_game, new_game) => {
     // A game is created and deleted by its host.
-    (some(previous), some(game)) = (old_game, new_game)
-      else return (old_game else new_game)?.host_id == user_id
+    (some(previous), some(game)) =
+      (old_game, new_game) else return (old_game else new_game)?.host_id == user_id
     is_host = previous.host_id == user_id
     game.host_id == previous.host_id and match game_event(previous, game) {
       :choice_changes => is_host or chosen_setter_leaves(after, code, previous, game, user_id)

@@ -1,9 +1,7 @@
 // A passage or a copy, wherever it's shown or typed. Each runs in its own direction.
 import ./direction { direction_of }
 
-pub view Manuscript(text: Str, ...p) {
-  <p class="manuscript" dir={direction_of(text)} ...>{text}</p>
-}
+pub view Manuscript(text: Str, ...p) {<p class="manuscript" dir={direction_of(text)} ...>{text}</p>}
 
 pub view ManuscriptQuote(text: Str) {
   <blockquote class="manuscript" dir={direction_of(text)}>{text}</blockquote>
